@@ -1,0 +1,77 @@
+// A pose is twelve numbers: where the body is, how it's turned, and three angles for each wing.
+import arrays
+
+pub type Part = body | left_wing | right_wing
+
+// The names are the columns of a table of poses.
+pub table Axis    | part: Part  | is_angle: Bool {
+  x               | :body       | false
+  y               | :body       | false
+  z               | :body       | false
+  yaw             | :body       | true
+  pitch           | :body       | true
+  roll            | :body       | true
+  left_stroke     | :left_wing  | true
+  left_elevation  | :left_wing  | true
+  left_pitch      | :left_wing  | true
+  right_stroke    | :right_wing | true
+  right_elevation | :right_wing | true
+  right_pitch     | :right_wing | true
+}
+
+pub const axis_count = 12
+
+// Values are whole thousandths of a millimeter or a degree. So a pose can be printed exactly, and
+// the pose that's printed is the very one that was scored.
+pub const steps_per_unit = 1000
+pub type Printed = Decimal(3)
+pub type Value = Int where -1_000_000_000 <= it <= 1_000_000_000
+
+// A part that isn't known isn't drawn, and its values mean nothing.
+pub data Pose { values: [Value; axis_count], is_known: [Bool; 3] }
+
+pub fn Pose.value(self, axis: Axis) -> Value { @values[Int(axis)] }
+
+// Returns a value in millimeters or degrees.
+pub fn Pose.units(self, axis: Axis) -> F64 { F64(@value(axis)) / F64(steps_per_unit) }
+
+// A wing can't be placed without the body that it's hinged on.
+pub fn Pose.has(self, part: Part) -> Bool { @is_known[Int(Part.body)] and @is_known[Int(part)] }
+
+pub fn Pose.without(self, part: Part) -> Pose {
+  var rest = self
+  rest.is_known[Int(part)] = false
+  rest
+}
+
+pub fn Pose.including(self, part: Part) -> Pose {
+  var more = self
+  more.is_known[Int(part)] = true
+  more
+}
+
+pub const full_turn = 360 * steps_per_unit
+
+// The values that an axis may take. If it's a circle, its two ends are the same angle.
+pub data Range { low: Value, high: Value, is_circle: Bool } where low <= high
+
+pub fn Range.has(self, value: Int) -> Bool { @low <= value <= @high }
+
+// Brings a value into the range, by going around a circle or else by stopping at an end.
+pub fn Range.confine(self, value: Value) -> Value {
+  claim @low <= result <= @high
+  claim if @low <= value <= @high { result == value }
+
+  if @has(value) { return value }
+  if @is_circle and @low < @high { return @low + (value - @low).floor_mod(@high - @low) }
+  value.clamp(@low, @high)
+}
+
+pub data Limits { ranges: [Range; axis_count] }
+
+pub fn Limits.range(self, axis: Axis) -> Range { @ranges[Int(axis)] }
+
+// Returns the pose that's halfway along every range, with no part known.
+pub fn Limits.middle(self) -> Pose {
+  Pose { values: arrays.map(@ranges, range => (range.low + range.high) / 2), is_known: [false; 3] }
+}
