@@ -1,0 +1,119 @@
+// Reads a rig from JSON, and refuses one that couldn't be drawn. README.md describes the format.
+import arrays
+import json { Json }
+import vectors { vec3 }
+import ./camera { Camera, Placement }
+import ./insect { Ellipsoid, Insect, Point }
+import ./mask { Extent, Side }
+import ./pose { Axis, Limits, Printed, Range, full_turn }
+import ./rig { Rig }
+
+// These bounds are far beyond any real rig. They keep the geometry's products finite and nonzero.
+type Number = F64 where -1e6 <= it <= 1e6, "must be from -1000000 to 1000000"
+type Positive = F64 where 1e-6 <= it <= 1e6, "must be from 0.000001 to 1000000"
+type Bound = Printed where -1_000_000 <= it <= 1_000_000
+
+type Interval = [Bound; 2] where it[0] <= it[1], "must have its lower end first"
+type FolderName = Text where is_folder_name(it), "must be a folder's name, with no slash"
+type Shape = List<Piece> where it.size > 0, "must have an ellipsoid"
+type Cameras = List<CameraEntry> where it.size > 0, "must have a camera"
+
+data RigFile is Json { cameras: Cameras, body: Shape, wing: WingEntry, limits: LimitsEntry }
+
+data CameraEntry is Json {
+  name: FolderName,
+  width: Side,
+  height: Side,
+  pixels_per_mm: Positive,
+  position: [Number; 3],
+  looks_at: [Number; 3],
+  up: [Number; 3],
+  telecentric: Bool = false,
+}
+
+data Piece is Json { center: [Number; 3], radii: [Positive; 3] }
+
+data WingEntry is Json { hinge: [Number; 3], stroke_plane: Number, shape: Shape }
+
+data LimitsEntry is Json {
+  x: Interval,
+  y: Interval,
+  z: Interval,
+  yaw: Interval,
+  pitch: Interval,
+  roll: Interval,
+  stroke: Interval,
+  elevation: Interval,
+  wing_pitch: Interval,
+}
+
+fn is_folder_name(name: Str) -> Bool {
+  name != "" and name != "." and name != ".." and not name.has('/') and not name.has(0)
+}
+
+pub data BadRig { reason: Text }
+
+pub fn decode(text: [u8]) -> Rig {
+  file = json.decode_strict<RigFile>(text) catch e { fail BadRig { reason: "{e}" } }
+  rig = Rig {
+    cameras: file.cameras.map(entry => entry.camera()),
+    insect: Insect {
+      body: file.body.map(piece => piece.ellipsoid()),
+      wing: file.wing.shape.map(piece => piece.ellipsoid()),
+      hinge: insect.hinge_at(point(file.wing.hinge), file.wing.stroke_plane),
+    },
+    limits: Limits { ranges: arrays.map(Axis.all, axis => file.limits.range(axis)) },
+  }
+
+  for camera in rig.cameras {
+    if rig.cameras.count(other => other.name == camera.name) > 1 {
+      fail BadRig { reason: "two cameras are named {camera.name}" }
+    }
+
+    if not rig.stays_in_front_of(camera) {
+      fail BadRig { reason: "the limits let the insect get beside or behind camera {camera.name}" }
+    }
+  }
+
+  rig
+}
+
+fn point(xyz: [Number; 3]) -> Point { vec3(xyz[0], xyz[1], xyz[2]) }
+
+fn Piece.ellipsoid(self) -> Ellipsoid {
+  insect.ellipsoid(point(@center), vec3(@radii[0], @radii[1], @radii[2]))
+}
+
+fn CameraEntry.camera(self) -> Camera {
+  placement = Placement {
+    position: point(@position),
+    looks_at: point(@looks_at),
+    up: point(@up),
+    pixels_per_mm: @pixels_per_mm,
+    is_telecentric: @telecentric,
+  }
+
+  Camera.aim(@name, Extent { width: @width, height: @height }, placement)
+    else fail BadRig { reason: "camera {@name} needs a line of sight, and an up that crosses it" }
+}
+
+fn LimitsEntry.range(self, axis: Axis) -> Range {
+  ends = match axis {
+    :x => @x
+    :y => @y
+    :z => @z
+    :yaw => @yaw
+    :pitch => @pitch
+    :roll => @roll
+    :left_stroke | :right_stroke => @stroke
+    :left_elevation | :right_elevation => @elevation
+    :left_pitch | :right_pitch => @wing_pitch
+  }
+
+  (low, high) = (ends[0].units, ends[1].units)
+  if axis.is_angle and high - low > full_turn {
+    fail BadRig { reason: "the limits of an angle are more than 360 degrees apart" }
+  }
+
+  Range { low, high, is_circle: axis.is_angle and high - low == full_turn }
+}

@@ -1,0 +1,33 @@
+// Rigs and poses that several modules' tests share.
+import ./pose { Pose, axis_count, steps_per_unit }
+import ./rig { Rig }
+import ./rig_file
+
+const fly_file: [u8] = embed "../example/fly.json"
+
+// The example's fly, in smaller images whose edges fall inside tiles.
+pub fn fly_json() -> Text {
+  fly_file.utf8_lossy()
+    .replace(`"width": 320, "height": 320`, `"width": 100, "height": 91`)
+    .replace(`"pixels_per_mm": 40`, `"pixels_per_mm": 14`)
+}
+
+pub fn rig_of(text: Str) -> Rig {
+  rig_file.decode(text) catch e { panic("{e.reason}") }
+}
+
+pub fn fly() -> Rig { rig_of(fly_json()) }
+
+// Makes a pose from millimeters and degrees, in the order of the axes.
+pub fn pose_of(units: [F64; axis_count]) -> Pose {
+  var whole = Pose { values: [0; axis_count], is_known: [true; 3] }
+  for i, value in units {
+    whole.values[i] = (value * F64(steps_per_unit)).round().to_int() else panic("it's finite")
+  }
+
+  whole
+}
+
+pub fn hovering() -> Pose {
+  pose_of([0.2, -0.1, 0.1, 30.0, 45.0, 5.0, 25.0, 10.0, 50.0, -15.0, -5.0, 120.0])
+}
