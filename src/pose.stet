@@ -21,6 +21,8 @@ pub table Axis    | part: Part  | is_angle: Bool {
 
 pub const axis_count = 12
 
+pub fn Part.axes(self) -> List<Axis> { Axis.all.filter(axis => axis.part == self) }
+
 // Values are whole thousandths of a millimeter or a degree. So a pose can be printed exactly, and
 // the pose that's printed is the very one that was scored.
 pub const steps_per_unit = 1000

@@ -14,7 +14,7 @@ type Positive = F64 where 1e-6 <= it <= 1e6, "must be from 0.000001 to 1000000"
 type Bound = Printed where -1_000_000 <= it <= 1_000_000
 
 type Interval = [Bound; 2] where it[0] <= it[1], "must have its lower end first"
-type FolderName = Text where is_folder_name(it), "must be a folder's name, with no slash"
+type FolderName = Text where is_file_name(it), "must be a folder's name, with no slash"
 type Shape = List<Piece> where it.size > 0, "must have an ellipsoid"
 type Cameras = List<CameraEntry> where it.size > 0, "must have a camera"
 
@@ -47,7 +47,7 @@ data LimitsEntry is Json {
   wing_pitch: Interval,
 }
 
-fn is_folder_name(name: Str) -> Bool {
+pub fn is_file_name(name: Str) -> Bool {
   name != "" and name != "." and name != ".." and not name.has('/') and not name.has(0)
 }
 

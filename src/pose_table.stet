@@ -1,0 +1,62 @@
+// Poses as CSV, with a row for each frame and a column for each axis.
+import csv
+import ./pose { Axis, Limits, Part, Pose, Printed }
+import ./rig_file { is_file_name }
+
+const unknown = "unknown"
+
+pub data Row { frame: Text, pose: Pose }
+
+pub data BadTable { reason: Text }
+
+// Columns are found by name, and any others are ignored.
+pub fn decode(text: Str, limits: Limits) -> List<Row> {
+  var rows = List<Row>(), frames = Set<Text>()
+  {
+    var reader = csv.named_reader(text, ',')
+    while reader.next() {
+      row = read_row(reader, limits)
+      if frames.has(row.frame) { fail refusal(reader, "the frame has another row") }
+      frames.add(row.frame)
+      rows.push(row)
+    }
+  } catch csv.ParseError(e) {
+    fail BadTable { reason: "{e}" }
+  }
+
+  rows
+}
+
+fn read_row(reader: csv.Reader, limits: Limits) -> Row {
+  frame = cell(reader, "frame")
+  if not is_file_name(frame) {
+    fail refusal(reader, "frame must be a file's name, with no slash")
+  }
+
+  var pose = limits.middle()
+  for part in Part.all {
+    axes = part.axes()
+    if axes.all(axis => cell(reader, axis.name) == unknown) { continue }
+    pose = pose.including(part)
+    if not pose.has(part) { fail refusal(reader, "a wing is known, but the body isn't") }
+    for axis in axes {
+      value = Printed.read(cell(reader, axis.name))
+        else fail refusal(reader, "{axis.name} must be a number with at most 3 decimal places")
+      if not limits.range(axis).has(value.units) {
+        fail refusal(reader, "{axis.name} is outside the rig's limits")
+      }
+
+      pose.values[Int(axis)] = value.units
+    }
+  }
+
+  Row { frame, pose }
+}
+
+fn cell(reader: csv.Reader, column: Str) -> Text {
+  reader.get(column) else fail BadTable { reason: "there's no column named {column}" }
+}
+
+fn refusal(reader: csv.Reader, reason: Str) -> BadTable {
+  BadTable { reason: "line {reader.line}: {reason}" }
+}
