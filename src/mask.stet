@@ -103,4 +103,16 @@ pub fn Mask.is_black(self, x: Size, y: Size) -> Bool {
 
 pub fn Mask.black_count(self) -> Size { @tiles.sum(tile => tile.sum(word => word.count_ones())) }
 
+// Counts the pixels that are black in just one of two masks.
+pub simd fn Mask.differences(self, other: Mask) -> Size {
+  require @extent == other.extent
+
+  var count = 0
+  for i, tile in @tiles {
+    for k in 0..tile_height { count += (tile[k] ^ other.tiles[i][k]).count_ones() }
+  }
+
+  count
+}
+
 pub Mask is Equal

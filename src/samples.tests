@@ -1,4 +1,6 @@
 // Rigs and poses that several modules' tests share.
+import random { Rng }
+import ./mask { Mask }
 import ./pose { Pose, axis_count, steps_per_unit }
 import ./rig { Rig }
 import ./rig_file
@@ -30,4 +32,34 @@ pub fn pose_of(units: [F64; axis_count]) -> Pose {
 
 pub fn hovering() -> Pose {
   pose_of([0.2, -0.1, 0.1, 30.0, 45.0, 5.0, 25.0, 10.0, 50.0, -15.0, -5.0, 120.0])
+}
+
+pub fn any_pose(rig: Rig, edit rng: Rng) -> Pose {
+  var whole = hovering()
+  for i, range in rig.limits.ranges {
+    whole.values[i] = range.low + rng.below(range.high - range.low + 1)
+  }
+
+  whole
+}
+
+// Flips about one pixel in every `period`.
+pub fn speckled(masks: [Mask], period: Int, edit rng: Rng) -> List<Mask> {
+  masks.map(
+    mask => Mask.of_pixels(mask.extent, (x, y) => mask.is_black(x, y) != (rng.below(period) == 0))
+  )
+}
+
+// The score in the spec's words: it looks at every pixel of every camera, one at a time.
+pub fn plain_score(silhouettes: [Mask], drawn: [Mask]) -> Int {
+  var count = 0
+  for i, silhouette in silhouettes {
+    for y in 0..silhouette.extent.height {
+      for x in 0..silhouette.extent.width {
+        if silhouette.is_black(x, y) != drawn[i].is_black(x, y) { count += 1 }
+      }
+    }
+  }
+
+  count
 }

@@ -1,0 +1,115 @@
+// Counts the pixels in which a trial differs from the silhouettes, a word at a time.
+//
+// A search moves some parts while the rest stay still. Those are drawn once, as a backdrop. A trial
+// is then drawn a tile at a time and compared while it's still in registers, and only where it is.
+import ./mask { Mask, Tile, tile_height }
+import ./raster { Area, Ellipse, area_of, draw_tile }
+import ./rig { Views }
+
+// Returns the number of pixels that differ, across all cameras.
+pub fn mismatches(silhouettes: [Mask], drawn: [Mask]) -> Size {
+  require silhouettes.size == drawn.size
+
+  var total = 0
+  for i, silhouette in silhouettes { total += silhouette.differences(drawn[i]) }
+  total
+}
+
+// `open` has the pixels that the backdrop leaves white, which are all that a trial can change.
+// `missed` has those of them that are black in the silhouette.
+type Cell { open: Tile, missed: Tile }
+
+// One camera's silhouette and backdrop.
+type Target {
+  columns: Size,
+  cells: List<Cell>,
+  // A summed-area table. For each corner of a tile, it counts the missed pixels above and left.
+  missed_before: List<Int>,
+}
+
+simd fn Target.new(silhouette: Mask, backdrop: Mask) -> Target {
+  require silhouette.extent == backdrop.extent
+
+  extent = silhouette.extent
+  columns = extent.columns()
+  var cells = List<Cell>(), missed_before = List.filled(columns + 1, 0)
+  cells.reserve(extent.bands() * columns)
+  for band in 0..extent.bands() {
+    var missed_in_band = 0
+    missed_before.push(0)
+    for column in 0..columns {
+      (black, covered) = (silhouette.tile(band, column), backdrop.tile(band, column))
+      var cell = Cell { open: extent.pixels_of_tile(band, column), missed: black }
+      for k in 0..tile_height {
+        cell.open[k] &= ~covered[k]
+        cell.missed[k] &= ~covered[k]
+        missed_in_band += cell.missed[k].count_ones()
+      }
+
+      cells.push(cell)
+      missed_before.push(missed_before[band * (columns + 1) + column + 1] + missed_in_band)
+    }
+  }
+
+  Target { columns, cells, missed_before }
+}
+
+fn Target.missed_in(self, area: Area) -> Int {
+  if area.is_empty() { return 0 }
+  above = @missed_before[Int(area.top) * (@columns + 1)..]
+  below = @missed_before[Int(area.bottom) * (@columns + 1)..]
+  below[area.right] - below[area.left] - above[area.right] + above[area.left]
+}
+
+// Counts the open pixels that are wrong in one band of an area, once the ellipses are drawn.
+inline fn Target.wrong_in_band(self, ellipses: [Ellipse], area: Area, band: Int) -> Size {
+  var counts = [u64(0); tile_height]
+  for column in Int(area.left)..Int(area.right) {
+    drawn = draw_tile(ellipses, band, column)
+    cell = @cells[band * @columns + column]
+
+    // These can't wrap, as a row has under 65,536 pixels. A guard would keep them out of vectors.
+    for k in 0..tile_height {
+      counts[k] +%= u64(((drawn[k] & cell.open[k]) ^ cell.missed[k]).count_ones())
+    }
+  }
+
+  var total: u64 = 0
+  for k in 0..tile_height { total +%= counts[k] }
+  Size(total)
+}
+
+// Adds the trial's wrong pixels to a count, and stops early if that reaches the limit.
+simd fn Target.count_up_to(self, ellipses: [Ellipse], start: Int, limit: Int) -> Int {
+  area = area_of(ellipses)
+  var count = start
+  for band in Int(area.top)..Int(area.bottom) {
+    if count >= limit { break }
+    count += @wrong_in_band(ellipses, area, band)
+  }
+
+  count
+}
+
+pub type Scorer { targets: List<Target>, backdrop_score: Size }
+
+pub fn Scorer.new(silhouettes: [Mask], backdrop: [Mask]) -> Scorer {
+  Scorer {
+    targets: List.filled_by(silhouettes.size, i => Target(silhouettes[i], backdrop[i])),
+    backdrop_score: mismatches(silhouettes, backdrop),
+  }
+}
+
+// Returns the score of the backdrop with a trial drawn over it, or none unless that's below
+// `limit`.
+//
+// The count starts with every mismatch that the trial can't mend, in all of the cameras. From there
+// it only grows, so a trial can be abandoned as soon as it reaches the limit.
+pub fn Scorer.score_below(self, views: Views, limit: Int) -> Int? {
+  require views.size == @targets.size
+
+  var count: Int = @backdrop_score
+  for i, target in @targets { count -= target.missed_in(area_of(views[i])) }
+  for i, target in @targets { count = target.count_up_to(views[i], count, limit) }
+  if count < limit { count } else { none }
+}

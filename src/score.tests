@@ -1,0 +1,32 @@
+import random
+import ./pose { Part }
+import ./samples { any_pose, fly_json, hovering, plain_score, rig_of, speckled }
+
+test "a score is exact, and is withheld just when it isn't below the limit" (
+  seed: u32,
+  is_moving: [Bool; 3],
+  period: u8,
+) {
+  var rng = random.new(seed)
+
+  // The fly may be partly or wholly outside an image.
+  rig = rig_of(fly_json().replace("[-1.2, 1.2]", "[-4, 4]"))
+  silhouettes = speckled(rig.draw(any_pose(rig, edit rng)), Int(period) + 1, edit rng)
+  trial = any_pose(rig, edit rng)
+  exact = plain_score(silhouettes, rig.draw(trial))
+  expect mismatches(silhouettes, rig.draw(trial)) == exact
+
+  scorer = Scorer(silhouettes, rig.draw(trial, Part.all.filter(part => not is_moving[Int(part)])))
+  var views = rig.empty_views()
+  rig.project(trial, Part.all.filter(part => is_moving[Int(part)]), edit views)
+  for limit in [Int.max_value(), exact + 1] { expect scorer.score_below(views, limit) == exact }
+  for limit in [exact, exact / 2, 0] { expect scorer.score_below(views, limit) is none }
+}
+
+test "the true pose scores 0" {
+  rig = samples.fly()
+  scorer = Scorer(rig.draw(hovering()), rig.draw(hovering(), [:body]))
+  var views = rig.empty_views()
+  rig.project(hovering(), [:left_wing, :right_wing], edit views)
+  expect scorer.score_below(views, 1) == 0
+}
