@@ -60,13 +60,19 @@ pub data Range { low: Value, high: Value, is_circle: Bool } where low <= high
 pub fn Range.has(self, value: Int) -> Bool { @low <= value <= @high }
 
 // Brings a value into the range, by going around a circle or else by stopping at an end.
-pub fn Range.confine(self, value: Value) -> Value {
+pub fn Range.confine(self, value: Int) -> Value {
   claim @low <= result <= @high
   claim if @low <= value <= @high { result == value }
 
   if @has(value) { return value }
   if @is_circle and @low < @high { return @low + (value - @low).floor_mod(@high - @low) }
   value.clamp(@low, @high)
+}
+
+// Returns the step from one value to another. On a circle, that's the shorter way around.
+pub fn Range.way(self, from: Value, to: Value) -> Int {
+  if not @is_circle { return to - from }
+  (to - from + full_turn / 2).floor_mod(full_turn) - full_turn / 2
 }
 
 pub data Limits { ranges: [Range; axis_count] }

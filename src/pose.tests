@@ -3,6 +3,7 @@ test "a circle wraps around, and any other range stops at its ends" {
   expect circle.confine(190_000) == -170_000 and circle.confine(-541_000) == 179_000
   arc = Range { low: 0, high: 90_000, is_circle: false }
   expect arc.confine(-1) == 0 and arc.confine(400_000) == 90_000 and arc.confine(7) == 7
+  expect circle.way(170_000, -170_000) == 20_000 and arc.way(90_000, 0) == -90_000
 }
 
 test "a pose with no body has no wings" {

@@ -1,0 +1,129 @@
+// Looks for a better pose. It scatters trials at random, keeps the best few as a population, and
+// then breeds those by differential evolution.
+//
+// Both steps only ask whether a trial beats some score that's already known, and forget a trial
+// that doesn't. That's why one can be abandoned early without changing what happens next.
+import random { Rng }
+import ./mask { Mask }
+import ./pose { Axis, Part, Pose, Range, Value, axis_count }
+import ./rig { Rig, Views }
+import ./score { Scorer }
+
+pub data Scored { pose: Pose, score: Int }
+
+pub data Plan {
+  // The wings go wherever the body does, so they can't be still while it moves.
+  moving: List<Part>,
+  // How far from the start the scattered trials may be, along each axis.
+  spread: [Size; axis_count],
+  scattered: Size,
+  population: Size,
+  generations: Size,
+} where population >= 1
+
+// The search of one frame.
+pub type Search {
+  rig: read Rig,
+  silhouettes: [Mask],
+  abandons_early: Bool,
+  rng: Rng,
+  pub readonly trials: Int = 0,
+}
+
+// Every search has the same seed, so its answer depends on nothing but its inputs.
+pub fn Search.new(rig: Rig, silhouettes: [Mask], abandons_early: Bool) -> Search {
+  Search { rig, silhouettes, abandons_early, rng: random.new(1) }
+}
+
+// What the trials of one plan share.
+type Stage { moving: List<Part>, axes: List<Axis>, scorer: Scorer, views: Views }
+
+// Returns the best pose that the plan finds, which is never worse than `start`.
+pub fn Search.improve(edit self, start: Pose, plan: Plan) -> Scored {
+  still = Part.all.filter(part => not plan.moving.has(part))
+  if plan.moving.has(:body) and still.any(part => start.has(part)) {
+    panic("a wing can't be still while the body moves")
+  }
+
+  var stage = Stage {
+    moving: plan.moving,
+    axes: Axis.all.filter(axis => plan.moving.has(axis.part) and start.has(axis.part)),
+    scorer: Scorer(@silhouettes, @rig.draw(start, still)),
+    views: @rig.empty_views(),
+  }
+
+  var population = @scatter(edit stage, start, plan)
+  for _ in 0..plan.generations { @breed(edit stage, edit population) }
+  population[0]
+}
+
+// Returns the pose with its score, or none unless that's below the limit.
+fn Search.judge(edit self, edit stage: Stage, pose: Pose, limit: Int) -> Scored? {
+  @trials += 1
+  @rig.project(pose, stage.moving, edit stage.views)
+  score =
+    try stage.scorer.score_below(stage.views, if @abandons_early { limit } else { Int.max_value() })
+  if score < limit { Scored { pose, score } } else { none }
+}
+
+// Returns the best of the start and the trials around it, best first.
+fn Search.scatter(edit self, edit stage: Stage, start: Pose, plan: Plan) -> List<Scored> {
+  var best = List<Scored>()
+  for i in 0..=plan.scattered {
+    var trial = start
+    if i > 0 {
+      for axis in stage.axes {
+        trial.values[Int(axis)] =
+          near(start.value(axis), plan.spread[Int(axis)], @rig.limits.range(axis), edit @rng)
+      }
+    }
+
+    limit = if best.size < plan.population { Int.max_value() } else { best[best.size - 1].score }
+    scored = @judge(edit stage, trial, limit) else continue
+    best.insert(best.partition_point(other => other.score <= scored.score), scored)
+    best.truncate(plan.population)
+  }
+
+  best
+}
+
+// Picks evenly among the values of a range that are within `spread` of `center`.
+fn near(center: Value, spread: Size, range: Range, edit rng: Rng) -> Value {
+  if range.is_circle {
+    reach = min(spread, (range.high - range.low) / 2)
+    return range.confine(center - reach + rng.below(2 * reach + 1))
+  }
+
+  low = max(center - spread, range.low)
+  low + rng.below(min(center + spread, range.high) - low + 1)
+}
+
+// A child takes this share of its axes from the mutation, and the rest from its parent.
+const crossover = 0.9
+
+// Gives each member one child, which replaces it unless it's worse. A child steps toward one of the
+// leaders, and also by the difference between two members. So the steps shrink as the population
+// gathers, and they follow valleys such as a roll of the body that the wings undo.
+fn Search.breed(edit self, edit stage: Stage, edit population: List<Scored>) {
+  for i in 0..population.size {
+    parent = population[i]
+    leader = population[@rng.below(population.size.ceil_div(4))].pose
+    from = population[@rng.below(population.size)].pose
+    to = population[@rng.below(population.size)].pose
+    weight = 0.4 + 0.6 * @rng.float()
+    var child = copy parent.pose
+    for axis in stage.axes {
+      if not @rng.chance(crossover) { continue }
+      range = @rig.limits.range(axis)
+      way = range.way(child.value(axis), leader.value(axis))
+        + range.way(from.value(axis), to.value(axis))
+      step = (weight * F64(way)).round().to_int() else panic("a step is finite")
+      child.values[Int(axis)] = range.confine(child.value(axis) + step)
+    }
+
+    // A tie goes to the child, so that the population can cross ground where no pixel changes.
+    if @judge(edit stage, child, parent.score + 1) is some(scored) { population[i] = scored }
+  }
+
+  population.sort_by(member => member.score)
+}
