@@ -23,7 +23,7 @@ pub data Plan {
 
 // The search of one frame.
 pub type Search {
-  rig: read Rig,
+  pub readonly rig: read Rig,
   silhouettes: [Mask],
   abandons_early: Bool,
   rng: Rng,

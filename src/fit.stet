@@ -1,0 +1,111 @@
+// Fits a whole pose to one frame's silhouettes, by a series of searches.
+//
+// Twelve numbers are too many to search at once. So an attempt places the body, then each wing, and
+// only then moves them together. The best of several attempts is polished.
+import arrays
+import ./insect
+import ./locate { locate }
+import ./mask { Mask }
+import ./pose { Axis, Part, Pose, steps_per_unit }
+import ./rig { Rig }
+import ./search { Plan, Scored, Search }
+
+pub type Attempts = Int where it >= 1
+
+pub data Settings { attempts: Attempts, abandons_early: Bool }
+
+pub data Fit { pose: Pose, score: Int, trials: Int }
+
+// How widely and how long each kind of search goes. Its trials are scattered over a share of the
+// insect's reach, and over some degrees. The numbers were tuned on random poses of the example.
+table Pass | share: F64 | degrees: Size | scattered: Size | population: Size | generations: Size {
+  body     | 0.25       | 360           | 300             | 20               | 20
+  wing     | 0.0        | 360           | 250             | 12               | 16
+  rough    | 0.04       | 15            | 48              | 24               | 45
+  closer   | 0.02       | 8             | 48              | 24               | 25
+  fine     | 0.005      | 3             | 64              | 32               | 70
+}
+
+const max_polishing_rounds = 6
+
+pub fn fit(rig: Rig, silhouettes: [Mask], settings: Settings) -> Fit {
+  var search = Search(rig, silhouettes, settings.abandons_early)
+  start = starting_pose(rig, silhouettes)
+  var best = attempt(edit search, start, 0)
+  for number in 1..settings.attempts {
+    found = attempt(edit search, start, number)
+    if found.score < best.score { best = found }
+  }
+
+  best = polish(edit search, best)
+  Fit { pose: best.pose, score: best.score, trials: search.trials }
+}
+
+fn starting_pose(rig: Rig, silhouettes: [Mask]) -> Pose {
+  var start = rig.limits.middle().including(:body)
+  place = locate(rig.cameras, silhouettes, insect.body_frame(start).at) * F64(steps_per_unit)
+  for (axis, value) in [(Axis.x, place.x), (Axis.y, place.y), (Axis.z, place.z)] {
+    range = rig.limits.range(axis)
+    start.values[Int(axis)] = value.to_int_clamped(range.low, range.high)
+  }
+
+  start
+}
+
+fn attempt(edit search: Search, take start: Pose, number: Size) -> Scored {
+  // A body is too round to show its roll, and left to itself it picks the same wrong one each time.
+  // So each attempt assumes a roll until it has wings. Steps of the golden ratio spread those
+  // evenly, however many attempts there are.
+  rolls = search.rig.limits.range(:roll)
+  per_mille = (500 + 618 * (number % 1000)) % 1000
+  start.values[Int(Axis.roll)] = rolls.low + (rolls.high - rolls.low) * per_mille / 1000
+  var body_plan = plan(search.rig, :body, [:body])
+  body_plan.spread[Int(Axis.roll)] = 0
+
+  var best = search.improve(start, body_plan)
+  for pass in [Pass.rough, Pass.closer] {
+    best = place_wings(edit search, best, number)
+    best = search.improve(best.pose, plan(search.rig, pass, Part.all))
+  }
+
+  best
+}
+
+fn polish(edit search: Search, take best: Scored) -> Scored {
+  for round in 0..max_polishing_rounds {
+    before = best.score
+    best = place_wings(edit search, best, round)
+    for pass in [if round % 2 == 0 { Pass.rough } else { Pass.closer }, Pass.fine] {
+      best = search.improve(best.pose, plan(search.rig, pass, Part.all))
+    }
+
+    if best.score == before { break }
+  }
+
+  best
+}
+
+// Searches each wing's whole range. A wing is left out for as long as it explains nothing, so that
+// it can't drag the body along. The first one may take the other's pixels, so they take turns.
+fn place_wings(edit search: Search, take best: Scored, turn: Size) -> Scored {
+  wings = [Part.left_wing, Part.right_wing]
+  for wing in [wings[turn % 2], wings[1 - turn % 2]] {
+    found = search.improve(best.pose.including(wing), plan(search.rig, :wing, [wing]))
+    if found.score < best.score { best = found }
+  }
+
+  best
+}
+
+fn plan(rig: Rig, pass: Pass, moving: [Part]) -> Plan {
+  millimeters = rig.insect.reach() * pass.share
+  length = (millimeters * F64(steps_per_unit)).ceil().to_int() else panic("a rig is finite")
+  angle = pass.degrees * steps_per_unit
+  Plan {
+    moving: copy moving,
+    spread: arrays.map(Axis.all, axis => Size(if axis.is_angle { angle } else { length })),
+    scattered: pass.scattered,
+    population: pass.population,
+    generations: pass.generations,
+  }
+}
