@@ -3,6 +3,7 @@
 // Twelve numbers are too many to search at once. So an attempt places the body, then each wing, and
 // only then moves them together. The best of several attempts is polished.
 import arrays
+import ./evidence { MinPixels, score_of, shown_parts }
 import ./insect
 import ./locate { locate }
 import ./mask { Mask }
@@ -12,7 +13,7 @@ import ./search { Plan, Scored, Search }
 
 pub type Attempts = Int where it >= 1
 
-pub data Settings { attempts: Attempts, abandons_early: Bool }
+pub data Settings { attempts: Attempts, min_pixels: MinPixels, abandons_early: Bool }
 
 pub data Fit { pose: Pose, score: Int, trials: Int }
 
@@ -38,7 +39,14 @@ pub fn fit(rig: Rig, silhouettes: [Mask], settings: Settings) -> Fit {
   }
 
   best = polish(edit search, best)
-  Fit { pose: best.pose, score: best.score, trials: search.trials }
+  var pose = shown_parts(rig, silhouettes, best.pose, settings.min_pixels)
+  if pose != best.pose and pose.has(:body) {
+    // A wing that has just been left out may have pulled the rest out of place.
+    best = search.improve(pose, plan(rig, :fine, Part.all))
+    pose = shown_parts(rig, silhouettes, best.pose, settings.min_pixels)
+  }
+
+  Fit { pose, score: score_of(rig, silhouettes, pose), trials: search.trials }
 }
 
 fn starting_pose(rig: Rig, silhouettes: [Mask]) -> Pose {

@@ -1,7 +1,9 @@
 import random
-import ./samples { fly, fly_json, hovering, plain_score, rig_of, speckled }
+import ./samples {
+  beetle_json, fly, fly_json, hovering, left_wing_folded, plain_score, rig_of, speckled,
+}
 
-const brief = Settings { attempts: 2, abandons_early: true }
+const brief = Settings { attempts: 2, min_pixels: 27, abandons_early: true }
 
 fn expect_near(found: Pose, truth: Pose, degrees: F64) {
   for axis in Axis.all {
@@ -27,4 +29,32 @@ test "a tethered body stays where the rig pins it" {
   found = fit(rig, rig.draw(truth), brief)
   expect found.pose.values[..4] == [0, 0, 0, 30_000]
   expect_near(found.pose, truth, 2.0)
+}
+
+test "a wing that's hidden in every view is unknown, and the other is still found" {
+  set_time_limit(120s)
+  rig = rig_of(beetle_json())
+  truth = left_wing_folded()
+
+  // The real body may be larger than its model, which leaves a rim for a wing to explain.
+  real = rig_of(beetle_json().replace("1.7, 1.1, 1.2", each("1.7, 1.1, 1.2", "1.73, 1.13, 1.22")))
+  expect real.draw(truth) == real.draw(truth.without(:left_wing))
+  var rng = random.new(1)
+  silhouettes = speckled(real.draw(truth), each(30, 1_000_000), edit rng)
+  found = fit(rig, silhouettes, brief)
+  expect found.pose.is_known == [true, false, true]
+  expect found.score == plain_score(silhouettes, rig.draw(found.pose))
+  for axis in Part.right_wing.axes() {
+    expect found.pose.units(axis).is_near(truth.units(axis), 4.0)
+  }
+}
+
+test "nothing is known of a frame with no insect" {
+  set_time_limit(120s)
+  rig = fly()
+  var rng = random.new(1)
+  silhouettes = speckled(rig.draw(hovering().without(:body)), each(30, 1_000_000), edit rng)
+  found = fit(rig, silhouettes, brief)
+  expect not Part.all.any(part => found.pose.has(part))
+  expect found.score == silhouettes.sum(silhouette => silhouette.black_count())
 }

@@ -63,3 +63,16 @@ pub fn plain_score(silhouettes: [Mask], drawn: [Mask]) -> Int {
 
   count
 }
+
+// The fly with a body so broad that it hides a wing that's swung far back.
+pub fn beetle_json() -> Text {
+  fly_json().replace(
+    `[-1, 0, -0.12], "radii": [0.75, 0.38, 0.38]`,
+    `[-1.1, 0, 0], "radii": [1.7, 1.1, 1.2]`,
+  )
+}
+
+// The beetle's left wing is hidden in this pose, and its right wing is spread.
+pub fn left_wing_folded() -> Pose {
+  pose_of([0.6, 0.3, 0.9, 30.0, 20.0, 5.0, -88.0, -38.0, 90.0, 30.0, 10.0, 60.0])
+}

@@ -1,0 +1,26 @@
+import ./samples { beetle_json, fly, fly_json, hovering, left_wing_folded, rig_of }
+
+test "a hidden wing is unknown even when it's where it really is" {
+  rig = rig_of(beetle_json())
+  truth = left_wing_folded()
+  expect shown_parts(rig, rig.draw(truth), truth, 1) == truth.without(:left_wing)
+}
+
+test "a wing is known from exactly the least number of pixels" {
+  rig = fly()
+  silhouettes = rig.draw(hovering())
+  wing = each(Part.left_wing, Part.right_wing)
+  alone = Pose { ..hovering(), is_known: [true, wing is :left_wing, wing is :right_wing] }
+  pixels = samples.plain_score(rig.draw(alone), rig.draw(alone, [:body]))
+  expect pixels_explained(rig, silhouettes, alone, wing) == pixels
+  expect shown_parts(rig, silhouettes, alone, pixels).has(wing)
+  expect not shown_parts(rig, silhouettes, alone, pixels + 1).has(wing)
+}
+
+test "of two wings in the same place, one is kept" {
+  rig = rig_of(fly_json().replace("[0.05, 0.33, 0.28]", "[0.05, 0, 0.28]"))
+  clapped = samples.pose_of([0.0, 0.0, 0.0, 30.0, 45.0, 0.0, -90.0, 9.0, 90.0, -90.0, 9.0, 90.0])
+  expect shown_parts(rig, rig.draw(clapped), clapped, 27).is_known == [true, false, true]
+}
+
+expect usual_min_pixels(fly()) == 27
