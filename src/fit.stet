@@ -3,7 +3,7 @@
 // Twelve numbers are too many to search at once. So an attempt places the body, then each wing, and
 // only then moves them together. The best of several attempts is polished.
 import arrays
-import ./evidence { MinPixels, score_of, shown_parts }
+import ./evidence { MinPixels, pixels_explained, score_of, shown_parts }
 import ./insect
 import ./locate { locate }
 import ./mask { Mask }
@@ -15,7 +15,8 @@ pub type Attempts = Int where it >= 1
 
 pub data Settings { attempts: Attempts, min_pixels: MinPixels, abandons_early: Bool }
 
-pub data Fit { pose: Pose, score: Int, trials: Int }
+// `left_pixels` and `right_pixels` say how much worse the score would be without each wing.
+pub data Fit { pose: Pose, score: Int, left_pixels: Int, right_pixels: Int, trials: Int }
 
 // How widely and how long each kind of search goes. Its trials are scattered over a share of the
 // insect's reach, and over some degrees. The numbers were tuned on random poses of the example.
@@ -46,7 +47,13 @@ pub fn fit(rig: Rig, silhouettes: [Mask], settings: Settings) -> Fit {
     pose = shown_parts(rig, silhouettes, best.pose, settings.min_pixels)
   }
 
-  Fit { pose, score: score_of(rig, silhouettes, pose), trials: search.trials }
+  Fit {
+    pose,
+    score: score_of(rig, silhouettes, pose),
+    left_pixels: pixels_explained(rig, silhouettes, pose, :left_wing),
+    right_pixels: pixels_explained(rig, silhouettes, pose, :right_wing),
+    trials: search.trials,
+  }
 }
 
 fn starting_pose(rig: Rig, silhouettes: [Mask]) -> Pose {
@@ -60,17 +67,18 @@ fn starting_pose(rig: Rig, silhouettes: [Mask]) -> Pose {
   start
 }
 
-fn attempt(edit search: Search, take start: Pose, number: Size) -> Scored {
+fn attempt(edit search: Search, start: Pose, number: Size) -> Scored {
   // A body is too round to show its roll, and left to itself it picks the same wrong one each time.
   // So each attempt assumes a roll until it has wings. Steps of the golden ratio spread those
   // evenly, however many attempts there are.
   rolls = search.rig.limits.range(:roll)
   per_mille = (500 + 618 * (number % 1000)) % 1000
-  start.values[Int(Axis.roll)] = rolls.low + (rolls.high - rolls.low) * per_mille / 1000
+  var rolled = copy start
+  rolled.values[Int(Axis.roll)] = rolls.low + (rolls.high - rolls.low) * per_mille / 1000
   var body_plan = plan(search.rig, :body, [:body])
   body_plan.spread[Int(Axis.roll)] = 0
 
-  var best = search.improve(start, body_plan)
+  var best = search.improve(rolled, body_plan)
   for pass in [Pass.rough, Pass.closer] {
     best = place_wings(edit search, best, number)
     best = search.improve(best.pose, plan(search.rig, pass, Part.all))

@@ -1,7 +1,12 @@
 // The wingpose command. This is the only module that touches files.
 import cli
+import cores
 import io
 import system
+import ./camera { Camera }
+import ./evidence { MinPixels }
+import ./fit { Attempts, Settings }
+import ./mask { Mask }
 import ./pbm
 import ./pose_table
 import ./rig { Rig }
@@ -11,13 +16,21 @@ import ./rig_file
 data Options { command: Command }
 
 type Command =
+  | fit(rig: cli.File, masks: cli.File, FitOptions)    // print the best pose found for each frame
   | draw(rig: cli.File, poses: cli.File, DrawOptions)  // draw the silhouettes of a table of poses
+
+data FitOptions {
+  attempts: Attempts = 8,  // how many times to start each frame's search afresh
+  min_pixels: MinPixels?,  // a wing that explains fewer pixels is unknown (default: a tenth of it)
+  no_abandon: Bool,  // count every trial to the end, which is slower and gives the same answers
+}
 
 data DrawOptions {
   out: cli.File,  // the folder for the masks, which are saved as CAMERA/FRAME.pbm
 }
 
 Options is cli.Cli { command as "COMMAND" }
+FitOptions is cli.Cli { attempts as "--attempts N", min_pixels as "--min-pixels N" }
 DrawOptions is cli.Cli { out as "--out MASKS" }
 
 // An input was read, but isn't what it should be.
@@ -30,19 +43,83 @@ fn read_rig(file: Path) -> Rig {
   rig_file.decode(text) catch e { fail bad_input(file, e.reason) }
 }
 
+// Returns the frames' names, shortest first, so that 9 comes before 10.
+fn list_frames(rig: Rig, masks: Path) -> List<Text> {
+  by_camera = rig.cameras.map(
+    camera => Set.of(io.list_names("{masks}/{camera.name}").filter_map(name => frame_of(name)))
+  )
+  var all = Set<Text>()
+  for frames in by_camera { all.add_all(frames) }
+  if all.is_empty() {
+    fail bad_input(masks, "the cameras' folders have no .pbm files")
+  }
+
+  ordered = all.keys().sorted_by(frame => (frame.size, frame[..]))
+  for i, camera in rig.cameras {
+    if ordered.first_where(frame => not by_camera[i].has(frame)) is some(frame) {
+      fail bad_input(masks, "camera {camera.name} has no mask for frame {frame}")
+    }
+  }
+
+  ordered
+}
+
+// Hidden files aren't frames. macOS leaves one beside each file that it copies to some disks.
+fn frame_of(file_name: Str) -> Text? {
+  if file_name.starts_with(".") { return none }
+  try file_name.strip_suffix(".pbm")
+}
+
+fn mask_file(masks: Path, camera: Camera, frame: Str) -> Path {
+  "{masks}/{camera.name}/{frame}.pbm"
+}
+
+fn read_mask(file: Path, camera: Camera) -> Mask {
+  bytes = io.read(file)
+  mask = pbm.decode(bytes) catch damage { fail bad_input(file, damage.message) }
+  if mask.extent != camera.extent {
+    fail bad_input(file, "it's {mask.extent}, but its camera is {camera.extent}")
+  }
+
+  mask
+}
+
+// Fits frames on all cores, and prints each one's row as soon as those before it are done.
+fn fit_frames(rig: Rig, masks: Path, options: FitOptions) {
+  settings = Settings {
+    attempts: options.attempts,
+    min_pixels: options.min_pixels else evidence.usual_min_pixels(rig),
+    abandons_early: not options.no_abandon,
+  }
+
+  frames = list_frames(rig, masks)
+  io.write_stdout(pose_table.report_header())
+  cores.fold(
+    frames,
+    :in_order,
+    (),
+    frame => {
+      silhouettes = rig.cameras.map(camera => read_mask(mask_file(masks, camera, frame), camera))
+      pose_table.report_row(frame, fit.fit(rig, silhouettes, settings))
+    },
+    (edit _, take row) => io.write_stdout(row),
+  )
+}
+
 fn draw(rig: Rig, poses: Path, out: Path) {
   text = io.read_text(poses)
   rows = pose_table.decode(text, rig.limits) catch e { fail bad_input(poses, e.reason) }
   for camera in rig.cameras { io.make_folders("{out}/{camera.name}", durable: false) }
   for row in rows {
     for i, mask in rig.draw(row.pose) {
-      io.save("{out}/{rig.cameras[i].name}/{row.frame}.pbm", pbm.encode(mask), durable: false)
+      io.save(mask_file(out, rig.cameras[i], row.frame), pbm.encode(mask), durable: false)
     }
   }
 }
 
 fn run(command: Command) {
   match command {
+    :fit(rig, masks, options) => fit_frames(read_rig(rig.path()), masks.path(), options)
     :draw(rig, poses, options) => draw(read_rig(rig.path()), poses.path(), options.out.path())
   }
 }

@@ -1,6 +1,10 @@
 // These tests run the real main on a simulated machine.
+import csv
+import random
 import server/scenarios { CommandResult, read_file_bytes, run_command, write_file }
-import ./samples { fly, fly_json, hovering }
+import ./samples {
+  any_pose, beetle_json, fly, fly_json, hovering, left_wing_folded, plain_score, rig_of, speckled,
+}
 
 const columns = "frame,x,y,z,yaw,pitch,roll,left_stroke,left_elevation,left_pitch,"
   + "right_stroke,right_elevation,right_pitch"
@@ -35,5 +39,98 @@ test "a bad rig or table is named" with scenarios {
     write_file("rig.json", fly_json().replace("top", "side"))
     expect run_command("draw rig.json poses.csv --out masks")
       == refused(1, "rig.json: two cameras are named side")
+  })
+}
+
+fn write_frame(frame: Str, silhouettes: [Mask]) {
+  for i, name in ["front", "side", "top"] {
+    write_file("masks/{name}/{frame}.pbm", pbm.encode(silhouettes[i]))
+  }
+}
+
+// Returns the cells of each row of the report, after its header.
+fn fitted(options: Str) -> List<List<Text>> {
+  run = run_command("fit rig.json masks --attempts 1 {options}".trim())
+  expect run.exit_code == 0 and run.stderr == ""
+  copy csv.rows(run.stdout, ',')[1..]
+}
+
+test "a printed score is that of the printed pose, with or without abandoning" (seed: u32)
+    with scenarios {
+  var rng = random.new(seed)
+  rig = fly()
+  silhouettes = speckled(rig.draw(any_pose(rig, edit rng)), 40, edit rng)
+  with_tool(() => {
+    write_frame("1", silhouettes)
+    run = run_command("fit rig.json masks --attempts 1")
+    expect run_command("fit rig.json masks --attempts 1 --no-abandon") == run
+
+    // Reading it back also refuses any value that's outside the limits.
+    printed = pose_table.decode(run.stdout, rig.limits)[0].pose
+    expect csv.rows(run.stdout, ',')[1][1] == "{plain_score(silhouettes, rig.draw(printed))}"
+  })
+}
+
+test "frames come in order, and don't affect each other" with scenarios {
+  set_time_limit(120s)
+  with_tool(() => {
+    write_frame("10", fly().draw(hovering()))
+    alone = fitted("")
+    write_frame("9", fly().draw(hovering().without(:body)))
+    write_frame("11", fly().draw(hovering()))
+    write_file("masks/top/notes.txt", "")
+    write_file("masks/top/._9.pbm", "")
+    rows = fitted("")
+    expect rows.map(row => row[0]) == ["9", "10", "11"]
+    expect rows[0][1] == "0" and rows[0][2..14].all(cell => cell == "unknown")
+    expect rows[1] == alone[0] and rows[2][1..] == alone[0][1..]
+  })
+}
+
+test "a hidden wing is printed as unknown" with scenarios {
+  set_time_limit(120s)
+  with_tool(() => {
+    write_file("rig.json", beetle_json())
+    write_frame("1", rig_of(beetle_json()).draw(left_wing_folded()))
+    expect fitted("")[0][2..14].map(cell => cell == "unknown")
+      == List.filled_by(12, i => 6 <= i < 9)
+    expect fitted("--min-pixels 2000")[0][2..14].map(cell => cell == "unknown")
+      == List.filled_by(12, i => i >= 6)
+  })
+}
+
+test "a frame that a camera lacks is refused before any is fitted" with scenarios {
+  with_tool(() => {
+    expect run_command("fit rig.json masks") == refused(2, "masks/front: no such file or folder")
+    for name in ["front", "side", "top"] { write_file("masks/{name}/1.png", "") }
+    expect run_command("fit rig.json masks")
+      == refused(1, "masks: the cameras' folders have no .pbm files")
+    write_frame("1", fly().draw(hovering()))
+    write_file("masks/side/2.pbm", "")
+    expect run_command("fit rig.json masks")
+      == refused(1, "masks: camera front has no mask for frame 2")
+  })
+}
+
+test "a bad mask ends the report at its frame" with scenarios {
+  set_time_limit(120s)
+  (bytes, reason) = each(
+    ("P4 100 91 ", "it ends before its last pixel"),
+    ("P1 2 1 01", "it's 2 by 1, but its camera is 100 by 91"),
+  )
+  with_tool(() => {
+    write_frame("1", fly().draw(hovering()))
+    stdout = run_command("fit rig.json masks --attempts 1").stdout
+    for frame in ["2", "3"] { write_frame(frame, fly().draw(hovering())) }
+    write_file("masks/top/2.pbm", bytes)
+    expect run_command("fit rig.json masks --attempts 1")
+      == CommandResult { ..refused(1, "masks/top/2.pbm: {reason}"), stdout }
+  })
+}
+
+test "an option that's out of range is refused" with scenarios {
+  option = each("--attempts", "--min-pixels")
+  with_tool(() => {
+    expect run_command("fit rig.json masks {option} 0").exit_code == 2
   })
 }

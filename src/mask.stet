@@ -16,6 +16,10 @@ pub type Side = Int where 1 <= it <= 65_535
 // The size of an image, in pixels.
 pub data Extent { width: Side, height: Side }
 
+pub Extent is Shown {
+  fn text(self) -> Text { "{@width} by {@height}" }
+}
+
 pub fn Extent.columns(self) -> Size { (@width + tile_width - 1) / tile_width }
 
 pub fn Extent.bands(self) -> Size { (@height + tile_height - 1) / tile_height }

@@ -1,15 +1,42 @@
 // Poses as CSV, with a row for each frame and a column for each axis.
 import csv
+import ./fit { Fit }
 import ./pose { Axis, Limits, Part, Pose, Printed }
 import ./rig_file { is_file_name }
 
 const unknown = "unknown"
 
+pub fn report_header() -> Text {
+  line(
+    ["frame", "score"]
+      + Axis.all.map(axis => "{axis.name}")
+      + ["left_pixels", "right_pixels", "trials"]
+  )
+}
+
+pub fn report_row(frame: Str, fit: Fit) -> Text {
+  line(
+    ["{frame}", "{fit.score}"]
+      + Axis.all.map(axis => value_text(fit.pose, axis))
+      + ["{fit.left_pixels}", "{fit.right_pixels}", "{fit.trials}"]
+  )
+}
+
+fn value_text(pose: Pose, axis: Axis) -> Text {
+  if pose.has(axis.part) { Printed.units(pose.value(axis)).text() } else { unknown }
+}
+
+fn line(cells: [Text]) -> Text {
+  var writer = csv.Writer.for_programs(',', line_ending: :lf)
+  writer.write_row(cells)
+  writer.take_text()
+}
+
 pub data Row { frame: Text, pose: Pose }
 
 pub data BadTable { reason: Text }
 
-// Columns are found by name, and any others are ignored.
+// Columns are found by name, and any others are ignored, so a report can be read back.
 pub fn decode(text: Str, limits: Limits) -> List<Row> {
   var rows = List<Row>(), frames = Set<Text>()
   {

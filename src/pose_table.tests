@@ -1,4 +1,5 @@
-import ./samples { fly, hovering }
+import random
+import ./samples { any_pose, fly, hovering }
 
 const columns = "frame,x,y,z,yaw,pitch,roll,left_stroke,left_elevation,left_pitch,"
   + "right_stroke,right_elevation,right_pitch\n"
@@ -30,4 +31,24 @@ test "a bad table is refused" {
     == "line 2: right_pitch is outside the rig's limits"
   expect refusal_of(columns.replace("yaw", "heading") + row) == "there's no column named yaw"
   expect refusal_of(columns + "7,1\n").contains("line 2")
+}
+
+fn fit_of(pose: Pose) -> Fit {
+  Fit { pose, score: 3, left_pixels: 0, right_pixels: 40, trials: 9 }
+}
+
+test "a report has no angles for an unknown wing" {
+  expect report_row("a,b", fit_of(hovering().without(:left_wing)))
+    == `"a,b",3,0.200,-0.100,0.100,30.000,45.000,5.000,unknown,unknown,unknown,`
+      + "-15.000,-5.000,120.000,0,40,9\n"
+}
+
+test "a report reads back as the very pose that was scored" (seed: u32, is_known: [Bool; 3]) {
+  var rng = random.new(seed)
+  scored = Pose { ..any_pose(fly(), edit rng), is_known }
+  rows = decode(report_header() + report_row("1", fit_of(scored)), fly().limits)
+  for axis in Axis.all {
+    expect rows[0].pose.has(axis.part) == scored.has(axis.part)
+    if scored.has(axis.part) { expect rows[0].pose.value(axis) == scored.value(axis) }
+  }
 }
