@@ -8,6 +8,7 @@ import ./evidence { MinPixels }
 import ./fit { Attempts, Settings }
 import ./mask { Mask }
 import ./pbm
+import ./picture { picture }
 import ./pose_table
 import ./rig { Rig }
 import ./rig_file
@@ -20,6 +21,7 @@ type Command =
   | draw(rig: cli.File, poses: cli.File, DrawOptions)  // draw the silhouettes of a table of poses
 
 data FitOptions {
+  pictures: cli.File?,  // save FRAME.png in this folder, to show what each pose leaves unexplained
   attempts: Attempts = 8,  // how many times to start each frame's search afresh
   min_pixels: MinPixels?,  // a wing that explains fewer pixels is unknown (default: a tenth of it)
   no_abandon: Bool,  // count every trial to the end, which is slower and gives the same answers
@@ -30,7 +32,11 @@ data DrawOptions {
 }
 
 Options is cli.Cli { command as "COMMAND" }
-FitOptions is cli.Cli { attempts as "--attempts N", min_pixels as "--min-pixels N" }
+
+FitOptions is cli.Cli {
+  pictures as "--pictures FOLDER", attempts as "--attempts N", min_pixels as "--min-pixels N"
+}
+
 DrawOptions is cli.Cli { out as "--out MASKS" }
 
 // An input was read, but isn't what it should be.
@@ -84,6 +90,17 @@ fn read_mask(file: Path, camera: Camera) -> Mask {
   mask
 }
 
+// Returns the frame's row of the report.
+fn fit_frame(rig: Rig, masks: Path, pictures: Path?, frame: Str, settings: Settings) -> Text {
+  silhouettes = rig.cameras.map(camera => read_mask(mask_file(masks, camera, frame), camera))
+  found = fit.fit(rig, silhouettes, settings)
+  if pictures is some(folder) {
+    io.save("{folder}/{frame}.png", picture(rig, silhouettes, found.pose), durable: false)
+  }
+
+  pose_table.report_row(frame, found)
+}
+
 // Fits frames on all cores, and prints each one's row as soon as those before it are done.
 fn fit_frames(rig: Rig, masks: Path, options: FitOptions) {
   settings = Settings {
@@ -93,15 +110,14 @@ fn fit_frames(rig: Rig, masks: Path, options: FitOptions) {
   }
 
   frames = list_frames(rig, masks)
+  pictures = options.pictures?.path()
+  if pictures is some(folder) { io.make_folders(folder, durable: false) }
   io.write_stdout(pose_table.report_header())
   cores.fold(
     frames,
     :in_order,
     (),
-    frame => {
-      silhouettes = rig.cameras.map(camera => read_mask(mask_file(masks, camera, frame), camera))
-      pose_table.report_row(frame, fit.fit(rig, silhouettes, settings))
-    },
+    frame => fit_frame(rig, masks, pictures, frame, settings),
     (edit _, take row) => io.write_stdout(row),
   )
 }
