@@ -81,14 +81,39 @@ inline fn Target.wrong_in_band(self, ellipses: [Ellipse], area: Area, band: Int)
 
 // Adds the trial's wrong pixels to a count, and stops early if that reaches the limit.
 simd fn Target.count_up_to(self, ellipses: [Ellipse], start: Int, limit: Int) -> Int {
+  claim min(result, limit) == min(start + @wrong_in_area(ellipses), limit)
+
   area = area_of(ellipses)
   var count = start
   for band in Int(area.top)..Int(area.bottom) {
-    if count >= limit { break }
+    invariant count == start + @wrong_in_bands(ellipses, area, area.top, band)
+
+    if count >= limit {
+      proof range_list_join(area.top, band, area.bottom)
+      prove @wrong_in_bands(ellipses, area, band, area.bottom) >= 0
+      break
+    }
+
     count += @wrong_in_band(ellipses, area, band)
   }
 
   count
+}
+
+spec fn Target.wrong_in_area(self, ellipses: [Ellipse]) -> Int {
+  area = area_of(ellipses)
+  @wrong_in_bands(ellipses, area, area.top, area.bottom)
+}
+
+spec fn Target.wrong_in_bands(self, ellipses: [Ellipse], area: Area, from: Int, to: Int) -> Int {
+  claim result >= 0
+
+  range_list(from, to).sum(band => @band_for_proofs(ellipses, area, band) else 0)
+}
+
+// A proof reads a call that panics as none, so it needn't show that the vector code never does.
+fn Target.band_for_proofs(self, ellipses: [Ellipse], area: Area, band: Int) -> Size? {
+  @wrong_in_band(ellipses, area, band)
 }
 
 pub type Scorer { targets: List<Target>, backdrop_score: Size }
@@ -108,8 +133,36 @@ pub fn Scorer.new(silhouettes: [Mask], backdrop: [Mask]) -> Scorer {
 pub fn Scorer.score_below(self, views: Views, limit: Int) -> Int? {
   require views.size == @targets.size
 
+  // The limit never changes a score, and never hides one that's below it.
+  claim if result is some(score) { score == @full_count(views) and score < limit }
+  claim if result is none { @full_count(views) >= limit }
+
+  var count = @beyond_mending(views)
+  for i, target in @targets {
+    invariant min(count, limit) == min(@beyond_mending(views) + @wrong_in_cameras(views, i), limit)
+
+    count = target.count_up_to(views[i], count, limit)
+  }
+
+  if count < limit { count } else { none }
+}
+
+// Counts the backdrop's mismatches, less the missed pixels in the tiles where the trial is.
+fn Scorer.beyond_mending(self, views: Views) -> Int {
   var count: Int = @backdrop_score
   for i, target in @targets { count -= target.missed_in(area_of(views[i])) }
-  for i, target in @targets { count = target.count_up_to(views[i], count, limit) }
-  if count < limit { count } else { none }
+  count
+}
+
+// What the count comes to when no band of any camera is skipped.
+pub spec fn Scorer.full_count(self, views: Views) -> Int {
+  @beyond_mending(views) + @wrong_in_cameras(views, @targets.size)
+}
+
+spec fn Scorer.wrong_in_cameras(self, views: Views, cameras: Int) -> Int {
+  range_list(0, cameras).sum(i => if i < min(@targets.size, views.size) {
+    @targets[i].wrong_in_area(views[i])
+  } else {
+    0
+  })
 }
