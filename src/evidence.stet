@@ -18,6 +18,21 @@ pub fn pixels_explained(rig: Rig, silhouettes: [Mask], pose: Pose, part: Part) -
 
 // Leaves out each wing that explains too few pixels, and the whole insect if that does.
 pub fn shown_parts(rig: Rig, silhouettes: [Mask], pose: Pose, min_pixels: MinPixels) -> Pose {
+  claim every part: Part {
+    if result.has(part) {
+      pixels_explained(rig, silhouettes, result, part) >= min_pixels
+    }
+  }
+
+  // Nothing is moved or added, and nothing is left out of a pose whose parts all show.
+  claim result.values == pose.values
+  claim every part: Part {
+    if result.has(part) { pose.has(part) }
+  }
+
+  claim result == pose
+    or any part: Part { pixels_explained(rig, silhouettes, pose, part) < min_pixels }
+
   // Two wings that cover each other both seem useless, but one is needed once the other has gone.
   // So the weaker is judged first.
   left = pixels_explained(rig, silhouettes, pose, :left_wing)

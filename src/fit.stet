@@ -31,6 +31,20 @@ table Pass | share: F64 | degrees: Size | scattered: Size | population: Size | g
 const max_polishing_rounds = 6
 
 pub fn fit(rig: Rig, silhouettes: [Mask], settings: Settings) -> Fit {
+  claim result.score == score_of(rig, silhouettes, result.pose)
+  claim every part: Part {
+    if result.pose.has(part) {
+      score_of(rig, silhouettes, result.pose.without(part)) - result.score >= settings.min_pixels
+    }
+  }
+
+  // Nobody is given angles for a wing that makes no difference to any camera's image.
+  claim every part: Part {
+    if result.pose.has(part) {
+      not identical(rig.draw(result.pose), rig.draw(result.pose.without(part)))
+    }
+  }
+
   var search = Search(rig, silhouettes, settings.abandons_early)
   start = starting_pose(rig, silhouettes)
   var best = attempt(edit search, start, 0)
