@@ -31,6 +31,7 @@ table Pass | share: F64 | degrees: Size | scattered: Size | population: Size | g
 const max_polishing_rounds = 6
 
 pub fn fit(rig: Rig, silhouettes: [Mask], settings: Settings) -> Fit {
+  claim rig.limits.allow(result.pose)
   claim result.score == score_of(rig, silhouettes, result.pose)
   claim every part: Part {
     if result.pose.has(part) {
@@ -49,6 +50,8 @@ pub fn fit(rig: Rig, silhouettes: [Mask], settings: Settings) -> Fit {
   start = starting_pose(rig, silhouettes)
   var best = attempt(edit search, start, 0)
   for number in 1..settings.attempts {
+    invariant search.rig.limits.allow(best.pose)
+
     found = attempt(edit search, start, number)
     if found.score < best.score { best = found }
   }
@@ -71,6 +74,8 @@ pub fn fit(rig: Rig, silhouettes: [Mask], settings: Settings) -> Fit {
 }
 
 fn starting_pose(rig: Rig, silhouettes: [Mask]) -> Pose {
+  claim rig.limits.allow(result)
+
   var start = rig.limits.middle().including(:body)
   place = locate(rig.cameras, silhouettes, insect.body_frame(start).at) * F64(steps_per_unit)
   for (axis, value) in [(Axis.x, place.x), (Axis.y, place.y), (Axis.z, place.z)] {
@@ -82,6 +87,9 @@ fn starting_pose(rig: Rig, silhouettes: [Mask]) -> Pose {
 }
 
 fn attempt(edit search: Search, start: Pose, number: Size) -> Scored {
+  proved require search.rig.limits.allow(start)
+  claim search.rig.limits.allow(result.pose)
+
   // A body is too round to show its roll, and left to itself it picks the same wrong one each time.
   // So each attempt assumes a roll until it has wings. Steps of the golden ratio spread those
   // evenly, however many attempts there are.
@@ -102,7 +110,12 @@ fn attempt(edit search: Search, start: Pose, number: Size) -> Scored {
 }
 
 fn polish(edit search: Search, take best: Scored) -> Scored {
+  proved require search.rig.limits.allow(best.pose)
+  claim search.rig.limits.allow(result.pose)
+
   for round in 0..max_polishing_rounds {
+    invariant search.rig.limits.allow(best.pose)
+
     before = best.score
     best = place_wings(edit search, best, round)
     for pass in [if round % 2 == 0 { Pass.rough } else { Pass.closer }, Pass.fine] {
@@ -118,6 +131,9 @@ fn polish(edit search: Search, take best: Scored) -> Scored {
 // Searches each wing's whole range. A wing is left out for as long as it explains nothing, so that
 // it can't drag the body along. The first one may take the other's pixels, so they take turns.
 fn place_wings(edit search: Search, take best: Scored, turn: Size) -> Scored {
+  proved require search.rig.limits.allow(best.pose)
+  claim search.rig.limits.allow(result.pose)
+
   wings = [Part.left_wing, Part.right_wing]
   for wing in [wings[turn % 2], wings[1 - turn % 2]] {
     found = search.improve(best.pose.including(wing), plan(search.rig, :wing, [wing]))

@@ -79,7 +79,13 @@ pub data Limits { ranges: [Range; axis_count] }
 
 pub fn Limits.range(self, axis: Axis) -> Range { @ranges[Int(axis)] }
 
+pub spec fn Limits.allow(self, pose: Pose) -> Bool {
+  every i in 0..axis_count { @ranges[i].low <= pose.values[i] <= @ranges[i].high }
+}
+
 // Returns the pose that's halfway along every range, with no part known.
 pub fn Limits.middle(self) -> Pose {
+  claim @allow(result)
+
   Pose { values: arrays.map(@ranges, range => (range.low + range.high) / 2), is_known: [false; 3] }
 }

@@ -35,11 +35,18 @@ pub fn Search.new(rig: Rig, silhouettes: [Mask], abandons_early: Bool) -> Search
   Search { rig, silhouettes, abandons_early, rng: random.new(1) }
 }
 
+spec fn Search.allows_all(self, population: [Scored]) -> Bool {
+  every member in population { @rig.limits.allow(member.pose) }
+}
+
 // What the trials of one plan share.
 type Stage { moving: List<Part>, axes: List<Axis>, scorer: Scorer, views: Views }
 
 // Returns the best pose that the plan finds, which is never worse than `start`.
 pub fn Search.improve(edit self, start: Pose, plan: Plan) -> Scored {
+  proved require @rig.limits.allow(start)
+  claim @rig.limits.allow(result.pose)
+
   still = Part.all.filter(part => not plan.moving.has(part))
   if plan.moving.has(:body) and still.any(part => start.has(part)) {
     panic("a wing can't be still while the body moves")
@@ -53,12 +60,23 @@ pub fn Search.improve(edit self, start: Pose, plan: Plan) -> Scored {
   }
 
   var population = @scatter(edit stage, start, plan)
-  for _ in 0..plan.generations { @breed(edit stage, edit population) }
+  for _ in 0..plan.generations {
+    invariant @allows_all(population)
+
+    @breed(edit stage, edit population)
+  }
+
   population[0]
 }
 
 // Returns the pose with its score, or none unless that's below the limit.
 fn Search.judge(edit self, edit stage: Stage, pose: Pose, limit: Int) -> Scored? {
+  // The answer is the same whether or not trials are abandoned.
+  claim (result is not none) == (stage.scorer.full_count(stage.views) < limit)
+  claim if result is some(scored) {
+    scored.pose == pose and scored.score == stage.scorer.full_count(stage.views)
+  }
+
   @trials += 1
   @rig.project(pose, stage.moving, edit stage.views)
   score =
@@ -68,11 +86,18 @@ fn Search.judge(edit self, edit stage: Stage, pose: Pose, limit: Int) -> Scored?
 
 // Returns the best of the start and the trials around it, best first.
 fn Search.scatter(edit self, edit stage: Stage, start: Pose, plan: Plan) -> List<Scored> {
+  proved require @rig.limits.allow(start)
+  claim @allows_all(result)
+
   var best = List<Scored>()
-  for i in 0..=plan.scattered {
+  for i in 0..plan.scattered + 1 {
+    invariant @allows_all(best)
+
     var trial = start
     if i > 0 {
       for axis in stage.axes {
+        invariant @rig.limits.allow(trial)
+
         trial.values[Int(axis)] =
           near(start.value(axis), plan.spread[Int(axis)], @rig.limits.range(axis), edit @rng)
       }
@@ -89,6 +114,8 @@ fn Search.scatter(edit self, edit stage: Stage, start: Pose, plan: Plan) -> List
 
 // Picks evenly among the values of a range that are within `spread` of `center`.
 fn near(center: Value, spread: Size, range: Range, edit rng: Rng) -> Value {
+  claim range.low <= result <= range.high
+
   if range.is_circle {
     reach = min(spread, (range.high - range.low) / 2)
     return range.confine(center - reach + rng.below(2 * reach + 1))
@@ -105,7 +132,12 @@ const crossover = 0.9
 // leaders, and also by the difference between two members. So the steps shrink as the population
 // gathers, and they follow valleys such as a roll of the body that the wings undo.
 fn Search.breed(edit self, edit stage: Stage, edit population: List<Scored>) {
+  proved require @allows_all(population)
+  claim @allows_all(population)
+
   for i in 0..population.size {
+    invariant @allows_all(population)
+
     parent = population[i]
     leader = population[@rng.below(population.size.ceil_div(4))].pose
     from = population[@rng.below(population.size)].pose
@@ -113,6 +145,8 @@ fn Search.breed(edit self, edit stage: Stage, edit population: List<Scored>) {
     weight = 0.4 + 0.6 * @rng.float()
     var child = copy parent.pose
     for axis in stage.axes {
+      invariant @rig.limits.allow(child)
+
       if not @rng.chance(crossover) { continue }
       range = @rig.limits.range(axis)
       way = range.way(child.value(axis), leader.value(axis))
