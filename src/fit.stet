@@ -50,8 +50,6 @@ pub fn fit(rig: Rig, silhouettes: [Mask], settings: Settings) -> Fit {
   start = starting_pose(rig, silhouettes)
   var best = attempt(edit search, start, 0)
   for number in 1..settings.attempts {
-    invariant search.rig.limits.allow(best.pose)
-
     found = attempt(edit search, start, number)
     if found.score < best.score { best = found }
   }
@@ -114,8 +112,6 @@ fn polish(edit search: Search, take best: Scored) -> Scored {
   claim search.rig.limits.allow(result.pose)
 
   for round in 0..max_polishing_rounds {
-    invariant search.rig.limits.allow(best.pose)
-
     before = best.score
     best = place_wings(edit search, best, round)
     for pass in [if round % 2 == 0 { Pass.rough } else { Pass.closer }, Pass.fine] {

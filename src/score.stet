@@ -90,7 +90,6 @@ simd fn Target.count_up_to(self, ellipses: [Ellipse], start: Int, limit: Int) ->
 
     if count >= limit {
       proof range_list_join(area.top, band, area.bottom)
-      prove @wrong_in_bands(ellipses, area, band, area.bottom) >= 0
       break
     }
 

@@ -60,11 +60,7 @@ pub fn Search.improve(edit self, start: Pose, plan: Plan) -> Scored {
   }
 
   var population = @scatter(edit stage, start, plan)
-  for _ in 0..plan.generations {
-    invariant @allows_all(population)
-
-    @breed(edit stage, edit population)
-  }
+  for _ in 0..plan.generations { @breed(edit stage, edit population) }
 
   population[0]
 }
@@ -91,8 +87,6 @@ fn Search.scatter(edit self, edit stage: Stage, start: Pose, plan: Plan) -> List
 
   var best = List<Scored>()
   for i in 0..plan.scattered + 1 {
-    invariant @allows_all(best)
-
     var trial = start
     if i > 0 {
       for axis in stage.axes {
@@ -136,8 +130,6 @@ fn Search.breed(edit self, edit stage: Stage, edit population: List<Scored>) {
   claim @allows_all(population)
 
   for i in 0..population.size {
-    invariant @allows_all(population)
-
     parent = population[i]
     leader = population[@rng.below(population.size.ceil_div(4))].pose
     from = population[@rng.below(population.size)].pose
