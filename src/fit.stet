@@ -29,6 +29,7 @@ table Pass | share: F64 | degrees: Size | scattered: Size | population: Size | g
 }
 
 const max_polishing_rounds = 6
+const both_wings = [Part.left_wing, Part.right_wing]
 
 pub fn fit(rig: Rig, silhouettes: [Mask], settings: Settings) -> Fit {
   claim rig.limits.allow(result.pose)
@@ -48,18 +49,14 @@ pub fn fit(rig: Rig, silhouettes: [Mask], settings: Settings) -> Fit {
 
   var search = Search(rig, silhouettes, settings.abandons_early)
   start = starting_pose(rig, silhouettes)
-  var best = attempt(edit search, start, 0)
-  for number in 1..settings.attempts {
-    found = attempt(edit search, start, number)
-    if found.score < best.score { best = found }
-  }
+  var pose = best_attempt(edit search, start, both_wings, settings)
 
-  best = polish(edit search, best)
-  var pose = shown_parts(rig, silhouettes, best.pose, settings.min_pixels)
-  if pose != best.pose and pose.has(:body) {
-    // A wing that has just been left out may have pulled the rest out of place.
-    best = search.improve(pose, plan(rig, :fine, Part.all))
-    pose = shown_parts(rig, silhouettes, best.pose, settings.min_pixels)
+  // A lone wing may be the other one, on a body that has rolled over to reach it. That would give
+  // angles to a wing that's hidden, so the other wing gets a search to itself.
+  if pose.has(:left_wing) != pose.has(:right_wing) {
+    other = if pose.has(:left_wing) { Part.right_wing } else { Part.left_wing }
+    rival = best_attempt(edit search, start, [other], settings)
+    if score_of(rig, silhouettes, rival) < score_of(rig, silhouettes, pose) { pose = rival }
   }
 
   Fit {
@@ -84,7 +81,33 @@ fn starting_pose(rig: Rig, silhouettes: [Mask]) -> Pose {
   start
 }
 
-fn attempt(edit search: Search, start: Pose, number: Size) -> Scored {
+// Returns the best of the attempts that place these wings, polished, less any part that doesn't
+// show.
+fn best_attempt(edit search: Search, start: Pose, wings: [Part], settings: Settings) -> Pose {
+  proved require search.rig.limits.allow(start)
+  claim search.rig.limits.allow(result)
+  claim every part: Part {
+    if result.has(part) {
+      pixels_explained(search.rig, search.silhouettes, result, part) >= settings.min_pixels
+    }
+  }
+
+  var best = attempt(edit search, start, wings, 0)
+  for number in 1..settings.attempts {
+    found = attempt(edit search, start, wings, number)
+    if found.score < best.score { best = found }
+  }
+
+  best = polish(edit search, best)
+  shown = shown_parts(search.rig, search.silhouettes, best.pose, settings.min_pixels)
+  if shown == best.pose or not shown.has(:body) { return shown }
+
+  // A wing that has just been left out may have pulled the rest out of place.
+  best = search.improve(shown, plan(search.rig, :fine, Part.all))
+  shown_parts(search.rig, search.silhouettes, best.pose, settings.min_pixels)
+}
+
+fn attempt(edit search: Search, start: Pose, wings: [Part], number: Size) -> Scored {
   proved require search.rig.limits.allow(start)
   claim search.rig.limits.allow(result.pose)
 
@@ -100,7 +123,7 @@ fn attempt(edit search: Search, start: Pose, number: Size) -> Scored {
 
   var best = search.improve(rolled, body_plan)
   for pass in [Pass.rough, Pass.closer] {
-    best = place_wings(edit search, best, number)
+    best = place_wings(edit search, best, wings, number)
     best = search.improve(best.pose, plan(search.rig, pass, Part.all))
   }
 
@@ -113,7 +136,7 @@ fn polish(edit search: Search, take best: Scored) -> Scored {
 
   for round in 0..max_polishing_rounds {
     before = best.score
-    best = place_wings(edit search, best, round)
+    best = place_wings(edit search, best, both_wings, round)
     for pass in [if round % 2 == 0 { Pass.rough } else { Pass.closer }, Pass.fine] {
       best = search.improve(best.pose, plan(search.rig, pass, Part.all))
     }
@@ -126,12 +149,12 @@ fn polish(edit search: Search, take best: Scored) -> Scored {
 
 // Searches each wing's whole range. A wing is left out for as long as it explains nothing, so that
 // it can't drag the body along. The first one may take the other's pixels, so they take turns.
-fn place_wings(edit search: Search, take best: Scored, turn: Size) -> Scored {
+fn place_wings(edit search: Search, take best: Scored, wings: [Part], turn: Size) -> Scored {
   proved require search.rig.limits.allow(best.pose)
   claim search.rig.limits.allow(result.pose)
 
-  wings = [Part.left_wing, Part.right_wing]
-  for wing in [wings[turn % 2], wings[1 - turn % 2]] {
+  for i in 0..wings.size {
+    wing = wings[(turn + i) % wings.size]
     found = search.improve(best.pose.including(wing), plan(search.rig, :wing, [wing]))
     if found.score < best.score { best = found }
   }

@@ -58,3 +58,20 @@ test "nothing is known of a frame with no insect" {
   expect not Part.all.any(part => found.pose.has(part))
   expect found.score == silhouettes.sum(silhouette => silhouette.black_count())
 }
+
+// A search with both wings rolls this body by 80 degrees, and gives the right wing to the left.
+test "a hidden wing isn't given the other wing's pixels" {
+  set_time_limit(120s)
+  rig = rig_of(
+    beetle_json()
+      .replace(`100, "height": 91, "pixels_per_mm": 14`, `320, "height": 320, "pixels_per_mm": 40`)
+  )
+  truth = samples.pose_of([
+    0.294, -1.095, -0.94, -43.488, 5.76, -39.819, -88.0, -38.0, 90.0, -65.82, -5.466, 60.331,
+  ])
+  found = fit(rig, rig.draw(truth), Settings { ..brief, attempts: 8, min_pixels: 220 })
+  expect found.pose.is_known == [true, false, true]
+  for axis in Part.right_wing.axes() {
+    expect found.pose.units(axis).is_near(truth.units(axis), 0.5)
+  }
+}

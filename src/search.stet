@@ -24,7 +24,7 @@ pub data Plan {
 // The search of one frame.
 pub type Search {
   pub readonly rig: read Rig,
-  silhouettes: [Mask],
+  pub readonly silhouettes: [Mask],
   abandons_early: Bool,
   rng: Rng,
   pub readonly trials: Int = 0,
