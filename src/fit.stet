@@ -2,12 +2,11 @@
 //
 // Twelve numbers are too many to search at once. So an attempt places the body, then each wing, and
 // only then moves them together. The best of several attempts is polished.
-import arrays
 import ./evidence { MinPixels, pixels_explained, score_of, shown_parts }
 import ./insect
 import ./locate { locate }
 import ./mask { Mask }
-import ./pose { Axis, Part, Pose, steps_per_unit }
+import ./pose { Axis, Part, Pose, axis_count, steps_per_unit }
 import ./rig { Rig }
 import ./search { Plan, Scored, Search }
 
@@ -165,10 +164,14 @@ fn place_wings(edit search: Search, take best: Scored, wings: [Part], turn: Size
 fn plan(rig: Rig, pass: Pass, moving: [Part]) -> Plan {
   millimeters = rig.insect.reach() * pass.share
   length = (millimeters * F64(steps_per_unit)).ceil().to_int() else panic("a rig is finite")
-  angle = pass.degrees * steps_per_unit
+  var spread = [Size(length); axis_count]
+  for axis in Axis.all {
+    if axis.is_angle { spread[Int(axis)] = pass.degrees * steps_per_unit }
+  }
+
   Plan {
     moving: copy moving,
-    spread: arrays.map(Axis.all, axis => Size(if axis.is_angle { angle } else { length })),
+    spread,
     scattered: pass.scattered,
     population: pass.population,
     generations: pass.generations,

@@ -1,6 +1,7 @@
 import random
 import ./samples {
-  beetle_json, fly, fly_json, hovering, left_wing_folded, plain_score, rig_of, speckled,
+  beetle_json, black_count, fly, fly_json, hovering, left_wing_folded, plain_score, rig_of,
+  speckled,
 }
 
 const brief = Settings { attempts: 2, min_pixels: 27, abandons_early: true }
@@ -56,7 +57,7 @@ test "nothing is known of a frame with no insect" {
   silhouettes = speckled(rig.draw(hovering().without(:body)), each(30, 1_000_000), edit rng)
   found = fit(rig, silhouettes, brief)
   expect not Part.all.any(part => found.pose.has(part))
-  expect found.score == silhouettes.sum(silhouette => silhouette.black_count())
+  expect found.score == silhouettes.sum(silhouette => black_count(silhouette))
 }
 
 // A search with both wings rolls this body by 80 degrees, and gives the right wing to the left.

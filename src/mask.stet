@@ -105,8 +105,6 @@ pub fn Mask.is_black(self, x: Size, y: Size) -> Bool {
   (@word(y, x / tile_width) >> (x % tile_width)) & 1 == 1
 }
 
-pub fn Mask.black_count(self) -> Size { @tiles.sum(tile => tile.sum(word => word.count_ones())) }
-
 // Counts the pixels that are black in just one of two masks.
 pub simd fn Mask.differences(self, other: Mask) -> Size {
   require @extent == other.extent

@@ -1,3 +1,5 @@
+import ./samples { black_count }
+
 // These sides fall on, before and after the edges of tiles.
 type SmallSide = Int where 1 <= it <= 130
 
@@ -15,13 +17,13 @@ test "a mask keeps its pixels, and counts nothing beyond its edges" (
     }
   }
 
-  expect mask.black_count() == black
+  expect black_count(mask) == black
 }
 
 test "bits beyond the edges are dropped" {
   extent = Extent { width: each(1, 63, 64, 65, 128), height: each(1, 7, 8, 9) }
   mask = Mask.of_tiles(extent, (_, _) => [~u64(0); tile_height])
-  expect mask.black_count() == extent.width * extent.height
+  expect black_count(mask) == extent.width * extent.height
 }
 
 test "a span can be empty or fill its word" {

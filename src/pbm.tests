@@ -1,3 +1,5 @@
+import ./samples { black_count }
+
 type SmallSide = Int where 1 <= it <= 130
 
 test "both forms give the same mask" {
@@ -8,11 +10,11 @@ test "both forms give the same mask" {
 }
 
 test "the bits that pad a row aren't pixels" {
-  expect decode(concat(["P4 3 1 ", [0xff]])).black_count() == 3
+  expect black_count(decode(concat(["P4 3 1 ", [0xff]]))) == 3
 }
 
 test "pixels that look like a blank or a comment are kept" {
-  expect decode("P4 8 2\n\n#").black_count() == 5
+  expect black_count(decode("P4 8 2\n\n#")) == 5
 }
 
 test "a mask reads back as it was written" (width: SmallSide, height: SmallSide, bits: u64) {

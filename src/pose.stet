@@ -1,5 +1,4 @@
 // A pose is twelve numbers: where the body is, how it's turned, and three angles for each wing.
-import arrays
 
 pub type Part = body | left_wing | right_wing
 
@@ -87,5 +86,7 @@ pub spec fn Limits.allow(self, pose: Pose) -> Bool {
 pub fn Limits.middle(self) -> Pose {
   claim @allow(result)
 
-  Pose { values: arrays.map(@ranges, range => (range.low + range.high) / 2), is_known: [false; 3] }
+  var middle = Pose { values: [0; axis_count], is_known: [false; 3] }
+  for i, range in @ranges { middle.values[i] = (range.low + range.high) / 2 }
+  middle
 }

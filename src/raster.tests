@@ -1,4 +1,5 @@
 import random
+import ./samples { black_count }
 
 const image = Extent { width: 140, height: 21 }
 
@@ -14,7 +15,7 @@ fn drawn(outlines: [Outline]) -> Mask {
 
 test "a small circle" {
   mask = drawn([tilted(64.0, 8.0, 2.0, 2.0, 0.0)])  // It's on the corner of four tiles.
-  expect mask.black_count() == 12
+  expect black_count(mask) == 12
   expect mask.word(6, 0) == u64(1) << 63 and mask.word(6, 1) == 0b1
   expect mask.word(8, 0) == u64(3) << 62 and mask.word(8, 1) == 0b11
 }
@@ -49,7 +50,7 @@ test "overlapping ellipses are joined" {
 }
 
 test "an ellipse is cut off at the image's edges" {
-  expect drawn([tilted(0.0, 0.0, 1e6, 1e6, 0.0)]).black_count() == 140 * 21
+  expect black_count(drawn([tilted(0.0, 0.0, 1e6, 1e6, 0.0)])) == 140 * 21
   far = tilted(each(-1e9, -6.0, 146.0, 1e9), each(-6.0, 10.0, 27.0), 5.0, 5.0, 0.0)
-  expect drawn([far]).black_count() == 0
+  expect black_count(drawn([far])) == 0
 }

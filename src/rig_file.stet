@@ -1,11 +1,10 @@
 // Reads a rig from JSON, and refuses one that couldn't be drawn. README.md describes the format.
-import arrays
 import json { Json }
 import vectors { vec3 }
 import ./camera { Camera, Placement }
 import ./insect { Ellipsoid, Insect, Point }
 import ./mask { Extent, Side }
-import ./pose { Axis, Limits, Printed, Range, full_turn }
+import ./pose { Axis, Limits, Printed, Range, axis_count, full_turn }
 import ./rig { Rig }
 
 // These bounds are far beyond any real rig. They keep the geometry's products finite and nonzero.
@@ -62,7 +61,7 @@ pub fn decode(text: [u8]) -> Rig {
       wing: file.wing.shape.map(piece => piece.ellipsoid()),
       hinge: insect.hinge_at(point(file.wing.hinge), file.wing.stroke_plane),
     },
-    limits: Limits { ranges: arrays.map(Axis.all, axis => file.limits.range(axis)) },
+    limits: file.limits.limits(),
   }
 
   for camera in rig.cameras {
@@ -95,6 +94,12 @@ fn CameraEntry.camera(self) -> Camera {
 
   Camera.aim(@name, Extent { width: @width, height: @height }, placement)
     else fail BadRig { reason: "camera {@name} needs a line of sight, and an up that crosses it" }
+}
+
+fn LimitsEntry.limits(self) -> Limits {
+  var ranges = [@range(:x); axis_count]
+  for axis in Axis.all { ranges[Int(axis)] = @range(axis) }
+  Limits { ranges }
 }
 
 fn LimitsEntry.range(self, axis: Axis) -> Range {

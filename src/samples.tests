@@ -76,3 +76,8 @@ pub fn beetle_json() -> Text {
 pub fn left_wing_folded() -> Pose {
   pose_of([0.6, 0.3, 0.9, 30.0, 20.0, 5.0, -88.0, -38.0, 90.0, 30.0, 10.0, 60.0])
 }
+
+// Counts every bit that's set, so it would also notice one beyond the image's edges.
+pub fn black_count(image: Mask) -> Int {
+  image.differences(Mask.of_tiles(image.extent, (_, _) => mask.blank_tile))
+}
