@@ -9,6 +9,12 @@ example=$(dirname "$0")/../example
 "$PROGRAM" fit "$example/fly.json" masks > poses.csv
 "$PROGRAM" fit "$example/fly.json" masks --no-abandon | cmp - poses.csv
 
+# One core gives the same answers as all of them.
+if command -v taskset > /dev/null; then
+  core=$(taskset -cp $$ | sed 's/.*[ ,-]//')
+  taskset -c "$core" "$PROGRAM" fit "$example/fly.json" masks | cmp - poses.csv
+fi
+
 # Every position is within 0.005 mm of the one that was drawn, and every angle within half a degree.
 awk -F, '
   NR == FNR { for (i = 2; i <= 13; i++) truth[$1, i + 1] = $i; next }
