@@ -6,6 +6,8 @@
   pixels. A wing that shows in just one view passes that test, though its angles are less certain.
 - **Is the body's pose given?** The spec lists no such input, so it's searched for along with the
   wings. For a tethered insect, the rig can pin it.
+- **What's the model made of?** Ellipsoids only, with rigid wings and no legs. A wing that bends, and
+  a lens that distorts, show up as unexplained pixels.
 
 ## Rules that must always hold
 1. A pose's score is the exact number of pixels, across all cameras, in which it differs from the
@@ -17,3 +19,19 @@
    however many cores there are.
 6. A damaged or missing mask, or one of the wrong size, is refused and never fitted.
 7. A picture marks exactly the pixels that the score counts.
+
+## Other rules
+- A pixel is drawn black if its center is inside an ellipsoid's outline.
+- An unknown wing isn't drawn, so the score and the picture are those of the pose without it.
+- If the whole insect explains fewer than `--min-pixels`, as in an empty frame, all twelve numbers
+  are unknown.
+- If two wings cover each other, the one that explains less is unknown.
+- Frames are reported with shorter names first, and then in order of name, so 9 comes before 10.
+- Hidden files, and those that don't end in .pbm, aren't frames.
+- A frame that a camera lacks is refused before any is fitted. A bad mask ends the report at its
+  frame, and the rows before it stand.
+- A rig is refused if it has an unknown field, or if its limits could put part of the insect beside
+  or behind a pinhole camera. Its numbers are within a million of 0, and its radii and magnifications
+  are at least a millionth.
+- Limits and poses have at most three decimal places. `draw` refuses a pose outside the limits.
+- Masks and pictures replace files of the same name, and other files in their folders are left alone.
