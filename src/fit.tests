@@ -23,6 +23,18 @@ test "it recovers a pose through specks, and its score is exact" {
   expect found.score == plain_score(silhouettes, rig.draw(found.pose))
 }
 
+test "it finds a body whose origin is far from the middle of its silhouettes" {
+  set_time_limit(120s)
+  rig = fly()
+  truth = samples.pose_of([
+    -0.132, -0.251, -1.149, 174.163, 13.966, 26.655, -86.384, -37.757, 28.073, -68.621, -33.744,
+    55.9,
+  ])
+  found = fit(rig, rig.draw(truth), Settings { ..brief, attempts: 8 })
+  expect (insect.body_frame(found.pose).at - insect.body_frame(truth).at).length() < 0.02
+  expect Part.all.all(part => found.pose.has(part))
+}
+
 test "a tethered body stays where the rig pins it" {
   set_time_limit(120s)
   rig = rig_of(fly_json().replace("[-1.2, 1.2]", "[0, 0]").replace("[-180, 180]", "[30, 30]"))

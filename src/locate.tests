@@ -8,8 +8,13 @@ test "it finds the fly among specks" (seed: u32) {
   var rng = random.new(seed)
   rig = fly()
   truth = any_pose(rig, edit rng)
-  found = locate(rig.cameras, speckled(rig.draw(truth), 20, edit rng), origin)
-  expect (found - insect.body_frame(truth).at).length() < 1.0
+  place = insect.body_frame(truth).at
+  whole = locate(rig.cameras, speckled(rig.draw(truth), 20, edit rng), origin)
+  wingless = locate(rig.cameras, speckled(rig.draw(truth, [:body]), 20, edit rng), origin)
+  expect (wingless - place).length() < 0.6
+
+  // Wings that are both swept back draw the middle as far as the abdomen.
+  expect (whole - place).length() < rig.insect.reach() / 2.0
 }
 
 test "what the cameras leave open is taken from the fallback" {

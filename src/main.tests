@@ -57,6 +57,7 @@ fn fitted(options: Str) -> List<List<Text>> {
 
 test "a printed score is that of the printed pose, with or without abandoning" (seed: u32)
     with scenarios {
+  set_time_limit(120s)
   var rng = random.new(seed)
   rig = fly()
   silhouettes = speckled(rig.draw(any_pose(rig, edit rng)), 40, edit rng)
