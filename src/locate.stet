@@ -36,8 +36,8 @@ pub fn locate(cameras: [Camera], silhouettes: [Mask], fallback: Point) -> Point 
 fn middle_of(mask: Mask) -> (F64, F64)? {
   var by_x = List.filled(mask.extent.width, 0), by_y = List.filled(mask.extent.height, 0)
   for y in 0..mask.extent.height - 1 {
-    for column in 0..mask.extent.columns() {
-      pairs = mask.word(y, column) & mask.word(y + 1, column)
+    for column in 0..mask.extent.columns() by 2 {
+      pairs = two_words(mask, y, column) & two_words(mask, y + 1, column)
       var solid = pairs & (pairs >> 1)
       by_y[y] += solid.count_ones()
       while solid != 0 {
@@ -49,6 +49,11 @@ fn middle_of(mask: Mask) -> (F64, F64)? {
 
   // Four such pixels meet at the first one's bottom right corner.
   (F64(try median(by_x)) + 1.0, F64(try median(by_y)) + 1.0)
+}
+
+inline fn two_words(mask: Mask, y: Size, column: Size) -> u64 {
+  second = if column + 1 < mask.extent.columns() { mask.word(y, column + 1) } else { 0 }
+  u64(mask.word(y, column)) | (u64(second) << tile_width)
 }
 
 fn median(counts: [Int]) -> Int? {

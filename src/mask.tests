@@ -21,13 +21,13 @@ test "a mask keeps its pixels, and counts nothing beyond its edges" (
 }
 
 test "bits beyond the edges are dropped" {
-  extent = Extent { width: each(1, 63, 64, 65, 128), height: each(1, 7, 8, 9) }
-  mask = Mask.of_tiles(extent, (_, _) => [~u64(0); tile_height])
+  extent = Extent { width: each(1, 31, 32, 33, 64), height: each(1, 15, 16, 17) }
+  mask = Mask.of_tiles(extent, (_, _) => [~u32(0); tile_height])
   expect black_count(mask) == extent.width * extent.height
 }
 
 test "a span can be empty or fill its word" {
   expect span(1, 4) == 0b1110
-  expect span(0, 64) == ~u64(0)
-  expect span(5, 5) == 0 and span(64, 64) == 0 and span(9, 2) == 0
+  expect span(0, 32) == ~u32(0)
+  expect span(5, 5) == 0 and span(32, 32) == 0 and span(9, 2) == 0
 }

@@ -49,14 +49,14 @@ fn decode_packed(extent: Extent, pixels: [u8]) -> Mask {
   stride = extent.width.ceil_div(8)
   if pixels.size < stride * extent.height { fail Damage.cut_short }
   if not pixels[stride * extent.height..].all(byte => blank.has(byte)) { fail Damage.too_long }
-  Mask.of_words(extent, (y, column) => word_of(pixels[y * stride + 8 * column..(y + 1) * stride]))
+  Mask.of_words(extent, (y, column) => word_of(pixels[y * stride + 4 * column..(y + 1) * stride]))
 }
 
-// Returns the first 64 pixels of what's left of a row. A file has the leftmost in the highest bit.
-fn word_of(row: [u8]) -> u64 {
-  var padded = [u8(0); 8]
-  for i, byte in row.first_items(8) { padded[i] = byte }
-  padded.load_be64(0).reverse_bits()
+// Returns the first 32 pixels of what's left of a row. A file has the leftmost in the highest bit.
+fn word_of(row: [u8]) -> u32 {
+  var padded = [u8(0); 4]
+  for i, byte in row.first_items(4) { padded[i] = byte }
+  padded.load_be32(0).reverse_bits()
 }
 
 fn decode_digits(extent: Extent, text: [u8]) -> Mask {
@@ -72,7 +72,7 @@ pub fn encode(mask: Mask) -> List<u8> {
   stride = mask.extent.width.ceil_div(8)
   for y in 0..mask.extent.height {
     for column in 0..mask.extent.columns() {
-      file.extend(mask.word(y, column).reverse_bits().be_bytes().first_items(stride - 8 * column))
+      file.extend(mask.word(y, column).reverse_bits().be_bytes().first_items(stride - 4 * column))
     }
   }
 

@@ -17,8 +17,8 @@ test "pixels that look like a blank or a comment are kept" {
   expect black_count(decode("P4 8 2\n\n#")) == 5
 }
 
-test "a mask reads back as it was written" (width: SmallSide, height: SmallSide, bits: u64) {
-  mask = Mask.of_words(Extent { width, height }, (y, column) => bits *% u64(y + 7 * column + 1))
+test "a mask reads back as it was written" (width: SmallSide, height: SmallSide, bits: u32) {
+  mask = Mask.of_words(Extent { width, height }, (y, column) => bits *% u32(y + 7 * column + 1))
   expect decode(encode(mask)) == mask
 }
 

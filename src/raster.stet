@@ -1,5 +1,5 @@
 // Draws filled ellipses straight into packed words. A pixel is black if its center is inside one.
-import ./mask { Extent, Mask, Tile, blank_tile, span, tile_height, tile_width }
+import ./mask { Extent, Mask, Side, Tile, blank_tile, span, tile_height, tile_width }
 
 // A rectangle of tiles. It has the bands from `top` up to `bottom` and the columns from `left` up
 // to `right`, not including those ends.
@@ -34,74 +34,126 @@ pub fn Area.with(self, other: Area) -> Area {
 // reaches sqrt(xx) to each side of its center, and sqrt(yy) above and below.
 pub data Outline { x: F64, y: F64, xx: F64, xy: F64, yy: F64 }
 
+// Chords are worked out in F32s, from the corner of the block of this size that a pixel is in. That
+// decides the pixels whose centers are on an outline, so another size would change some answers.
+const block_width = 64
+const block_height = 8
+
 // An outline that's ready to be cut into rows. The row that's d below `y` has a chord whose middle
 // is at x + slant * d, and whose half length is sqrt(widest - taper * d^2).
+pub data Chords { x: F32, y: F32, slant: F32, widest: F32, taper: F32 }
+
+pub inline fn Chords.of(outline: Outline) -> Chords {
+  slant = outline.xy / outline.yy
+  widest = outline.xx - slant * outline.xy
+
+  // From here on, a pixel's center is at its own coordinates.
+  Chords {
+    x: F32(outline.x - 0.5),
+    y: F32(outline.y - 0.5),
+    slant: F32(slant),
+    widest: F32(widest),
+    taper: F32(widest / outline.yy),
+  }
+}
+
+// Returns the pixels of a tile that are within their rows' chords. Each loop here is a few vector
+// instructions, with a row in each lane.
+pub inline fn Chords.tile(self, band: Size, column: Size) -> Tile {
+  left = column * tile_width
+  origin = @x - F32(left - left % block_width)
+  skipped = F32(left % block_width)
+  top = F32(band * tile_height)
+  var starts = blank_tile, ends = blank_tile
+  for k in 0..tile_height {
+    down = (top + block_tops[k] - @y) + rows_in_block[k]
+    squared = @widest - @taper * down * down
+    half = (if squared > 0.0 { squared } else { 0.0 }).sqrt()
+    middle = origin + @slant * down
+    starts[k] = u32(((middle - half).ceil() - skipped).to_int_clamped(0, tile_width))
+    ends[k] = u32(((middle + half).ceil() - skipped).to_int_clamped(0, tile_width))
+  }
+
+  var tile = blank_tile
+  for k in 0..tile_height { tile[k] = span(starts[k], ends[k]) }
+  tile
+}
+
+// These add up to the number of each row of a tile.
+pub const block_tops: [F32; tile_height] = [0, 0, 0, 0, 0, 0, 0, 0, 8, 8, 8, 8, 8, 8, 8, 8]
+pub const rows_in_block: [F32; tile_height] = [0, 1, 2, 3, 4, 5, 6, 7, 0, 1, 2, 3, 4, 5, 6, 7]
+
+// Chords that are confined to the blocks that their outline reaches.
 pub type Ellipse {
-  x: F32,
-  y: F32,
-  slant: F32,
-  widest: F32,
-  taper: F32,
+  chords: Chords,
+  // The rows of those blocks, not including `bottom`.
+  top: u32,
+  bottom: u32,
   // Nothing is drawn outside this, and it's never outside the image.
   pub readonly area: Area,
 }
 
-pub inline fn Ellipse.new(outline: Outline, extent: Extent) -> Ellipse {
-  // From here on, a pixel's center is at its own coordinates.
-  x = outline.x - 0.5
-  y = outline.y - 0.5
-  (left, right) = tiles_reached(x, outline.xx.sqrt(), tile_width, extent.columns())
-  (top, bottom) = tiles_reached(y, outline.yy.sqrt(), tile_height, extent.bands())
-  slant = outline.xy / outline.yy
-  widest = outline.xx - slant * outline.xy
+pub fn Ellipse.new(outline: Outline, extent: Extent) -> Ellipse {
+  (left, right) = blocks_reached(outline.x - 0.5, outline.xx.sqrt(), block_width, extent.width)
+  (top, bottom) = blocks_reached(outline.y - 0.5, outline.yy.sqrt(), block_height, extent.height)
+  area = Area {
+    top: u16(top / tile_height),
+    bottom: u16(bottom.ceil_div(tile_height)),
+    left: u16(left / tile_width),
+    right: u16(right.ceil_div(tile_width)),
+  }
+
   Ellipse {
-    x: F32(x),
-    y: F32(y),
-    slant: F32(slant),
-    widest: F32(widest),
-    taper: F32(widest / outline.yy),
-    area: Area { top, bottom, left, right },
+    chords: Chords.of(outline),
+    top: u32(top),
+    bottom: u32(bottom),
+    area: if top < bottom and left < right { area } else { nowhere },
   }
 }
 
-// Returns the range of tiles, along one axis, that have the pixels within `reach` of `center`.
-inline fn tiles_reached(center: F64, reach: F64, tile_size: Size, count: Size) -> (u16, u16) {
-  first = (center - reach).ceil() / F64(tile_size)
-  last = (center + reach).floor() / F64(tile_size)
-  (u16(first.to_int_clamped(0, count)), u16((last + 1.0).to_int_clamped(0, count)))
+// Returns the range of an image's pixels, along one axis, whose blocks have any that are within
+// `reach` of `center`.
+inline fn blocks_reached(center: F64, reach: F64, block_size: Side, pixels: Side) -> (Size, Size) {
+  first = ((center - reach).ceil() / F64(block_size)).to_int_clamped(0, pixels)
+  end = ((center + reach).floor() / F64(block_size) + 1.0).to_int_clamped(0, pixels)
+  (min(first * block_size, pixels), min(end * block_size, pixels))
 }
 
-const row_offsets: [F32; tile_height] = [0.0, 1.0, 2.0, 3.0, 4.0, 5.0, 6.0, 7.0]
-
-// Each loop here is a few vector instructions, with a row in each lane.
-inline fn Ellipse.draw(self, band: Int, column: Int, edit tile: Tile) {
-  top = F32(band * tile_height) - @y
-  origin = @x - F32(column * tile_width)
-  var starts = [i32(0); tile_height], ends = [i32(0); tile_height]
+// Returns one of the tiles in its area. It may have bits beyond the image's edges.
+pub inline fn Ellipse.tile(self, band: Size, column: Size) -> Tile {
+  var tile = @chords.tile(band, column)
+  first_row = u32(band * tile_height)
   for k in 0..tile_height {
-    down = top + row_offsets[k]
-    squared = @widest - @taper * down * down
-    half = (if squared > 0.0 { squared } else { 0.0 }).sqrt()
-    middle = origin + @slant * down
-    starts[k] = i32((middle - half).ceil().to_int_clamped(0, tile_width))
-    ends[k] = i32((middle + half).ceil().to_int_clamped(0, tile_width))
+    tile[k] = if @top <= first_row +% u32(k) < @bottom { tile[k] } else { 0 }
   }
 
-  for k in 0..tile_height { tile[k] |= span(u64.wrap(starts[k]), u64.wrap(ends[k])) }
+  tile
 }
 
 // Returns one tile of the ellipses' union. It may have bits beyond the image's edges.
-pub inline fn draw_tile(ellipses: [Ellipse], band: Int, column: Int) -> Tile {
+pub inline fn draw_tile(ellipses: [Ellipse], band: Size, column: Size) -> Tile {
   var tile = blank_tile
   for ellipse in ellipses {
-    if ellipse.area.has(band, column) { ellipse.draw(band, column, edit tile) }
+    if not ellipse.area.has(band, column) { continue }
+    more = ellipse.tile(band, column)
+    for k in 0..tile_height { tile[k] |= more[k] }
   }
 
   tile
 }
 
 pub simd fn draw(ellipses: [Ellipse], extent: Extent) -> Mask {
-  Mask.of_tiles(extent, (band, column) => draw_tile(ellipses, band, column))
+  var mask = Mask.blank(extent)
+  for ellipse in ellipses {
+    area = ellipse.area
+    for band in Int(area.top)..Int(area.bottom) {
+      for column in Int(area.left)..Int(area.right) {
+        mask.add(band, column, ellipse.tile(band, column))
+      }
+    }
+  }
+
+  mask
 }
 
 // Returns an area that has every tile in which the ellipses draw.

@@ -1,23 +1,18 @@
 import random
-import ./samples { black_count }
+import ./plain
+import ./samples { any_outline, black_count, tilted }
 
 const image = Extent { width: 140, height: 21 }
-
-fn tilted(x: F64, y: F64, long: F64, short: F64, angle: F64) -> Outline {
-  (c, s) = (angle.cos(), angle.sin())
-  (a, b) = (long * long, short * short)
-  Outline { x, y, xx: a * c * c + b * s * s, xy: (a - b) * c * s, yy: a * s * s + b * c * c }
-}
 
 fn drawn(outlines: [Outline]) -> Mask {
   draw(outlines.map(outline => Ellipse(outline, image)), image)
 }
 
 test "a small circle" {
-  mask = drawn([tilted(64.0, 8.0, 2.0, 2.0, 0.0)])  // It's on the corner of four tiles.
+  mask = drawn([tilted(64.0, 16.0, 2.0, 2.0, 0.0)])  // It's on the corner of four tiles.
   expect black_count(mask) == 12
-  expect mask.word(6, 0) == u64(1) << 63 and mask.word(6, 1) == 0b1
-  expect mask.word(8, 0) == u64(3) << 62 and mask.word(8, 1) == 0b11
+  expect mask.word(14, 1) == u32(1) << 31 and mask.word(14, 2) == 0b1
+  expect mask.word(16, 1) == u32(3) << 30 and mask.word(16, 2) == 0b11
 }
 
 test "a pixel is black if its center is inside the ellipse" (seed: u32) {
@@ -53,4 +48,10 @@ test "an ellipse is cut off at the image's edges" {
   expect black_count(drawn([tilted(0.0, 0.0, 1e6, 1e6, 0.0)])) == 140 * 21
   far = tilted(each(-1e9, -6.0, 146.0, 1e9), each(-6.0, 10.0, 27.0), 5.0, 5.0, 0.0)
   expect black_count(drawn([far])) == 0
+}
+
+test "even a pixel on the outline is drawn as the plain rule says" (seed: u32) {
+  var rng = random.new(seed)
+  outline = any_outline(image, edit rng)
+  expect drawn([outline]) == plain.draw(outline, image)
 }

@@ -1,7 +1,9 @@
 // Rigs and poses that several modules' tests share.
+import math
 import random { Rng }
-import ./mask { Mask }
+import ./mask { Extent, Mask }
 import ./pose { Pose, axis_count, steps_per_unit }
+import ./raster { Outline }
 import ./rig { Rig }
 import ./rig_file
 
@@ -80,4 +82,32 @@ pub fn left_wing_folded() -> Pose {
 // Counts every bit that's set, so it would also notice one beyond the image's edges.
 pub fn black_count(image: Mask) -> Int {
   image.differences(Mask.of_tiles(image.extent, (_, _) => mask.blank_tile))
+}
+
+pub fn tilted(x: F64, y: F64, long: F64, short: F64, angle: F64) -> Outline {
+  (c, s) = (angle.cos(), angle.sin())
+  (a, b) = (long * long, short * short)
+  Outline { x, y, xx: a * c * c + b * s * s, xy: (a - b) * c * s, yy: a * s * s + b * c * c }
+}
+
+// Returns an outline of any size whose edge is near an image. Many pass within a rounding error of
+// pixels' centers, and many just reach a new tile.
+pub fn any_outline(image: Extent, edit rng: Rng) -> Outline {
+  scale = [1e-9, 0.5, 8.0, 40.0, 40.0, 40.0, 130.0, 130.0, 700.0, 9000.0, 1e6, 1e12][rng.below(12)]
+  var long = scale * rng.float() + 1e-9, short = long * rng.float().powi(1 + rng.below(4)) + 1e-9
+  var x = F64(image.width) * rng.float(), y = F64(image.height) * rng.float()
+  angle = if rng.chance(0.4) { F64(rng.below(4)) * math.pi / 4.0 } else { 4.0 * rng.float() }
+  if rng.chance(0.5) {
+    (x, y) = (32.0 * (x / 32.0).round() + 0.5, 8.0 * (y / 8.0).round() + 0.5)
+    (x, y) = (x - F64(rng.below(2)), y - F64(rng.below(2)))
+    (long, short) = (long.ceil(), short.ceil())
+  }
+
+  // The point that was chosen is the center, or the end of either axis.
+  (along, across) =
+    [(0.0, 0.0), (long, 0.0), (-long, 0.0), (0.0, short), (0.0, -short)][rng.below(5)]
+  error = [0.0, 1e-6, 1e-5, 1e-4][rng.below(4)]
+  x += along * angle.cos() - across * angle.sin() + error * rng.normal()
+  y += along * angle.sin() + across * angle.cos() + error * rng.normal()
+  tilted(x, y, long, short, angle)
 }

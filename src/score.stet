@@ -2,7 +2,7 @@
 //
 // A search moves some parts while the rest stay still. Those are drawn once, as a backdrop. A trial
 // is then drawn a tile at a time and compared while it's still in registers, and only where it is.
-import ./mask { Mask, Tile, tile_height }
+import ./mask { Mask, Tile, blank_tile, tile_height, total_of }
 import ./raster { Area, Ellipse, area_of, draw_tile }
 import ./rig { Views }
 
@@ -63,20 +63,18 @@ fn Target.missed_in(self, area: Area) -> Int {
 
 // Counts the open pixels that are wrong in one band of an area, once the ellipses are drawn.
 inline fn Target.wrong_in_band(self, ellipses: [Ellipse], area: Area, band: Int) -> Size {
-  var counts = [u64(0); tile_height]
+  var counts = blank_tile
   for column in Int(area.left)..Int(area.right) {
     drawn = draw_tile(ellipses, band, column)
     cell = @cells[band * @columns + column]
 
     // These can't wrap, as a row has under 65,536 pixels. A guard would keep them out of vectors.
     for k in 0..tile_height {
-      counts[k] +%= u64(((drawn[k] & cell.open[k]) ^ cell.missed[k]).count_ones())
+      counts[k] +%= u32(((drawn[k] & cell.open[k]) ^ cell.missed[k]).count_ones())
     }
   }
 
-  var total: u64 = 0
-  for k in 0..tile_height { total +%= counts[k] }
-  Size(total)
+  total_of(counts)
 }
 
 // Adds the trial's wrong pixels to a count, and stops early if that reaches the limit.
