@@ -53,6 +53,12 @@ inline fn bits_from(start: u32) -> u32 {
   if start < 32 { ~u32(0) <<% Int(start & 31) } else { 0 }
 }
 
+pub inline fn union(a: Tile, b: Tile) -> Tile {
+  var either = a
+  for k in 0..tile_height { either[k] |= b[k] }
+  either
+}
+
 // The bits that aren't pixels are always 0, so masks can be compared and counted by whole words.
 pub type Mask { pub readonly extent: Extent, tiles: List<Tile> }
 

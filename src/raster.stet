@@ -3,11 +3,25 @@ import ./mask { Extent, Mask, Side, Tile, blank_tile, span, tile_height, tile_wi
 
 // A rectangle of tiles. It has the bands from `top` up to `bottom` and the columns from `left` up
 // to `right`, not including those ends.
-pub data Area { top: u16, bottom: u16, left: u16, right: u16 }
+pub data Area { top: i32, bottom: i32, left: i32, right: i32 }
 
 pub const nowhere = Area { top: 0, bottom: 0, left: 0, right: 0 }
 
-pub fn Area.is_empty(self) -> Bool { @top >= @bottom or @left >= @right }
+pub inline fn Area.is_empty(self) -> Bool { @top >= @bottom or @left >= @right }
+
+pub inline fn Area.bands(self) -> Int { Int(@bottom) - @top }
+
+pub inline fn Area.columns(self) -> Int { Int(@right) - @left }
+
+// Returns the tiles that are in both.
+pub inline fn Area.within(self, other: Area) -> Area {
+  Area {
+    top: max(@top, other.top),
+    bottom: min(@bottom, other.bottom),
+    left: max(@left, other.left),
+    right: min(@right, other.right),
+  }
+}
 
 pub inline fn Area.has(self, band: Int, column: Int) -> Bool {
   @top <= band < @bottom and @left <= column < @right
@@ -37,7 +51,7 @@ pub data Outline { x: F64, y: F64, xx: F64, xy: F64, yy: F64 }
 // Chords are worked out in F32s, from the corner of the block of this size that a pixel is in. That
 // decides the pixels whose centers are on an outline, so another size would change some answers.
 const block_width = 64
-const block_height = 8
+pub const block_height = 8
 
 // An outline that's ready to be cut into rows. The row that's d below `y` has a chord whose middle
 // is at x + slant * d, and whose half length is sqrt(widest - taper * d^2).
@@ -97,10 +111,10 @@ pub fn Ellipse.new(outline: Outline, extent: Extent) -> Ellipse {
   (left, right) = blocks_reached(outline.x - 0.5, outline.xx.sqrt(), block_width, extent.width)
   (top, bottom) = blocks_reached(outline.y - 0.5, outline.yy.sqrt(), block_height, extent.height)
   area = Area {
-    top: u16(top / tile_height),
-    bottom: u16(bottom.ceil_div(tile_height)),
-    left: u16(left / tile_width),
-    right: u16(right.ceil_div(tile_width)),
+    top: i32(top / tile_height),
+    bottom: i32(bottom.ceil_div(tile_height)),
+    left: i32(left / tile_width),
+    right: i32(right.ceil_div(tile_width)),
   }
 
   Ellipse {
@@ -125,18 +139,6 @@ pub inline fn Ellipse.tile(self, band: Size, column: Size) -> Tile {
   first_row = u32(band * tile_height)
   for k in 0..tile_height {
     tile[k] = if @top <= first_row +% u32(k) < @bottom { tile[k] } else { 0 }
-  }
-
-  tile
-}
-
-// Returns one tile of the ellipses' union. It may have bits beyond the image's edges.
-pub inline fn draw_tile(ellipses: [Ellipse], band: Size, column: Size) -> Tile {
-  var tile = blank_tile
-  for ellipse in ellipses {
-    if not ellipse.area.has(band, column) { continue }
-    more = ellipse.tile(band, column)
-    for k in 0..tile_height { tile[k] |= more[k] }
   }
 
   tile

@@ -4,36 +4,34 @@ import ./camera { Camera }
 import ./insect { Insect }
 import ./mask { Mask }
 import ./pose { Limits, Part, Pose, steps_per_unit }
-import ./raster { Ellipse }
+import ./raster { Ellipse, Outline }
 
 pub data Rig { cameras: List<Camera>, insect: Insect, limits: Limits }
 
-// The ellipses that each camera sees, in the rig's order.
-pub type Views = List<List<Ellipse>>
-
-pub fn Rig.empty_views(self) -> Views { @cameras.map(_ => List<Ellipse>()) }
-
-// Replaces `views` with those of some parts of a pose. It reuses their memory, since it's called
-// for every trial.
-pub fn Rig.project(self, pose: Pose, parts: [Part], edit views: Views) {
-  for edit view in views { view.clear() }
+// Returns the outlines that each camera sees of some parts of a pose.
+pub fn Rig.outlines(self, pose: Pose, parts: [Part]) -> List<List<Outline>> {
+  var views = @cameras.map(_ => List<Outline>())
   body = insect.body_frame(pose)
   for part in parts {
     if not pose.has(part) { continue }
     frame = body.times(@insect.joint(part, pose))
     for piece in @insect.shape_of(part) {
       placed = frame.times(piece)
-      for i, camera in @cameras {
-        views[i].push(Ellipse(camera.outline(placed), camera.extent))
-      }
+      for i, camera in @cameras { views[i].push(camera.outline(placed)) }
     }
   }
+
+  views
+}
+
+pub fn Rig.ellipses(self, pose: Pose, parts: [Part]) -> List<List<Ellipse>> {
+  views = @outlines(pose, parts)
+  List.filled_by(views.size, i => views[i].map(outline => Ellipse(outline, @cameras[i].extent)))
 }
 
 // Returns each camera's silhouette of some parts of a pose.
 pub fn Rig.draw(self, pose: Pose, parts: [Part] = Part.all) -> List<Mask> {
-  var views = @empty_views()
-  @project(pose, parts, edit views)
+  views = @ellipses(pose, parts)
   List.filled_by(views.size, i => raster.draw(views[i], @cameras[i].extent))
 }
 

@@ -1,10 +1,13 @@
 // Counts the pixels in which a trial differs from the silhouettes, a word at a time.
 //
 // A search moves some parts while the rest stay still. Those are drawn once, as a backdrop. A trial
-// is then drawn a tile at a time and compared while it's still in registers, and only where it is.
-import ./mask { Mask, Tile, blank_tile, tile_height, total_of }
-import ./raster { Area, Ellipse, area_of, draw_tile }
-import ./rig { Views }
+// is then drawn and compared only where it is, and tables give the mismatches everywhere else.
+import ./canvas { Canvas }
+import ./pose { Part, Pose }
+import ./rig { Rig }
+import ./mask { Extent, Mask, Tile, blank_tile, tile_height, total_of }
+import ./raster { Area, Ellipse, Outline, area_of, nowhere }
+import ./sweep { Sweep }
 
 // Returns the number of pixels that differ, across all cameras.
 pub fn mismatches(silhouettes: [Mask], drawn: [Mask]) -> Size {
@@ -15,111 +18,152 @@ pub fn mismatches(silhouettes: [Mask], drawn: [Mask]) -> Size {
   total
 }
 
-// `open` has the pixels that the backdrop leaves white, which are all that a trial can change.
-// `missed` has those of them that are black in the silhouette.
-type Cell { open: Tile, missed: Tile }
-
-// One camera's silhouette and backdrop.
-type Target {
-  columns: Size,
-  cells: List<Cell>,
-  // A summed-area table. For each corner of a tile, it counts the missed pixels above and left.
-  missed_before: List<Int>,
+inline fn count_differences(a: Tile, b: Tile, edit counts: Tile) {
+  for k in 0..tile_height { counts[k] +%= u32((a[k] ^ b[k]).count_ones()) }
 }
 
-simd fn Target.new(silhouette: Mask, backdrop: Mask) -> Target {
-  require silhouette.extent == backdrop.extent
+inline fn differences(a: Tile, b: Tile) -> Size {
+  var counts = blank_tile
+  count_differences(a, b, edit counts)
+  total_of(counts)
+}
 
-  extent = silhouette.extent
-  columns = extent.columns()
-  var cells = List<Cell>(), missed_before = List.filled(columns + 1, 0)
-  cells.reserve(extent.bands() * columns)
-  for band in 0..extent.bands() {
-    var missed_in_band = 0
-    missed_before.push(0)
-    for column in 0..columns {
-      (black, covered) = (silhouette.tile(band, column), backdrop.tile(band, column))
-      var cell = Cell { open: extent.pixels_of_tile(band, column), missed: black }
-      for k in 0..tile_height {
-        cell.open[k] &= ~covered[k]
-        cell.missed[k] &= ~covered[k]
-        missed_in_band += cell.missed[k].count_ones()
-      }
+// A summed-area table. For each corner of a tile, it adds up the tiles above and to the left.
+type Totals { area: Area, before: List<Int> }
 
-      cells.push(cell)
-      missed_before.push(missed_before[band * (columns + 1) + column + 1] + missed_in_band)
+inline fn Totals.of(area: Area, count_at: fn(Size, Size) -> Int) -> Totals {
+  stride = area.columns() + 1
+  var before = List.filled((area.bands() + 1) * stride, 0)
+  for band in 0..area.bands() {
+    var in_band = 0
+    for column in 0..area.columns() {
+      in_band += count_at(area.top + band, area.left + column)
+      before[(band + 1) * stride + column + 1] = before[band * stride + column + 1] + in_band
     }
   }
 
-  Target { columns, cells, missed_before }
+  Totals { area, before }
 }
 
-fn Target.missed_in(self, area: Area) -> Int {
-  if area.is_empty() { return 0 }
-  above = @missed_before[Int(area.top) * (@columns + 1)..]
-  below = @missed_before[Int(area.bottom) * (@columns + 1)..]
-  below[area.right] - below[area.left] - above[area.right] + above[area.left]
+inline fn Totals.outside(self, area: Area) -> Int {
+  all = @before[@before.size - 1]
+  shared = area.within(@area)
+  if shared.is_empty() { return all }
+  above = (shared.top - @area.top) * (@area.columns() + 1) - @area.left
+  below = (shared.bottom - @area.top) * (@area.columns() + 1) - @area.left
+  all
+    - (@before[below + shared.right] - @before[below + shared.left])
+    + (@before[above + shared.right] - @before[above + shared.left])
 }
 
-// Counts the open pixels that are wrong in one band of an area, once the ellipses are drawn.
-inline fn Target.wrong_in_band(self, ellipses: [Ellipse], area: Area, band: Int) -> Size {
+// What one camera's trials are compared with, apart from its silhouette.
+type Target {
+  black: Totals,
+  backdrop: Canvas,
+  // How many mismatches the backdrop adds to those of a blank image. It's usually negative.
+  backdrop_change: Totals,
+}
+
+simd fn Target.new(silhouette: Mask) -> Target {
+  whole = Area {
+    top: 0,
+    bottom: i32(silhouette.extent.bands()),
+    left: 0,
+    right: i32(silhouette.extent.columns()),
+  }
+
+  Target {
+    black: Totals.of(
+      whole,
+      (band, column) => differences(silhouette.tile(band, column), blank_tile),
+    ),
+    backdrop: Canvas { area: nowhere, tiles: [] },
+    backdrop_change: Totals.of(nowhere, (_, _) => 0),
+  }
+}
+
+simd fn Target.set_backdrop(edit self, silhouette: Mask, ellipses: [Ellipse]) {
+  area = area_of(ellipses)
+  @backdrop.area = area
+  @backdrop.tiles.clear()
+  @backdrop.tiles.grow_to(area.bands() * area.columns(), blank_tile)
+  for ellipse in ellipses { @backdrop.draw(ellipse) }
+  @backdrop.crop(silhouette.extent)
+  @backdrop_change = Totals.of(area, (band, column) => {
+    black = silhouette.tile(band, column)
+    differences(black, @backdrop.tile(band, column)) - differences(black, blank_tile)
+  })
+}
+
+// Counts the backdrop's mismatches outside an area, which a trial that's inside it can't mend.
+inline fn Target.wrong_outside(self, area: Area) -> Int {
+  @black.outside(area) + @backdrop_change.outside(area)
+}
+
+// A larger trial is drawn a strip at a time, so that the canvas stays in the nearest cache.
+const canvas_tiles = 320
+
+// Draws a trial over the backdrop, and counts the pixels in a strip that differ from the
+// silhouette.
+inline fn Target.wrong_in_strip(
+  self,
+  silhouette: Mask,
+  view: View,
+  strip: Area,
+  edit canvas: Canvas,
+) -> Size {
+  canvas.area = strip
+  canvas.copy_from(@backdrop)
+  for i, sweep in view.sweeps {
+    sweep.draw(() => view.outlines[i], silhouette.extent, edit canvas)
+  }
+
+  canvas.crop(silhouette.extent)
+
   var counts = blank_tile
-  for column in Int(area.left)..Int(area.right) {
-    drawn = draw_tile(ellipses, band, column)
-    cell = @cells[band * @columns + column]
-
-    // These can't wrap, as a row has under 65,536 pixels. A guard would keep them out of vectors.
-    for k in 0..tile_height {
-      counts[k] +%= u32(((drawn[k] & cell.open[k]) ^ cell.missed[k]).count_ones())
+  columns = strip.columns()
+  for band in 0..strip.bands() {
+    black = silhouette.band(strip.top + band)[strip.left..][..columns]
+    edit drawn = canvas.tiles[band * columns..][..columns]
+    for column in 0..columns {
+      count_differences(drawn[column], black[column], edit counts)
+      drawn[column] = blank_tile
     }
   }
 
   total_of(counts)
 }
 
-// Adds the trial's wrong pixels to a count, and stops early if that reaches the limit.
-simd fn Target.count_up_to(self, ellipses: [Ellipse], start: Int, limit: Int) -> Int {
-  claim min(result, limit) == min(start + @wrong_in_area(ellipses), limit)
+pub data View { outlines: List<Outline>, sweeps: List<Sweep>, area: Area }
 
-  area = area_of(ellipses)
-  var count = start
-  for band in Int(area.top)..Int(area.bottom) {
-    invariant count == start + @wrong_in_bands(ellipses, area, area.top, band)
-
-    if count >= limit {
-      proof range_list_join(area.top, band, area.bottom)
-      break
-    }
-
-    count += @wrong_in_band(ellipses, area, band)
-  }
-
-  count
+pub fn View.new(take outlines: List<Outline>, extent: Extent) -> View {
+  sweeps = outlines.map(outline => Sweep(outline, extent))
+  var area = nowhere
+  for sweep in sweeps { area = area.with(sweep.area) }
+  View { outlines, sweeps, area }
 }
 
-spec fn Target.wrong_in_area(self, ellipses: [Ellipse]) -> Int {
-  area = area_of(ellipses)
-  @wrong_in_bands(ellipses, area, area.top, area.bottom)
+pub fn views_of(rig: Rig, pose: Pose, parts: [Part]) -> List<View> {
+  outlines = rig.outlines(pose, parts)
+  List.filled_by(outlines.size, i => View(outlines[i], rig.cameras[i].extent))
 }
 
-spec fn Target.wrong_in_bands(self, ellipses: [Ellipse], area: Area, from: Int, to: Int) -> Int {
-  claim result >= 0
+pub type Scorer { silhouettes: [Mask], targets: List<Target>, canvas: Canvas }
 
-  range_list(from, to).sum(band => @band_for_proofs(ellipses, area, band) else 0)
-}
-
-// A proof reads a call that panics as none, so it needn't show that the vector code never does.
-fn Target.band_for_proofs(self, ellipses: [Ellipse], area: Area, band: Int) -> Size? {
-  @wrong_in_band(ellipses, area, band)
-}
-
-pub type Scorer { targets: List<Target>, backdrop_score: Size }
-
-pub fn Scorer.new(silhouettes: [Mask], backdrop: [Mask]) -> Scorer {
+pub fn Scorer.new(silhouettes: [Mask]) -> Scorer {
+  widest = silhouettes.map(silhouette => silhouette.extent.columns()).max() else 0
   Scorer {
-    targets: List.filled_by(silhouettes.size, i => Target(silhouettes[i], backdrop[i])),
-    backdrop_score: mismatches(silhouettes, backdrop),
+    silhouettes,
+    targets: silhouettes.map(silhouette => Target(silhouette)),
+    canvas: Canvas { area: nowhere, tiles: List.filled(max(canvas_tiles, widest), blank_tile) },
   }
+}
+
+// Sets the ellipses that each camera sees behind every trial.
+pub fn Scorer.set_backdrop(edit self, views: [List<Ellipse>]) {
+  require views.size == @targets.size
+
+  for i, edit target in @targets { target.set_backdrop(@silhouettes[i], views[i]) }
 }
 
 // Returns the score of the backdrop with a trial drawn over it, or none unless that's below
@@ -127,39 +171,24 @@ pub fn Scorer.new(silhouettes: [Mask], backdrop: [Mask]) -> Scorer {
 //
 // The count starts with every mismatch that the trial can't mend, in all of the cameras. From there
 // it only grows, so a trial can be abandoned as soon as it reaches the limit.
-pub fn Scorer.score_below(self, views: Views, limit: Int) -> Int? {
+pub simd fn Scorer.score_below(edit self, views: [View], limit: Int) -> Int? {
   require views.size == @targets.size
 
-  // The limit never changes a score, and never hides one that's below it.
-  claim if result is some(score) { score == @full_count(views) and score < limit }
-  claim if result is none { @full_count(views) >= limit }
-
-  var count = @beyond_mending(views)
+  var count = 0
+  for i, target in @targets { count += target.wrong_outside(views[i].area) }
   for i, target in @targets {
-    invariant min(count, limit) == min(@beyond_mending(views) + @wrong_in_cameras(views, i), limit)
+    var rest = views[i].area
+    while not rest.is_empty() {
+      if count >= limit { return none }
+      var strip = copy rest
+      if rest.bands() * rest.columns() > @canvas.tiles.size {
+        strip.bottom = rest.top + i32(@canvas.tiles.size / rest.columns())
+      }
 
-    count = target.count_up_to(views[i], count, limit)
+      count += target.wrong_in_strip(@silhouettes[i], views[i], strip, edit @canvas)
+      rest.top = strip.bottom
+    }
   }
 
   if count < limit { count } else { none }
-}
-
-// Counts the backdrop's mismatches, less the missed pixels in the tiles where the trial is.
-fn Scorer.beyond_mending(self, views: Views) -> Int {
-  var count: Int = @backdrop_score
-  for i, target in @targets { count -= target.missed_in(area_of(views[i])) }
-  count
-}
-
-// What the count comes to when no band of any camera is skipped.
-pub spec fn Scorer.full_count(self, views: Views) -> Int {
-  @beyond_mending(views) + @wrong_in_cameras(views, @targets.size)
-}
-
-spec fn Scorer.wrong_in_cameras(self, views: Views, cameras: Int) -> Int {
-  range_list(0, cameras).sum(i => if i < min(@targets.size, views.size) {
-    @targets[i].wrong_in_area(views[i])
-  } else {
-    0
-  })
 }

@@ -1,5 +1,4 @@
 import random
-import ./pose { Part }
 import ./samples { any_pose, fly_json, hovering, plain_score, rig_of, speckled }
 
 test "a score is exact, and is withheld just when it isn't below the limit" (
@@ -16,17 +15,18 @@ test "a score is exact, and is withheld just when it isn't below the limit" (
   exact = plain_score(silhouettes, rig.draw(trial))
   expect mismatches(silhouettes, rig.draw(trial)) == exact
 
-  scorer = Scorer(silhouettes, rig.draw(trial, Part.all.filter(part => not is_moving[Int(part)])))
-  var views = rig.empty_views()
-  rig.project(trial, Part.all.filter(part => is_moving[Int(part)]), edit views)
+  var scorer = Scorer(silhouettes)
+  scorer.set_backdrop(rig.ellipses(trial, Part.all.filter(part => not is_moving[Int(part)])))
+  views = views_of(rig, trial, Part.all.filter(part => is_moving[Int(part)]))
   for limit in [Int.max_value(), exact + 1] { expect scorer.score_below(views, limit) == exact }
   for limit in [exact, exact / 2, 0] { expect scorer.score_below(views, limit) is none }
 }
 
 test "the true pose scores 0" {
   rig = samples.fly()
-  scorer = Scorer(rig.draw(hovering()), rig.draw(hovering(), [:body]))
-  var views = rig.empty_views()
-  rig.project(hovering(), [:left_wing, :right_wing], edit views)
+  silhouettes = rig.draw(hovering())
+  var scorer = Scorer(silhouettes)
+  scorer.set_backdrop(rig.ellipses(hovering(), [:body]))
+  views = views_of(rig, hovering(), [:left_wing, :right_wing])
   expect scorer.score_below(views, 1) == 0
 }

@@ -6,8 +6,8 @@
 import random { Rng }
 import ./mask { Mask }
 import ./pose { Axis, Part, Pose, Range, Value, axis_count }
-import ./rig { Rig, Views }
-import ./score { Scorer }
+import ./rig { Rig }
+import ./score { Scorer, views_of }
 
 pub data Scored { pose: Pose, score: Int }
 
@@ -26,13 +26,14 @@ pub type Search {
   pub readonly rig: read Rig,
   pub readonly silhouettes: [Mask],
   abandons_early: Bool,
+  scorer: Scorer,
   rng: Rng,
   pub readonly trials: Int = 0,
 }
 
 // Every search has the same seed, so its answer depends on nothing but its inputs.
 pub fn Search.new(rig: Rig, silhouettes: [Mask], abandons_early: Bool) -> Search {
-  Search { rig, silhouettes, abandons_early, rng: random.new(1) }
+  Search { rig, silhouettes, abandons_early, scorer: Scorer(silhouettes), rng: random.new(1) }
 }
 
 spec fn Search.allows_all(self, population: [Scored]) -> Bool {
@@ -40,7 +41,7 @@ spec fn Search.allows_all(self, population: [Scored]) -> Bool {
 }
 
 // What the trials of one plan share.
-type Stage { moving: List<Part>, axes: List<Axis>, scorer: Scorer, views: Views }
+type Stage { moving: List<Part>, axes: List<Axis> }
 
 // Returns the best pose that the plan finds, which is never worse than `start`.
 pub fn Search.improve(edit self, start: Pose, plan: Plan) -> Scored {
@@ -52,36 +53,28 @@ pub fn Search.improve(edit self, start: Pose, plan: Plan) -> Scored {
     panic("a wing can't be still while the body moves")
   }
 
-  var stage = Stage {
+  stage = Stage {
     moving: plan.moving,
     axes: Axis.all.filter(axis => plan.moving.has(axis.part) and start.has(axis.part)),
-    scorer: Scorer(@silhouettes, @rig.draw(start, still)),
-    views: @rig.empty_views(),
   }
 
-  var population = @scatter(edit stage, start, plan)
-  for _ in 0..plan.generations { @breed(edit stage, edit population) }
+  @scorer.set_backdrop(@rig.ellipses(start, still))
+  var population = @scatter(stage, start, plan)
+  for _ in 0..plan.generations { @breed(stage, edit population) }
 
   population[0]
 }
 
 // Returns the pose with its score, or none unless that's below the limit.
-fn Search.judge(edit self, edit stage: Stage, pose: Pose, limit: Int) -> Scored? {
-  // The answer is the same whether or not trials are abandoned.
-  claim (result is not none) == (stage.scorer.full_count(stage.views) < limit)
-  claim if result is some(scored) {
-    scored.pose == pose and scored.score == stage.scorer.full_count(stage.views)
-  }
-
+fn Search.judge(edit self, stage: Stage, pose: Pose, limit: Int) -> Scored? {
   @trials += 1
-  @rig.project(pose, stage.moving, edit stage.views)
-  score =
-    try stage.scorer.score_below(stage.views, if @abandons_early { limit } else { Int.max_value() })
+  views = views_of(@rig, pose, stage.moving)
+  score = try @scorer.score_below(views, if @abandons_early { limit } else { Int.max_value() })
   if score < limit { Scored { pose, score } } else { none }
 }
 
 // Returns the best of the start and the trials around it, best first.
-fn Search.scatter(edit self, edit stage: Stage, start: Pose, plan: Plan) -> List<Scored> {
+fn Search.scatter(edit self, stage: Stage, start: Pose, plan: Plan) -> List<Scored> {
   proved require @rig.limits.allow(start)
   claim @allows_all(result)
 
@@ -98,7 +91,7 @@ fn Search.scatter(edit self, edit stage: Stage, start: Pose, plan: Plan) -> List
     }
 
     limit = if best.size < plan.population { Int.max_value() } else { best[best.size - 1].score }
-    scored = @judge(edit stage, trial, limit) else continue
+    scored = @judge(stage, trial, limit) else continue
     best.insert(best.partition_point(other => other.score <= scored.score), scored)
     best.truncate(plan.population)
   }
@@ -125,7 +118,7 @@ const crossover = 0.9
 // Gives each member one child, which replaces it unless it's worse. A child steps toward one of the
 // leaders, and also by the difference between two members. So the steps shrink as the population
 // gathers, and they follow valleys such as a roll of the body that the wings undo.
-fn Search.breed(edit self, edit stage: Stage, edit population: List<Scored>) {
+fn Search.breed(edit self, stage: Stage, edit population: List<Scored>) {
   proved require @allows_all(population)
   claim @allows_all(population)
 
@@ -148,7 +141,7 @@ fn Search.breed(edit self, edit stage: Stage, edit population: List<Scored>) {
     }
 
     // A tie goes to the child, so that the population can cross ground where no pixel changes.
-    if @judge(edit stage, child, parent.score + 1) is some(scored) { population[i] = scored }
+    if @judge(stage, child, parent.score + 1) is some(scored) { population[i] = scored }
   }
 
   population.sort_by(member => member.score)
