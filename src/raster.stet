@@ -7,7 +7,7 @@ pub data Area { top: i32, bottom: i32, left: i32, right: i32 }
 
 pub const nowhere = Area { top: 0, bottom: 0, left: 0, right: 0 }
 
-pub inline fn Area.is_empty(self) -> Bool { @top >= @bottom or @left >= @right }
+pub inline fn Area.is_empty(self) -> Bool { (@top >= @bottom) | (@left >= @right) }
 
 pub inline fn Area.bands(self) -> Int { Int(@bottom) - @top }
 
@@ -28,18 +28,23 @@ pub inline fn Area.has(self, band: Int, column: Int) -> Bool {
 }
 
 // Returns the smallest area that has the tiles of both.
-pub fn Area.with(self, other: Area) -> Area {
+pub inline fn Area.with(self, other: Area) -> Area {
   claim every band: Int, column: Int {
     if @has(band, column) or other.has(band, column) { result.has(band, column) }
   }
 
-  if @is_empty() { return other }
-  if other.is_empty() { return self }
+  (first, second) = (@is_empty(), other.is_empty())
   Area {
-    top: min(@top, other.top),
-    bottom: max(@bottom, other.bottom),
-    left: min(@left, other.left),
-    right: max(@right, other.right),
+    top: if first { other.top } else if second { @top } else { min(@top, other.top) },
+    bottom: if first {
+      other.bottom
+    } else if second {
+      @bottom
+    } else {
+      max(@bottom, other.bottom)
+    },
+    left: if first { other.left } else if second { @left } else { min(@left, other.left) },
+    right: if first { other.right } else if second { @right } else { max(@right, other.right) },
   }
 }
 

@@ -2,12 +2,10 @@
 //
 // A search moves some parts while the rest stay still. Those are drawn once, as a backdrop. A trial
 // is then drawn and compared only where it is, and tables give the mismatches everywhere else.
+import ./batch { Lane, View }
 import ./canvas { Canvas }
-import ./pose { Part, Pose }
-import ./rig { Rig }
-import ./mask { Extent, Mask, Tile, blank_tile, tile_height, total_of }
-import ./raster { Area, Ellipse, Outline, area_of, nowhere }
-import ./sweep { Sweep }
+import ./mask { Mask, Tile, blank_tile, tile_height, total_of }
+import ./raster { Area, Ellipse, area_of, nowhere }
 
 // Returns the number of pixels that differ, across all cameras.
 pub fn mismatches(silhouettes: [Mask], drawn: [Mask]) -> Size {
@@ -109,13 +107,14 @@ inline fn Target.wrong_in_strip(
   self,
   silhouette: Mask,
   view: View,
+  lane: Lane,
   strip: Area,
   edit canvas: Canvas,
 ) -> Size {
   canvas.area = strip
   canvas.copy_from(@backdrop)
-  for i, sweep in view.sweeps {
-    sweep.draw(() => view.outlines[i], silhouette.extent, edit canvas)
+  for i in 0..view.ellipse_count() {
+    view.sweep(i, lane).draw(() => view.outline(i, lane), silhouette.extent, edit canvas)
   }
 
   canvas.crop(silhouette.extent)
@@ -132,20 +131,6 @@ inline fn Target.wrong_in_strip(
   }
 
   total_of(counts)
-}
-
-pub data View { outlines: List<Outline>, sweeps: List<Sweep>, area: Area }
-
-pub fn View.new(take outlines: List<Outline>, extent: Extent) -> View {
-  sweeps = outlines.map(outline => Sweep(outline, extent))
-  var area = nowhere
-  for sweep in sweeps { area = area.with(sweep.area) }
-  View { outlines, sweeps, area }
-}
-
-pub fn views_of(rig: Rig, pose: Pose, parts: [Part]) -> List<View> {
-  outlines = rig.outlines(pose, parts)
-  List.filled_by(outlines.size, i => View(outlines[i], rig.cameras[i].extent))
 }
 
 pub type Scorer { silhouettes: [Mask], targets: List<Target>, canvas: Canvas }
@@ -171,13 +156,13 @@ pub fn Scorer.set_backdrop(edit self, views: [List<Ellipse>]) {
 //
 // The count starts with every mismatch that the trial can't mend, in all of the cameras. From there
 // it only grows, so a trial can be abandoned as soon as it reaches the limit.
-pub simd fn Scorer.score_below(edit self, views: [View], limit: Int) -> Int? {
+pub simd fn Scorer.score_below(edit self, views: [View], lane: Lane, limit: Int) -> Int? {
   require views.size == @targets.size
 
   var count = 0
-  for i, target in @targets { count += target.wrong_outside(views[i].area) }
+  for i, target in @targets { count += target.wrong_outside(views[i].area(lane)) }
   for i, target in @targets {
-    var rest = views[i].area
+    var rest = views[i].area(lane)
     while not rest.is_empty() {
       if count >= limit { return none }
       var strip = copy rest
@@ -185,7 +170,7 @@ pub simd fn Scorer.score_below(edit self, views: [View], limit: Int) -> Int? {
         strip.bottom = rest.top + i32(@canvas.tiles.size / rest.columns())
       }
 
-      count += target.wrong_in_strip(@silhouettes[i], views[i], strip, edit @canvas)
+      count += target.wrong_in_strip(@silhouettes[i], views[i], lane, strip, edit @canvas)
       rest.top = strip.bottom
     }
   }

@@ -1,4 +1,6 @@
 import random
+import ./batch { Batch }
+import ./pose { Part }
 import ./samples { any_pose, fly_json, hovering, plain_score, rig_of, speckled }
 
 test "a score is exact, and is withheld just when it isn't below the limit" (
@@ -17,9 +19,13 @@ test "a score is exact, and is withheld just when it isn't below the limit" (
 
   var scorer = Scorer(silhouettes)
   scorer.set_backdrop(rig.ellipses(trial, Part.all.filter(part => not is_moving[Int(part)])))
-  views = views_of(rig, trial, Part.all.filter(part => is_moving[Int(part)]))
-  for limit in [Int.max_value(), exact + 1] { expect scorer.score_below(views, limit) == exact }
-  for limit in [exact, exact / 2, 0] { expect scorer.score_below(views, limit) is none }
+  var batch = Batch(rig, trial, Part.all.filter(part => is_moving[Int(part)]))
+  batch.project(rig)
+  for limit in [Int.max_value(), exact + 1] {
+    expect scorer.score_below(batch.views, 0, limit) == exact
+  }
+
+  for limit in [exact, exact / 2, 0] { expect scorer.score_below(batch.views, 0, limit) is none }
 }
 
 test "the true pose scores 0" {
@@ -27,6 +33,7 @@ test "the true pose scores 0" {
   silhouettes = rig.draw(hovering())
   var scorer = Scorer(silhouettes)
   scorer.set_backdrop(rig.ellipses(hovering(), [:body]))
-  views = views_of(rig, hovering(), [:left_wing, :right_wing])
-  expect scorer.score_below(views, 1) == 0
+  var batch = Batch(rig, hovering(), [:left_wing, :right_wing])
+  batch.project(rig)
+  expect scorer.score_below(batch.views, 0, 1) == 0
 }

@@ -4,10 +4,11 @@
 // Both steps only ask whether a trial beats some score that's already known, and forget a trial
 // that doesn't. That's why one can be abandoned early without changing what happens next.
 import random { Rng }
+import ./batch { Batch, Lane, lanes }
 import ./mask { Mask }
-import ./pose { Axis, Part, Pose, Range, Value, axis_count }
+import ./pose { Axis, Limits, Part, Pose, Range, Value, axis_count }
 import ./rig { Rig }
-import ./score { Scorer, views_of }
+import ./score { Scorer }
 
 pub data Scored { pose: Pose, score: Int }
 
@@ -41,7 +42,7 @@ spec fn Search.allows_all(self, population: [Scored]) -> Bool {
 }
 
 // What the trials of one plan share.
-type Stage { moving: List<Part>, axes: List<Axis> }
+type Stage { axes: List<Axis>, batch: Batch }
 
 // Returns the best pose that the plan finds, which is never worse than `start`.
 pub fn Search.improve(edit self, start: Pose, plan: Plan) -> Scored {
@@ -53,47 +54,58 @@ pub fn Search.improve(edit self, start: Pose, plan: Plan) -> Scored {
     panic("a wing can't be still while the body moves")
   }
 
-  stage = Stage {
-    moving: plan.moving,
+  var stage = Stage {
     axes: Axis.all.filter(axis => plan.moving.has(axis.part) and start.has(axis.part)),
+    batch: Batch(@rig, start, plan.moving),
   }
 
   @scorer.set_backdrop(@rig.ellipses(start, still))
-  var population = @scatter(stage, start, plan)
-  for _ in 0..plan.generations { @breed(stage, edit population) }
+  var population = @scatter(edit stage, start, plan)
+  var brood = Brood {}
+  for _ in 0..plan.generations { @breed(edit stage, edit brood, edit population) }
 
   population[0]
 }
 
-// Returns the pose with its score, or none unless that's below the limit.
-fn Search.judge(edit self, stage: Stage, pose: Pose, limit: Int) -> Scored? {
+// Returns the score of one of the batch's trials, or none unless that's below the limit.
+inline fn Search.judge(edit self, batch: Batch, lane: Lane, limit: Int) -> Int? {
   @trials += 1
-  views = views_of(@rig, pose, stage.moving)
-  score = try @scorer.score_below(views, if @abandons_early { limit } else { Int.max_value() })
-  if score < limit { Scored { pose, score } } else { none }
+  score = try @scorer.score_below(
+    batch.views,
+    lane,
+    if @abandons_early { limit } else { Int.max_value() },
+  )
+  if score < limit { score } else { none }
 }
 
 // Returns the best of the start and the trials around it, best first.
-fn Search.scatter(edit self, stage: Stage, start: Pose, plan: Plan) -> List<Scored> {
+fn Search.scatter(edit self, edit stage: Stage, start: Pose, plan: Plan) -> List<Scored> {
   proved require @rig.limits.allow(start)
   claim @allows_all(result)
 
-  var best = List<Scored>()
-  for i in 0..plan.scattered + 1 {
-    var trial = start
-    if i > 0 {
+  var best = List<Scored>(), trials = [start; lanes]
+  for first in 0..plan.scattered + 1 by lanes {
+    count = min(plan.scattered + 1 - first, lanes)
+    for lane in 0..count {
+      if first + lane == 0 { continue }
       for axis in stage.axes {
-        invariant @rig.limits.allow(trial)
-
-        trial.values[Int(axis)] =
+        trials[lane].values[Int(axis)] =
           near(start.value(axis), plan.spread[Int(axis)], @rig.limits.range(axis), edit @rng)
       }
     }
 
-    limit = if best.size < plan.population { Int.max_value() } else { best[best.size - 1].score }
-    scored = @judge(stage, trial, limit) else continue
-    best.insert(best.partition_point(other => other.score <= scored.score), scored)
-    best.truncate(plan.population)
+    for lane in 0..lanes { stage.batch.set(lane, trials[lane]) }
+    stage.batch.project(@rig)
+    for lane in 0..count {
+      limit = if best.size < plan.population { Int.max_value() } else { best[best.size - 1].score }
+      score = @judge(stage.batch, lane, limit) else continue
+      best.insert(best.partition_point(other => other.score <= score), Scored {
+        pose: trials[lane],
+        score,
+      })
+
+      best.truncate(plan.population)
+    }
   }
 
   best
@@ -115,34 +127,125 @@ fn near(center: Value, spread: Size, range: Range, edit rng: Rng) -> Value {
 // A child takes this share of its axes from the mutation, and the rest from its parent.
 const crossover = 0.9
 
-// Gives each member one child, which replaces it unless it's worse. A child steps toward one of the
-// leaders, and also by the difference between two members. So the steps shrink as the population
-// gathers, and they follow valleys such as a roll of the body that the wings undo.
-fn Search.breed(edit self, stage: Stage, edit population: List<Scored>) {
+// The random choices that make one child. It steps toward one of the leaders, and also by the
+// difference between two members. So the steps shrink as the population gathers, and they follow
+// valleys such as a roll of the body that the wings undo.
+data Mutation { leader: Size, from: Size, to: Size, weight: F64, axes: u16 }
+
+inline fn Mutation.choose(population: Size, axes: [Axis], edit rng: Rng) -> Mutation {
+  leader = rng.below(population.ceil_div(4))
+  from = rng.below(population)
+  to = rng.below(population)
+  weight = 0.4 + 0.6 * rng.float()
+  var chosen: u16 = 0
+  for axis in axes { chosen |= u16(rng.chance(crossover)) << Int(axis) }
+  Mutation { leader, from, to, weight, axes: chosen }
+}
+
+// One generation's children. It's kept from one to the next only for its memory.
+type Brood {
+  mutations: List<Mutation> = [],
+  // The population as it was, before any child had taken its parent's place.
+  parents: List<Scored> = [],
+  // The members whose children haven't been judged, last first.
+  waiting: List<Size> = [],
+  // For each member, the first round in which it's known what will be in its place.
+  settled_by: List<Int> = [],
+}
+
+// Gives each member one child, which replaces it unless it's worse.
+//
+// The result is that of taking the members in order, so a child may be bred from earlier children.
+// But most of those lose, so a batch is bred as if they all will. A child for which that turns out
+// to be wrong is bred again in the next round.
+fn Search.breed(edit self, edit stage: Stage, edit brood: Brood, edit population: List<Scored>) {
   proved require @allows_all(population)
   claim @allows_all(population)
 
-  for i in 0..population.size {
-    parent = population[i]
-    leader = population[@rng.below(population.size.ceil_div(4))].pose
-    from = population[@rng.below(population.size)].pose
-    to = population[@rng.below(population.size)].pose
-    weight = 0.4 + 0.6 * @rng.float()
-    var child = copy parent.pose
-    for axis in stage.axes {
-      invariant @rig.limits.allow(child)
+  size = population.size
+  brood.mutations.clear()
+  brood.waiting.clear()
+  brood.settled_by.clear()
+  var rng = @rng
+  for i in 0..size {
+    brood.mutations.push(Mutation.choose(size, stage.axes, edit rng))
+    brood.waiting.push(size - 1 - i)
+    brood.settled_by.push(Int.max_value())
+  }
 
-      if not @rng.chance(crossover) { continue }
-      range = @rig.limits.range(axis)
-      way = range.way(child.value(axis), leader.value(axis))
-        + range.way(from.value(axis), to.value(axis))
-      step = (weight * F64(way)).round().to_int() else panic("a step is finite")
-      child.values[Int(axis)] = range.confine(child.value(axis) + step)
+  @rng = rng
+  brood.parents.clear()
+  brood.parents.extend(population)
+
+  var round = 0, children = [population[0].pose; lanes], members = [Size(0); lanes]
+  while not brood.waiting.is_empty() {
+    count = min(brood.waiting.size, lanes)
+    for lane in 0..count {
+      members[lane] = brood.waiting.pop() else panic("it has that many")
+      children[lane] = brood.child(members[lane], population, stage.axes, @rig.limits)
+      stage.batch.set(lane, children[lane])
     }
 
-    // A tie goes to the child, so that the population can cross ground where no pixel changes.
-    if @judge(stage, child, parent.score + 1) is some(scored) { population[i] = scored }
+    stage.batch.project(@rig)
+    for lane in 0..count {
+      member = members[lane]
+      if not brood.is_sound(member, round) { continue }
+
+      // A tie goes to the child, so that the population can cross ground where no pixel changes.
+      brood.settled_by[member] = round
+      if @judge(stage.batch, lane, population[member].score + 1) is some(score) {
+        population[member] = Scored { pose: children[lane], score }
+        brood.settled_by[member] = round + 1
+      }
+    }
+
+    for lane in reverse 0..count {
+      if brood.settled_by[members[lane]] > round + 1 { brood.waiting.push(members[lane]) }
+    }
+
+    round += 1
   }
 
   population.sort_by(member => member.score)
+}
+
+// Says whether a child that was bred in this round had the members that it would have had in order.
+inline fn Brood.is_sound(self, member: Size, round: Int) -> Bool {
+  mutation = @mutations[member]
+  @is_known(mutation.leader, member, round)
+    & @is_known(mutation.from, member, round)
+    & @is_known(mutation.to, member, round)
+}
+
+inline fn Brood.is_known(self, other: Size, member: Size, round: Int) -> Bool {
+  (other >= member) | (@settled_by[other] <= round)
+}
+
+// Returns the pose that's in another member's place when it's this member's turn.
+inline fn Brood.seen(self, other: Size, member: Size, population: [Scored]) -> read Pose {
+  if other < member { population[other].pose } else { @parents[other].pose }
+}
+
+inline fn Brood.child(
+  self,
+  member: Size,
+  population: [Scored],
+  axes: [Axis],
+  limits: Limits,
+) -> Pose {
+  mutation = @mutations[member]
+  leader = @seen(mutation.leader, member, population)
+  from = @seen(mutation.from, member, population)
+  to = @seen(mutation.to, member, population)
+  var child = copy @parents[member].pose
+  for axis in axes {
+    range = limits.range(axis)
+    way = range.way(child.value(axis), leader.value(axis))
+      + range.way(from.value(axis), to.value(axis))
+    step = (mutation.weight * F64(way)).round().to_int() else panic("a step is finite")
+    child.values[Int(axis)] =
+      range.confine(child.value(axis) + step * Int((mutation.axes >> Int(axis)) & 1))
+  }
+
+  child
 }
