@@ -4,15 +4,14 @@ import hint
 import vectors { vec3 }
 import extra/space { Affine, Mat3 }
 import ./camera { Camera }
+import ./canvas { Canvas }
+import ./lanes { Areas, Lane, lanes }
+import ./mask { Extent, blank_tile }
 import ./insect { Insect, Point, body_frame }
 import ./pose { Axis, Part, Pose, axis_count, steps_per_unit }
-import ./raster { Area, Chords, Outline }
+import ./raster { Area, Chords, Ellipse, Outline }
 import ./rig { Rig }
-import ./sweep { Sweep }
-
-pub const lanes = 8
-
-pub type Lane = Int where 0 <= it < lanes
+import ./sweep { Edges, Sweep, Sweeps }
 
 // The types below each store a record for every lane, field by field.
 type Affines { numbers: [[F64; lanes]; 12] = [[0.0; lanes]; 12] }
@@ -61,62 +60,6 @@ inline fn Outlines.set(edit self, lane: Lane, outline: Outline) {
   @numbers[4][lane] = outline.yy
 }
 
-type Areas { sides: [[i32; lanes]; 4] = [[0; lanes]; 4] }
-
-inline fn Areas.at(self, lane: Lane) -> Area {
-  Area {
-    top: @sides[0][lane],
-    bottom: @sides[1][lane],
-    left: @sides[2][lane],
-    right: @sides[3][lane],
-  }
-}
-
-inline fn Areas.set(edit self, lane: Lane, area: Area) {
-  @sides[0][lane] = area.top
-  @sides[1][lane] = area.bottom
-  @sides[2][lane] = area.left
-  @sides[3][lane] = area.right
-}
-
-type Sweeps {
-  floats: [[F32; lanes]; 6] = [[0.0; lanes]; 6],
-  areas: Areas = Areas {},
-  integers: [[i32; lanes]; 4] = [[0; lanes]; 4],
-}
-
-inline fn Sweeps.at(self, lane: Lane) -> Sweep {
-  Sweep {
-    chords: Chords {
-      x: @floats[0][lane],
-      y: @floats[1][lane],
-      slant: @floats[2][lane],
-      widest: @floats[3][lane],
-      taper: @floats[4][lane],
-    },
-    middle: @floats[5][lane],
-    area: @areas.at(lane),
-    window: @integers[0][lane],
-    start: @integers[1][lane],
-    step: @integers[2][lane],
-    first_column: @integers[3][lane],
-  }
-}
-
-inline fn Sweeps.set(edit self, lane: Lane, sweep: Sweep) {
-  @floats[0][lane] = sweep.chords.x
-  @floats[1][lane] = sweep.chords.y
-  @floats[2][lane] = sweep.chords.slant
-  @floats[3][lane] = sweep.chords.widest
-  @floats[4][lane] = sweep.chords.taper
-  @floats[5][lane] = sweep.middle
-  @areas.set(lane, sweep.area)
-  @integers[0][lane] = sweep.window
-  @integers[1][lane] = sweep.start
-  @integers[2][lane] = sweep.step
-  @integers[3][lane] = sweep.first_column
-}
-
 // What one camera sees of each lane's trial.
 pub type View { outlines: List<Outlines>, sweeps: List<Sweeps>, areas: Areas }
 
@@ -131,19 +74,65 @@ pub inline fn View.sweep(self, ellipse: Size, lane: Lane) -> Sweep { @sweeps[ell
 // Returns an area that has every tile in which the lane's trial draws.
 pub inline fn View.area(self, lane: Lane) -> Area { @areas.at(lane) }
 
+// The scratch space for drawing.
+pub type Pen { edges: List<Edges> = [], clipped: List<Sweeps> = [] }
+
+pub fn Pen.new() -> Pen { Pen {} }
+
+// Draws the part of a lane's trial that's on the canvas, which has to have all of its columns.
+pub inline fn View.draw(self, lane: Lane, extent: Extent, edit pen: Pen, edit canvas: Canvas) {
+  bands = canvas.area.bands()
+  if pen.edges.size < @sweeps.size * bands {
+    pen.edges.grow_to(@sweeps.size * bands, Edges { starts: blank_tile, ends: blank_tile })
+  }
+
+  is_whole = bands == @area(lane).bands()
+  if not is_whole { @clip(lane, canvas.area, edit pen.clipped) }
+  sweeps = if is_whole { @sweeps[..] } else { pen.clipped[..] }
+  if not sweep.draw(sweeps, lane, canvas.area, edit pen.edges, edit canvas.tiles) {
+    @draw_the_rest(lane, extent, edit canvas)
+  }
+}
+
+fn View.clip(self, lane: Lane, strip: Area, edit clipped: List<Sweeps>) {
+  hint.no_inline()
+  clipped.truncate(@sweeps.size)
+  clipped.grow_to(@sweeps.size, Sweeps())
+  for i, sweeps in @sweeps { clipped[i].set(lane, sweeps.at(lane).within(strip)) }
+}
+
+fn View.draw_the_rest(self, lane: Lane, extent: Extent, edit canvas: Canvas) {
+  hint.no_inline()
+  for i, sweeps in @sweeps {
+    sweep = sweeps.at(lane)
+    if sweep.window == 0 and not sweep.area.is_empty() {
+      canvas.draw(Ellipse(@outline(i, lane), extent))
+    }
+  }
+}
+
 simd fn View.project(edit self, camera: Camera, placed: [Affines]) {
-  for i, ellipsoids in placed {
-    var outlines = Outlines {}
-    for lane in 0..lanes { outlines.set(lane, camera.outline(ellipsoids.at(lane))) }
-    @outlines[i] = outlines
+  for i, edit outlines in @outlines {
+    ellipsoids = placed[i]
+    var seen = Outlines {}
+    for lane in 0..lanes { seen.set(lane, camera.outline(ellipsoids.at(lane))) }
+    outlines = seen
   }
 
   var areas = Areas {}
-  for i, outlines in @outlines {
-    var sweeps = Sweeps {}
-    for lane in 0..lanes { sweeps.set(lane, Sweep(outlines.at(lane), camera.extent)) }
-    for lane in 0..lanes { areas.set(lane, areas.at(lane).with(sweeps.areas.at(lane))) }
-    @sweeps[i] = sweeps
+  for i, edit sweeps in @sweeps {
+    outlines = @outlines[i]
+    var planned = Sweeps()
+    for lane in 0..lanes {
+      outline = outlines.at(lane)
+      planned.set(
+        lane,
+        Sweep(Chords.of(outline), F32(outline.xx).sqrt(), F32(outline.yy).sqrt(), camera.extent),
+      )
+    }
+
+    for lane in 0..lanes { areas.set(lane, areas.at(lane).with(planned.at(lane).area)) }
+    sweeps = planned
   }
 
   @areas = areas
@@ -168,7 +157,7 @@ pub fn Batch.new(rig: Rig, start: Pose, moving: [Part]) -> Batch {
     placed: List.filled(count, Affines {}),
     views: rig.cameras.map(_ => View {
       outlines: List.filled(count, Outlines {}),
-      sweeps: List.filled(count, Sweeps {}),
+      sweeps: List.filled(count, Sweeps()),
       areas: Areas {},
     }),
   }

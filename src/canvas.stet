@@ -1,55 +1,137 @@
 // A rectangle of an image's tiles, stored close together, for drawing what covers only part of it.
 import hint
-import ./mask { Extent, Tile, tile_height, tile_width, union }
-import ./raster { Area, Ellipse }
+import ./mask { Extent, Mask, Tile, count_differences, tile_height, tile_width, total_of, union }
+import ./raster { Area, Ellipse, TileCount }
 
 // `tiles` has the area's bands one after another, and may have more to spare.
 pub data Canvas { area: Area, tiles: List<Tile> }
 
-pub inline fn Canvas.index_of(self, band: Int, column: Int) -> Int {
-  (band - @area.top) * @area.columns() + column - @area.left
+pub inline fn Canvas.index_of(self, band: TileCount, column: TileCount) -> Int {
+  (Int(band) - @area.top) * @area.columns() + column - @area.left
 }
 
-pub inline fn Canvas.tile(self, band: Int, column: Int) -> Tile { @tiles[@index_of(band, column)] }
+pub inline fn Canvas.tile(self, band: TileCount, column: TileCount) -> Tile {
+  @tiles[@index_of(band, column)]
+}
 
 // Draws the part of an ellipse that's on the canvas.
 pub simd fn Canvas.draw(edit self, ellipse: Ellipse) {
   hint.no_inline()
   shared = ellipse.area.within(@area)
-  for band in Int(shared.top)..Int(shared.bottom) {
-    for column in Int(shared.left)..Int(shared.right) {
+  for band in shared.top..shared.bottom {
+    for column in shared.left..shared.right {
       @tiles[@index_of(band, column)] = union(@tile(band, column), ellipse.tile(band, column))
     }
   }
 }
 
-// Replaces the tiles that another canvas also has.
-pub inline fn Canvas.copy_from(edit self, other: Canvas) {
+// Draws what another canvas has in this one's area.
+pub simd fn Canvas.add(edit self, other: Canvas) {
+  hint.no_inline()
   shared = other.area.within(@area)
   if shared.is_empty() { return }
-  columns = shared.columns()
-  for band in Int(shared.top)..Int(shared.bottom) {
-    from = other.tiles[other.index_of(band, shared.left)..][..columns]
-    at = @index_of(band, shared.left)
-    edit to = @tiles[at..][..columns]
-    for column in 0..columns { to[column] = from[column] }
+  for column in shared.left..shared.right {
+    var from = other.index_of(shared.top, column), to = @index_of(shared.top, column)
+    for _ in 0..shared.bands() {
+      @tiles[to] = union(@tiles[to], other.tiles[from])
+      from += other.area.columns()
+      to += @area.columns()
+    }
   }
 }
 
 // Clears the bits that are beyond an image's right and bottom edges.
 pub inline fn Canvas.crop(edit self, extent: Extent) {
-  if @area.right * tile_width > extent.width {
-    for band in Int(@area.top)..Int(@area.bottom) { @crop_tile(extent, band, @area.right - 1) }
-  }
-
-  if @area.bottom * tile_height > extent.height {
-    for column in Int(@area.left)..Int(@area.right) { @crop_tile(extent, @area.bottom - 1, column) }
+  if Int(@area.right) * tile_width > extent.width
+      or Int(@area.bottom) * tile_height > extent.height {
+    @crop_edges(extent)
   }
 }
 
-inline fn Canvas.crop_tile(edit self, extent: Extent, band: Int, column: Int) {
+simd fn Canvas.crop_edges(edit self, extent: Extent) {
+  hint.no_inline()
+  for band in @area.top..@area.bottom { @crop_tile(extent, band, @area.right - 1) }
+  for column in @area.left..@area.right { @crop_tile(extent, @area.bottom - 1, column) }
+}
+
+inline fn Canvas.crop_tile(edit self, extent: Extent, band: TileCount, column: TileCount) {
   pixels = extent.pixels_of_tile(band, column)
   var tile = @tile(band, column)
   for k in 0..tile_height { tile[k] &= pixels[k] }
   @tiles[@index_of(band, column)] = tile
+}
+
+// Counts the pixels that differ from a mask's, and leaves the canvas blank.
+pub inline fn Canvas.count_and_clear(edit self, mask: Mask) -> Size {
+  black = mask.tiles_from(@area.top, @area.left)
+  stride = i32(mask.extent.stride())
+  columns = i32(@area.columns())
+  var count = 0
+  for left in 0..Int(columns) by widest_slab {
+    count += count_slab(
+      min(columns - left, widest_slab),
+      i32(@area.bands()),
+      black[left..],
+      stride,
+      edit @tiles[left..],
+      columns,
+    )
+  }
+
+  count
+}
+
+const widest_slab = 12
+
+// Each width gets a loop of its own, with the columns unrolled.
+simd fn count_slab(
+  width: Int,
+  bands: TileCount,
+  black: [Tile],
+  black_stride: TileCount,
+  edit drawn: [Tile],
+  drawn_stride: TileCount,
+) -> Size {
+  hint.no_inline()
+  total_of(match width {
+    1 => count_rows(1, bands, black, black_stride, edit drawn, drawn_stride)
+    2 => count_rows(2, bands, black, black_stride, edit drawn, drawn_stride)
+    3 => count_rows(3, bands, black, black_stride, edit drawn, drawn_stride)
+    4 => count_rows(4, bands, black, black_stride, edit drawn, drawn_stride)
+    5 => count_rows(5, bands, black, black_stride, edit drawn, drawn_stride)
+    6 => count_rows(6, bands, black, black_stride, edit drawn, drawn_stride)
+    7 => count_rows(7, bands, black, black_stride, edit drawn, drawn_stride)
+    8 => count_rows(8, bands, black, black_stride, edit drawn, drawn_stride)
+    9 => count_rows(9, bands, black, black_stride, edit drawn, drawn_stride)
+    10 => count_rows(10, bands, black, black_stride, edit drawn, drawn_stride)
+    11 => count_rows(11, bands, black, black_stride, edit drawn, drawn_stride)
+    else => count_rows(widest_slab, bands, black, black_stride, edit drawn, drawn_stride)
+  })
+}
+
+inline fn count_rows(
+  width: Size,
+  bands: TileCount,
+  black: [Tile],
+  black_stride: TileCount,
+  edit drawn: [Tile],
+  drawn_stride: TileCount,
+) -> Tile {
+  var counts = [u32(0); tile_height]
+  for band in 0..Int(bands) {
+    (from, to) = (band * black_stride, band * drawn_stride)
+    theirs = black[from..from + width]
+    edit ours = drawn[to..to + width]
+
+    // Counting each band by itself lets the processor work on several at once.
+    var in_band = [u32(0); tile_height]
+    for column in 0..width {
+      count_differences(ours[column], theirs[column], edit in_band)
+      ours[column] = [0; tile_height]
+    }
+
+    for k in 0..tile_height { counts[k] +%= in_band[k] }
+  }
+
+  counts
 }

@@ -26,7 +26,7 @@ pub fn Extent.bands(self) -> Size { (@height + tile_height - 1) / tile_height }
 
 // How many tiles apart a mask stores its bands. If that were a power of two, the tiles of one
 // column would compete for a few places in the cache.
-fn Extent.stride(self) -> Size { @columns() / 2 * 2 + 1 }
+pub fn Extent.stride(self) -> Size { @columns() / 2 * 2 + 1 }
 
 // Returns the bits of a tile that are pixels. The tiles along two of the edges have others.
 pub inline fn Extent.pixels_of_tile(self, band: Size, column: Size) -> Tile {
@@ -119,6 +119,10 @@ pub inline fn Mask.band(self, band: Size) -> [Tile] {
   @tiles[band * @extent.stride()..][..@extent.columns()]
 }
 
+pub inline fn Mask.tiles_from(self, band: Size, column: Size) -> [Tile] {
+  @tiles[band * @extent.stride() + column..]
+}
+
 pub fn Mask.word(self, y: Size, column: Size) -> u32 {
   @tile(y / tile_height, column)[y % tile_height]
 }
@@ -135,15 +139,16 @@ pub simd fn Mask.differences(self, other: Mask) -> Size {
   for band in 0..@extent.bands() {
     (ours, theirs) = (@band(band), other.band(band))
     var counts = blank_tile
-    for column, tile in ours {
-      other_tile = theirs[column]
-      for k in 0..tile_height { counts[k] +%= u32((tile[k] ^ other_tile[k]).count_ones()) }
-    }
-
+    for column, tile in ours { count_differences(tile, theirs[column], edit counts) }
     count += total_of(counts)
   }
 
   count
+}
+
+// Adds the pixels that differ to a count for each row.
+pub inline fn count_differences(a: Tile, b: Tile, edit counts: Tile) {
+  for k in 0..tile_height { counts[k] +%= u32((a[k] ^ b[k]).count_ones()) }
 }
 
 // Adds up a count for each row. The hot loops add to those without a guard, which would keep them

@@ -1,9 +1,14 @@
 // Draws filled ellipses straight into packed words. A pixel is black if its center is inside one.
 import ./mask { Extent, Mask, Side, Tile, blank_tile, span, tile_height, tile_width }
 
+pub const most_tiles = 4096
+
+// A number of tiles along one side of an image.
+pub type TileCount = i32 where 0 <= it <= most_tiles
+
 // A rectangle of tiles. It has the bands from `top` up to `bottom` and the columns from `left` up
 // to `right`, not including those ends.
-pub data Area { top: i32, bottom: i32, left: i32, right: i32 }
+pub data Area { top: TileCount, bottom: TileCount, left: TileCount, right: TileCount }
 
 pub const nowhere = Area { top: 0, bottom: 0, left: 0, right: 0 }
 
@@ -99,8 +104,8 @@ pub inline fn Chords.tile(self, band: Size, column: Size) -> Tile {
 }
 
 // These add up to the number of each row of a tile.
-pub const block_tops: [F32; tile_height] = [0, 0, 0, 0, 0, 0, 0, 0, 8, 8, 8, 8, 8, 8, 8, 8]
-pub const rows_in_block: [F32; tile_height] = [0, 1, 2, 3, 4, 5, 6, 7, 0, 1, 2, 3, 4, 5, 6, 7]
+const block_tops: [F32; tile_height] = [0, 0, 0, 0, 0, 0, 0, 0, 8, 8, 8, 8, 8, 8, 8, 8]
+const rows_in_block: [F32; tile_height] = [0, 1, 2, 3, 4, 5, 6, 7, 0, 1, 2, 3, 4, 5, 6, 7]
 
 // Chords that are confined to the blocks that their outline reaches.
 pub type Ellipse {

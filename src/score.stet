@@ -2,9 +2,10 @@
 //
 // A search moves some parts while the rest stay still. Those are drawn once, as a backdrop. A trial
 // is then drawn and compared only where it is, and tables give the mismatches everywhere else.
-import ./batch { Lane, View }
+import ./batch { Pen, View }
+import ./lanes { Lane }
 import ./canvas { Canvas }
-import ./mask { Mask, Tile, blank_tile, tile_height, total_of }
+import ./mask { Mask, Tile, blank_tile, count_differences, total_of }
 import ./raster { Area, Ellipse, area_of, nowhere }
 
 // Returns the number of pixels that differ, across all cameras.
@@ -16,22 +17,21 @@ pub fn mismatches(silhouettes: [Mask], drawn: [Mask]) -> Size {
   total
 }
 
-inline fn count_differences(a: Tile, b: Tile, edit counts: Tile) {
-  for k in 0..tile_height { counts[k] +%= u32((a[k] ^ b[k]).count_ones()) }
-}
-
 inline fn differences(a: Tile, b: Tile) -> Size {
   var counts = blank_tile
   count_differences(a, b, edit counts)
   total_of(counts)
 }
 
+// No image has more pixels than this.
+type Pixels = Int where -(1 << 32) <= it <= 1 << 32
+
 // A summed-area table. For each corner of a tile, it adds up the tiles above and to the left.
-type Totals { area: Area, before: List<Int> }
+type Totals { area: Area, before: List<Pixels>, all: Pixels }
 
 inline fn Totals.of(area: Area, count_at: fn(Size, Size) -> Int) -> Totals {
   stride = area.columns() + 1
-  var before = List.filled((area.bands() + 1) * stride, 0)
+  var before = List.filled((area.bands() + 1) * stride, Pixels(0))
   for band in 0..area.bands() {
     var in_band = 0
     for column in 0..area.columns() {
@@ -40,16 +40,15 @@ inline fn Totals.of(area: Area, count_at: fn(Size, Size) -> Int) -> Totals {
     }
   }
 
-  Totals { area, before }
+  Totals { area, all: before[before.size - 1], before }
 }
 
 inline fn Totals.outside(self, area: Area) -> Int {
-  all = @before[@before.size - 1]
   shared = area.within(@area)
-  if shared.is_empty() { return all }
-  above = (shared.top - @area.top) * (@area.columns() + 1) - @area.left
-  below = (shared.bottom - @area.top) * (@area.columns() + 1) - @area.left
-  all
+  if shared.is_empty() { return @all }
+  above = (Int(shared.top) - @area.top) * (@area.columns() + 1) - @area.left
+  below = (Int(shared.bottom) - @area.top) * (@area.columns() + 1) - @area.left
+  @all
     - (@before[below + shared.right] - @before[below + shared.left])
     + (@before[above + shared.right] - @before[above + shared.left])
 }
@@ -57,6 +56,7 @@ inline fn Totals.outside(self, area: Area) -> Int {
 // What one camera's trials are compared with, apart from its silhouette.
 type Target {
   black: Totals,
+  has_backdrop: Bool = false,
   backdrop: Canvas,
   // How many mismatches the backdrop adds to those of a blank image. It's usually negative.
   backdrop_change: Totals,
@@ -82,6 +82,7 @@ simd fn Target.new(silhouette: Mask) -> Target {
 
 simd fn Target.set_backdrop(edit self, silhouette: Mask, ellipses: [Ellipse]) {
   area = area_of(ellipses)
+  @has_backdrop = not area.is_empty()
   @backdrop.area = area
   @backdrop.tiles.clear()
   @backdrop.tiles.grow_to(area.bands() * area.columns(), blank_tile)
@@ -89,57 +90,27 @@ simd fn Target.set_backdrop(edit self, silhouette: Mask, ellipses: [Ellipse]) {
   @backdrop.crop(silhouette.extent)
   @backdrop_change = Totals.of(area, (band, column) => {
     black = silhouette.tile(band, column)
-    differences(black, @backdrop.tile(band, column)) - differences(black, blank_tile)
+    differences(black, @backdrop.tile(i32(band), i32(column))) - differences(black, blank_tile)
   })
 }
 
 // Counts the backdrop's mismatches outside an area, which a trial that's inside it can't mend.
 inline fn Target.wrong_outside(self, area: Area) -> Int {
-  @black.outside(area) + @backdrop_change.outside(area)
+  @black.outside(area) + if @has_backdrop { @backdrop_change.outside(area) } else { 0 }
 }
 
 // A larger trial is drawn a strip at a time, so that the canvas stays in the nearest cache.
 const canvas_tiles = 320
 
-// Draws a trial over the backdrop, and counts the pixels in a strip that differ from the
-// silhouette.
-inline fn Target.wrong_in_strip(
-  self,
-  silhouette: Mask,
-  view: View,
-  lane: Lane,
-  strip: Area,
-  edit canvas: Canvas,
-) -> Size {
-  canvas.area = strip
-  canvas.copy_from(@backdrop)
-  for i in 0..view.ellipse_count() {
-    view.sweep(i, lane).draw(() => view.outline(i, lane), silhouette.extent, edit canvas)
-  }
-
-  canvas.crop(silhouette.extent)
-
-  var counts = blank_tile
-  columns = strip.columns()
-  for band in 0..strip.bands() {
-    black = silhouette.band(strip.top + band)[strip.left..][..columns]
-    edit drawn = canvas.tiles[band * columns..][..columns]
-    for column in 0..columns {
-      count_differences(drawn[column], black[column], edit counts)
-      drawn[column] = blank_tile
-    }
-  }
-
-  total_of(counts)
-}
-
-pub type Scorer { silhouettes: [Mask], targets: List<Target>, canvas: Canvas }
+// The canvas is blank between trials.
+pub type Scorer { silhouettes: [Mask], targets: List<Target>, pen: Pen, canvas: Canvas }
 
 pub fn Scorer.new(silhouettes: [Mask]) -> Scorer {
   widest = silhouettes.map(silhouette => silhouette.extent.columns()).max() else 0
   Scorer {
     silhouettes,
     targets: silhouettes.map(silhouette => Target(silhouette)),
+    pen: Pen(),
     canvas: Canvas { area: nowhere, tiles: List.filled(max(canvas_tiles, widest), blank_tile) },
   }
 }
@@ -161,19 +132,28 @@ pub simd fn Scorer.score_below(edit self, views: [View], lane: Lane, limit: Int)
 
   var count = 0
   for i, target in @targets { count += target.wrong_outside(views[i].area(lane)) }
-  for i, target in @targets {
-    var rest = views[i].area(lane)
+  for camera, view in views {
+    var rest = view.area(lane)
     while not rest.is_empty() {
       if count >= limit { return none }
-      var strip = copy rest
+      @canvas.area = rest
       if rest.bands() * rest.columns() > @canvas.tiles.size {
-        strip.bottom = rest.top + i32(@canvas.tiles.size / rest.columns())
+        @canvas.area.bottom = rest.top + i32(@canvas.tiles.size / rest.columns())
       }
 
-      count += target.wrong_in_strip(@silhouettes[i], views[i], lane, strip, edit @canvas)
-      rest.top = strip.bottom
+      rest.top = @canvas.area.bottom
+      count += @wrong_on_canvas(camera, view, lane)
     }
   }
 
   if count < limit { count } else { none }
+}
+
+// Draws a trial over the backdrop, and counts the pixels that differ from the silhouette.
+inline fn Scorer.wrong_on_canvas(edit self, camera: Size, view: View, lane: Lane) -> Size {
+  silhouette = @silhouettes[camera]
+  if @targets[camera].has_backdrop { @canvas.add(@targets[camera].backdrop) }
+  view.draw(lane, silhouette.extent, edit @pen, edit @canvas)
+  @canvas.crop(silhouette.extent)
+  @canvas.count_and_clear(silhouette)
 }

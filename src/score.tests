@@ -37,3 +37,24 @@ test "the true pose scores 0" {
   batch.project(rig)
   expect scorer.score_below(batch.views, 0, 1) == 0
 }
+
+test "a trial that's too large for the canvas is counted in strips" (seed: u32, moving: Part) {
+  var rng = random.new(seed)
+  rig = rig_of(
+    fly_json()
+      .replace(`100, "height": 91, "pixels_per_mm": 14`, `700, "height": 650, "pixels_per_mm": 230`)
+  )
+  silhouettes = rig.draw(any_pose(rig, edit rng))
+  trial = any_pose(rig, edit rng)
+  exact = mismatches(silhouettes, rig.draw(trial))
+  var scorer = Scorer(silhouettes)
+  scorer.set_backdrop(
+    rig.ellipses(trial, Part.all.filter(part => moving is not :body and part != moving))
+  )
+  var batch = Batch(rig, trial, Part.all.filter(part => moving is :body or part == moving))
+  batch.project(rig)
+
+  // A trial that's abandoned partway mustn't leave anything on the canvas.
+  expect scorer.score_below(batch.views, 7, rng.below(exact + 1)) is none
+  expect scorer.score_below(batch.views, 7, exact + 1) == exact
+}

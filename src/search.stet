@@ -4,7 +4,8 @@
 // Both steps only ask whether a trial beats some score that's already known, and forget a trial
 // that doesn't. That's why one can be abandoned early without changing what happens next.
 import random { Rng }
-import ./batch { Batch, Lane, lanes }
+import ./batch { Batch }
+import ./lanes { Lane, lanes }
 import ./mask { Mask }
 import ./pose { Axis, Limits, Part, Pose, Range, Value, axis_count }
 import ./rig { Rig }

@@ -5,26 +5,30 @@
 // differently, so it leaves to raster any band in which a chord ends very near a pixel's center.
 import hint
 import masks
-import ./canvas { Canvas }
+import ./lanes { Areas, Lane, lanes }
 import ./mask { Extent, Tile, blank_tile, span, tile_height, tile_width, union }
-import ./raster { Area, Chords, Ellipse, Outline, block_height, block_tops, rows_in_block }
+import ./raster { Area, Chords, Outline, TileCount, block_height, most_tiles }
 
 pub data Sweep {
   chords: Chords,
   // Nothing is drawn outside this, and it's never outside the image.
   area: Area,
+  // How far the area's top row is below the ellipse's center.
+  top_down: F32,
   // The width of the window in tiles, or 0 if the whole ellipse has to be left to raster.
-  window: i32,
+  window: TileCount,
   // The window's column in the area's top band, and how far it moves in each, in `column_steps`.
   start: i32,
   step: i32,
-  // A chord's ends are floats between two powers of two, so their bits are fixed-point numbers.
-  // `middle` is the ellipse's center as one of those, and `first_column` is where they count from.
+  // A chord's ends are floats between two powers of two, so their bits are fixed-point numbers with
+  // this many `places`. `middle` is the ellipse's center as one of those. `zero` plus a tile's x is
+  // what `less` has to take from a whole part, to count from that tile and drop the exponent.
   middle: F32,
-  first_column: i32,
+  places: u32,
+  zero: u32,
 }
 
-const column_step_bits = 20
+const column_step_bits = 18
 const column_steps = 1 << column_step_bits
 
 // The ends of a chord differ from raster's by less than this many of their last bits. Rounding here
@@ -34,50 +38,56 @@ const error_bits = 4
 // The largest half width and half height, in pixels, that the fixed-point numbers have room for.
 const longest_reach = 8000.0
 
-// It has no branches, so that a loop can plan a sweep in each lane.
-pub inline fn Sweep.new(outline: Outline, extent: Extent) -> Sweep {
-  chords = Chords.of(outline)
-  (across, down) = (F32(outline.xx).sqrt(), F32(outline.yy).sqrt())
+// `across` and `down` are half of the outline's width and height. This has no branches, so that a
+// loop can plan a sweep in each lane.
+pub inline fn Sweep.new(chords: Chords, across: F32, down: F32, extent: Extent) -> Sweep {
   (left, right, has_sure_columns) = cells_reached(chords.x, across, tile_width)
   (top, bottom, has_sure_rows) = cells_reached(chords.y, down, block_height)
   (columns, bands) = (F32(extent.columns()), F32(extent.bands()))
   (left_seen, right_seen) = (within(left, columns), within(right, columns))
   (top_seen, bottom_seen) =
     (within((top * 0.5).floor(), bands), within((bottom * 0.5).ceil(), bands))
+  top_down = 16.0 * top_seen - chords.y
 
   // A band's chords are within `reach` of the middle of its middle row. For an upright ellipse,
   // it's narrower to draw the whole area.
-  reach = chords.widest.sqrt() + 7.5 * chords.slant.abs() + 0.25
-  slanted = ((2.0 * reach + 31.0) / 32.0).floor() + 1.0
+  reach = chords.slant.abs().mul_add(7.5, chords.widest.sqrt() + 0.25)
+  slanted = reach.mul_add(2.0 / 32.0, 63.0 / 32.0).floor()
   upright = right_seen - left_seen
-  slides = slanted < upright
-  first_pixel = chords.x + chords.slant * (16.0 * top_seen + 7.5 - chords.y) - reach + 1.0
-  start = if slides { first_pixel / 32.0 - left_seen } else { 0.0 }
-  step = if slides { chords.slant * 0.5 } else { 0.0 }
+  window = smaller(slanted, upright)
+  first_pixel = chords.slant.mul_add(top_down + 7.5, chords.x + 1.0) - reach
 
   // Adding a whole pixel makes the numbers round up. Adding the error brings those that are in
   // doubt to just above a whole number.
-  unit = power_of_two_above(larger(32.0 * (right - left) + 2.0, 64.0))
-  middle = (chords.x - 32.0 * left) + unit.mul_add(1.0 + F32(error_bits) * F32.epsilon(), 1.0)
+  unit = power_of_two_above((right - left).mul_add(32.0, 2.0), 64.0)
+  middle = left.mul_add(-32.0, chords.x) + unit.mul_add(1.0 + F32(error_bits) * F32.epsilon(), 1.0)
+  places = (exponent_of_one + fraction_bits) -% (larger(unit, 1.0).bits() >> fraction_bits)
+  zero =
+    ((larger(unit, 1.0).bits() >> Int(places & 31)) | 0xffff_0000) -% u32.wrap(whole(32.0 * left))
+
+  // A sweep steps from row to row, which only matches raster if no distance has to be rounded.
+  has_exact_rows = bottom_seen.mul_add(16.0, -chords.y) < power_of_two_above(chords.y, 0.5)
   is_regular = has_sure_columns
     & has_sure_rows
-    & (larger(across, down) < longest_reach)
+    & has_exact_rows
+    & (across + down < longest_reach)
     & (chords.widest > 1e-6)
     & (down > 1e-3)
-  window = if slides { slanted } else { upright }
   Sweep {
     chords,
     area: Area {
-      top: whole(top_seen),
-      bottom: whole(bottom_seen),
-      left: whole(left_seen),
-      right: whole(right_seen),
+      top: count(top_seen),
+      bottom: count(bottom_seen),
+      left: count(left_seen),
+      right: count(right_seen),
     },
-    window: whole(if is_regular { window } else { 0.0 }),
-    start: whole(start * F32(column_steps)),
-    step: whole(step * F32(column_steps)),
+    top_down,
+    window: count(if is_regular { window } else { 0.0 }),
+    start: whole(first_pixel * F32(column_steps / tile_width)),
+    step: whole(chords.slant * F32(column_steps / 2)),
     middle,
-    first_column: whole(left),
+    places,
+    zero,
   }
 }
 
@@ -87,72 +97,186 @@ pub inline fn Sweep.new(outline: Outline, extent: Extent) -> Sweep {
 inline fn cells_reached(center: F32, reach: F32, cell_size: Size) -> (F32, F32, Bool) {
   scale = 1.0 / F32(cell_size)
   error = (center.abs() + reach + 64.0) * (8.0 * F32.epsilon() * scale)
-  (low, high) = ((center - reach + 1.0) * scale, (center + reach) * scale)
-  (first, last) = ((low - error).floor(), (high + error).floor())
-  (first, last + 1.0, (low + error < first + 1.0) & (high - error > last))
+  (low, high) = ((center - reach).mul_add(scale, scale), (center + reach).mul_add(scale, 1.0))
+  (first, end) = ((low - error).floor(), (high + error).floor())
+  (first, end, (low + error < first + 1.0) & (high - error > end))
 }
 
+// Each of these is one instruction, and gives `b` if `a` is NaN.
 inline fn larger(a: F32, b: F32) -> F32 {
   if a > b { a } else { b }
 }
 
-inline fn within(value: F32, limit: F32) -> F32 {
-  low = larger(value, 0.0)
-  if low < limit { low } else { limit }
+inline fn smaller(a: F32, b: F32) -> F32 {
+  if a < b { a } else { b }
 }
+
+inline fn within(value: F32, limit: F32) -> F32 { smaller(larger(value, 0.0), limit) }
 
 inline fn whole(value: F32) -> i32 { i32(value.to_int_clamped(-(1 << 30), 1 << 30)) }
 
-const fraction_bits = 23
+inline fn count(value: F32) -> TileCount { i32(value.to_int_clamped(0, most_tiles)) }
 
-inline fn power_of_two_above(value: F32) -> F32 {
-  2.0 * F32.from_bits((value.bits() >> fraction_bits) <<% fraction_bits)
+const fraction_bits = 23
+const exponent_of_one = 127
+
+inline fn power_of_two_above(value: F32, least: F32) -> F32 {
+  2.0 * F32.from_bits(larger(value, least).bits() & 0x7f80_0000)
 }
 
-// Draws the part that's on the canvas, which has to have all of its area's columns. `outline` is
-// only asked for if raster needs it.
-pub inline fn Sweep.draw(self, outline: fn() -> Outline, extent: Extent, edit canvas: Canvas) {
-  // Each of the usual widths gets a loop of its own, with the tiles unrolled.
-  match @window {
-    0 => if not @area.is_empty() { canvas.draw(Ellipse(outline(), extent)) }
-    1 => @draw_bands(1, edit canvas)
-    2 => @draw_bands(2, edit canvas)
-    3 => @draw_bands(3, edit canvas)
-    4 => @draw_bands(4, edit canvas)
-    5 => @draw_bands(5, edit canvas)
-    6 => @draw_bands(6, edit canvas)
-    else => @draw_bands(Int(@window), edit canvas)
+// Returns the sweep of just the bands that are in a strip.
+pub fn Sweep.within(self, strip: Area) -> Sweep {
+  top = strip.top.clamp(@area.top, @area.bottom)
+  skipped = Int(top) - @area.top
+  bottom = max(min(@area.bottom, strip.bottom), top)
+  Sweep {
+    ..self,
+    area: Area { ..@area, top, bottom },
+    top_down: @top_down + F32(skipped * tile_height),
+    start: if 0 < @window < @area.columns() { i32(@start + skipped * @step) } else { @start },
   }
 }
 
-inline fn Sweep.draw_bands(self, window: Int, edit canvas: Canvas) {
-  exponent = larger(@middle, 1.0).bits() >> fraction_bits
-  lowest = F32.from_bits(exponent <<% fraction_bits) + 0.5
-  places = Int((150 -% exponent) & 31)
-  sure_bits = (u32(1) <<% places) -% u32(2 * error_bits)
-  zero = (lowest.bits() >> places) +% u32.wrap(tile_width * (Int(@area.left) - @first_column))
+pub type Sweeps {
+  floats: [[F32; lanes]; 7] = [[0.0; lanes]; 7],
+  areas: Areas = Areas {},
+  windows: [TileCount; lanes] = [0; lanes],
+  steps: [[i32; lanes]; 2] = [[0; lanes]; 2],
+  formats: [[u32; lanes]; 2] = [[0; lanes]; 2],
+}
 
-  top = Int(max(@area.top, canvas.area.top))
-  last_shift = @area.columns() - window
-  var place = @start + @step * (top - @area.top)
-  var at = canvas.index_of(top, @area.left)
-  var tops = block_tops
-  for k in 0..tile_height { tops[k] += F32(top * tile_height) }
-  for band in top..Int(min(@area.bottom, canvas.area.bottom)) {
+pub inline fn Sweeps.new() -> Sweeps { Sweeps {} }
+
+pub inline fn Sweeps.at(self, lane: Lane) -> Sweep {
+  Sweep {
+    chords: Chords {
+      x: @floats[0][lane],
+      y: @floats[1][lane],
+      slant: @floats[2][lane],
+      widest: @floats[3][lane],
+      taper: @floats[4][lane],
+    },
+    top_down: @floats[5][lane],
+    middle: @floats[6][lane],
+    area: @areas.at(lane),
+    window: @windows[lane],
+    start: @steps[0][lane],
+    step: @steps[1][lane],
+    places: @formats[0][lane],
+    zero: @formats[1][lane],
+  }
+}
+
+pub inline fn Sweeps.set(edit self, lane: Lane, sweep: Sweep) {
+  @floats[0][lane] = sweep.chords.x
+  @floats[1][lane] = sweep.chords.y
+  @floats[2][lane] = sweep.chords.slant
+  @floats[3][lane] = sweep.chords.widest
+  @floats[4][lane] = sweep.chords.taper
+  @floats[5][lane] = sweep.top_down
+  @floats[6][lane] = sweep.middle
+  @areas.set(lane, sweep.area)
+  @windows[lane] = sweep.window
+  @steps[0][lane] = sweep.start
+  @steps[1][lane] = sweep.step
+  @formats[0][lane] = sweep.places
+  @formats[1][lane] = sweep.zero
+}
+
+// Where the chords of one band start and end.
+pub data Edges { starts: Tile, ends: Tile }
+
+// Draws one lane's sweeps into the tiles of an area that has all of theirs. Returns false if it has
+// left any to raster. `edges` is scratch space, with room for all of their bands.
+//
+// As one loop, this would wait on its square roots, and take half as long again.
+pub simd fn draw(
+  all: [Sweeps],
+  lane: Lane,
+  area: Area,
+  edit edges: [Edges],
+  edit tiles: [Tile],
+) -> Bool {
+  hint.no_inline()
+  var found: Size = 0
+  for sweeps in all {
+    sweep = sweeps.at(lane)
+    bands = sweep.area.bands()
+    sweep.find_edges(edit edges[found..][..bands])
+    found += bands
+  }
+
+  var is_done = true, rest = edges[..]
+  for sweeps in all {
+    own = rest[..sweeps.at(lane).area.bands()]
+    rest = rest[own.size..]
+
+    // Each of the usual widths gets a loop of its own, with the tiles unrolled.
+    match sweeps.windows[lane] {
+      0 => is_done = false
+      1 => sweeps.at(lane).fill(1, own, area, edit tiles)
+      2 => sweeps.at(lane).fill(2, own, area, edit tiles)
+      3 => sweeps.at(lane).fill(3, own, area, edit tiles)
+      4 => sweeps.at(lane).fill(4, own, area, edit tiles)
+      5 => sweeps.at(lane).fill(5, own, area, edit tiles)
+      6 => sweeps.at(lane).fill(6, own, area, edit tiles)
+      else => sweeps.at(lane).fill(Int(sweeps.windows[lane]), own, area, edit tiles)
+    }
+  }
+
+  is_done
+}
+
+// Both ends of a row with no chord. It's far from a whole number however many places it has.
+const no_chord = F32.from_bits(0x3fff_ffff)
+
+const rows: [F32; tile_height] = [0, 1, 2, 3, 4, 5, 6, 7, 8, 9, 10, 11, 12, 13, 14, 15]
+
+inline fn Sweep.find_edges(self, edit edges: [Edges]) {
+  var downs = rows
+  for k in 0..tile_height { downs[k] += @top_down }
+  for edit band in edges {
     var starts = blank_tile, ends = blank_tile
     for k in 0..tile_height {
       // `half` has to be raster's to the last bit, as the square root magnifies errors at the tips.
-      // In a row with no chord it's NaN, so both ends become `lowest`.
-      down = (tops[k] - @chords.y) + rows_in_block[k]
-      half = (@chords.widest - @chords.taper * down * down).sqrt()
-      middle = @chords.slant.mul_add(down, @middle)
-      starts[k] = larger(middle - half, lowest).bits()
-      ends[k] = larger(middle + half, lowest).bits()
-      tops[k] += F32(tile_height)
+      // In a row with no chord it's NaN.
+      half = (@chords.widest - @chords.taper * downs[k] * downs[k]).sqrt()
+      middle = @chords.slant.mul_add(downs[k], @middle)
+      starts[k] = larger(middle - half, no_chord).bits()
+      ends[k] = larger(middle + half, no_chord).bits()
+      downs[k] += F32(tile_height)
     }
 
-    shift = min(max(place >> column_step_bits, 0), last_shift)
-    edit tiles = canvas.tiles[at + shift..][..window]
+    band.starts = starts
+    band.ends = ends
+  }
+}
+
+inline fn Sweep.fill(self, window: Int, edges: [Edges], area: Area, edit tiles: [Tile]) {
+  // Most windows are as wide as their areas, and never move.
+  if @area.columns() == window {
+    @fill_bands(window, false, edges, area, edit tiles)
+  } else {
+    @fill_bands(window, true, edges, area, edit tiles)
+  }
+}
+
+inline fn Sweep.fill_bands(
+  self,
+  window: Int,
+  slides: Bool,
+  edges: [Edges],
+  area: Area,
+  edit tiles: [Tile],
+) {
+  places = Int(@places & 31)
+  sure_bits = (u32(1) << places) -% u32(2 * error_bits)
+  (first, last) = (Int(@area.left), @area.right - window)
+  var place = Int(@start), at = (Int(@area.top) - area.top) * area.columns() - area.left
+  for band, edge in edges {
+    var starts = edge.starts, ends = edge.ends
+    column = if slides { min(max(place >> column_step_bits, first), last) } else { first }
+    edit row = tiles[at + column..at + column + window]
     if masks.bitmask_x16(k => (starts[k] & sure_bits) != 0 and (ends[k] & sure_bits) != 0)
         == 0xffff {
       for k in 0..tile_height {
@@ -160,23 +284,23 @@ inline fn Sweep.draw_bands(self, window: Int, edit canvas: Canvas) {
         ends[k] >>= places
       }
 
-      var skip = (zero +% u32.wrap(tile_width * shift)) | 0xffff_0000
+      var skip = u32.wrap(@zero + tile_width * column)
       for i in 0..window {
         (starts, ends) = (less(starts, skip), less(ends, skip))
-        var tile = tiles[i]
+        var tile = row[i]
         for k in 0..tile_height { tile[k] |= span(starts[k], ends[k]) }
-        tiles[i] = tile
+        row[i] = tile
         skip = tile_width
       }
     } else {
       hint.cold_path()
       for i in 0..window {
-        tiles[i] = union(tiles[i], @chords.tile(band, @area.left + shift + i))
+        row[i] = union(row[i], @chords.tile(@area.top + band, column + i))
       }
     }
 
     place += @step
-    at += canvas.area.columns()
+    at += area.columns()
   }
 }
 

@@ -1,19 +1,30 @@
 import random
-import ./raster
+import ./canvas { Canvas }
+import ./raster { Ellipse }
 import ./mask { Mask }
 import ./samples { any_outline, tilted }
 
+fn sweep_of(outline: Outline, extent: Extent) -> Sweep {
+  Sweep(Chords.of(outline), F32(outline.xx).sqrt(), F32(outline.yy).sqrt(), extent)
+}
+
 // Draws each band by itself if `in_strips`, as the scorer may.
 fn swept(outline: Outline, extent: Extent, in_strips: Bool) -> Mask {
-  sweep = Sweep(outline, extent)
+  sweep = sweep_of(outline, extent)
   var image = Mask.blank(extent), area = copy sweep.area
   while not area.is_empty() {
     if in_strips { area.bottom = area.top + 1 }
     var canvas = Canvas { area, tiles: List.filled(area.bands() * area.columns(), blank_tile) }
-    sweep.draw(() => outline, extent, edit canvas)
-    for band in Int(area.top)..Int(area.bottom) {
-      for column in Int(area.left)..Int(area.right) {
-        image.add(band, column, canvas.tile(band, column))
+    var edges = List.filled(area.bands(), Edges { starts: blank_tile, ends: blank_tile })
+    var sweeps = Sweeps()
+    sweeps.set(0, sweep.within(area))
+    if not draw([sweeps], 0, area, edit edges, edit canvas.tiles) {
+      canvas.draw(Ellipse(outline, extent))
+    }
+
+    for band in area.top..area.bottom {
+      for column in area.left..area.right {
+        image.add(Int(band), Int(column), canvas.tile(band, column))
       }
     }
 
@@ -49,8 +60,18 @@ test "it does so in the widest and tallest images" (seed: u32, is_wide: Bool) {
 
 test "the window follows a thin ellipse, and only an odd one is left to raster" {
   extent = Extent { width: 400, height: 400 }
-  thin = Sweep(tilted(200.3, 200.3, 190.0, 10.0, 0.8), extent)
+  thin = sweep_of(tilted(200.3, 200.3, 190.0, 10.0, 0.8), extent)
   expect thin.area.columns() == 9 and thin.window == 3
-  expect Sweep(tilted(200.5, 200.5, 8.0, 8.0, 0.0), extent).window == 0  // It just reaches row 192.
-  expect Sweep(tilted(200.3, 200.3, 9000.0, 8.0, 0.0), extent).window == 0
+
+  // It just reaches row 192.
+  expect sweep_of(tilted(200.5, 200.5, 8.0, 8.0, 0.0), extent).window == 0
+  expect sweep_of(tilted(200.3, 200.3, 9000.0, 8.0, 0.0), extent).window == 0
+}
+
+test "an ellipse that's far to the right keeps its pixels" {
+  expect_same_pixels(
+    tilted(each(61_700.3, 65_000.3), 40.3, 620.0, 9.0, 0.0),
+    Extent { width: 65_535, height: 64 },
+    false,
+  )
 }
