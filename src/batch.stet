@@ -111,31 +111,28 @@ fn View.draw_the_rest(self, lane: Lane, extent: Extent, edit canvas: Canvas) {
   }
 }
 
+// Each step has a loop of its own, so that the processor can work on several ellipses at once.
 simd fn View.project(edit self, camera: Camera, placed: [Affines]) {
   for i, edit outlines in @outlines {
     ellipsoids = placed[i]
-    var seen = Outlines {}
-    for lane in 0..lanes { seen.set(lane, camera.outline(ellipsoids.at(lane))) }
-    outlines = seen
+    for lane in 0..lanes { outlines.set(lane, camera.outline(ellipsoids.at(lane))) }
+  }
+
+  for i, edit sweeps in @sweeps {
+    outlines = @outlines[i]
+    for lane in 0..lanes { sweeps.set_shape(lane, outlines.at(lane)) }
+  }
+
+  for edit sweeps in @sweeps {
+    for lane in 0..lanes { sweeps.plan(lane, camera.extent) }
   }
 
   var areas = Areas {}
-  for i, edit sweeps in @sweeps {
-    outlines = @outlines[i]
-    var planned = Sweeps()
-    for lane in 0..lanes {
-      outline = outlines.at(lane)
-      planned.set(
-        lane,
-        Sweep(Chords.of(outline), F32(outline.xx).sqrt(), F32(outline.yy).sqrt(), camera.extent),
-      )
-    }
-
-    for lane in 0..lanes { areas.set(lane, areas.at(lane).with(planned.at(lane).area)) }
-    sweeps = planned
+  for sweeps in @sweeps {
+    for lane in 0..lanes { areas.set(lane, areas.at(lane).with(sweeps.at(lane).area)) }
   }
 
-  @areas = areas
+  for lane in 0..lanes { @areas.set(lane, areas.at(lane)) }
 }
 
 // Trials that differ from a start only in some parts, which are all that it projects.
@@ -182,9 +179,8 @@ pub simd fn Batch.project(edit self, rig: Rig) {
   for part in @parts {
     frames = if part is :body { @body } else { @wing_frames(rig.insect, part) }
     for piece in rig.insect.shape_of(part) {
-      var placed = Affines {}
+      edit placed = @placed[count]
       for lane in 0..lanes { placed.set(lane, frames.at(lane).times(piece)) }
-      @placed[count] = placed
       count += 1
     }
   }

@@ -54,7 +54,8 @@ pub fn Pose.including(self, part: Part) -> Pose {
 pub const full_turn = 360 * steps_per_unit
 
 // The values that an axis may take. If it's a circle, its two ends are the same angle.
-pub data Range { low: Value, high: Value, is_circle: Bool } where low <= high
+pub data Range { low: Value, high: Value, is_circle: Bool }
+  where low <= high and (not is_circle or high - low == full_turn)
 
 pub fn Range.has(self, value: Int) -> Bool { @low <= value <= @high }
 

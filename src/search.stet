@@ -7,7 +7,7 @@ import random { Rng }
 import ./batch { Batch }
 import ./lanes { Lane, lanes }
 import ./mask { Mask }
-import ./pose { Axis, Limits, Part, Pose, Range, Value, axis_count }
+import ./pose { Axis, Limits, Part, Pose, Range, Value, axis_count, full_turn }
 import ./rig { Rig }
 import ./score { Scorer }
 
@@ -28,6 +28,7 @@ pub type Search {
   pub readonly rig: read Rig,
   pub readonly silhouettes: [Mask],
   abandons_early: Bool,
+  bounds: Bounds,
   scorer: Scorer,
   rng: Rng,
   pub readonly trials: Int = 0,
@@ -35,7 +36,14 @@ pub type Search {
 
 // Every search has the same seed, so its answer depends on nothing but its inputs.
 pub fn Search.new(rig: Rig, silhouettes: [Mask], abandons_early: Bool) -> Search {
-  Search { rig, silhouettes, abandons_early, scorer: Scorer(silhouettes), rng: random.new(1) }
+  Search {
+    rig,
+    silhouettes,
+    abandons_early,
+    bounds: Bounds(rig.limits),
+    scorer: Scorer(silhouettes),
+    rng: random.new(1),
+  }
 }
 
 spec fn Search.allows_all(self, population: [Scored]) -> Bool {
@@ -152,6 +160,7 @@ type Brood {
   waiting: List<Size> = [],
   // For each member, the first round in which it's known what will be in its place.
   settled_by: List<Int> = [],
+  ranks: List<Int> = [],
 }
 
 // Gives each member one child, which replaces it unless it's worse.
@@ -159,7 +168,12 @@ type Brood {
 // The result is that of taking the members in order, so a child may be bred from earlier children.
 // But most of those lose, so a batch is bred as if they all will. A child for which that turns out
 // to be wrong is bred again in the next round.
-fn Search.breed(edit self, edit stage: Stage, edit brood: Brood, edit population: List<Scored>) {
+simd fn Search.breed(
+  edit self,
+  edit stage: Stage,
+  edit brood: Brood,
+  edit population: List<Scored>,
+) {
   proved require @allows_all(population)
   claim @allows_all(population)
 
@@ -183,7 +197,7 @@ fn Search.breed(edit self, edit stage: Stage, edit brood: Brood, edit population
     count = min(brood.waiting.size, lanes)
     for lane in 0..count {
       members[lane] = brood.waiting.pop() else panic("it has that many")
-      children[lane] = brood.child(members[lane], population, stage.axes, @rig.limits)
+      children[lane] = brood.child(members[lane], population, @bounds)
       stage.batch.set(lane, children[lane])
     }
 
@@ -207,7 +221,7 @@ fn Search.breed(edit self, edit stage: Stage, edit brood: Brood, edit population
     round += 1
   }
 
-  population.sort_by(member => member.score)
+  brood.sort(edit population)
 }
 
 // Says whether a child that was bred in this round had the members that it would have had in order.
@@ -227,26 +241,68 @@ inline fn Brood.seen(self, other: Size, member: Size, population: [Scored]) -> r
   if other < member { population[other].pose } else { @parents[other].pose }
 }
 
-inline fn Brood.child(
-  self,
-  member: Size,
-  population: [Scored],
-  axes: [Axis],
-  limits: Limits,
-) -> Pose {
+inline fn Brood.child(self, member: Size, population: [Scored], bounds: Bounds) -> Pose {
   mutation = @mutations[member]
+  parent = @parents[member].pose
   leader = @seen(mutation.leader, member, population)
   from = @seen(mutation.from, member, population)
   to = @seen(mutation.to, member, population)
-  var child = copy @parents[member].pose
-  for axis in axes {
-    range = limits.range(axis)
-    way = range.way(child.value(axis), leader.value(axis))
-      + range.way(from.value(axis), to.value(axis))
-    step = (mutation.weight * F64(way)).round().to_int() else panic("a step is finite")
-    child.values[Int(axis)] =
-      range.confine(child.value(axis) + step * Int((mutation.axes >> Int(axis)) & 1))
+  var child = copy parent
+  for i in 0..axis_count {
+    way = bounds.way(i, parent.values[i], leader.values[i])
+      + bounds.way(i, from.values[i], to.values[i])
+    weight = if (mutation.axes >> i) & 1 == 1 { mutation.weight } else { 0.0 }
+    child.values[i] = bounds.confine(i, F64(parent.values[i]) + (weight * way).round())
   }
 
   child
+}
+
+// A rig's limits, laid out so that all of the axes can be handled at once. `turns` is 0 for an axis
+// that isn't a circle.
+type Bounds { lows: [F64; axis_count], highs: [F64; axis_count], turns: [F64; axis_count] }
+
+fn Bounds.new(limits: Limits) -> Bounds {
+  var bounds = Bounds {
+    lows: [0.0; axis_count],
+    highs: [0.0; axis_count],
+    turns: [0.0; axis_count],
+  }
+
+  for i, range in limits.ranges {
+    (bounds.lows[i], bounds.highs[i]) = (F64(range.low), F64(range.high))
+    if range.is_circle { bounds.turns[i] = F64(full_turn) }
+  }
+
+  bounds
+}
+
+// This is Range.way, for values that are in their range.
+inline fn Bounds.way(self, axis: Size, from: Value, to: Value) -> F64 {
+  way = F64(to - from)
+  half = F64(full_turn / 2)
+  if way >= half { way - @turns[axis] } else if way < -half { way + @turns[axis] } else { way }
+}
+
+// This is Range.confine, for a value that's less than a turn outside its range.
+inline fn Bounds.confine(self, axis: Size, value: F64) -> Value {
+  (low, high, turn) = (@lows[axis], @highs[axis], @turns[axis])
+  turned = if value < low { value + turn } else if value > high { value - turn } else { value }
+  above = if turned > low { turned } else { low }
+  (if above < high { above } else { high }).to_int_clamped(-1_000_000_000, 1_000_000_000)
+}
+
+// Sorts by score, and keeps ties in order. It counts the members that are ahead of each one, since
+// a usual sort would spend most of its time on branches that can't be predicted.
+inline fn Brood.sort(edit self, edit population: List<Scored>) {
+  @ranks.clear()
+  for i, member in population { @ranks.push(member.score * population.size + i) }
+  for i, member in population {
+    own = @ranks[i]
+    var ahead = 0
+    for rank in @ranks { ahead += Int(rank < own) }
+    @parents[ahead] = member
+  }
+
+  population.copy_from(@parents)
 }

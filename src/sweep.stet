@@ -138,7 +138,7 @@ pub fn Sweep.within(self, strip: Area) -> Sweep {
 }
 
 pub type Sweeps {
-  floats: [[F32; lanes]; 7] = [[0.0; lanes]; 7],
+  floats: [[F32; lanes]; 9] = [[0.0; lanes]; 9],
   areas: Areas = Areas {},
   windows: [TileCount; lanes] = [0; lanes],
   steps: [[i32; lanes]; 2] = [[0; lanes]; 2],
@@ -181,6 +181,21 @@ pub inline fn Sweeps.set(edit self, lane: Lane, sweep: Sweep) {
   @steps[1][lane] = sweep.step
   @formats[0][lane] = sweep.places
   @formats[1][lane] = sweep.zero
+}
+
+pub inline fn Sweeps.set_shape(edit self, lane: Lane, outline: Outline) {
+  chords = Chords.of(outline)
+  @floats[0][lane] = chords.x
+  @floats[1][lane] = chords.y
+  @floats[2][lane] = chords.slant
+  @floats[3][lane] = chords.widest
+  @floats[4][lane] = chords.taper
+  @floats[7][lane] = F32(outline.xx).sqrt()
+  @floats[8][lane] = F32(outline.yy).sqrt()
+}
+
+pub inline fn Sweeps.plan(edit self, lane: Lane, extent: Extent) {
+  @set(lane, Sweep(@at(lane).chords, @floats[7][lane], @floats[8][lane], extent))
 }
 
 // Where the chords of one band start and end.
