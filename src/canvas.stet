@@ -1,10 +1,21 @@
 // A rectangle of an image's tiles, stored close together, for drawing what covers only part of it.
 import hint
-import ./mask { Extent, Mask, Tile, count_differences, tile_height, tile_width, total_of, union }
-import ./raster { Area, Ellipse, TileCount }
+import ./mask {
+  Extent, Mask, Tile, blank_tile, count_differences, tile_height, tile_width, total_of, union,
+}
+import ./raster { Area, Ellipse, TileCount, area_of }
 
 // `tiles` has the area's bands one after another, and may have more to spare.
 pub data Canvas { area: Area, tiles: List<Tile> }
+
+// Draws ellipses on a canvas that's just large enough.
+pub fn Canvas.of(ellipses: [Ellipse], extent: Extent) -> Canvas {
+  area = area_of(ellipses)
+  var canvas = Canvas { area, tiles: List.filled(area.bands() * area.columns(), blank_tile) }
+  for ellipse in ellipses { canvas.draw(ellipse) }
+  canvas.crop(extent)
+  canvas
+}
 
 pub inline fn Canvas.index_of(self, band: TileCount, column: TileCount) -> Int {
   (Int(band) - @area.top) * @area.columns() + column - @area.left

@@ -1,5 +1,7 @@
 // Shows what a pose leaves unexplained, with the cameras' views side by side.
-import ./mask { Mask, tile_width }
+import ./canvas { Canvas }
+import ./deflate { Stream }
+import ./mask { Mask, tile_height, tile_width }
 import ./png { Rgb }
 import ./pose { Part, Pose }
 import ./rig { Rig }
@@ -33,35 +35,58 @@ const gap = 2
 
 // Returns a PNG file.
 pub fn picture(rig: Rig, silhouettes: [Mask], pose: Pose) -> List<u8> {
-  by_part = Part.all.map(part => rig.draw(pose, [part]))
+  ellipses = Part.all.map(part => rig.ellipses(pose, [part]))
+  by_camera = List.filled_by(
+    silhouettes.size,
+    i => ellipses.map(views => Canvas.of(views[i], silhouettes[i].extent)),
+  )
   width = silhouettes.sum(silhouette => silhouette.extent.width + gap) - gap
   height =
     silhouettes.map(silhouette => silhouette.extent.height).max() else panic("a rig has a camera")
   png.encode(u32(width), u32(height), Ink.all.map(ink => ink.color), (y, edit row) => {
-    row.fill(u8(Int(Ink.margin)))
-    var left = 0
     for camera, silhouette in silhouettes {
+      if camera > 0 { paint(:margin, gap, edit row) }
       if y < silhouette.extent.height {
-        paint_row(silhouette, by_part, camera, y, edit row[left..left + silhouette.extent.width])
+        paint_row(silhouette, by_camera[camera], y, edit row)
+      } else {
+        paint(:margin, silhouette.extent.width, edit row)
       }
-
-      left += silhouette.extent.width + gap
     }
   })
 }
 
-fn paint_row(silhouette: Mask, by_part: [List<Mask>], camera: Size, y: Size, edit row: [u8]) {
-  row.fill(u8(Int(Ink.blank)))
-  for column in 0..silhouette.extent.columns() {
+inline fn paint(ink: Ink, length: Size, edit row: Stream) { row.add(u8(Int(ink)), length) }
+
+fn paint_row(silhouette: Mask, parts: [Canvas], y: Size, edit row: Stream) {
+  (band, k) = (i32(y / tile_height), y % tile_height)
+  area = parts[0].area.with(parts[1].area).with(parts[2].area)
+  var painted = 0
+  for column, tile in silhouette.band(Int(band)) {
     // Most words have nothing to paint.
-    if silhouette.word(y, column) == 0
-        and by_part.all(masks => masks[camera].word(y, column) == 0) {
-      continue
+    black = tile[k]
+    if black == 0 and not area.has(band, column) { continue }
+
+    // A run starts at the word's first pixel, and wherever the silhouette or a part starts or ends.
+    var words = [u32(0); 3], starts = 1 | (black ^ (black <<% 1))
+    for i, part in parts {
+      if part.area.has(band, column) { words[i] = part.tile(band, i32(column))[k] }
+      starts |= words[i] ^ (words[i] <<% 1)
     }
 
-    for x in column * tile_width..min((column + 1) * tile_width, row.size) {
-      drawn = Part.all.first_where(part => by_part[Int(part)][camera].is_black(x, y))
-      row[x] = u8(Int(ink_for(silhouette.is_black(x, y), drawn)))
+    left = column * tile_width
+    paint(:blank, left - painted, edit row)
+    painted = min(left + tile_width, silhouette.extent.width)
+    while starts != 0 {
+      x = starts.trailing_zeros()
+      starts &= starts - 1  // This clears the lowest bit that's set.
+      drawn = Part.all.first_where(part => (words[Int(part)] >> x) & 1 == 1)
+      paint(
+        ink_for((black >> x) & 1 == 1, drawn),
+        min(starts.trailing_zeros(), painted - left) - x,
+        edit row,
+      )
     }
   }
+
+  paint(:blank, silhouette.extent.width - painted, edit row)
 }

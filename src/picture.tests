@@ -32,3 +32,26 @@ test "it marks exactly the pixels that the score counts" (seed: u32, is_known: [
     }
   }
 }
+
+test "every pixel has the ink of the first part that's drawn there" (
+  seed: u32,
+  is_known: [Bool; 3],
+) {
+  var rng = random.new(seed)
+
+  // The fly may cross an image's edges.
+  rig = rig_of(fly_json().replace("[-1.2, 1.2]", "[-4, 4]"))
+  silhouettes = speckled(rig.draw(any_pose(rig, edit rng)), 20, edit rng)
+  fitted = Pose { ..any_pose(rig, edit rng), is_known }
+  by_part = Part.all.map(part => rig.draw(fitted, [part]))
+  for y, row in inks_of(picture(rig, silhouettes, fitted)) {
+    expect row == List.filled_by(304, at => {
+      (camera, x) = (at / 102, at % 102)
+      if x >= 100 { return Ink.margin }
+      ink_for(
+        silhouettes[camera].is_black(x, y),
+        Part.all.first_where(part => by_part[Int(part)][camera].is_black(x, y)),
+      )
+    })
+  }
+}

@@ -6,7 +6,7 @@ import ./batch { Pen, View }
 import ./lanes { Lane }
 import ./canvas { Canvas }
 import ./mask { Mask, Tile, blank_tile, count_differences, total_of }
-import ./raster { Area, Ellipse, area_of, nowhere }
+import ./raster { Area, Ellipse, nowhere }
 
 // Returns the number of pixels that differ, across all cameras.
 pub fn mismatches(silhouettes: [Mask], drawn: [Mask]) -> Size {
@@ -81,14 +81,9 @@ simd fn Target.new(silhouette: Mask) -> Target {
 }
 
 simd fn Target.set_backdrop(edit self, silhouette: Mask, ellipses: [Ellipse]) {
-  area = area_of(ellipses)
-  @has_backdrop = not area.is_empty()
-  @backdrop.area = area
-  @backdrop.tiles.clear()
-  @backdrop.tiles.grow_to(area.bands() * area.columns(), blank_tile)
-  for ellipse in ellipses { @backdrop.draw(ellipse) }
-  @backdrop.crop(silhouette.extent)
-  @backdrop_change = Totals.of(area, (band, column) => {
+  @backdrop = Canvas.of(ellipses, silhouette.extent)
+  @has_backdrop = not @backdrop.area.is_empty()
+  @backdrop_change = Totals.of(@backdrop.area, (band, column) => {
     black = silhouette.tile(band, column)
     differences(black, @backdrop.tile(i32(band), i32(column))) - differences(black, blank_tile)
   })
