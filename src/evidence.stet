@@ -2,13 +2,22 @@
 import math { pi }
 import ./mask { Mask }
 import ./pose { Part, Pose }
+import ./raster
 import ./rig { Rig }
-import ./score { mismatches }
 
 pub type MinPixels = Int where it >= 1
 
+// It draws one camera's view at a time, to save memory.
 pub fn score_of(rig: Rig, silhouettes: [Mask], pose: Pose) -> Size {
-  mismatches(silhouettes, rig.draw(pose))
+  require silhouettes.size == rig.cameras.size
+
+  views = rig.ellipses(pose, Part.all)
+  var total = 0
+  for i, silhouette in silhouettes {
+    total += silhouette.differences(raster.draw(views[i], rig.cameras[i].extent))
+  }
+
+  total
 }
 
 // Returns how much worse the score would be without a part. That's 0 for one that's hidden.

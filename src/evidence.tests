@@ -24,3 +24,10 @@ test "of two wings in the same place, one is kept" {
 }
 
 expect usual_min_pixels(fly()) == 27
+
+test "a score is that of the whole drawing" {
+  rig = fly()
+  silhouettes = rig.draw(hovering())
+  other = samples.pose_of([0.0; 12])
+  expect score_of(rig, silhouettes, other) == samples.plain_score(silhouettes, rig.draw(other))
+}

@@ -3,7 +3,7 @@ import vectors { vec3 }
 import extra/space { Mat3 }
 import ./camera { Camera }
 import ./insect { Point }
-import ./mask { Mask, tile_width }
+import ./mask { Mask, blank_tile, tile_height, tile_width }
 
 // Returns the point whose images are nearest to the middles of the silhouettes. Along any direction
 // that the cameras leave open, it stays at `fallback`.
@@ -35,14 +35,18 @@ pub fn locate(cameras: [Camera], silhouettes: [Mask], fallback: Point) -> Point 
 // below. Specks have no such pixels, and a median isn't drawn far by a smaller blot.
 fn middle_of(mask: Mask) -> (F64, F64)? {
   var by_x = List.filled(mask.extent.width, 0), by_y = List.filled(mask.extent.height, 0)
-  for y in 0..mask.extent.height - 1 {
-    for column in 0..mask.extent.columns() by 2 {
-      pairs = two_words(mask, y, column) & two_words(mask, y + 1, column)
-      var solid = pairs & (pairs >> 1)
-      by_y[y] += solid.count_ones()
-      while solid != 0 {
-        by_x[column * tile_width + solid.trailing_zeros()] += 1
-        solid &= solid - 1  // This clears the lowest bit that's set.
+  for band in 0..mask.extent.bands() {
+    tiles = mask.band(band)
+    for column in 0..tiles.size by 2 {
+      if tiles[column..].first_items(2).all(tile => tile == blank_tile) { continue }
+      for y in band * tile_height..min((band + 1) * tile_height, mask.extent.height - 1) {
+        pairs = two_words(mask, y, column) & two_words(mask, y + 1, column)
+        var solid = pairs & (pairs >> 1)
+        by_y[y] += solid.count_ones()
+        while solid != 0 {
+          by_x[column * tile_width + solid.trailing_zeros()] += 1
+          solid &= solid - 1  // This clears the lowest bit that's set.
+        }
       }
     }
   }

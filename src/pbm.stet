@@ -1,5 +1,5 @@
 // Reads and writes masks as PBM files, Netpbm's format for one-bit images.
-import ./mask { Extent, Mask, Side }
+import ./mask { Extent, Mask, Side, Tile, blank_tile, tile_height }
 
 pub table Damage | message: Str {
   not_pbm        | "it isn't a PBM image, which starts with P4 or P1"
@@ -45,18 +45,36 @@ fn without_comment(text: [u8]) -> [u8] {
   if text.starts_with("#") { text[(text.find_in(line_ends) else text.size)..] } else { text }
 }
 
-fn decode_packed(extent: Extent, pixels: [u8]) -> Mask {
+simd fn decode_packed(extent: Extent, pixels: [u8]) -> Mask {
   stride = extent.width.ceil_div(8)
   if pixels.size < stride * extent.height { fail Damage.cut_short }
   if not pixels[stride * extent.height..].all(byte => blank.has(byte)) { fail Damage.too_long }
-  Mask.of_words(extent, (y, column) => word_of(pixels[y * stride + 4 * column..(y + 1) * stride]))
+  Mask.of_tiles(
+    extent,
+    (band, column) => tile_of(pixels[band * tile_height * stride + 4 * column..], stride),
+  )
 }
 
-// Returns the first 32 pixels of what's left of a row. A file has the leftmost in the highest bit.
-fn word_of(row: [u8]) -> u32 {
+// Returns the tile whose first pixel starts `pixels`. A file has the leftmost in the highest bit.
+// What it reads beyond the image's edges is dropped later.
+inline fn tile_of(pixels: [u8], stride: Size) -> Tile {
+  var tile = blank_tile
+  if pixels.size >= (tile_height - 1) * stride + 4 {
+    for k in 0..tile_height { tile[k] = pixels.load_be32(k * stride) }
+  } else {
+    for k in 0..min(tile_height, pixels.size.ceil_div(stride)) {
+      tile[k] = word_of(pixels[k * stride..])
+    }
+  }
+
+  for k in 0..tile_height { tile[k] = tile[k].reverse_bits() }
+  tile
+}
+
+fn word_of(bytes: [u8]) -> u32 {
   var padded = [u8(0); 4]
-  for i, byte in row.first_items(4) { padded[i] = byte }
-  padded.load_be32(0).reverse_bits()
+  for i, byte in bytes.first_items(4) { padded[i] = byte }
+  padded.load_be32(0)
 }
 
 fn decode_digits(extent: Extent, text: [u8]) -> Mask {
