@@ -58,3 +58,20 @@ test "a trial that's too large for the canvas is counted in strips" (seed: u32, 
   expect scorer.score_below(batch.views, 7, rng.below(exact + 1)) is none
   expect scorer.score_below(batch.views, 7, exact + 1) == exact
 }
+
+// The wings pass beside a narrow image, in rows that nothing on the canvas reaches.
+test "a score is exact when some ellipses are beside the image" (seed: u32, width: u8) {
+  var rng = random.new(seed)
+  rig = rig_of(
+    fly_json().replace(
+      `100, "height": 91, "pixels_per_mm": 14`,
+      "{width / 4 + 1}" + `, "height": 561, "pixels_per_mm": 80`,
+    )
+  )
+  silhouettes = rig.draw(hovering())
+  trial = any_pose(rig, edit rng)
+  var scorer = Scorer(silhouettes), batch = Batch(rig, trial, Part.all)
+  batch.project(rig)
+  expect scorer.score_below(batch.views, 0, Int.max_value())
+    == mismatches(silhouettes, rig.draw(trial))
+}

@@ -11,7 +11,8 @@ import ./raster { Area, Chords, Outline, TileCount, block_height, most_tiles }
 
 pub data Sweep {
   chords: Chords,
-  // Nothing is drawn outside this, and it's never outside the image.
+  // Nothing is drawn outside this, and it's never outside the image. If it has no columns it has no
+  // bands either, so a canvas that has its tiles also has its bands.
   area: Area,
   // How far the area's top row is below the ellipse's center.
   top_down: F32,
@@ -77,7 +78,7 @@ pub inline fn Sweep.new(chords: Chords, across: F32, down: F32, extent: Extent) 
     chords,
     area: Area {
       top: count(top_seen),
-      bottom: count(bottom_seen),
+      bottom: count(if upright > 0.0 { bottom_seen } else { top_seen }),
       left: count(left_seen),
       right: count(right_seen),
     },

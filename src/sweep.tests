@@ -75,3 +75,8 @@ test "an ellipse that's far to the right keeps its pixels" {
     false,
   )
 }
+
+test "a sweep that's beside the image has no bands" {
+  beside = tilted(each(-40.3, 80.3), 280.3, 200.0, 9.0, 1.57)
+  expect sweep_of(beside, Extent { width: 1, height: 561 }).area.bands() == 0
+}
