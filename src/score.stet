@@ -6,7 +6,7 @@ import ./batch { Pen, View }
 import ./lanes { Lane }
 import ./canvas { Canvas }
 import ./mask { Mask, Tile, blank_tile, count_differences, total_of }
-import ./raster { Area, Ellipse, nowhere }
+import ./raster { Area, Ellipse, TileCount, nowhere }
 
 // Returns the number of pixels that differ, across all cameras.
 pub fn mismatches(silhouettes: [Mask], drawn: [Mask]) -> Size {
@@ -122,31 +122,70 @@ pub fn Scorer.set_backdrop(edit self, views: [List<Ellipse>]) {
 //
 // The count starts with every mismatch that the trial can't mend, in all of the cameras. From there
 // it only grows, so a trial can be abandoned as soon as it reaches the limit.
-pub simd fn Scorer.score_below(edit self, views: [View], lane: Lane, limit: Int) -> Int? {
-  require views.size == @targets.size
+pub simd fn Scorer.score_below(
+  edit self,
+  views: [View],
+  lane: Lane,
+  limit: Int,
+  abandons_early: Bool = true,
+) -> Int? {
+  // Abandoning never changes a score, and never hides one that's below the limit.
+  claim same as Scorer.count_to_the_end except [self]
 
-  var count = 0
-  for i, target in @targets { count += target.wrong_outside(views[i].area(lane)) }
-  for camera, view in views {
-    var rest = view.area(lane)
-    while not rest.is_empty() {
-      if count >= limit { return none }
-      @canvas.area = rest
-      if rest.bands() * rest.columns() > @canvas.tiles.size {
-        @canvas.area.bottom = rest.top + i32(@canvas.tiles.size / rest.columns())
+  var count = @wrong_outside(views, lane), next = Place {}
+  spec var strips = 0
+  while next.camera < views.size {
+    invariant count == Scorer.count_to_the_end.after(strips).count
+    invariant next == Scorer.count_to_the_end.after(strips).next
+    invariant identical(self, Scorer.count_to_the_end.after(strips).self)
+
+    if abandons_early and count >= limit {
+      prove every later in strips..Scorer.count_to_the_end.passes() + 1 {
+        Scorer.count_to_the_end.after(later).count >= limit
       }
 
-      rest.top = @canvas.area.bottom
-      count += @wrong_on_canvas(camera, view, lane)
+      return none
     }
+
+    count += @wrong_in_strip(views, lane, edit next)
+    spec strips += 1
   }
 
   if count < limit { count } else { none }
 }
 
-// Draws a trial over the backdrop, and counts the pixels that differ from the silhouette.
-inline fn Scorer.wrong_on_canvas(edit self, camera: Size, view: View, lane: Lane) -> Size {
+pub fn Scorer.count_to_the_end(edit self, views: [View], lane: Lane, limit: Int) -> Int? {
+  var count = @wrong_outside(views, lane), next = Place {}
+  while next.camera < views.size { count += @wrong_in_strip(views, lane, edit next) }
+  if count < limit { count } else { none }
+}
+
+fn Scorer.wrong_outside(self, views: [View], lane: Lane) -> Int {
+  var count = 0
+  for i, target in @targets { count += target.wrong_outside(views[i].area(lane)) }
+  count
+}
+
+// Where the next strip starts: in which camera, and no higher than which band.
+data Place { camera: Size = 0, band: TileCount = 0 }
+
+// Draws the next strip of a trial over the backdrop, and counts the pixels that differ from the
+// silhouette.
+simd fn Scorer.wrong_in_strip(edit self, views: [View], lane: Lane, edit next: Place) -> Size {
+  camera = next.camera
+  view = views[camera]
   silhouette = @silhouettes[camera]
+  var strip = view.area(lane)
+  strip.top = max(strip.top, next.band)
+  if strip.bands() * strip.columns() <= @canvas.tiles.size or strip.is_empty() {
+    next = Place { camera: next.camera + 1 }
+  } else {
+    strip.bottom = strip.top + i32(@canvas.tiles.size / strip.columns())
+    next.band = strip.bottom
+  }
+
+  if strip.is_empty() { return 0 }
+  @canvas.area = strip
   if @targets[camera].has_backdrop { @canvas.add(@targets[camera].backdrop) }
   view.draw(lane, silhouette.extent, edit @pen, edit @canvas)
   @canvas.crop(silhouette.extent)

@@ -28,7 +28,6 @@ pub type Search {
   pub readonly rig: read Rig,
   pub readonly silhouettes: [Mask],
   abandons_early: Bool,
-  bounds: Bounds,
   scorer: Scorer,
   rng: Rng,
   pub readonly trials: Int = 0,
@@ -36,18 +35,15 @@ pub type Search {
 
 // Every search has the same seed, so its answer depends on nothing but its inputs.
 pub fn Search.new(rig: Rig, silhouettes: [Mask], abandons_early: Bool) -> Search {
-  Search {
-    rig,
-    silhouettes,
-    abandons_early,
-    bounds: Bounds(rig.limits),
-    scorer: Scorer(silhouettes),
-    rng: random.new(1),
-  }
+  Search { rig, silhouettes, abandons_early, scorer: Scorer(silhouettes), rng: random.new(1) }
 }
 
 spec fn Search.allows_all(self, population: [Scored]) -> Bool {
   every member in population { @rig.limits.allow(member.pose) }
+}
+
+spec fn Search.allows_each(self, trials: [Pose]) -> Bool {
+  every trial in trials { @rig.limits.allow(trial) }
 }
 
 // What the trials of one plan share.
@@ -79,12 +75,7 @@ pub fn Search.improve(edit self, start: Pose, plan: Plan) -> Scored {
 // Returns the score of one of the batch's trials, or none unless that's below the limit.
 inline fn Search.judge(edit self, batch: Batch, lane: Lane, limit: Int) -> Int? {
   @trials += 1
-  score = try @scorer.score_below(
-    batch.views,
-    lane,
-    if @abandons_early { limit } else { Int.max_value() },
-  )
-  if score < limit { score } else { none }
+  @scorer.score_below(batch.views, lane, limit, @abandons_early)
 }
 
 // Returns the best of the start and the trials around it, best first.
@@ -94,10 +85,17 @@ fn Search.scatter(edit self, edit stage: Stage, start: Pose, plan: Plan) -> List
 
   var best = List<Scored>(), trials = [start; lanes]
   for first in 0..plan.scattered + 1 by lanes {
+    invariant @allows_all(best)
+    invariant @allows_each(trials)
+
     count = min(plan.scattered + 1 - first, lanes)
     for lane in 0..count {
+      invariant @allows_each(trials)
+
       if first + lane == 0 { continue }
       for axis in stage.axes {
+        invariant @allows_each(trials)
+
         trials[lane].values[Int(axis)] =
           near(start.value(axis), plan.spread[Int(axis)], @rig.limits.range(axis), edit @rng)
       }
@@ -106,6 +104,8 @@ fn Search.scatter(edit self, edit stage: Stage, start: Pose, plan: Plan) -> List
     for lane in 0..lanes { stage.batch.set(lane, trials[lane]) }
     stage.batch.project(@rig)
     for lane in 0..count {
+      invariant @allows_all(best)
+
       limit = if best.size < plan.population { Int.max_value() } else { best[best.size - 1].score }
       score = @judge(stage.batch, lane, limit) else continue
       best.insert(best.partition_point(other => other.score <= score), Scored {
@@ -178,6 +178,7 @@ simd fn Search.breed(
   claim @allows_all(population)
 
   size = population.size
+  bounds = Bounds(@rig.limits)
   brood.mutations.clear()
   brood.waiting.clear()
   brood.settled_by.clear()
@@ -194,15 +195,21 @@ simd fn Search.breed(
 
   var round = 0, children = [population[0].pose; lanes], members = [Size(0); lanes]
   while not brood.waiting.is_empty() {
+    invariant @allows_all(population) and @allows_all(brood.parents) and @allows_each(children)
+
     count = min(brood.waiting.size, lanes)
     for lane in 0..count {
+      invariant @allows_each(children)
+
       members[lane] = brood.waiting.pop() else panic("it has that many")
-      children[lane] = brood.child(members[lane], population, @bounds)
+      children[lane] = brood.child(members[lane], population, bounds)
       stage.batch.set(lane, children[lane])
     }
 
     stage.batch.project(@rig)
     for lane in 0..count {
+      invariant @allows_all(population)
+
       member = members[lane]
       if not brood.is_sound(member, round) { continue }
 
@@ -242,6 +249,10 @@ inline fn Brood.seen(self, other: Size, member: Size, population: [Scored]) -> r
 }
 
 inline fn Brood.child(self, member: Size, population: [Scored], bounds: Bounds) -> Pose {
+  claim every i in 0..axis_count {
+    result.values[i] <= bounds.highs[i] and min(bounds.lows[i], bounds.highs[i]) <= result.values[i]
+  }
+
   mutation = @mutations[member]
   parent = @parents[member].pose
   leader = @seen(mutation.leader, member, population)
@@ -252,52 +263,67 @@ inline fn Brood.child(self, member: Size, population: [Scored], bounds: Bounds) 
     way = bounds.way(i, parent.values[i], leader.values[i])
       + bounds.way(i, from.values[i], to.values[i])
     weight = if (mutation.axes >> i) & 1 == 1 { mutation.weight } else { 0.0 }
-    child.values[i] = bounds.confine(i, F64(parent.values[i]) + (weight * way).round())
+    step = (weight * F64(way)).round().to_int_clamped(-longest_way, longest_way)
+    child.values[i] = bounds.confine(i, parent.values[i] + step)
   }
 
   child
 }
 
+// No two differences between values add up to more than this.
+const longest_way = 4_000_000_000
+
 // A rig's limits, laid out so that all of the axes can be handled at once. `turns` is 0 for an axis
 // that isn't a circle.
-type Bounds { lows: [F64; axis_count], highs: [F64; axis_count], turns: [F64; axis_count] }
+type Bounds { lows: [Value; axis_count], highs: [Value; axis_count], turns: [Value; axis_count] }
 
-fn Bounds.new(limits: Limits) -> Bounds {
-  var bounds = Bounds {
-    lows: [0.0; axis_count],
-    highs: [0.0; axis_count],
-    turns: [0.0; axis_count],
+spec fn Bounds.match_with(self, limits: Limits) -> Bool {
+  every i in 0..axis_count {
+    @lows[i] == limits.ranges[i].low and @highs[i] == limits.ranges[i].high
   }
+}
 
+inline fn Bounds.new(limits: Limits) -> Bounds {
+  claim result.match_with(limits)
+
+  var bounds = Bounds { lows: [0; axis_count], highs: [0; axis_count], turns: [0; axis_count] }
   for i, range in limits.ranges {
-    (bounds.lows[i], bounds.highs[i]) = (F64(range.low), F64(range.high))
-    if range.is_circle { bounds.turns[i] = F64(full_turn) }
+    (bounds.lows[i], bounds.highs[i]) = (range.low, range.high)
+    bounds.turns[i] = if range.is_circle { full_turn } else { 0 }
   }
 
   bounds
 }
 
 // This is Range.way, for values that are in their range.
-inline fn Bounds.way(self, axis: Size, from: Value, to: Value) -> F64 {
-  way = F64(to - from)
-  half = F64(full_turn / 2)
-  if way >= half { way - @turns[axis] } else if way < -half { way + @turns[axis] } else { way }
+inline fn Bounds.way(self, axis: Size, from: Value, to: Value) -> Int {
+  way = to - from
+  if way >= full_turn / 2 {
+    way - @turns[axis]
+  } else if way < -full_turn / 2 {
+    way + @turns[axis]
+  } else {
+    way
+  }
 }
 
 // This is Range.confine, for a value that's less than a turn outside its range.
-inline fn Bounds.confine(self, axis: Size, value: F64) -> Value {
+inline fn Bounds.confine(self, axis: Size, value: Int) -> Value {
   (low, high, turn) = (@lows[axis], @highs[axis], @turns[axis])
   turned = if value < low { value + turn } else if value > high { value - turn } else { value }
-  above = if turned > low { turned } else { low }
-  (if above < high { above } else { high }).to_int_clamped(-1_000_000_000, 1_000_000_000)
+  min(max(turned, low), high)
 }
 
 // Sorts by score, and keeps ties in order. It counts the members that are ahead of each one, since
 // a usual sort would spend most of its time on branches that can't be predicted.
 inline fn Brood.sort(edit self, edit population: List<Scored>) {
+  claim every member in population { (old population).has(member) or (old @parents).has(member) }
+
   @ranks.clear()
   for i, member in population { @ranks.push(member.score * population.size + i) }
   for i, member in population {
+    invariant every sorted in @parents { population.has(sorted) or (old @parents).has(sorted) }
+
     own = @ranks[i]
     var ahead = 0
     for rank in @ranks { ahead += Int(rank < own) }
