@@ -1,19 +1,17 @@
 // Projects several trials at once, with one in each lane of a vector. The arithmetic is that of
 // Rig.outlines, in the same order, so the outlines are the same to the last bit.
-import hint
 import vectors { vec3 }
 import extra/space { Affine, Mat3 }
 import ./camera { Camera }
 import ./canvas { Canvas }
+import ./insect { Insect, Point, body_frame }
 import ./lanes { Areas, Lane, lanes }
 import ./mask { Extent, blank_tile }
-import ./insect { Insect, Point, body_frame }
 import ./pose { Axis, Part, Pose, axis_count, steps_per_unit }
-import ./raster { Area, Chords, Ellipse, Outline }
+import ./raster { Area, Ellipse, Outline }
 import ./rig { Rig }
-import ./sweep { Edges, Sweep, Sweeps }
+import ./sweep { Edges, Sweeps }
 
-// The types below each store a record for every lane, field by field.
 type Affines { numbers: [[F64; lanes]; 12] = [[0.0; lanes]; 12] }
 
 inline fn Affines.at(self, lane: Lane) -> Affine<F64> {
@@ -69,8 +67,6 @@ pub inline fn View.outline(self, ellipse: Size, lane: Lane) -> Outline {
   @outlines[ellipse].at(lane)
 }
 
-pub inline fn View.sweep(self, ellipse: Size, lane: Lane) -> Sweep { @sweeps[ellipse].at(lane) }
-
 // Returns an area that has every tile in which the lane's trial draws.
 pub inline fn View.area(self, lane: Lane) -> Area { @areas.at(lane) }
 
@@ -95,14 +91,13 @@ pub inline fn View.draw(self, lane: Lane, extent: Extent, edit pen: Pen, edit ca
 }
 
 fn View.clip(self, lane: Lane, strip: Area, edit clipped: List<Sweeps>) {
-  hint.no_inline()
   clipped.truncate(@sweeps.size)
   clipped.grow_to(@sweeps.size, Sweeps())
   for i, sweeps in @sweeps { clipped[i].set(lane, sweeps.at(lane).within(strip)) }
 }
 
+// Has raster draw the ellipses that couldn't be swept.
 fn View.draw_the_rest(self, lane: Lane, extent: Extent, edit canvas: Canvas) {
-  hint.no_inline()
   for i, sweeps in @sweeps {
     sweep = sweeps.at(lane)
     if sweep.window == 0 and not sweep.area.is_empty() {
@@ -120,7 +115,7 @@ simd fn View.project(edit self, camera: Camera, placed: [Affines]) {
 
   for i, edit sweeps in @sweeps {
     outlines = @outlines[i]
-    for lane in 0..lanes { sweeps.set_shape(lane, outlines.at(lane)) }
+    for lane in 0..lanes { sweeps.set_outline(lane, outlines.at(lane)) }
   }
 
   for edit sweeps in @sweeps {
@@ -254,7 +249,6 @@ type Turns { cosines: [[F64; lanes]; 3], sines: [[F64; lanes]; 3] }
 data Turn { cos: F64, sin: F64 }
 
 simd fn Turns.new(degrees: [[F64; lanes]; 3]) -> Turns {
-  hint.no_inline()
   var turns = Turns { cosines: degrees, sines: degrees }
   for i in 0..3 {
     var cosines = degrees[i], sines = degrees[i]

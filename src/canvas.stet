@@ -1,5 +1,4 @@
 // A rectangle of an image's tiles, stored close together, for drawing what covers only part of it.
-import hint
 import ./mask {
   Extent, Mask, Tile, blank_tile, count_differences, tile_height, tile_width, total_of, union,
 }
@@ -27,7 +26,6 @@ pub inline fn Canvas.tile(self, band: TileCount, column: TileCount) -> Tile {
 
 // Draws the part of an ellipse that's on the canvas.
 pub simd fn Canvas.draw(edit self, ellipse: Ellipse) {
-  hint.no_inline()
   shared = ellipse.area.within(@area)
   for band in shared.top..shared.bottom {
     for column in shared.left..shared.right {
@@ -38,7 +36,6 @@ pub simd fn Canvas.draw(edit self, ellipse: Ellipse) {
 
 // Draws what another canvas has in this one's area.
 pub simd fn Canvas.add(edit self, other: Canvas) {
-  hint.no_inline()
   shared = other.area.within(@area)
   if shared.is_empty() { return }
   for column in shared.left..shared.right {
@@ -60,7 +57,6 @@ pub inline fn Canvas.crop(edit self, extent: Extent) {
 }
 
 simd fn Canvas.crop_edges(edit self, extent: Extent) {
-  hint.no_inline()
   for band in @area.top..@area.bottom { @crop_tile(extent, band, @area.right - 1) }
   for column in @area.left..@area.right { @crop_tile(extent, @area.bottom - 1, column) }
 }
@@ -103,7 +99,6 @@ simd fn count_slab(
   edit drawn: [Tile],
   drawn_stride: TileCount,
 ) -> Size {
-  hint.no_inline()
   total_of(match width {
     1 => count_rows(1, bands, black, black_stride, edit drawn, drawn_stride)
     2 => count_rows(2, bands, black, black_stride, edit drawn, drawn_stride)

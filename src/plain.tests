@@ -24,3 +24,12 @@ pub fn is_black(outline: Outline, column: Int, row: Int) -> Bool {
 fn reaches(center: F64, reach: F64, first: Int, last: Int) -> Bool {
   center - reach <= F64(last) and center + reach >= F64(first)
 }
+
+// Returns the number of pixels that differ, across all cameras.
+pub fn mismatches(silhouettes: [Mask], drawn: [Mask]) -> Size {
+  require silhouettes.size == drawn.size
+
+  var total = 0
+  for i, silhouette in silhouettes { total += silhouette.differences(drawn[i]) }
+  total
+}

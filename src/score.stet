@@ -3,19 +3,10 @@
 // A search moves some parts while the rest stay still. Those are drawn once, as a backdrop. A trial
 // is then drawn and compared only where it is, and tables give the mismatches everywhere else.
 import ./batch { Pen, View }
-import ./lanes { Lane }
 import ./canvas { Canvas }
+import ./lanes { Lane }
 import ./mask { Mask, Tile, blank_tile, count_differences, total_of }
 import ./raster { Area, Ellipse, TileCount, nowhere }
-
-// Returns the number of pixels that differ, across all cameras.
-pub fn mismatches(silhouettes: [Mask], drawn: [Mask]) -> Size {
-  require silhouettes.size == drawn.size
-
-  var total = 0
-  for i, silhouette in silhouettes { total += silhouette.differences(drawn[i]) }
-  total
-}
 
 inline fn differences(a: Tile, b: Tile) -> Size {
   var counts = blank_tile
@@ -154,6 +145,7 @@ pub simd fn Scorer.score_below(
   if count < limit { count } else { none }
 }
 
+// This is only here for the claim above.
 pub fn Scorer.count_to_the_end(edit self, views: [View], lane: Lane, limit: Int) -> Int? {
   var count = @wrong_outside(views, lane), next = Place {}
   while next.camera < views.size { count += @wrong_in_strip(views, lane, edit next) }

@@ -1,5 +1,6 @@
 import random
 import ./batch { Batch }
+import ./plain { mismatches }
 import ./pose { Part }
 import ./samples { any_pose, fly_json, hovering, plain_score, rig_of, speckled }
 

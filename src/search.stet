@@ -160,6 +160,7 @@ type Brood {
   waiting: List<Size> = [],
   // For each member, the first round in which it's known what will be in its place.
   settled_by: List<Int> = [],
+  // The keys that the next generation is sorted by.
   ranks: List<Int> = [],
 }
 
@@ -277,14 +278,14 @@ const longest_way = 4_000_000_000
 // that isn't a circle.
 type Bounds { lows: [Value; axis_count], highs: [Value; axis_count], turns: [Value; axis_count] }
 
-spec fn Bounds.match_with(self, limits: Limits) -> Bool {
+spec fn Bounds.are(self, limits: Limits) -> Bool {
   every i in 0..axis_count {
     @lows[i] == limits.ranges[i].low and @highs[i] == limits.ranges[i].high
   }
 }
 
 inline fn Bounds.new(limits: Limits) -> Bounds {
-  claim result.match_with(limits)
+  claim result.are(limits)
 
   var bounds = Bounds { lows: [0; axis_count], highs: [0; axis_count], turns: [0; axis_count] }
   for i, range in limits.ranges {

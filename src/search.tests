@@ -1,4 +1,5 @@
 import ./evidence { score_of }
+import ./plain { mismatches }
 import ./samples { any_pose, fly, fly_json, hovering, plain_score, rig_of, speckled }
 
 const anywhere: [Size; axis_count] = [pose.full_turn; axis_count]
@@ -39,7 +40,7 @@ test "abandoning trials never changes the winner, whose score is exact" (
   winner = quick.improve(start, plan)
   expect winner == thorough.improve(start, plan)
   expect winner.score == plain_score(silhouettes, rig.draw(winner.pose))
-  expect winner.score <= score.mismatches(silhouettes, rig.draw(start))
+  expect winner.score <= mismatches(silhouettes, rig.draw(start))
   expect Axis.all.all(axis => rig.limits.range(axis).has(winner.pose.value(axis)))
 }
 

@@ -3,7 +3,6 @@
 // raster works out the chords afresh for each tile. A sweep does that once for each band, in fixed
 // point, and shifts them into a window of tiles that follows the ellipse down the image. It rounds
 // differently, so it leaves to raster any band in which a chord ends very near a pixel's center.
-import hint
 import masks
 import ./lanes { Areas, Lane, lanes }
 import ./mask { Extent, Tile, blank_tile, span, tile_height, tile_width, union }
@@ -36,7 +35,8 @@ const column_steps = 1 << column_step_bits
 // adds up to 1.75, and in raster to 1.4.
 const error_bits = 4
 
-// The largest half width and half height, in pixels, that the fixed-point numbers have room for.
+// The fixed-point numbers have room for an ellipse whose half width and half height add up to this
+// many pixels. A larger one is left to raster.
 const longest_reach = 8000.0
 
 // `across` and `down` are half of the outline's width and height. This has no branches, so that a
@@ -62,9 +62,9 @@ pub inline fn Sweep.new(chords: Chords, across: F32, down: F32, extent: Extent) 
   // doubt to just above a whole number.
   unit = power_of_two_above((right - left).mul_add(32.0, 2.0), 64.0)
   middle = left.mul_add(-32.0, chords.x) + unit.mul_add(1.0 + F32(error_bits) * F32.epsilon(), 1.0)
-  places = (exponent_of_one + fraction_bits) -% (larger(unit, 1.0).bits() >> fraction_bits)
-  zero =
-    ((larger(unit, 1.0).bits() >> Int(places & 31)) | 0xffff_0000) -% u32.wrap(whole(32.0 * left))
+  unit_bits = bits_of(unit)
+  places = (exponent_of_one + fraction_bits) -% (unit_bits >> fraction_bits)
+  zero = ((unit_bits >> Int(places & 31)) | 0xffff_0000) -% u32.wrap(whole(32.0 * left))
 
   // A sweep steps from row to row, which only matches raster if no distance has to be rounded.
   has_exact_rows = bottom_seen.mul_add(16.0, -chords.y) < power_of_two_above(chords.y, 0.5)
@@ -121,6 +121,9 @@ inline fn count(value: F32) -> TileCount { i32(value.to_int_clamped(0, most_tile
 const fraction_bits = 23
 const exponent_of_one = 127
 
+// `bits` is only free where the compiler can see that a number isn't NaN.
+inline fn bits_of(positive: F32) -> u32 { larger(positive, 1.0).bits() }
+
 inline fn power_of_two_above(value: F32, least: F32) -> F32 {
   2.0 * F32.from_bits(larger(value, least).bits() & 0x7f80_0000)
 }
@@ -138,12 +141,27 @@ pub fn Sweep.within(self, strip: Area) -> Sweep {
   }
 }
 
+type Floats = [F32; lanes]
+
+const zeros: Floats = [0.0; lanes]
+
+// One ellipse of each lane's trial.
 pub type Sweeps {
-  floats: [[F32; lanes]; 9] = [[0.0; lanes]; 9],
+  x: Floats = zeros,
+  y: Floats = zeros,
+  slant: Floats = zeros,
+  widest: Floats = zeros,
+  taper: Floats = zeros,
+  across: Floats = zeros,
+  down: Floats = zeros,
+  top_down: Floats = zeros,
+  middle: Floats = zeros,
   areas: Areas = Areas {},
-  windows: [TileCount; lanes] = [0; lanes],
-  steps: [[i32; lanes]; 2] = [[0; lanes]; 2],
-  formats: [[u32; lanes]; 2] = [[0; lanes]; 2],
+  window: [TileCount; lanes] = [0; lanes],
+  start: [i32; lanes] = [0; lanes],
+  step: [i32; lanes] = [0; lanes],
+  places: [u32; lanes] = [0; lanes],
+  zero: [u32; lanes] = [0; lanes],
 }
 
 pub inline fn Sweeps.new() -> Sweeps { Sweeps {} }
@@ -151,52 +169,52 @@ pub inline fn Sweeps.new() -> Sweeps { Sweeps {} }
 pub inline fn Sweeps.at(self, lane: Lane) -> Sweep {
   Sweep {
     chords: Chords {
-      x: @floats[0][lane],
-      y: @floats[1][lane],
-      slant: @floats[2][lane],
-      widest: @floats[3][lane],
-      taper: @floats[4][lane],
+      x: @x[lane],
+      y: @y[lane],
+      slant: @slant[lane],
+      widest: @widest[lane],
+      taper: @taper[lane],
     },
-    top_down: @floats[5][lane],
-    middle: @floats[6][lane],
     area: @areas.at(lane),
-    window: @windows[lane],
-    start: @steps[0][lane],
-    step: @steps[1][lane],
-    places: @formats[0][lane],
-    zero: @formats[1][lane],
+    top_down: @top_down[lane],
+    window: @window[lane],
+    start: @start[lane],
+    step: @step[lane],
+    middle: @middle[lane],
+    places: @places[lane],
+    zero: @zero[lane],
   }
 }
 
 pub inline fn Sweeps.set(edit self, lane: Lane, sweep: Sweep) {
-  @floats[0][lane] = sweep.chords.x
-  @floats[1][lane] = sweep.chords.y
-  @floats[2][lane] = sweep.chords.slant
-  @floats[3][lane] = sweep.chords.widest
-  @floats[4][lane] = sweep.chords.taper
-  @floats[5][lane] = sweep.top_down
-  @floats[6][lane] = sweep.middle
+  @set_chords(lane, sweep.chords)
   @areas.set(lane, sweep.area)
-  @windows[lane] = sweep.window
-  @steps[0][lane] = sweep.start
-  @steps[1][lane] = sweep.step
-  @formats[0][lane] = sweep.places
-  @formats[1][lane] = sweep.zero
+  @top_down[lane] = sweep.top_down
+  @window[lane] = sweep.window
+  @start[lane] = sweep.start
+  @step[lane] = sweep.step
+  @middle[lane] = sweep.middle
+  @places[lane] = sweep.places
+  @zero[lane] = sweep.zero
 }
 
-pub inline fn Sweeps.set_shape(edit self, lane: Lane, outline: Outline) {
-  chords = Chords.of(outline)
-  @floats[0][lane] = chords.x
-  @floats[1][lane] = chords.y
-  @floats[2][lane] = chords.slant
-  @floats[3][lane] = chords.widest
-  @floats[4][lane] = chords.taper
-  @floats[7][lane] = F32(outline.xx).sqrt()
-  @floats[8][lane] = F32(outline.yy).sqrt()
+inline fn Sweeps.set_chords(edit self, lane: Lane, chords: Chords) {
+  @x[lane] = chords.x
+  @y[lane] = chords.y
+  @slant[lane] = chords.slant
+  @widest[lane] = chords.widest
+  @taper[lane] = chords.taper
+}
+
+// A lane is given its outline, and then has to be planned.
+pub inline fn Sweeps.set_outline(edit self, lane: Lane, outline: Outline) {
+  @set_chords(lane, Chords.of(outline))
+  @across[lane] = F32(outline.xx).sqrt()
+  @down[lane] = F32(outline.yy).sqrt()
 }
 
 pub inline fn Sweeps.plan(edit self, lane: Lane, extent: Extent) {
-  @set(lane, Sweep(@at(lane).chords, @floats[7][lane], @floats[8][lane], extent))
+  @set(lane, Sweep(@at(lane).chords, @across[lane], @down[lane], extent))
 }
 
 // Where the chords of one band start and end.
@@ -205,7 +223,7 @@ pub data Edges { starts: Tile, ends: Tile }
 // Draws one lane's sweeps into the tiles of an area that has all of theirs. Returns false if it has
 // left any to raster. `edges` is scratch space, with room for all of their bands.
 //
-// As one loop, this would wait on its square roots, and take half as long again.
+// It finds all of the chords first, so that filling them needn't wait for a square root.
 pub simd fn draw(
   all: [Sweeps],
   lane: Lane,
@@ -213,7 +231,6 @@ pub simd fn draw(
   edit edges: [Edges],
   edit tiles: [Tile],
 ) -> Bool {
-  hint.no_inline()
   var found: Size = 0
   for sweeps in all {
     sweep = sweeps.at(lane)
@@ -228,7 +245,7 @@ pub simd fn draw(
     rest = rest[own.size..]
 
     // Each of the usual widths gets a loop of its own, with the tiles unrolled.
-    match sweeps.windows[lane] {
+    match sweeps.window[lane] {
       0 => is_done = false
       1 => sweeps.at(lane).fill(1, own, area, edit tiles)
       2 => sweeps.at(lane).fill(2, own, area, edit tiles)
@@ -236,7 +253,7 @@ pub simd fn draw(
       4 => sweeps.at(lane).fill(4, own, area, edit tiles)
       5 => sweeps.at(lane).fill(5, own, area, edit tiles)
       6 => sweeps.at(lane).fill(6, own, area, edit tiles)
-      else => sweeps.at(lane).fill(Int(sweeps.windows[lane]), own, area, edit tiles)
+      else => sweeps.at(lane).fill(Int(sweeps.window[lane]), own, area, edit tiles)
     }
   }
 
@@ -309,7 +326,7 @@ inline fn Sweep.fill_bands(
         skip = tile_width
       }
     } else {
-      hint.cold_path()
+      // An end is too near a pixel's center to be sure of.
       for i in 0..window {
         row[i] = union(row[i], @chords.tile(@area.top + band, column + i))
       }

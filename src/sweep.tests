@@ -5,7 +5,10 @@ import ./mask { Mask }
 import ./samples { any_outline, tilted }
 
 fn sweep_of(outline: Outline, extent: Extent) -> Sweep {
-  Sweep(Chords.of(outline), F32(outline.xx).sqrt(), F32(outline.yy).sqrt(), extent)
+  var sweeps = Sweeps()
+  sweeps.set_outline(0, outline)
+  sweeps.plan(0, extent)
+  sweeps.at(0)
 }
 
 // Draws each band by itself if `in_strips`, as the scorer may.
