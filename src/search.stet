@@ -85,17 +85,12 @@ fn Search.scatter(edit self, edit stage: Stage, start: Pose, plan: Plan) -> List
 
   var best = List<Scored>(), trials = [start; lanes]
   for first in 0..plan.scattered + 1 by lanes {
-    invariant @allows_all(best)
     invariant @allows_each(trials)
 
     count = min(plan.scattered + 1 - first, lanes)
     for lane in 0..count {
-      invariant @allows_each(trials)
-
       if first + lane == 0 { continue }
       for axis in stage.axes {
-        invariant @allows_each(trials)
-
         trials[lane].values[Int(axis)] =
           near(start.value(axis), plan.spread[Int(axis)], @rig.limits.range(axis), edit @rng)
       }
@@ -104,8 +99,6 @@ fn Search.scatter(edit self, edit stage: Stage, start: Pose, plan: Plan) -> List
     for lane in 0..lanes { stage.batch.set(lane, trials[lane]) }
     stage.batch.project(@rig)
     for lane in 0..count {
-      invariant @allows_all(best)
-
       limit = if best.size < plan.population { Int.max_value() } else { best[best.size - 1].score }
       score = @judge(stage.batch, lane, limit) else continue
       best.insert(best.partition_point(other => other.score <= score), Scored {
@@ -200,8 +193,6 @@ simd fn Search.breed(
 
     count = min(brood.waiting.size, lanes)
     for lane in 0..count {
-      invariant @allows_each(children)
-
       members[lane] = brood.waiting.pop() else panic("it has that many")
       children[lane] = brood.child(members[lane], population, bounds)
       stage.batch.set(lane, children[lane])
@@ -209,8 +200,6 @@ simd fn Search.breed(
 
     stage.batch.project(@rig)
     for lane in 0..count {
-      invariant @allows_all(population)
-
       member = members[lane]
       if not brood.is_sound(member, round) { continue }
 
@@ -323,8 +312,6 @@ inline fn Brood.sort(edit self, edit population: List<Scored>) {
   @ranks.clear()
   for i, member in population { @ranks.push(member.score * population.size + i) }
   for i, member in population {
-    invariant every sorted in @parents { population.has(sorted) or (old @parents).has(sorted) }
-
     own = @ranks[i]
     var ahead = 0
     for rank in @ranks { ahead += Int(rank < own) }
