@@ -51,8 +51,12 @@ The search can miss the best pose. On 400 random poses drawn with the example's 
 were typically within 0.04°, and 2 frames were over 5° out. Both had scores far above the rest, and
 `--attempts 24` mended them. Wider limits need more attempts, most of all for roll.
 
-Those 400 frames take 9 s on four cores, or 10 s at 1,024 pixels square. One frame at 40,000 pixels
-square takes 52 s and 7 GB with its picture.
+## Speed
+[bench/recording.py](bench/recording.py) makes a recording of 360 frames from three cameras of 1,024
+by 768 pixels. Fitting it, with pictures, takes under 5 s and 9 MB on four cores with AVX-512, and
+about twice as long with only AVX2. The time goes with the insect's size in pixels, and the memory
+with the images'. One frame of the example's fly, in images 40,000 pixels square, takes 1 s and
+0.8 GB with its picture.
 
 ## What's proved and what's tested
 Proved, for runs that finish:
@@ -65,6 +69,8 @@ Proved, for runs that finish:
 Only tested:
 - That a count is the exact number of mismatched pixels. It's compared with a count of one pixel at
   a time, and the drawing is compared with rays that are cast through the lab.
+- That the tuned projection, drawing and search give exactly what plain versions of them do, and that
+  an abandoned trial leaves nothing behind for the next one.
 - That whole runs print the same with and without abandoning, on one core or several, and whatever
   other frames there are.
 - That the search finds the true pose, and so doesn't bring a hidden wing into view.
