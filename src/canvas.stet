@@ -1,6 +1,8 @@
 // A rectangle of an image's tiles, stored close together, for drawing what covers only part of it.
+import ./grid
 import ./mask {
-  Extent, Mask, Tile, blank_tile, count_differences, tile_height, tile_width, total_of, union,
+  Extent, Mask, Tile, add_counts, blank_tile, count_differences, sum_of, tile_height, tile_width,
+  total_of, unequal_bits, union,
 }
 import ./raster { Area, Ellipse, TileCount, area_of }
 
@@ -123,8 +125,13 @@ inline fn count_rows(
   edit drawn: [Tile],
   drawn_stride: TileCount,
 ) -> Tile {
+  proved require width <= widest_slab
+  claim every k in 0..tile_height { result[k] <= tile_width * widest_slab * bands }
+
   var counts = [u32(0); tile_height]
   for band in 0..Int(bands) {
+    invariant every k in 0..tile_height { counts[k] <= tile_width * widest_slab * band }
+
     (from, to) = (band * black_stride, band * drawn_stride)
     theirs = black[from..from + width]
     edit ours = drawn[to..to + width]
@@ -132,11 +139,13 @@ inline fn count_rows(
     // Counting each band by itself lets the processor work on several at once.
     var in_band = [u32(0); tile_height]
     for column in 0..width {
+      invariant every k in 0..tile_height { in_band[k] <= tile_width * column }
+
       count_differences(ours[column], theirs[column], edit in_band)
       ours[column] = [0; tile_height]
     }
 
-    for k in 0..tile_height { counts[k] +%= in_band[k] }
+    add_counts(in_band, edit counts)
   }
 
   counts

@@ -1,6 +1,6 @@
 // Decides which parts of a fitted pose the silhouettes really show. The rest are unknown.
 import math { pi }
-import ./mask { Mask }
+import ./mask { Mask, mismatches_across }
 import ./pose { Part, Pose }
 import ./raster
 import ./rig { Rig }
@@ -9,31 +9,21 @@ pub type MinPixels = Int where it >= 1
 
 // It draws one camera's view at a time, to save memory.
 pub fn score_of(rig: Rig, silhouettes: [Mask], pose: Pose) -> Size {
+  require silhouettes.size == rig.cameras.size
   claim if rig.draw(pose) returns drawn {
-    result == differences_in(silhouettes, drawn, silhouettes.size)
+    result == mismatches_across(silhouettes, drawn, silhouettes.size)
   }
 
   views = rig.ellipses(pose, Part.all)
   var total = 0
   for i, silhouette in silhouettes {
-    invariant if rig.draw(pose) returns drawn { total == differences_in(silhouettes, drawn, i) }
+    invariant if rig.draw(pose) returns drawn { total == mismatches_across(silhouettes, drawn, i) }
 
     total += silhouette.differences(raster.draw(views[i], rig.cameras[i].extent))
   }
 
   total
 }
-
-spec fn differences_in(silhouettes: [Mask], drawn: [Mask], cameras: Int) -> Int {
-  range_list(0, cameras).sum(i => if i < min(silhouettes.size, drawn.size) {
-    differences_for_proofs(silhouettes[i], drawn[i]) else 0
-  } else {
-    0
-  })
-}
-
-// A proof reads a call that panics as none, so it needn't show that the vector code never does.
-fn differences_for_proofs(a: Mask, b: Mask) -> Size? { a.differences(b) }
 
 // Returns how much worse the score would be without a part. That's 0 for one that's hidden.
 pub fn pixels_explained(rig: Rig, silhouettes: [Mask], pose: Pose, part: Part) -> Int {

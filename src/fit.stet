@@ -5,7 +5,7 @@
 import ./evidence { MinPixels, pixels_explained, score_of, shown_parts }
 import ./insect
 import ./locate { locate }
-import ./mask { Mask }
+import ./mask { Mask, mismatches_across }
 import ./pose { Axis, Part, Pose, axis_count, steps_per_unit }
 import ./rig { Rig }
 import ./search { Plan, Scored, Search }
@@ -33,6 +33,12 @@ const both_wings = [Part.left_wing, Part.right_wing]
 pub fn fit(rig: Rig, silhouettes: [Mask], settings: Settings) -> Fit {
   claim rig.limits.allow(result.pose)
   claim result.score == score_of(rig, silhouettes, result.pose)
+
+  // The score is the exact number of mismatched pixels, across all cameras.
+  claim if rig.draw(result.pose) returns drawn {
+    result.score == mismatches_across(silhouettes, drawn, rig.cameras.size)
+  }
+
   claim every part: Part {
     if result.pose.has(part) {
       score_of(rig, silhouettes, result.pose.without(part)) - result.score >= settings.min_pixels

@@ -31,3 +31,8 @@ test "a span can be empty or fill its word" {
   expect span(0, 32) == ~u32(0)
   expect span(5, 5) == 0 and span(32, 32) == 0 and span(9, 2) == 0
 }
+
+test "every pixel of the widest band can differ" {
+  extent = Extent { width: 65_535, height: 17 }
+  expect black_count(Mask.of_tiles(extent, (_, _) => [~u32(0); tile_height])) == 65_535 * 17
+}

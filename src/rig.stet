@@ -10,6 +10,8 @@ pub data Rig { cameras: List<Camera>, insect: Insect, limits: Limits }
 
 // Returns the outlines that each camera sees of some parts of a pose.
 pub fn Rig.outlines(self, pose: Pose, parts: [Part]) -> List<List<Outline>> {
+  claim result.size == @cameras.size
+
   var views = @cameras.map(_ => List<Outline>())
   body = insect.body_frame(pose)
   for part in parts {

@@ -1,0 +1,65 @@
+// Sums over a rectangle of cells, for claims about counts. None of this is compiled.
+
+pub spec fn row_sum(row: Int, left: Int, right: Int, cell: fn(Int, Int) -> Int) -> Int {
+  decreases right - left
+
+  if right <= left { 0 } else { row_sum(row, left, right - 1, cell) + cell(row, right - 1) }
+}
+
+// Adds up the cells, by row and column, not including `bottom` or `right`.
+pub spec fn sum(top: Int, bottom: Int, left: Int, right: Int, cell: fn(Int, Int) -> Int) -> Int {
+  decreases bottom - top
+
+  if bottom <= top { return 0 }
+  sum(top, bottom - 1, left, right, cell) + row_sum(bottom - 1, left, right, cell)
+}
+
+pub proof fn split_rows(
+  top: Int,
+  middle: Int,
+  bottom: Int,
+  left: Int,
+  right: Int,
+  cell: fn(Int, Int) -> Int,
+) {
+  require top <= middle <= bottom
+  decreases bottom - middle
+  claim sum(top, bottom, left, right, cell)
+    == sum(top, middle, left, right, cell) + sum(middle, bottom, left, right, cell)
+
+  if middle < bottom { split_rows(top, middle, bottom - 1, left, right, cell) }
+}
+
+proof fn split_row(row: Int, left: Int, middle: Int, right: Int, cell: fn(Int, Int) -> Int) {
+  require left <= middle <= right
+  decreases right - middle
+  claim row_sum(row, left, right, cell)
+    == row_sum(row, left, middle, cell) + row_sum(row, middle, right, cell)
+
+  if middle < right { split_row(row, left, middle, right - 1, cell) }
+}
+
+pub proof fn split_columns(
+  top: Int,
+  bottom: Int,
+  left: Int,
+  middle: Int,
+  right: Int,
+  cell: fn(Int, Int) -> Int,
+) {
+  require left <= middle <= right
+  decreases bottom - top
+  claim sum(top, bottom, left, right, cell)
+    == sum(top, bottom, left, middle, cell) + sum(top, bottom, middle, right, cell)
+
+  if top < bottom {
+    split_columns(top, bottom - 1, left, middle, right, cell)
+    split_row(bottom - 1, left, middle, right, cell)
+  }
+}
+
+// If rows are stored one after another, an index says which row and column it is.
+pub proof fn place_of_index(row: Int, column: Int, stride: Int) {
+  require 0 <= row, 0 <= column < stride
+  claim (row * stride + column) / stride == row and (row * stride + column) % stride == column
+}
