@@ -63,3 +63,44 @@ pub proof fn place_of_index(row: Int, column: Int, stride: Int) {
   require 0 <= row, 0 <= column < stride
   claim (row * stride + column) / stride == row and (row * stride + column) % stride == column
 }
+
+proof fn rows_agree(
+  row: Int,
+  left: Int,
+  right: Int,
+  down: Int,
+  across: Int,
+  f: fn(Int, Int) -> Int,
+  g: fn(Int, Int) -> Int,
+) {
+  require every c in left..right { f(row, c) == g(row + down, c + across) }
+  decreases right - left
+  claim row_sum(row, left, right, f) == row_sum(row + down, left + across, right + across, g)
+
+  if left < right { rows_agree(row, left, right - 1, down, across, f, g) }
+}
+
+// Two rectangles with the same cells have the same sum, wherever the second one is.
+pub proof fn sums_agree(
+  top: Int,
+  bottom: Int,
+  left: Int,
+  right: Int,
+  down: Int,
+  across: Int,
+  f: fn(Int, Int) -> Int,
+  g: fn(Int, Int) -> Int,
+) {
+  require every r in top..bottom {
+    every c in left..right { f(r, c) == g(r + down, c + across) }
+  }
+
+  decreases bottom - top
+  claim sum(top, bottom, left, right, f)
+    == sum(top + down, bottom + down, left + across, right + across, g)
+
+  if top < bottom {
+    sums_agree(top, bottom - 1, left, right, down, across, f, g)
+    rows_agree(bottom - 1, left, right, down, across, f, g)
+  }
+}

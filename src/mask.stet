@@ -47,6 +47,21 @@ pub spec fn Extent.confines(self, band: Int, column: Int, tile: Tile) -> Bool {
   }
 }
 
+pub spec fn Extent.cropped(self, band: Int, column: Int, tile: Tile) -> Tile {
+  opaque
+
+  claim every k in 0..tile_height {
+    result[k] == tile[k] & @pixels_of_word(band * tile_height + k, column)
+  }
+
+  var kept = tile
+  for k in 0..tile_height {
+    kept[k] = tile[k] & @pixels_of_word(band * tile_height + k, column)
+  }
+
+  kept
+}
+
 // Returns the bits of a tile that are pixels. The tiles along two of the edges have others.
 pub inline fn Extent.pixels_of_tile(self, band: Size, column: Size) -> Tile {
   require band < @bands(), column < @columns()
@@ -73,7 +88,19 @@ inline fn bits_from(start: u32) -> u32 {
   if start < 32 { ~u32(0) <<% Int(start & 31) } else { 0 }
 }
 
+pub spec fn joined(a: Tile, b: Tile) -> Tile {
+  opaque
+
+  claim every k in 0..tile_height { result[k] == a[k] | b[k] }
+
+  var tile = blank_tile
+  for k in 0..tile_height { tile[k] = a[k] | b[k] }
+  tile
+}
+
 pub inline fn union(a: Tile, b: Tile) -> Tile {
+  claim result == joined(a, b)
+
   var either = a
   for k in 0..tile_height { either[k] |= b[k] }
   either
@@ -87,7 +114,12 @@ pub type Mask { pub readonly extent: Extent, tiles: List<Tile> }
   }
 
 pub spec fn Mask.tile_at(self, band: Int, column: Int) -> Tile {
-  @tiles.get(band * @extent.stride() + column) else blank_tile
+  tile_in(@tiles, @extent.stride(), band, column)
+}
+
+// Picks a tile out of bands that are stored `stride` apart.
+pub spec fn tile_in(tiles: [Tile], stride: Int, band: Int, column: Int) -> Tile {
+  tiles.get(band * stride + column) else blank_tile
 }
 
 pub fn Mask.blank(extent: Extent) -> Mask {

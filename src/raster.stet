@@ -1,4 +1,5 @@
 // Draws filled ellipses straight into packed words. A pixel is black if its center is inside one.
+import ./grid
 import ./mask { Extent, Mask, Side, Tile, blank_tile, span, tile_height, tile_width }
 
 pub const most_tiles = 4096
@@ -30,6 +31,56 @@ pub inline fn Area.within(self, other: Area) -> Area {
 
 pub inline fn Area.has(self, band: Int, column: Int) -> Bool {
   @top <= band < @bottom and @left <= column < @right
+}
+
+// This is `has` for claims, whose numbers have no limits.
+pub spec fn Area.covers(self, band: Int, column: Int) -> Bool {
+  @top <= band < @bottom and @left <= column < @right
+}
+
+// Adds up a count for each tile, by band and column.
+pub spec fn Area.sum(self, count_at: fn(Int, Int) -> Int) -> Int {
+  grid.sum(@top, @bottom, @left, @right, count_at)
+}
+
+// Picks a tile out of a list that has the area's bands one after another.
+pub spec fn Area.tile_of(self, tiles: [Tile], band: Int, column: Int) -> Tile {
+  opaque
+  mask.tile_in(tiles, @columns(), band - @top, column - @left)
+}
+
+// Says that such a list has room for the area, and that any tiles it has to spare are blank.
+pub spec fn Area.is_stored_in(self, tiles: [Tile]) -> Bool {
+  opaque
+  size = @bands() * @columns()
+  not @is_empty()
+    and 0 <= size <= tiles.size
+    and every i in size..tiles.size { tiles[i] == blank_tile }
+}
+
+// Writing some tiles of one band in such a list changes just those tiles of the area.
+pub proof fn row_was_written(
+  area: Area,
+  before: [Tile],
+  after: [Tile],
+  band: Int,
+  left: Int,
+  right: Int,
+) {
+  spec start = (band - area.top) * area.columns() - area.left
+
+  require area.is_stored_in(before), before.size == after.size
+  require area.top <= band < area.bottom, area.left <= left <= right <= area.right
+  require every i in 0..after.size { start + left <= i < start + right or after[i] == before[i] }
+
+  claim area.is_stored_in(after)
+  claim every b in Int(area.top)..Int(area.bottom) {
+    every c in Int(area.left)..Int(area.right) {
+      (b == band and left <= c < right) or area.tile_of(after, b, c) == area.tile_of(before, b, c)
+    }
+  }
+
+  mul_monotonic(band - area.top + 1, area.bands(), area.columns())
 }
 
 // Returns the smallest area that has the tiles of both.
