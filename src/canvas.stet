@@ -3,10 +3,10 @@ part proofs/canvas
 
 import ./grid
 import ./mask {
-  Extent, Mask, Tile, add_counts, blank_tile, count_differences, sum_of, tile_height, tile_in,
-  tile_width, total_of, unequal_bits, union,
+  Extent, Mask, Tile, add_counts, blank_tile, count_differences, joined, sum_of, tile_height,
+  tile_in, tile_width, total_of, unequal_bits, union,
 }
-import ./raster { Area, Ellipse, TileCount, area_of }
+import ./raster { Area, Ellipse, TileCount, area_of, drawn_by }
 
 // `tiles` has the area's bands one after another, and may have more to spare.
 pub data Canvas { area: Area, tiles: List<Tile> }
@@ -31,11 +31,42 @@ pub spec fn Canvas.shows(self, tile_at: fn(Int, Int) -> Tile) -> Bool {
   }
 }
 
+// Says what has become of each tile of a canvas, if that was tidy.
+pub spec fn Canvas.is_redrawn(self, before: Canvas, tile_at: fn(Int, Int) -> Tile) -> Bool {
+  @area == before.area
+    and @tiles.size == before.tiles.size
+    and if before.is_tidy() { @shows(tile_at) }
+}
+
+// The same, when only some of the tiles have been done.
+pub spec fn Canvas.is_redrawn_where(
+  self,
+  before: Canvas,
+  is_done: fn(Int, Int) -> Bool,
+  tile_at: fn(Int, Int) -> Tile,
+) -> Bool {
+  @is_redrawn(before, (b, c) => if is_done(b, c) { tile_at(b, c) } else { before.tile_at(b, c) })
+}
+
 // Draws ellipses on a canvas that's just large enough.
 pub fn Canvas.of(ellipses: [Ellipse], extent: Extent) -> Canvas {
+  claim result.area.is_in(extent) and (result.area.is_empty() or result.is_tidy())
+  claim every band: Int, column: Int {
+    result.tile_at(band, column)
+      == extent.cropped(band, column, drawn_by(ellipses, ellipses.size, band, column))
+  } by {
+    mask.cropping(extent, band, column, blank_tile)
+  }
+
   area = area_of(ellipses)
   var canvas = Canvas { area, tiles: List.filled(area.bands() * area.columns(), blank_tile) }
-  for ellipse in ellipses { canvas.draw(ellipse) }
+  for i, ellipse in ellipses {
+    invariant canvas.area == area
+    invariant area.is_empty() or canvas.shows((b, c) => drawn_by(ellipses, i, b, c))
+
+    canvas.draw(ellipse)
+  }
+
   canvas.crop(extent)
   canvas
 }
@@ -45,27 +76,80 @@ pub inline fn Canvas.index_of(self, band: TileCount, column: TileCount) -> Int {
 }
 
 pub inline fn Canvas.tile(self, band: TileCount, column: TileCount) -> Tile {
+  claim if @area.covers(band, column) { result == @tile_at(band, column) }
+
   @tiles[@index_of(band, column)]
+}
+
+inline fn Canvas.set(edit self, band: TileCount, column: TileCount, tile: Tile) {
+  spec before = old self
+  claim @area == before.area and @tiles.size == before.tiles.size
+  claim if @area.covers(band, column) {
+    @is_redrawn_where(before, (b, c) => b == band and c == column, (_, _) => tile)
+  }
+
+  @tiles[@index_of(band, column)] = tile
+  proof if @area.covers(band, column) { tile_was_written(before, self, band, column, tile) }
 }
 
 // Draws the part of an ellipse that's on the canvas.
 pub simd fn Canvas.draw(edit self, ellipse: Ellipse) {
+  spec under = old self
+  claim @is_redrawn(under, (b, c) => ellipse.over(under.tile_at(b, c), b, c))
+
   shared = ellipse.area.within(@area)
   for band in shared.top..shared.bottom {
+    invariant @is_redrawn_where(
+      under,
+      (b, _) => b < band,
+      (b, c) => ellipse.over(under.tile_at(b, c), b, c),
+    )
+
     for column in shared.left..shared.right {
-      @tiles[@index_of(band, column)] = union(@tile(band, column), ellipse.tile(band, column))
+      invariant @is_redrawn_where(
+        under,
+        (b, c) => b < band or (b == band and c < column),
+        (b, c) => ellipse.over(under.tile_at(b, c), b, c),
+      )
+
+      @set(band, column, union(@tile(band, column), ellipse.tile(band, column)))
     }
   }
 }
 
+// What a tile becomes when the canvas is drawn over it.
+pub spec fn Canvas.over(self, under: Tile, band: Int, column: Int) -> Tile {
+  if @area.covers(band, column) { joined(under, @tile_at(band, column)) } else { under }
+}
+
 // Draws what another canvas has in this one's area.
 pub simd fn Canvas.add(edit self, other: Canvas) {
+  spec under = old self
+  claim @is_redrawn(under, (b, c) => other.over(under.tile_at(b, c), b, c))
+
   shared = other.area.within(@area)
   if shared.is_empty() { return }
   for column in shared.left..shared.right {
+    invariant @is_redrawn_where(
+      under,
+      (_, c) => c < column,
+      (b, c) => other.over(under.tile_at(b, c), b, c),
+    )
+
     var from = other.index_of(shared.top, column), to = @index_of(shared.top, column)
-    for _ in 0..shared.bands() {
+    for band in shared.top..shared.bottom {
+      invariant from == other.index_of(band, column) and to == under.index_of(band, column)
+      invariant @is_redrawn_where(
+        under,
+        (b, c) => c < column or (c == column and b < band),
+        (b, c) => other.over(under.tile_at(b, c), b, c),
+      )
+
+      spec before = self
       @tiles[to] = union(@tiles[to], other.tiles[from])
+      prove before.tiles[to] == before.tile_at(band, column)
+      prove other.tiles[from] == other.tile_at(band, column)
+      proof tile_was_written(before, self, band, column, @tiles[to])
       from += other.area.columns()
       to += @area.columns()
     }
@@ -74,6 +158,11 @@ pub simd fn Canvas.add(edit self, other: Canvas) {
 
 // Clears the bits that are beyond an image's right and bottom edges.
 pub inline fn Canvas.crop(edit self, extent: Extent) {
+  spec drawn = old self
+  claim @area.is_in(extent)
+  claim @is_redrawn(drawn, (b, c) => extent.cropped(b, c, drawn.tile_at(b, c)))
+
+  proof cropping_each_tile(drawn, extent)
   if Int(@area.right) * tile_width > extent.width
       or Int(@area.bottom) * tile_height > extent.height {
     @crop_edges(extent)
@@ -81,15 +170,54 @@ pub inline fn Canvas.crop(edit self, extent: Extent) {
 }
 
 simd fn Canvas.crop_edges(edit self, extent: Extent) {
-  for band in @area.top..@area.bottom { @crop_tile(extent, band, @area.right - 1) }
-  for column in @area.left..@area.right { @crop_tile(extent, @area.bottom - 1, column) }
+  spec drawn = old self
+  claim @area.is_in(extent)
+  claim @is_redrawn(drawn, (b, c) => extent.cropped(b, c, drawn.tile_at(b, c)))
+
+  spec area = drawn.area
+  proof cropping_each_tile(drawn, extent)
+  for band in @area.top..@area.bottom {
+    invariant band == area.top or (band <= extent.bands() and area.right <= extent.columns())
+    invariant @is_redrawn_where(
+      drawn,
+      (b, c) => c == area.right - 1 and b < band,
+      (b, c) => extent.cropped(b, c, drawn.tile_at(b, c)),
+    )
+
+    @crop_tile(extent, band, @area.right - 1)
+  }
+
+  for column in @area.left..@area.right {
+    invariant @is_redrawn_where(
+      drawn,
+      (b, c) => c == area.right - 1 or (b == area.bottom - 1 and c < column),
+      (b, c) => extent.cropped(b, c, drawn.tile_at(b, c)),
+    )
+
+    @crop_tile(extent, @area.bottom - 1, column)
+  }
 }
 
 inline fn Canvas.crop_tile(edit self, extent: Extent, band: TileCount, column: TileCount) {
+  spec drawn = old self
+  claim band < extent.bands() and column < extent.columns()
+  claim @area == drawn.area and @tiles.size == drawn.tiles.size
+  claim if @area.covers(band, column) {
+    @is_redrawn_where(
+      drawn,
+      (b, c) => b == band and c == column,
+      (b, c) => extent.cropped(b, c, drawn.tile_at(b, c)),
+    )
+  }
+
   pixels = extent.pixels_of_tile(band, column)
   var tile = @tile(band, column)
   for k in 0..tile_height { tile[k] &= pixels[k] }
-  @tiles[@index_of(band, column)] = tile
+  prove if @area.covers(band, column) {
+    tile == extent.cropped(band, column, drawn.tile_at(band, column))
+  }
+
+  @set(band, column, tile)
 }
 
 // Counts the pixels that differ from a mask's, and leaves the canvas blank.

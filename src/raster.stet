@@ -38,6 +38,10 @@ pub spec fn Area.covers(self, band: Int, column: Int) -> Bool {
   @top <= band < @bottom and @left <= column < @right
 }
 
+pub spec fn Area.is_in(self, extent: Extent) -> Bool {
+  @is_empty() or (@bottom <= extent.bands() and @right <= extent.columns())
+}
+
 // Adds up a count for each tile, by band and column.
 pub spec fn Area.sum(self, count_at: fn(Int, Int) -> Int) -> Int {
   grid.sum(@top, @bottom, @left, @right, count_at)
@@ -205,6 +209,19 @@ pub inline fn Ellipse.tile(self, band: Size, column: Size) -> Tile {
   tile
 }
 
+// What a tile becomes when the ellipse is drawn over it.
+pub spec fn Ellipse.over(self, under: Tile, band: Int, column: Int) -> Tile {
+  if @area.covers(band, column) { mask.joined(under, @tile(band, column)) } else { under }
+}
+
+// One tile of the first few ellipses, drawn together.
+pub spec fn drawn_by(ellipses: [Ellipse], count: Int, band: Int, column: Int) -> Tile {
+  decreases count
+
+  if not (0 < count <= ellipses.size) { return blank_tile }
+  ellipses[count - 1].over(drawn_by(ellipses, count - 1, band, column), band, column)
+}
+
 pub simd fn draw(ellipses: [Ellipse], extent: Extent) -> Mask {
   var mask = Mask.blank(extent)
   for ellipse in ellipses {
@@ -221,7 +238,18 @@ pub simd fn draw(ellipses: [Ellipse], extent: Extent) -> Mask {
 
 // Returns an area that has every tile in which the ellipses draw.
 pub fn area_of(ellipses: [Ellipse]) -> Area {
+  claim every band: Int, column: Int {
+    result.covers(band, column) or drawn_by(ellipses, ellipses.size, band, column) == blank_tile
+  }
+
   var area = nowhere
-  for ellipse in ellipses { area = area.with(ellipse.area) }
+  for i, ellipse in ellipses {
+    invariant every band: Int, column: Int {
+      area.covers(band, column) or drawn_by(ellipses, i, band, column) == blank_tile
+    }
+
+    area = area.with(ellipse.area)
+  }
+
   area
 }

@@ -1,5 +1,41 @@
-// Why counting a canvas by slabs of columns reaches each of its tiles once.
+// Why drawing on a canvas changes only the tiles that it should, and why counting it by slabs of
+// columns reaches each of them once.
 part of canvas
+
+proof fn tile_was_written(
+  before: Canvas,
+  after: Canvas,
+  band: TileCount,
+  column: TileCount,
+  tile: Tile,
+) {
+  spec at = before.index_of(band, column)
+
+  require before.area.covers(band, column), after.area == before.area
+  require 0 <= at < before.tiles.size, after.tiles == before.tiles.with_item_at(at, tile)
+
+  claim after.is_redrawn_where(before, (b, c) => b == band and c == column, (_, _) => tile)
+
+  if before.is_tidy() {
+    raster.row_was_written(before.area, before.tiles, after.tiles, band, column, column + 1)
+    prove after.tile_at(band, column) == tile
+  }
+}
+
+proof fn cropping_each_tile(drawn: Canvas, extent: Extent) {
+  claim every b in Int(drawn.area.top)..Int(drawn.area.bottom) {
+    every c in Int(drawn.area.left)..Int(drawn.area.right) {
+      tile = drawn.area.tile_of(drawn.tiles, b, c)
+      kept = extent.cropped(b, c, tile)
+      extent.cropped(b, c, kept) == kept
+        and if (b + 1) * tile_height <= extent.height and (c + 1) * tile_width <= extent.width {
+          kept == tile
+        }
+    }
+  } by {
+    mask.cropping(extent, b, c, drawn.area.tile_of(drawn.tiles, b, c))
+  }
+}
 
 // Says that the first columns of the first bands are now blank, and the rest are as they were.
 spec fn is_cleared(before: [Tile], after: [Tile], stride: Int, bands: Int, columns: Int) -> Bool {

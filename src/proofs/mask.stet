@@ -177,3 +177,14 @@ pub proof fn tiles_count_pixels(a: Mask, b: Mask) {
   bands_count_words(a, b, a.extent.bands(), a.extent.columns())
   rows_count_pixels(a, b, tile_height * a.extent.bands())
 }
+
+// Cropping changes nothing the second time, and nothing in a tile that's blank or wholly inside.
+pub proof fn cropping(extent: Extent, band: Int, column: Int, tile: Tile) {
+  spec kept = extent.cropped(band, column, tile)
+  spec is_inside =
+    (band + 1) * tile_height <= extent.height and (column + 1) * tile_width <= extent.width
+  claim extent.cropped(band, column, kept) == kept
+  claim if is_inside or tile == blank_tile { kept == tile }
+
+  prove span(0, 32) == ~u32(0)
+}
