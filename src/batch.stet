@@ -6,7 +6,7 @@ import ./camera { Camera }
 import ./canvas { Canvas }
 import ./insect { Insect, Point, body_frame }
 import ./lanes { Areas, Lane, lanes }
-import ./mask { Extent, blank_tile }
+import ./mask { Extent }
 import ./pose { Axis, Part, Pose, axis_count, steps_per_unit }
 import ./raster { Area, Ellipse, Outline }
 import ./rig { Rig }
@@ -70,34 +70,40 @@ pub inline fn View.outline(self, ellipse: Size, lane: Lane) -> Outline {
 // Returns an area that has every tile in which the lane's trial draws.
 pub inline fn View.area(self, lane: Lane) -> Area { @areas.at(lane) }
 
-// The scratch space for drawing.
+// The scratch space for drawing. It keeps only its memory from one trial to the next.
 pub type Pen { edges: List<Edges> = [], clipped: List<Sweeps> = [] }
+  claim @edges.is_empty() and @clipped.is_empty()
 
 pub fn Pen.new() -> Pen { Pen {} }
 
 // Draws the part of a lane's trial that's on the canvas, which has to have all of its columns.
 pub inline fn View.draw(self, lane: Lane, extent: Extent, edit pen: Pen, edit canvas: Canvas) {
-  bands = canvas.area.bands()
-  if pen.edges.size < @sweeps.size * bands {
-    pen.edges.grow_to(@sweeps.size * bands, Edges { starts: blank_tile, ends: blank_tile })
-  }
+  claim identical(pen, old pen)
+  claim canvas.area == old canvas.area and canvas.tiles.size == old canvas.tiles.size
+  claim if (old canvas).is_tidy() { canvas.is_tidy() }
 
+  bands = canvas.area.bands()
   is_whole = bands == @area(lane).bands()
   if not is_whole { @clip(lane, canvas.area, edit pen.clipped) }
   sweeps = if is_whole { @sweeps[..] } else { pen.clipped[..] }
-  if not sweep.draw(sweeps, lane, canvas.area, edit pen.edges, edit canvas.tiles) {
+  size = bands * canvas.area.columns()
+  if not sweep.draw(sweeps, lane, canvas.area, edit pen.edges, edit canvas.tiles[..size]) {
     @draw_the_rest(lane, extent, edit canvas)
   }
+
+  pen.clipped.clear()
 }
 
 fn View.clip(self, lane: Lane, strip: Area, edit clipped: List<Sweeps>) {
-  clipped.truncate(@sweeps.size)
   clipped.grow_to(@sweeps.size, Sweeps())
   for i, sweeps in @sweeps { clipped[i].set(lane, sweeps.at(lane).within(strip)) }
 }
 
 // Has raster draw the ellipses that couldn't be swept.
 fn View.draw_the_rest(self, lane: Lane, extent: Extent, edit canvas: Canvas) {
+  claim canvas.area == old canvas.area and canvas.tiles.size == old canvas.tiles.size
+  claim if (old canvas).is_tidy() { canvas.is_tidy() }
+
   for i, sweeps in @sweeps {
     sweep = sweeps.at(lane)
     if sweep.window == 0 and not sweep.area.is_empty() {

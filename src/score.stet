@@ -88,8 +88,9 @@ inline fn Target.wrong_outside(self, area: Area) -> Int {
 // A larger trial is drawn a strip at a time, so that the canvas stays in the nearest cache.
 const canvas_tiles = 320
 
-// The canvas is blank between trials.
 pub type Scorer { silhouettes: [Mask], targets: List<Target>, pen: Pen, canvas: Canvas }
+  // The canvas is blank between trials.
+  claim @canvas.area == nowhere and @canvas.is_blank()
 
 pub fn Scorer.new(silhouettes: [Mask]) -> Scorer {
   widest = silhouettes.map(silhouette => silhouette.extent.columns()).max() else 0
@@ -121,13 +122,17 @@ pub simd fn Scorer.score_below(
   abandons_early: Bool = true,
 ) -> Int? {
   // Abandoning never changes a score, and never hides one that's below the limit.
-  claim same as Scorer.count_to_the_end except [self]
+  claim same as Scorer.count_to_the_end
+
+  // No trial leaves anything behind for the next one.
+  claim identical(self, old self)
 
   var count = @wrong_outside(views, lane), next = Place {}
   spec var strips = 0
   while next.camera < views.size {
     invariant count == Scorer.count_to_the_end.after(strips).count
     invariant next == Scorer.count_to_the_end.after(strips).next
+    invariant identical(self, old self)
     invariant identical(self, Scorer.count_to_the_end.after(strips).self)
 
     if abandons_early and count >= limit {
@@ -164,6 +169,8 @@ data Place { camera: Size = 0, band: TileCount = 0 }
 // Draws the next strip of a trial over the backdrop, and counts the pixels that differ from the
 // silhouette.
 simd fn Scorer.wrong_in_strip(edit self, views: [View], lane: Lane, edit next: Place) -> Size {
+  claim identical(self, old self)
+
   camera = next.camera
   view = views[camera]
   silhouette = @silhouettes[camera]
@@ -181,5 +188,7 @@ simd fn Scorer.wrong_in_strip(edit self, views: [View], lane: Lane, edit next: P
   if @targets[camera].has_backdrop { @canvas.add(@targets[camera].backdrop) }
   view.draw(lane, silhouette.extent, edit @pen, edit @canvas)
   @canvas.crop(silhouette.extent)
-  @canvas.count_and_clear(silhouette)
+  count = @canvas.count_and_clear(silhouette)
+  @canvas.area = nowhere
+  count
 }

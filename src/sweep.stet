@@ -221,23 +221,20 @@ pub inline fn Sweeps.plan(edit self, lane: Lane, extent: Extent) {
 pub data Edges { starts: Tile, ends: Tile }
 
 // Draws one lane's sweeps into the tiles of an area that has all of theirs. Returns false if it has
-// left any to raster. `edges` is scratch space, with room for all of their bands.
+// left any to raster. `edges` is only there for its memory, and is left empty.
 //
 // It finds all of the chords first, so that filling them needn't wait for a square root.
 pub simd fn draw(
   all: [Sweeps],
   lane: Lane,
   area: Area,
-  edit edges: [Edges],
+  edit edges: List<Edges>,
   edit tiles: [Tile],
 ) -> Bool {
-  var found: Size = 0
-  for sweeps in all {
-    sweep = sweeps.at(lane)
-    bands = sweep.area.bands()
-    sweep.find_edges(edit edges[found..][..bands])
-    found += bands
-  }
+  proved require edges.is_empty()
+  claim edges.is_empty()
+
+  for sweeps in all { sweeps.at(lane).find_edges(edit edges) }
 
   var is_done = true, rest = edges[..]
   for sweeps in all {
@@ -257,6 +254,7 @@ pub simd fn draw(
     }
   }
 
+  edges.clear()
   is_done
 }
 
@@ -265,10 +263,10 @@ const no_chord = F32.from_bits(0x3fff_ffff)
 
 const rows: [F32; tile_height] = [0, 1, 2, 3, 4, 5, 6, 7, 8, 9, 10, 11, 12, 13, 14, 15]
 
-inline fn Sweep.find_edges(self, edit edges: [Edges]) {
+inline fn Sweep.find_edges(self, edit edges: List<Edges>) {
   var downs = rows
   for k in 0..tile_height { downs[k] += @top_down }
-  for edit band in edges {
+  for _ in 0..@area.bands() {
     var starts = blank_tile, ends = blank_tile
     for k in 0..tile_height {
       // `half` has to be raster's to the last bit, as the square root magnifies errors at the tips.
@@ -280,8 +278,7 @@ inline fn Sweep.find_edges(self, edit edges: [Edges]) {
       downs[k] += F32(tile_height)
     }
 
-    band.starts = starts
-    band.ends = ends
+    edges.push(Edges { starts, ends })
   }
 }
 

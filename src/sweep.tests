@@ -18,7 +18,7 @@ fn swept(outline: Outline, extent: Extent, in_strips: Bool) -> Mask {
   while not area.is_empty() {
     if in_strips { area.bottom = area.top + 1 }
     var canvas = Canvas { area, tiles: List.filled(area.bands() * area.columns(), blank_tile) }
-    var edges = List.filled(area.bands(), Edges { starts: blank_tile, ends: blank_tile })
+    var edges = List<Edges>()
     var sweeps = Sweeps()
     sweeps.set(0, sweep.within(area))
     if not draw([sweeps], 0, area, edit edges, edit canvas.tiles) {
