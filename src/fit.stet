@@ -8,11 +8,11 @@ import ./locate { locate }
 import ./mask { Mask, mismatches_across }
 import ./pose { Axis, Part, Pose, axis_count, steps_per_unit }
 import ./rig { Rig }
-import ./search { Plan, Scored, Search }
+import ./search { Abandoning, Counting, InFull, Plan, Scored, Search }
 
 pub type Attempts = Int where it >= 1
 
-pub data Settings { attempts: Attempts, min_pixels: MinPixels, abandons_early: Bool }
+pub data Settings { attempts: Attempts, min_pixels: MinPixels }
 
 // `left_pixels` and `right_pixels` say how much worse the score would be without each wing.
 pub data Fit { pose: Pose, score: Int, left_pixels: Int, right_pixels: Int, trials: Int }
@@ -30,7 +30,10 @@ table Pass | share: F64 | degrees: Size | scattered: Size | population: Size | g
 const max_polishing_rounds = 6
 const both_wings = [Part.left_wing, Part.right_wing]
 
-pub fn fit(rig: Rig, silhouettes: [Mask], settings: Settings) -> Fit {
+pub fn fit(rig: Rig, silhouettes: [Mask], settings: Settings, abandons_early: Bool = true) -> Fit {
+  // Abandoning poor trials changes nothing that's reported.
+  claim same as fit_in_full
+
   claim rig.limits.allow(result.pose)
   claim result.score == score_of(rig, silhouettes, result.pose)
 
@@ -52,24 +55,46 @@ pub fn fit(rig: Rig, silhouettes: [Mask], settings: Settings) -> Fit {
     }
   }
 
-  var search = Search(rig, silhouettes, settings.abandons_early)
+  if abandons_early {
+    fit_abandoning(rig, silhouettes, settings)
+  } else {
+    fit_in_full(rig, silhouettes, settings)
+  }
+}
+
+fn fit_abandoning(rig: Rig, silhouettes: [Mask], settings: Settings) -> Fit {
+  claim same as fit_in_full
+
+  fit_by(Abandoning {}, rig, silhouettes, settings)
+}
+
+pub fn fit_in_full(rig: Rig, silhouettes: [Mask], settings: Settings) -> Fit {
+  fit_by(InFull {}, rig, silhouettes, settings)
+}
+
+inline fn fit_by(counting: any Counting, rig: Rig, silhouettes: [Mask], settings: Settings) -> Fit {
+  var search = Search(rig, silhouettes)
   start = starting_pose(rig, silhouettes)
-  var pose = best_attempt(edit search, start, both_wings, settings)
+  var pose = best_attempt(edit search, counting, start, both_wings, settings)
 
   // A lone wing may be the other one, on a body that has rolled over to reach it. That would give
   // angles to a wing that's hidden, so the other wing gets a search to itself.
   if pose.has(:left_wing) != pose.has(:right_wing) {
     other = if pose.has(:left_wing) { Part.right_wing } else { Part.left_wing }
-    rival = best_attempt(edit search, start, [other], settings)
+    rival = best_attempt(edit search, counting, start, [other], settings)
     if score_of(rig, silhouettes, rival) < score_of(rig, silhouettes, pose) { pose = rival }
   }
 
+  Fit.of(rig, silhouettes, pose, search.trials)
+}
+
+fn Fit.of(rig: Rig, silhouettes: [Mask], pose: Pose, trials: Int) -> Fit {
   Fit {
     pose,
     score: score_of(rig, silhouettes, pose),
     left_pixels: pixels_explained(rig, silhouettes, pose, :left_wing),
     right_pixels: pixels_explained(rig, silhouettes, pose, :right_wing),
-    trials: search.trials,
+    trials,
   }
 }
 
@@ -88,33 +113,43 @@ fn starting_pose(rig: Rig, silhouettes: [Mask]) -> Pose {
 
 // Returns the best of the attempts that place these wings, polished, less any part that doesn't
 // show.
-fn best_attempt(edit search: Search, start: Pose, wings: [Part], settings: Settings) -> Pose {
-  proved require search.rig.limits.allow(start)
-  claim search.rig.limits.allow(result)
+inline fn best_attempt(
+  edit search: Search,
+  counting: any Counting,
+  start: Pose,
+  wings: [Part],
+  settings: Settings,
+) -> Pose {
+  claim if search.rig.limits.allow(start) { search.rig.limits.allow(result) }
   claim every part: Part {
     if result.has(part) {
       pixels_explained(search.rig, search.silhouettes, result, part) >= settings.min_pixels
     }
   }
 
-  var best = attempt(edit search, start, wings, 0)
+  var best = attempt(edit search, counting, start, wings, 0)
   for number in 1..settings.attempts {
-    found = attempt(edit search, start, wings, number)
+    found = attempt(edit search, counting, start, wings, number)
     if found.score < best.score { best = found }
   }
 
-  best = polish(edit search, best)
+  best = polish(edit search, counting, best)
   shown = shown_parts(search.rig, search.silhouettes, best.pose, settings.min_pixels)
   if shown == best.pose or not shown.has(:body) { return shown }
 
   // A wing that has just been left out may have pulled the rest out of place.
-  best = search.improve(shown, plan(search.rig, :fine, Part.all))
+  best = counting.improve(edit search, shown, plan(search.rig, :fine, Part.all))
   shown_parts(search.rig, search.silhouettes, best.pose, settings.min_pixels)
 }
 
-fn attempt(edit search: Search, start: Pose, wings: [Part], number: Size) -> Scored {
-  proved require search.rig.limits.allow(start)
-  claim search.rig.limits.allow(result.pose)
+inline fn attempt(
+  edit search: Search,
+  counting: any Counting,
+  start: Pose,
+  wings: [Part],
+  number: Size,
+) -> Scored {
+  claim if search.rig.limits.allow(start) { search.rig.limits.allow(result.pose) }
 
   // A body is too round to show its roll, and left to itself it picks the same wrong one each time.
   // So each attempt assumes a roll until it has wings. Steps of the golden ratio spread those
@@ -126,24 +161,23 @@ fn attempt(edit search: Search, start: Pose, wings: [Part], number: Size) -> Sco
   var body_plan = plan(search.rig, :body, [:body])
   body_plan.spread[Int(Axis.roll)] = 0
 
-  var best = search.improve(rolled, body_plan)
+  var best = counting.improve(edit search, rolled, body_plan)
   for pass in [Pass.rough, Pass.closer] {
-    best = place_wings(edit search, best, wings, number)
-    best = search.improve(best.pose, plan(search.rig, pass, Part.all))
+    best = place_wings(edit search, counting, best, wings, number)
+    best = counting.improve(edit search, best.pose, plan(search.rig, pass, Part.all))
   }
 
   best
 }
 
-fn polish(edit search: Search, take best: Scored) -> Scored {
-  proved require search.rig.limits.allow(best.pose)
-  claim search.rig.limits.allow(result.pose)
+inline fn polish(edit search: Search, counting: any Counting, take best: Scored) -> Scored {
+  claim if search.rig.limits.allow(best.pose) { search.rig.limits.allow(result.pose) }
 
   for round in 0..max_polishing_rounds {
     before = best.score
-    best = place_wings(edit search, best, both_wings, round)
+    best = place_wings(edit search, counting, best, both_wings, round)
     for pass in [if round % 2 == 0 { Pass.rough } else { Pass.closer }, Pass.fine] {
-      best = search.improve(best.pose, plan(search.rig, pass, Part.all))
+      best = counting.improve(edit search, best.pose, plan(search.rig, pass, Part.all))
     }
 
     if best.score == before { break }
@@ -154,13 +188,19 @@ fn polish(edit search: Search, take best: Scored) -> Scored {
 
 // Searches each wing's whole range. A wing is left out for as long as it explains nothing, so that
 // it can't drag the body along. The first one may take the other's pixels, so they take turns.
-fn place_wings(edit search: Search, take best: Scored, wings: [Part], turn: Size) -> Scored {
-  proved require search.rig.limits.allow(best.pose)
-  claim search.rig.limits.allow(result.pose)
+inline fn place_wings(
+  edit search: Search,
+  counting: any Counting,
+  take best: Scored,
+  wings: [Part],
+  turn: Size,
+) -> Scored {
+  claim if search.rig.limits.allow(best.pose) { search.rig.limits.allow(result.pose) }
 
   for i in 0..wings.size {
     wing = wings[(turn + i) % wings.size]
-    found = search.improve(best.pose.including(wing), plan(search.rig, :wing, [wing]))
+    found =
+      counting.improve(edit search, best.pose.including(wing), plan(search.rig, :wing, [wing]))
     if found.score < best.score { best = found }
   }
 

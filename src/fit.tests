@@ -4,7 +4,7 @@ import ./samples {
   speckled,
 }
 
-const brief = Settings { attempts: 2, min_pixels: 27, abandons_early: true }
+const brief = Settings { attempts: 2, min_pixels: 27 }
 
 fn expect_near(found: Pose, truth: Pose, degrees: F64) {
   for axis in Axis.all {

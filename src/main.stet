@@ -91,9 +91,16 @@ fn read_mask(file: Path, camera: Camera) -> Mask {
 }
 
 // Returns the frame's row of the report.
-fn fit_frame(rig: Rig, masks: Path, pictures: Path?, frame: Str, settings: Settings) -> Text {
+fn fit_frame(
+  rig: Rig,
+  masks: Path,
+  pictures: Path?,
+  frame: Str,
+  settings: Settings,
+  abandons_early: Bool,
+) -> Text {
   silhouettes = rig.cameras.map(camera => read_mask(mask_file(masks, camera, frame), camera))
-  found = fit.fit(rig, silhouettes, settings)
+  found = fit.fit(rig, silhouettes, settings, abandons_early)
   if pictures is some(folder) {
     io.save("{folder}/{frame}.png", picture(rig, silhouettes, found.pose), durable: false)
   }
@@ -106,7 +113,6 @@ fn fit_frames(rig: Rig, masks: Path, options: FitOptions) {
   settings = Settings {
     attempts: options.attempts,
     min_pixels: options.min_pixels else evidence.usual_min_pixels(rig),
-    abandons_early: not options.no_abandon,
   }
 
   frames = list_frames(rig, masks)
@@ -117,7 +123,7 @@ fn fit_frames(rig: Rig, masks: Path, options: FitOptions) {
     frames,
     :in_order,
     (),
-    frame => fit_frame(rig, masks, pictures, frame, settings),
+    frame => fit_frame(rig, masks, pictures, frame, settings, not options.no_abandon),
     (edit _, take row) => io.write_stdout(row),
   )
 }

@@ -114,13 +114,7 @@ pub fn Scorer.set_backdrop(edit self, views: [List<Ellipse>]) {
 //
 // The count starts with every mismatch that the trial can't mend, in all of the cameras. From there
 // it only grows, so a trial can be abandoned as soon as it reaches the limit.
-pub simd fn Scorer.score_below(
-  edit self,
-  views: [View],
-  lane: Lane,
-  limit: Int,
-  abandons_early: Bool = true,
-) -> Int? {
+pub simd fn Scorer.score_below(edit self, views: [View], lane: Lane, limit: Int) -> Int? {
   // Abandoning never changes a score, and never hides one that's below the limit.
   claim same as Scorer.count_to_the_end
 
@@ -135,7 +129,7 @@ pub simd fn Scorer.score_below(
     invariant identical(self, old self)
     invariant identical(self, Scorer.count_to_the_end.after(strips).self)
 
-    if abandons_early and count >= limit {
+    if count >= limit {
       prove every later in strips..Scorer.count_to_the_end.passes() + 1 {
         Scorer.count_to_the_end.after(later).count >= limit
       }
@@ -150,8 +144,8 @@ pub simd fn Scorer.score_below(
   if count < limit { count } else { none }
 }
 
-// This is only here for the claim above.
-pub fn Scorer.count_to_the_end(edit self, views: [View], lane: Lane, limit: Int) -> Int? {
+// This is what --no-abandon runs.
+pub simd fn Scorer.count_to_the_end(edit self, views: [View], lane: Lane, limit: Int) -> Int? {
   var count = @wrong_outside(views, lane), next = Place {}
   while next.camera < views.size { count += @wrong_in_strip(views, lane, edit next) }
   if count < limit { count } else { none }

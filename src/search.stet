@@ -4,7 +4,7 @@
 // Both steps only ask whether a trial beats some score that's already known, and forget a trial
 // that doesn't. That's why one can be abandoned early without changing what happens next.
 import random { Rng }
-import ./batch { Batch }
+import ./batch { Batch, View }
 import ./lanes { Lane, lanes }
 import ./mask { Mask }
 import ./pose { Axis, Limits, Part, Pose, Range, Value, axis_count, full_turn }
@@ -27,15 +27,14 @@ pub data Plan {
 pub type Search {
   pub readonly rig: read Rig,
   pub readonly silhouettes: [Mask],
-  abandons_early: Bool,
   scorer: Scorer,
   rng: Rng,
   pub readonly trials: Int = 0,
 }
 
 // Every search has the same seed, so its answer depends on nothing but its inputs.
-pub fn Search.new(rig: Rig, silhouettes: [Mask], abandons_early: Bool) -> Search {
-  Search { rig, silhouettes, abandons_early, scorer: Scorer(silhouettes), rng: random.new(1) }
+pub fn Search.new(rig: Rig, silhouettes: [Mask]) -> Search {
+  Search { rig, silhouettes, scorer: Scorer(silhouettes), rng: random.new(1) }
 }
 
 spec fn Search.allows_all(self, population: [Scored]) -> Bool {
@@ -49,43 +48,100 @@ spec fn Search.allows_each(self, trials: [Pose]) -> Bool {
 // What the trials of one plan share.
 type Stage { axes: List<Axis>, batch: Batch }
 
-// Returns the best pose that the plan finds, which is never worse than `start`.
-pub fn Search.improve(edit self, start: Pose, plan: Plan) -> Scored {
-  proved require @rig.limits.allow(start)
-  claim @rig.limits.allow(result.pose)
+// Whether poor trials are abandoned. The code that takes one is built once for each choice, and the
+// prover compares the two. It can only do that if this is a type, and that code is all `inline`.
+pub trait Counting {
+  score(self, edit scorer: Scorer, views: [View], lane: Lane, limit: Int) -> Int?
+  improve(self, edit search: Search, start: Pose, plan: Plan) -> Scored
+}
 
+pub data Abandoning {}
+
+pub Abandoning is Counting {
+  inline fn score(self, edit scorer: Scorer, views: [View], lane: Lane, limit: Int) -> Int? {
+    scorer.score_below(views, lane, limit)
+  }
+
+  inline fn improve(self, edit search: Search, start: Pose, plan: Plan) -> Scored {
+    search.improve(start, plan)
+  }
+}
+
+pub data InFull {}
+
+pub InFull is Counting {
+  inline fn score(self, edit scorer: Scorer, views: [View], lane: Lane, limit: Int) -> Int? {
+    scorer.count_to_the_end(views, lane, limit)
+  }
+
+  inline fn improve(self, edit search: Search, start: Pose, plan: Plan) -> Scored {
+    search.improve_in_full(start, plan)
+  }
+}
+
+// Returns the best pose that the plan finds, which is never worse than `start`.
+pub simd fn Search.improve(edit self, start: Pose, plan: Plan) -> Scored {
+  claim if @rig.limits.allow(start) { @rig.limits.allow(result.pose) }
+
+  // Abandoning never changes the winner, its score, or the random numbers that later searches get.
+  claim same as Search.improve_in_full
+
+  var stage = @set_stage(start, plan), brood = Brood {}
+  var population = @scatter(edit stage, start, plan, Abandoning {})
+  for _ in 0..plan.generations {
+    @breed(edit stage, edit brood, edit population, Abandoning {})
+  }
+
+  population[0]
+}
+
+pub simd fn Search.improve_in_full(edit self, start: Pose, plan: Plan) -> Scored {
+  claim if @rig.limits.allow(start) { @rig.limits.allow(result.pose) }
+
+  var stage = @set_stage(start, plan), brood = Brood {}
+  var population = @scatter(edit stage, start, plan, InFull {})
+  for _ in 0..plan.generations { @breed(edit stage, edit brood, edit population, InFull {}) }
+  population[0]
+}
+
+fn Search.set_stage(edit self, start: Pose, plan: Plan) -> Stage {
   still = Part.all.filter(part => not plan.moving.has(part))
   if plan.moving.has(:body) and still.any(part => start.has(part)) {
     panic("a wing can't be still while the body moves")
   }
 
-  var stage = Stage {
+  @scorer.set_backdrop(@rig.ellipses(start, still))
+  Stage {
     axes: Axis.all.filter(axis => plan.moving.has(axis.part) and start.has(axis.part)),
     batch: Batch(@rig, start, plan.moving),
   }
-
-  @scorer.set_backdrop(@rig.ellipses(start, still))
-  var population = @scatter(edit stage, start, plan)
-  var brood = Brood {}
-  for _ in 0..plan.generations { @breed(edit stage, edit brood, edit population) }
-
-  population[0]
 }
 
 // Returns the score of one of the batch's trials, or none unless that's below the limit.
-inline fn Search.judge(edit self, batch: Batch, lane: Lane, limit: Int) -> Int? {
+inline fn Search.judge(
+  edit self,
+  batch: Batch,
+  lane: Lane,
+  limit: Int,
+  counting: any Counting,
+) -> Int? {
   @trials += 1
-  @scorer.score_below(batch.views, lane, limit, @abandons_early)
+  counting.score(edit @scorer, batch.views, lane, limit)
 }
 
 // Returns the best of the start and the trials around it, best first.
-fn Search.scatter(edit self, edit stage: Stage, start: Pose, plan: Plan) -> List<Scored> {
-  proved require @rig.limits.allow(start)
-  claim @allows_all(result)
+inline fn Search.scatter(
+  edit self,
+  edit stage: Stage,
+  start: Pose,
+  plan: Plan,
+  counting: any Counting,
+) -> List<Scored> {
+  claim if @rig.limits.allow(start) { @allows_all(result) }
 
   var best = List<Scored>(), trials = [start; lanes]
   for first in 0..plan.scattered + 1 by lanes {
-    invariant @allows_each(trials)
+    invariant if @rig.limits.allow(start) { @allows_each(trials) and @allows_all(best) }
 
     count = min(plan.scattered + 1 - first, lanes)
     for lane in 0..count {
@@ -100,7 +156,7 @@ fn Search.scatter(edit self, edit stage: Stage, start: Pose, plan: Plan) -> List
     stage.batch.project(@rig)
     for lane in 0..count {
       limit = if best.size < plan.population { Int.max_value() } else { best[best.size - 1].score }
-      score = @judge(stage.batch, lane, limit) else continue
+      score = @judge(stage.batch, lane, limit, counting) else continue
       best.insert(best.partition_point(other => other.score <= score), Scored {
         pose: trials[lane],
         score,
@@ -162,14 +218,14 @@ type Brood {
 // The result is that of taking the members in order, so a child may be bred from earlier children.
 // But most of those lose, so a batch is bred as if they all will. A child for which that turns out
 // to be wrong is bred again in the next round.
-simd fn Search.breed(
+inline fn Search.breed(
   edit self,
   edit stage: Stage,
   edit brood: Brood,
   edit population: List<Scored>,
+  counting: any Counting,
 ) {
-  proved require @allows_all(population)
-  claim @allows_all(population)
+  claim if @allows_all(old population) { @allows_all(population) }
 
   size = population.size
   bounds = Bounds(@rig.limits)
@@ -189,7 +245,9 @@ simd fn Search.breed(
 
   var round = 0, children = [population[0].pose; lanes], members = [Size(0); lanes]
   while not brood.waiting.is_empty() {
-    invariant @allows_all(population) and @allows_all(brood.parents) and @allows_each(children)
+    invariant if @allows_all(old population) {
+      @allows_all(population) and @allows_all(brood.parents) and @allows_each(children)
+    }
 
     count = min(brood.waiting.size, lanes)
     for lane in 0..count {
@@ -205,7 +263,7 @@ simd fn Search.breed(
 
       // A tie goes to the child, so that the population can cross ground where no pixel changes.
       brood.settled_by[member] = round
-      if @judge(stage.batch, lane, population[member].score + 1) is some(score) {
+      if @judge(stage.batch, lane, population[member].score + 1, counting) is some(score) {
         population[member] = Scored { pose: children[lane], score }
         brood.settled_by[member] = round + 1
       }

@@ -9,7 +9,7 @@ test "it finds a wing from far away" {
   silhouettes = rig.draw(hovering())
   var start = hovering()
   start.values[Int(Axis.left_stroke)] = -80_000
-  var search = Search(rig, silhouettes, true)
+  var search = Search(rig, silhouettes)
   plan = Plan {
     moving: [:left_wing],
     spread: anywhere,
@@ -36,9 +36,9 @@ test "abandoning trials never changes the winner, whose score is exact" (
   start = any_pose(rig, edit rng)
   moving = Part.all.filter(part => moves_all or part is :right_wing)
   plan = Plan { moving, spread: anywhere, scattered: 30, population: 6, generations: 5 }
-  var quick = Search(rig, silhouettes, true), thorough = Search(rig, silhouettes, false)
+  var quick = Search(rig, silhouettes), thorough = Search(rig, silhouettes)
   winner = quick.improve(start, plan)
-  expect winner == thorough.improve(start, plan)
+  expect winner == thorough.improve_in_full(start, plan)
   expect winner.score == plain_score(silhouettes, rig.draw(winner.pose))
   expect winner.score <= mismatches(silhouettes, rig.draw(start))
   expect Axis.all.all(axis => rig.limits.range(axis).has(winner.pose.value(axis)))
@@ -116,7 +116,7 @@ test "breeding in batches finds what breeding one at a time does" (
     generations: rng.below(6),
   }
 
-  var search = Search(rig, silhouettes, true), plain_rng = random.new(1)
+  var search = Search(rig, silhouettes), plain_rng = random.new(1)
   expect search.improve(start, plan) == plain_improve(rig, silhouettes, start, plan, edit plain_rng)
   expect search.rng.next() == plain_rng.next()
 }
