@@ -104,3 +104,54 @@ pub proof fn sums_agree(
     rows_agree(bottom - 1, left, right, down, across, f, g)
   }
 }
+
+// If each cell of one rectangle is the sum of two others' cells, their sums add up too.
+pub proof fn sums_add(
+  top: Int,
+  bottom: Int,
+  left: Int,
+  right: Int,
+  f: fn(Int, Int) -> Int,
+  g: fn(Int, Int) -> Int,
+  both: fn(Int, Int) -> Int,
+) {
+  require every r in top..bottom {
+    every c in left..right { both(r, c) == f(r, c) + g(r, c) }
+  }
+
+  decreases bottom - top
+  claim sum(top, bottom, left, right, both)
+    == sum(top, bottom, left, right, f) + sum(top, bottom, left, right, g)
+
+  if top < bottom {
+    sums_add(top, bottom - 1, left, right, f, g, both)
+    rows_add(bottom - 1, left, right, f, g, both)
+  }
+}
+
+proof fn rows_add(
+  row: Int,
+  left: Int,
+  right: Int,
+  f: fn(Int, Int) -> Int,
+  g: fn(Int, Int) -> Int,
+  both: fn(Int, Int) -> Int,
+) {
+  require every c in left..right { both(row, c) == f(row, c) + g(row, c) }
+  decreases right - left
+  claim row_sum(row, left, right, both)
+    == row_sum(row, left, right, f) + row_sum(row, left, right, g)
+
+  if left < right { rows_add(row, left, right - 1, f, g, both) }
+}
+
+// This also covers a rectangle with no cells.
+pub proof fn sum_of_zeros(top: Int, bottom: Int, left: Int, right: Int, cell: fn(Int, Int) -> Int) {
+  require every r in top..bottom {
+    every c in left..right { cell(r, c) == 0 }
+  }
+
+  claim sum(top, bottom, left, right, cell) == 0
+
+  sums_add(top, bottom, left, right, cell, cell, cell)
+}

@@ -13,6 +13,10 @@ pub data Area { top: TileCount, bottom: TileCount, left: TileCount, right: TileC
 
 pub const nowhere = Area { top: 0, bottom: 0, left: 0, right: 0 }
 
+pub fn Area.whole(extent: Extent) -> Area {
+  Area { top: 0, bottom: i32(extent.bands()), left: 0, right: i32(extent.columns()) }
+}
+
 pub inline fn Area.is_empty(self) -> Bool { (@top >= @bottom) | (@left >= @right) }
 
 pub inline fn Area.bands(self) -> Int { Int(@bottom) - @top }
@@ -44,7 +48,36 @@ pub spec fn Area.is_in(self, extent: Extent) -> Bool {
 
 // Adds up a count for each tile, by band and column.
 pub spec fn Area.sum(self, count_at: fn(Int, Int) -> Int) -> Int {
+  claim if @is_empty() { result == 0 } by {
+    grid.sum_of_zeros(@top, @bottom, @left, @right, count_at)
+  }
+
   grid.sum(@top, @bottom, @left, @right, count_at)
+}
+
+// A sum can leave out the tiles beyond another area, if those count for nothing.
+pub proof fn sum_within(area: Area, other: Area, count_at: fn(Int, Int) -> Int) {
+  require every b in Int(area.top)..Int(area.bottom) {
+    every c in Int(area.left)..Int(area.right) { other.covers(b, c) or count_at(b, c) == 0 }
+  }
+
+  claim area.sum(count_at) == area.within(other).sum(count_at)
+
+  inner = area.within(other)
+  (top, bottom) = (inner.top, inner.bottom)
+  if inner.is_empty() {
+    grid.sum_of_zeros(area.top, area.bottom, area.left, area.right, count_at)
+    grid.sum_of_zeros(top, bottom, inner.left, inner.right, count_at)
+  } else {
+    grid.split_rows(area.top, top, area.bottom, area.left, area.right, count_at)
+    grid.split_rows(top, bottom, area.bottom, area.left, area.right, count_at)
+    grid.split_columns(top, bottom, area.left, inner.left, area.right, count_at)
+    grid.split_columns(top, bottom, inner.left, inner.right, area.right, count_at)
+    grid.sum_of_zeros(area.top, top, area.left, area.right, count_at)
+    grid.sum_of_zeros(bottom, area.bottom, area.left, area.right, count_at)
+    grid.sum_of_zeros(top, bottom, area.left, inner.left, count_at)
+    grid.sum_of_zeros(top, bottom, inner.right, area.right, count_at)
+  }
 }
 
 // Picks a tile out of a list that has the area's bands one after another.

@@ -2,46 +2,22 @@
 //
 // A search moves some parts while the rest stay still. Those are drawn once, as a backdrop. A trial
 // is then drawn and compared only where it is, and tables give the mismatches everywhere else.
+part proofs/score
+
 import ./batch { Pen, View }
 import ./canvas { Canvas }
+import ./grid
 import ./lanes { Lane }
-import ./mask { Mask, Tile, blank_tile, count_differences, total_of }
+import ./mask { Mask, Tile, blank_tile, count_differences, total_of, unequal_bits }
 import ./raster { Area, Ellipse, TileCount, nowhere }
+import ./totals { Totals }
 
 inline fn differences(a: Tile, b: Tile) -> Size {
+  claim result == unequal_bits(a, b)
+
   var counts = blank_tile
   count_differences(a, b, edit counts)
   total_of(counts)
-}
-
-// No image has more pixels than this.
-type Pixels = Int where -(1 << 32) <= it <= 1 << 32
-
-// A summed-area table. For each corner of a tile, it adds up the tiles above and to the left.
-type Totals { area: Area, before: List<Pixels>, all: Pixels }
-
-inline fn Totals.of(area: Area, count_at: fn(Size, Size) -> Int) -> Totals {
-  stride = area.columns() + 1
-  var before = List.filled((area.bands() + 1) * stride, Pixels(0))
-  for band in 0..area.bands() {
-    var in_band = 0
-    for column in 0..area.columns() {
-      in_band += count_at(area.top + band, area.left + column)
-      before[(band + 1) * stride + column + 1] = before[band * stride + column + 1] + in_band
-    }
-  }
-
-  Totals { area, all: before[before.size - 1], before }
-}
-
-inline fn Totals.outside(self, area: Area) -> Int {
-  shared = area.within(@area)
-  if shared.is_empty() { return @all }
-  above = (Int(shared.top) - @area.top) * (@area.columns() + 1) - @area.left
-  below = (Int(shared.bottom) - @area.top) * (@area.columns() + 1) - @area.left
-  @all
-    - (@before[below + shared.right] - @before[below + shared.left])
-    + (@before[above + shared.right] - @before[above + shared.left])
 }
 
 // What one camera's trials are compared with, apart from its silhouette.
@@ -53,18 +29,30 @@ type Target {
   backdrop_change: Totals,
 }
 
+spec fn black_in(silhouette: Mask, band: Int, column: Int) -> Int {
+  unequal_bits(blank_tile, silhouette.tile_at(band, column))
+}
+
+// Says that the tables are right for this silhouette and the backdrop.
+spec fn Target.is_for(self, silhouette: Mask) -> Bool {
+  opaque
+  @black.area == Area.whole(silhouette.extent)
+    and @black.holds((b, c) => black_in(silhouette, b, c))
+    and @backdrop.area.is_in(silhouette.extent)
+    and @has_backdrop == not @backdrop.area.is_empty()
+    and @backdrop_change.area == @backdrop.area
+    and @backdrop_change.holds(
+      (b, c) => @backdrop.wrong_in_tile(silhouette, b, c) - black_in(silhouette, b, c)
+    )
+}
+
 simd fn Target.new(silhouette: Mask) -> Target {
-  whole = Area {
-    top: 0,
-    bottom: i32(silhouette.extent.bands()),
-    left: 0,
-    right: i32(silhouette.extent.columns()),
-  }
+  claim result.is_for(silhouette)
 
   Target {
     black: Totals.of(
-      whole,
-      (band, column) => differences(silhouette.tile(band, column), blank_tile),
+      Area.whole(silhouette.extent),
+      (band, column) => differences(blank_tile, silhouette.tile(band, column)),
     ),
     backdrop: Canvas { area: nowhere, tiles: [] },
     backdrop_change: Totals.of(nowhere, (_, _) => 0),
@@ -72,16 +60,31 @@ simd fn Target.new(silhouette: Mask) -> Target {
 }
 
 simd fn Target.set_backdrop(edit self, silhouette: Mask, ellipses: [Ellipse]) {
+  claim if (old self).is_for(silhouette) { @is_for(silhouette) }
+
   @backdrop = Canvas.of(ellipses, silhouette.extent)
   @has_backdrop = not @backdrop.area.is_empty()
+  proof canvas.has_every_tile(@backdrop)
   @backdrop_change = Totals.of(@backdrop.area, (band, column) => {
     black = silhouette.tile(band, column)
-    differences(black, @backdrop.tile(i32(band), i32(column))) - differences(black, blank_tile)
+    differences(@backdrop.tile(i32(band), i32(column)), black) - differences(blank_tile, black)
   })
+}
+
+spec fn Target.wrong_in(self, silhouette: Mask, area: Area) -> Int {
+  area.sum((b, c) => @backdrop.wrong_in_tile(silhouette, b, c))
 }
 
 // Counts the backdrop's mismatches outside an area, which a trial that's inside it can't mend.
 inline fn Target.wrong_outside(self, area: Area) -> Int {
+  claim every silhouette: Mask {
+    if @is_for(silhouette) {
+      result == @wrong_in(silhouette, @black.area) - @wrong_in(silhouette, area.within(@black.area))
+    }
+  } by {
+    tables_count_the_backdrop(self, silhouette, area)
+  }
+
   @black.outside(area) + if @has_backdrop { @backdrop_change.outside(area) } else { 0 }
 }
 
@@ -89,6 +92,8 @@ inline fn Target.wrong_outside(self, area: Area) -> Int {
 const canvas_tiles = 320
 
 pub type Scorer { silhouettes: [Mask], targets: List<Target>, pen: Pen, canvas: Canvas }
+  claim @targets.size == @silhouettes.size
+  claim every i, target in @targets { target.is_for(@silhouettes[i]) }
   // The canvas is blank between trials.
   claim @canvas.area == nowhere and @canvas.is_blank()
 

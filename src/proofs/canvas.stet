@@ -238,3 +238,15 @@ proof fn slab_adds_up(
     (b, c) => drawn.wrong_in_tile(mask, b, c),
   )
 }
+
+pub proof fn has_every_tile(canvas: Canvas) {
+  spec area = canvas.area
+
+  require area.is_empty() or canvas.is_tidy()
+
+  claim every b in Int(area.top)..Int(area.bottom) {
+    every c in Int(area.left)..Int(area.right) { canvas.tile(i32(b), i32(c)) returns _ }
+  } by {
+    mul_monotonic(b - area.top + 1, area.bands(), area.columns())
+  }
+}
