@@ -48,15 +48,19 @@ pub spec fn Canvas.is_redrawn_where(
   @is_redrawn(before, (b, c) => if is_done(b, c) { tile_at(b, c) } else { before.tile_at(b, c) })
 }
 
+// Says that it has every pixel that the ellipses draw in an image, and no other.
+pub spec fn Canvas.is_of(self, ellipses: [Ellipse], extent: Extent) -> Bool {
+  opaque
+  every band: Int, column: Int {
+    @tile_at(band, column)
+      == extent.cropped(band, column, drawn_by(ellipses, ellipses.size, band, column))
+  }
+}
+
 // Draws ellipses on a canvas that's just large enough.
 pub fn Canvas.of(ellipses: [Ellipse], extent: Extent) -> Canvas {
   claim result.area.is_in(extent) and (result.area.is_empty() or result.is_tidy())
-  claim every band: Int, column: Int {
-    result.tile_at(band, column)
-      == extent.cropped(band, column, drawn_by(ellipses, ellipses.size, band, column))
-  } by {
-    mask.cropping(extent, band, column, blank_tile)
-  }
+  claim result.is_of(ellipses, extent)
 
   area = area_of(ellipses)
   var canvas = Canvas { area, tiles: List.filled(area.bands() * area.columns(), blank_tile) }
@@ -68,6 +72,13 @@ pub fn Canvas.of(ellipses: [Ellipse], extent: Extent) -> Canvas {
   }
 
   canvas.crop(extent)
+  prove every band: Int, column: Int {
+    canvas.tile_at(band, column)
+      == extent.cropped(band, column, drawn_by(ellipses, ellipses.size, band, column))
+  } by {
+    mask.cropping(extent, band, column, blank_tile)
+  }
+
   canvas
 }
 
@@ -224,9 +235,7 @@ inline fn Canvas.crop_tile(edit self, extent: Extent, band: TileCount, column: T
 pub inline fn Canvas.count_and_clear(edit self, mask: Mask) -> Size {
   claim @tiles.size == old @tiles.size
   claim if (old self).is_tidy() { @is_blank() }
-  claim if (old self).is_tidy() {
-    result == (old @area).sum((b, c) => (old self).wrong_in_tile(mask, b, c))
-  }
+  claim if (old self).is_tidy() { result == (old self).mismatches(mask) }
 
   spec drawn = self
   black = mask.tiles_from(@area.top, @area.left)
@@ -259,6 +268,10 @@ pub inline fn Canvas.count_and_clear(edit self, mask: Mask) -> Size {
   }
 
   count
+}
+
+pub spec fn Canvas.mismatches(self, mask: Mask) -> Int {
+  @area.sum((b, c) => @wrong_in_tile(mask, b, c))
 }
 
 pub spec fn Canvas.wrong_in_tile(self, mask: Mask, band: Int, column: Int) -> Int {

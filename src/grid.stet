@@ -155,3 +155,31 @@ pub proof fn sum_of_zeros(top: Int, bottom: Int, left: Int, right: Int, cell: fn
 
   sums_add(top, bottom, left, right, cell, cell, cell)
 }
+
+proof fn row_is_not_negative(row: Int, left: Int, right: Int, cell: fn(Int, Int) -> Int) {
+  require every c in left..right { cell(row, c) >= 0 }
+  decreases right - left
+  claim row_sum(row, left, right, cell) >= 0
+
+  if left < right { row_is_not_negative(row, left, right - 1, cell) }
+}
+
+pub proof fn sum_is_not_negative(
+  top: Int,
+  bottom: Int,
+  left: Int,
+  right: Int,
+  cell: fn(Int, Int) -> Int,
+) {
+  require every r in top..bottom {
+    every c in left..right { cell(r, c) >= 0 }
+  }
+
+  decreases bottom - top
+  claim sum(top, bottom, left, right, cell) >= 0
+
+  if top < bottom {
+    sum_is_not_negative(top, bottom - 1, left, right, cell)
+    row_is_not_negative(bottom - 1, left, right, cell)
+  }
+}

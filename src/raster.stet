@@ -42,6 +42,11 @@ pub spec fn Area.covers(self, band: Int, column: Int) -> Bool {
   @top <= band < @bottom and @left <= column < @right
 }
 
+// Leaves out the bands above this one.
+pub spec fn Area.below(self, band: Int) -> Area {
+  Area { ..self, top: i32(min(max(Int(@top), band), most_tiles)) }
+}
+
 pub spec fn Area.is_in(self, extent: Extent) -> Bool {
   @is_empty() or (@bottom <= extent.bands() and @right <= extent.columns())
 }

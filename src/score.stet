@@ -8,8 +8,8 @@ import ./batch { Pen, View }
 import ./canvas { Canvas }
 import ./grid
 import ./lanes { Lane }
-import ./mask { Mask, Tile, blank_tile, count_differences, total_of, unequal_bits }
-import ./raster { Area, Ellipse, TileCount, nowhere }
+import ./mask { Extent, Mask, Tile, blank_tile, count_differences, total_of, unequal_bits }
+import ./raster { Area, Ellipse, TileCount, drawn_by, nowhere }
 import ./totals { Totals }
 
 inline fn differences(a: Tile, b: Tile) -> Size {
@@ -61,6 +61,7 @@ simd fn Target.new(silhouette: Mask) -> Target {
 
 simd fn Target.set_backdrop(edit self, silhouette: Mask, ellipses: [Ellipse]) {
   claim if (old self).is_for(silhouette) { @is_for(silhouette) }
+  claim @backdrop.is_of(ellipses, silhouette.extent)
 
   @backdrop = Canvas.of(ellipses, silhouette.extent)
   @has_backdrop = not @backdrop.area.is_empty()
@@ -88,10 +89,30 @@ inline fn Target.wrong_outside(self, area: Area) -> Int {
   @black.outside(area) + if @has_backdrop { @backdrop_change.outside(area) } else { 0 }
 }
 
+inline fn Target.draw(
+  self,
+  view: View,
+  lane: Lane,
+  extent: Extent,
+  edit pen: Pen,
+  edit canvas: Canvas,
+) {
+  claim canvas.area == old canvas.area and canvas.tiles.size == old canvas.tiles.size
+  claim if (old canvas).is_tidy() { canvas.is_tidy() }
+
+  if @has_backdrop { canvas.add(@backdrop) }
+  view.draw(lane, extent, edit pen, edit canvas)
+}
+
 // A larger trial is drawn a strip at a time, so that the canvas stays in the nearest cache.
 const canvas_tiles = 320
 
-pub type Scorer { silhouettes: [Mask], targets: List<Target>, pen: Pen, canvas: Canvas }
+pub type Scorer {
+  pub readonly silhouettes: [Mask],
+  targets: List<Target>,
+  pen: Pen,
+  canvas: Canvas,
+}
   claim @targets.size == @silhouettes.size
   claim every i, target in @targets { target.is_for(@silhouettes[i]) }
   // The canvas is blank between trials.
@@ -110,8 +131,69 @@ pub fn Scorer.new(silhouettes: [Mask]) -> Scorer {
 // Sets the ellipses that each camera sees behind every trial.
 pub fn Scorer.set_backdrop(edit self, views: [List<Ellipse>]) {
   require views.size == @targets.size
+  claim every i, target in @targets { target.backdrop.is_of(views[i], @silhouettes[i].extent) }
 
   for i, edit target in @targets { target.set_backdrop(@silhouettes[i], views[i]) }
+}
+
+// One tile of a camera's image of a trial. Inside the trial's area, that's what the fast drawing
+// puts over the backdrop on a blank canvas. Everywhere else, it's the backdrop.
+spec fn Scorer.trial_tile(
+  self,
+  view: View,
+  lane: Lane,
+  camera: Int,
+  band: Int,
+  column: Int,
+) -> Tile {
+  opaque
+  if not (0 <= camera < min(@targets.size, @silhouettes.size)) { return blank_tile }
+  if not view.area(lane).covers(band, column) {
+    return @targets[camera].backdrop.tile_at(band, column)
+  }
+
+  drawn =
+    @drawn_strip(view, lane, camera, @strip_with(view.area(lane), band)) else return blank_tile
+  @silhouettes[camera].extent.cropped(band, column, drawn.tile_at(band, column))
+}
+
+// Only claims and tests call this. It's optional because a proof reads a call that panics as none.
+fn Scorer.drawn_strip(self, view: View, lane: Lane, camera: Size, strip: Area) -> Canvas? {
+  var pen = copy @pen, drawn = Canvas { area: strip, tiles: @canvas.tiles }
+  @targets[camera].draw(view, lane, @silhouettes[camera].extent, edit pen, edit drawn)
+  drawn
+}
+
+// A trial's score: the bits that differ from the silhouettes, in every tile of every camera.
+pub spec fn Scorer.full_count(self, views: [View], lane: Lane) -> Int {
+  opaque
+  @wrong_in_cameras(views, lane, views.size)
+}
+
+// Says that the fast drawing of a trial has just the pixels of these masks.
+pub spec fn Scorer.draws(self, views: [View], lane: Lane, drawn: [Mask]) -> Bool {
+  opaque
+  views.size == @silhouettes.size and drawn.size == views.size and every camera, image in drawn {
+    image.extent == @silhouettes[camera].extent and every band in 0..image.extent.bands() {
+      every column in 0..image.extent.columns() {
+        image.tile_at(band, column) == @trial_tile(views[camera], lane, camera, band, column)
+      }
+    }
+  }
+}
+
+// A trial's score is the exact number of pixels in which its drawing and the silhouettes differ.
+pub proof fn full_count_is_exact(scorer: Scorer, views: [View], lane: Lane, drawn: [Mask]) {
+  require scorer.draws(views, lane, drawn)
+  claim scorer.full_count(views, lane)
+    == mask.mismatches_across(scorer.silhouettes, drawn, scorer.silhouettes.size)
+
+  cameras_count_pixels(scorer, views, lane, drawn, views.size)
+}
+
+// Says that a trial got its full count if that's below the limit, and was dropped if not.
+pub spec fn is_verdict(verdict: Int?, full_count: Int, limit: Int) -> Bool {
+  if verdict is some(score) { score == full_count and score < limit } else { full_count >= limit }
 }
 
 // Returns the score of the backdrop with a trial drawn over it, or none unless that's below
@@ -121,6 +203,7 @@ pub fn Scorer.set_backdrop(edit self, views: [List<Ellipse>]) {
 // it only grows, so a trial can be abandoned as soon as it reaches the limit.
 pub simd fn Scorer.score_below(edit self, views: [View], lane: Lane, limit: Int) -> Int? {
   // Abandoning never changes a score, and never hides one that's below the limit.
+  claim is_verdict(result, (old self).full_count(views, lane), limit)
   claim same as Scorer.count_to_the_end
 
   // No trial leaves anything behind for the next one.
@@ -131,7 +214,7 @@ pub simd fn Scorer.score_below(edit self, views: [View], lane: Lane, limit: Int)
   while next.camera < views.size {
     invariant count == Scorer.count_to_the_end.after(strips).count
     invariant next == Scorer.count_to_the_end.after(strips).next
-    invariant identical(self, old self)
+    invariant identical(self, old self) and (old self).has_counted(views, lane, next, count)
     invariant identical(self, Scorer.count_to_the_end.after(strips).self)
 
     if count >= limit {
@@ -151,14 +234,32 @@ pub simd fn Scorer.score_below(edit self, views: [View], lane: Lane, limit: Int)
 
 // This is what --no-abandon runs.
 pub simd fn Scorer.count_to_the_end(edit self, views: [View], lane: Lane, limit: Int) -> Int? {
+  claim is_verdict(result, (old self).full_count(views, lane), limit)
+  claim identical(self, old self)
+
   var count = @wrong_outside(views, lane), next = Place {}
-  while next.camera < views.size { count += @wrong_in_strip(views, lane, edit next) }
+  while next.camera < views.size {
+    invariant identical(self, old self) and (old self).has_counted(views, lane, next, count)
+
+    count += @wrong_in_strip(views, lane, edit next)
+  }
+
   if count < limit { count } else { none }
 }
 
 fn Scorer.wrong_outside(self, views: [View], lane: Lane) -> Int {
+  require views.size == @targets.size
+  claim result + @uncounted(views, lane, Place {}) == @full_count(views, lane)
+
   var count = 0
-  for i, target in @targets { count += target.wrong_outside(views[i].area(lane)) }
+  for i, target in @targets {
+    invariant count + @wrong_inside(views, lane, 0) - @wrong_inside(views, lane, i)
+      == @wrong_in_cameras(views, lane, i)
+
+    proof trial_changes_only_its_area(self, views[i], lane, i)
+    count += target.wrong_outside(views[i].area(lane))
+  }
+
   count
 }
 
@@ -168,7 +269,12 @@ data Place { camera: Size = 0, band: TileCount = 0 }
 // Draws the next strip of a trial over the backdrop, and counts the pixels that differ from the
 // silhouette.
 simd fn Scorer.wrong_in_strip(edit self, views: [View], lane: Lane, edit next: Place) -> Size {
-  claim identical(self, old self)
+  spec scorer = old self
+  claim identical(self, scorer)
+  claim if scorer.starts_a_strip(views, lane, old next) {
+    scorer.starts_a_strip(views, lane, next)
+      and result == scorer.uncounted(views, lane, old next) - scorer.uncounted(views, lane, next)
+  }
 
   camera = next.camera
   view = views[camera]
@@ -182,11 +288,23 @@ simd fn Scorer.wrong_in_strip(edit self, views: [View], lane: Lane, edit next: P
     next.band = strip.bottom
   }
 
+  prove strip == scorer.strip_from(view.area(lane), (old next).band)
+  prove scorer.uncounted(views, lane, next)
+    == scorer.wrong_in(view, lane, camera, view.area(lane).below(strip.bottom))
+      + scorer.wrong_inside(views, lane, camera + 1)
   if strip.is_empty() { return 0 }
   @canvas.area = strip
-  if @targets[camera].has_backdrop { @canvas.add(@targets[camera].backdrop) }
-  view.draw(lane, silhouette.extent, edit @pen, edit @canvas)
+  prove strip.bands() * strip.columns() <= @canvas.tiles.size
+  prove @canvas.is_tidy()
+  @targets[camera].draw(view, lane, silhouette.extent, edit @pen, edit @canvas)
+  prove scorer.drawn_strip(view, lane, camera, strip) is some(drawn) and identical(@canvas, drawn)
+  prove @canvas.is_tidy()
   @canvas.crop(silhouette.extent)
+  prove @canvas.is_tidy()
+  proof if scorer.starts_a_strip(views, lane, old next) {
+    strip_is_counted(scorer, view, lane, camera, (old next).band, @canvas)
+  }
+
   count = @canvas.count_and_clear(silhouette)
   @canvas.area = nowhere
   count

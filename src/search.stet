@@ -5,11 +5,12 @@
 // that doesn't. That's why one can be abandoned early without changing what happens next.
 import random { Rng }
 import ./batch { Batch, View }
+import ./evidence { score_of }
 import ./lanes { Lane, lanes }
 import ./mask { Mask }
 import ./pose { Axis, Limits, Part, Pose, Range, Value, axis_count, full_turn }
 import ./rig { Rig }
-import ./score { Scorer }
+import ./score { Scorer, is_verdict }
 
 pub data Scored { pose: Pose, score: Int }
 
@@ -31,6 +32,7 @@ pub type Search {
   rng: Rng,
   pub readonly trials: Int = 0,
 }
+  claim identical(@scorer.silhouettes, @silhouettes)
 
 // Every search has the same seed, so its answer depends on nothing but its inputs.
 pub fn Search.new(rig: Rig, silhouettes: [Mask]) -> Search {
@@ -125,6 +127,21 @@ inline fn Search.judge(
   limit: Int,
   counting: any Counting,
 ) -> Int? {
+  spec scorer = old @scorer
+
+  // The answer is the same whether or not trials are abandoned.
+  claim is_verdict(result, scorer.full_count(batch.views, lane), limit)
+  claim identical(@scorer, scorer)
+
+  // A trial is judged by its pose's own score, if the fast drawing has that pose's pixels.
+  claim every pose: Pose {
+    if @rig.draw(pose) returns drawn and scorer.draws(batch.views, lane, drawn) {
+      if score_of(@rig, @silhouettes, pose) returns exact { is_verdict(result, exact, limit) }
+    }
+  } by {
+    score.full_count_is_exact(scorer, batch.views, lane, @rig.draw(pose))
+  }
+
   @trials += 1
   counting.score(edit @scorer, batch.views, lane, limit)
 }
