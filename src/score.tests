@@ -1,7 +1,10 @@
-import random
+import random { Rng }
 import ./batch { Batch }
+import ./evidence { score_of }
+import ./lanes { lanes }
 import ./plain { mismatches }
-import ./pose { Part }
+import ./pose { Axis, Part, Pose }
+import ./rig { Rig }
 import ./samples { any_pose, fly_json, hovering, plain_score, rig_of, speckled }
 
 test "a score is exact, and is withheld just when it isn't below the limit" (
@@ -75,4 +78,97 @@ test "a score is exact when some ellipses are beside the image" (seed: u32, widt
   batch.project(rig)
   expect scorer.score_below(batch.views, 0, Int.max_value())
     == mismatches(silhouettes, rig.draw(trial))
+}
+
+// Puts a trial's strips together, as Scorer.trial_tile does for the claims.
+fn Scorer.image(self, view: View, lane: Lane, camera: Size) -> Mask {
+  area = view.area(lane)
+  height = @canvas.tiles.size / max(area.columns(), 1)
+  strips = List.filled_by(if area.is_empty() { 0 } else { area.bands().ceil_div(height) }, i => {
+    top = area.top + i * height
+    strip = Area { ..area, top: i32(top), bottom: i32(min(top + height, Int(area.bottom))) }
+    @drawn_strip(view, lane, camera, strip) else panic("it's only none in a proof")
+  })
+
+  Mask.of_tiles(@silhouettes[camera].extent, (band, column) => {
+    drawn = if area.has(band, column) {
+      strips[(band - area.top) / height]
+    } else {
+      @targets[camera].backdrop
+    }
+
+    if drawn.area.has(band, column) { drawn.tile(i32(band), i32(column)) } else { blank_tile }
+  })
+}
+
+// Scores another pose in each lane. It also tests `Scorer.draws`, which the proofs take as given.
+fn expect_exact_trials(rig: Rig, moving: Part, edit rng: Rng) -> Batch {
+  silhouettes = rig.draw(any_pose(rig, edit rng))
+  start = any_pose(rig, edit rng)
+  parts = Part.all.filter(part => moving is :body or part == moving)
+  var scorer = Scorer(silhouettes), batch = Batch(rig, start, parts), trials = [start; lanes]
+  scorer.set_backdrop(rig.ellipses(start, Part.all.filter(part => not parts.has(part))))
+  for lane in 0..lanes {
+    other = any_pose(rig, edit rng)
+    for axis in Axis.all {
+      if parts.has(axis.part) { trials[lane].values[Int(axis)] = other.value(axis) }
+    }
+
+    batch.set(lane, trials[lane])
+  }
+
+  batch.project(rig)
+  for lane in 0..lanes {
+    for camera, drawn in rig.draw(trials[lane]) {
+      expect scorer.image(batch.views[camera], lane, camera).differences(drawn) == 0
+    }
+
+    exact = score_of(rig, silhouettes, trials[lane])
+    expect scorer.score_below(batch.views, lane, rng.below(exact + 1)) is none
+    expect scorer.score_below(batch.views, lane, exact + 1) == exact
+  }
+
+  batch
+}
+
+// The cameras are telecentric, so that no size of insect gets behind one.
+fn filmed(json: Str, width: Int, height: Int, pixels_per_mm: F64) -> Rig {
+  rig_of(
+    json.replace(
+      `100, "height": 91, "pixels_per_mm": 14`,
+      "{width}, \"height\": {height}, \"pixels_per_mm\": {pixels_per_mm}, \"telecentric\": true",
+    )
+  )
+}
+
+// One ellipsoid of each wing is a spar that crosses the image, beside ellipses of the usual size.
+// The first image fits on the canvas, and the others take strips of several bands or of one.
+test "a score is exact when ellipses are so large that they're left to raster" {
+  var rng = random.new(1)
+  (width, height) = each((100, 91), (500, 400), (17_000, 40))
+  json = fly_json().replace("[0.2, 1.2, 0.02]", "[0.2, {each(450, 5000)}, 0.1]")
+  batch = expect_exact_trials(
+    filmed(json, width, height, 14.0),
+    each(Part.body, Part.left_wing),
+    edit rng,
+  )
+  reaches = batch.views.flat_map(view => List.filled_by(lanes, lane => {
+    spar = view.outline(view.ellipse_count() - 2, lane)
+    spar.xx.sqrt() + spar.yy.sqrt()
+  }))
+
+  expect reaches.any(reach => reach > 8000.0)
+}
+
+test "a score is exact at any magnification" (seed: u32, moving: Part) {
+  var rng = random.new(seed)
+
+  // The whole fly may be within a pixel, or each of its ellipses may be left to raster. The wings
+  // are hinged in the middle of each image, and the body is moved aside to show them.
+  json = fly_json()
+    .replace("[-1.2, 1.2]", ["[0, 0]", "[-0.01, 0.01]", "[-3, 3]"][rng.below(3)])
+    .replace("[0.05, 0.33, 0.28]", "[0, 0, 0]")
+    .replace(`[0, 0, 0], "radii"`, `[0, 0, -0.45], "radii"`)
+  rig = filmed(json, 1 + rng.below(600), 1 + rng.below(400), 10.0.pow(6.0 * rng.float() - 1.0))
+  _ = expect_exact_trials(rig, moving, edit rng)
 }
