@@ -31,6 +31,8 @@ pub type Search {
   scorer: Scorer,
   rng: Rng,
   pub readonly trials: Int = 0,
+  // No trial of the latest plan has a full count below this, even if it was abandoned.
+  pub readonly lowest: ProofOnly<Int> = proof_only(0),
 }
   claim identical(@scorer.silhouettes, @silhouettes)
 
@@ -85,12 +87,17 @@ pub InFull is Counting {
 pub simd fn Search.improve(edit self, start: Pose, plan: Plan) -> Scored {
   claim if @rig.limits.allow(start) { @rig.limits.allow(result.pose) }
 
+  // No trial that was dropped or abandoned would have beaten the winner.
+  claim result.score == @lowest
+
   // Abandoning never changes the winner, its score, or the random numbers that later searches get.
   claim same as Search.improve_in_full
 
   var stage = @set_stage(start, plan), brood = Brood {}
   var population = @scatter(edit stage, start, plan, Abandoning {})
   for _ in 0..plan.generations {
+    invariant is_led_by(population, @lowest)
+
     @breed(edit stage, edit brood, edit population, Abandoning {})
   }
 
@@ -107,6 +114,9 @@ pub simd fn Search.improve_in_full(edit self, start: Pose, plan: Plan) -> Scored
 }
 
 fn Search.set_stage(edit self, start: Pose, plan: Plan) -> Stage {
+  claim @lowest == Int.max_value()
+
+  @lowest = proof_only(Int.max_value())
   still = Part.all.filter(part => not plan.moving.has(part))
   if plan.moving.has(:body) and still.any(part => start.has(part)) {
     panic("a wing can't be still while the body moves")
@@ -132,6 +142,7 @@ inline fn Search.judge(
   // The answer is the same whether or not trials are abandoned.
   claim is_verdict(result, scorer.full_count(batch.views, lane), limit)
   claim identical(@scorer, scorer)
+  claim @lowest == min(old @lowest, min(scorer.full_count(batch.views, lane), limit))
 
   // A trial is judged by its pose's own score, if the fast drawing has that pose's pixels.
   claim every pose: Pose {
@@ -143,7 +154,15 @@ inline fn Search.judge(
   }
 
   @trials += 1
-  counting.score(edit @scorer, batch.views, lane, limit)
+  verdict = counting.score(edit @scorer, batch.views, lane, limit)
+  @lowest = proof_only(min(@lowest, verdict else limit))
+  verdict
+}
+
+// Says that the first member has this score, and that none has a lower one.
+spec fn is_led_by(population: [Scored], score: Int) -> Bool {
+  (if population.is_empty() { score == Int.max_value() } else { population[0].score == score })
+    and every member in population { member.score >= score }
 }
 
 // Returns the best of the start and the trials around it, best first.
@@ -155,10 +174,13 @@ inline fn Search.scatter(
   counting: any Counting,
 ) -> List<Scored> {
   claim if @rig.limits.allow(start) { @allows_all(result) }
+  claim if old @lowest == Int.max_value() { is_led_by(result, @lowest) }
 
   var best = List<Scored>(), trials = [start; lanes]
   for first in 0..plan.scattered + 1 by lanes {
     invariant if @rig.limits.allow(start) { @allows_each(trials) and @allows_all(best) }
+    invariant is_in_order(best)
+    invariant if old @lowest == Int.max_value() { is_led_by(best, @lowest) }
 
     count = min(plan.scattered + 1 - first, lanes)
     for lane in 0..count {
@@ -172,6 +194,9 @@ inline fn Search.scatter(
     for lane in 0..lanes { stage.batch.set(lane, trials[lane]) }
     stage.batch.project(@rig)
     for lane in 0..count {
+      invariant is_in_order(best)
+      invariant if old @lowest == Int.max_value() { is_led_by(best, @lowest) }
+
       limit = if best.size < plan.population { Int.max_value() } else { best[best.size - 1].score }
       score = @judge(stage.batch, lane, limit, counting) else continue
       best.insert(best.partition_point(other => other.score <= score), Scored {
@@ -184,6 +209,12 @@ inline fn Search.scatter(
   }
 
   best
+}
+
+spec fn is_in_order(population: [Scored]) -> Bool {
+  every j in 0..population.size {
+    every i in 0..j { population[i].score <= population[j].score }
+  }
 }
 
 // Picks evenly among the values of a range that are within `spread` of `center`.
@@ -230,6 +261,12 @@ type Brood {
   ranks: List<Int> = [],
 }
 
+spec fn is_lowest(population: [Scored], leader: Int, score: Int) -> Bool {
+  0 <= leader < population.size
+    and population[leader].score == score
+    and every member in population { member.score >= score }
+}
+
 // Gives each member one child, which replaces it unless it's worse.
 //
 // The result is that of taking the members in order, so a child may be bred from earlier children.
@@ -243,6 +280,7 @@ inline fn Search.breed(
   counting: any Counting,
 ) {
   claim if @allows_all(old population) { @allows_all(population) }
+  claim if is_led_by(old population, old @lowest) { is_led_by(population, @lowest) }
 
   size = population.size
   bounds = Bounds(@rig.limits)
@@ -261,7 +299,13 @@ inline fn Search.breed(
   brood.parents.extend(population)
 
   var round = 0, children = [population[0].pose; lanes], members = [Size(0); lanes]
+  spec was_led = is_led_by(population, @lowest)
+  spec var leader = 0
   while not brood.waiting.is_empty() {
+    invariant if was_led {
+      is_lowest(population, leader, @lowest) and @lowest <= old @lowest
+    }
+
     invariant if @allows_all(old population) {
       @allows_all(population) and @allows_all(brood.parents) and @allows_each(children)
     }
@@ -275,6 +319,10 @@ inline fn Search.breed(
 
     stage.batch.project(@rig)
     for lane in 0..count {
+      invariant if was_led {
+        is_lowest(population, leader, @lowest) and @lowest <= old @lowest
+      }
+
       member = members[lane]
       if not brood.is_sound(member, round) { continue }
 
@@ -283,6 +331,7 @@ inline fn Search.breed(
       if @judge(stage.batch, lane, population[member].score + 1, counting) is some(score) {
         population[member] = Scored { pose: children[lane], score }
         brood.settled_by[member] = round + 1
+        spec leader = if score == @lowest { member } else { leader }
       }
     }
 
@@ -383,13 +432,37 @@ inline fn Bounds.confine(self, axis: Size, value: Int) -> Value {
 // a usual sort would spend most of its time on branches that can't be predicted.
 inline fn Brood.sort(edit self, edit population: List<Scored>) {
   claim every member in population { (old population).has(member) or (old @parents).has(member) }
+  claim population.size == old population.size
+  claim every member in old population { population[0].score <= member.score }
 
   @ranks.clear()
   for i, member in population { @ranks.push(member.score * population.size + i) }
+  spec first = @ranks.find_min_by(rank => rank) else 0
+  prove every i in 0..population.size { @ranks[first] <= @ranks[i] }
+  prove every i in 0..population.size {
+    every j in 0..population.size {
+      if @ranks[i] <= @ranks[j] { population[i].score <= population[j].score }
+    }
+  } by {
+    if population[i].score > population[j].score {
+      mul_monotonic(population[j].score + 1, population[i].score, population.size)
+    }
+  }
+
   for i, member in population {
+    invariant @parents.size == old @parents.size
+    invariant if i > first {
+      @parents.size > 0 and @parents[0].score <= population[first].score
+    }
+
     own = @ranks[i]
     var ahead = 0
-    for rank in @ranks { ahead += Int(rank < own) }
+    for j, rank in @ranks {
+      invariant ahead >= 0 and (ahead == 0) == every k in 0..j { @ranks[k] >= own }
+
+      ahead += Int(rank < own)
+    }
+
     @parents[ahead] = member
   }
 
