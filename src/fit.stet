@@ -30,7 +30,8 @@ table Pass | share: F64 | degrees: Size | scattered: Size | population: Size | g
 const max_polishing_rounds = 6
 const both_wings = [Part.left_wing, Part.right_wing]
 
-pub fn fit(rig: Rig, silhouettes: [Mask], settings: Settings, abandons_early: Bool = true) -> Fit {
+pub fn fit(rig: Rig, silhouettes: [Mask], settings: Settings, abandons_early: Bool = true) -> Fit
+    uses nothing {
   // Abandoning poor trials changes nothing that's reported.
   claim same as fit_in_full
 

@@ -99,6 +99,15 @@ fn fit_frame(
   settings: Settings,
   abandons_early: Bool,
 ) -> Text {
+  // A frame is only fitted if each camera has a mask of its own size.
+  claim before fit.fit(_, fitted, _, _) {
+    fitted.size == rig.cameras.size
+      and every i, camera in rig.cameras { fitted[i].extent == camera.extent }
+  }
+
+  // Nor is it fitted after a mask turned out to be missing or damaged.
+  claim before fit.fit(_, _, _, _) { io.read never failed and pbm.decode never failed }
+
   silhouettes = rig.cameras.map(camera => read_mask(mask_file(masks, camera, frame), camera))
   found = fit.fit(rig, silhouettes, settings, abandons_early)
   if pictures is some(folder) {

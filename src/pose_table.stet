@@ -23,6 +23,12 @@ pub fn report_row(frame: Str, fit: Fit) -> Text {
 }
 
 fn value_text(pose: Pose, axis: Axis) -> Text {
+  // An unknown part is never given a number, and a number is exactly the one that was scored.
+  claim pose.has(axis.part) or result == unknown
+  claim if pose.has(axis.part) {
+    Printed.read(result) is some(value) and value.units == pose.value(axis)
+  }
+
   if pose.has(axis.part) { Printed.units(pose.value(axis)).text() } else { unknown }
 }
 
