@@ -63,6 +63,7 @@ pub fn fit(rig: Rig, silhouettes: [Mask], settings: Settings, abandons_early: Bo
   }
 }
 
+// The two builds of `fit_by` need a function each, for the prover to line them up.
 fn fit_abandoning(rig: Rig, silhouettes: [Mask], settings: Settings) -> Fit {
   claim same as fit_in_full
 

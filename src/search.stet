@@ -104,6 +104,8 @@ pub simd fn Search.improve(edit self, start: Pose, plan: Plan) -> Scored {
   population[0]
 }
 
+// This repeats `improve`, and neither has a `proved require` for the limits. With a shared body or
+// such a line, the prover can't compare two whole fits.
 pub simd fn Search.improve_in_full(edit self, start: Pose, plan: Plan) -> Scored {
   claim if @rig.limits.allow(start) { @rig.limits.allow(result.pose) }
 
