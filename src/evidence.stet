@@ -25,8 +25,19 @@ pub fn score_of(rig: Rig, silhouettes: [Mask], pose: Pose) -> Size {
   total
 }
 
+// Says that leaving a part out changes no camera's image.
+pub spec fn is_hidden(rig: Rig, pose: Pose, part: Part) -> Bool {
+  opaque
+
+  rig.draw(pose) returns _
+    and rig.draw(pose.without(part)) returns _
+    and identical(rig.draw(pose), rig.draw(pose.without(part)))
+}
+
 // Returns how much worse the score would be without a part. That's 0 for one that's hidden.
 pub fn pixels_explained(rig: Rig, silhouettes: [Mask], pose: Pose, part: Part) -> Int {
+  claim if is_hidden(rig, pose, part) { result == 0 }
+
   score_of(rig, silhouettes, pose.without(part)) - score_of(rig, silhouettes, pose)
 }
 
@@ -35,6 +46,7 @@ pub fn shown_parts(rig: Rig, silhouettes: [Mask], pose: Pose, min_pixels: MinPix
   claim every part: Part {
     if result.has(part) {
       pixels_explained(rig, silhouettes, result, part) >= min_pixels
+        and not is_hidden(rig, result, part)
     }
   }
 

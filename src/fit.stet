@@ -2,7 +2,7 @@
 //
 // Twelve numbers are too many to search at once. So an attempt places the body, then each wing, and
 // only then moves them together. The best of several attempts is polished.
-import ./evidence { MinPixels, pixels_explained, score_of, shown_parts }
+import ./evidence { MinPixels, is_hidden, pixels_explained, score_of, shown_parts }
 import ./insect
 import ./locate { locate }
 import ./mask { Mask, mismatches_across }
@@ -51,9 +51,7 @@ pub fn fit(rig: Rig, silhouettes: [Mask], settings: Settings, abandons_early: Bo
 
   // Nobody is given angles for a wing that makes no difference to any camera's image.
   claim every part: Part {
-    if result.pose.has(part) {
-      not identical(rig.draw(result.pose), rig.draw(result.pose.without(part)))
-    }
+    if result.pose.has(part) { not is_hidden(rig, result.pose, part) }
   }
 
   if abandons_early {
@@ -126,6 +124,7 @@ inline fn best_attempt(
   claim every part: Part {
     if result.has(part) {
       pixels_explained(search.rig, search.silhouettes, result, part) >= settings.min_pixels
+        and not is_hidden(search.rig, result, part)
     }
   }
 
