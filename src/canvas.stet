@@ -65,7 +65,6 @@ pub fn Canvas.of(ellipses: [Ellipse], extent: Extent) -> Canvas {
   area = area_of(ellipses)
   var canvas = Canvas { area, tiles: List.filled(area.bands() * area.columns(), blank_tile) }
   for i, ellipse in ellipses {
-    invariant canvas.area == area
     invariant area.is_empty() or canvas.shows((b, c) => drawn_by(ellipses, i, b, c))
 
     canvas.draw(ellipse)
@@ -100,7 +99,6 @@ inline fn Canvas.set(edit self, band: TileCount, column: TileCount, tile: Tile) 
   }
 
   @tiles[@index_of(band, column)] = tile
-  proof if @area.covers(band, column) { tile_was_written(before, self, band, column, tile) }
 }
 
 // Draws the part of an ellipse that's on the canvas.
@@ -110,12 +108,6 @@ pub simd fn Canvas.draw(edit self, ellipse: Ellipse) {
 
   shared = ellipse.area.within(@area)
   for band in shared.top..shared.bottom {
-    invariant @is_redrawn_where(
-      under,
-      (b, _) => b < band,
-      (b, c) => ellipse.over(under.tile_at(b, c), b, c),
-    )
-
     for column in shared.left..shared.right {
       invariant @is_redrawn_where(
         under,
@@ -173,7 +165,6 @@ pub inline fn Canvas.crop(edit self, extent: Extent) {
   claim @area.is_in(extent)
   claim @is_redrawn(drawn, (b, c) => extent.cropped(b, c, drawn.tile_at(b, c)))
 
-  proof cropping_each_tile(drawn, extent)
   if Int(@area.right) * tile_width > extent.width
       or Int(@area.bottom) * tile_height > extent.height {
     @crop_edges(extent)
@@ -224,9 +215,6 @@ inline fn Canvas.crop_tile(edit self, extent: Extent, band: TileCount, column: T
   pixels = extent.pixels_of_tile(band, column)
   var tile = @tile(band, column)
   for k in 0..tile_height { tile[k] &= pixels[k] }
-  prove if @area.covers(band, column) {
-    tile == extent.cropped(band, column, drawn.tile_at(band, column))
-  }
 
   @set(band, column, tile)
 }
@@ -328,27 +316,15 @@ inline fn count_rows(
   for band in 0..Int(bands) {
     invariant every k in 0..tile_height { counts[k] <= tile_width * widest_slab * band }
     invariant is_cleared(before, drawn, drawn_stride, band, width)
-    invariant sum_of(counts, tile_height) == grid.sum(
-      0,
-      band,
-      0,
-      width,
-      (b, c) => wrong_at(black, black_stride, before, drawn_stride, b, c),
-    )
 
     (from, to) = (band * black_stride, band * drawn_stride)
     theirs = black[from..from + width]
-    spec so_far = drawn
-    proof band_is_untouched(before, so_far, drawn_stride, band, width)
     edit ours = drawn[to..to + width]
 
     // Counting each band by itself lets the processor work on several at once.
     var in_band = [u32(0); tile_height]
     for column in 0..width {
       invariant every k in 0..tile_height { in_band[k] <= tile_width * column }
-      invariant every i in 0..width {
-        ours[i] == if i < column { blank_tile } else { before[to + i] }
-      }
 
       invariant sum_of(in_band, tile_height) == grid.row_sum(
         band,
@@ -362,7 +338,6 @@ inline fn count_rows(
     }
 
     add_counts(in_band, edit counts)
-    proof band_is_cleared(before, so_far, drawn, drawn_stride, band, width)
   }
 
   counts

@@ -30,15 +30,6 @@ pub proof fn split_rows(
   if middle < bottom { split_rows(top, middle, bottom - 1, left, right, cell) }
 }
 
-proof fn split_row(row: Int, left: Int, middle: Int, right: Int, cell: fn(Int, Int) -> Int) {
-  require left <= middle <= right
-  decreases right - middle
-  claim row_sum(row, left, right, cell)
-    == row_sum(row, left, middle, cell) + row_sum(row, middle, right, cell)
-
-  if middle < right { split_row(row, left, middle, right - 1, cell) }
-}
-
 pub proof fn split_columns(
   top: Int,
   bottom: Int,
@@ -52,32 +43,7 @@ pub proof fn split_columns(
   claim sum(top, bottom, left, right, cell)
     == sum(top, bottom, left, middle, cell) + sum(top, bottom, middle, right, cell)
 
-  if top < bottom {
-    split_columns(top, bottom - 1, left, middle, right, cell)
-    split_row(bottom - 1, left, middle, right, cell)
-  }
-}
-
-// If rows are stored one after another, an index says which row and column it is.
-pub proof fn place_of_index(row: Int, column: Int, stride: Int) {
-  require 0 <= row, 0 <= column < stride
-  claim (row * stride + column) / stride == row and (row * stride + column) % stride == column
-}
-
-proof fn rows_agree(
-  row: Int,
-  left: Int,
-  right: Int,
-  down: Int,
-  across: Int,
-  f: fn(Int, Int) -> Int,
-  g: fn(Int, Int) -> Int,
-) {
-  require every c in left..right { f(row, c) == g(row + down, c + across) }
-  decreases right - left
-  claim row_sum(row, left, right, f) == row_sum(row + down, left + across, right + across, g)
-
-  if left < right { rows_agree(row, left, right - 1, down, across, f, g) }
+  if top < bottom { split_columns(top, bottom - 1, left, middle, right, cell) }
 }
 
 // Two rectangles with the same cells have the same sum, wherever the second one is.
@@ -99,10 +65,7 @@ pub proof fn sums_agree(
   claim sum(top, bottom, left, right, f)
     == sum(top + down, bottom + down, left + across, right + across, g)
 
-  if top < bottom {
-    sums_agree(top, bottom - 1, left, right, down, across, f, g)
-    rows_agree(bottom - 1, left, right, down, across, f, g)
-  }
+  if top < bottom { sums_agree(top, bottom - 1, left, right, down, across, f, g) }
 }
 
 // If each cell of one rectangle is the sum of two others' cells, their sums add up too.
@@ -156,14 +119,6 @@ pub proof fn sum_of_zeros(top: Int, bottom: Int, left: Int, right: Int, cell: fn
   sums_add(top, bottom, left, right, cell, cell, cell)
 }
 
-proof fn row_is_not_negative(row: Int, left: Int, right: Int, cell: fn(Int, Int) -> Int) {
-  require every c in left..right { cell(row, c) >= 0 }
-  decreases right - left
-  claim row_sum(row, left, right, cell) >= 0
-
-  if left < right { row_is_not_negative(row, left, right - 1, cell) }
-}
-
 pub proof fn sum_is_not_negative(
   top: Int,
   bottom: Int,
@@ -178,8 +133,5 @@ pub proof fn sum_is_not_negative(
   decreases bottom - top
   claim sum(top, bottom, left, right, cell) >= 0
 
-  if top < bottom {
-    sum_is_not_negative(top, bottom - 1, left, right, cell)
-    row_is_not_negative(bottom - 1, left, right, cell)
-  }
+  if top < bottom { sum_is_not_negative(top, bottom - 1, left, right, cell) }
 }

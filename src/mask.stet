@@ -299,6 +299,7 @@ pub inline fn total_of(counts: Tile) -> Size {
 
   var total: u32 = 0
   for k in 0..tile_height {
+    // This is why the add never wraps.
     invariant total == sum_of(counts, k) and total <= k * most_in_row
 
     total +%= counts[k]

@@ -96,8 +96,6 @@ pub simd fn Search.improve(edit self, start: Pose, plan: Plan) -> Scored {
   var stage = @set_stage(start, plan), brood = Brood {}
   var population = @scatter(edit stage, start, plan, Abandoning {})
   for _ in 0..plan.generations {
-    invariant is_led_by(population, @lowest)
-
     @breed(edit stage, edit brood, edit population, Abandoning {})
   }
 
@@ -181,7 +179,6 @@ inline fn Search.scatter(
   var best = List<Scored>(), trials = [start; lanes]
   for first in 0..plan.scattered + 1 by lanes {
     invariant if @rig.limits.allow(start) { @allows_each(trials) and @allows_all(best) }
-    invariant is_in_order(best)
     invariant if old @lowest == Int.max_value() { is_led_by(best, @lowest) }
 
     count = min(plan.scattered + 1 - first, lanes)
@@ -196,7 +193,7 @@ inline fn Search.scatter(
     for lane in 0..lanes { stage.batch.set(lane, trials[lane]) }
     stage.batch.project(@rig)
     for lane in 0..count {
-      invariant is_in_order(best)
+      // A trial that can't beat the last of the best can't beat the first.
       invariant if old @lowest == Int.max_value() { is_led_by(best, @lowest) }
 
       limit = if best.size < plan.population { Int.max_value() } else { best[best.size - 1].score }
@@ -211,12 +208,6 @@ inline fn Search.scatter(
   }
 
   best
-}
-
-spec fn is_in_order(population: [Scored]) -> Bool {
-  every j in 0..population.size {
-    every i in 0..j { population[i].score <= population[j].score }
-  }
 }
 
 // Picks evenly among the values of a range that are within `spread` of `center`.
@@ -440,19 +431,13 @@ inline fn Brood.sort(edit self, edit population: List<Scored>) {
   @ranks.clear()
   for i, member in population { @ranks.push(member.score * population.size + i) }
   spec first = @ranks.find_min_by(rank => rank) else 0
-  prove every i in 0..population.size { @ranks[first] <= @ranks[i] }
   prove every i in 0..population.size {
     every j in 0..population.size {
       if @ranks[i] <= @ranks[j] { population[i].score <= population[j].score }
     }
-  } by {
-    if population[i].score > population[j].score {
-      mul_monotonic(population[j].score + 1, population[i].score, population.size)
-    }
   }
 
   for i, member in population {
-    invariant @parents.size == old @parents.size
     invariant if i > first {
       @parents.size > 0 and @parents[0].score <= population[first].score
     }

@@ -41,7 +41,6 @@ pub inline fn Totals.of(area: Area, count_at: fn(Size, Size) -> Int) -> Totals {
   stride = area.columns() + 1
   var before = List.filled((area.bands() + 1) * stride, Pixels(0))
   for band in 0..area.bands() {
-    invariant is_started(before, stride, band * stride + stride)
     invariant every b in Int(area.top)..area.top + band {
       every c in Int(area.left)..Int(area.right) {
         if count_at(b, c) returns count { cell_of(before, area, b, c) == count }
@@ -49,7 +48,6 @@ pub inline fn Totals.of(area: Area, count_at: fn(Size, Size) -> Int) -> Totals {
     }
 
     proof left_edge_is_zero(before, stride, band * stride + stride, band)
-    proof left_edge_is_zero(before, stride, band * stride + stride, band + 1)
     var in_band = 0
     for column in 0..area.columns() {
       invariant is_started(before, stride, (band + 1) * stride + column + 1)

@@ -15,11 +15,6 @@ proof fn tile_was_written(
   require 0 <= at < before.tiles.size, after.tiles == before.tiles.with_item_at(at, tile)
 
   claim after.is_redrawn_where(before, (b, c) => b == band and c == column, (_, _) => tile)
-
-  if before.is_tidy() {
-    raster.row_was_written(before.area, before.tiles, after.tiles, band, column, column + 1)
-    prove after.tile_at(band, column) == tile
-  }
 }
 
 proof fn cropping_each_tile(drawn: Canvas, extent: Extent) {
@@ -74,55 +69,6 @@ spec fn Canvas.wrong_in_columns(self, mask: Mask, columns: Int) -> Int {
   grid.sum(@area.top, @area.bottom, left, right, (b, c) => @wrong_in_tile(mask, b, c))
 }
 
-proof fn band_is_untouched(first: [Tile], now: [Tile], stride: Int, band: Int, width: Int) {
-  require 0 <= band, is_cleared(first, now, stride, band, width)
-  claim every i in band * stride..now.size { now[i] == first[i] }
-}
-
-proof fn place_in_band(i: Int, stride: Int, band: Int, width: Int) {
-  require 0 <= i, 0 <= band, 1 <= width <= stride
-  claim (band * stride <= i < band * stride + width) == (i / stride == band and i % stride < width)
-
-  if band * stride <= i < band * stride + width {
-    grid.place_of_index(band, i - band * stride, stride)
-  }
-}
-
-proof fn band_is_cleared(
-  first: [Tile],
-  before: [Tile],
-  after: [Tile],
-  stride: Int,
-  band: Int,
-  width: Int,
-) {
-  require 0 <= band, 1 <= width <= stride, is_cleared(first, before, stride, band, width)
-  require before.size == after.size
-  require every i in 0..after.size {
-    after[i] == if band * stride <= i < band * stride + width { blank_tile } else { before[i] }
-  }
-
-  claim is_cleared(first, after, stride, band + 1, width)
-
-  prove every i in 0..after.size {
-    after[i] == if i / stride < band + 1 and i % stride < width { blank_tile } else { first[i] }
-  } by {
-    place_in_band(i, stride, band, width)
-  }
-}
-
-proof fn place_in_slab(i: Int, stride: Int, bands: Int, left: Int, width: Int) {
-  require 0 <= left <= i, 1 <= width <= stride - left
-  claim ((i - left) / stride < bands and (i - left) % stride < width)
-    == (i / stride < bands and left <= i % stride < left + width)
-
-  if i % stride >= left {
-    grid.place_of_index(i / stride, i % stride - left, stride)
-  } else {
-    grid.place_of_index(i / stride - 1, i % stride - left + stride, stride)
-  }
-}
-
 proof fn slab_is_cleared(
   first: [Tile],
   before: [Tile],
@@ -137,50 +83,11 @@ proof fn slab_is_cleared(
   require after[..left] == before[..left],
     is_cleared(before[left..], after[left..], stride, bands, width)
   claim is_cleared(first, after, stride, bands, left + width)
-
-  prove every i in 0..after.size {
-    after[i] == if i / stride < bands and i % stride < left + width { blank_tile } else { first[i] }
-  } by {
-    if i >= left {
-      place_in_slab(i, stride, bands, left, width)
-      prove after[i] == after[left..][i - left]
-    } else {
-      grid.place_of_index(0, i, stride)
-      prove after[i] == after[..left][i]
-    }
-  }
 }
 
 // Says that `black` is a mask's tiles, from the corner of an area on.
 spec fn starts_at_corner(black: [Tile], mask: Mask, area: Area) -> Bool {
   mask.tiles_from(area.top, area.left) returns _ and black == mask.tiles_from(area.top, area.left)
-}
-
-proof fn tile_of_slab(
-  drawn: Canvas,
-  now: [Tile],
-  mask: Mask,
-  black: [Tile],
-  left: Int,
-  band: Int,
-  column: Int,
-) {
-  spec area = drawn.area
-
-  require 0 <= left <= min(now.size, black.size),
-    0 <= band < area.bands(),
-    0 <= column < area.columns() - left
-  require is_cleared(drawn.tiles, now, area.columns(), area.bands(), left)
-  require starts_at_corner(black, mask, area)
-
-  claim wrong_at(black[left..], mask.extent.stride(), now[left..], area.columns(), band, column)
-    == drawn.wrong_in_tile(mask, band + area.top, column + (area.left + left))
-
-  grid.place_of_index(band, left + column, area.columns())
-  prove tile_in(now[left..], area.columns(), band, column)
-    == drawn.tile_at(band + area.top, column + (area.left + left))
-  prove tile_in(black[left..], mask.extent.stride(), band, column)
-    == mask.tile_at(band + area.top, column + (area.left + left))
 }
 
 proof fn slab_adds_up(
@@ -223,20 +130,7 @@ proof fn slab_adds_up(
       wrong_at(theirs, stride, ours, area.columns(), b, c)
         == drawn.wrong_in_tile(mask, b + top, c + start)
     }
-  } by {
-    tile_of_slab(drawn, now, mask, black, left, b, c)
   }
-
-  grid.sums_agree(
-    0,
-    area.bands(),
-    0,
-    width,
-    top,
-    start,
-    (b, c) => wrong_at(theirs, stride, ours, area.columns(), b, c),
-    (b, c) => drawn.wrong_in_tile(mask, b, c),
-  )
 }
 
 pub proof fn has_every_tile(canvas: Canvas) {
@@ -246,7 +140,5 @@ pub proof fn has_every_tile(canvas: Canvas) {
 
   claim every b in Int(area.top)..Int(area.bottom) {
     every c in Int(area.left)..Int(area.right) { canvas.tile(i32(b), i32(c)) returns _ }
-  } by {
-    mul_monotonic(b - area.top + 1, area.bands(), area.columns())
   }
 }

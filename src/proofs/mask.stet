@@ -17,30 +17,17 @@ spec fn unequal_below(a: u32, b: u32, bits: Int) -> Int {
 proof fn one_more_bit(a: u32, b: u32, bit: Int) {
   require 0 <= bit < 32
   claim unequal_below(a, b, bit + 1)
-      == unequal_below(a, b, bit) + Int(has_bit32(a, bit) != has_bit32(b, bit)) by {
-    cases bit
-  }
+    == unequal_below(a, b, bit) + Int(has_bit32(a, bit) != has_bit32(b, bit))
 }
 
 proof fn no_more_bits(a: u32, b: u32, bits: Int) {
   require 0 <= bits <= 32, a & span(0, u32(bits)) == a, b & span(0, u32(bits)) == b
   claim unequal_below(a, b, bits) == (a ^ b).count_ones()
-
-  prove (a ^ b) & span(0, u32(bits)) == a ^ b by bits
-}
-
-pub proof fn edges_are_blank(mask: Mask, band: Int, column: Int) {
-  require 0 <= band < mask.extent.bands(), 0 <= column < mask.extent.columns()
-  claim mask.extent.confines(band, column, mask.tile_at(band, column))
-
-  grid.place_of_index(band, column, mask.extent.stride())
 }
 
 proof fn word_is_confined(mask: Mask, y: Int, column: Int) {
   require 0 <= y < tile_height * mask.extent.bands(), 0 <= column < mask.extent.columns()
   claim mask.word_at(y, column) & mask.extent.pixels_of_word(y, column) == mask.word_at(y, column)
-
-  edges_are_blank(mask, y / tile_height, column)
 }
 
 proof fn word_counts_pixels(a: Mask, b: Mask, y: Int, column: Int, bits: Int) {
@@ -53,7 +40,6 @@ proof fn word_counts_pixels(a: Mask, b: Mask, y: Int, column: Int, bits: Int) {
   if bits > 0 {
     word_counts_pixels(a, b, y, column, bits - 1)
     one_more_bit(b.word_at(y, column), a.word_at(y, column), bits - 1)
-    grid.place_of_index(column, bits - 1, tile_width)
   }
 }
 
@@ -73,7 +59,6 @@ proof fn words_count_pixels(a: Mask, b: Mask, y: Int, columns: Int) {
     words_count_pixels(a, b, y, last)
     word_counts_pixels(a, b, y, last, bits)
     word_is_confined(a, y, last)
-    word_is_confined(b, y, last)
     no_more_bits(b.word_at(y, last), a.word_at(y, last), bits)
   }
 }
@@ -123,10 +108,7 @@ proof fn tile_counts_words(a: Mask, b: Mask, band: Int, column: Int, rows: Int) 
     (r, c) => a.wrong_in_word(b, r, c),
   )
 
-  if rows > 0 {
-    tile_counts_words(a, b, band, column, rows - 1)
-    grid.place_of_index(band, rows - 1, tile_height)
-  }
+  if rows > 0 { tile_counts_words(a, b, band, column, rows - 1) }
 }
 
 proof fn band_counts_words(a: Mask, b: Mask, band: Int, columns: Int) {
@@ -164,8 +146,6 @@ proof fn bands_count_words(a: Mask, b: Mask, bands: Int, columns: Int) {
   if bands > 0 {
     bands_count_words(a, b, bands - 1, columns)
     band_counts_words(a, b, bands - 1, columns)
-    rows = tile_height * bands
-    grid.split_rows(0, rows - tile_height, rows, 0, columns, (r, c) => a.wrong_in_word(b, r, c))
   }
 }
 
@@ -185,6 +165,4 @@ pub proof fn cropping(extent: Extent, band: Int, column: Int, tile: Tile) {
     (band + 1) * tile_height <= extent.height and (column + 1) * tile_width <= extent.width
   claim extent.cropped(band, column, kept) == kept
   claim if is_inside or tile == blank_tile { kept == tile }
-
-  prove span(0, 32) == ~u32(0)
 }

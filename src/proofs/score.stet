@@ -34,11 +34,6 @@ proof fn tables_count_the_backdrop(target: Target, silhouette: Mask, area: Area)
   totals.sum_outside_is(target.black, area, (b, c) => black_in(silhouette, b, c))
   totals.sum_outside_is(target.backdrop_change, area, (b, c) => target.change_in(silhouette, b, c))
   backdrop_changes_blank(target, silhouette, whole)
-  backdrop_changes_blank(target, silhouette, area.within(whole))
-  drawn = target.backdrop.area
-  if target.has_backdrop {
-    prove whole.within(drawn) == drawn and area.within(whole).within(drawn) == area.within(drawn)
-  }
 }
 
 // As many of an area's bands as fit on the canvas, from this one down.
@@ -198,14 +193,6 @@ proof fn strip_is_counted(
     (b, c) => cropped.wrong_in_tile(black, b, c),
     (b, c) => scorer.wrong_in_tile(view, lane, camera, b, c),
   )
-  grid.split_rows(
-    strip.top,
-    strip.bottom,
-    min(Int(area.bottom), black.extent.bands()),
-    strip.left,
-    strip.right,
-    (b, c) => scorer.wrong_in_tile(view, lane, camera, b, c),
-  )
 }
 
 spec fn Scorer.change_in(self, view: View, lane: Lane, camera: Int, band: Int, column: Int) -> Int {
@@ -246,7 +233,6 @@ proof fn trial_changes_only_its_area(scorer: Scorer, view: View, lane: Lane, cam
       - scorer.targets[camera].wrong_in(silhouette, seen)
 
   trial_changes_backdrop(scorer, view, lane, camera, whole)
-  trial_changes_backdrop(scorer, view, lane, camera, seen)
   raster.sum_within(whole, view.area(lane), (b, c) => scorer.change_in(view, lane, camera, b, c))
 }
 

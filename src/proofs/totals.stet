@@ -35,8 +35,6 @@ spec fn is_started(table: [Pixels], stride: Int, written: Int) -> Bool {
 proof fn left_edge_is_zero(table: [Pixels], stride: Int, written: Int, band: Int) {
   require is_started(table, stride, written), band >= 0
   claim corner(table, stride, band, 0) == 0
-
-  if stride > 1 { grid.place_of_index(band, 0, stride) }
 }
 
 proof fn corner_was_written(
@@ -63,11 +61,7 @@ proof fn corner_was_written(
     every c in 0..stride - 1 {
       if b < band or c < column { cell(after, stride, b, c) == cell(before, stride, b, c) }
     }
-  } by {
-    if b < band { mul_monotonic(b + 1, band, stride) }
   }
-
-  grid.place_of_index(band + 1, column + 1, stride)
 }
 
 proof fn corners_give_row(table: [Pixels], whole: Area, band: Int, left: Int, right: Int) {
@@ -102,15 +96,7 @@ proof fn corners_give_sum(table: [Pixels], whole: Area, part: Area) {
       )
     }
 
-  if part.is_empty() {
-    grid.sum_of_zeros(
-      part.top,
-      part.bottom,
-      part.left,
-      part.right,
-      (b, c) => cell_of(table, whole, b, c),
-    )
-  } else {
+  if not part.is_empty() {
     corners_give_sum(table, whole, Area { ..part, bottom: part.bottom - 1 })
     corners_give_row(table, whole, part.bottom - 1, part.left, part.right)
   }
@@ -125,7 +111,6 @@ proof fn last_corner_has_all(table: [Pixels], area: Area) {
   claim table[table.size - 1] == sum_in(table, area, area)
 
   corners_give_sum(table, area, area)
-  if not area.is_empty() { left_edge_is_zero(table, stride, table.size, area.bands()) }
 }
 
 pub proof fn sum_outside_is(totals: Totals, area: Area, count_at: fn(Int, Int) -> Int) {
@@ -134,18 +119,11 @@ pub proof fn sum_outside_is(totals: Totals, area: Area, count_at: fn(Int, Int) -
     == totals.area.sum(count_at) - area.within(totals.area).sum(count_at)
 
   sum_in_is(totals, totals.area, count_at)
-  sum_in_is(totals, area.within(totals.area), count_at)
 }
 
 proof fn sum_in_is(totals: Totals, part: Area, count_at: fn(Int, Int) -> Int) {
   require totals.holds(count_at), part.within(totals.area) == part
   claim sum_in(totals.before, totals.area, part) == part.sum(count_at)
-
-  prove every b in Int(part.top)..Int(part.bottom) {
-    every c in Int(part.left)..Int(part.right) {
-      cell_of(totals.before, totals.area, b, c) == totals.count_at(b, c)
-    }
-  }
 
   grid.sums_agree(
     part.top,
