@@ -60,21 +60,37 @@ with the images'. One frame of the example's fly, in images 40,000 pixels square
 
 ## What's proved and what's tested
 Proved, for runs that finish:
-- Abandoning never changes the verdict on a trial. It's dropped just when its full count wouldn't
-  beat the score that it has to beat, and otherwise it gets that full count.
+- **A reported score is exact.** It's the number of pixels, across all cameras, in which the plain
+  drawing of the fitted pose differs from the silhouettes. That's the drawing that `draw` saves.
+  Counting by words gives what counting one pixel at a time does: a mask has no bits beyond its
+  edges, and no count wraps.
+- **So is a trial's,** for the pixels that the search's fast drawing gives it. If those are the plain
+  drawing's pixels, it's the score that would be reported for that pose. That they are is only tested.
+- **Abandoning never changes the winner.** If fitting a frame finishes with `--no-abandon`, it
+  finishes without it, with the same pose, score, wing pixels and number of trials.
+- A trial is dropped just when its full count wouldn't beat the score that it has to beat, and
+  otherwise it gets that full count. It leaves nothing behind for the next one. In each of a fit's
+  searches, no trial's full count is below the winner's score.
 - A wing has angles only if leaving it out would raise the score by at least `--min-pixels`. So one
   that makes no difference to any view of the fitted pose is unknown.
-- Every position and angle of the fitted pose is within the rig's limits.
+- Every position and angle of the fitted pose is within the rig's limits. The text for each is
+  exactly the value that was scored, or is `unknown` if its part is.
+- A frame isn't fitted if one of its masks couldn't be read, was refused as damaged, or isn't its
+  camera's size.
 
 Only tested:
-- That a count is the exact number of mismatched pixels. It's compared with a count of one pixel at
-  a time, and the drawing is compared with rays that are cast through the lab.
-- That the tuned projection, drawing and search give exactly what plain versions of them do, and that
-  an abandoned trial leaves nothing behind for the next one.
-- That whole runs print the same with and without abandoning, on one core or several, and whatever
-  other frames there are.
-- That the search finds the true pose, and so doesn't bring a hidden wing into view.
-- Reading and refusing files, printing the report, and that a picture marks just the pixels that the
-  score counts.
+- All of the geometry, which is in floating point. The plain drawing is compared with rays that are
+  cast through the lab. The fast projection and drawing are compared with the plain ones, pixel for
+  pixel, from a fly that's smaller than a pixel to ellipses that are too large to be swept.
+- That the search keeps each score with its own pose, and that breeding in batches finds what a plain
+  search of one trial at a time does. A slip there would give a worse pose, with its exact score.
+- That the search finds the true pose, and so shows the wings that can be seen, and doesn't bring a
+  hidden one into view.
+- That whole runs print the same on one core or several, and whatever other frames there are. The
+  compiler does check that a fit reads nothing but its arguments.
+- Decoding files and noticing their damage, putting the report's rows together, and that a picture
+  marks just the pixels that the score counts.
 
-Indexes and arithmetic that aren't proved safe are checked at run time.
+Indexes and arithmetic that aren't proved safe are checked at run time, except where the code asks
+for wrapping. The wrapping adds that count pixels are proved never to wrap. The rest, which draw
+ellipses and make pictures, are only tested.
