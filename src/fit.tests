@@ -62,6 +62,17 @@ test "a wing that's hidden in every view is unknown, and the other is still foun
   }
 }
 
+test "a hidden wing isn't laid along the rim of a body that's 4% larger than its model" {
+  set_time_limit(120s)
+  rig = rig_of(beetle_json())
+  real = rig_of(beetle_json().replace("1.7, 1.1, 1.2", "1.768, 1.144, 1.248"))
+  truth = samples.pose_of([
+    0.092, 0.296, 0.27, -15.067, 2.238, -24.336, -88.0, -38.0, 90.0, 53.719, 23.768, 140.63,
+  ])
+  expect real.draw(truth) == real.draw(truth.without(:left_wing))
+  expect fit(rig, real.draw(truth), brief).pose.is_known == [true, false, true]
+}
+
 test "nothing is known of a frame with no insect" {
   set_time_limit(120s)
   rig = fly()
