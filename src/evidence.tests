@@ -1,9 +1,26 @@
-import ./samples { beetle_json, fly, fly_json, hovering, left_wing_folded, rig_of }
+import random
+import ./samples { any_pose, beetle_json, fly, fly_json, hovering, left_wing_folded, rig_of }
 
 test "a hidden wing is unknown even when it's where it really is" {
   rig = rig_of(beetle_json())
   truth = left_wing_folded()
   expect shown_parts(rig, rig.draw(truth), truth, 1) == truth.without(:left_wing)
+}
+
+test "a wing that isn't in the silhouettes is unknown wherever it's put, if the rest is larger" (
+  seed: u32,
+  guesses_left: Bool,
+) {
+  var rng = random.new(seed)
+  rig = rig_of(each(fly_json(), beetle_json()))
+  wing = if guesses_left { Part.left_wing } else { Part.right_wing }
+
+  // Each ellipsoid of the real insect is its own size, and up to 19% larger than the model's.
+  var real = copy rig
+  for edit piece in real.insect.body { piece.linear *= 1.0 + 0.19 * rng.float() }
+  for edit piece in real.insect.wing { piece.linear *= 1.0 + 0.19 * rng.float() }
+  guess = any_pose(rig, edit rng)
+  expect not shown_parts(rig, real.draw(guess.without(wing)), guess, 1).has(wing)
 }
 
 test "a wing is known from exactly the least number of pixels" {

@@ -1,0 +1,84 @@
+#!/usr/bin/env python3
+# Films a broad-bodied insect with its wings hidden, in random poses, and checks that the built
+# program, $PROGRAM, gives them no angles. As in a real lab, the insect isn't quite its model's size.
+import copy
+import csv
+import json
+import os
+import random
+import subprocess
+import tempfile
+from pathlib import Path
+
+EXAMPLE = Path(__file__).resolve().parent.parent / "example"
+BODY = ["x", "y", "z", "yaw", "pitch", "roll"]
+FOLDED = [-88, -38, 90]
+FRAMES = 40
+
+
+def run(*arguments):
+    return subprocess.check_output([os.environ["PROGRAM"], *arguments], text=True)
+
+
+def beetle():
+    rig = json.loads((EXAMPLE / "fly.json").read_text())
+    rig["body"][2] = {"center": [-1.1, 0, 0], "radii": [1.7, 1.1, 1.2]}
+    return rig
+
+
+def with_overview_camera(rig):
+    overview = dict(rig["cameras"][2], name="overview", pixels_per_mm=5)
+    return dict(rig, cameras=rig["cameras"] + [overview])
+
+
+def resized(rig, size):
+    rig = copy.deepcopy(rig)
+    rig["wing"]["hinge"] = [size * length for length in rig["wing"]["hinge"]]
+    for piece in rig["body"] + rig["wing"]["shape"]:
+        for key in piece:
+            piece[key] = [size * length for length in piece[key]]
+    return rig
+
+
+def anywhere(rig, axes):
+    return [round(random.uniform(*rig["limits"][axis]), 3) for axis in axes]
+
+
+def save_rig(rig):
+    Path("rig.json").write_text(json.dumps(rig))
+    return "rig.json"
+
+
+# Returns a new folder of masks.
+def film(rig, poses):
+    header = (EXAMPLE / "wingbeat.csv").read_text().splitlines()[0]
+    rows = [",".join(map(str, [frame] + pose)) for frame, pose in enumerate(poses)]
+    Path("poses.csv").write_text("\n".join([header] + rows))
+    folder = Path(tempfile.mkdtemp(dir="."))
+    run("draw", save_rig(rig), "poses.csv", "--out", folder)
+    return folder
+
+
+def contents(folder):
+    return {path.relative_to(folder): path.read_bytes() for path in folder.glob("*/*")}
+
+
+def fit(rig, masks):
+    return list(csv.DictReader(run("fit", save_rig(rig), masks).splitlines()))
+
+
+def check_both_hidden(model, size):
+    real = resized(model, size)
+    bodies = [anywhere(model, BODY) for _ in range(FRAMES)]
+    masks = film(real, [body + FOLDED * 2 for body in bodies])
+    assert contents(masks) == contents(film(real, [body + ["unknown"] * 6 for body in bodies]))
+    rows = fit(model, masks)
+    guessed = [row for row in rows if {row["left_stroke"], row["right_stroke"]} != {"unknown"}]
+    assert not guessed, f"at size {size}, {len(guessed)} frames have a hidden wing's angles"
+    assert len(rows) == FRAMES and all(row["x"] != "unknown" for row in rows)
+
+
+random.seed(1)
+for size in [0.96, 1, 1.02, 1.04]:
+    check_both_hidden(beetle(), size)
+    check_both_hidden(with_overview_camera(beetle()), size)
