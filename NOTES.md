@@ -22,6 +22,8 @@
 
 ## Other rules
 - A pixel is drawn black if its center is inside an ellipsoid's outline.
+- A wing's pixels only count toward `--min-pixels` if they'd still be its own with the radii of the
+  body and the other wing a fifth larger. `left_pixels` and `right_pixels` count them all.
 - An unknown wing isn't drawn, so the score and the picture are those of the pose without it.
 - If the whole insect explains fewer than `--min-pixels`, as in an empty frame, all twelve numbers
   are unknown.

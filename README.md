@@ -13,7 +13,7 @@ silhouettes, and reports the best pose that it found.
 |-|-|
 | `--pictures FOLDER` | Saves FRAME.png, with the views side by side. **Red** is silhouette that the pose leaves unexplained, and **blue** is where the pose has too much. Where they agree, the body is gray, the left wing green and the right wing tan. |
 | `--attempts N` | Starts each frame's search afresh N times. The default is 8. |
-| `--min-pixels N` | A wing that explains fewer pixels is unknown. The default is a tenth of its largest ellipsoid, seen face on in the camera that magnifies least. |
+| `--min-pixels N` | A wing that explains fewer pixels is unknown. Those near the body or the other wing don't count, since a real insect is never quite its model. The default is a tenth of its largest ellipsoid, seen face on in the camera that magnifies least. |
 | `--no-abandon` | Counts every trial to the end. It's a little slower, and gives the same answers. |
 
 It exits with 1 for a bad rig, table or mask, and with 2 for a wrong option or a file that can't be
@@ -72,7 +72,8 @@ Proved, for runs that finish:
   otherwise it gets that full count. It leaves nothing behind for the next one. In each of a fit's
   searches, no trial's full count is below the winner's score.
 - A wing has angles only if leaving it out would raise the score by at least `--min-pixels`. So one
-  that makes no difference to any view of the fitted pose is unknown.
+  that makes no difference to any view of the fitted pose is unknown. It also has to pass the count
+  of its pixels that are clear of the other parts, though that count is only tested.
 - Every position and angle of the fitted pose is within the rig's limits. The text for each is
   exactly the value that was scored, or is `unknown` if its part is.
 - A frame isn't fitted if one of its masks couldn't be read, was refused as damaged, or isn't its

@@ -41,11 +41,40 @@ pub fn pixels_explained(rig: Rig, silhouettes: [Mask], pose: Pose, part: Part) -
   score_of(rig, silhouettes, pose.without(part)) - score_of(rig, silhouettes, pose)
 }
 
-// Leaves out each wing that explains too few pixels, and the whole insect if that does.
+// A real insect is never quite its model, and a search will lay a hidden wing along any rim that's
+// left over. So what's within this many times the radii of the other parts says nothing of a wing.
+const rim = 1.2
+
+// Returns how much worse the score would be without a part, if the others had those rims.
+fn pixels_beyond_rims(rig: Rig, silhouettes: [Mask], pose: Pose, part: Part) -> Int {
+  rimmed = Rig { ..rig, insect: rig.insect.swollen(rim) }
+  others = rimmed.ellipses(pose.without(part), Part.all)
+  whole = rig.ellipses(pose, Part.all)
+  var total = 0
+  for i, silhouette in silhouettes {
+    total += silhouette.differences(raster.draw(others[i], silhouette.extent))
+    total -= silhouette.differences(raster.draw(others[i] + whole[i], silhouette.extent))
+  }
+
+  total
+}
+
+// Returns how many pixels speak for a part, whether or not the others are larger than their models.
+pub fn pixels_shown(rig: Rig, silhouettes: [Mask], pose: Pose, part: Part) -> Int {
+  claim result <= pixels_explained(rig, silhouettes, pose, part)
+
+  min(
+    pixels_explained(rig, silhouettes, pose, part),
+    pixels_beyond_rims(rig, silhouettes, pose, part),
+  )
+}
+
+// Leaves out each wing that shows too few pixels, and the whole insect if that does.
 pub fn shown_parts(rig: Rig, silhouettes: [Mask], pose: Pose, min_pixels: MinPixels) -> Pose {
   claim every part: Part {
     if result.has(part) {
       pixels_explained(rig, silhouettes, result, part) >= min_pixels
+        and pixels_shown(rig, silhouettes, result, part) >= min_pixels
         and not is_hidden(rig, result, part)
     }
   }
@@ -56,13 +85,12 @@ pub fn shown_parts(rig: Rig, silhouettes: [Mask], pose: Pose, min_pixels: MinPix
     if result.has(part) { pose.has(part) }
   }
 
-  claim result == pose
-    or any part: Part { pixels_explained(rig, silhouettes, pose, part) < min_pixels }
+  claim result == pose or any part: Part { pixels_shown(rig, silhouettes, pose, part) < min_pixels }
 
   // Two wings that cover each other both seem useless, but one is needed once the other has gone.
   // So the weaker is judged first.
-  left = pixels_explained(rig, silhouettes, pose, :left_wing)
-  right = pixels_explained(rig, silhouettes, pose, :right_wing)
+  left = pixels_shown(rig, silhouettes, pose, :left_wing)
+  right = pixels_shown(rig, silhouettes, pose, :right_wing)
   (weaker, stronger) = if left <= right {
     (Part.left_wing, Part.right_wing)
   } else {
@@ -71,15 +99,14 @@ pub fn shown_parts(rig: Rig, silhouettes: [Mask], pose: Pose, min_pixels: MinPix
 
   var shown = pose
   for part in [weaker, stronger, Part.body] {
-    if pixels_explained(rig, silhouettes, shown, part) < min_pixels { shown = shown.without(part) }
+    if pixels_shown(rig, silhouettes, shown, part) < min_pixels { shown = shown.without(part) }
   }
 
   shown
 }
 
 // Returns a tenth of the pixels that the wing's largest ellipsoid covers, face on, in the camera
-// that magnifies least. That's more than a hidden wing can gain from specks, or from the rim of a
-// body that's a little larger than its model.
+// that magnifies least. That's more than a hidden wing can gain from specks.
 pub fn usual_min_pixels(rig: Rig) -> MinPixels {
   faces = rig.insect.wing.flat_map(piece => {
     (x, y, z) = (piece.linear.x.length(), piece.linear.y.length(), piece.linear.z.length())

@@ -30,8 +30,18 @@ test "a wing is known from exactly the least number of pixels" {
   alone = Pose { ..hovering(), is_known: [true, wing is :left_wing, wing is :right_wing] }
   pixels = samples.plain_score(rig.draw(alone), rig.draw(alone, [:body]))
   expect pixels_explained(rig, silhouettes, alone, wing) == pixels
-  expect shown_parts(rig, silhouettes, alone, pixels).has(wing)
-  expect not shown_parts(rig, silhouettes, alone, pixels + 1).has(wing)
+
+  // Only those beyond the body's rim count toward it.
+  rimmed = Rig { ..rig, insect: rig.insect.swollen(1.2) }.draw(alone, [:body])
+  var either = rig.draw(alone, [wing])
+  for i, body in rimmed {
+    either[i] =
+      Mask.of_pixels(body.extent, (x, y) => body.is_black(x, y) or either[i].is_black(x, y))
+  }
+
+  least = samples.plain_score(either, rimmed)
+  expect shown_parts(rig, silhouettes, alone, least).has(wing)
+  expect not shown_parts(rig, silhouettes, alone, least + 1).has(wing)
 }
 
 test "of two wings in the same place, one is kept" {

@@ -2,7 +2,7 @@
 //
 // Twelve numbers are too many to search at once. So an attempt places the body, then each wing, and
 // only then moves them together. The best of several attempts is polished.
-import ./evidence { MinPixels, is_hidden, pixels_explained, score_of, shown_parts }
+import ./evidence { MinPixels, is_hidden, pixels_explained, pixels_shown, score_of, shown_parts }
 import ./insect
 import ./locate { locate }
 import ./mask { Mask, mismatches_across }
@@ -46,6 +46,13 @@ pub fn fit(rig: Rig, silhouettes: [Mask], settings: Settings, abandons_early: Bo
   claim every part: Part {
     if result.pose.has(part) {
       score_of(rig, silhouettes, result.pose.without(part)) - result.score >= settings.min_pixels
+    }
+  }
+
+  // Those pixels aren't just the rim of a part that's larger than its model.
+  claim every part: Part {
+    if result.pose.has(part) {
+      pixels_shown(rig, silhouettes, result.pose, part) >= settings.min_pixels
     }
   }
 
@@ -124,6 +131,7 @@ inline fn best_attempt(
   claim every part: Part {
     if result.has(part) {
       pixels_explained(search.rig, search.silhouettes, result, part) >= settings.min_pixels
+        and pixels_shown(search.rig, search.silhouettes, result, part) >= settings.min_pixels
         and not is_hidden(search.rig, result, part)
     }
   }

@@ -32,6 +32,14 @@ pub fn Insect.shape_of(self, part: Part) -> [Ellipsoid] {
   if part is :body { @body } else { @wing }
 }
 
+// Enlarges each ellipsoid around its own center.
+pub fn Insect.swollen(self, factor: F64) -> Insect {
+  var larger = self
+  for edit piece in larger.body { piece.linear *= factor }
+  for edit piece in larger.wing { piece.linear *= factor }
+  larger
+}
+
 // Returns the map from the body's frame to the lab's. Yaw turns the head to the left, pitch raises
 // it, and roll raises the left side.
 pub fn body_frame(pose: Pose) -> Affine<F64> {
