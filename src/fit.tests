@@ -99,3 +99,16 @@ test "a hidden wing isn't given the other wing's pixels" {
     expect found.pose.units(axis).is_near(truth.units(axis), 0.5)
   }
 }
+
+// Rolled by 72 degrees, this body puts its left wing where the right one is, and scores as well.
+test "a hidden wing isn't given the other wing's pixels on a near tie" {
+  set_time_limit(120s)
+  rig = rig_of(beetle_json())
+  real = rig_of(beetle_json().replace("1.7, 1.1, 1.2", "1.768, 1.144, 1.248"))
+  truth = samples.pose_of([
+    -0.202, 0.711, -0.493, -92.288, 79.838, 39.162, -88.0, -38.0, 90.0, 49.168, 7.437, 57.256,
+  ])
+  expect real.draw(truth) == real.draw(truth.without(:left_wing))
+  found = fit(rig, real.draw(truth), brief)
+  expect found.pose.has(:body) and not found.pose.has(:left_wing)
+}
