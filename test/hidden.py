@@ -12,8 +12,11 @@ from pathlib import Path
 
 EXAMPLE = Path(__file__).resolve().parent.parent / "example"
 BODY = ["x", "y", "z", "yaw", "pitch", "roll"]
+STROKES = ["left_stroke", "right_stroke"]
 FOLDED = [-88, -38, 90]
 FRAMES = 40
+LONE_FRAMES = 100
+SIZES = [0.96, 1, 1.02, 1.04]
 
 
 def run(*arguments):
@@ -78,7 +81,30 @@ def check_both_hidden(model, size):
     assert len(rows) == FRAMES and all(row["x"] != "unknown" for row in rows)
 
 
+# A wing that's near the body's midline could be either one, on a body that has rolled.
+def check_one_hidden(model, size):
+    real = resized(model, size)
+    poses, shown = [], []
+    for frame in range(LONE_FRAMES):
+        body = anywhere(model, BODY)
+        stroke = round(random.choice([-1, 1]) * random.uniform(70, 90), 3)
+        spread = [stroke, round(random.uniform(10, 40), 3)] + anywhere(model, ["wing_pitch"])
+        for table, hidden in [(poses, FOLDED), (shown, ["unknown"] * 3)]:
+            table.append(body + (spread + hidden if frame % 2 else hidden + spread))
+    masks = film(real, poses)
+    assert contents(masks) == contents(film(real, shown))
+    rows = fit(model, masks)
+    guessed = [row for i, row in enumerate(rows) if row[STROKES[i % 2]] != "unknown"]
+    assert not guessed, f"at size {size}, {len(guessed)} frames have the wrong wing's angles"
+
+    # Calling every lone wing unknown won't do.
+    found = [row for i, row in enumerate(rows) if row[STROKES[1 - i % 2]] != "unknown"]
+    assert len(found) >= (LONE_FRAMES if size == 1 else LONE_FRAMES // 2), (size, len(found))
+
+
 random.seed(1)
-for size in [0.96, 1, 1.02, 1.04]:
+for size in SIZES:
     check_both_hidden(beetle(), size)
     check_both_hidden(with_overview_camera(beetle()), size)
+for size in SIZES:
+    check_one_hidden(beetle(), size)
