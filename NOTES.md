@@ -28,6 +28,8 @@
 - If the whole insect explains fewer than `--min-pixels`, as in an empty frame, all twelve numbers
   are unknown.
 - If two wings cover each other, the one that explains less is unknown.
+- If only one wing shows, and a pose with just the other wing scores within `--min-pixels` of it,
+  both are unknown.
 - Frames are reported with shorter names first, and then in order of name, so 9 comes before 10.
 - Hidden files, and those that don't end in .pbm, aren't frames.
 - A frame that a camera lacks is refused before any is fitted. A bad mask ends the report at its

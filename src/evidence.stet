@@ -105,6 +105,35 @@ pub fn shown_parts(rig: Rig, silhouettes: [Mask], pose: Pose, min_pixels: MinPix
   shown
 }
 
+// Returns the better of two poses, less any wing that the other does nearly as well without.
+pub fn better_of(
+  rig: Rig,
+  silhouettes: [Mask],
+  first: Pose,
+  second: Pose,
+  min_pixels: MinPixels,
+) -> Pose {
+  // A wing that either pose does without is only known if that pose is clearly worse.
+  claim every rival in [first, second] {
+    every part: Part {
+      if result.has(part) and not rival.has(part) {
+        score_of(rig, silhouettes, rival) - score_of(rig, silhouettes, result) >= min_pixels
+      }
+    }
+  }
+
+  claim result.values == first.values or result.values == second.values
+
+  lead = score_of(rig, silhouettes, second) - score_of(rig, silhouettes, first)
+  var (better, worse) = if lead >= 0 { (first, second) } else { (second, first) }
+  if lead.abs() >= min_pixels { return better }
+  for part in Part.all {
+    if not worse.has(part) { better = better.without(part) }
+  }
+
+  better
+}
+
 // Returns a tenth of the pixels that the wing's largest ellipsoid covers, face on, in the camera
 // that magnifies least. That's more than a hidden wing can gain from specks.
 pub fn usual_min_pixels(rig: Rig) -> MinPixels {

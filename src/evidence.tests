@@ -50,6 +50,16 @@ test "of two wings in the same place, one is kept" {
   expect shown_parts(rig, rig.draw(clapped), clapped, 27).is_known == [true, false, true]
 }
 
+test "of two poses with different wings, one has to lead by the least number of pixels" {
+  rig = fly()
+  (left, right) = (hovering().without(:right_wing), hovering().without(:left_wing))
+  silhouettes = rig.draw(left)
+  lead = samples.plain_score(silhouettes, rig.draw(right))
+  (first, second) = each((left, right), (right, left))
+  expect better_of(rig, silhouettes, first, second, lead) == left
+  expect better_of(rig, silhouettes, first, second, lead + 1) == left.without(:left_wing)
+}
+
 expect usual_min_pixels(fly()) == 27
 
 test "a score is that of the whole drawing" {

@@ -2,7 +2,9 @@
 //
 // Twelve numbers are too many to search at once. So an attempt places the body, then each wing, and
 // only then moves them together. The best of several attempts is polished.
-import ./evidence { MinPixels, is_hidden, pixels_explained, pixels_shown, score_of, shown_parts }
+import ./evidence {
+  MinPixels, better_of, is_hidden, pixels_explained, pixels_shown, score_of, shown_parts,
+}
 import ./insect
 import ./locate { locate }
 import ./mask { Mask, mismatches_across }
@@ -85,11 +87,13 @@ inline fn fit_by(counting: any Counting, rig: Rig, silhouettes: [Mask], settings
   var pose = best_attempt(edit search, counting, start, both_wings, settings)
 
   // A lone wing may be the other one, on a body that has rolled over to reach it. That would give
-  // angles to a wing that's hidden, so the other wing gets a search to itself.
+  // angles to a wing that's hidden, so the other wing gets a search to itself. If that does about
+  // as well, the silhouettes don't say which wing it is.
   if pose.has(:left_wing) != pose.has(:right_wing) {
     other = if pose.has(:left_wing) { Part.right_wing } else { Part.left_wing }
     rival = best_attempt(edit search, counting, start, [other], settings)
-    if score_of(rig, silhouettes, rival) < score_of(rig, silhouettes, pose) { pose = rival }
+    better = better_of(rig, silhouettes, pose, rival, settings.min_pixels)
+    pose = shown_parts(rig, silhouettes, better, settings.min_pixels)
   }
 
   Fit.of(rig, silhouettes, pose, search.trials)
