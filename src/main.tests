@@ -135,3 +135,10 @@ test "an option that's out of range is refused" with scenarios {
     expect run_command("fit rig.json masks {option} 0").exit_code == 2
   })
 }
+
+test "draw refuses a frame that fit would pass over" with scenarios {
+  with_tool(() => {
+    write_file("poses.csv", poses.replace("\n9,", "\n.5,"))
+    expect run_command("draw rig.json poses.csv --out masks").exit_code == 1
+  })
+}
