@@ -31,7 +31,8 @@
 - If only one wing shows, and a pose with just the other wing scores within `--min-pixels` of it,
   both are unknown.
 - Frames are reported with shorter names first, and then in order of name, so 9 comes before 10.
-- Hidden files, and those that don't end in .pbm, aren't frames.
+- Hidden files, and those that don't end in .pbm, aren't frames. So `draw` refuses a frame whose
+  name starts with a dot.
 - A frame that a camera lacks is refused before any is fitted. A bad mask ends the report at its
   frame, and the rows before it stand.
 - A rig is refused if it has an unknown field, or if its limits could put part of the insect beside

@@ -70,10 +70,9 @@ fn list_frames(rig: Rig, masks: Path) -> List<Text> {
   ordered
 }
 
-// Hidden files aren't frames. macOS leaves one beside each file that it copies to some disks.
 fn frame_of(file_name: Str) -> Text? {
-  if file_name.starts_with(".") { return none }
-  try file_name.strip_suffix(".pbm")
+  frame = try file_name.strip_suffix(".pbm")
+  if pose_table.is_frame_name(frame) { frame } else { none }
 }
 
 fn mask_file(masks: Path, camera: Camera, frame: Str) -> Path {

@@ -40,6 +40,9 @@ fn line(cells: [Text]) -> Text {
 
 pub data Row { frame: Text, pose: Pose }
 
+// Hidden files aren't frames. macOS leaves one beside each file that it copies to some disks.
+pub fn is_frame_name(name: Str) -> Bool { is_file_name(name) and not name.starts_with(".") }
+
 pub data BadTable { reason: Text }
 
 // Columns are found by name, and any others are ignored, so a report can be read back.
@@ -62,8 +65,8 @@ pub fn decode(text: Str, limits: Limits) -> List<Row> {
 
 fn read_row(reader: csv.Reader, limits: Limits) -> Row {
   frame = cell(reader, "frame")
-  if not is_file_name(frame) {
-    fail refusal(reader, "frame must be a file's name, with no slash")
+  if not is_frame_name(frame) {
+    fail refusal(reader, "frame must be a file's name, with no slash, and no dot at its start")
   }
 
   var pose = limits.middle()
