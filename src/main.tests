@@ -151,3 +151,11 @@ test "a table may have just the frames that fit would find" (name: Text) {
   is_found = not frame.has('/') and not frame.has(0) and frame_of("{frame}.pbm") == frame
   expect frames == if is_found { [frame] } else { [] }
 }
+
+test "an empty file isn't a table of poses" with scenarios {
+  with_tool(() => {
+    write_file("poses.csv", "")
+    expect run_command("draw rig.json poses.csv --out masks")
+      == refused(1, "poses.csv: there's no column named frame")
+  })
+}
