@@ -33,6 +33,15 @@ test "a bad table is refused" {
   expect refusal_of(columns + "7,1\n").contains("line 2")
 }
 
+test "a table needs every column, and needn't have any rows" {
+  rows = each("", row)
+  expect refusal_of(columns + rows) == "accepted"
+  names = columns.trim().split(',').list()
+  missing = names[each(0..names.size)]
+  header = names.map(name => if name == missing { "other" } else { name }).join(",")
+  expect refusal_of("{header}\n{rows}") == "there's no column named {missing}"
+}
+
 fn fit_of(pose: Pose) -> Fit {
   Fit { pose, score: 3, left_pixels: 0, right_pixels: 40, trials: 9 }
 }
