@@ -50,6 +50,12 @@ pub fn decode(text: Str, limits: Limits) -> List<Row> {
   var rows = List<Row>(), frames = Set<Text>()
   {
     var reader = csv.named_reader(text, ',')
+    for column in ["frame"] + Axis.all.map(axis => "{axis.name}") {
+      if not reader.names.has(column) {
+        fail BadTable { reason: "there's no column named {column}" }
+      }
+    }
+
     while reader.next() {
       row = read_row(reader, limits)
       if frames.has(row.frame) { fail refusal(reader, "the frame has another row") }
@@ -90,7 +96,7 @@ fn read_row(reader: csv.Reader, limits: Limits) -> Row {
 }
 
 fn cell(reader: csv.Reader, column: Str) -> Text {
-  reader.get(column) else fail BadTable { reason: "there's no column named {column}" }
+  reader.get(column) else panic("the header has every column")
 }
 
 fn refusal(reader: csv.Reader, reason: Str) -> BadTable {
