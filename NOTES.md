@@ -3,7 +3,18 @@
 ## Open questions about the spec
 - **How much of a wing has to show?** The spec only says that a wing that's hidden in every view is
   unknown. A few specks of dirt mustn't make one known, so a wing has to explain a least number of
-  pixels. A wing that shows in just one view passes that test, though its angles are less certain.
+  pixels, clear of the other parts. That errs toward unknown. On a broad-bodied insect with one wing
+  hidden, the other is unknown too in 7% of random poses, and in 18% if the insect is 4% smaller
+  than its model. Should the width of that clearance be an option?
+- **Is one view enough?** A wing that shows in just one view gets angles. But with one camera, a
+  third of the example's random poses were over 5° out, some with a score under 50. Such a wing
+  could be unknown instead, at the cost of the frames that are right.
+- **Should a poor fit be refused?** No score is too high to report, so a frame that's all black gets
+  angles. A hidden wing got angles in up to 3% of frames with a tether 0.3 mm thick, in 2% with an
+  insect 8% off its model's size, and in a quarter at 10% larger. Only the score and the picture
+  show it. The alternative is a limit on the score, above which a frame is unknown.
+- **May masks be links to other folders?** One that leads out of MASKS is refused, and so is a
+  camera's folder that does. Following them means letting the program read more than it's given.
 - **Is the body's pose given?** The spec lists no such input, so it's searched for along with the
   wings. For a tethered insect, the rig can pin it.
 - **What's the model made of?** Ellipsoids only, with rigid wings and no legs. A wing that bends, and

@@ -21,7 +21,8 @@ read or written.
 
 ## What goes in
 **Masks** are at MASKS/CAMERA/FRAME.pbm, in either form of PBM, up to 65,535 pixels on a side. The
-insect is black. Specks do no harm, but remove anything black that's as large as the insect.
+insect is black. Specks and legs do little harm, but remove anything broader, such as a thick
+tether, which can be taken for a wing. A link can't lead out of MASKS.
 
 **The rig** is a JSON file like [example/fly.json](example/fly.json), in millimeters and degrees.
 The lab's axes are right-handed, with z up.
@@ -51,6 +52,10 @@ The search can miss the best pose. On 400 random poses drawn with the example's 
 were typically within 0.04°, and 2 frames were over 5° out. Both had scores far above the rest, and
 `--attempts 24` mended them. Wider limits need more attempts, most of all for roll.
 
+Measure the insect well. With a fly 4% larger than its model, a frame's worst wing angle was
+typically 2.5° out, and 50 of 400 frames were over 5° out. A hidden wing stayed unknown from 4%
+smaller to 6% larger than the model, but not always beyond that.
+
 ## Speed
 [bench/recording.py](bench/recording.py) makes a recording of 360 frames from three cameras of 1,024
 by 768 pixels. Fitting it, with pictures, takes under 5 s and 9 MB on four cores with AVX-512, and
@@ -72,8 +77,8 @@ Proved, for runs that finish:
   otherwise it gets that full count. It leaves nothing behind for the next one. In each of a fit's
   searches, no trial's full count is below the winner's score.
 - A wing has angles only if leaving it out would raise the score by at least `--min-pixels`. So one
-  that makes no difference to any view of the fitted pose is unknown. It also has to pass the count
-  of its pixels that are clear of the other parts, though that count is only tested.
+  that makes no difference to any view of the fitted pose is unknown. It also needs that many
+  pixels clear of the other parts, though counting those is only tested.
 - Every position and angle of the fitted pose is within the rig's limits. The text for each is
   exactly the value that was scored, or is `unknown` if its part is.
 - A frame isn't fitted if one of its masks couldn't be read, was refused as damaged, or isn't its
@@ -85,12 +90,13 @@ Only tested:
   pixel, from a fly that's smaller than a pixel to ellipses that are too large to be swept.
 - That the search keeps each score with its own pose, and that breeding in batches finds what a plain
   search of one trial at a time does. A slip there would give a worse pose, with its exact score.
-- That the search finds the true pose, and so shows the wings that can be seen, and doesn't bring a
-  hidden one into view.
+- That the search finds the true pose, and so shows the wings that can be seen.
+- **That a wing that's hidden on the real insect is unknown.** The proof is about the fitted pose. A
+  search that goes wrong can bring a hidden wing into view, or give it the other wing's pixels.
 - That whole runs print the same on one core or several, and whatever other frames there are. The
   compiler does check that a fit reads nothing but its arguments.
-- Decoding files and noticing their damage, putting the report's rows together, and that a picture
-  marks just the pixels that the score counts.
+- Decoding files and noticing their damage, passing the options to the fit, putting the report's rows
+  together, and that a picture marks just the pixels that the score counts.
 
 Indexes and arithmetic that aren't proved safe are checked at run time, except where the code asks
 for wrapping. The wrapping adds that count pixels are proved never to wrap. The rest, which draw
