@@ -3,7 +3,8 @@ import csv
 import random
 import server/scenarios { CommandResult, read_file_bytes, run_command, write_file }
 import ./samples {
-  any_pose, beetle_json, fly, fly_json, hovering, left_wing_folded, plain_score, rig_of, speckled,
+  any_pose, beetle_json, black_count, fly, fly_json, hovering, left_wing_folded, plain_score,
+  rig_of, speckled,
 }
 
 const columns = "frame,x,y,z,yaw,pitch,roll,left_stroke,left_elevation,left_pitch,"
@@ -157,5 +158,20 @@ test "an empty file isn't a table of poses" with scenarios {
     write_file("poses.csv", "")
     expect run_command("draw rig.json poses.csv --out masks")
       == refused(1, "poses.csv: there's no column named frame")
+  })
+}
+
+const all_unknown = "unknown,".repeat(12) + "0,0"
+
+test "a frame with a ruined mask gets no angles" with scenarios {
+  set_time_limit(120s)
+  var silhouettes = fly().draw(hovering())
+  extent = silhouettes[2].extent
+  silhouettes[2] = each(Mask.blank(extent), Mask.of_pixels(extent, (_, _) => true))
+  with_tool(() => {
+    write_frame("1", silhouettes)
+    run = run_command("fit rig.json masks --attempts 1")
+    expect run.stdout.contains("\n1,{silhouettes.sum(image => black_count(image))},{all_unknown},")
+    expect run.exit_code == 0 and run.stderr == "wingpose: frame 1 is a poor fit in camera top\n"
   })
 }
