@@ -8,6 +8,7 @@ import ./evidence {
 import ./insect
 import ./locate { locate }
 import ./mask { Mask, mismatches_across }
+import ./poor_fit { contradicts }
 import ./pose { Axis, Part, Pose, axis_count, steps_per_unit }
 import ./rig { Rig }
 import ./search { Abandoning, Counting, InFull, Plan, Scored, Search }
@@ -61,6 +62,11 @@ pub fn fit(rig: Rig, silhouettes: [Mask], settings: Settings, abandons_early: Bo
   // Nobody is given angles for a wing that makes no difference to any camera's image.
   claim every part: Part {
     if result.pose.has(part) { not is_hidden(rig, result.pose, part) }
+  }
+
+  // Nobody is given numbers from a pose that a camera contradicts.
+  claim if result.pose.has(:body) and rig.draw(result.pose) returns drawn {
+    every i, image in drawn { not contradicts(silhouettes[i], image, settings.min_pixels) }
   }
 
   if abandons_early {

@@ -83,6 +83,33 @@ test "nothing is known of a frame with no insect" {
   expect found.score == silhouettes.sum(silhouette => black_count(silhouette))
 }
 
+type Ruin = all_white | all_black | swapped
+type CameraIndex = Int where 0 <= it < 3
+
+test "nothing is known of a frame, whichever of its masks are ruined and however" (
+  seed: u32,
+  first: (CameraIndex, Ruin),
+  others: [(CameraIndex, Ruin)?; 2],
+) {
+  set_time_limit(120s)
+  rig = fly()
+  var rng = random.new(seed)
+  filmed = speckled(rig.draw(samples.any_pose(rig, edit rng)), 500, edit rng)
+  var silhouettes = copy filmed
+  for (i, ruin) in [first] + others.filter_map(other => other) {
+    silhouettes[i] = Mask.of_pixels(filmed[i].extent, (x, y) => match ruin {
+      :all_white => false
+      :all_black => true
+      :swapped => not filmed[i].is_black(x, y)
+    })
+  }
+
+  found = fit(rig, silhouettes, Settings { ..brief, attempts: 1 })
+  expect not Part.all.any(part => found.pose.has(part))
+  expect found.left_pixels == 0 and found.right_pixels == 0
+  expect found.score == silhouettes.sum(silhouette => black_count(silhouette))
+}
+
 // A search with both wings rolls this body by 80 degrees, and gives the right wing to the left.
 test "a hidden wing isn't given the other wing's pixels" {
   set_time_limit(120s)

@@ -207,6 +207,24 @@ pub spec fn Mask.mismatches(self, other: Mask) -> Int {
   grid.sum(0, @extent.height, 0, @extent.width, (y, x) => @wrong_in_pixel(other, y, x))
 }
 
+// Counts the pixels of one color.
+pub spec fn Mask.pixels_in(self, is_black: Bool) -> Int {
+  opaque
+  grid.sum(0, @extent.height, 0, @extent.width, (y, x) => Int(@pixel(x, y) == is_black))
+}
+
+// Counts the pixels of one color that have the opposite color in another mask.
+pub spec fn Mask.mismatches_in(self, is_black: Bool, other: Mask) -> Int {
+  opaque
+  grid.sum(
+    0,
+    @extent.height,
+    0,
+    @extent.width,
+    (y, x) => Int(@pixel(x, y) == is_black and other.pixel(x, y) != is_black),
+  )
+}
+
 // Adds up the mismatched pixels of the first cameras.
 pub spec fn mismatches_across(silhouettes: [Mask], drawn: [Mask], cameras: Int) -> Int {
   decreases cameras
