@@ -9,10 +9,6 @@
 - **Is one view enough?** A wing that shows in just one view gets angles. But with one camera, a
   third of the example's random poses were over 5° out, some with a score under 50. Such a wing
   could be unknown instead, at the cost of the frames that are right.
-- **Should a poor fit be refused?** No score is too high to report, so a frame that's all black gets
-  angles. A hidden wing got angles in up to 3% of frames with a tether 0.3 mm thick, in 2% with an
-  insect 8% off its model's size, and in a quarter at 10% larger. Only the score and the picture
-  show it. The alternative is a limit on the score, above which a frame is unknown.
 - **May masks be links to other folders?** One that leads out of MASKS is refused, and so is a
   camera's folder that does. Following them means letting the program read more than it's given.
 - **Is the body's pose given?** The spec lists no such input, so it's searched for along with the
@@ -30,6 +26,9 @@
    however many cores there are.
 6. A damaged or missing mask, or one of the wrong size, is refused and never fitted.
 7. A picture marks exactly the pixels that the score counts.
+8. No frame is given numbers from a pose that one of the cameras contradicts. Such a poor fit is all
+   unknown, and rules 1 and 7 hold for it too.
+9. Refusing poor fits changes no other frame's row or picture.
 
 ## Other rules
 - A pixel is drawn black if its center is inside an ellipsoid's outline.

@@ -48,6 +48,14 @@ A CSV row for each frame. A wing that the silhouettes don't show has `unknown` f
 | `left_pixels`, `right_pixels` | How much worse the score would be without that wing |
 | `trials` | How many poses were tried |
 
+**A poor fit is all unknown,** as when a backlight fails or a mask's colors are swapped. A frame is
+one if any camera contradicts its best pose: in that camera's mask, more than half of the pixels that
+the pose draws black are white, or more than half of those that it leaves white are black, and those
+wrong pixels number at least `--min-pixels`. Its score and picture are those of no insect. Standard
+error gets a line such as `wingpose: frame 2 is a poor fit in camera top`, which names the first such
+camera in the rig, and the exit code is still 0. A frame that's all unknown anyway, such as an empty
+one, is never a poor fit.
+
 The search can miss the best pose. On 400 random poses drawn with the example's rig, the wing angles
 were typically within 0.04°, and 2 frames were over 5° out. Both had scores far above the rest, and
 `--attempts 24` mended them. Wider limits need more attempts, most of all for roll.

@@ -8,7 +8,7 @@ import ./evidence {
 import ./insect
 import ./locate { locate }
 import ./mask { Mask, mismatches_across }
-import ./poor_fit { contradicts }
+import ./poor_fit { contradicting_camera, contradicts }
 import ./pose { Axis, Part, Pose, axis_count, steps_per_unit }
 import ./rig { Rig }
 import ./search { Abandoning, Counting, InFull, Plan, Scored, Search }
@@ -17,8 +17,16 @@ pub type Attempts = Int where it >= 1
 
 pub data Settings { attempts: Attempts, min_pixels: MinPixels }
 
-// `left_pixels` and `right_pixels` say how much worse the score would be without each wing.
-pub data Fit { pose: Pose, score: Int, left_pixels: Int, right_pixels: Int, trials: Int }
+pub data Fit {
+  pose: Pose,
+  score: Int,
+  // These say how much worse the score would be without each wing.
+  left_pixels: Int,
+  right_pixels: Int,
+  trials: Int,
+  // For a poor fit, this is the first camera that contradicted the pose that was given up.
+  poor_in_camera: Size? = none,
+}
 
 // How widely and how long each kind of search goes. Its trials are scattered over a share of the
 // insect's reach, and over some degrees. The numbers were tuned on random poses of the example.
@@ -102,16 +110,29 @@ inline fn fit_by(counting: any Counting, rig: Rig, silhouettes: [Mask], settings
     pose = shown_parts(rig, silhouettes, better, settings.min_pixels)
   }
 
-  Fit.of(rig, silhouettes, pose, search.trials)
+  Fit.of(rig, silhouettes, pose, search.trials, settings)
 }
 
-fn Fit.of(rig: Rig, silhouettes: [Mask], pose: Pose, trials: Int) -> Fit {
+// Reports the best pose that was found, or no insect if that's a poor fit.
+fn Fit.of(rig: Rig, silhouettes: [Mask], best: Pose, trials: Int, settings: Settings) -> Fit {
+  // A pose is only given up if the camera that's named contradicts it.
+  claim result.poor_in_camera is not none or result.pose == best
+  claim if result.poor_in_camera is some(i) and rig.draw(best) returns drawn {
+    best.has(:body) and contradicts(silhouettes[i], drawn[i], settings.min_pixels)
+  }
+
+  // Then nothing of it is left.
+  claim result.poor_in_camera is none or not result.pose.has(:body)
+
+  poor_in_camera = contradicting_camera(rig, silhouettes, best, settings.min_pixels)
+  pose = if poor_in_camera is none { best } else { best.without(:body) }
   Fit {
     pose,
     score: score_of(rig, silhouettes, pose),
     left_pixels: pixels_explained(rig, silhouettes, pose, :left_wing),
     right_pixels: pixels_explained(rig, silhouettes, pose, :right_wing),
     trials,
+    poor_in_camera,
   }
 }
 

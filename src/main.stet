@@ -5,7 +5,7 @@ import io
 import system
 import ./camera { Camera }
 import ./evidence { MinPixels }
-import ./fit { Attempts, Settings }
+import ./fit { Attempts, Fit, Settings }
 import ./mask { Mask }
 import ./pbm
 import ./picture { picture }
@@ -89,7 +89,6 @@ fn read_mask(file: Path, camera: Camera) -> Mask {
   mask
 }
 
-// Returns the frame's row of the report.
 fn fit_frame(
   rig: Rig,
   masks: Path,
@@ -97,7 +96,7 @@ fn fit_frame(
   frame: Str,
   settings: Settings,
   abandons_early: Bool,
-) -> Text {
+) -> Fit {
   // A frame is only fitted if each camera has a mask of its own size.
   claim before fit.fit(_, fitted, _, _) {
     fitted.size == rig.cameras.size
@@ -113,7 +112,14 @@ fn fit_frame(
     io.save("{folder}/{frame}.png", picture(rig, silhouettes, found.pose), durable: false)
   }
 
-  pose_table.report_row(frame, found)
+  found
+}
+
+fn print_fit(rig: Rig, frame: Str, found: Fit) {
+  io.write_stdout(pose_table.report_row(frame, found))
+  if found.poor_in_camera is some(i) {
+    tell("frame {frame} is a poor fit in camera {rig.cameras[i].name}")
+  }
 }
 
 // Fits frames on all cores, and prints each one's row as soon as those before it are done.
@@ -131,8 +137,8 @@ fn fit_frames(rig: Rig, masks: Path, options: FitOptions) {
     frames,
     :in_order,
     (),
-    frame => fit_frame(rig, masks, pictures, frame, settings, not options.no_abandon),
-    (edit _, take row) => io.write_stdout(row),
+    frame => (copy frame, fit_frame(rig, masks, pictures, frame, settings, not options.no_abandon)),
+    (edit _, take fitted) => print_fit(rig, fitted.0, fitted.1),
   )
 }
 
@@ -154,8 +160,11 @@ fn run(command: Command) {
   }
 }
 
+fn tell(message: Str) { Log.line("wingpose: {system.unquoted_line(message)}") }
+
 fn report(exit_code: u8, message: Str) -> u8 {
-  io.report(exit_code, "wingpose: {system.unquoted_line(message)}")
+  tell(message)
+  exit_code
 }
 
 fn main() -> u8 {

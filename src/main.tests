@@ -170,8 +170,116 @@ test "a frame with a ruined mask gets no angles" with scenarios {
   silhouettes[2] = each(Mask.blank(extent), Mask.of_pixels(extent, (_, _) => true))
   with_tool(() => {
     write_frame("1", silhouettes)
-    run = run_command("fit rig.json masks --attempts 1")
+    run = run_command("fit rig.json masks --attempts 1 --pictures pictures")
+    expect read_file_bytes("pictures/1.png")
+      == picture(fly(), silhouettes, hovering().without(:body))
     expect run.stdout.contains("\n1,{silhouettes.sum(image => black_count(image))},{all_unknown},")
     expect run.exit_code == 0 and run.stderr == "wingpose: frame 1 is a poor fit in camera top\n"
+  })
+}
+
+// A ball with two wings, pinned in one pose, so that its pixels can be counted by hand.
+const pinned_rig = `{"cameras": [`
+  + `{"name": "top", "width": 20, "height": 8, "pixels_per_mm": 2, "position": [0, 0, 50], `
+  + `"looks_at": [0, 0, 0], "up": [1, 0, 0], "telecentric": true}, `
+  + `{"name": "side", "width": 20, "height": 8, "pixels_per_mm": 2, "position": [0, -50, 0], `
+  + `"looks_at": [0, 0, 0], "up": [0, 0, 1], "telecentric": true}], `
+  + `"body": [{"center": [0, 0, 0], "radii": [1, 1, 1]}], `
+  + `"wing": {"hinge": [0, 1, 0], "stroke_plane": 0, `
+  + `"shape": [{"center": [0, 2, 0], "radii": [1, 1.9, 0.02]}]}, `
+  + `"limits": {"x": [0, 0], "y": [0, 0], "z": [0, 0], "yaw": [0, 0], "pitch": [0, 0], `
+  + `"roll": [0, 0], "stroke": [0, 0], "elevation": [0, 0], "wing_pitch": [0, 0]}}`
+
+// Returns a PBM file for the pinned rig, with these rows centered in it and the rest white.
+fn view(rows: [Str]) -> Text {
+  margin = "0".repeat(10 * (8 - rows.size))
+  middle = rows.map(row => row.pad_start(10 + row.size / 2, '0').pad_end(20, '0')).join("\n")
+  "P1 20 8 {margin}{middle}{margin}"
+}
+
+const full = "1".repeat(20)
+const white = view([])
+const black = view([full, full, full, full, full, full, full, full])
+const from_top = view(["01111110011001111110", full, full, "01111110011001111110"])
+const from_side = view(["0110", "1111", "1111", "0110"])
+
+// Each frame is its top and side views, and they're numbered from 1.
+fn with_pinned(frames: [(Str, Str)], scene: fn()) {
+  with_tool(() => {
+    write_file("rig.json", pinned_rig)
+    for i, views in frames {
+      write_file("masks/top/{i + 1}.pbm", views.0)
+      write_file("masks/side/{i + 1}.pbm", views.1)
+    }
+
+    scene()
+  })
+}
+
+fn known(score: Int) -> Text { "{score}," + "0.000,".repeat(12) + "28,28" }
+
+fn unknown(score: Int) -> Text { "{score},{all_unknown}" }
+
+fn pinned_report(rows: [Text], poor_fits: [(Int, Str)]) -> CommandResult {
+  var stdout = pose_table.report_header(), stderr = ""
+  for i, row in rows { stdout += "{i + 1},{row},38328\n" }
+  for (frame, name) in poor_fits {
+    stderr += "wingpose: frame {frame} is a poor fit in camera {name}\n"
+  }
+
+  CommandResult { stdout, stderr }
+}
+
+test "a poor fit names its first camera, and an empty frame isn't one" with scenarios {
+  set_time_limit(120s)
+  with_pinned([(from_top, from_side), (black, black), (white, white)], () => {
+    expect run_command("fit rig.json masks")
+      == pinned_report([known(0), unknown(320), unknown(0)], [(2, "top")])
+  })
+}
+
+test "one camera is enough to make a poor fit" with scenarios {
+  set_time_limit(120s)
+  with_pinned([(from_top, white), (from_top, black)], () => {
+    expect run_command("fit rig.json masks")
+      == pinned_report([unknown(68), unknown(228)], [(1, "side"), (2, "side")])
+  })
+}
+
+test "exactly half of a pose's black pixels may be wrong" with scenarios {
+  set_time_limit(120s)
+  (half, more) = (view(["", "", "1111", "0110"]), view(["", "", "0111", "0110"]))
+  with_pinned([(from_top, half), (from_top, more)], () => {
+    expect run_command("fit rig.json masks")
+      == pinned_report([known(6), unknown(73)], [(2, "side")])
+  })
+}
+
+test "exactly half of a pose's white pixels may be wrong" with scenarios {
+  set_time_limit(120s)
+  half = view([full, full, full, full, "1111", "0110", "", ""])
+  more = view([full, full, full, full, "10000000111100000000", "0110", "", ""])
+  with_pinned([(from_top, half), (from_top, more)], () => {
+    expect run_command("fit rig.json masks")
+      == pinned_report([known(74), unknown(155)], [(2, "side")])
+  })
+}
+
+test "a contradiction takes exactly the least number of pixels" with scenarios {
+  set_time_limit(120s)
+  (eight, nine) = (view(["", "", "0011", "0110"]), view(["", "", "0001", "0110"]))
+  with_pinned([(from_top, eight), (from_top, nine)], () => {
+    expect run_command("fit rig.json masks --min-pixels 9")
+      == pinned_report([known(8), unknown(71)], [(2, "side")])
+  })
+}
+
+test "only the poor fits that are in the report are named, if a bad mask ends it" with scenarios {
+  set_time_limit(120s)
+  with_pinned([(from_top, white), (from_top, "P1 20 8"), (black, black)], () => {
+    run = run_command("fit rig.json masks")
+    first = pinned_report([unknown(68)], [(1, "side")])
+    damaged = refused(1, "masks/side/2.pbm: it ends before its last pixel")
+    expect run == CommandResult { ..first, exit_code: 1, stderr: first.stderr + damaged.stderr }
   })
 }

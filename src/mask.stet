@@ -216,6 +216,9 @@ pub spec fn Mask.pixels_in(self, is_black: Bool) -> Int {
 // Counts the pixels of one color that have the opposite color in another mask.
 pub spec fn Mask.mismatches_in(self, is_black: Bool, other: Mask) -> Int {
   opaque
+
+  claim result >= 0
+
   grid.sum(
     0,
     @extent.height,
@@ -266,6 +269,32 @@ pub simd fn Mask.differences(self, other: Mask) -> Size {
   }
 
   proof tiles_count_pixels(self, other)
+  count
+}
+
+pub simd fn Mask.black_count(self) -> Size {
+  claim result == @pixels_in(true)
+
+  spec blank = Mask.blank(@extent)
+  var count = 0
+  for band in 0..@extent.bands() {
+    invariant count
+      == grid.sum(0, band, 0, @extent.columns(), (b, c) => @wrong_in_tile(blank, b, c))
+
+    var counts = blank_tile
+    for column, tile in @band(band) {
+      invariant every k in 0..tile_height { counts[k] <= tile_width * column }
+      invariant sum_of(counts, tile_height)
+        == grid.row_sum(band, 0, column, (b, c) => @wrong_in_tile(blank, b, c))
+
+      count_differences(blank_tile, tile, edit counts)
+    }
+
+    count += total_of(counts)
+  }
+
+  proof tiles_count_pixels(self, blank)
+  proof blank_mismatches_black(self, blank)
   count
 }
 

@@ -17,7 +17,7 @@ test "a mask keeps its pixels, and counts nothing beyond its edges" (
     }
   }
 
-  expect black_count(mask) == black
+  expect black_count(mask) == black and mask.black_count() == black
 }
 
 test "bits beyond the edges are dropped" {

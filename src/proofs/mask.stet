@@ -166,3 +166,35 @@ pub proof fn cropping(extent: Extent, band: Int, column: Int, tile: Tile) {
   claim extent.cropped(band, column, kept) == kept
   claim if is_inside or tile == blank_tile { kept == tile }
 }
+
+proof fn blank_mismatches_black(image: Mask, blank: Mask) {
+  require every band: Int, column: Int { blank.tile_at(band, column) == blank_tile }
+  claim image.mismatches(blank) == image.pixels_in(true)
+
+  grid.sums_agree(
+    0,
+    image.extent.height,
+    0,
+    image.extent.width,
+    0,
+    0,
+    (y, x) => image.wrong_in_pixel(blank, y, x),
+    (y, x) => Int(image.pixel(x, y) == true),
+  )
+}
+
+pub proof fn pixels_are_black_or_white(a: Mask) {
+  claim a.pixels_in(true) + a.pixels_in(false) == a.extent.width * a.extent.height
+}
+
+pub proof fn mismatches_are_black_or_white(a: Mask, b: Mask) {
+  require a.extent == b.extent
+  claim b.mismatches(a) == a.mismatches_in(true, b) + a.mismatches_in(false, b)
+}
+
+// Each side counts the pixels that are black in both masks.
+pub proof fn black_in_both(a: Mask, b: Mask) {
+  require a.extent == b.extent
+  claim a.pixels_in(true) - a.mismatches_in(true, b)
+    == b.pixels_in(true) - a.mismatches_in(false, b)
+}
