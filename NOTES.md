@@ -26,8 +26,8 @@
    however many cores there are.
 6. A damaged or missing mask, or one of the wrong size, is refused and never fitted.
 7. A picture marks exactly the pixels that the score counts.
-8. No frame is given numbers from a pose that one of the cameras contradicts. Such a poor fit is all
-   unknown, and rules 1 and 7 hold for it too.
+8. Without `--keep-poor-fits`, no frame is given numbers from a pose that one of the cameras
+   contradicts. Such a poor fit is all unknown, and rules 1 and 7 hold for it too.
 9. Refusing poor fits changes no other frame's row or picture.
 
 ## Other rules

@@ -13,7 +13,8 @@ silhouettes, and reports the best pose that it found.
 |-|-|
 | `--pictures FOLDER` | Saves FRAME.png, with the views side by side. **Red** is silhouette that the pose leaves unexplained, and **blue** is where the pose has too much. Where they agree, the body is gray, the left wing green and the right wing tan. |
 | `--attempts N` | Starts each frame's search afresh N times. The default is 8. |
-| `--min-pixels N` | A wing that explains fewer pixels is unknown. Those near the body or the other wing don't count, since a real insect is never quite its model. The default is a tenth of its largest ellipsoid, seen face on in the camera that magnifies least. |
+| `--min-pixels N` | A wing that explains fewer pixels is unknown. Those near the body or the other wing don't count, since a real insect is never quite its model. The default is a tenth of its largest ellipsoid, seen face on in the camera that magnifies least. It also takes this many wrong pixels to make a poor fit. |
+| `--keep-poor-fits` | Reports and pictures the best pose even if a camera contradicts it, and names no poor fits. It's for setting up a rig. |
 | `--no-abandon` | Counts every trial to the end. It's a little slower, and gives the same answers. |
 
 It exits with 1 for a bad rig, table or mask, and with 2 for a wrong option or a file that can't be

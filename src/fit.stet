@@ -15,7 +15,7 @@ import ./search { Abandoning, Counting, InFull, Plan, Scored, Search }
 
 pub type Attempts = Int where it >= 1
 
-pub data Settings { attempts: Attempts, min_pixels: MinPixels }
+pub data Settings { attempts: Attempts, min_pixels: MinPixels, keeps_poor_fits: Bool = false }
 
 pub data Fit {
   pose: Pose,
@@ -72,8 +72,10 @@ pub fn fit(rig: Rig, silhouettes: [Mask], settings: Settings, abandons_early: Bo
     if result.pose.has(part) { not is_hidden(rig, result.pose, part) }
   }
 
-  // Nobody is given numbers from a pose that a camera contradicts.
-  claim if result.pose.has(:body) and rig.draw(result.pose) returns drawn {
+  // Nobody is given numbers from a pose that a camera contradicts, unless they ask to see it.
+  claim if not settings.keeps_poor_fits
+      and result.pose.has(:body)
+      and rig.draw(result.pose) returns drawn {
     every i, image in drawn { not contradicts(silhouettes[i], image, settings.min_pixels) }
   }
 
@@ -124,7 +126,14 @@ fn Fit.of(rig: Rig, silhouettes: [Mask], best: Pose, trials: Int, settings: Sett
   // Then nothing of it is left.
   claim result.poor_in_camera is none or not result.pose.has(:body)
 
-  poor_in_camera = contradicting_camera(rig, silhouettes, best, settings.min_pixels)
+  claim if settings.keeps_poor_fits { result.poor_in_camera is none }
+
+  poor_in_camera = if settings.keeps_poor_fits {
+    none
+  } else {
+    contradicting_camera(rig, silhouettes, best, settings.min_pixels)
+  }
+
   pose = if poor_in_camera is none { best } else { best.without(:body) }
   Fit {
     pose,

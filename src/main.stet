@@ -24,6 +24,7 @@ data FitOptions {
   pictures: cli.File?,  // save FRAME.png in this folder, to show what each pose leaves unexplained
   attempts: Attempts = 8,  // how many times to start each frame's search afresh
   min_pixels: MinPixels?,  // a wing that explains fewer pixels is unknown (default: a tenth of it)
+  keep_poor_fits: Bool,  // report a pose even if a camera contradicts it, to help set up a rig
   no_abandon: Bool,  // count every trial to the end, which is slower and gives the same answers
 }
 
@@ -127,6 +128,7 @@ fn fit_frames(rig: Rig, masks: Path, options: FitOptions) {
   settings = Settings {
     attempts: options.attempts,
     min_pixels: options.min_pixels else evidence.usual_min_pixels(rig),
+    keeps_poor_fits: options.keep_poor_fits,
   }
 
   frames = list_frames(rig, masks)

@@ -246,6 +246,17 @@ test "one camera is enough to make a poor fit" with scenarios {
   })
 }
 
+test "poor fits can be kept, with their pictures" with scenarios {
+  set_time_limit(120s)
+  with_pinned([(from_top, white), (from_top, black)], () => {
+    expect run_command("fit rig.json masks --keep-poor-fits --pictures pictures")
+      == pinned_report([known(12), known(148)], [])
+    silhouettes = [pbm.decode(from_top), pbm.decode(white)]
+    expect read_file_bytes("pictures/1.png")
+      == picture(rig_of(pinned_rig), silhouettes, samples.pose_of([0.0; 12]))
+  })
+}
+
 test "exactly half of a pose's black pixels may be wrong" with scenarios {
   set_time_limit(120s)
   (half, more) = (view(["", "", "1111", "0110"]), view(["", "", "0111", "0110"]))

@@ -1,7 +1,9 @@
 #!/usr/bin/env python3
 # Checks the built program, $PROGRAM, with readers that share none of its code: each score has to
-# equal both a count of the masks' differences and a count of the picture's marks.
+# equal both a count of the masks' differences and a count of the picture's marks. The poor fits have
+# to be just the frames whose kept pose a camera contradicts.
 import csv
+import filecmp
 import os
 import random
 import struct
@@ -12,11 +14,14 @@ EXAMPLE = os.path.join(os.path.dirname(os.path.abspath(__file__)), "..", "exampl
 RIG = os.path.join(EXAMPLE, "fly.json")
 CAMERAS = ["front", "side", "top"]
 HEADER = b"P4\n320 320\n"
+ALL_BLACK = (1 << 320 * 320) - 1
+MIN_PIXELS = 220
 MARKS = [bytes([230, 20, 20]), bytes([20, 80, 255])]
 
 
 def run(*arguments):
-    return subprocess.check_output([os.environ["PROGRAM"], *arguments], text=True)
+    command = [os.environ["PROGRAM"], *arguments]
+    return subprocess.run(command, check=True, capture_output=True, text=True)
 
 
 def read_mask(path):
@@ -25,12 +30,20 @@ def read_mask(path):
         return int.from_bytes(file.read(), "big")
 
 
+def write_mask(path, mask):
+    with open(path, "wb") as file:
+        file.write(HEADER + mask.to_bytes(320 * 40, "big"))
+
+
 def add_specks(path):
     mask = read_mask(path)
     for _ in range(500):
         mask ^= 1 << random.randrange(320 * 320)
-    with open(path, "wb") as file:
-        file.write(HEADER + mask.to_bytes(320 * 40, "big"))
+    write_mask(path, mask)
+
+
+def count_bits(bits):
+    return bin(bits).count("1")
 
 
 def count_marks(path):
@@ -49,21 +62,56 @@ def count_marks(path):
     return sum(rows.count(chunks[b"PLTE"].index(color) // 3) for color in MARKS)
 
 
+# Leaves the pictures in a new folder, and beside them the masks of the poses that were reported.
+def fit(folder, *options):
+    result = run("fit", RIG, "masks", "--pictures", folder, *options)
+    with open("report.csv", "w") as file:
+        file.write(result.stdout)
+    run("draw", RIG, "report.csv", "--out", folder)
+
+    rows = list(csv.DictReader(result.stdout.splitlines()))
+    for row in rows:
+        names = [f"{camera}/{row['frame']}.pbm" for camera in CAMERAS]
+        differences = [read_mask(f"masks/{name}") ^ read_mask(f"{folder}/{name}") for name in names]
+        assert int(row["score"]) == sum(map(count_bits, differences)), row
+        assert int(row["score"]) == count_marks(f"{folder}/{row['frame']}.png"), row
+    return rows, result.stderr.splitlines()
+
+
+def contradicts_kept_pose(camera, frame):
+    mask, drawn = (read_mask(f"{folder}/{camera}/{frame}.pbm") for folder in ["masks", "kept"])
+    return any(
+        count_bits(color & (mask ^ drawn)) > count_bits(color) / 2
+        and count_bits(color & (mask ^ drawn)) >= MIN_PIXELS
+        for color in [drawn, drawn ^ ALL_BLACK]
+    )
+
+
 random.seed(1)
 run("draw", RIG, os.path.join(EXAMPLE, "wingbeat.csv"), "--out", "masks")
 for camera in CAMERAS:
     for frame in range(1, 13):
         add_specks(f"masks/{camera}/{frame}.pbm")
 
-report = run("fit", RIG, "masks", "--pictures", "pictures")
-with open("report.csv", "w") as file:
-    file.write(report)
-run("draw", RIG, "report.csv", "--out", "fitted")
+# Frames 13 to 24 repeat those, but one camera's mask is all white, all black, swapped or cut off.
+for frame in range(1, 13):
+    for i, camera in enumerate(CAMERAS):
+        mask = read_mask(f"masks/{camera}/{frame}.pbm")
+        ruins = [0, ALL_BLACK, mask ^ ALL_BLACK, mask & ALL_BLACK >> 320 * 14 * frame]
+        write_mask(f"masks/{camera}/{frame + 12}.pbm", ruins[frame % 4] if i == frame % 3 else mask)
 
-rows = list(csv.DictReader(report.splitlines()))
-assert len(rows) == 12
-for row in rows:
-    names = [f"{camera}/{row['frame']}.pbm" for camera in CAMERAS]
-    differences = [read_mask(f"masks/{name}") ^ read_mask(f"fitted/{name}") for name in names]
-    assert int(row["score"]) == sum(bin(bits).count("1") for bits in differences), row
-    assert int(row["score"]) == count_marks(f"pictures/{row['frame']}.png"), row
+kept_rows, kept_lines = fit("kept", "--keep-poor-fits")
+rows, lines = fit("refused")
+assert len(rows) == len(kept_rows) == 24 and not kept_lines
+
+poor_fits = []
+for row, kept in zip(rows, kept_rows):
+    frame = row["frame"]
+    cameras = [camera for camera in CAMERAS if contradicts_kept_pose(camera, frame)]
+    if cameras and kept["x"] != "unknown":
+        poor_fits.append(f"wingpose: frame {frame} is a poor fit in camera {cameras[0]}")
+        assert list(row.values())[2:] == ["unknown"] * 12 + ["0", "0", kept["trials"]], row
+    else:
+        assert row == kept and filecmp.cmp(f"kept/{frame}.png", f"refused/{frame}.png", False), row
+assert lines == poor_fits, lines
+assert all(row["x"] != "unknown" for row in rows[:12]) and len(poor_fits) >= 9
