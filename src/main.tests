@@ -294,3 +294,18 @@ test "only the poor fits that are in the report are named, if a bad mask ends it
     expect run == CommandResult { ..first, exit_code: 1, stderr: first.stderr + damaged.stderr }
   })
 }
+
+test "a table that isn't UTF-8 is a bad table" with scenarios {
+  with_tool(() => {
+    write_file("rig.json", pinned_rig)
+    write_file("poses.csv", columns + "\n1,0,0,0,0,0,0,0,0,0,0,0,0\n")
+    expect run_command("draw rig.json poses.csv --out masks") == CommandResult {}
+    expect run_command("draw rig.json masks/top/1.pbm --out again")
+      == refused(1, "masks/top/1.pbm: it isn't UTF-8 text")
+
+    // This frame is named "é", in Latin-1.
+    write_file("poses.csv", concat(["{columns}\n", [0xe9], ",0,0,0,0,0,0,0,0,0,0,0,0\n"]))
+    expect run_command("draw rig.json poses.csv --out again")
+      == refused(1, "poses.csv: it isn't UTF-8 text")
+  })
+}
