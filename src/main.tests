@@ -309,3 +309,23 @@ test "a table that isn't UTF-8 is a bad table" with scenarios {
       == refused(1, "poses.csv: it isn't UTF-8 text")
   })
 }
+
+test "an input that can be read is never called unreadable, whatever is in it" (
+  noise: List<u8>,
+  keeps_start: Bool,
+) with scenarios {
+  set_time_limit(120s)
+  (file, command) = each(
+    ("rig.json", "draw rig.json poses.csv --out again"),
+    ("poses.csv", "draw rig.json poses.csv --out again"),
+    ("masks/top/1.pbm", "fit rig.json masks --attempts 1"),
+  )
+  with_pinned([(from_top, from_side)], () => {
+    write_file("poses.csv", columns + "\n1,0,0,0,0,0,0,0,0,0,0,0,0\n")
+    good = read_file_bytes(file) else panic("it was written")
+    write_file(file, if keeps_start { good + noise } else { noise })
+    run = run_command(command)
+    expect run.exit_code == 0
+      or (run.exit_code == 1 and run.stderr.starts_with("wingpose: {file}: "))
+  })
+}
