@@ -145,7 +145,7 @@ fn fit_frames(rig: Rig, masks: Path, options: FitOptions) {
 }
 
 fn draw(rig: Rig, poses: Path, out: Path) {
-  text = io.read_text(poses)
+  text = io.read(poses).into_text() else fail bad_input(poses, "it isn't UTF-8 text")
   rows = pose_table.decode(text, rig.limits) catch e { fail bad_input(poses, e.reason) }
   for camera in rig.cameras { io.make_folders("{out}/{camera.name}", durable: false) }
   for row in rows {
