@@ -1,20 +1,7 @@
 # Notes
 
 ## Open questions about the spec
-- **How much of a wing has to show?** The spec only says that a wing that's hidden in every view is
-  unknown. A few specks of dirt mustn't make one known, so a wing has to explain a least number of
-  pixels, clear of the other parts. That errs toward unknown. On a broad-bodied insect with one wing
-  hidden, the other is unknown too in 7% of random poses, and in 18% if the insect is 4% smaller
-  than its model. Should the width of that clearance be an option?
-- **Is one view enough?** A wing that shows in just one view gets angles. But with one camera, a
-  third of the example's random poses were over 5° out, some with a score under 50. Such a wing
-  could be unknown instead, at the cost of the frames that are right.
-- **May masks be links to other folders?** One that leads out of MASKS is refused, and so is a
-  camera's folder that does. Following them means letting the program read more than it's given.
-- **Is the body's pose given?** The spec lists no such input, so it's searched for along with the
-  wings. For a tethered insect, the rig can pin it.
-- **What's the model made of?** Ellipsoids only, with rigid wings and no legs. A wing that bends, and
-  a lens that distorts, show up as unexplained pixels.
+None.
 
 ## Rules that must always hold
 1. A pose's score is the exact number of pixels, across all cameras, in which it differs from the
@@ -33,7 +20,8 @@
 ## Other rules
 - A pixel is drawn black if its center is inside an ellipsoid's outline.
 - A wing's pixels only count toward `--min-pixels` if they'd still be its own with the radii of the
-  body and the other wing a fifth larger. `left_pixels` and `right_pixels` count them all.
+  body and the other wing a fifth larger, which no option changes. `left_pixels` and `right_pixels`
+  count them all.
 - An unknown wing isn't drawn, so the score and the picture are those of the pose without it.
 - If the whole insect explains fewer than `--min-pixels`, as in an empty frame, all twelve numbers
   are unknown.
@@ -44,7 +32,7 @@
 - Hidden files, and those that don't end in .pbm, aren't frames. So `draw` refuses a frame whose
   name starts with a dot.
 - A frame that a camera lacks is refused before any is fitted. A bad mask ends the report at its
-  frame, and the rows before it stand.
+  frame, and the rows before it stand. Only the poor fits among those rows are named.
 - A rig is refused if it has an unknown field, or if its limits could put part of the insect beside
   or behind a pinhole camera. Its numbers are within a million of 0, and its radii and magnifications
   are at least a millionth.

@@ -17,16 +17,18 @@ silhouettes, and reports the best pose that it found.
 | `--keep-poor-fits` | Reports and pictures the best pose even if a camera contradicts it, and names no poor fits. It's for setting up a rig. |
 | `--no-abandon` | Counts every trial to the end. It's a little slower, and gives the same answers. |
 
-It exits with 1 for a bad rig, table or mask, and with 2 for a wrong option or a file that can't be
-read or written.
+It exits with 1 for a bad rig, table or mask, including a table that isn't UTF-8, and with 2 for a
+wrong option or a file that can't be read or written.
 
 ## What goes in
 **Masks** are at MASKS/CAMERA/FRAME.pbm, in either form of PBM, up to 65,535 pixels on a side. The
 insect is black. Specks and legs do little harm, but remove anything broader, such as a thick
-tether, which can be taken for a wing. A link can't lead out of MASKS.
+tether, which can be taken for a wing. A link that leads out of MASKS is refused, whether it's a
+mask or a camera's folder.
 
 **The rig** is a JSON file like [example/fly.json](example/fly.json), in millimeters and degrees.
-The lab's axes are right-handed, with z up.
+The lab's axes are right-handed, with z up. The body's pose is fitted along with the wings'. The model
+is rigid ellipsoids, so legs and a wing's bending show up as unexplained pixels.
 - `cameras`: each has a `name`, a `width` and `height`, a `position`, the point that it `looks_at`
   in the middle of its image, which way is `up`, and its `pixels_per_mm` at that point. It's a
   pinhole camera, unless `telecentric` is true.
@@ -54,8 +56,8 @@ one if any camera contradicts its best pose: in that camera's mask, more than ha
 the pose draws black are white, or more than half of those that it leaves white are black, and those
 wrong pixels number at least `--min-pixels`. Its score and picture are those of no insect. Standard
 error gets a line such as `wingpose: frame 2 is a poor fit in camera top`, which names the first such
-camera in the rig, and the exit code is still 0. A frame that's all unknown anyway, such as an empty
-one, is never a poor fit.
+camera in the rig. Those lines come in the report's order, and the exit code is still 0. A frame
+that's all unknown anyway, such as an empty one, is never a poor fit.
 
 The search can miss the best pose. On 400 random poses drawn with the example's rig, the wing angles
 were typically within 0.04°, and 2 frames were over 5° out. Both had scores far above the rest, and
@@ -63,7 +65,19 @@ were typically within 0.04°, and 2 frames were over 5° out. Both had scores fa
 
 Measure the insect well. With a fly 4% larger than its model, a frame's worst wing angle was
 typically 2.5° out, and 50 of 400 frames were over 5° out. A hidden wing stayed unknown from 4%
-smaller to 6% larger than the model, but not always beyond that.
+smaller to 6% larger than the model, but not always beyond that. The caution has a cost: on a
+broad-bodied insect with one wing hidden, the other was unknown too in 7% of random poses, and in 18%
+if the insect was 4% smaller than its model.
+
+**A single camera is unreliable.** One view is enough for a wing to get angles, but different poses
+can look alike in it. With just one of the example's cameras, 38% to 53% of 216 random poses had a
+wing angle over 5° out, depending on the camera. None was a poor fit, and many had a score under 50.
+
+**Only gross errors make a poor fit.** Each of these goes unnoticed, and can still give a hidden wing
+angles:
+- An insect that's 10% off its model's size. At 10% larger, that happened in a quarter of frames.
+- A thick tether. With one 0.3 mm thick, it happened in up to 3%.
+- A search that's given few attempts. With `--attempts 2` on small images, it happened in 1%.
 
 ## Speed
 [bench/recording.py](bench/recording.py) makes a recording of 360 frames from three cameras of 1,024
@@ -88,6 +102,12 @@ Proved, for runs that finish:
 - A wing has angles only if leaving it out would raise the score by at least `--min-pixels`. So one
   that makes no difference to any view of the fitted pose is unknown. It also needs that many
   pixels clear of the other parts, though counting those is only tested.
+- **Without `--keep-poor-fits`, no camera contradicts a pose that's given numbers,** by the rule
+  above, counted one pixel at a time in the plain drawing. The search's best pose is only given up if
+  the camera that's named contradicts it, and is otherwise left as it is. A poor fit is all unknown,
+  and its score is exact too.
+- By that rule, a mask that's all white or all black contradicts any pose that has `--min-pixels` of
+  the other color in that view. One that differs from the pose in fewer pixels never does.
 - Every position and angle of the fitted pose is within the rig's limits. The text for each is
   exactly the value that was scored, or is `unknown` if its part is.
 - A frame isn't fitted if one of its masks couldn't be read, was refused as damaged, or isn't its
@@ -102,6 +122,9 @@ Only tested:
 - That the search finds the true pose, and so shows the wings that can be seen.
 - **That a wing that's hidden on the real insect is unknown.** The proof is about the fitted pose. A
   search that goes wrong can bring a hidden wing into view, or give it the other wing's pixels.
+- That a ruined frame is a poor fit, whichever pose the search finds for it. Also that poor fits are
+  named in order, each with its first camera, that their wings' pixels are 0, and that the other
+  frames have the rows and pictures that `--keep-poor-fits` gives them.
 - That whole runs print the same on one core or several, and whatever other frames there are. The
   compiler does check that a fit reads nothing but its arguments.
 - Decoding files and noticing their damage, passing the options to the fit, putting the report's rows
