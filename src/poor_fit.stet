@@ -27,7 +27,6 @@ pub proof fn one_color_contradicts(
   }
 
   mask.pixels_are_black_or_white(silhouette)
-  mask.pixels_are_black_or_white(drawn)
   mask.black_in_both(drawn, silhouette)
 }
 
