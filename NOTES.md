@@ -16,6 +16,12 @@ None.
 8. Without `--keep-poor-fits`, no frame is given numbers from a pose that one of the cameras
    contradicts. Such a poor fit is all unknown, and rules 1 and 7 hold for it too.
 9. Refusing poor fits changes no other frame's row or picture.
+10. Calibrating never makes things worse. `before` and `after` are exactly `fit`'s scores with the two
+    files, and the total after is never higher.
+11. A calibrated rig differs from the given one only in the scales, the hinge and the shifts, each
+    within its range, and `fit` accepts it. It's the same however many cores there are.
+12. A calibration that fails leaves its output file alone, and prints nothing on standard output.
+13. A rig with no scales or shifts gives the answers that it did before there were any.
 
 ## Other rules
 - A pixel is drawn black if its center is inside an ellipsoid's outline.
@@ -35,6 +41,9 @@ None.
   frame, and the rows before it stand. Only the poor fits among those rows are named.
 - A rig is refused if it has an unknown field, or if its limits could put part of the insect beside
   or behind a pinhole camera. Its numbers are within a million of 0, and its radii and magnifications
-  are at least a millionth.
+  are at least a millionth. That goes for the insect both as it's written and as it's scaled.
+- A calibrated rig spells out both scales and every camera's shift, even where they're the defaults.
+- `calibrate` refuses a frame that a camera lacks even if it isn't in the sample. It doesn't name poor
+  fits.
 - Limits and poses have at most three decimal places. `draw` refuses a pose outside the limits.
 - Masks and pictures replace files of the same name, and other files in their folders are left alone.
