@@ -31,11 +31,14 @@ The lab's axes are right-handed, with z up. The body's pose is fitted along with
 is rigid ellipsoids, so legs and a wing's bending show up as unexplained pixels.
 - `cameras`: each has a `name`, a `width` and `height`, a `position`, the point that it `looks_at`
   in the middle of its image, which way is `up`, and its `pixels_per_mm` at that point. It's a
-  pinhole camera, unless `telecentric` is true.
+  pinhole camera, unless `telecentric` is true. A `shift`, such as `[2, -1.5]`, moves everything in
+  its image that many pixels right and down.
 - `body`: ellipsoids, with x toward the head, y to the insect's left and z to its back.
 - `wing`: the left wing, which is mirrored for the right. Its `shape` is ellipsoids around its
   `hinge`, with y toward the tip and x toward the leading edge. The stroke plane is level when the
   body is pitched up by `stroke_plane`.
+- `body_scale` multiplies the body's centers and radii, and the `hinge`. `wing_scale` multiplies those
+  of the wing's `shape`. Each is from 0.1 to 10, and is 1 if it's left out.
 - `limits`: the range that's searched for each number. Equal ends pin one, as for a tethered insect,
   and an angle whose ends are 360 apart wraps around.
 

@@ -13,6 +13,8 @@ pub data Placement {
   pixels_per_mm: F64,
   // A telecentric lens has no perspective.
   is_telecentric: Bool,
+  // Everything in the image is moved this many pixels right and down.
+  shift: [F64; 2] = [0.0, 0.0],
 }
 
 pub data Camera {
@@ -35,6 +37,7 @@ pub fn Camera.aim(name: Str, extent: Extent, placement: Placement) -> Camera? {
 
   w_row = if placement.is_telecentric { vec3(0.0, 0.0, 0.0) } else { forward / sight.length() }
   middle = vec3(F64(extent.width) / 2.0, F64(extent.height) / 2.0, 1.0)
+    + vec3(placement.shift[0], placement.shift[1], 0.0)
   linear = Mat3 {
     x: right * placement.pixels_per_mm + w_row * middle.x,
     y: down * placement.pixels_per_mm + w_row * middle.y,

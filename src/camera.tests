@@ -41,7 +41,8 @@ fn nearest_pass(placement: Placement, x: Int, y: Int, shape: Ellipsoid) -> F64 {
   sight = placement.looks_at - placement.position
   right = sight.cross(placement.up).normalize_or_zero()
   upward = right.cross(sight).normalize_or_zero()
-  offset = right * (F64(x) + 0.5 - 35.0) + upward * (25.0 - F64(y) - 0.5)
+  offset = right * (F64(x) + 0.5 - 35.0 - placement.shift[0])
+    + upward * (25.0 + placement.shift[1] - F64(y) - 0.5)
   through = placement.looks_at + offset / placement.pixels_per_mm
   direction = if placement.is_telecentric { sight } else { through - placement.position }
   to_ball = shape.inverse() else panic("an ellipsoid has volume")
@@ -50,12 +51,17 @@ fn nearest_pass(placement: Placement, x: Int, y: Int, shape: Ellipsoid) -> F64 {
     .length()
 }
 
-test "a pixel is black if its ray hits the ellipsoid" (seed: u32, is_telecentric: Bool) {
+test "a pixel is black if its ray hits the ellipsoid" (
+  seed: u32,
+  is_telecentric: Bool,
+  moved: [i8; 2],
+) {
   var rng = random.new(seed)
   points = List.filled_by(5, _ => vec3(rng.float(), rng.float(), rng.float()))
   around = points.map(point => point * 2.0 - vec3(1.0, 1.0, 1.0))
   position = around[0].normalize_or_zero() * 7.0
-  placement = Placement { ..front, position, looks_at: around[1] * 0.5, is_telecentric }
+  shift = [F64(moved[0]) / 10.0, F64(moved[1]) / 10.0]
+  placement = Placement { ..front, position, looks_at: around[1] * 0.5, is_telecentric, shift }
   radii = points[2].times(vec3(2.0, 1.0, 0.3)) + vec3(0.02, 0.02, 0.02)
   turn = Quat.from_rotation_vector(around[3] * 3.0)
   shape = Affine.from_scale_rotation_translation(radii, turn, around[4] * 1.5)

@@ -4,7 +4,7 @@ import random
 import server/scenarios { CommandResult, read_file_bytes, run_command, write_file }
 import ./samples {
   any_pose, beetle_json, black_count, fly, fly_json, hovering, left_wing_folded, plain_score,
-  rig_of, speckled,
+  rig_of, speckled, with_fields,
 }
 
 const columns = "frame,x,y,z,yaw,pitch,roll,left_stroke,left_elevation,left_pitch,"
@@ -327,5 +327,36 @@ test "an input that can be read is never called unreadable, whatever is in it" (
     run = run_command(command)
     expect run.exit_code == 0
       or (run.exit_code == 1 and run.stderr.starts_with("wingpose: {file}: "))
+  })
+}
+
+const wide_rig = pinned_rig.replace(`"width": 20, "height": 8`, `"width": 26, "height": 10`)
+
+// Returns a PBM file for the wide rig, with these rows at a place in it and the rest white.
+fn wide_view(left: Size, top: Size, rows: [Str]) -> Text {
+  middle = rows.map(row => ("0".repeat(left) + row).pad_end(26, '0')).join("\n")
+  "P1 26 10 {"0".repeat(26 * top)}{middle}{"0".repeat(26 * (10 - top - rows.size))}"
+}
+
+test "fit and draw honor a rig's scales and shifts" with scenarios {
+  set_time_limit(120s)
+  (tips, wings) = ("0011001111110011", "1".repeat(18))
+  top = wide_view(6, 1, ["00000001111", tips, wings, wings, tips, "00000001111"])
+  side = wide_view(7, 2, ["0111", "11111", "11111", "11111", "11111", "0111"])
+  shifted = wide_rig
+    .replace(`"up": [1, 0, 0]`, `"up": [1, 0, 0], "shift": [2, -1]`)
+    .replace(`"up": [0, 0, 1]`, `"up": [0, 0, 1], "shift": [-3.5, 0.25]`)
+  with_pinned([(top, side)], () => {
+    write_file("rig.json", with_fields(shifted, `"body_scale": 1.5, "wing_scale": 0.8`))
+    expect run_command("fit rig.json masks")
+      == pinned_report(["0," + "0.000,".repeat(12) + "16,16"], [])
+    write_file("poses.csv", columns + "\n1,0,0,0,0,0,0,0,0,0,0,0,0\n")
+    expect run_command("draw rig.json poses.csv --out again") == CommandResult {}
+    expect read_file_bytes("again/top/1.pbm") == pbm.encode(pbm.decode(top))
+    expect read_file_bytes("again/side/1.pbm") == pbm.encode(pbm.decode(side))
+
+    write_file("rig.json", with_fields(wide_rig, `"wing_scale": 0`))
+    expect run_command("fit rig.json masks")
+      == refused(1, `rig.json: "wing_scale": must be from 0.1 to 10`)
   })
 }

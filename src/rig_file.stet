@@ -10,6 +10,7 @@ import ./rig { Rig }
 // These bounds are far beyond any real rig. They keep the geometry's products finite and nonzero.
 type Number = F64 where -1e6 <= it <= 1e6, "must be from -1000000 to 1000000"
 type Positive = F64 where 1e-6 <= it <= 1e6, "must be from 0.000001 to 1000000"
+type Scale = F64 where 0.1 <= it <= 10.0, "must be from 0.1 to 10"
 type Bound = Printed where -1_000_000 <= it <= 1_000_000
 
 type Interval = [Bound; 2] where it[0] <= it[1], "must have its lower end first"
@@ -17,7 +18,14 @@ type FolderName = Text where is_file_name(it), "must be a folder's name, with no
 type Shape = List<Piece> where it.size > 0, "must have an ellipsoid"
 type Cameras = List<CameraEntry> where it.size > 0, "must have a camera"
 
-data RigFile is Json { cameras: Cameras, body: Shape, wing: WingEntry, limits: LimitsEntry }
+data RigFile is Json {
+  cameras: Cameras,
+  body_scale: Scale = 1.0,
+  wing_scale: Scale = 1.0,
+  body: Shape,
+  wing: WingEntry,
+  limits: LimitsEntry,
+}
 
 data CameraEntry is Json {
   name: FolderName,
@@ -28,6 +36,7 @@ data CameraEntry is Json {
   looks_at: [Number; 3],
   up: [Number; 3],
   telecentric: Bool = false,
+  shift: [Number; 2] = [0.0, 0.0],
 }
 
 data Piece is Json { center: [Number; 3], radii: [Positive; 3] }
@@ -56,11 +65,7 @@ pub fn decode(text: [u8]) -> Rig {
   file = json.decode_strict<RigFile>(text) catch e { fail BadRig { reason: "{e}" } }
   rig = Rig {
     cameras: file.cameras.map(entry => entry.camera()),
-    insect: Insect {
-      body: file.body.map(piece => piece.ellipsoid()),
-      wing: file.wing.shape.map(piece => piece.ellipsoid()),
-      hinge: insect.hinge_at(point(file.wing.hinge), file.wing.stroke_plane),
-    },
+    insect: file.insect(),
     limits: file.limits.limits(),
   }
 
@@ -79,8 +84,31 @@ pub fn decode(text: [u8]) -> Rig {
 
 fn point(xyz: [Number; 3]) -> Point { vec3(xyz[0], xyz[1], xyz[2]) }
 
-fn Piece.ellipsoid(self) -> Ellipsoid {
-  insect.ellipsoid(point(@center), vec3(@radii[0], @radii[1], @radii[2]))
+fn RigFile.insect(self) -> Insect {
+  Insect {
+    body: @body.map(piece => piece.ellipsoid(@body_scale) else fail out_of_bounds("body_scale")),
+    wing: @wing.shape.map(
+      piece => piece.ellipsoid(@wing_scale) else fail out_of_bounds("wing_scale")
+    ),
+    hinge: insect.hinge_at(
+      scaled(@wing.hinge, @body_scale) else fail out_of_bounds("body_scale"),
+      @wing.stroke_plane,
+    ),
+  }
+}
+
+fn out_of_bounds(field: Str) -> BadRig {
+  BadRig { reason: "{field} takes a length beyond 1000000, or a radius below 0.000001" }
+}
+
+// These two return none if scaling makes a number that couldn't have been written.
+fn scaled(xyz: [Number; 3], scale: Scale) -> Point? {
+  vec3(try Number.of(xyz[0] * scale), try Number.of(xyz[1] * scale), try Number.of(xyz[2] * scale))
+}
+
+fn Piece.ellipsoid(self, scale: Scale) -> Ellipsoid? {
+  if @radii.any(radius => Positive.of(radius * scale) is none) { return none }
+  insect.ellipsoid(try scaled(@center, scale), vec3(@radii[0], @radii[1], @radii[2]) * scale)
 }
 
 fn CameraEntry.camera(self) -> Camera {
@@ -90,6 +118,7 @@ fn CameraEntry.camera(self) -> Camera {
     up: point(@up),
     pixels_per_mm: @pixels_per_mm,
     is_telecentric: @telecentric,
+    shift: [@shift[0], @shift[1]],
   }
 
   Camera.aim(@name, Extent { width: @width, height: @height }, placement)

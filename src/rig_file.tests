@@ -1,4 +1,5 @@
-import ./samples { fly_json }
+import ./evidence { usual_min_pixels }
+import ./samples { fly_json, with_fields }
 
 // Returns why the sample is refused after one edit.
 fn refusal(from: Str, to: Str) -> Text {
@@ -33,4 +34,46 @@ test "a camera has to see the whole insect" {
   expect refusal("[0, 1, 0]", "[0, 0, 1]").starts_with("camera top needs a line of sight")
   expect refusal("[0, 0, 150]", "[0, 0, 4]").ends_with("beside or behind camera top")
   expect refusal("[0, 0, 150]", `[0, 0, 4], "telecentric": true`) == "accepted"
+}
+
+test "a scale is from 0.1 to 10" {
+  field = each("body_scale", "wing_scale")
+  expect refusal(`"body"`, "\"{field}\": {each("0.1", "10")}, \"body\"") == "accepted"
+  expect refusal(`"body"`, "\"{field}\": {each("0", "0.099", "10.01", "-1")}, \"body\"")
+    == "\"{field}\": must be from 0.1 to 10"
+}
+
+test "a shift is two numbers" {
+  shift = each("[1]", "[1, 2, 3]", "[0, 1e7]", `["NaN", 0]`, "null")
+  expect refusal(`"up"`, `"shift": ` + shift + `, "up"`).contains("cameras[0].shift")
+}
+
+test "the body's scale takes the hinge along, and the wing's doesn't" {
+  written = decode(fly_json()).insect
+  insect = decode(with_fields(fly_json(), `"body_scale": 2, "wing_scale": 0.5`)).insect
+  expect insect.body
+    == written.body.map(piece => Ellipsoid { linear: piece.linear * 2.0, at: piece.at * 2.0 })
+  expect insect.wing
+    == written.wing.map(piece => Ellipsoid { linear: piece.linear * 0.5, at: piece.at * 0.5 })
+  expect insect.hinge.at == written.hinge.at * 2.0 and insect.hinge.linear == written.hinge.linear
+}
+
+test "the rules are for the scaled insect" {
+  expect usual_min_pixels(decode(fly_json())) == 27
+  expect usual_min_pixels(decode(with_fields(fly_json(), `"wing_scale": 2`))) == 108
+
+  (from, to, scale, reason) = each(
+    ("[0, 0, 150]", "[0, 0, 6]", `"wing_scale": 2`, "the limits let the insect get beside"),
+    ("1.2, 0.02]", "1.2, 1e-6]", `"wing_scale": 0.5`, "wing_scale takes a length"),
+    ("[0.27,", "[1e-6,", `"body_scale": 0.5`, "body_scale takes a length"),
+  )
+  expect refusal(from, to) == "accepted"
+  message = {
+    _ = decode(with_fields(fly_json().replace(from, to), scale))
+    "accepted"
+  } catch e {
+    e.reason
+  }
+
+  expect message.starts_with(reason)
 }

@@ -16,6 +16,9 @@ pub fn fly_json() -> Text {
     .replace(`"pixels_per_mm": 40`, `"pixels_per_mm": 14`)
 }
 
+// Adds fields at the top level of a rig.
+pub fn with_fields(rig: Str, fields: Str) -> Text { rig.replace(`"body":`, fields + `, "body":`) }
+
 pub fn rig_of(text: Str) -> Rig {
   rig_file.decode(text) catch e { panic("{e.reason}") }
 }
