@@ -1,4 +1,5 @@
-// Reads a rig from JSON, and refuses one that couldn't be drawn. README.md describes the format.
+// Reads and writes a rig as JSON, and refuses one that couldn't be drawn. README.md describes the
+// format.
 import json { Json }
 import vectors { vec3 }
 import ./camera { Camera, Placement }
@@ -18,7 +19,8 @@ type FolderName = Text where is_file_name(it), "must be a folder's name, with no
 type Shape = List<Piece> where it.size > 0, "must have an ellipsoid"
 type Cameras = List<CameraEntry> where it.size > 0, "must have a camera"
 
-data RigFile is Json {
+// A rig as it's written.
+pub data RigFile is Json {
   cameras: Cameras,
   body_scale: Scale = 1.0,
   wing_scale: Scale = 1.0,
@@ -27,7 +29,7 @@ data RigFile is Json {
   limits: LimitsEntry,
 }
 
-data CameraEntry is Json {
+pub data CameraEntry {
   name: FolderName,
   width: Side,
   height: Side,
@@ -35,15 +37,18 @@ data CameraEntry is Json {
   position: [Number; 3],
   looks_at: [Number; 3],
   up: [Number; 3],
-  telecentric: Bool = false,
+  // This is optional so that it's only written back if it was there.
+  telecentric: Bool?,
   shift: [Number; 2] = [0.0, 0.0],
 }
 
-data Piece is Json { center: [Number; 3], radii: [Positive; 3] }
+CameraEntry is Json { null_is_none = false }
 
-data WingEntry is Json { hinge: [Number; 3], stroke_plane: Number, shape: Shape }
+pub data Piece is Json { center: [Number; 3], radii: [Positive; 3] }
 
-data LimitsEntry is Json {
+pub data WingEntry is Json { hinge: [Number; 3], stroke_plane: Number, shape: Shape }
+
+pub data LimitsEntry is Json {
   x: Interval,
   y: Interval,
   z: Interval,
@@ -61,12 +66,51 @@ pub fn is_file_name(name: Str) -> Bool {
 
 pub data BadRig { reason: Text }
 
-pub fn decode(text: [u8]) -> Rig {
-  file = json.decode_strict<RigFile>(text) catch e { fail BadRig { reason: "{e}" } }
+pub fn parse(text: [u8]) -> RigFile {
+  json.decode_strict<RigFile>(text) catch e { fail BadRig { reason: "{e}" } }
+}
+
+pub fn decode(text: [u8]) -> Rig { parse(text).rig() }
+
+// Lays a rig out for editing, with a line for each field.
+pub fn RigFile.text(self) -> Text {
+  claim parse(result) returns read_back and identical(read_back, self)
+
+  compact = json.encode(self)
+  text = with_numbers_in_rows(json.pretty(compact))
+
+  // JSON is compared, and not values, since `==` takes -0 for 0.
+  written = parse(text) catch e { panic("a rig can't be read back: {e.reason}") }
+  if json.try_decode<RigFile>(compact) is none or json.encode(written) != compact {
+    panic("a rig changed as it was written")
+  }
+
+  text
+}
+
+// Puts each list of numbers on one line.
+fn with_numbers_in_rows(pretty: Str) -> Text {
+  var text = "", follows_number = false
+  for line in pretty.lines() {
+    item = line.trim_start()
+    is_number = item.get(0) is some('-' | '0'..='9')
+    if is_number or follows_number {
+      text += if is_number and follows_number { " {item}" } else { "{item}" }
+    } else {
+      text += if text.is_empty() { "{line}" } else { "\n{line}" }
+    }
+
+    follows_number = is_number
+  }
+
+  text + "\n"
+}
+
+pub fn RigFile.rig(self) -> Rig {
   rig = Rig {
-    cameras: file.cameras.map(entry => entry.camera()),
-    insect: file.insect(),
-    limits: file.limits.limits(),
+    cameras: @cameras.map(entry => entry.camera()),
+    insect: @insect(),
+    limits: @limits.limits(),
   }
 
   for camera in rig.cameras {
@@ -117,7 +161,7 @@ fn CameraEntry.camera(self) -> Camera {
     looks_at: point(@looks_at),
     up: point(@up),
     pixels_per_mm: @pixels_per_mm,
-    is_telecentric: @telecentric,
+    is_telecentric: @telecentric else false,
     shift: [@shift[0], @shift[1]],
   }
 

@@ -77,3 +77,19 @@ test "the rules are for the scaled insect" {
 
   expect message.starts_with(reason)
 }
+
+test "a rig is written with its numbers side by side, and with its scales and shifts" {
+  text = parse(fly_json().replace(`"name": "top"`, `"name": "top", "telecentric": false`)).text()
+  expect text.starts_with("\{\n  \"cameras\": [\n    \{\n      \"name\": \"front\",\n")
+  expect text.contains("\n  \"body_scale\": 1,\n  \"wing_scale\": 1,\n")
+  expect text.contains("\n    \"hinge\": [0.05, 0.33, 0.28],\n")
+  expect text.count(`"shift": [0, 0]`) == 3 and text.count("telecentric") == 1
+  expect text.ends_with("]\n  }\n}\n")
+}
+
+test "a rig is read back as it was written" (name: FolderName, shift: [Number; 2], scale: Scale) {
+  var file = parse(fly_json())
+  file.cameras = file.cameras.map(entry => CameraEntry { ..entry, name, shift })
+  file.wing_scale = scale
+  expect parse(file.text()) == file
+}
