@@ -1,0 +1,43 @@
+import ./samples { fly_json, with_fields }
+
+fn leeway_of(text: Str, max_shift: MaxShift) -> Leeway {
+  Leeway { file: rig_file.parse(text), max_shift }
+}
+
+// Returns the numbers that the dials stand for, after each one is turned toward the same value.
+fn turned_to(leeway: Leeway, value: F64) -> List<F64> {
+  new = leeway.adjusted(List.filled(11, value))
+  Leeway { ..leeway, file: new }.dials().map(dial => dial.given)
+}
+
+const shifted = fly_json().replace(`"up": [0, 1, 0]`, `"up": [0, 1, 0], "shift": [2, -1.23456]`)
+
+test "each number stops at the end of its range, and the hinge's doesn't grow with the scale" {
+  leeway = leeway_of(with_fields(shifted, `"body_scale": 2`), 20)
+  expect turned_to(leeway, 1e9)
+    == [2.5, 1.25, 0.2375, 0.5175, 0.4675, 20.0, 20.0, 20.0, 20.0, 22.0, 18.76]
+  expect turned_to(leeway, -1e9)[..2] == [1.6, 0.8]
+  expect turned_to(leeway, -1e9)[5..] == [-20.0, -20.0, -20.0, -20.0, -18.0, -21.23]
+}
+
+test "no number goes beyond what a rig may have" {
+  leeway = leeway_of(with_fields(shifted, `"body_scale": 9, "wing_scale": 0.11`), Int.max_value())
+  expect turned_to(leeway, 1e9)[0] == 10.0 and turned_to(leeway, -1e9)[1] == 0.1
+  expect turned_to(leeway, 1e9)[5] == 1e6
+}
+
+test "a max shift of 0 keeps the cameras still" (value: F64) {
+  expect turned_to(leeway_of(shifted, 0), value)[5..] == [0.0, 0.0, 0.0, 0.0, 2.0, -1.23456]
+}
+
+test "the given values are kept to their last digit" {
+  leeway = leeway_of(with_fields(shifted, `"wing_scale": 1.0123456789`), 20)
+  expect leeway.adjusted(leeway.dials().map(dial => dial.given)) == leeway.file
+}
+
+test "each dial turns its own number" {
+  values = [1.1, 0.93, 0.1, 0.2, 0.3, 1.0, 2.0, 3.0, 4.0, 5.0, 6.0]
+  new = leeway_of(shifted, 20).adjusted(values.map(value => value + 1e-6))
+  expect (new.body_scale, new.wing_scale) == (1.1, 0.93) and new.wing.hinge == [0.1, 0.2, 0.3]
+  expect new.cameras.map(camera => camera.shift) == [[1.0, 2.0], [3.0, 4.0], [5.0, 6.0]]
+}
