@@ -1,4 +1,5 @@
 // What calibrating may change in a rig, and how far.
+import ./rig { Rig }
 import ./rig_file { CameraEntry, RigFile, WingEntry }
 
 pub type MaxShift = Int where it >= 0
@@ -76,6 +77,14 @@ pub fn Leeway.dials(self) -> List<Dial> {
   [scale_dial(@file.body_scale), scale_dial(@file.wing_scale)]
     + List.filled_by(3, axis => @hinge_dial(axis))
     + @file.cameras.flat_map(camera => camera.shift.map(given => @shift_dial(given)))
+}
+
+// Returns roughly how far each dial turns to move an outline by the insect's reach.
+pub fn Leeway.strides(self, rig: Rig) -> List<F64> {
+  reach = rig.insect.reach()
+  [@file.body_scale, @file.wing_scale]
+    + List.filled(3, reach / @file.body_scale)
+    + rig.cameras.flat_map(camera => List.filled(2, reach * camera.pixels_per_mm))
 }
 
 // Returns the rig with each dial as near to its value as it may be.

@@ -1,0 +1,150 @@
+// Turns a rig's dials until it draws some frames' poses more like their silhouettes. It only
+// proposes values: calibrate.stet decides by `fit`'s own scores whether they're better.
+import random { Rng }
+import ./batch { Batch }
+import ./leeway { Dial, Leeway, first_shift }
+import ./mask { Mask }
+import ./pose { Part, Pose }
+import ./rig { Rig }
+import ./score { Scorer }
+
+// A frame, and the pose that the insect seems to have in it.
+pub data Sighting { silhouettes: [Mask], pose: Pose }
+
+type Frame { scorer: Scorer, pose: Pose, scores: List<Int> = [] }
+
+fn Frame.score_with(edit self, rig: Rig) -> Int {
+  var batch = Batch(rig, @pose, Part.all)
+  batch.project(rig)
+  @scorer.count_to_the_end(batch.views, 0, Int.max_value()) else panic("no score is that high")
+}
+
+// A value for each dial, and the total score that they give the frames' poses.
+data Trial { values: List<F64>, total: Int }
+
+// How widely and how long each kind of search goes. Its trials are scattered so that they move an
+// outline by up to a share of the insect's reach.
+table Pass | share: F64 | scattered: Size | population: Size | generations: Size {
+  camera   | 0.5        | 200             | 12               | 10
+  wide     | 0.25       | 200             | 32               | 40
+}
+
+type Tuner {
+  leeway: read Leeway,
+  dials: List<Dial>,
+  frames: List<Frame>,
+  rng: Rng,
+  values: List<F64>,
+}
+
+// Returns values for the dials that do at least as well as `start`, which has to make a valid rig.
+pub fn tune(leeway: Leeway, start: [F64], sightings: [Sighting]) -> List<F64> {
+  var tuner = Tuner {
+    leeway,
+    dials: leeway.dials(),
+    frames: sightings.map(seen => Frame { scorer: Scorer(seen.silhouettes), pose: seen.pose }),
+    rng: random.new(1),
+    values: start,
+  }
+
+  all = List.filled_by(start.size, i => i)
+  for shift in all[first_shift..].chunks(2) { _ = tuner.improve(shift, :camera) }
+  _ = tuner.improve(all, :wide)
+  tuner.undo_idle_turns()
+  tuner.values
+}
+
+fn Tuner.rig(self) -> Rig {
+  @leeway.adjusted(@values).rig() catch _ { panic("only a valid rig is kept") }
+}
+
+// Scores each list of values. One that makes a rig that `fit` would refuse has the worst total.
+fn Tuner.judge(edit self, proposals: [List<F64>]) -> List<Trial> {
+  rigs: List<Rig?> = proposals.map(values => some(@leeway.adjusted(values).rig()) catch _ { none })
+  @frames.parallel_each((_, edit frame) => {
+    frame.scores.clear()
+    for proposed in rigs {
+      frame.scores.push(if proposed is some(rig) { frame.score_with(rig) } else { 0 })
+    }
+  })
+
+  List.filled_by(proposals.size, i => Trial {
+    values: proposals[i],
+    total: if rigs[i] is none { Int.max_value() } else { @frames.sum(frame => frame.scores[i]) },
+  })
+}
+
+// Searches some of the dials as search.stet does a pose's axes, and returns the best total. The
+// values are only changed for a lower one.
+fn Tuner.improve(edit self, moving: [Int], pass: Pass) -> Int {
+  strides = @leeway.strides(@rig())
+  var proposals: List<List<F64>> = [@values]
+  for _ in 0..pass.scattered {
+    var values = copy @values
+    for i in moving {
+      values[i] = near(values[i], pass.share * strides[i], @dials[i], edit @rng)
+    }
+
+    proposals.push(values)
+  }
+
+  var population = @judge(proposals)
+  before = population[0].total
+  population.sort_by(member => member.total)
+  population.truncate(pass.population)
+  for _ in 0..pass.generations {
+    children = population.map(parent => child(parent, population, moving, @dials, edit @rng))
+
+    // A tie goes to the child, so that the population can cross ground where no pixel changes.
+    for i, judged in @judge(children) {
+      if judged.total <= population[i].total { population[i] = judged }
+    }
+
+    population.sort_by(member => member.total)
+  }
+
+  if population[0].total < before { @values = population[0].values }
+  population[0].total
+}
+
+// Picks evenly among a dial's values that are within `spread` of `center`.
+fn near(center: F64, spread: F64, dial: Dial, edit rng: Rng) -> F64 {
+  (low, high) = (max(center - spread, dial.low), min(center + spread, dial.high))
+  dial.nearest(low + (high - low) * rng.float())
+}
+
+// A child takes this share of its values from the mutation, and the rest from its parent.
+const crossover = 0.9
+
+// Steps toward one of the leaders, and also by the difference between two members.
+fn child(
+  parent: Trial,
+  population: [Trial],
+  moving: [Int],
+  dials: [Dial],
+  edit rng: Rng,
+) -> List<F64> {
+  leader = population[rng.below(population.size.ceil_div(4))].values
+  from = population[rng.below(population.size)].values
+  to = population[rng.below(population.size)].values
+  weight = 0.4 + 0.6 * rng.float()
+  var values = copy parent.values
+  for i in moving {
+    if rng.chance(crossover) {
+      values[i] = dials[i].nearest(values[i] + weight * (leader[i] - values[i] + to[i] - from[i]))
+    }
+  }
+
+  values
+}
+
+// A dial that the frames say nothing of, such as a hidden wing's, drifts as the others are
+// searched. This gives it back its given value.
+fn Tuner.undo_idle_turns(edit self) {
+  for i in 0..@dials.size {
+    var undone = copy @values
+    undone[i] = @dials[i].given
+    judged = @judge([copy @values, undone])
+    if judged[1].total <= judged[0].total { @values = undone }
+  }
+}
