@@ -17,6 +17,11 @@ pub type Attempts = Int where it >= 1
 
 pub data Settings { attempts: Attempts, min_pixels: MinPixels, keeps_poor_fits: Bool = false }
 
+// The default for `min_pixels` depends on the rig.
+pub fn Settings.of(rig: Rig, attempts: Attempts, min_pixels: MinPixels?) -> Settings {
+  Settings { attempts, min_pixels: min_pixels else evidence.usual_min_pixels(rig) }
+}
+
 pub data Fit {
   pose: Pose,
   score: Int,

@@ -73,6 +73,10 @@ fn Leeway.shift_dial(self, given: F64) -> Dial { dial_around(given, F64(@max_shi
 const first_hinge = 2
 pub const first_shift = 5
 
+pub fn values_of(file: RigFile) -> List<F64> {
+  Leeway { file, max_shift: 0 }.dials().map(dial => dial.given)
+}
+
 pub fn Leeway.dials(self) -> List<Dial> {
   [scale_dial(@file.body_scale), scale_dial(@file.wing_scale)]
     + List.filled_by(3, axis => @hinge_dial(axis))

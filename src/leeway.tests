@@ -6,8 +6,7 @@ fn leeway_of(text: Str, max_shift: MaxShift) -> Leeway {
 
 // Returns the numbers that the dials stand for, after each one is turned toward the same value.
 fn turned_to(leeway: Leeway, value: F64) -> List<F64> {
-  new = leeway.adjusted(List.filled(11, value))
-  Leeway { ..leeway, file: new }.dials().map(dial => dial.given)
+  values_of(leeway.adjusted(List.filled(11, value)))
 }
 
 const shifted = fly_json().replace(`"up": [0, 1, 0]`, `"up": [0, 1, 0], "shift": [2, -1.23456]`)
@@ -32,7 +31,7 @@ test "a max shift of 0 keeps the cameras still" (value: F64) {
 
 test "the given values are kept to their last digit" {
   leeway = leeway_of(with_fields(shifted, `"wing_scale": 1.0123456789`), 20)
-  expect leeway.adjusted(leeway.dials().map(dial => dial.given)) == leeway.file
+  expect leeway.adjusted(values_of(leeway.file)) == leeway.file
 }
 
 test "each dial turns its own number" {

@@ -126,8 +126,7 @@ fn print_fit(rig: Rig, frame: Str, found: Fit) {
 // Fits frames on all cores, and prints each one's row as soon as those before it are done.
 fn fit_frames(rig: Rig, masks: Path, options: FitOptions) {
   settings = Settings {
-    attempts: options.attempts,
-    min_pixels: options.min_pixels else evidence.usual_min_pixels(rig),
+    ..Settings.of(rig, options.attempts, options.min_pixels),
     keeps_poor_fits: options.keep_poor_fits,
   }
 

@@ -1,12 +1,12 @@
 import ./evidence { score_of }
+import ./leeway { values_of }
 import ./samples { fly_json, hovering, rig_of, with_fields }
 import ./rig_file
 
 fn leeway_of(text: Str) -> Leeway { Leeway { file: rig_file.parse(text), max_shift: 20 } }
 
 fn tuned(leeway: Leeway, silhouettes: [Mask], pose: Pose) -> rig_file.RigFile {
-  given = leeway.dials().map(dial => dial.given)
-  leeway.adjusted(tune(leeway, given, [Sighting { silhouettes, pose }]))
+  leeway.adjusted(tune(leeway, values_of(leeway.file), [Sighting { silhouettes, pose }]))
 }
 
 test "a frame's score is that of the plain drawing" (seed: u32) {

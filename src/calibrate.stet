@@ -1,0 +1,90 @@
+// Looks for the rig with the lowest total score on a sample of frames. tune.stet proposes rigs, and
+// one is only kept if `fit` itself gives it a lower total.
+import parallel
+import ./evidence { MinPixels }
+import ./fit { Attempts, Fit, Settings }
+import ./leeway { Leeway, values_of }
+import ./mask { Mask }
+import ./rig_file { RigFile }
+import ./tune { Sighting, tune }
+
+pub type SampleSize = Int where it >= 1
+
+// Returns the frames that are in the sample, which is spread evenly from the first one on.
+pub fn sample_of(frames: [Text], size: SampleSize) -> List<Text> {
+  claim if frames.size <= size { result == frames }
+  claim if frames.size > size {
+    result.size == size and every k in 0..size { result[k] == frames[k * frames.size / size] }
+  }
+
+  if frames.size <= size { return frames }
+  List.filled_by(size, k => frames[k * frames.size / size])
+}
+
+// Each frame of the sample has a silhouette for each camera.
+pub type Sample = [List<Mask>]
+
+// The options of `fit` that calibrating has too.
+pub data Fitting { attempts: Attempts, min_pixels: MinPixels? }
+
+// A rig, and what `fit` makes of each frame with it.
+pub data Judged { file: RigFile, fits: List<Fit> }
+
+pub fn Judged.total(self) -> Int { @fits.sum(found => found.score) }
+
+// Says that `fit` accepts the rig, and gives just these answers with it.
+pub spec fn Judged.is_exact(self, sample: Sample, fitting: Fitting) -> Bool {
+  @file.rig() returns rig and @fits.size == sample.size and every i, silhouettes in sample {
+    identical(
+      @fits[i],
+      fit.fit(rig, silhouettes, Settings.of(rig, fitting.attempts, fitting.min_pixels)),
+    )
+  }
+}
+
+fn judge(file: RigFile, sample: Sample, fitting: Fitting) -> Judged {
+  claim identical(result.file, file) and result.is_exact(sample, fitting)
+
+  rig = file.rig() catch _ { panic("only a valid rig is judged") }
+  settings = Settings.of(rig, fitting.attempts, fitting.min_pixels)
+  Judged { file, fits: parallel.map(sample, silhouettes => fit.fit(rig, silhouettes, settings)) }
+}
+
+pub data Calibration { before: Judged, after: Judged }
+
+// Each round tunes the rig to the poses that were fitted in the last.
+const max_rounds = 4
+
+// The leeway's own rig has to be valid.
+pub fn calibrate(leeway: Leeway, sample: Sample, fitting: Fitting) -> Calibration uses nothing {
+  claim identical(result.before.file, leeway.file)
+  claim result.before.is_exact(sample, fitting) and result.after.is_exact(sample, fitting)
+
+  // It never makes things worse, and changes nothing unless that makes them better.
+  claim result.after.total() < result.before.total() or identical(result.after, result.before)
+  claim leeway.allows(result.after.file)
+
+  before = judge(leeway.file, sample, fitting)
+  var best = before
+  for _ in 0..max_rounds {
+    file = leeway.adjusted(tune(leeway, values_of(best.file), sightings(best, sample)))
+    if file == best.file { break }
+    found = judge(file, sample, fitting)
+    if found.total() >= best.total() { break }
+    best = found
+  }
+
+  Calibration { before, after: best }
+}
+
+// An empty frame or a poor fit has the same score with any rig near this one, so it's left out.
+fn sightings(judged: Judged, sample: Sample) -> List<Sighting> {
+  var seen = List<Sighting>()
+  for i, found in judged.fits {
+    if found.pose.has(:body) {
+      seen.push(Sighting { silhouettes: sample[i], pose: found.pose })
+    }
+  }
+
+  seen
+}
