@@ -3,26 +3,31 @@ import cli
 import cores
 import io
 import system
+import ./calibrate { Fitting, SampleSize, sample_of }
 import ./camera { Camera }
 import ./evidence { MinPixels }
 import ./fit { Attempts, Fit, Settings }
+import ./leeway { Leeway, MaxShift }
 import ./mask { Mask }
 import ./pbm
 import ./picture { picture }
 import ./pose_table
 import ./rig { Rig }
-import ./rig_file
+import ./rig_file { RigFile }
 
 // Recovers an insect's wing angles from its silhouettes.
 data Options { command: Command }
 
 type Command =
-  | fit(rig: cli.File, masks: cli.File, FitOptions)    // print the best pose found for each frame
+  | fit(rig: cli.File, masks: cli.File, FitOptions)  // print the best pose found for each frame
   | draw(rig: cli.File, poses: cli.File, DrawOptions)  // draw the silhouettes of a table of poses
+  | calibrate(rig: cli.File, masks: cli.File, CalibrateOptions)  // adjust a rig to suit the masks
+
+const usual_attempts = 8
 
 data FitOptions {
   pictures: cli.File?,  // save FRAME.png in this folder, to show what each pose leaves unexplained
-  attempts: Attempts = 8,  // how many times to start each frame's search afresh
+  attempts: Attempts = usual_attempts,  // how many times to start each frame's search afresh
   min_pixels: MinPixels?,  // a wing that explains fewer pixels is unknown (default: a tenth of it)
   keep_poor_fits: Bool,  // report a pose even if a camera contradicts it, to help set up a rig
   no_abandon: Bool,  // count every trial to the end, which is slower and gives the same answers
@@ -30,6 +35,14 @@ data FitOptions {
 
 data DrawOptions {
   out: cli.File,  // the folder for the masks, which are saved as CAMERA/FRAME.pbm
+}
+
+data CalibrateOptions {
+  out: cli.File,                        // the file for the new rig, which may be RIG itself
+  frames: SampleSize = 16,              // how many frames to use, spread evenly over the footage
+  max_shift: MaxShift = 20,             // how far a camera's shift may change, each way
+  attempts: Attempts = usual_attempts,  // as for fit
+  min_pixels: MinPixels?,               // as for fit
 }
 
 Options is cli.Cli { command as "COMMAND" }
@@ -40,14 +53,25 @@ FitOptions is cli.Cli {
 
 DrawOptions is cli.Cli { out as "--out MASKS" }
 
+CalibrateOptions is cli.Cli {
+  out as "--out NEW",
+  frames as "--frames N",
+  max_shift as "--max-shift PIXELS",
+  attempts as "--attempts N",
+  min_pixels as "--min-pixels N"
+}
+
 // An input was read, but isn't what it should be.
 data BadInput { message: Text }
 
 fn bad_input(file: Path, reason: Str) -> BadInput { BadInput { message: "{file}: {reason}" } }
 
-fn read_rig(file: Path) -> Rig {
+// Returns the rig as it's written, and as it's drawn.
+fn read_rig(file: Path) -> (RigFile, Rig) {
   text = io.read(file)
-  rig_file.decode(text) catch e { fail bad_input(file, e.reason) }
+  written = rig_file.parse(text) catch e { fail bad_input(file, e.reason) }
+  rig = written.rig() catch e { fail bad_input(file, e.reason) }
+  (written, rig)
 }
 
 // Returns the frames' names, shortest first, so that 9 comes before 10.
@@ -90,6 +114,10 @@ fn read_mask(file: Path, camera: Camera) -> Mask {
   mask
 }
 
+fn read_frame(rig: Rig, masks: Path, frame: Str) -> List<Mask> {
+  rig.cameras.map(camera => read_mask(mask_file(masks, camera, frame), camera))
+}
+
 fn fit_frame(
   rig: Rig,
   masks: Path,
@@ -107,7 +135,7 @@ fn fit_frame(
   // Nor is it fitted after a mask turned out to be missing or damaged.
   claim before fit.fit(_, _, _, _) { io.read never failed and pbm.decode never failed }
 
-  silhouettes = rig.cameras.map(camera => read_mask(mask_file(masks, camera, frame), camera))
+  silhouettes = read_frame(rig, masks, frame)
   found = fit.fit(rig, silhouettes, settings, abandons_early)
   if pictures is some(folder) {
     io.save("{folder}/{frame}.png", picture(rig, silhouettes, found.pose), durable: false)
@@ -154,10 +182,38 @@ fn draw(rig: Rig, poses: Path, out: Path) {
   }
 }
 
+fn calibrate_rig(file: Path, masks: Path, options: CalibrateOptions) {
+  (written, rig) = read_rig(file)
+  frames = sample_of(list_frames(rig, masks), options.frames)
+  sample = frames.map(frame => read_frame(rig, masks, frame))
+  leeway = Leeway { file: written, max_shift: options.max_shift }
+  fitting = Fitting { attempts: options.attempts, min_pixels: options.min_pixels }
+  found = calibrate.calibrate(leeway, sample, fitting)
+  if not found.after.fits.any(fitted => fitted.pose.has(:body)) {
+    fail bad_input(masks, "no frame shows an insect")
+  }
+
+  table = pose_table.comparison(frames, found.before.fits, found.after.fits)
+  save_and_print(options.out.path(), found.after.file.text(), table)
+}
+
+// Does both or neither. Printing can't be undone, so it comes last.
+fn save_and_print(file: Path, contents: Str, output: Str) {
+  kind = io.stat(file)?.kind
+  replaced = if kind is some(:file) { some(io.read(file)) } else { none }
+  io.save(file, contents)
+  io.write_stdout(output) catch e {
+    if replaced is some(bytes) { io.save(file, bytes) }
+    if kind is none { io.remove(file) }
+    fail e
+  }
+}
+
 fn run(command: Command) {
   match command {
-    :fit(rig, masks, options) => fit_frames(read_rig(rig.path()), masks.path(), options)
-    :draw(rig, poses, options) => draw(read_rig(rig.path()), poses.path(), options.out.path())
+    :fit(rig, masks, options) => fit_frames(read_rig(rig.path()).1, masks.path(), options)
+    :draw(rig, poses, options) => draw(read_rig(rig.path()).1, poses.path(), options.out.path())
+    :calibrate(rig, masks, options) => calibrate_rig(rig.path(), masks.path(), options)
   }
 }
 

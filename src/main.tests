@@ -1,7 +1,7 @@
 // These tests run the real main on a simulated machine.
 import csv
 import random
-import server/scenarios { CommandResult, read_file_bytes, run_command, write_file }
+import server/scenarios { CommandResult, read_file, read_file_bytes, run_command, write_file }
 import ./samples {
   any_pose, beetle_json, black_count, fly, fly_json, hovering, left_wing_folded, plain_score,
   rig_of, speckled, with_fields,
@@ -358,5 +358,117 @@ test "fit and draw honor a rig's scales and shifts" with scenarios {
     write_file("rig.json", with_fields(wide_rig, `"wing_scale": 0`))
     expect run_command("fit rig.json masks")
       == refused(1, `rig.json: "wing_scale": must be from 0.1 to 10`)
+  })
+}
+
+const wing_tips = "01111110011001111110"
+const ball = ["0110", "1111", "1111", "0110"]
+const wide_top = wide_view(3, 3, [wing_tips, full, full, wing_tips])
+const wide_side = wide_view(11, 3, ball)
+const wide_white = wide_view(0, 0, [])
+const wide_black = "P1 26 10 " + "1".repeat(260)
+
+// The top view is 2 pixels to the right, and the side view is 1 pixel up.
+const knocked = (wide_view(5, 3, [wing_tips, full, full, wing_tips]), wide_view(11, 2, ball))
+
+// Each frame is its top and side views, and they're numbered from `first`.
+fn with_wide(frames: [(Str, Str)], scene: fn(), first: Int = 1) {
+  with_tool(() => {
+    write_file("rig.json", wide_rig)
+    for i, views in frames {
+      write_file("masks/top/{first + i}.pbm", views.0)
+      write_file("masks/side/{first + i}.pbm", views.1)
+    }
+
+    scene()
+  })
+}
+
+const calibrating = "calibrate rig.json masks --out new.json"
+
+fn compared(rows: [Str]) -> CommandResult {
+  CommandResult { stdout: "frame,before,after\n{rows.join("\n")}\n" }
+}
+
+fn saved_rig(file: Str) -> RigFile { rig_file.parse(read_file(file) else panic("it was saved")) }
+
+test "calibrate reads only its sample, and keeps a rig that it can't better" with scenarios {
+  set_time_limit(120s)
+
+  // The frames from 7 to 13 have 0 to 6 specks, and the top view of frame 8 is damaged.
+  sides = List.filled_by(7, i => {
+    last_row = "1".repeat(max(i - 3, 0)).pad_end(23, '0') + "1".repeat(min(i, 3)).pad_start(3, '0')
+    wide_side[..wide_side.size - 26] + last_row
+  })
+
+  frames =
+    List.filled_by(7, i => (if i == 1 { "P1 26 10 000" } else { wide_top[..] }, sides[i][..]))
+  with_wide(frames, first: 7, scene: () => {
+    expect run_command("{calibrating} --frames 3") == compared(["7,0,0", "9,2,2", "11,4,4"])
+    expect saved_rig("new.json") == saved_rig("rig.json")
+  })
+}
+
+test "calibrate finds knocked cameras, and may replace its own rig" with scenarios {
+  set_time_limit(120s)
+  with_wide([(knocked.0, knocked.1)], () => {
+    write_file("new.json", "an older file")
+    expect run_command(calibrating) == compared(["1,40,0"])
+    expect run_command("fit new.json masks").stdout.contains("\n1,0,")
+    found = read_file("new.json")
+    expect run_command("calibrate new.json masks --out new.json") == compared(["1,0,0"])
+    expect read_file("new.json") == found
+  })
+}
+
+test "an empty frame and a poor fit don't spoil a calibration" with scenarios {
+  set_time_limit(120s)
+  (tips, span) = ("0111111001111001111110", "1111111101111011111111")
+  (top, side) =
+    (wide_view(2, 3, [tips, span, span, tips]), wide_view(11, 3, List.filled(4, "1111")))
+  with_wide([(wide_white, wide_white), (top, side), (wide_black, side)], () => {
+    expect run_command("{calibrating} --max-shift 0") == compared(["1,0,0", "2,24,0", "3,276,276"])
+    expect saved_rig("new.json").cameras == saved_rig("rig.json").cameras
+  })
+}
+
+test "a calibration that fails leaves its file alone, and prints nothing" with scenarios {
+  set_time_limit(120s)
+  (first, second, message) = each(
+    ((wide_white, wide_white), wide_white, "masks: no frame shows an insect"),
+    ((wide_top, wide_black), wide_black, "masks: no frame shows an insect"),
+    (
+      (wide_top, wide_side),
+      "P1 2 2 00 00",
+      "masks/side/2.pbm: it's 2 by 2, but its camera is 26 by 10",
+    ),
+  )
+  with_wide([(first.0, first.1), (first.0, second)], () => {
+    write_file("new.json", "an older file")
+    expect run_command(calibrating) == refused(1, message)
+    expect read_file("new.json") == "an older file"
+  })
+}
+
+test "calibrate prints nothing if it can't save" with scenarios {
+  set_time_limit(120s)
+  with_wide([(wide_top, wide_side)], () => {
+    expect run_command("calibrate rig.json masks --out nowhere/new.json --attempts 1")
+      == refused(2, "nowhere/new.json: no such file or folder")
+  })
+}
+
+test "calibrate refuses a frame that a camera lacks, even outside the sample" with scenarios {
+  with_wide([(wide_top, wide_side)], () => {
+    write_file("masks/top/2.pbm", wide_top)
+    expect run_command("{calibrating} --frames 1")
+      == refused(1, "masks: camera side has no mask for frame 2")
+  })
+}
+
+test "calibrate refuses an option that's out of range" with scenarios {
+  option = each("--frames 0", "--max-shift -1", "--max-shift 1.5", "--attempts 0", "--min-pixels 0")
+  with_wide([(wide_top, wide_side)], () => {
+    expect run_command("{calibrating} {option}").exit_code == 2
   })
 }

@@ -22,6 +22,13 @@ pub fn report_row(frame: Str, fit: Fit) -> Text {
   )
 }
 
+// Returns each frame's score with a rig before it was calibrated, and after.
+pub fn comparison(frames: [Text], before: [Fit], after: [Fit]) -> Text {
+  var text = line(["frame", "before", "after"])
+  for i, frame in frames { text += line(["{frame}", "{before[i].score}", "{after[i].score}"]) }
+  text
+}
+
 fn value_text(pose: Pose, axis: Axis) -> Text {
   // An unknown part is never given a number, and a number is exactly the one that was scored.
   claim pose.has(axis.part) or result == unknown
