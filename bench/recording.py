@@ -1,9 +1,11 @@
 # Makes the recording that the program is tuned on: ten wingbeats of a fly in free flight.
 #
-#     python3 bench/recording.py PROGRAM FOLDER [FRAMES]
+#     python3 bench/recording.py PROGRAM FOLDER [FRAMES [knocked]]
 #     time PROGRAM fit FOLDER/rig.json FOLDER/masks --pictures FOLDER/pictures
 #
 # The filmed fly is 4% larger than its model and has six legs, and each mask has 300 specks.
+# With `knocked`, its body is 10% larger, its wings are 7% smaller and its hinge is 0.12 mm off, and
+# two cameras are off by 6 pixels each way.
 import json
 import os
 import random
@@ -13,6 +15,7 @@ from math import cos, pi, radians, sin, tanh
 
 WIDTH, HEIGHT, PIXELS_PER_MM = 1024, 768, 80
 FRAMES_PER_BEAT = 36
+SHIFTS = {"front": (6, -6), "side": (0, 0), "top": (-6, 6)}
 HEADER = b"P4\n%d %d\n" % (WIDTH, HEIGHT)
 COLUMNS = (
     "frame,x,y,z,yaw,pitch,roll,left_stroke,left_elevation,left_pitch,"
@@ -49,7 +52,8 @@ def in_image(camera, point):
     x, y, z = point
     right, up, nearer = {"front": (y, z, x), "side": (x, z, -y), "top": (x, y, z)}[camera]
     scale = PIXELS_PER_MM * 150 / (150 - nearer)
-    return WIDTH / 2 + right * scale, HEIGHT / 2 - up * scale
+    shift = SHIFTS[camera] if is_knocked else (0, 0)
+    return WIDTH / 2 + right * scale + shift[0], HEIGHT / 2 - up * scale + shift[1]
 
 
 def leg_pixels(camera, pose):
@@ -70,6 +74,7 @@ def save(name, text):
 
 program, folder = sys.argv[1:3]
 frames = range(int(sys.argv[3]) if len(sys.argv) > 3 else 10 * FRAMES_PER_BEAT)
+is_knocked = sys.argv[4:] == ["knocked"]
 os.makedirs(folder, exist_ok=True)
 with open(os.path.join(os.path.dirname(__file__), "..", "example", "fly.json")) as file:
     rig = json.load(file)
@@ -77,10 +82,16 @@ for camera in rig["cameras"]:
     camera.update(width=WIDTH, height=HEIGHT, pixels_per_mm=PIXELS_PER_MM)
 save("rig.json", json.dumps(rig))
 
-rig["wing"]["hinge"] = [1.04 * length for length in rig["wing"]["hinge"]]
-for piece in rig["body"] + rig["wing"]["shape"]:
-    for key in piece:
-        piece[key] = [1.04 * length for length in piece[key]]
+if is_knocked:
+    rig.update(body_scale=1.1, wing_scale=0.93)
+    rig["wing"]["hinge"] = [a + b for a, b in zip(rig["wing"]["hinge"], (0.08, -0.04, 0.08))]
+    for camera in rig["cameras"]:
+        camera["shift"] = SHIFTS[camera["name"]]
+else:
+    rig["wing"]["hinge"] = [1.04 * length for length in rig["wing"]["hinge"]]
+    for piece in rig["body"] + rig["wing"]["shape"]:
+        for key in piece:
+            piece[key] = [1.04 * length for length in piece[key]]
 rows = [",".join([str(frame)] + [f"{value:.3f}" for value in pose_at(frame)]) for frame in frames]
 filmed, poses = save("filmed.json", json.dumps(rig)), save("poses.csv", "\n".join([COLUMNS] + rows))
 subprocess.check_call([program, "draw", filmed, poses, "--out", os.path.join(folder, "masks")])

@@ -1,12 +1,13 @@
 // Looks for the rig with the lowest total score on a sample of frames. tune.stet proposes rigs, and
 // one is only kept if `fit` itself gives it a lower total.
 import parallel
+import ./align { Sighting }
 import ./evidence { MinPixels }
 import ./fit { Attempts, Fit, Settings }
 import ./leeway { Leeway, values_of }
 import ./mask { Mask }
 import ./rig_file { RigFile }
-import ./tune { Sighting, tune }
+import ./tune { tune }
 
 pub type SampleSize = Int where it >= 1
 

@@ -112,3 +112,8 @@ pub fn Leeway.adjusted(self, values: [F64]) -> RigFile {
 
   new
 }
+
+// Returns none if `fit` would refuse the rig, as it does one whose insect could reach a camera.
+pub fn Leeway.rig_with(self, values: [F64]) -> Rig? {
+  @adjusted(values).rig() catch _ { return none }
+}

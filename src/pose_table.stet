@@ -25,7 +25,10 @@ pub fn report_row(frame: Str, fit: Fit) -> Text {
 // Returns each frame's score with a rig before it was calibrated, and after.
 pub fn comparison(frames: [Text], before: [Fit], after: [Fit]) -> Text {
   var text = line(["frame", "before", "after"])
-  for i, frame in frames { text += line(["{frame}", "{before[i].score}", "{after[i].score}"]) }
+  for i, frame in frames {
+    text += line(["{frame}", "{before[i].score}", "{after[i].score}"])
+  }
+
   text
 }
 

@@ -1,20 +1,17 @@
 // Turns a rig's dials until it draws some frames' poses more like their silhouettes. It only
 // proposes values: calibrate.stet decides by `fit`'s own scores whether they're better.
 import random { Rng }
+import ./align { Sighting, align }
 import ./batch { Batch }
 import ./leeway { Dial, Leeway, first_shift }
-import ./mask { Mask }
 import ./pose { Part, Pose }
 import ./rig { Rig }
 import ./score { Scorer }
 
-// A frame, and the pose that the insect seems to have in it.
-pub data Sighting { silhouettes: [Mask], pose: Pose }
-
 type Frame { scorer: Scorer, pose: Pose, scores: List<Int> = [] }
 
-fn Frame.score_with(edit self, rig: Rig) -> Int {
-  var batch = Batch(rig, @pose, Part.all)
+fn Frame.score(edit self, rig: Rig, pose: Pose) -> Int {
+  var batch = Batch(rig, pose, Part.all)
   batch.project(rig)
   @scorer.count_to_the_end(batch.views, 0, Int.max_value()) else panic("no score is that high")
 }
@@ -27,6 +24,7 @@ data Trial { values: List<F64>, total: Int }
 table Pass | share: F64 | scattered: Size | population: Size | generations: Size {
   camera   | 0.5        | 200             | 12               | 10
   wide     | 0.25       | 200             | 32               | 40
+  fine     | 0.002      | 32              | 24               | 40
 }
 
 type Tuner {
@@ -39,6 +37,7 @@ type Tuner {
 
 // Returns values for the dials that do at least as well as `start`, which has to make a valid rig.
 pub fn tune(leeway: Leeway, start: [F64], sightings: [Sighting]) -> List<F64> {
+  if sightings.is_empty() { return start }
   var tuner = Tuner {
     leeway,
     dials: leeway.dials(),
@@ -49,22 +48,38 @@ pub fn tune(leeway: Leeway, start: [F64], sightings: [Sighting]) -> List<F64> {
 
   all = List.filled_by(start.size, i => i)
   for shift in all[first_shift..].chunks(2) { _ = tuner.improve(shift, :camera) }
-  _ = tuner.improve(all, :wide)
+  total = tuner.improve(all, :wide)
+  tuner.align(sightings, total)
+  _ = tuner.improve(all, :fine)
   tuner.undo_idle_turns()
   tuner.values
 }
 
 fn Tuner.rig(self) -> Rig {
-  @leeway.adjusted(@values).rig() catch _ { panic("only a valid rig is kept") }
+  @leeway.rig_with(@values) else panic("only a valid rig is kept")
+}
+
+const aligning_steps = 30
+
+// Moves the dials and the poses together, if that lowers their total.
+fn Tuner.align(edit self, take sightings: List<Sighting>, total: Int) {
+  var values = @values
+  for _ in 0..aligning_steps { align(@leeway, edit values, edit sightings) }
+  rig = @leeway.rig_with(values) else panic("aligning keeps a rig valid")
+  var aligned = 0
+  for i, edit frame in @frames { aligned += frame.score(rig, sightings[i].pose) }
+  if aligned >= total { return }
+  @values = values
+  for i, edit frame in @frames { frame.pose = sightings[i].pose }
 }
 
 // Scores each list of values. One that makes a rig that `fit` would refuse has the worst total.
 fn Tuner.judge(edit self, proposals: [List<F64>]) -> List<Trial> {
-  rigs: List<Rig?> = proposals.map(values => some(@leeway.adjusted(values).rig()) catch _ { none })
+  rigs = proposals.map(values => @leeway.rig_with(values))
   @frames.parallel_each((_, edit frame) => {
     frame.scores.clear()
     for proposed in rigs {
-      frame.scores.push(if proposed is some(rig) { frame.score_with(rig) } else { 0 })
+      frame.scores.push(if proposed is some(rig) { frame.score(rig, frame.pose) } else { 0 })
     }
   })
 

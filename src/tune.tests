@@ -2,10 +2,11 @@ import ./evidence { score_of }
 import ./leeway { values_of }
 import ./samples { fly_json, hovering, rig_of, with_fields }
 import ./rig_file
+import ./mask
 
 fn leeway_of(text: Str) -> Leeway { Leeway { file: rig_file.parse(text), max_shift: 20 } }
 
-fn tuned(leeway: Leeway, silhouettes: [Mask], pose: Pose) -> rig_file.RigFile {
+fn tuned(leeway: Leeway, silhouettes: [mask.Mask], pose: Pose) -> rig_file.RigFile {
   leeway.adjusted(tune(leeway, values_of(leeway.file), [Sighting { silhouettes, pose }]))
 }
 
@@ -14,7 +15,7 @@ test "a frame's score is that of the plain drawing" (seed: u32) {
   rig = rig_of(with_fields(fly_json(), `"body_scale": 1.2`))
   silhouettes = rig.draw(samples.any_pose(rig, edit rng))
   var frame = Frame { scorer: Scorer(silhouettes), pose: samples.any_pose(rig, edit rng) }
-  expect frame.score_with(rig) == score_of(rig, silhouettes, frame.pose)
+  expect frame.score(rig, frame.pose) == score_of(rig, silhouettes, frame.pose)
 }
 
 test "it finds a tethered insect's size, and a camera's shift" {
