@@ -6,6 +6,8 @@ import ./evidence { MinPixels }
 import ./fit { Attempts, Fit, Settings }
 import ./leeway { Leeway, values_of }
 import ./mask { Mask }
+import ./pose { Pose }
+import ./recenter { looks_sound, recenter }
 import ./rig_file { RigFile }
 import ./tune { tune }
 
@@ -23,7 +25,7 @@ pub fn sample_of(frames: [Text], size: SampleSize) -> List<Text> {
 }
 
 // Each frame of the sample has a silhouette for each camera.
-pub type Sample = [List<Mask>]
+pub type Sample = [[Mask]]
 
 // The options of `fit` that calibrating has too.
 pub data Fitting { attempts: Attempts, min_pixels: MinPixels? }
@@ -53,7 +55,6 @@ fn judge(file: RigFile, sample: Sample, fitting: Fitting) -> Judged {
 
 pub data Calibration { before: Judged, after: Judged }
 
-// Each round tunes the rig to the poses that were fitted in the last.
 const max_rounds = 4
 
 // The leeway's own rig has to be valid.
@@ -66,7 +67,22 @@ pub fn calibrate(leeway: Leeway, sample: Sample, fitting: Fitting) -> Calibratio
   claim leeway.allows(result.after.file)
 
   before = judge(leeway.file, sample, fitting)
-  var best = before
+  var best = descend(leeway, before, sample, fitting)
+  if fresh_start(leeway, sample, fitting) is some(start) {
+    rival = descend(leeway, start, sample, fitting)
+    if rival.total() < best.total() { best = rival }
+  }
+
+  Calibration { before, after: best }
+}
+
+// Tunes a rig to the poses that were fitted with it, for as long as that lowers its total.
+fn descend(leeway: Leeway, start: Judged, sample: Sample, fitting: Fitting) -> Judged {
+  claim if start.is_exact(sample, fitting) { result.is_exact(sample, fitting) }
+  claim if leeway.allows(start.file) { leeway.allows(result.file) }
+  claim result.total() < start.total() or identical(result, start)
+
+  var best = start
   for _ in 0..max_rounds {
     file = leeway.adjusted(tune(leeway, values_of(best.file), sightings(best, sample)))
     if file == best.file { break }
@@ -75,7 +91,27 @@ pub fn calibrate(leeway: Leeway, sample: Sample, fitting: Fitting) -> Calibratio
     best = found
   }
 
-  Calibration { before, after: best }
+  best
+}
+
+// A rig may be so wrong that `fit` gives up the insect or its wings, which leaves nothing to tune
+// it to. So this recenters the cameras, and tunes to the whole of each pose that the search ends
+// on.
+fn fresh_start(leeway: Leeway, sample: Sample, fitting: Fitting) -> Judged? {
+  claim if result is some(start) {
+    start.is_exact(sample, fitting) and leeway.allows(start.file)
+  }
+
+  sound = sample.filter(silhouettes => looks_sound(silhouettes))
+  if sound.is_empty() { return none }
+  values = recenter(leeway, sound)
+  fits = judge(leeway.adjusted(values), sound, fitting).fits
+  whole = List.filled_by(sound.size, i => Sighting {
+    silhouettes: sound[i],
+    pose: Pose { ..fits[i].pose, is_known: [true; 3] },
+  })
+
+  judge(leeway.adjusted(tune(leeway, values, whole)), sample, fitting)
 }
 
 // An empty frame or a poor fit has the same score with any rig near this one, so it's left out.

@@ -24,7 +24,7 @@ test "an empty frame and a ruined one don't change what's found" {
   empty = filmed.map(image => Mask.blank(image.extent))
   var ruined = copy filmed
   ruined[2] = Mask.of_pixels(ruined[2].extent, (_, _) => true)
-  alone = calibrated([filmed])
+  alone = calibrated([filmed[..]])
   expect alone.after.total() < alone.before.total() / 2
-  expect calibrated([empty, filmed, ruined]).after.file == alone.after.file
+  expect calibrated([empty[..], filmed[..], ruined[..]]).after.file == alone.after.file
 }

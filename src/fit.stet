@@ -150,7 +150,7 @@ fn Fit.of(rig: Rig, silhouettes: [Mask], best: Pose, trials: Int, settings: Sett
   }
 }
 
-fn starting_pose(rig: Rig, silhouettes: [Mask]) -> Pose {
+pub fn starting_pose(rig: Rig, silhouettes: [Mask]) -> Pose {
   claim rig.limits.allow(result)
 
   var start = rig.limits.middle().including(:body)

@@ -33,7 +33,7 @@ pub fn locate(cameras: [Camera], silhouettes: [Mask], fallback: Point) -> Point 
 
 // Returns the median place of the pixels that are black along with their neighbors to the right and
 // below. Specks have no such pixels, and a median isn't drawn far by a smaller blot.
-fn middle_of(mask: Mask) -> (F64, F64)? {
+pub fn middle_of(mask: Mask) -> (F64, F64)? {
   var by_x = List.filled(mask.extent.width, 0), by_y = List.filled(mask.extent.height, 0)
   for band in 0..mask.extent.bands() {
     tiles = mask.band(band)

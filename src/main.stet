@@ -188,7 +188,7 @@ fn calibrate_rig(file: Path, masks: Path, options: CalibrateOptions) {
   sample = frames.map(frame => read_frame(rig, masks, frame))
   leeway = Leeway { file: written, max_shift: options.max_shift }
   fitting = Fitting { attempts: options.attempts, min_pixels: options.min_pixels }
-  found = calibrate.calibrate(leeway, sample, fitting)
+  found = calibrate.calibrate(leeway, sample.map(silhouettes => silhouettes[..]), fitting)
   if not found.after.fits.any(fitted => fitted.pose.has(:body)) {
     fail bad_input(masks, "no frame shows an insect")
   }

@@ -472,3 +472,15 @@ test "calibrate refuses an option that's out of range" with scenarios {
     expect run_command("{calibrating} {option}").exit_code == 2
   })
 }
+
+test "calibrate finds cameras that are so far off that every frame is a poor fit" with scenarios {
+  set_time_limit(120s)
+  (top, side) = (wide_view(6, 0, [wing_tips, full, full, wing_tips]), wide_view(1, 6, ball))
+  with_wide([(wide_white, wide_white), (top, side), (wide_black, side)], () => {
+    expect run_command("{calibrating} --attempts 1") == compared(["1,0,0", "2,80,0", "3,272,272"])
+
+    // The side view is 10 pixels off.
+    expect run_command("{calibrating} --attempts 1 --max-shift 5")
+      == refused(1, "masks: no frame shows an insect")
+  })
+}

@@ -108,6 +108,7 @@ fn Tuner.improve(edit self, moving: [Int], pass: Pass) -> Int {
   population.sort_by(member => member.total)
   population.truncate(pass.population)
   for _ in 0..pass.generations {
+    if population[0].total == 0 { break }
     children = population.map(parent => child(parent, population, moving, @dials, edit @rng))
 
     // A tie goes to the child, so that the population can cross ground where no pixel changes.

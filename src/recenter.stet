@@ -1,0 +1,51 @@
+// Guesses the cameras' shifts from the middles of the silhouettes. That needs no poses, so it works
+// even if the cameras are so far off that every frame is a poor fit.
+import ./fit { starting_pose }
+import ./insect { body_frame }
+import ./leeway { Leeway, first_shift, values_of }
+import ./locate { middle_of }
+import ./mask { Mask }
+import ./rig { Rig }
+
+// Says that every camera sees something solid on a white ground, so that no mask is plainly ruined.
+pub fn looks_sound(silhouettes: [Mask]) -> Bool {
+  silhouettes.all(mask => {
+    2 * mask.black_count() <= mask.extent.width * mask.extent.height and middle_of(mask) is not none
+  })
+}
+
+// One is enough, unless a shift or the insect reaches the end of its range.
+const rounds = 4
+
+// Returns values for the dials that put the insect's origin in the middle of a typical frame's
+// silhouettes. The frames have to look sound.
+pub fn recenter(leeway: Leeway, frames: [[Mask]]) -> List<F64> {
+  require frames.size > 0
+
+  dials = leeway.dials()
+  var values = values_of(leeway.file)
+  for _ in 0..rounds {
+    rig = leeway.rig_with(values) else panic("a shift in its range leaves a rig valid")
+    misses = frames.map(silhouettes => misses_of(rig, silhouettes))
+    for i in first_shift..values.size {
+      sorted = misses.map(frame => frame[i - first_shift]).sorted_by(miss => miss)
+      values[i] = dials[i].nearest(values[i] + sorted[sorted.size / 2])
+    }
+  }
+
+  values
+}
+
+// Returns how far right and down each silhouette's middle is from where the cameras together put
+// it.
+fn misses_of(rig: Rig, silhouettes: [Mask]) -> List<F64> {
+  origin = body_frame(starting_pose(rig, silhouettes)).at
+  var misses = List<F64>()
+  for i, camera in rig.cameras {
+    (x, y) = middle_of(silhouettes[i]) else panic("the frame looks sound")
+    seen = camera.to_image.transform_point(origin)
+    misses.extend([x - seen.x / seen.z, y - seen.y / seen.z])
+  }
+
+  misses
+}
