@@ -23,7 +23,7 @@ data Trial { values: List<F64>, total: Int }
 // outline by up to a share of the insect's reach.
 table Pass | share: F64 | scattered: Size | population: Size | generations: Size {
   camera   | 0.5        | 200             | 12               | 10
-  wide     | 0.25       | 200             | 32               | 40
+  wide     | 0.25       | 300             | 64               | 60
   fine     | 0.002      | 32              | 24               | 40
 }
 
