@@ -76,7 +76,7 @@ pub fn calibrate(leeway: Leeway, sample: Sample, fitting: Fitting) -> Calibratio
   Calibration { before, after: best }
 }
 
-// Tunes a rig to the poses that were fitted with it, for as long as that lowers its total.
+// Retunes a rig for as long as that lowers its total.
 fn descend(leeway: Leeway, start: Judged, sample: Sample, fitting: Fitting) -> Judged {
   claim if start.is_exact(sample, fitting) { result.is_exact(sample, fitting) }
   claim if leeway.allows(start.file) { leeway.allows(result.file) }
@@ -84,7 +84,7 @@ fn descend(leeway: Leeway, start: Judged, sample: Sample, fitting: Fitting) -> J
 
   var best = start
   for _ in 0..max_rounds {
-    file = leeway.adjusted(tune(leeway, values_of(best.file), sightings(best, sample)))
+    file = retuned(leeway, best, sample)
     if file == best.file { break }
     found = judge(file, sample, fitting)
     if found.total() >= best.total() { break }
@@ -111,11 +111,17 @@ fn fresh_start(leeway: Leeway, sample: Sample, fitting: Fitting) -> Judged? {
     pose: Pose { ..fits[i].pose, is_known: [true; 3] },
   })
 
-  judge(leeway.adjusted(tune(leeway, values, whole)), sample, fitting)
+  rough = judge(leeway.adjusted(tune(leeway, values, whole)), sample, fitting)
+
+  // That shrinks any wing that isn't really there, so tuning to just what shows has to follow.
+  judge(retuned(leeway, rough, sample), sample, fitting)
 }
 
-// An empty frame or a poor fit has the same score with any rig near this one, so it's left out.
-fn sightings(judged: Judged, sample: Sample) -> List<Sighting> {
+// Tunes a rig to the poses that were fitted with it. An empty frame or a poor fit has the same
+// score with any rig near this one, so it's left out.
+fn retuned(leeway: Leeway, judged: Judged, sample: Sample) -> RigFile {
+  claim leeway.allows(result)
+
   var seen = List<Sighting>()
   for i, found in judged.fits {
     if found.pose.has(:body) {
@@ -123,5 +129,5 @@ fn sightings(judged: Judged, sample: Sample) -> List<Sighting> {
     }
   }
 
-  seen
+  leeway.adjusted(tune(leeway, values_of(judged.file), seen))
 }

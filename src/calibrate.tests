@@ -28,3 +28,15 @@ test "an empty frame and a ruined one don't change what's found" {
   expect alone.after.total() < alone.before.total() / 2
   expect calibrated([empty[..], filmed[..], ruined[..]]).after.file == alone.after.file
 }
+
+test "wings that no frame shows keep their scale and hinge, even if the cameras are far off" {
+  set_time_limit(120s)
+  real = fly_json()
+    .replace(`"front"`, `"front", "shift": [12, -15]`)
+    .replace(`"side"`, `"side", "shift": [-14, 16]`)
+  filmed = rig_of(real).draw(hovering(), [:body])
+  leeway = Leeway { file: rig_file.parse(fly_json()), max_shift: 20 }
+  found = fresh_start(leeway, [filmed[..]], brief) else panic("the frame is sound")
+  expect found.total() < filmed.sum(image => image.black_count()) / 10
+  expect found.file.wing_scale == 1.0 and found.file.wing == leeway.file.wing
+}
