@@ -32,9 +32,19 @@ spec fn is_within(new: F64, given: F64, most: F64) -> Bool {
 
 // This is the body's, before it's scaled.
 fn largest_radius(file: RigFile) -> F64 {
-  var largest = 0.0
+  claim every piece in file.body {
+    every radius in piece.radii { radius <= result }
+  }
+
+  claim any piece in file.body {
+    any radius in piece.radii { radius == result }
+  }
+
+  var largest: F64 = file.body[0].radii[0]
   for piece in file.body {
-    for radius in piece.radii { largest = max(largest, radius) }
+    for radius in piece.radii {
+      if radius > largest { largest = radius }
+    }
   }
 
   largest

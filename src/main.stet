@@ -183,6 +183,18 @@ fn draw(rig: Rig, poses: Path, out: Path) {
 }
 
 fn calibrate_rig(file: Path, masks: Path, options: CalibrateOptions) {
+  // Nothing is saved or printed until the end, or after a mask turned out to be missing or damaged.
+  claim never uses Stdout except [save_and_print]
+  claim never uses files except [read_rig, list_frames, read_frame, save_and_print]
+  claim before save_and_print(_, _, _) { io.read never failed and pbm.decode never failed }
+
+  // What's saved is the very rig that the scores after are for.
+  claim before save_and_print(_, contents, _) {
+    last calibrate.calibrate returned calibration
+      and rig_file.parse(contents) returns new
+      and identical(new, calibration.after.file)
+  }
+
   (written, rig) = read_rig(file)
   frames = sample_of(list_frames(rig, masks), options.frames)
   sample = frames.map(frame => read_frame(rig, masks, frame))
@@ -199,6 +211,8 @@ fn calibrate_rig(file: Path, masks: Path, options: CalibrateOptions) {
 
 // Does both or neither. Printing can't be undone, so it comes last.
 fn save_and_print(file: Path, contents: Str, output: Str) {
+  claim before io.write_stdout(_) { io.save returned _ }
+
   kind = io.stat(file)?.kind
   replaced = if kind is some(:file) { some(io.read(file)) } else { none }
   io.save(file, contents)

@@ -12,3 +12,9 @@ head -n 2 "$example/wingbeat.csv" > poses.csv
 # The pose that was drawn has a left stroke of 65 degrees, and a right one of 57.
 awk -F, 'NR == 2 { ok = $2 < 50 && ($9 - 65) ^ 2 < 0.25 && ($12 - 57) ^ 2 < 0.25 } END { exit !ok }' \
   report.csv
+
+# Calibrating finds a fly that's 10% larger than its model.
+sed 's/"body":/"body_scale": 1.1, &/' rig.json > larger.json
+"$PROGRAM" draw larger.json poses.csv --out masks
+"$PROGRAM" calibrate rig.json masks --out new.json > table.csv
+awk -F, 'NR == 2 { ok = $2 > 500 && $3 < 50 } END { exit !ok }' table.csv
