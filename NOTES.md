@@ -43,6 +43,10 @@ None.
   or behind a pinhole camera. Its numbers are within a million of 0, and its radii and magnifications
   are at least a millionth. That goes for the insect both as it's written and as it's scaled.
 - A calibrated rig spells out both scales and every camera's shift, even where they're the defaults.
+- Calibrating changes a scale in steps of 0.0001, a shift in steps of 0.01, and the hinge to four
+  significant digits of the body's largest radius. A number that the sample says nothing of, such as
+  the scale of wings that never show, keeps its value.
+- If `calibrate` can't print its table, it exits with 2 and puts back the file that it replaced.
 - `calibrate` refuses a frame that a camera lacks even if it isn't in the sample. It doesn't name poor
   fits.
 - Limits and poses have at most three decimal places. `draw` refuses a pose outside the limits.

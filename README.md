@@ -7,7 +7,8 @@ silhouettes, and reports the best pose that it found.
     tmp/wingpose draw example/fly.json example/wingbeat.csv --out tmp/masks
     tmp/wingpose fit example/fly.json tmp/masks --pictures tmp/pictures > tmp/poses.csv
 
-`draw` makes masks from a table of poses, to try a rig or to redraw a report. `fit` does the reverse.
+`draw` makes masks from a table of poses, to try a rig or to redraw a report. `fit` does the reverse,
+and [`calibrate`](#calibrating) corrects a rig from the footage.
 
 | Option of `fit` | |
 |-|-|
@@ -66,7 +67,7 @@ The search can miss the best pose. On 400 random poses drawn with the example's 
 were typically within 0.04°, and 2 frames were over 5° out. Both had scores far above the rest, and
 `--attempts 24` mended them. Wider limits need more attempts, most of all for roll.
 
-Measure the insect well. With a fly 4% larger than its model, a frame's worst wing angle was
+Measure the insect well, or calibrate. With a fly 4% larger than its model, a frame's worst wing angle was
 typically 2.5° out, and 50 of 400 frames were over 5° out. A hidden wing stayed unknown from 4%
 smaller to 6% larger than the model, but not always beyond that. The caution has a cost: on a
 broad-bodied insect with one wing hidden, the other was unknown too in 7% of random poses, and in 18%
@@ -82,12 +83,45 @@ angles:
 - A thick tether. With one 0.3 mm thick, it happened in up to 3%.
 - A search that's given few attempts. With `--attempts 2` on small images, it happened in 1%.
 
+## Calibrating
+No fly is its model's size, and cameras get knocked. So calibrate first, and fit with the new rig:
+
+    tmp/wingpose calibrate example/fly.json tmp/masks --out tmp/calibrated.json
+    tmp/wingpose fit tmp/calibrated.json tmp/masks > tmp/poses.csv
+
+`calibrate` searches for the rig with the lowest total score on a sample of frames. It may take each
+scale to between 0.8 and 1.25 times its value, move each number of the `hinge` by a quarter of the
+body's largest radius as written, and change each camera's `shift`. If it finds no lower total, the
+new rig has the old one's values.
+
+| Option of `calibrate` | |
+|-|-|
+| `--out NEW` | Where the new rig is saved. It replaces any file of that name, which may be the rig itself. |
+| `--frames N` | The sample's size. The default is 16. It's spread evenly from the first frame on, and other frames' masks aren't read. |
+| `--max-shift PIXELS` | How far each number of a `shift` may change. The default is 20, and 0 keeps the cameras still. |
+| `--attempts N`, `--min-pixels N` | As for `fit`. |
+
+It prints `frame,before,after` for each frame of the sample, which are `fit`'s scores with the two
+rigs. A few empty frames or poor fits do no harm. If the whole sample would be all unknown, it exits
+with 1 and `no frame shows an insect`. A run that fails prints no table, and leaves NEW alone.
+
+**After calibrating, `x`, `y` and `z` may be off by a constant,** since masks can't tell a shift of all
+the cameras from a move of the insect. So leave room in their limits. If only the insect is in doubt,
+use `--max-shift 0`.
+
+Take the recording below, with a body 10% larger than its model, wings 7% smaller, a hinge 0.12 mm off
+and two cameras off by 6 pixels each way. A frame's worst wing angle was typically 12° out before
+calibrating, and 0.04° after. With half as many pixels to the millimeter, it was about 0.2° after.
+
 ## Speed
 [bench/recording.py](bench/recording.py) makes a recording of 360 frames from three cameras of 1,024
 by 768 pixels. Fitting it, with pictures, takes under 5 s and 9 MB on four cores with AVX-512, and
 about twice as long with only AVX2. The time goes with the insect's size in pixels, and the memory
 with the images'. One frame of the example's fly, in images 40,000 pixels square, takes 1 s and
 0.8 GB with its picture.
+
+Calibrating on that recording takes about 4 s and 13 MB. In general it takes about ten times as long
+as fitting the sample does, and it keeps all of the sample's masks in memory.
 
 ## What's proved and what's tested
 Proved, for runs that finish:
@@ -115,6 +149,13 @@ Proved, for runs that finish:
   exactly the value that was scored, or is `unknown` if its part is.
 - A frame isn't fitted if one of its masks couldn't be read, was refused as damaged, or isn't its
   camera's size.
+- **Calibrating never makes things worse.** Its scores before and after are `fit`'s with the two rigs,
+  and `fit` accepts the new one. Either the total after is lower, or the rig's values are unchanged.
+- **The new rig differs only in its scales, hinge and shifts,** each within its range, as worked out
+  in floating point. That its file reads back as that rig is checked on every call.
+- The sample is the frames at k × F / N, rounded down, or all F of them if there are at most N.
+  `calibrate` saves nothing after a mask couldn't be read or was refused as damaged, and prints its
+  table only after the rig is saved.
 
 Only tested:
 - All of the geometry, which is in floating point. The plain drawing is compared with rays that are
@@ -128,9 +169,14 @@ Only tested:
 - That a ruined frame is a poor fit, whichever pose the search finds for it. Also that poor fits are
   named in order, each with its first camera, that their wings' pixels are 0, and that the other
   frames have the rows and pictures that `--keep-poor-fits` gives them.
-- That whole runs print the same on one core or several, and whatever other frames there are. The
-  compiler does check that a fit reads nothing but its arguments.
-- Decoding files and noticing their damage, passing the options to the fit, putting the report's rows
+- That scales and shifts move the insect as they should, and that a rig without them gives the answers
+  that it did before there were any.
+- **That calibrating finds a better rig,** and that empty frames and poor fits don't spoil it. Also
+  that it fails if no frame shows an insect, and puts the old file back if its table can't be printed.
+- That whole runs print and save the same on one core or several, and that a frame's row doesn't
+  depend on the other frames. The compiler does check that a fit and a calibration read nothing but
+  their arguments.
+- Decoding files and noticing their damage, passing the options to the fit, putting the tables' rows
   together, and that a picture marks just the pixels that the score counts.
 
 Indexes and arithmetic that aren't proved safe are checked at run time, except where the code asks
