@@ -1,7 +1,16 @@
 # Notes
 
 ## Open questions about the spec
-None.
+`--angle-decimals` rounds the search's angles, but rules 1, 3, 4, 7 and 8 are about the pose that's
+printed. Where they clash, the rules win. Are these the answers that you want?
+- **Should the score be the rounded pose's?** It is, by rule 1, and so are the wings' pixels and the
+  picture. So fewer places usually give a higher score for the same search.
+- **May rounding pass a limit?** No, by rule 4. With a limit of 10.6 and no places, 10.6 is written as
+  `10`, and not `11`.
+- **What if an angle's limits hold no number with N places,** as when it's pinned at 47.5 and N is 0?
+  No number would keep both rules 4 and 14, so `fit` refuses the option for that rig.
+- **May rounding make something unknown?** Yes, by rules 3 and 8: if it hides a wing or leaves it under
+  `--min-pixels`, or if a camera contradicts the rounded pose.
 
 ## Rules that must always hold
 1. A pose's score is the exact number of pixels, across all cameras, in which it differs from the
@@ -22,6 +31,8 @@ None.
     within its range, and `fit` accepts it. It's the same however many cores there are.
 12. A calibration that fails leaves its output file alone, and prints nothing on standard output.
 13. A rig with no scales or shifts gives the answers that it did before there were any.
+14. With `--angle-decimals N`, every angle in the report has exactly N decimal places.
+15. Without that option, or with 3 places, every report and picture is what it was before there was one.
 
 ## Other rules
 - A pixel is drawn black if its center is inside an ellipsoid's outline.
@@ -34,6 +45,10 @@ None.
 - If two wings cover each other, the one that explains less is unknown.
 - If only one wing shows, and a pose with just the other wing scores within `--min-pixels` of it,
   both are unknown.
+- On an angle that wraps around, one that's rounded past an end comes in at the other. With limits of
+  0.3 and 360.3 and no places, 0.4 is written as `360`.
+- Rounding never gives numbers to what would be unknown without it. A poor fit names the first camera
+  that contradicts the search's pose, or if none does, the first that contradicts the rounded one.
 - Frames are reported with shorter names first, and then in order of name, so 9 comes before 10.
 - Hidden files, and those that don't end in .pbm, aren't frames. So `draw` refuses a frame whose
   name starts with a dot.
