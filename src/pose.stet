@@ -28,6 +28,18 @@ pub const steps_per_unit = 1000
 pub type Printed = Decimal(3)
 pub type Value = Int where -1_000_000_000 <= it <= 1_000_000_000
 
+// How many decimal places a value is rounded to.
+pub type Places = Int where 0 <= it <= 3
+pub const all_places = 3
+
+// Returns what 1 in the last place is worth, in thousandths.
+pub table last_place(places: Places) -> Int {
+  0    => 1000
+  1    => 100
+  2    => 10
+  else => 1
+}
+
 // A part that isn't known isn't drawn, and its values mean nothing.
 pub data Pose { values: [Value; axis_count], is_known: [Bool; 3] }
 
@@ -75,6 +87,24 @@ pub fn Range.way(self, from: Value, to: Value) -> Int {
   (to - from + full_turn / 2).floor_mod(full_turn) - full_turn / 2
 }
 
+// Says whether any value in the range can be written with so few places.
+pub fn Range.can_round_to(self, places: Places) -> Bool {
+  @high - @high.floor_mod(last_place(places)) >= @low
+}
+
+// Rounds a value, with halves going away from zero. If that passes an end, it goes around a circle,
+// or else rounds the other way.
+pub fn Range.round(self, value: Value, places: Places) -> Value {
+  require @has(value), @can_round_to(places)
+
+  step = last_place(places)
+  nearest = value.mul_div(1, step, :half_up) else panic("a value is small")
+  rounded = nearest * step
+  if @has(rounded) { return rounded }
+  way_back = if @is_circle { full_turn } else { step }
+  if rounded < @low { rounded + way_back } else { rounded - way_back }
+}
+
 pub data Limits { ranges: [Range; axis_count] }
 
 pub fn Limits.range(self, axis: Axis) -> Range { @ranges[Int(axis)] }
@@ -90,4 +120,16 @@ pub fn Limits.middle(self) -> Pose {
   var middle = Pose { values: [0; axis_count], is_known: [false; 3] }
   for i, range in @ranges { middle.values[i] = (range.low + range.high) / 2 }
   middle
+}
+
+// Rounds a pose's angles, and leaves its position as it is.
+pub fn Limits.round_angles(self, pose: Pose, places: Places) -> Pose {
+  var rounded = pose
+  for axis in Axis.all {
+    if axis.is_angle {
+      rounded.values[Int(axis)] = @range(axis).round(pose.value(axis), places)
+    }
+  }
+
+  rounded
 }
