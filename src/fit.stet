@@ -9,13 +9,18 @@ import ./insect
 import ./locate { locate }
 import ./mask { Mask, mismatches_across }
 import ./poor_fit { contradicting_camera, contradicts }
-import ./pose { Axis, Part, Pose, axis_count, steps_per_unit }
+import ./pose { Axis, Part, Places, Pose, all_places, axis_count, steps_per_unit }
 import ./rig { Rig }
 import ./search { Abandoning, Counting, InFull, Plan, Scored, Search }
 
 pub type Attempts = Int where it >= 1
 
-pub data Settings { attempts: Attempts, min_pixels: MinPixels, keeps_poor_fits: Bool = false }
+pub data Settings {
+  attempts: Attempts,
+  min_pixels: MinPixels,
+  keeps_poor_fits: Bool = false,
+  angle_places: Places = all_places,
+}
 
 // The default for `min_pixels` depends on the rig.
 pub fn Settings.of(rig: Rig, attempts: Attempts, min_pixels: MinPixels?) -> Settings {
@@ -117,7 +122,16 @@ inline fn fit_by(counting: any Counting, rig: Rig, silhouettes: [Mask], settings
     pose = shown_parts(rig, silhouettes, better, settings.min_pixels)
   }
 
-  Fit.of(rig, silhouettes, pose, search.trials, settings)
+  Fit.of(rig, silhouettes, pose, search.trials, settings).rounded(rig, silhouettes, settings)
+}
+
+// Rounding the angles makes another pose. That's the one that's printed, so it's scored and judged
+// afresh.
+fn Fit.rounded(self, rig: Rig, silhouettes: [Mask], settings: Settings) -> Fit {
+  pose = rig.limits.round_angles(@pose, settings.angle_places)
+  if pose == @pose or not @pose.has(:body) { return self }
+  shown = shown_parts(rig, silhouettes, pose, settings.min_pixels)
+  Fit.of(rig, silhouettes, shown, @trials, settings)
 }
 
 // Reports the best pose that was found, or no insect if that's a poor fit.

@@ -139,3 +139,98 @@ test "a hidden wing isn't given the other wing's pixels on a near tie" {
   found = fit(rig, real.draw(truth), brief)
   expect found.pose.has(:body) and not found.pose.has(:left_wing)
 }
+
+test "rounding leaves the search alone, and what's counted is the rounded pose" (
+  seed: u32,
+  angle_places: Places,
+) {
+  set_time_limit(120s)
+  rig = fly()
+  var rng = random.new(seed)
+  silhouettes = speckled(rig.draw(samples.any_pose(rig, edit rng)), 500, edit rng)
+  settings = Settings { ..brief, attempts: 1 }
+  exact = fit(rig, silhouettes, settings)
+  found = fit(rig, silhouettes, Settings { ..settings, angle_places })
+  expect found.trials == exact.trials
+  for axis in Axis.all.filter(axis => found.pose.has(axis.part)) {
+    expect exact.pose.has(axis.part)
+    places = if axis.is_angle { angle_places } else { 3 }
+    expect pose.Printed.units(exact.pose.value(axis)).round(places, :half_up)?.units
+      == found.pose.value(axis)
+  }
+
+  expect found.score == plain_score(silhouettes, rig.draw(found.pose))
+  for (wing, pixels) in [
+    (Part.left_wing, found.left_pixels),
+    (Part.right_wing, found.right_pixels),
+  ] {
+    expect found.score + pixels == plain_score(silhouettes, rig.draw(found.pose.without(wing)))
+  }
+}
+
+// Reports a pose as if the search had found it, in silhouettes that it matches exactly.
+fn as_found(rig: Rig, truth: Pose, settings: Settings) -> Fit {
+  silhouettes = rig.draw(truth)
+  Fit.of(rig, silhouettes, truth, 9, settings).rounded(rig, silhouettes, settings)
+}
+
+// A ball with wings like needles, 100 mm out. Half a degree moves each by more than its width.
+const needles = `{"cameras": [`
+  + `{"name": "top", "width": 900, "height": 16, "pixels_per_mm": 4, "position": [0, 0, 500], `
+  + `"looks_at": [0, 0, 0], "up": [1, 0, 0], "telecentric": true}], `
+  + `"body": [{"center": [0, 0, 0], "radii": [1, 1, 1]}], `
+  + `"wing": {"hinge": [0, 1, 0], "stroke_plane": 0, `
+  + `"shape": [{"center": [0, 100, 0], "radii": [0.3, 9, 0.02]}]}, `
+  + `"limits": {"x": [0, 0], "y": [0, 0], "z": [0, 0], "yaw": [-3, 3], "pitch": [0, 0], `
+  + `"roll": [0, 0], "stroke": [-3, 3], "elevation": [0, 0], "wing_pitch": [0, 0]}}`
+
+const whole_degrees = Settings { attempts: 1, min_pixels: 10, angle_places: 0 }
+
+test "a wing that rounding moves off its pixels is unknown" {
+  rig = rig_of(needles)
+  truth = samples.pose_of([0.0, 0.0, 0.0, 0.0, 0.0, 0.0, 0.4, 0.0, 0.0, 1.0, 0.0, 0.0])
+  expect as_found(rig, truth, Settings { ..whole_degrees, angle_places: 1 }).pose == truth
+  found = as_found(rig, truth, whole_degrees)
+  expect found.pose.is_known == [true, false, true] and found.left_pixels == 0
+  expect found.score == plain_score(rig.draw(truth), rig.draw(truth.without(:left_wing)))
+}
+
+test "a wing that rounding hides behind the body is unknown" {
+  rig = rig_of(
+    needles.replace(
+      `"radii": [1, 1, 1]}`,
+      `"radii": [1, 1, 1]}, {"center": [0, 101, 0], "radii": [0.5, 11, 1]}`,
+    )
+  )
+  truth = samples.pose_of([0.0, 0.0, 0.0, 0.0, 0.0, 0.0, 0.4, 0.0, 0.0, 1.0, 0.0, 0.0])
+  rounded = rig.limits.round_angles(truth, 0)
+  expect rig.draw(rounded) == rig.draw(rounded.without(:left_wing))
+  expect pixels_shown(rig, rig.draw(truth), truth, :left_wing) >= whole_degrees.min_pixels
+  expect as_found(rig, truth, whole_degrees).pose.is_known == [true, false, true]
+}
+
+test "a rounded pose that a camera contradicts is a poor fit" {
+  // The first camera sees the whole of a long body, and the second just its far end.
+  tail = `{"name": "tail", "width": 80, "height": 16, "pixels_per_mm": 4, `
+    + `"position": [0, -100, 500], "looks_at": [0, -100, 0], "up": [1, 0, 0], "telecentric": true}`
+  rig = rig_of(
+    needles
+      .replace(`true}]`, `true}, ` + tail + `]`)
+      .replace(`[1, 1, 1]}`, `[2, 20, 1]}, {"center": [0, -100, 0], "radii": [0.3, 9, 1]}`)
+  )
+  truth = samples.pose_of([0.0, 0.0, 0.0, 0.4, 0.0, 0.0, 0.0, 0.0, 0.0, 0.0, 0.0, 0.0])
+    .without(:left_wing)
+    .without(:right_wing)
+  expect as_found(rig, truth, Settings { ..whole_degrees, angle_places: 1 }).pose == truth
+  found = as_found(rig, truth, whole_degrees)
+  expect found.poor_in_camera == 1 and not found.pose.has(:body)
+  expect found.score == rig.draw(truth).sum(silhouette => black_count(silhouette))
+  kept = as_found(rig, truth, Settings { ..whole_degrees, keeps_poor_fits: true })
+  expect kept.poor_in_camera is none and kept.pose.has(:body) and kept.pose.value(:yaw) == 0
+
+  // Nor does a poor fit get numbers because its rounded pose would match.
+  matched = rig.draw(kept.pose)
+  expect Fit.of(rig, matched, truth, 9, whole_degrees)
+      .rounded(rig, matched, whole_degrees).poor_in_camera
+    == 1
+}
