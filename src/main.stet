@@ -11,6 +11,7 @@ import ./leeway { Leeway, MaxShift }
 import ./mask { Mask }
 import ./pbm
 import ./picture { picture }
+import ./pose { Axis, Places, all_places }
 import ./pose_table
 import ./rig { Rig }
 import ./rig_file { RigFile }
@@ -29,6 +30,7 @@ data FitOptions {
   pictures: cli.File?,  // save FRAME.png in this folder, to show what each pose leaves unexplained
   attempts: Attempts = usual_attempts,  // how many times to start each frame's search afresh
   min_pixels: MinPixels?,  // a wing that explains fewer pixels is unknown (default: a tenth of it)
+  angle_decimals: Places = all_places,  // round angles to this many decimal places before scoring
   keep_poor_fits: Bool,  // report a pose even if a camera contradicts it, to help set up a rig
   no_abandon: Bool,  // count every trial to the end, which is slower and gives the same answers
 }
@@ -48,7 +50,10 @@ data CalibrateOptions {
 Options is cli.Cli { command as "COMMAND" }
 
 FitOptions is cli.Cli {
-  pictures as "--pictures FOLDER", attempts as "--attempts N", min_pixels as "--min-pixels N"
+  pictures as "--pictures FOLDER",
+  attempts as "--attempts N",
+  min_pixels as "--min-pixels N",
+  angle_decimals as "--angle-decimals N"
 }
 
 DrawOptions is cli.Cli { out as "--out MASKS" }
@@ -65,6 +70,9 @@ CalibrateOptions is cli.Cli {
 data BadInput { message: Text }
 
 fn bad_input(file: Path, reason: Str) -> BadInput { BadInput { message: "{file}: {reason}" } }
+
+// An option doesn't suit the rig.
+data WrongOption { message: Text }
 
 // Returns the rig as it's written, and as it's drawn.
 fn read_rig(file: Path) -> (RigFile, Rig) {
@@ -144,8 +152,8 @@ fn fit_frame(
   found
 }
 
-fn print_fit(rig: Rig, frame: Str, found: Fit) {
-  io.write_stdout(pose_table.report_row(frame, found))
+fn print_fit(rig: Rig, frame: Str, found: Fit, angle_places: Places) {
+  io.write_stdout(pose_table.report_row(frame, found, angle_places))
   if found.poor_in_camera is some(i) {
     tell("frame {frame} is a poor fit in camera {rig.cameras[i].name}")
   }
@@ -153,9 +161,19 @@ fn print_fit(rig: Rig, frame: Str, found: Fit) {
 
 // Fits frames on all cores, and prints each one's row as soon as those before it are done.
 fn fit_frames(rig: Rig, masks: Path, options: FitOptions) {
+  angle_places = options.angle_decimals
+  for axis in Axis.all {
+    if axis.is_angle and not rig.limits.range(axis).can_round_to(angle_places) {
+      fail WrongOption {
+        message: "--angle-decimals {angle_places} is too few for the rig's limits on {axis.name}",
+      }
+    }
+  }
+
   settings = Settings {
     ..Settings.of(rig, options.attempts, options.min_pixels),
     keeps_poor_fits: options.keep_poor_fits,
+    angle_places,
   }
 
   frames = list_frames(rig, masks)
@@ -167,7 +185,7 @@ fn fit_frames(rig: Rig, masks: Path, options: FitOptions) {
     :in_order,
     (),
     frame => (copy frame, fit_frame(rig, masks, pictures, frame, settings, not options.no_abandon)),
-    (edit _, take fitted) => print_fit(rig, fitted.0, fitted.1),
+    (edit _, take fitted) => print_fit(rig, fitted.0, fitted.1, angle_places),
   )
 }
 
@@ -243,6 +261,7 @@ fn main() -> u8 {
   run(options.command) catch e {
     return match e {
       BadInput(bad) => report(1, bad.message)
+      WrongOption(wrong) => report(2, wrong.message)
       io.Error(error) => report(2, error.unquoted())
     }
   }

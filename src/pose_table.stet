@@ -1,7 +1,7 @@
 // Poses as CSV, with a row for each frame and a column for each axis.
 import csv
 import ./fit { Fit }
-import ./pose { Axis, Limits, Part, Pose, Printed }
+import ./pose { Axis, Limits, Part, Places, Pose, Printed, Value, all_places, last_place }
 import ./rig_file { is_file_name }
 
 const unknown = "unknown"
@@ -14,10 +14,11 @@ pub fn report_header() -> Text {
   )
 }
 
-pub fn report_row(frame: Str, fit: Fit) -> Text {
+// The fit's angles have to be rounded to these places already.
+pub fn report_row(frame: Str, fit: Fit, angle_places: Places = all_places) -> Text {
   line(
     ["{frame}", "{fit.score}"]
-      + Axis.all.map(axis => value_text(fit.pose, axis))
+      + Axis.all.map(axis => value_text(fit.pose, axis, angle_places))
       + ["{fit.left_pixels}", "{fit.right_pixels}", "{fit.trials}"]
   )
 }
@@ -32,14 +33,31 @@ pub fn comparison(frames: [Text], before: [Fit], after: [Fit]) -> Text {
   text
 }
 
-fn value_text(pose: Pose, axis: Axis) -> Text {
+fn value_text(pose: Pose, axis: Axis, angle_places: Places) -> Text {
   // An unknown part is never given a number, and a number is exactly the one that was scored.
   claim pose.has(axis.part) or result == unknown
   claim if pose.has(axis.part) {
     Printed.read(result) is some(value) and value.units == pose.value(axis)
   }
 
-  if pose.has(axis.part) { Printed.units(pose.value(axis)).text() } else { unknown }
+  if not pose.has(axis.part) { return unknown }
+  number_text(pose.value(axis), if axis.is_angle { angle_places } else { all_places })
+}
+
+type Whole = Decimal(0)
+type Tenths = Decimal(1)
+type Hundredths = Decimal(2)
+
+fn number_text(value: Value, places: Places) -> Text {
+  require value % last_place(places) == 0
+
+  units = value / last_place(places)
+  match places {
+    0 => Whole.units(units).text()
+    1 => Tenths.units(units).text()
+    2 => Hundredths.units(units).text()
+    else => Printed.units(units).text()
+  }
 }
 
 fn line(cells: [Text]) -> Text {

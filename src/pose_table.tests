@@ -61,3 +61,9 @@ test "a report reads back as the very pose that was scored" (seed: u32, is_known
     if scored.has(axis.part) { expect rows[0].pose.value(axis) == scored.value(axis) }
   }
 }
+
+test "a number has exactly its places, and zero has no sign" {
+  expect number_text(0, 0) == "0" and number_text(0, 1) == "0.0" and number_text(0, 2) == "0.00"
+  expect number_text(-27_000, 0) == "-27" and number_text(-300, 1) == "-0.3"
+  expect number_text(-4_400, 2) == "-4.40" and number_text(-10, 2) == "-0.01"
+}
