@@ -125,9 +125,41 @@ inline fn fit_by(counting: any Counting, rig: Rig, silhouettes: [Mask], settings
   Fit.of(rig, silhouettes, pose, search.trials, settings).rounded(rig, silhouettes, settings)
 }
 
+// Says that the score is the pose's own, and that no camera contradicts a pose that has numbers,
+// unless poor fits are kept.
+spec fn Fit.stands(self, rig: Rig, silhouettes: [Mask], settings: Settings) -> Bool {
+  @score == score_of(rig, silhouettes, @pose)
+    and (settings.keeps_poor_fits
+      or not @pose.has(:body)
+      or contradicting_camera(rig, silhouettes, @pose, settings.min_pixels) is none)
+}
+
 // Rounding the angles makes another pose. That's the one that's printed, so it's scored and judged
 // afresh.
 fn Fit.rounded(self, rig: Rig, silhouettes: [Mask], settings: Settings) -> Fit {
+  require silhouettes.size == rig.cameras.size
+  claim result.trials == @trials
+  claim if @stands(rig, silhouettes, settings) { result.stands(rig, silhouettes, settings) }
+  claim if settings.angle_places == all_places { result == self }
+  claim if result.pose.has(:body) {
+    result.pose.values == rig.limits.round_angles(@pose, settings.angle_places).values
+  }
+
+  // Nothing that was unknown gets numbers, and a poor fit stays one.
+  claim every part: Part {
+    if result.pose.has(part) { @pose.has(part) }
+  }
+
+  claim if not @pose.has(:body) { result == self }
+
+  // A part is only lost if the rounded pose is a poor fit, or has a part that shows too little.
+  claim if @pose.has(:body)
+      and rig.limits.round_angles(@pose, settings.angle_places) returns whole {
+    result.pose == whole or result.poor_in_camera is not none or any part: Part {
+      pixels_shown(rig, silhouettes, whole, part) < settings.min_pixels
+    }
+  }
+
   pose = rig.limits.round_angles(@pose, settings.angle_places)
   if pose == @pose or not @pose.has(:body) { return self }
   shown = shown_parts(rig, silhouettes, pose, settings.min_pixels)
@@ -146,6 +178,7 @@ fn Fit.of(rig: Rig, silhouettes: [Mask], best: Pose, trials: Int, settings: Sett
   claim result.poor_in_camera is none or not result.pose.has(:body)
 
   claim if settings.keeps_poor_fits { result.poor_in_camera is none }
+  claim result.stands(rig, silhouettes, settings)
 
   poor_in_camera = if settings.keeps_poor_fits {
     none

@@ -89,13 +89,29 @@ pub fn Range.way(self, from: Value, to: Value) -> Int {
 
 // Says whether any value in the range can be written with so few places.
 pub fn Range.can_round_to(self, places: Places) -> Bool {
+  claim every value: Value {
+    if @has(value) and value % last_place(places) == 0 { result }
+  }
+
   @high - @high.floor_mod(last_place(places)) >= @low
+}
+
+// The nearest value with so few places, where halves go away from zero.
+pub spec fn nearest_value(value: Value, places: Places) -> Int {
+  step = last_place(places)
+  size = (2 * value.abs() + step) / (2 * step) * step
+  if value < 0 { -size } else { size }
 }
 
 // Rounds a value, with halves going away from zero. If that passes an end, it goes around a circle,
 // or else rounds the other way.
 pub fn Range.round(self, value: Value, places: Places) -> Value {
   require @has(value), @can_round_to(places)
+  claim @has(result) and result % last_place(places) == 0
+  claim if @has(nearest_value(value, places)) { result == nearest_value(value, places) }
+
+  // Even at a limit, it moves by less than 1 in the last place.
+  claim -last_place(places) < @way(value, result) < last_place(places)
 
   step = last_place(places)
   nearest = value.mul_div(1, step, :half_up) else panic("a value is small")
@@ -124,6 +140,15 @@ pub fn Limits.middle(self) -> Pose {
 
 // Rounds a pose's angles, and leaves its position as it is.
 pub fn Limits.round_angles(self, pose: Pose, places: Places) -> Pose {
+  claim result.is_known == pose.is_known
+  claim every axis: Axis {
+    result.value(axis)
+      == if axis.is_angle { @range(axis).round(pose.value(axis), places) } else { pose.value(axis) }
+  }
+
+  claim if @allow(pose) { @allow(result) }
+  claim if places == all_places { result == pose }
+
   var rounded = pose
   for axis in Axis.all {
     if axis.is_angle {

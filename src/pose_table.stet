@@ -36,9 +36,11 @@ pub fn comparison(frames: [Text], before: [Fit], after: [Fit]) -> Text {
 fn value_text(pose: Pose, axis: Axis, angle_places: Places) -> Text {
   // An unknown part is never given a number, and a number is exactly the one that was scored.
   claim pose.has(axis.part) or result == unknown
-  claim if pose.has(axis.part) {
-    Printed.read(result) is some(value) and value.units == pose.value(axis)
-  }
+  spec places = if axis.is_angle { angle_places } else { 3 }
+  claim if pose.has(axis.part) { reads_as(result, places, pose.value(axis)) }
+
+  // An angle has exactly the places that were asked for, and a position has three.
+  claim if pose.has(axis.part) { has_places(result, places) }
 
   if not pose.has(axis.part) { return unknown }
   number_text(pose.value(axis), if axis.is_angle { angle_places } else { all_places })
@@ -48,8 +50,28 @@ type Whole = Decimal(0)
 type Tenths = Decimal(1)
 type Hundredths = Decimal(2)
 
+// Says that a text is exactly this many thousandths.
+spec fn reads_as(text: Str, places: Places, value: Value) -> Bool {
+  match places {
+    0 => Whole.read(text) is some(number) and number.units * 1000 == value
+    1 => Tenths.read(text) is some(number) and number.units * 100 == value
+    2 => Hundredths.read(text) is some(number) and number.units * 10 == value
+    else => Printed.read(text) is some(number) and number.units == value
+  }
+}
+
+spec fn has_places(text: Str, places: Places) -> Bool {
+  if places == 0 {
+    not text.has('.')
+  } else {
+    text.size > places and text[text.size - places - 1] == '.'
+  }
+}
+
 fn number_text(value: Value, places: Places) -> Text {
   require value % last_place(places) == 0
+  claim reads_as(result, places, value)
+  claim has_places(result, places)
 
   units = value / last_place(places)
   match places {
