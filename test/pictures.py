@@ -1,8 +1,10 @@
 #!/usr/bin/env python3
 # Checks the built program, $PROGRAM, with readers that share none of its code: each score has to
 # equal both a count of the masks' differences and a count of the picture's marks. The poor fits have
-# to be just the frames whose kept pose a camera contradicts.
+# to be just the frames whose kept pose a camera contradicts. The scores of rounded angles have to
+# hold up too.
 import csv
+import decimal
 import filecmp
 import os
 import random
@@ -115,3 +117,19 @@ for row, kept in zip(rows, kept_rows):
         assert row == kept and filecmp.cmp(f"kept/{frame}.png", f"refused/{frame}.png", False), row
 assert lines == poor_fits, lines
 assert all(row["x"] != "unknown" for row in rows[:12]) and len(poor_fits) >= 9
+
+for places in range(4):
+    rounded_rows, rounded_lines = fit(f"rounded{places}", "--angle-decimals", str(places))
+    assert len(rounded_rows) == 24 and rounded_lines == lines
+    for rounded, row in zip(rounded_rows, rows):
+        expected = list(row.values())
+        for i in range(5, 14):
+            if expected[i] != "unknown":
+                step = decimal.Decimal(10) ** -places
+                angle = decimal.Decimal(expected[i]).quantize(step, decimal.ROUND_HALF_UP)
+                expected[i] = str(angle if angle else abs(angle))
+        assert list(rounded.values())[2:14] == expected[2:14], rounded
+        assert rounded["trials"] == row["trials"], rounded
+        if places == 3:
+            name = f"{row['frame']}.png"
+            assert rounded == row and filecmp.cmp(f"rounded3/{name}", f"refused/{name}", False), row
