@@ -86,6 +86,11 @@ pub fn shown_parts(rig: Rig, silhouettes: [Mask], pose: Pose, min_pixels: MinPix
   }
 
   claim result == pose or any part: Part { pixels_shown(rig, silhouettes, pose, part) < min_pixels }
+  claim if pose.has(:body) and result != pose {
+    any part: Part {
+      pose.has(part) and pixels_shown(rig, silhouettes, pose, part) < min_pixels
+    }
+  }
 
   // Two wings that cover each other both seem useless, but one is needed once the other has gone.
   // So the weaker is judged first.

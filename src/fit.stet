@@ -156,7 +156,7 @@ fn Fit.rounded(self, rig: Rig, silhouettes: [Mask], settings: Settings) -> Fit {
   claim if @pose.has(:body)
       and rig.limits.round_angles(@pose, settings.angle_places) returns whole {
     result.pose == whole or result.poor_in_camera is not none or any part: Part {
-      pixels_shown(rig, silhouettes, whole, part) < settings.min_pixels
+      whole.has(part) and pixels_shown(rig, silhouettes, whole, part) < settings.min_pixels
     }
   }
 
