@@ -15,6 +15,7 @@ and [`calibrate`](#calibrating) corrects a rig from the footage.
 | `--pictures FOLDER` | Saves FRAME.png, with the views side by side. **Red** is silhouette that the pose leaves unexplained, and **blue** is where the pose has too much. Where they agree, the body is gray, the left wing green and the right wing tan. |
 | `--attempts N` | Starts each frame's search afresh N times. The default is 8. |
 | `--min-pixels N` | A wing that explains fewer pixels is unknown. Those near the body or the other wing don't count, since a real insect is never quite its model. The default is a tenth of its largest ellipsoid, seen face on in the camera that magnifies least. It also takes this many wrong pixels to make a poor fit. |
+| `--angle-decimals N` | [Rounds](#rounding-angles) the nine angles to 0, 1, 2 or 3 decimal places. The default is 3. |
 | `--keep-poor-fits` | Reports and pictures the best pose even if a camera contradicts it, and names no poor fits. It's for setting up a rig. |
 | `--no-abandon` | Counts every trial to the end. It's a little slower, and gives the same answers. |
 
@@ -83,6 +84,20 @@ angles:
 - A thick tether. With one 0.3 mm thick, it happened in up to 3%.
 - A search that's given few attempts. With `--attempts 2` on small images, it happened in 1%.
 
+### Rounding angles
+With `--angle-decimals N`, each angle that the search finds is rounded to N places, with halves going
+away from zero. `x`, `y` and `z` keep their three. The search is the same, and so is `trials`.
+
+**A row describes the pose as it's printed.** So `score`, the wings' pixels and the picture are those of
+the rounded pose, and `draw` redraws it exactly. On the recording below, whole degrees raise the
+average score by 5%. Compare scores only between reports with the same N.
+- An angle never leaves the rig's limits. If rounding would pass one, it goes the other way, or around
+  to the other end if the angle wraps. With a limit of 10.6 and no places, 10.6 becomes `10`.
+- If an angle's limits hold no number with N places, as when it's pinned at 47.5 and N is 0, `fit`
+  exits with 2 before it fits anything. Ask for more places, or widen the limits.
+- The rounded pose is judged again. So a wing that rounding hides, or leaves under `--min-pixels`, is
+  unknown, and a rounded pose that a camera contradicts is a poor fit.
+
 ## Calibrating
 No fly is its model's size, and cameras get knocked. So calibrate first, and fit with the new rig:
 
@@ -141,12 +156,18 @@ Proved, for runs that finish:
   pixels clear of the other parts, though counting those is only tested.
 - **Without `--keep-poor-fits`, no camera contradicts a pose that's given numbers,** by the rule
   above, counted one pixel at a time in the plain drawing. The search's best pose is only given up if
-  the camera that's named contradicts it, and is otherwise left as it is. A poor fit is all unknown,
-  and its score is exact too.
+  the camera that's named contradicts it, and the same goes for the rounded pose. A poor fit is all
+  unknown, and its score is exact too.
 - By that rule, a mask that's all white or all black contradicts any pose that has `--min-pixels` of
   the other color in that view. One that differs from the pose in fewer pixels never does.
 - Every position and angle of the fitted pose is within the rig's limits. The text for each is
   exactly the value that was scored, or is `unknown` if its part is.
+- **What's proved of a fitted pose holds with its angles rounded.** Each is the search's angle, rounded
+  to the nearest with halves away from zero, unless that's outside its limits. Even then it turns by
+  less than 1 in the last place. It's written with exactly N places, and a position with three.
+- Rounding leaves the position and the number of trials alone, and with 3 places it changes nothing. It
+  never gives numbers to what was unknown. A pose only loses parts to it if one of them then shows
+  fewer than `--min-pixels`, or if it's then a poor fit.
 - A frame isn't fitted if one of its masks couldn't be read, was refused as damaged, or isn't its
   camera's size.
 - **Calibrating never makes things worse.** Its scores before and after are `fit`'s with the two rigs,
@@ -169,6 +190,8 @@ Only tested:
 - That a ruined frame is a poor fit, whichever pose the search finds for it. Also that poor fits are
   named in order, each with its first camera, that their wings' pixels are 0, and that the other
   frames have the rows and pictures that `--keep-poor-fits` gives them.
+- That zero has no minus sign, and that `fit` refuses just the numbers of places that an angle's limits
+  can't hold.
 - That scales and shifts move the insect as they should, and that a rig without them gives the answers
   that it did before there were any.
 - **That calibrating finds a better rig,** and that empty frames and poor fits don't spoil it. Also

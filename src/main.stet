@@ -30,7 +30,7 @@ data FitOptions {
   pictures: cli.File?,  // save FRAME.png in this folder, to show what each pose leaves unexplained
   attempts: Attempts = usual_attempts,  // how many times to start each frame's search afresh
   min_pixels: MinPixels?,  // a wing that explains fewer pixels is unknown (default: a tenth of it)
-  angle_decimals: Places = all_places,  // round angles to this many decimal places before scoring
+  angle_decimals: Places = all_places,  // round angles to N places, and score the rounded pose
   keep_poor_fits: Bool,  // report a pose even if a camera contradicts it, to help set up a rig
   no_abandon: Bool,  // count every trial to the end, which is slower and gives the same answers
 }
