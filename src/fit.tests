@@ -140,17 +140,24 @@ test "a hidden wing isn't given the other wing's pixels on a near tie" {
   expect found.pose.has(:body) and not found.pose.has(:left_wing)
 }
 
-test "rounding leaves the search alone, and what's counted is the rounded pose" (
-  seed: u32,
-  angle_places: Places,
-) {
+test "rounding leaves the search alone" {
+  set_time_limit(120s)
+  rig = fly()
+  silhouettes = rig.draw(hovering())
+  settings = Settings { ..brief, attempts: 1 }
+  rounding = Settings { ..settings, angle_places: each(0..3) }
+  expect fit(rig, silhouettes, rounding)
+    == fit(rig, silhouettes, settings).rounded(rig, silhouettes, rounding)
+}
+
+test "what's counted is the rounded pose" (seed: u32, angle_places: Places) {
   set_time_limit(120s)
   rig = fly()
   var rng = random.new(seed)
-  silhouettes = speckled(rig.draw(samples.any_pose(rig, edit rng)), 500, edit rng)
-  settings = Settings { ..brief, attempts: 1 }
-  exact = fit(rig, silhouettes, settings)
-  found = fit(rig, silhouettes, Settings { ..settings, angle_places })
+  truth = samples.any_pose(rig, edit rng)
+  silhouettes = speckled(rig.draw(truth), 500, edit rng)
+  exact = Fit.of(rig, silhouettes, truth, 9, brief)
+  found = exact.rounded(rig, silhouettes, Settings { ..brief, angle_places })
   expect found.trials == exact.trials
   for axis in Axis.all.filter(axis => found.pose.has(axis.part)) {
     expect exact.pose.has(axis.part)
