@@ -139,42 +139,44 @@ Calibrating on that recording takes about 4 s and 13 MB. In general it takes abo
 as fitting the sample does, and it keeps all of the sample's masks in memory.
 
 ## What's proved and what's tested
+The proofs are about the pose that's fitted. None says that it's the insect's true pose, and
+[REVIEWS.md](REVIEWS.md) has cases in which it's far from it, with no warning.
+
+A *trial* is one of the poses that the search tries. Trials use a *fast drawing*. A reported pose uses
+the *plain drawing*, which is the one that `draw` saves.
+
 Proved, for runs that finish:
 - **A reported score is exact.** It's the number of pixels, across all cameras, in which the plain
-  drawing of the fitted pose differs from the silhouettes. That's the drawing that `draw` saves.
-  Counting by words gives what counting one pixel at a time does: a mask has no bits beyond its
-  edges, and no count wraps.
-- **So is a trial's,** for the pixels that the search's fast drawing gives it. If those are the plain
-  drawing's pixels, it's the score that would be reported for that pose. That they are is only tested.
+  drawing of the fitted pose differs from the silhouettes, just as if they were counted one by one.
+- **So is a trial's,** for its fast drawing. That the two drawings have the same pixels is only tested.
 - **Abandoning never changes the winner.** If fitting a frame finishes with `--no-abandon`, it
   finishes without it, with the same pose, score, wing pixels and number of trials.
-- A trial is dropped just when its full count wouldn't beat the score that it has to beat, and
-  otherwise it gets that full count. It leaves nothing behind for the next one. In each of a fit's
-  searches, no trial's full count is below the winner's score.
+- A trial is dropped just when it would lose if it were counted to the end, and it never affects the
+  next one's count. A fit is a series of searches, and in each, no trial scores lower than the winner.
 - A wing has angles only if leaving it out would raise the score by at least `--min-pixels`. So one
   that makes no difference to any view of the fitted pose is unknown. It also needs that many
   pixels clear of the other parts, though counting those is only tested.
-- **Without `--keep-poor-fits`, no camera contradicts a pose that's given numbers,** by the rule
-  above, counted one pixel at a time in the plain drawing. The search's best pose is only given up if
-  the camera that's named contradicts it, and the same goes for the rounded pose. A poor fit is all
-  unknown, and its score is exact too.
+- **Without `--keep-poor-fits`, no camera contradicts a pose that's given numbers,** by the rule for
+  [poor fits](#what-comes-out). A frame is only called a poor fit if a camera contradicts its pose,
+  before or after rounding. A poor fit is all unknown, and its score is exact too.
 - By that rule, a mask that's all white or all black contradicts any pose that has `--min-pixels` of
   the other color in that view. One that differs from the pose in fewer pixels never does.
 - Every position and angle of the fitted pose is within the rig's limits. The text for each is
   exactly the value that was scored, or is `unknown` if its part is.
-- **What's proved of a fitted pose holds with its angles rounded.** Each is the search's angle, rounded
-  to the nearest with halves away from zero, unless that's outside its limits. Even then it turns by
-  less than 1 in the last place. It's written with exactly N places, and a position with three.
+- **All of that holds with `--angle-decimals N` too.** Each angle is rounded to the nearest, with halves
+  going away from zero, unless that's outside its limits. Even then it turns by less than 1 in the last
+  place. It's written with exactly N places, and a position with three.
 - Rounding leaves the position and the number of trials alone, and with 3 places it changes nothing. It
-  never gives numbers to what was unknown. A pose only loses parts to it if one of them then shows
-  fewer than `--min-pixels`, or if it's then a poor fit.
-- A frame isn't fitted if one of its masks couldn't be read, was refused as damaged, or isn't its
+  never gives numbers to what was unknown. It only makes something unknown if the rounded pose is a
+  poor fit, or has a part that shows fewer than `--min-pixels`.
+- `fit` doesn't fit a frame if one of its masks couldn't be read, was refused as damaged, or isn't its
   camera's size.
-- **Calibrating never makes things worse.** Its scores before and after are `fit`'s with the two rigs,
-  and `fit` accepts the new one. Either the total after is lower, or the rig's values are unchanged.
+- **Calibrating never raises the sample's total score.** Its scores before and after are `fit`'s with
+  the two rigs, and `fit` accepts the new one. Either the total after is lower, or the rig's values are
+  unchanged. That says nothing of the angles, or of other frames, which can get worse.
 - **The new rig differs only in its scales, hinge and shifts,** each within its range, as worked out
   in floating point. That its file reads back as that rig is checked on every call.
-- The sample is the frames at k × F / N, rounded down, or all F of them if there are at most N.
+- The sample is `--frames` frames, spread evenly from the first, or all of them if there are no more.
   `calibrate` saves nothing after a mask couldn't be read or was refused as damaged, and prints its
   table only after the rig is saved.
 
@@ -186,21 +188,26 @@ Only tested:
   search of one trial at a time does. A slip there would give a worse pose, with its exact score.
 - That the search finds the true pose, and so shows the wings that can be seen.
 - **That a wing that's hidden on the real insect is unknown.** The proof is about the fitted pose. A
-  search that goes wrong can bring a hidden wing into view, or give it the other wing's pixels.
+  search that goes wrong can bring a hidden wing into view, or give it the other wing's pixels. That
+  does happen with one camera, and with an insect that's partly outside the images.
 - That a ruined frame is a poor fit, whichever pose the search finds for it. Also that poor fits are
   named in order, each with its first camera, that their wings' pixels are 0, and that the other
   frames have the rows and pictures that `--keep-poor-fits` gives them.
-- That zero has no minus sign, and that `fit` refuses just the numbers of places that an angle's limits
-  can't hold.
+- That `--angle-decimals` leaves the search itself the same, that zero has no minus sign, and that `fit`
+  refuses just the numbers of places that an angle's limits can't hold.
+- The numbers in `left_pixels` and `right_pixels`, and the default for `--min-pixels`.
 - That scales and shifts move the insect as they should, and that a rig without them gives the answers
   that it did before there were any.
 - **That calibrating finds a better rig,** and that empty frames and poor fits don't spoil it. Also
   that it fails if no frame shows an insect, and puts the old file back if its table can't be printed.
+- That calibrating leaves the wings' scale and hinge alone if the sample shows no wing. **It doesn't
+  always,** so calibrate on frames in which the wings show.
 - That whole runs print and save the same on one core or several, and that a frame's row doesn't
   depend on the other frames. The compiler does check that a fit and a calibration read nothing but
   their arguments.
-- Decoding files and noticing their damage, passing the options to the fit, putting the tables' rows
-  together, and that a picture marks just the pixels that the score counts.
+- Reading and writing masks, reading rigs and tables, and noticing damage in any of them. Also passing
+  the options on, putting the tables' rows together, and that a picture marks just the pixels that the
+  score counts.
 
 Indexes and arithmetic that aren't proved safe are checked at run time, except where the code asks
 for wrapping. The wrapping adds that count pixels are proved never to wrap. The rest, which draw
