@@ -95,3 +95,113 @@ the score is the rounded pose's, a limit isn't passed, and an angle pinned at 47
   frames.
 - Three images 65,535 pixels square took 13 s. Two frames of a fly at 500 pixels to the millimeter took
   2 s to fit, and 20 s to calibrate.
+
+## 2027-01-07, a second review, at 3c23a2d
+The code hasn't changed since the review above, so its bugs stand. I looked elsewhere, and found three
+more. The commands run from the project's top, after `stet build`.
+
+### 4. Broad wings get wrong angles in a third of frames
+The input is the example with a moth's forewing and hindwing, 1.6 and 1.8 mm broad. It has the three
+cameras, an exact model, clean masks and the default options.
+
+    sed -e 's/\[0, 1.15, 0\], "radii": \[0.2, 1.2,/[0.2, 1.4, 0], "radii": [0.8, 1.4,/' \
+      -e 's/\[-0.28, 1.45, 0\], "radii": \[0.46, 0.95,/[-0.8, 1, 0], "radii": [0.9, 1,/' \
+      example/fly.json > tmp/moth.json
+    tmp/main draw tmp/moth.json example/wingbeat.csv --out tmp/moth
+    tmp/main fit tmp/moth.json tmp/moth
+
+**Right:** the poses of example/wingbeat.csv, which are within the limits and score 0. README.md says that
+the search can miss, but its figure is 2 frames in 400, which `--attempts 24` mends. It doesn't say that
+other insects do worse.
+
+**Seen:** frames 3, 5, 6, 8 and 10 each have a wing angle that's 56° to 132° out, with no warning. Frame 5
+has a yaw of 163 for a true 27, and a right stroke of 76 for a true -36. Their scores are from 4,947 to
+12,506. With `--attempts 24`, six frames are over 5° out, and with 100, three are.
+
+Of 200 random poses, 69 were over 5° out, against 2 for the example's fly. It was 43 with 24 attempts, and
+25 with 100. A small body does the same: with the example's wings and a `body_scale` of 0.5, it was 27 of
+100.
+
+### 5. Specks far from a small insect spoil its fit
+The input is the example's fly in a corner of a 5 cm arena, where it's 34 pixels long. One of the three
+cameras has 200 specks of 3 by 3 pixels, which cover 0.23% of its image.
+
+    sed -e 's/320, "height": 320, "pixels_per_mm": 40/1024, "height": 768, "pixels_per_mm": 12/' \
+      -e 's/\[-1.2, 1.2\]/[-25, 25]/g' example/fly.json > tmp/arena.json
+    awk -F, -v OFS=, 'NR > 1 { $2 += 20; $3 += 20 } 1' example/wingbeat.csv > tmp/corner.csv
+    tmp/main draw tmp/arena.json tmp/corner.csv --out tmp/dusty
+    python3 - tmp/dusty/top/*.pbm <<'END'
+    import random, sys
+    for name in sys.argv[1:]:
+        mask = bytearray(open(name, "rb").read())
+        random.seed(1)
+        for _ in range(200):
+            at = -1 - random.randrange(128 * 766)
+            for row in range(3): mask[at - 128 * row] |= 0b111
+        open(name, "wb").write(mask)
+    END
+    tmp/main fit tmp/arena.json tmp/dusty
+
+**Right:** about the poses of tmp/corner.csv, as without the specks, when every wing angle is within 5°.
+README.md says that "specks and legs do little harm". The true poses score at most 1,800.
+
+**Seen:** frames 5 to 8 have yaws of -59 to -152 for a true 27 or so, and wing angles to match, with no
+warning. They score 2,303 to 2,638. Frames 7 and 8 stay wrong with `--attempts 100`.
+
+With 300 such specks in all three cameras, 57 of 100 random poses were all unknown, though the fly was in
+plain view. Only 6 of those were named as poor fits, so the rest look like empty frames. With 1,000 specks
+of 2 by 2, 41 were all unknown, and 15 more were over 5° out. Without specks, none was unknown and 3 were
+over 5° out. At 40 pixels to the millimeter, such specks did no harm, and nor did single pixels at any size.
+
+### 6. `calibrate` shifts a camera that saw nothing
+The input is a fly that's 4% larger than its model, and stays just outside the side camera's view. All of
+that camera's masks are blank, and no camera is out of place.
+
+    sed -e '/"top"/s/"width": 320/"width": 800/' -e 's/"x": \[-1.2, 1.2\]/"x": [-8, 8]/' \
+      example/fly.json > tmp/long.json
+    sed 's/"body":/"body_scale": 1.04, "wing_scale": 1.04, &/' tmp/long.json > tmp/larger.json
+    awk -F, -v OFS=, 'NR > 1 { $2 = 6.8 } 1' example/wingbeat.csv > tmp/aside.csv
+    tmp/main draw tmp/larger.json tmp/aside.csv --out tmp/aside
+    tmp/main calibrate tmp/long.json tmp/aside --out tmp/moved.json
+    tmp/main draw tmp/larger.json example/wingbeat.csv --out tmp/middle
+    tmp/main fit tmp/moved.json tmp/middle
+
+**Right:** the side camera's `shift` stays `[0, 0]`. NOTES.md says that a number that the sample says
+nothing of keeps its value. Blank masks only say that the fly is out of view, which it is with no shift.
+
+**Seen:** it saves `[9.93, 0]` and exits with 0, and the total falls from 10,422 to 93. Once the fly is in
+all three views, 5 of 12 frames are over 5° out, and frame 9's right pitch is 138 for a true 43. None is
+over 5° out without calibrating, or with that one shift put back. It's like bug 1, but rarer. I saw it in
+two rigs of about 50, both with the fly just outside the view.
+
+### For the owner to decide
+Each of these gives wrong numbers with no warning. Should it warn?
+- **Two cameras.** With each pair of the example's, 8 to 11 of 100 random poses were over 5° out, and with
+  three cameras only 10° apart, 17 were. README.md only warns of a single camera.
+- **A blank mask in one of two cameras** isn't always a poor fit. With limits of ±8 mm, the pose is put
+  where that camera can't see it. Then 31 of 40 frames got numbers, and 25 were over 5° out. With three
+  cameras, all 40 were poor fits.
+- **A dark strip along an image's edge,** far from the fly. At 8 pixels wide, in one camera of 1,024 by 768,
+  it put 5 of the wingbeat's 12 frames over 30° out. At 16 pixels, with limits of ±5 mm, all 12 were unknown,
+  and none was a poor fit. README.md does say to remove anything broader than a leg.
+- **Two flies in view.** In 19 of 100 frames, the angles were over 5° from both flies'.
+- **An insect that's beyond `calibrate`'s range.** With one 1.5 times its model's size, it stops both scales
+  at 1.25, shifts all three cameras about 20 pixels each way though none had moved, and exits with 0.
+- **Limits with no room, after calibrating.** README.md says to leave some, but `calibrate` doesn't say how
+  much. With two cameras 60 pixels off, the new rig put 25 of 60 random poses over 5° out. With 1 mm more
+  room in `x`, `y` and `z`, it was 1.
+
+### What else I tried, and found nothing wrong with
+- The geometry, against a ray caster that I wrote from README.md's words. No pixel differed in 25 random
+  rigs, with tilted, near, telecentric and shifted cameras, and both scales.
+- Legs and specks on a beetle with hidden wings, and legs on a fly with no wings. A wing got angles in 2 of
+  3,000 frames, both with legs 0.12 mm thick and an extra camera that magnifies little.
+- Fitting with the body's origin at its head or tail, a dragonfly's abdomen, a pinned body, a thin tether,
+  angles that wrap or nearly wrap, and insects a tenth and ten times the size.
+- Calibrating an exact rig, a fly with legs, a pinned fly, a single frame or phase of the wingbeat, scales
+  at the ends of their ranges, and the largest `--max-shift` and `--frames`.
+- Odd numbers in rigs, tables and options, and tables with CRLF, blank lines, and repeated or ragged
+  columns. Empty paths, `-`, a rig from a pipe, and links within and out of MASKS. A replaced rig keeps its
+  permissions, and SIGINT, SIGTERM and SIGHUP stop `calibrate` at once and leave it alone.
+- 20,000 small frames, with pictures and one attempt, came out in order in 2 minutes and about 30 MB.
+  Calibrating with 24 cameras, 203 ellipsoids or 400 frames took under 50 s each.
