@@ -4,7 +4,7 @@ import random
 import server/scenarios { CommandResult, read_file, read_file_bytes, run_command, write_file }
 import ./samples {
   any_pose, beetle_json, black_count, fly, fly_json, hovering, left_wing_folded, plain_score,
-  rig_of, speckled, with_fields,
+  moth_json, pose_of, rig_of, speckled, with_fields, with_images, with_limits,
 }
 
 const columns = "frame,x,y,z,yaw,pitch,roll,left_stroke,left_elevation,left_pitch,"
@@ -604,5 +604,20 @@ test "too few decimals for any angle within the limits are refused" with scenari
     expect run_command("fit rig.json masks --angle-decimals 0")
       == refused(2, "--angle-decimals 0 is too few for the rig's limits on pitch")
     expect fitted("--angle-decimals 1")[0][6] == tenths
+  })
+}
+
+test "a moth's body is found between its broad wings" with scenarios {
+  set_time_limit(120s)
+  moth = with_limits(with_images(moth_json(), 28, 28, 4), [
+    ("stroke", -5.0, -5.0),
+    ("elevation", -1.0, -1.0),
+    ("wing_pitch", 41.8, 41.8),
+  ])
+  truth = pose_of([0.0, 0.0, 0.0, 29.5, 45.0, 4.0, -5.0, -1.0, 41.8, -5.0, -1.0, 41.8])
+  with_tool(() => {
+    write_file("rig.json", moth)
+    write_frame("1", rig_of(moth).draw(truth))
+    expect run_command("{calibrating} --max-shift 0") == compared(["1,0,0"])
   })
 }

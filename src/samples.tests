@@ -77,6 +77,33 @@ pub fn beetle_json() -> Text {
   )
 }
 
+// The fly with a forewing and a hindwing that are each about twice as broad as its body.
+pub fn moth_json() -> Text {
+  fly_json()
+    .replace(`[0, 1.15, 0], "radii": [0.2, 1.2,`, `[0.2, 1.4, 0], "radii": [0.8, 1.4,`)
+    .replace(`[-0.28, 1.45, 0], "radii": [0.46, 0.95,`, `[-0.8, 1, 0], "radii": [0.9, 1,`)
+}
+
+// Gives each of the fly's cameras another size and magnification.
+pub fn with_images(rig: Str, width: Int, height: Int, pixels_per_mm: Int) -> Text {
+  rig.replace(
+    `100, "height": 91, "pixels_per_mm": 14`,
+    "{width}, \"height\": {height}, \"pixels_per_mm\": {pixels_per_mm}",
+  )
+}
+
+// Replaces some of a rig's limits, each of which is a name and its two ends.
+pub fn with_limits(rig: Str, limits: [(Str, F64, F64)]) -> Text {
+  var text: Text = rig
+  for (name, low, high) in limits {
+    (before, some(rest)) = text.cut_text("\"{name}\": [") else panic("a rig has every limit")
+    after = rest.cut(']').1 else panic("a limit has an end")
+    text = "{before}\"{name}\": [{low}, {high}]{after}"
+  }
+
+  text
+}
+
 // The beetle's left wing is hidden in this pose, and its right wing is spread.
 pub fn left_wing_folded() -> Pose {
   pose_of([0.6, 0.3, 0.9, 30.0, 20.0, 5.0, -88.0, -38.0, 90.0, 30.0, 10.0, 60.0])
