@@ -68,6 +68,11 @@ The search can miss the best pose. On 400 random poses drawn with the example's 
 were typically within 0.04°, and 2 frames were over 5° out. Both had scores far above the rest, and
 `--attempts 24` mended them. Wider limits need more attempts, most of all for roll.
 
+**Broad wings take longer.** If a wing is at least a quarter broader than the body is thick, each
+attempt also searches the whole insect at once, up to four times. A moth with wings 1.6 and 1.8 mm broad
+takes about three times as long as the fly. All 12 frames of its wingbeat were within 5°, and so were
+791 of 800 random poses.
+
 Measure the insect well, or calibrate. With a fly 4% larger than its model, a frame's worst wing angle was
 typically 2.5° out, and 50 of 400 frames were over 5° out. A hidden wing stayed unknown from 4%
 smaller to 6% larger than the model, but not always beyond that. The caution has a cost: on a

@@ -1,7 +1,8 @@
 // Fits a whole pose to one frame's silhouettes, by a series of searches.
 //
 // Twelve numbers are too many to search at once. So an attempt places the body, then each wing, and
-// only then moves them together. The best of several attempts is polished.
+// only then moves them together. Broad wings get searches of the whole insect too. The best of all
+// those is polished.
 import ./evidence {
   MinPixels, better_of, is_hidden, pixels_explained, pixels_shown, score_of, shown_parts,
 }
@@ -9,7 +10,9 @@ import ./insect
 import ./locate { locate }
 import ./mask { Mask, mismatches_across }
 import ./poor_fit { contradicting_camera, contradicts }
-import ./pose { Axis, Part, Places, Pose, all_places, axis_count, steps_per_unit }
+import ./pose {
+  Axis, Limits, Part, Places, Pose, Range, Value, all_places, axis_count, full_turn, steps_per_unit,
+}
 import ./rig { Rig }
 import ./search { Abandoning, Counting, InFull, Plan, Scored, Search }
 
@@ -39,10 +42,12 @@ pub data Fit {
 }
 
 // How widely and how long each kind of search goes. Its trials are scattered over a share of the
-// insect's reach, and over some degrees. The numbers were tuned on random poses of the example.
+// insect's reach, and over some degrees. The numbers were tuned on random poses of the example,
+// and of a moth.
 table Pass | share: F64 | degrees: Size | scattered: Size | population: Size | generations: Size {
   body     | 0.25       | 360           | 300             | 20               | 20
   wing     | 0.0        | 360           | 250             | 12               | 16
+  whole    | 0.25       | 30            | 200             | 32               | 60
   rough    | 0.04       | 15            | 48              | 24               | 45
   closer   | 0.02       | 8             | 48              | 24               | 25
   fine     | 0.005      | 3             | 64              | 32               | 70
@@ -234,6 +239,11 @@ inline fn best_attempt(
     if found.score < best.score { best = found }
   }
 
+  for number in 0..settings.attempts * whole_searches_per_attempt(search.rig) {
+    found = search_whole(edit search, counting, start, wings, number)
+    if found.score < best.score { best = found }
+  }
+
   best = polish(edit search, counting, best)
   shown = shown_parts(search.rig, search.silhouettes, best.pose, settings.min_pixels)
   if shown == best.pose or not shown.has(:body) { return shown }
@@ -255,10 +265,8 @@ inline fn attempt(
   // A body is too round to show its roll, and left to itself it picks the same wrong one each time.
   // So each attempt assumes a roll until it has wings. Steps of the golden ratio spread those
   // evenly, however many attempts there are.
-  rolls = search.rig.limits.range(:roll)
-  per_mille = (500 + 618 * (number % 1000)) % 1000
   var rolled = copy start
-  rolled.values[Int(Axis.roll)] = rolls.low + (rolls.high - rolls.low) * per_mille / 1000
+  rolled.values[Int(Axis.roll)] = stepped(search.rig.limits.range(:roll), 618, number)
   var body_plan = plan(search.rig, :body, [:body])
   body_plan.spread[Int(Axis.roll)] = 0
 
@@ -269,6 +277,54 @@ inline fn attempt(
   }
 
   best
+}
+
+// A body that's placed alone can lie anywhere inside a wing that's broader than it is, and then its
+// wings can't reach their pixels. The broader they are, the more often that happens. So there's a
+// search for each quarter by which a wing is broader than the body, up to four.
+fn whole_searches_per_attempt(rig: Rig) -> Int {
+  (4.0 * (rig.insect.wing_breadth() - 1.0)).floor().to_int_clamped(0, 4)
+}
+
+// Moves the body and its wings together from the outset, so that the wings say where the body is.
+// That only works if the body starts out turned about the right way.
+inline fn search_whole(
+  edit search: Search,
+  counting: any Counting,
+  start: Pose,
+  wings: [Part],
+  number: Size,
+) -> Scored {
+  claim if search.rig.limits.allow(start) { search.rig.limits.allow(result.pose) }
+
+  var whole_plan = plan(search.rig, :whole, Part.all)
+  for axis in Axis.all {
+    if axis.part is not :body { whole_plan.spread[Int(axis)] = full_turn }
+  }
+
+  counting.improve(edit search, turned_start(search.rig.limits, start, wings, number), whole_plan)
+}
+
+// Returns the start with these wings, and turned another way for each number. The steps are to
+// three angles what the golden ratio is to one.
+fn turned_start(limits: Limits, start: Pose, wings: [Part], number: Size) -> Pose {
+  claim if limits.allow(start) { limits.allow(result) }
+
+  var turned = copy start
+  for wing in wings { turned = turned.including(wing) }
+  for (axis, step) in [(Axis.yaw, 819), (Axis.pitch, 671), (Axis.roll, 549)] {
+    turned.values[Int(axis)] = stepped(limits.range(axis), step, number)
+  }
+
+  turned
+}
+
+// Starts in the middle of a range, and takes some steps around it, each of so many thousandths.
+fn stepped(range: Range, step: Size, count: Size) -> Value {
+  claim range.has(result)
+
+  per_mille = (500 + step * (count % 1000)) % 1000
+  range.low + (range.high - range.low) * per_mille / 1000
 }
 
 inline fn polish(edit search: Search, counting: any Counting, take best: Scored) -> Scored {

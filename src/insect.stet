@@ -85,6 +85,21 @@ fn reach_of(shape: [Ellipsoid]) -> F64 {
   reach
 }
 
+// Returns how many times as broad a wing is, from its leading edge to its trailing one, as the
+// body's thickest ellipsoid is across its middle axis.
+pub fn Insect.wing_breadth(self) -> F64 {
+  edges = @wing
+    .flat_map(piece => [piece.at.x - radii_of(piece)[0], piece.at.x + radii_of(piece)[0]])
+    .sorted_by(edge => edge)
+  girths = @body.map(piece => 2.0 * radii_of(piece).sorted_by(radius => radius)[1])
+  thickest = girths.max_by(girth => girth) else panic("a body has an ellipsoid")
+  (edges[edges.size - 1] - edges[0]) / thickest
+}
+
+fn radii_of(piece: Ellipsoid) -> [F64; 3] {
+  [piece.linear.x.length(), piece.linear.y.length(), piece.linear.z.length()]
+}
+
 fn cos_sin(degrees: F64) -> (F64, F64) { (degrees.to_radians().cos(), degrees.to_radians().sin()) }
 
 fn about_x(degrees: F64) -> Mat3<F64> {

@@ -1,4 +1,5 @@
 import ./pose { axis_count, steps_per_unit }
+import ./samples
 
 const forward = vec3(1.0, 0.0, 0.0)
 const left = vec3(0.0, 1.0, 0.0)
@@ -61,3 +62,8 @@ test "the stroke plane is level when the body is pitched up by its angle" (strok
 }
 
 expect with_stroke_plane(0.0).reach() == 5.0
+
+test "a fly's wing is about as broad as its body, and a moth's is three times as broad" {
+  expect samples.fly().insect.wing_breadth().is_near(0.94 / 0.9, 1e-9)
+  expect samples.rig_of(samples.moth_json()).insect.wing_breadth().is_near(3.0, 1e-9)
+}
