@@ -621,3 +621,28 @@ test "a moth's body is found between its broad wings" with scenarios {
     expect run_command("{calibrating} --max-shift 0") == compared(["1,0,0"])
   })
 }
+
+test "an insect is found though most of a mask's black is dust" with scenarios {
+  set_time_limit(120s)
+  arena = with_limits(
+    pinned_rig.replace(
+      `20, "height": 8, "pixels_per_mm": 2`,
+      `96, "height": 96, "pixels_per_mm": 4`,
+    ),
+    [("x", -8.0, 8.0), ("y", -8.0, 8.0), ("z", -8.0, 8.0)],
+  )
+  clean = rig_of(arena).draw(pose_of([7.0, 7.0, 7.0, 0.0, 0.0, 0.0, 0.0, 0.0, 0.0, 0.0, 0.0, 0.0]))
+
+  // There are 77 specks of 3 by 3.
+  top = Mask.of_pixels(
+    clean[0].extent,
+    (x, y) => clean[0].is_black(x, y)
+      or (x >= 12 and y >= 44 and 4 <= x % 8 < 7 and 4 <= y % 8 < 7),
+  )
+  with_tool(() => {
+    write_file("rig.json", arena)
+    write_file("masks/top/1.pbm", pbm.encode(top))
+    write_file("masks/side/1.pbm", pbm.encode(clean[1]))
+    expect run_command("{calibrating} --max-shift 0") == compared(["1,693,693"])
+  })
+}
