@@ -38,3 +38,14 @@ def check(rig, poses, cameras, count, side):
 random.seed(1)
 check(arena(), [[x + 20, y + 20, *rest] for x, y, *rest in WINGBEAT], "top", 200, 3)
 check(arena(), [any_pose(arena()) for _ in range(100)], "*", 300, 3)
+
+# That goes for specks of any size and number that cover up to 1% of an image.
+for side in (2, 3, 4, 5):
+    count = int(random.uniform(0.002, 0.01) * WIDTH * HEIGHT / side**2)
+    check(arena(), [any_pose(arena()) for _ in range(60)], "*", count, side)
+
+# It also goes for a camera that sees nothing but dust, while the other two see the fly.
+for camera in range(3):
+    rig = arena()
+    rig["cameras"][camera]["shift"] = [2 * WIDTH, 0]
+    check(rig, [any_pose(rig) for _ in range(60)], rig["cameras"][camera]["name"], 300, 3)
