@@ -68,6 +68,9 @@ The search can miss the best pose. On 400 random poses drawn with the example's 
 were typically within 0.04°, and 2 frames were over 5° out. Both had scores far above the rest, and
 `--attempts 24` mended them. Wider limits need more attempts, most of all for roll.
 
+**Dust does little harm,** since the search starts where a mask's black is densest. With a fly 34 pixels
+long, 7 of 200 random poses were over 5° out with 300 specks of 3 by 3 in every camera, and 5 with none.
+
 **Broad wings take longer.** If a wing is at least a quarter broader than the body is thick, each
 attempt also searches the whole insect at once, up to four times. A moth with wings 1.6 and 1.8 mm broad
 takes about three times as long as the fly. All 12 frames of its wingbeat were within 5°, and so were

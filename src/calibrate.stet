@@ -102,7 +102,8 @@ fn fresh_start(leeway: Leeway, sample: Sample, fitting: Fitting) -> Judged? {
     start.is_exact(sample, fitting) and leeway.allows(start.file)
   }
 
-  sound = sample.filter(silhouettes => looks_sound(silhouettes))
+  rig = leeway.file.rig() catch _ { panic("the leeway's own rig is valid") }
+  sound = sample.filter(silhouettes => looks_sound(rig, silhouettes))
   if sound.is_empty() { return none }
   values = recenter(leeway, sound)
   fits = judge(leeway.adjusted(values), sound, fitting).fits

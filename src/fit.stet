@@ -7,7 +7,7 @@ import ./evidence {
   MinPixels, better_of, is_hidden, pixels_explained, pixels_shown, score_of, shown_parts,
 }
 import ./insect
-import ./locate { locate }
+import ./locate { Spot, agreeing, find_spots, locate }
 import ./mask { Mask, mismatches_across }
 import ./poor_fit { contradicting_camera, contradicts }
 import ./pose {
@@ -114,7 +114,7 @@ pub fn fit_in_full(rig: Rig, silhouettes: [Mask], settings: Settings) -> Fit {
 
 inline fn fit_by(counting: any Counting, rig: Rig, silhouettes: [Mask], settings: Settings) -> Fit {
   var search = Search(rig, silhouettes)
-  start = starting_pose(rig, silhouettes)
+  start = starting_pose(rig, agreeing(rig, find_spots(rig, silhouettes)))
   var pose = best_attempt(edit search, counting, start, both_wings, settings)
 
   // A lone wing may be the other one, on a body that has rolled over to reach it. That would give
@@ -202,11 +202,11 @@ fn Fit.of(rig: Rig, silhouettes: [Mask], best: Pose, trials: Int, settings: Sett
   }
 }
 
-pub fn starting_pose(rig: Rig, silhouettes: [Mask]) -> Pose {
+pub fn starting_pose(rig: Rig, spots: [Spot]) -> Pose {
   claim rig.limits.allow(result)
 
   var start = rig.limits.middle().including(:body)
-  place = locate(rig.cameras, silhouettes, insect.body_frame(start).at) * F64(steps_per_unit)
+  place = locate(spots, insect.body_frame(start).at) * F64(steps_per_unit)
   for (axis, value) in [(Axis.x, place.x), (Axis.y, place.y), (Axis.z, place.z)] {
     range = rig.limits.range(axis)
     start.values[Int(axis)] = value.to_int_clamped(range.low, range.high)

@@ -3,15 +3,14 @@
 import ./fit { starting_pose }
 import ./insect { body_frame }
 import ./leeway { Leeway, first_shift, values_of }
-import ./locate { middle_of }
+import ./locate { find_spots, is_mostly_black }
 import ./mask { Mask }
 import ./rig { Rig }
 
 // Says that every camera sees something solid on a white ground, so that no mask is plainly ruined.
-pub fn looks_sound(silhouettes: [Mask]) -> Bool {
-  silhouettes.all(mask => {
-    2 * mask.black_count() <= mask.extent.width * mask.extent.height and middle_of(mask) is not none
-  })
+pub fn looks_sound(rig: Rig, silhouettes: [Mask]) -> Bool {
+  not silhouettes.any(mask => is_mostly_black(mask))
+    and find_spots(rig, silhouettes).size == silhouettes.size
 }
 
 // One is enough, unless a shift or the insect reaches the end of its range.
@@ -39,13 +38,10 @@ pub fn recenter(leeway: Leeway, frames: [[Mask]]) -> List<F64> {
 // Returns how far right and down each silhouette's middle is from where the cameras together put
 // it.
 fn misses_of(rig: Rig, silhouettes: [Mask]) -> List<F64> {
-  origin = body_frame(starting_pose(rig, silhouettes)).at
-  var misses = List<F64>()
-  for i, camera in rig.cameras {
-    (x, y) = middle_of(silhouettes[i]) else panic("the frame looks sound")
-    seen = camera.to_image.transform_point(origin)
-    misses.extend([x - seen.x / seen.z, y - seen.y / seen.z])
-  }
-
-  misses
+  spots = find_spots(rig, silhouettes)
+  origin = body_frame(starting_pose(rig, spots)).at
+  spots.flat_map(spot => {
+    seen = spot.camera.to_image.transform_point(origin)
+    [spot.x - seen.x / seen.z, spot.y - seen.y / seen.z]
+  })
 }

@@ -25,12 +25,12 @@ test "two cameras that both see height share the difference between them" {
 test "a frame doesn't look sound if one of its masks is blank, black or swapped" {
   var rng = random.new(1)
   var silhouettes = speckled(fly().draw(hovering()), 100, edit rng)
-  expect looks_sound(silhouettes)
+  expect looks_sound(fly(), silhouettes)
   top = silhouettes[2]
   silhouettes[2] = each(
     Mask.blank(top.extent),
     Mask.of_pixels(top.extent, (_, _) => true),
     Mask.of_pixels(top.extent, (x, y) => not top.is_black(x, y)),
   )
-  expect not looks_sound(silhouettes)
+  expect not looks_sound(fly(), silhouettes)
 }
