@@ -646,3 +646,44 @@ test "an insect is found though most of a mask's black is dust" with scenarios {
     expect run_command("{calibrating} --max-shift 0") == compared(["1,693,693"])
   })
 }
+
+// The pinned ball has a tail, whose center is half a pixel below the top camera's image.
+const tailed_rig = with_limits(
+  pinned_rig.replace(`[1, 1, 1]}`, `[1, 1, 1]}, {"center": [-1.5, 0, 0], "radii": [1, 0.8, 0.8]}`),
+  [("x", -0.75, -0.75)],
+)
+
+const tailed_top =
+  view(["", "", "", "", "01111110111101111110", full, "01111110111101111110", "0110"])
+
+const tailed_side = view([
+  "00000101110000000000", "00001111110000000000", "00001111110000000000", "00000101110000000000",
+])
+
+const tailed_row = "0,-0.750," + "0.000,".repeat(11) + "20,20"
+
+test "a frame is out of view if only one camera sees the body, and an empty one isn't"
+    with scenarios {
+  set_time_limit(120s)
+  with_pinned([(tailed_top, tailed_side), (white, white)], () => {
+    write_file("rig.json", tailed_rig)
+    expect run_command("fit rig.json masks") == CommandResult {
+      ..pinned_report([unknown(74), unknown(0)], []),
+      stderr: "wingpose: frame 1 is out of view\n",
+    }
+
+    expect run_command("fit rig.json masks --keep-poor-fits")
+      == pinned_report([tailed_row, unknown(0)], [])
+  })
+}
+
+test "two of three cameras are enough to see the body" with scenarios {
+  set_time_limit(120s)
+  front = `{"name": "front", "width": 20, "height": 8, "pixels_per_mm": 2, `
+    + `"position": [50, 0, 0], "looks_at": [0, 0, 0], "up": [0, 0, 1], "telecentric": true}`
+  with_pinned([(tailed_top, tailed_side)], () => {
+    write_file("rig.json", tailed_rig.replace("true}]", "true}, {front}]"))
+    write_file("masks/front/1.pbm", from_side)
+    expect run_command("fit rig.json masks") == pinned_report([tailed_row], [])
+  })
+}
