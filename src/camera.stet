@@ -53,6 +53,12 @@ pub fn Camera.faces(self, center: Point, radius: F64) -> Bool {
   @to_image.transform_point(center).z > radius * @to_image.linear.transpose().z.length()
 }
 
+// Says whether a point that's in front of the camera falls in one of its pixels.
+pub fn Camera.sees(self, point: Point) -> Bool {
+  seen = @to_image.transform_point(point)
+  0.0 <= seen.x / seen.z < F64(@extent.width) and 0.0 <= seen.y / seen.z < F64(@extent.height)
+}
+
 // This is the ellipsoid's dual quadric, projected. Working relative to the image of its center
 // avoids subtracting large numbers, which would lose the width of a thin wing that's seen edge on.
 pub inline fn Camera.outline(self, ellipsoid: Ellipsoid) -> Outline {

@@ -24,6 +24,13 @@ test "right is right and up is up" {
     == Outline { x: 45.0, y: 5.0, xx: 25.0, xy: 0.0, yy: 25.0 }
 }
 
+test "an image has its left and top edges, but not its right and bottom ones" {
+  camera = aimed(Placement { ..front, is_telecentric: true })
+  expect camera.sees(vec3(-3.5, 0.0, 2.5)) and camera.sees(vec3(3.499, 0.0, -2.499))
+  (x, z) = each((-3.501, 0.0), (0.0, 2.501), (3.5, 0.0), (0.0, -2.5))
+  expect not camera.sees(vec3(x, 0.0, z))
+}
+
 test "a camera needs a direction and a way up" {
   expect Camera.aim("test", image, Placement { ..front, position: front.looks_at }) is none
   expect Camera.aim("test", image, Placement { ..front, up: vec3(0.0, each(0.0, 3.0), 0.0) })

@@ -94,6 +94,9 @@ pub fn fit(rig: Rig, silhouettes: [Mask], settings: Settings, abandons_early: Bo
     every i, image in drawn { not contradicts(silhouettes[i], image, settings.min_pixels) }
   }
 
+  // Nor from one that's out of view.
+  claim settings.keeps_poor_fits or not rig.is_out_of_view(result.pose)
+
   if abandons_early {
     fit_abandoning(rig, silhouettes, settings)
   } else {

@@ -37,6 +37,16 @@ pub fn Rig.draw(self, pose: Pose, parts: [Part] = Part.all) -> List<Mask> {
   List.filled_by(views.size, i => raster.draw(views[i], @cameras[i].extent))
 }
 
+// Says that too few cameras see a pose's body to settle it. A pose that's all unknown has no body.
+pub fn Rig.is_out_of_view(self, pose: Pose) -> Bool {
+  pose.has(:body) and @cameras.count(camera => @sees_body(camera, pose)) < min(2, @cameras.size)
+}
+
+fn Rig.sees_body(self, camera: Camera, pose: Pose) -> Bool {
+  body = insect.body_frame(pose)
+  @insect.body.all(piece => camera.sees(body.transform_point(piece.at)))
+}
+
 // Says whether the insect is wholly in front of a camera in every pose that the limits allow.
 pub fn Rig.stays_in_front_of(self, camera: Camera) -> Bool {
   (xs, ys, zs) = (@limits.range(:x), @limits.range(:y), @limits.range(:z))
