@@ -23,8 +23,9 @@ printed. Where they clash, the rules win. Are these the answers that you want?
 6. A damaged or missing mask, or one of the wrong size, is refused and never fitted.
 7. A picture marks exactly the pixels that the score counts.
 8. Without `--keep-poor-fits`, no frame is given numbers from a pose that one of the cameras
-   contradicts. Such a poor fit is all unknown, and rules 1 and 7 hold for it too.
-9. Refusing poor fits changes no other frame's row or picture.
+   contradicts. Nor is a frame that's out of view. Such a frame is all unknown, and rules 1 and 7 hold
+   for it too.
+9. Refusing those frames changes no other frame's row or picture.
 10. Calibrating never makes things worse. `before` and `after` are exactly `fit`'s scores with the two
     files, and the total after is never higher.
 11. A calibrated rig differs from the given one only in the scales, the hinge and the shifts, each
@@ -36,6 +37,8 @@ printed. Where they clash, the rules win. Are these the answers that you want?
 
 ## Other rules
 - A pixel is drawn black if its center is inside an ellipsoid's outline.
+- For a camera to see the body, a center may be on its image's left or top edge, but not on the right
+  or bottom one.
 - A wing's pixels only count toward `--min-pixels` if they'd still be its own with the radii of the
   body and the other wing a fifth larger, which no option changes. `left_pixels` and `right_pixels`
   count them all.
@@ -48,12 +51,14 @@ printed. Where they clash, the rules win. Are these the answers that you want?
 - On an angle that wraps around, one that's rounded past an end comes in at the other. With limits of
   0.3 and 360.3 and no places, 0.4 is written as `360`.
 - Rounding never gives numbers to what would be unknown without it. A poor fit names the first camera
-  that contradicts the search's pose, or if none does, the first that contradicts the rounded one.
+  that contradicts the search's pose, or if none does, the first that contradicts the rounded one. Only
+  if neither is contradicted can the frame be named as out of view.
 - Frames are reported with shorter names first, and then in order of name, so 9 comes before 10.
 - Hidden files, and those that don't end in .pbm, aren't frames. So `draw` refuses a frame whose
   name starts with a dot.
 - A frame that a camera lacks is refused before any is fitted. A bad mask ends the report at its
-  frame, and the rows before it stand. Only the poor fits among those rows are named.
+  frame, and the rows before it stand. Only frames among those rows are named as poor fits or out of
+  view.
 - A rig is refused if it has an unknown field, or if its limits could put part of the insect beside
   or behind a pinhole camera. Its numbers are within a million of 0, and its radii and magnifications
   are at least a millionth. That goes for the insect both as it's written and as it's scaled.
@@ -63,6 +68,6 @@ printed. Where they clash, the rules win. Are these the answers that you want?
   the scale of wings that never show, keeps its value.
 - If `calibrate` can't print its table, it exits with 2 and puts back the file that it replaced.
 - `calibrate` refuses a frame that a camera lacks even if it isn't in the sample. It doesn't name poor
-  fits.
+  fits, or frames that are out of view.
 - Limits and poses have at most three decimal places. `draw` refuses a pose outside the limits.
 - Masks and pictures replace files of the same name, and other files in their folders are left alone.

@@ -16,7 +16,7 @@ and [`calibrate`](#calibrating) corrects a rig from the footage.
 | `--attempts N` | Starts each frame's search afresh N times. The default is 8. |
 | `--min-pixels N` | A wing that explains fewer pixels is unknown. Those near the body or the other wing don't count, since a real insect is never quite its model. The default is a tenth of its largest ellipsoid, seen face on in the camera that magnifies least. It also takes this many wrong pixels to make a poor fit. |
 | `--angle-decimals N` | [Rounds](#rounding-angles) the nine angles to 0, 1, 2 or 3 decimal places. The default is 3. |
-| `--keep-poor-fits` | Reports and pictures the best pose even if a camera contradicts it, and names no poor fits. It's for setting up a rig. |
+| `--keep-poor-fits` | Reports and pictures the best pose even if a camera contradicts it or it's out of view, and names no frames. It's for setting up a rig. |
 | `--no-abandon` | Counts every trial to the end. It's a little slower, and gives the same answers. |
 
 It exits with 1 for a bad rig, table or mask, including a table that isn't UTF-8, and with 2 for a
@@ -64,6 +64,16 @@ error gets a line such as `wingpose: frame 2 is a poor fit in camera top`, which
 camera in the rig. Those lines come in the report's order, and the exit code is still 0. A frame
 that's all unknown anyway, such as an empty one, is never a poor fit.
 
+**So is a frame that's out of view,** since a little of an insect may not settle its pose. A camera sees
+the body if the center of each of the body's ellipsoids falls inside its image. A frame is out of view if
+fewer than two cameras see the body in its best pose, or in a rig with one camera, if that one doesn't.
+It's treated just as a poor fit is, and its line is `wingpose: frame 1 is out of view`. A frame that's
+both is only named as a poor fit.
+
+That rule costs good frames too. Of 1,000 random poses up to 5 mm from the middle of the example's views,
+which reach 4 mm, 598 were out of view. Without the rule, 180 of those had a wing angle over 5° out, but
+213 had both wings right. Of the 375 frames that kept their numbers, 23 were still over 5° out.
+
 The search can miss the best pose. On 400 random poses drawn with the example's rig, the wing angles
 were typically within 0.04°, and 2 frames were over 5° out. Both had scores far above the rest, and
 `--attempts 24` mended them. Wider limits need more attempts, most of all for roll.
@@ -104,7 +114,8 @@ average score by 5%. Compare scores only between reports with the same N.
 - If an angle's limits hold no number with N places, as when it's pinned at 47.5 and N is 0, `fit`
   exits with 2 before it fits anything. Ask for more places, or widen the limits.
 - The rounded pose is judged again. So a wing that rounding hides, or leaves under `--min-pixels`, is
-  unknown, and a rounded pose that a camera contradicts is a poor fit.
+  unknown, and a rounded pose that a camera contradicts is a poor fit. A frame is out of view if its pose
+  is, either before or after rounding.
 
 ## Calibrating
 No fly is its model's size, and cameras get knocked. So calibrate first, and fit with the new rig:
@@ -125,7 +136,7 @@ new rig has the old one's values.
 | `--attempts N`, `--min-pixels N` | As for `fit`. |
 
 It prints `frame,before,after` for each frame of the sample, which are `fit`'s scores with the two
-rigs. A few empty frames or poor fits do no harm. If the whole sample would be all unknown, it exits
+rigs. A few frames that are empty, poor fits or out of view do no harm. If the whole sample would be all unknown, it exits
 with 1 and `no frame shows an insect`. A run that fails prints no table, and leaves NEW alone.
 
 **After calibrating, `x`, `y` and `z` may be off by a constant,** since masks can't tell a shift of all

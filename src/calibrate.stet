@@ -118,7 +118,7 @@ fn fresh_start(leeway: Leeway, sample: Sample, fitting: Fitting) -> Judged? {
   judge(retuned(leeway, rough, sample), sample, fitting)
 }
 
-// Tunes a rig to the poses that were fitted with it. An empty frame or a poor fit has the same
+// Tunes a rig to the poses that were fitted with it. A frame that's all unknown has the same
 // score with any rig near this one, so it's left out.
 fn retuned(leeway: Leeway, judged: Judged, sample: Sample) -> RigFile {
   claim leeway.allows(result)

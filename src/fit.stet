@@ -37,9 +37,11 @@ pub data Fit {
   left_pixels: Int,
   right_pixels: Int,
   trials: Int,
-  // For a poor fit, this is the first camera that contradicted the pose that was given up.
-  poor_in_camera: Size? = none,
+  flaw: Flaw? = none,
 }
+
+// Why a pose was given up. A poor fit has the first camera that contradicted it.
+pub type Flaw = poor_in_camera(Size) | out_of_view
 
 // How widely and how long each kind of search goes. Its trials are scattered over a share of the
 // insect's reach, and over some degrees. The numbers were tuned on random poses of the example,
@@ -130,7 +132,9 @@ inline fn fit_by(counting: any Counting, rig: Rig, silhouettes: [Mask], settings
     pose = shown_parts(rig, silhouettes, better, settings.min_pixels)
   }
 
-  Fit.of(rig, silhouettes, pose, search.trials, settings).rounded(rig, silhouettes, settings)
+  Fit.of(rig, silhouettes, pose, search.trials, settings)
+    .rounded(rig, silhouettes, settings)
+    .if_in_view(rig, silhouettes, pose, settings)
 }
 
 // Says that the score is the pose's own, and that no camera contradicts a pose that has numbers,
@@ -163,7 +167,7 @@ fn Fit.rounded(self, rig: Rig, silhouettes: [Mask], settings: Settings) -> Fit {
   // A part is only lost if the rounded pose is a poor fit, or has a part that shows too little.
   claim if @pose.has(:body)
       and rig.limits.round_angles(@pose, settings.angle_places) returns whole {
-    result.pose == whole or result.poor_in_camera is not none or any part: Part {
+    result.pose == whole or result.flaw is some(:poor_in_camera(_)) or any part: Part {
       whole.has(part) and pixels_shown(rig, silhouettes, whole, part) < settings.min_pixels
     }
   }
@@ -174,18 +178,38 @@ fn Fit.rounded(self, rig: Rig, silhouettes: [Mask], settings: Settings) -> Fit {
   Fit.of(rig, silhouettes, shown, @trials, settings)
 }
 
+// Gives up a frame whose best pose is out of view, before or after rounding. This comes last, so
+// that one that's also a poor fit is named as that.
+fn Fit.if_in_view(self, rig: Rig, silhouettes: [Mask], best: Pose, settings: Settings) -> Fit {
+  spec is_refused = not settings.keeps_poor_fits
+    and @flaw is none
+    and (rig.is_out_of_view(best) or rig.is_out_of_view(@pose))
+  claim if is_refused {
+    result.flaw is some(:out_of_view) and result.pose == @pose.without(:body)
+  } else {
+    result == self
+  }
+
+  claim result.trials == @trials
+  claim if @stands(rig, silhouettes, settings) { result.stands(rig, silhouettes, settings) }
+
+  if settings.keeps_poor_fits or @flaw is not none { return self }
+  if not rig.is_out_of_view(best) and not rig.is_out_of_view(@pose) { return self }
+  Fit { ..Fit.of(rig, silhouettes, @pose.without(:body), @trials, settings), flaw: :out_of_view }
+}
+
 // Reports the best pose that was found, or no insect if that's a poor fit.
 fn Fit.of(rig: Rig, silhouettes: [Mask], best: Pose, trials: Int, settings: Settings) -> Fit {
   // A pose is only given up if the camera that's named contradicts it.
-  claim result.poor_in_camera is not none or result.pose == best
-  claim if result.poor_in_camera is some(i) and rig.draw(best) returns drawn {
+  claim result.flaw is some(:poor_in_camera(_)) or (result.flaw is none and result.pose == best)
+  claim if result.flaw is some(:poor_in_camera(i)) and rig.draw(best) returns drawn {
     best.has(:body) and contradicts(silhouettes[i], drawn[i], settings.min_pixels)
   }
 
   // Then nothing of it is left.
-  claim result.poor_in_camera is none or not result.pose.has(:body)
+  claim result.flaw is none or not result.pose.has(:body)
 
-  claim if settings.keeps_poor_fits { result.poor_in_camera is none }
+  claim if settings.keeps_poor_fits { result.flaw is none }
   claim result.stands(rig, silhouettes, settings)
 
   poor_in_camera = if settings.keeps_poor_fits {
@@ -201,7 +225,7 @@ fn Fit.of(rig: Rig, silhouettes: [Mask], best: Pose, trials: Int, settings: Sett
     left_pixels: pixels_explained(rig, silhouettes, pose, :left_wing),
     right_pixels: pixels_explained(rig, silhouettes, pose, :right_wing),
     trials,
-    poor_in_camera,
+    flaw: poor_in_camera.map(i => Flaw.poor_in_camera(i)),
   }
 }
 

@@ -216,28 +216,72 @@ test "a wing that rounding hides behind the body is unknown" {
   expect as_found(rig, truth, whole_degrees).pose.is_known == [true, false, true]
 }
 
+const tail_camera = `{"name": "tail", "width": 80, "height": 16, "pixels_per_mm": 4, `
+  + `"position": [0, -100, 500], "looks_at": [0, -100, 0], "up": [1, 0, 0], "telecentric": true}`
+
+// The first camera sees the whole of a long body, and the second just its far end.
+const with_tail_camera = needles
+  .replace(`true}]`, `true}, ` + tail_camera + `]`)
+  .replace(`[1, 1, 1]}`, `[2, 20, 1]}, {"center": [0, -100, 0], "radii": [0.3, 9, 1]}`)
+
 test "a rounded pose that a camera contradicts is a poor fit" {
-  // The first camera sees the whole of a long body, and the second just its far end.
-  tail = `{"name": "tail", "width": 80, "height": 16, "pixels_per_mm": 4, `
-    + `"position": [0, -100, 500], "looks_at": [0, -100, 0], "up": [1, 0, 0], "telecentric": true}`
-  rig = rig_of(
-    needles
-      .replace(`true}]`, `true}, ` + tail + `]`)
-      .replace(`[1, 1, 1]}`, `[2, 20, 1]}, {"center": [0, -100, 0], "radii": [0.3, 9, 1]}`)
-  )
+  rig = rig_of(with_tail_camera)
   truth = samples.pose_of([0.0, 0.0, 0.0, 0.4, 0.0, 0.0, 0.0, 0.0, 0.0, 0.0, 0.0, 0.0])
     .without(:left_wing)
     .without(:right_wing)
   expect as_found(rig, truth, Settings { ..whole_degrees, angle_places: 1 }).pose == truth
   found = as_found(rig, truth, whole_degrees)
-  expect found.poor_in_camera == 1 and not found.pose.has(:body)
+  expect found.flaw is some(:poor_in_camera(1)) and not found.pose.has(:body)
   expect found.score == rig.draw(truth).sum(silhouette => black_count(silhouette))
   kept = as_found(rig, truth, Settings { ..whole_degrees, keeps_poor_fits: true })
-  expect kept.poor_in_camera is none and kept.pose.has(:body) and kept.pose.value(:yaw) == 0
+  expect kept.flaw is none and kept.pose.has(:body) and kept.pose.value(:yaw) == 0
 
   // Nor does a poor fit get numbers because its rounded pose would match.
   matched = rig.draw(kept.pose)
-  expect Fit.of(rig, matched, truth, 9, whole_degrees)
-      .rounded(rig, matched, whole_degrees).poor_in_camera
-    == 1
+  expect Fit.of(rig, matched, truth, 9, whole_degrees).rounded(rig, matched, whole_degrees).flaw
+    == Flaw.poor_in_camera(1)
+}
+
+// Reports a pose as `fit` would if the search had found it, in silhouettes that it matches exactly.
+fn as_reported(rig: Rig, truth: Pose, settings: Settings) -> Fit {
+  as_found(rig, truth, settings).if_in_view(rig, rig.draw(truth), truth, settings)
+}
+
+// This has a speck of a tail, 100 mm out. It's in the image while the yaw is from -0.57 to 1.72.
+const long_tailed = needles
+  .replace(`[1, 1, 1]}`, `[1, 1, 1]}, {"center": [0, -100, 0], "radii": [0.1, 0.1, 0.1]}`)
+  .replace(`"telecentric"`, `"shift": [0, 4], "telecentric"`)
+
+fn turned_by(yaw: F64) -> Pose {
+  samples.pose_of([0.0, 0.0, 0.0, yaw, 0.0, 0.0, 0.0, 0.0, 0.0, 0.0, 0.0, 0.0])
+    .without(:left_wing)
+    .without(:right_wing)
+}
+
+test "a frame is out of view if its pose is, either before or after rounding" {
+  rig = rig_of(long_tailed)
+  (yaw, exact, rounded) = each((0.4, true, true), (1.6, true, false), (2.4, false, false))
+  for (angle_places, has_numbers) in [(3, exact), (0, rounded)] {
+    settings = Settings { ..whole_degrees, angle_places: Places(angle_places) }
+    found = as_reported(rig, turned_by(yaw), settings)
+    expect found.pose.has(:body) == has_numbers
+    expect found.flaw == if has_numbers { none } else { Flaw.out_of_view }
+    expect found.score == plain_score(rig.draw(turned_by(yaw)), rig.draw(found.pose))
+    expect as_reported(rig, turned_by(yaw), Settings { ..settings, keeps_poor_fits: true }).pose
+      .has(:body)
+  }
+}
+
+test "rounding doesn't bring a frame into view" {
+  rig = rig_of(long_tailed.replace("[0, 4]", "[0, 0]"))
+  expect rig.is_out_of_view(turned_by(1.4)) and not rig.is_out_of_view(turned_by(1.0))
+  expect as_reported(rig, turned_by(1.4), whole_degrees).flaw is some(:out_of_view)
+}
+
+test "a frame that's out of view is named as a poor fit if its rounded pose is one" {
+  rig = rig_of(with_tail_camera)
+  truth = turned_by(0.4)
+  expect as_reported(rig, truth, Settings { ..whole_degrees, angle_places: 1 }).flaw
+    is some(:out_of_view)
+  expect as_reported(rig, truth, whole_degrees).flaw is some(:poor_in_camera(1))
 }

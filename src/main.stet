@@ -31,7 +31,7 @@ data FitOptions {
   attempts: Attempts = usual_attempts,  // how many times to start each frame's search afresh
   min_pixels: MinPixels?,  // a wing that explains fewer pixels is unknown (default: a tenth of it)
   angle_decimals: Places = all_places,  // round angles to N places, and score the rounded pose
-  keep_poor_fits: Bool,  // report a pose even if a camera contradicts it, to help set up a rig
+  keep_poor_fits: Bool,  // report a pose even if it's a poor fit or out of view, to set up a rig
   no_abandon: Bool,  // count every trial to the end, which is slower and gives the same answers
 }
 
@@ -154,8 +154,10 @@ fn fit_frame(
 
 fn print_fit(rig: Rig, frame: Str, found: Fit, angle_places: Places) {
   io.write_stdout(pose_table.report_row(frame, found, angle_places))
-  if found.poor_in_camera is some(i) {
-    tell("frame {frame} is a poor fit in camera {rig.cameras[i].name}")
+  match found.flaw {
+    some(:poor_in_camera(i)) => tell("frame {frame} is a poor fit in camera {rig.cameras[i].name}")
+    some(:out_of_view) => tell("frame {frame} is out of view")
+    none => {}
   }
 }
 

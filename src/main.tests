@@ -687,3 +687,20 @@ test "two of three cameras are enough to see the body" with scenarios {
     expect run_command("fit rig.json masks") == pinned_report([tailed_row], [])
   })
 }
+
+test "a poor fit that's also out of view is only named as a poor fit" with scenarios {
+  set_time_limit(120s)
+  with_pinned([(tailed_top, white)], () => {
+    write_file("rig.json", tailed_rig)
+    expect run_command("fit rig.json masks") == pinned_report([unknown(54)], [(1, "side")])
+  })
+}
+
+test "calibrate finds no insect in a sample that's out of view" with scenarios {
+  set_time_limit(120s)
+  with_pinned([(tailed_top, tailed_side)], () => {
+    write_file("rig.json", tailed_rig.replace("[-0.75, -0.75]", "[-1, -1]"))
+    expect run_command("{calibrating} --max-shift 0 --attempts 1")
+      == refused(1, "masks: no frame shows an insect")
+  })
+}
