@@ -704,3 +704,31 @@ test "calibrate finds no insect in a sample that's out of view" with scenarios {
       == refused(1, "masks: no frame shows an insect")
   })
 }
+
+test "a resting insect's size is corrected, and its wings still fit once it flies" with scenarios {
+  set_time_limit(120s)
+  model = with_limits(with_images(beetle_json(), 48, 42, 6), [
+    ("x", 0.0, 0.0),
+    ("y", 0.0, 0.0),
+    ("z", 0.0, 0.0),
+    ("yaw", 25.0, 25.0),
+    ("pitch", 5.0, 5.0),
+    ("roll", 0.0, 0.0),
+    ("stroke", -88.0, 90.0),
+    ("elevation", -38.0, -38.0),
+    ("wing_pitch", 90.0, 90.0),
+  ])
+  real = rig_of(with_fields(model, `"body_scale": 1.25`))
+  flying = pose_of([0.0, 0.0, 0.0, 25.0, 5.0, 0.0, 0.0, -38.0, 90.0, 10.0, -38.0, 90.0])
+  with_tool(() => {
+    write_file("rig.json", model)
+    write_frame("1", real.draw(flying, [:body]))
+    expect run_command("{calibrating} --max-shift 0") == compared(["1,328,0"])
+    new = saved_rig("new.json")
+    expect new.wing_scale == 1.0 and new.wing.hinge == [0.05, 0.33, 0.28]
+
+    write_frame("1", real.draw(flying))
+    expect run_command("calibrate new.json masks --out again.json --max-shift 0")
+      == compared(["1,0,0"])
+  })
+}
