@@ -35,6 +35,10 @@ pub data Judged { file: RigFile, fits: List<Fit> }
 
 pub fn Judged.total(self) -> Int { @fits.sum(found => found.score) }
 
+fn Judged.shows_a_wing(self) -> Bool {
+  @fits.any(found => found.pose.has(:left_wing) or found.pose.has(:right_wing))
+}
+
 // Says that `fit` accepts the rig, and gives just these answers with it.
 pub spec fn Judged.is_exact(self, sample: Sample, fitting: Fitting) -> Bool {
   @file.rig() returns rig and @fits.size == sample.size and every i, silhouettes in sample {
@@ -65,6 +69,11 @@ pub fn calibrate(leeway: Leeway, sample: Sample, fitting: Fitting) -> Calibratio
   // It never makes things worse, and changes nothing unless that makes them better.
   claim result.after.total() < result.before.total() or identical(result.after, result.before)
   claim leeway.allows(result.after.file)
+
+  // Nobody loses the wings that they measured to a sample in which no wing has angles.
+  claim result.after.shows_a_wing()
+    or (result.after.file.wing_scale == leeway.file.wing_scale
+      and result.after.file.wing.hinge == leeway.file.wing.hinge)
 
   before = judge(leeway.file, sample, fitting)
   var best = descend(leeway, before, sample, fitting)
