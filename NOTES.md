@@ -34,6 +34,8 @@ printed. Where they clash, the rules win. Are these the answers that you want?
 13. A rig with no scales or shifts gives the answers that it did before there were any.
 14. With `--angle-decimals N`, every angle in the report has exactly N decimal places.
 15. Without that option, or with 3 places, every report and picture is what it was before there was one.
+16. If `fit` with a calibrated rig gives no wing angles in any frame of the sample, `wing_scale` and
+    `hinge` have their given values.
 
 ## Other rules
 - A pixel is drawn black if its center is inside an ellipsoid's outline.
@@ -64,8 +66,8 @@ printed. Where they clash, the rules win. Are these the answers that you want?
   are at least a millionth. That goes for the insect both as it's written and as it's scaled.
 - A calibrated rig spells out both scales and every camera's shift, even where they're the defaults.
 - Calibrating changes a scale in steps of 0.0001, a shift in steps of 0.01, and the hinge to four
-  significant digits of the body's largest radius. A number that the sample says nothing of, such as
-  the scale of wings that never show, keeps its value.
+  significant digits of the body's largest radius. A number keeps its value if that fits the tuned poses
+  just as well.
 - If `calibrate` can't print its table, it exits with 2 and puts back the file that it replaced.
 - `calibrate` refuses a frame that a camera lacks even if it isn't in the sample. It doesn't name poor
   fits, or frames that are out of view.

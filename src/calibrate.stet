@@ -82,7 +82,40 @@ pub fn calibrate(leeway: Leeway, sample: Sample, fitting: Fitting) -> Calibratio
     if rival.total() < best.total() { best = rival }
   }
 
+  // Wings that were laid along the rim of a large body were tuned to it, before it grew over them.
+  if not best.shows_a_wing() and not leeway.has_given_wings(best.file) {
+    after = with_given_wings(leeway, before, values_of(best.file), sample, fitting)
+    return Calibration { before, after }
+  }
+
   Calibration { before, after: best }
+}
+
+// Puts back a tuned rig's wings, and retunes the rest. It returns `before` unless that's beaten.
+fn with_given_wings(
+  leeway: Leeway,
+  before: Judged,
+  tuned: [F64],
+  sample: Sample,
+  fitting: Fitting,
+) -> Judged {
+  claim identical(result, before)
+    or (result.total() < before.total()
+      and result.is_exact(sample, fitting)
+      and leeway.allows(result.file)
+      and leeway.has_given_wings(result.file))
+
+  held = Leeway { ..leeway, holds_wings: true }
+
+  // With wings of their given size, the larger body might reach a camera.
+  start = if held.rig_with(tuned) is none {
+    before
+  } else {
+    judge(held.adjusted(tuned), sample, fitting)
+  }
+
+  found = descend(held, start, sample, fitting)
+  if found.total() < before.total() { found } else { before }
 }
 
 // Retunes a rig for as long as that lowers its total.

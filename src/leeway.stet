@@ -4,7 +4,7 @@ import ./rig_file { CameraEntry, RigFile, WingEntry }
 
 pub type MaxShift = Int where it >= 0
 
-pub data Leeway { file: RigFile, max_shift: MaxShift }
+pub data Leeway { file: RigFile, max_shift: MaxShift, holds_wings: Bool = false }
 
 // Says that a rig differs from the given one only in its scales, hinge and shifts, and that those
 // are in their ranges.
@@ -12,6 +12,7 @@ pub spec fn Leeway.allows(self, new: RigFile) -> Bool {
   given = @file
   0.8 * given.body_scale <= new.body_scale <= 1.25 * given.body_scale
     and 0.8 * given.wing_scale <= new.wing_scale <= 1.25 * given.wing_scale
+    and (not @holds_wings or @has_given_wings(new))
     and identical(new.body, given.body)
     and identical(new.limits, given.limits)
     and identical(new.wing, WingEntry { ..given.wing, hinge: new.wing.hinge })
@@ -24,6 +25,10 @@ pub spec fn Leeway.allows(self, new: RigFile) -> Bool {
         and is_within(new.cameras[i].shift[0], camera.shift[0], F64(@max_shift))
         and is_within(new.cameras[i].shift[1], camera.shift[1], F64(@max_shift))
     }
+}
+
+pub fn Leeway.has_given_wings(self, new: RigFile) -> Bool {
+  new.wing_scale == @file.wing_scale and new.wing.hinge == @file.wing.hinge
 }
 
 spec fn is_within(new: F64, given: F64, most: F64) -> Bool {
@@ -71,10 +76,17 @@ fn dial_around(given: F64, most: F64, steps_per_unit: F64) -> Dial {
   Dial { given, low: max(given - most, -1e6), high: min(given + most, 1e6), steps_per_unit }
 }
 
+// A dial that's held has only its given value.
+fn Dial.held_if(self, is_held: Bool) -> Dial {
+  if is_held { Dial { ..self, low: @given, high: @given } } else { self }
+}
+
+fn Leeway.wing_dial(self) -> Dial { scale_dial(@file.wing_scale).held_if(@holds_wings) }
+
 fn Leeway.hinge_dial(self, axis: Size) -> Dial {
   radius = largest_radius(@file)
   places = max(3.0 - radius.log10().floor(), 0.0)
-  dial_around(@file.wing.hinge[axis], radius / 4.0, 10.0.pow(places).round())
+  dial_around(@file.wing.hinge[axis], radius / 4.0, 10.0.pow(places).round()).held_if(@holds_wings)
 }
 
 fn Leeway.shift_dial(self, given: F64) -> Dial { dial_around(given, F64(@max_shift), 100.0) }
@@ -88,7 +100,7 @@ pub fn values_of(file: RigFile) -> List<F64> {
 }
 
 pub fn Leeway.dials(self) -> List<Dial> {
-  [scale_dial(@file.body_scale), scale_dial(@file.wing_scale)]
+  [scale_dial(@file.body_scale), @wing_dial()]
     + List.filled_by(3, axis => @hinge_dial(axis))
     + @file.cameras.flat_map(camera => camera.shift.map(given => @shift_dial(given)))
 }
@@ -108,7 +120,7 @@ pub fn Leeway.adjusted(self, values: [F64]) -> RigFile {
 
   var new = copy @file
   new.body_scale = scale_dial(@file.body_scale).nearest(values[0])
-  new.wing_scale = scale_dial(@file.wing_scale).nearest(values[1])
+  new.wing_scale = @wing_dial().nearest(values[1])
   for axis in 0..3 {
     new.wing.hinge[axis] = @hinge_dial(axis).nearest(values[first_hinge + axis])
   }

@@ -40,3 +40,11 @@ test "each dial turns its own number" {
   expect (new.body_scale, new.wing_scale) == (1.1, 0.93) and new.wing.hinge == [0.1, 0.2, 0.3]
   expect new.cameras.map(camera => camera.shift) == [[1.0, 2.0], [3.0, 4.0], [5.0, 6.0]]
 }
+
+test "wings that are held keep their scale and hinge, to the last digit" (value: F64) {
+  leeway = leeway_of(with_fields(shifted, `"wing_scale": 1.0123456789`), 20)
+  (free, held) =
+    (turned_to(leeway, value), turned_to(Leeway { ..leeway, holds_wings: true }, value))
+  expect held[1..5] == [1.0123456789, 0.05, 0.33, 0.28]
+  expect held[0] == free[0] and held[5..] == free[5..]
+}
