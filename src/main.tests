@@ -732,3 +732,28 @@ test "a resting insect's size is corrected, and its wings still fit once it flie
       == compared(["1,0,0"])
   })
 }
+
+test "a camera whose masks are all blank keeps its shift" with scenarios {
+  set_time_limit(120s)
+  small = with_images(fly_json(), 24, 24, 4).replace(`"top", "width": 24`, `"top", "width": 72`)
+  model = with_limits(small, [
+    ("x", 5.5, 5.5),
+    ("y", 0.0, 0.0),
+    ("z", 0.0, 0.0),
+    ("yaw", 27.0, 27.0),
+    ("pitch", 45.0, 45.0),
+    ("roll", 4.0, 4.0),
+    ("stroke", -40.0, -40.0),
+    ("elevation", 3.5, 3.5),
+    ("wing_pitch", 137.0, 137.0),
+  ])
+  filmed = rig_of(with_fields(model, `"body_scale": 1.04, "wing_scale": 1.04`))
+    .draw(pose_of([5.5, 0.0, 0.0, 27.0, 45.0, 4.0, -40.0, 3.5, 137.0, -40.0, 3.5, 137.0]))
+  expect black_count(filmed[1]) == 0
+  with_tool(() => {
+    write_file("rig.json", model)
+    write_frame("1", filmed)
+    expect run_command(calibrating) == compared(["1,12,0"])
+    expect saved_rig("new.json").cameras[1].shift == [0.0, 0.0]
+  })
+}
