@@ -27,6 +27,12 @@ pub fn sample_of(frames: [Text], size: SampleSize) -> List<Text> {
 // Each frame of the sample has a silhouette for each camera.
 pub type Sample = [[Mask]]
 
+spec fn saw_nothing(sample: Sample, camera: Int) -> Bool {
+  every silhouettes in sample {
+    0 <= camera < silhouettes.size and silhouettes[camera].pixels_in(true) == 0
+  }
+}
+
 // The options of `fit` that calibrating has too.
 pub data Fitting { attempts: Attempts, min_pixels: MinPixels? }
 
@@ -74,6 +80,11 @@ pub fn calibrate(leeway: Leeway, sample: Sample, fitting: Fitting) -> Calibratio
   claim result.after.shows_a_wing()
     or (result.after.file.wing_scale == leeway.file.wing_scale
       and result.after.file.wing.hinge == leeway.file.wing.hinge)
+
+  // Nor is a camera moved on the evidence of masks that have no black pixel.
+  claim every i, camera in leeway.file.cameras {
+    if saw_nothing(sample, i) { result.after.file.cameras[i].shift == camera.shift }
+  }
 
   before = judge(leeway.file, sample, fitting)
   var best = descend(leeway, before, sample, fitting)

@@ -4,7 +4,7 @@ import json
 import random
 from pathlib import Path
 
-from footage import any_pose, film, fly, run, save_rig
+from footage import WINGBEAT, any_pose, count_right, film, fit, fly, run, save_rig
 
 
 def calibrated(model, masks):
@@ -22,6 +22,32 @@ def check_resting(size):
     assert abs(new["body_scale"] - size) < 0.01, (size, new["body_scale"])
 
 
+# The fly is larger than its model, and stays just outside one camera's view. That camera isn't moved,
+# and the new rig still suits it once the fly comes into its view.
+def check_aside(blind, axis, side, size):
+    model = fly(width=800, height=800)
+    model["cameras"][blind].update(width=320, height=320, shift=[random.randint(-5, 5), 0.125])
+    model["limits"]["xyz"[axis]] = [-9, 9]
+    real = dict(model, body_scale=size, wing_scale=size)
+    for tenths in range(50, 90):
+        poses = [pose[:axis] + [side * tenths / 10] + pose[axis + 1:] for pose in WINGBEAT]
+        masks = film(real, poses)
+        if all(is_blank(path) for path in masks.glob(model["cameras"][blind]["name"] + "/*")):
+            break
+    new = calibrated(model, masks)
+    assert new["cameras"][blind]["shift"] == model["cameras"][blind]["shift"], new["cameras"]
+    assert count_right(fit(new, film(real, WINGBEAT)), WINGBEAT) == 12, new["cameras"]
+
+
+def is_blank(path):
+    return not any(path.read_bytes().split(b"\n", 2)[2])
+
+
 random.seed(1)
 for _ in range(8):
     check_resting(random.uniform(1.05, 1.25))
+
+random.seed(1)
+for blind in range(3):
+    for axis in [axis for axis in range(3) if axis != blind]:
+        check_aside(blind, axis, random.choice([-1, 1]), random.uniform(1.02, 1.1))
