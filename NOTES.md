@@ -35,7 +35,8 @@ printed. Where they clash, the rules win. Are these the answers that you want?
 14. With `--angle-decimals N`, every angle in the report has exactly N decimal places.
 15. Without that option, or with 3 places, every report and picture is what it was before there was one.
 16. If `fit` with a calibrated rig gives no wing angles in any frame of the sample, `wing_scale` and
-    `hinge` have their given values.
+    `hinge` have their given values. So does the `shift` of a camera whose masks in the sample are all
+    blank.
 
 ## Other rules
 - A pixel is drawn black if its center is inside an ellipsoid's outline.

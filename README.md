@@ -127,7 +127,8 @@ No fly is its model's size, and cameras get knocked. So calibrate first, and fit
 scale to between 0.8 and 1.25 times its value, move each number of the `hinge` by a quarter of the
 body's largest radius as written, and change each camera's `shift`. If it finds no lower total, the
 new rig has the old one's values. If `fit` with the new rig gives no wing angles in any frame of the sample,
-`wing_scale` and `hinge` keep their values, and the rest is still corrected.
+`wing_scale` and `hinge` keep their values, and the rest is still corrected. A camera whose masks in the
+sample are all blank keeps its `shift`.
 
 | Option of `calibrate` | |
 |-|-|

@@ -86,20 +86,32 @@ pub fn calibrate(leeway: Leeway, sample: Sample, fitting: Fitting) -> Calibratio
     if saw_nothing(sample, i) { result.after.file.cameras[i].shift == camera.shift }
   }
 
+  // A blank mask is matched by any shift that keeps the insect out of it.
+  blank = List
+    .filled_by(leeway.file.cameras.size, i => i)
+    .filter(i => sample.all(silhouettes => silhouettes[i].black_count() == 0))
+  held = Leeway { ..leeway, held_cameras: leeway.held_cameras + blank }
   before = judge(leeway.file, sample, fitting)
+  Calibration { before, after: best_rig(held, before, sample, fitting) }
+}
+
+fn best_rig(leeway: Leeway, before: Judged, sample: Sample, fitting: Fitting) -> Judged {
+  claim if before.is_exact(sample, fitting) { result.is_exact(sample, fitting) }
+  claim result.total() < before.total() or identical(result, before)
+  claim if identical(before.file, leeway.file) {
+    leeway.allows(result.file) and (result.shows_a_wing() or leeway.has_given_wings(result.file))
+  }
+
   var best = descend(leeway, before, sample, fitting)
   if fresh_start(leeway, sample, fitting) is some(start) {
     rival = descend(leeway, start, sample, fitting)
     if rival.total() < best.total() { best = rival }
   }
 
-  // Wings that were laid along the rim of a large body were tuned to it, before it grew over them.
-  if not best.shows_a_wing() and not leeway.has_given_wings(best.file) {
-    after = with_given_wings(leeway, before, values_of(best.file), sample, fitting)
-    return Calibration { before, after }
-  }
+  if best.shows_a_wing() or leeway.has_given_wings(best.file) { return best }
 
-  Calibration { before, after: best }
+  // Wings that were laid along the rim of a large body were tuned to it, before it grew over them.
+  with_given_wings(leeway, before, values_of(best.file), sample, fitting)
 }
 
 // Puts back a tuned rig's wings, and retunes the rest. It returns `before` unless that's beaten.

@@ -4,7 +4,13 @@ import ./rig_file { CameraEntry, RigFile, WingEntry }
 
 pub type MaxShift = Int where it >= 0
 
-pub data Leeway { file: RigFile, max_shift: MaxShift, holds_wings: Bool = false }
+pub data Leeway {
+  file: RigFile,
+  max_shift: MaxShift,
+  // What's held keeps its given value. Cameras are listed by their places in the rig.
+  holds_wings: Bool = false,
+  held_cameras: List<Int> = [],
+}
 
 // Says that a rig differs from the given one only in its scales, hinge and shifts, and that those
 // are in their ranges.
@@ -24,6 +30,7 @@ pub spec fn Leeway.allows(self, new: RigFile) -> Bool {
       identical(new.cameras[i], CameraEntry { ..camera, shift: new.cameras[i].shift })
         and is_within(new.cameras[i].shift[0], camera.shift[0], F64(@max_shift))
         and is_within(new.cameras[i].shift[1], camera.shift[1], F64(@max_shift))
+        and (not @held_cameras.has(i) or new.cameras[i].shift == camera.shift)
     }
 }
 
@@ -89,7 +96,10 @@ fn Leeway.hinge_dial(self, axis: Size) -> Dial {
   dial_around(@file.wing.hinge[axis], radius / 4.0, 10.0.pow(places).round()).held_if(@holds_wings)
 }
 
-fn Leeway.shift_dial(self, given: F64) -> Dial { dial_around(given, F64(@max_shift), 100.0) }
+fn Leeway.shift_dial(self, camera: Size, axis: Size) -> Dial {
+  dial_around(@file.cameras[camera].shift[axis], F64(@max_shift), 100.0)
+    .held_if(@held_cameras.has(camera))
+}
 
 // The dials come in this order: the body's scale, the wing's, the hinge, and each camera's shift.
 const first_hinge = 2
@@ -102,7 +112,7 @@ pub fn values_of(file: RigFile) -> List<F64> {
 pub fn Leeway.dials(self) -> List<Dial> {
   [scale_dial(@file.body_scale), @wing_dial()]
     + List.filled_by(3, axis => @hinge_dial(axis))
-    + @file.cameras.flat_map(camera => camera.shift.map(given => @shift_dial(given)))
+    + List.filled_by(2 * @file.cameras.size, i => @shift_dial(i / 2, i % 2))
 }
 
 // Returns roughly how far each dial turns to move an outline by the insect's reach.
@@ -126,10 +136,9 @@ pub fn Leeway.adjusted(self, values: [F64]) -> RigFile {
   }
 
   new.cameras = List.filled_by(@file.cameras.size, i => {
-    camera = @file.cameras[i]
-    right = @shift_dial(camera.shift[0]).nearest(values[first_shift + 2 * i])
-    down = @shift_dial(camera.shift[1]).nearest(values[first_shift + 2 * i + 1])
-    CameraEntry { ..camera, shift: [right, down] }
+    right = @shift_dial(i, 0).nearest(values[first_shift + 2 * i])
+    down = @shift_dial(i, 1).nearest(values[first_shift + 2 * i + 1])
+    CameraEntry { ..@file.cameras[i], shift: [right, down] }
   })
 
   new

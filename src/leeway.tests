@@ -48,3 +48,8 @@ test "wings that are held keep their scale and hinge, to the last digit" (value:
   expect held[1..5] == [1.0123456789, 0.05, 0.33, 0.28]
   expect held[0] == free[0] and held[5..] == free[5..]
 }
+
+test "a camera that's held keeps its shift, and no other does" {
+  expect turned_to(Leeway { ..leeway_of(shifted, 20), held_cameras: [0, 2] }, 7.0)[5..]
+    == [0.0, 0.0, 7.0, 7.0, 2.0, -1.23456]
+}

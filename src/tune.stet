@@ -47,7 +47,11 @@ pub fn tune(leeway: Leeway, start: [F64], sightings: [Sighting]) -> List<F64> {
   }
 
   all = List.filled_by(start.size, i => i)
-  for shift in all[first_shift..].chunks(2) { _ = tuner.improve(shift, :camera) }
+  for camera in 0..leeway.file.cameras.size {
+    if leeway.held_cameras.has(camera) { continue }
+    _ = tuner.improve(all[first_shift + 2 * camera..][..2], :camera)
+  }
+
   total = tuner.improve(all, :wide)
   tuner.align(sightings, total)
   _ = tuner.improve(all, :fine)
