@@ -128,7 +128,8 @@ scale to between 0.8 and 1.25 times its value, move each number of the `hinge` b
 body's largest radius as written, and change each camera's `shift`. If it finds no lower total, the
 new rig has the old one's values. If `fit` with the new rig gives no wing angles in any frame of the sample,
 `wing_scale` and `hinge` keep their values, and the rest is still corrected. A camera whose masks in the
-sample are all blank keeps its `shift`.
+sample are all blank keeps its `shift`. The others then move no more than it takes to agree with each
+other, so a knock that only the blank camera could reveal isn't corrected.
 
 | Option of `calibrate` | |
 |-|-|

@@ -1,5 +1,5 @@
 // A camera turns an ellipsoid in the lab into the exact ellipse that it hides in the image.
-import vectors { vec3 }
+import vectors { Vec2, vec2, vec3 }
 import extra/space { Affine, Mat3 }
 import ./insect { Ellipsoid, Point }
 import ./mask { Extent }
@@ -53,10 +53,16 @@ pub fn Camera.faces(self, center: Point, radius: F64) -> Bool {
   @to_image.transform_point(center).z > radius * @to_image.linear.transpose().z.length()
 }
 
-// Says whether a point that's in front of the camera falls in one of its pixels.
-pub fn Camera.sees(self, point: Point) -> Bool {
+// Returns the place in the image of a point that's in front of the camera.
+pub fn Camera.image_of(self, point: Point) -> Vec2<F64> {
   seen = @to_image.transform_point(point)
-  0.0 <= seen.x / seen.z < F64(@extent.width) and 0.0 <= seen.y / seen.z < F64(@extent.height)
+  vec2(seen.x / seen.z, seen.y / seen.z)
+}
+
+// Says whether such a point falls in one of its pixels.
+pub fn Camera.sees(self, point: Point) -> Bool {
+  place = @image_of(point)
+  0.0 <= place.x < F64(@extent.width) and 0.0 <= place.y < F64(@extent.height)
 }
 
 // This is the ellipsoid's dual quadric, projected. Working relative to the image of its center

@@ -41,7 +41,7 @@ fn misses_of(rig: Rig, silhouettes: [Mask]) -> List<F64> {
   spots = find_spots(rig, silhouettes)
   origin = body_frame(starting_pose(rig, spots)).at
   spots.flat_map(spot => {
-    seen = spot.camera.to_image.transform_point(origin)
-    [spot.x - seen.x / seen.z, spot.y - seen.y / seen.z]
+    seen = spot.camera.image_of(origin)
+    [spot.x - seen.x, spot.y - seen.y]
   })
 }

@@ -3,8 +3,10 @@
 import random { Rng }
 import ./align { Sighting, align }
 import ./batch { Batch }
-import ./leeway { Dial, Leeway, first_shift }
-import ./pose { Part, Pose }
+import ./insect { body_frame }
+import ./leeway { Dial, Leeway, first_shift, values_of }
+import ./locate { Spot, locate }
+import ./pose { Axis, Part, Pose, steps_per_unit }
 import ./rig { Rig }
 import ./score { Scorer }
 
@@ -35,7 +37,7 @@ type Tuner {
   values: List<F64>,
 }
 
-// Returns values for the dials that do at least as well as `start`, which has to make a valid rig.
+// Looks for values for the dials that do better than `start`, which has to make a valid rig.
 pub fn tune(leeway: Leeway, start: [F64], sightings: [Sighting]) -> List<F64> {
   if sightings.is_empty() { return start }
   var tuner = Tuner {
@@ -54,6 +56,7 @@ pub fn tune(leeway: Leeway, start: [F64], sightings: [Sighting]) -> List<F64> {
 
   total = tuner.improve(all, :wide)
   tuner.align(sightings, total)
+  if not leeway.held_cameras.is_empty() { tuner.undo_drift() }
   _ = tuner.improve(all, :fine)
   tuner.undo_idle_turns()
   tuner.values
@@ -75,6 +78,39 @@ fn Tuner.align(edit self, take sightings: List<Sighting>, total: Int) {
   if aligned >= total { return }
   @values = values
   for i, edit frame in @frames { frame.pose = sightings[i].pose }
+}
+
+// Masks can't tell a shift of all the cameras that see the insect from a move of it, so those drift
+// together, and out of line with any that's held. This moves the insect instead, if it has room.
+fn Tuner.undo_drift(edit self) {
+  given = @leeway.rig_with(values_of(@leeway.file)) else panic("the leeway's own rig is valid")
+  tuned = @rig()
+  place = body_frame(@frames[0].pose).at
+  var spots = List<Spot>()
+  for i, camera in given.cameras {
+    seen = tuned.cameras[i].image_of(place)
+    if not @leeway.held_cameras.has(i) {
+      spots.push(Spot { camera, x: seen.x, y: seen.y, area: 0.0 })
+    }
+  }
+
+  drift = locate(spots, place) - place
+  var poses = @frames.map(frame => frame.pose)
+  for edit pose in poses {
+    for (axis, way) in [(Axis.x, drift.x), (Axis.y, drift.y), (Axis.z, drift.z)] {
+      range = given.limits.range(axis)
+      moved = (F64(pose.value(axis)) + way * F64(steps_per_unit)).round()
+      pose.values[Int(axis)] = moved.to_int(range.low, range.high) else return
+    }
+  }
+
+  for i, edit frame in @frames { frame.pose = poses[i] }
+  for i, camera in given.cameras {
+    way = camera.image_of(place + drift) - camera.image_of(place)
+    at = first_shift + 2 * i
+    @values[at] = @dials[at].nearest(@values[at] - way.x)
+    @values[at + 1] = @dials[at + 1].nearest(@values[at + 1] - way.y)
+  }
 }
 
 // Scores each list of values. One that makes a rig that `fit` would refuse has the worst total.

@@ -1,6 +1,7 @@
 #!/usr/bin/env python3
 # Checks that the built program, $PROGRAM, doesn't calibrate what its sample doesn't show.
 import json
+import math
 import random
 from pathlib import Path
 
@@ -23,7 +24,7 @@ def check_resting(size):
 
 
 # The fly is larger than its model, and stays just outside one camera's view. That camera isn't moved,
-# and the new rig still suits it once the fly comes into its view.
+# and the others stay in line with it, so the new rig still fits the fly once it's in all three views.
 def check_aside(blind, axis, side, size):
     model = fly(width=800, height=800)
     model["cameras"][blind].update(width=320, height=320, shift=[random.randint(-5, 5), 0.125])
@@ -36,6 +37,8 @@ def check_aside(blind, axis, side, size):
             break
     new = calibrated(model, masks)
     assert new["cameras"][blind]["shift"] == model["cameras"][blind]["shift"], new["cameras"]
+    for camera, given in zip(new["cameras"], model["cameras"]):
+        assert math.dist(camera["shift"], given.get("shift", [0, 0])) < 0.25, new["cameras"]
     assert count_right(fit(new, film(real, WINGBEAT)), WINGBEAT) == 12, new["cameras"]
 
 
