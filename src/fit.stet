@@ -118,6 +118,10 @@ pub fn fit_in_full(rig: Rig, silhouettes: [Mask], settings: Settings) -> Fit {
 }
 
 inline fn fit_by(counting: any Counting, rig: Rig, silhouettes: [Mask], settings: Settings) -> Fit {
+  claim rig.limits.allow(result.pose) and all_parts_show(rig, silhouettes, result.pose, settings)
+  claim result.stands(rig, silhouettes, settings)
+  claim settings.keeps_poor_fits or not rig.is_out_of_view(result.pose)
+
   var search = Search(rig, silhouettes)
   start = starting_pose(rig, agreeing(rig, find_spots(rig, silhouettes)))
   var pose = best_attempt(edit search, counting, start, both_wings, settings)
@@ -132,18 +136,48 @@ inline fn fit_by(counting: any Counting, rig: Rig, silhouettes: [Mask], settings
     pose = shown_parts(rig, silhouettes, better, settings.min_pixels)
   }
 
-  Fit.of(rig, silhouettes, pose, search.trials, settings)
+  report(rig, silhouettes, pose, search.trials, settings)
+}
+
+// Returns what's printed for the best pose that the search found.
+fn report(rig: Rig, silhouettes: [Mask], best: Pose, trials: Int, settings: Settings) -> Fit {
+  claim if rig.limits.allow(best) { rig.limits.allow(result.pose) }
+  claim if all_parts_show(rig, silhouettes, best, settings) {
+    all_parts_show(rig, silhouettes, result.pose, settings)
+  }
+
+  claim result.stands(rig, silhouettes, settings)
+
+  // A frame that's out of view gets no numbers, even if rounding would bring it into view.
+  claim if result.pose.has(:body) and not settings.keeps_poor_fits {
+    not rig.is_out_of_view(best) and not rig.is_out_of_view(result.pose)
+  }
+
+  Fit.of(rig, silhouettes, best, trials, settings)
     .rounded(rig, silhouettes, settings)
-    .if_in_view(rig, silhouettes, pose, settings)
+    .if_in_view(rig, silhouettes, best, settings)
+}
+
+spec fn all_parts_show(rig: Rig, silhouettes: [Mask], pose: Pose, settings: Settings) -> Bool {
+  every part: Part {
+    if pose.has(part) {
+      pixels_explained(rig, silhouettes, pose, part) >= settings.min_pixels
+        and pixels_shown(rig, silhouettes, pose, part) >= settings.min_pixels
+        and not is_hidden(rig, pose, part)
+    }
+  }
 }
 
 // Says that the score is the pose's own, and that no camera contradicts a pose that has numbers,
 // unless poor fits are kept.
 spec fn Fit.stands(self, rig: Rig, silhouettes: [Mask], settings: Settings) -> Bool {
   @score == score_of(rig, silhouettes, @pose)
-    and (settings.keeps_poor_fits
-      or not @pose.has(:body)
-      or contradicting_camera(rig, silhouettes, @pose, settings.min_pixels) is none)
+    and if rig.draw(@pose) returns drawn {
+      @score == mismatches_across(silhouettes, drawn, rig.cameras.size)
+        and (settings.keeps_poor_fits or not @pose.has(:body) or every i, image in drawn {
+          not contradicts(silhouettes[i], image, settings.min_pixels)
+        })
+    }
 }
 
 // Rounding the angles makes another pose. That's the one that's printed, so it's scored and judged
@@ -181,6 +215,7 @@ fn Fit.rounded(self, rig: Rig, silhouettes: [Mask], settings: Settings) -> Fit {
 // Gives up a frame whose best pose is out of view, before or after rounding. This comes last, so
 // that one that's also a poor fit is named as that.
 fn Fit.if_in_view(self, rig: Rig, silhouettes: [Mask], best: Pose, settings: Settings) -> Fit {
+  require silhouettes.size == rig.cameras.size
   spec is_refused = not settings.keeps_poor_fits
     and @flaw is none
     and (rig.is_out_of_view(best) or rig.is_out_of_view(@pose))
@@ -252,13 +287,7 @@ inline fn best_attempt(
   settings: Settings,
 ) -> Pose {
   claim if search.rig.limits.allow(start) { search.rig.limits.allow(result) }
-  claim every part: Part {
-    if result.has(part) {
-      pixels_explained(search.rig, search.silhouettes, result, part) >= settings.min_pixels
-        and pixels_shown(search.rig, search.silhouettes, result, part) >= settings.min_pixels
-        and not is_hidden(search.rig, result, part)
-    }
-  }
+  claim all_parts_show(search.rig, search.silhouettes, result, settings)
 
   var best = attempt(edit search, counting, start, wings, 0)
   for number in 1..settings.attempts {

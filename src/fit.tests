@@ -244,7 +244,7 @@ test "a rounded pose that a camera contradicts is a poor fit" {
 
 // Reports a pose as `fit` would if the search had found it, in silhouettes that it matches exactly.
 fn as_reported(rig: Rig, truth: Pose, settings: Settings) -> Fit {
-  as_found(rig, truth, settings).if_in_view(rig, rig.draw(truth), truth, settings)
+  report(rig, rig.draw(truth), truth, 9, settings)
 }
 
 // This has a speck of a tail, 100 mm out. It's in the image while the yaw is from -0.57 to 1.72.
