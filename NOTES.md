@@ -1,16 +1,8 @@
 # Notes
 
 ## Open questions about the spec
-`--angle-decimals` rounds the search's angles, but rules 1, 3, 4, 7 and 8 are about the pose that's
-printed. Where they clash, the rules win. Are these the answers that you want?
-- **Should the score be the rounded pose's?** It is, by rule 1, and so are the wings' pixels and the
-  picture. So fewer places usually give a higher score for the same search.
-- **May rounding pass a limit?** No, by rule 4. With a limit of 10.6 and no places, 10.6 is written as
-  `10`, and not `11`.
-- **What if an angle's limits hold no number with N places,** as when it's pinned at 47.5 and N is 0?
-  No number would keep both rules 4 and 14, so `fit` refuses the option for that rig.
-- **May rounding make something unknown?** Yes, by rules 3 and 8: if it hides a wing or leaves it under
-  `--min-pixels`, or if a camera contradicts the rounded pose.
+- **Should a camera that saw only specks keep its shift too?** Today only one with no black pixel does,
+  by rule 16. Real footage is seldom that clean.
 
 ## Rules that must always hold
 1. A pose's score is the exact number of pixels, across all cameras, in which it differs from the
@@ -31,9 +23,9 @@ printed. Where they clash, the rules win. Are these the answers that you want?
 11. A calibrated rig differs from the given one only in the scales, the hinge and the shifts, each
     within its range, and `fit` accepts it. It's the same however many cores there are.
 12. A calibration that fails leaves its output file alone, and prints nothing on standard output.
-13. A rig with no scales or shifts gives the answers that it did before there were any.
+13. A rig with no scales or shifts gives the answers of one whose scales are 1 and whose shifts are 0.
 14. With `--angle-decimals N`, every angle in the report has exactly N decimal places.
-15. Without that option, or with 3 places, every report and picture is what it was before there was one.
+15. With 3 places, every report and picture is what it is without that option.
 16. If `fit` with a calibrated rig gives no wing angles in any frame of the sample, `wing_scale` and
     `hinge` have their given values. So does the `shift` of a camera whose masks in the sample are all
     blank.
@@ -69,6 +61,8 @@ printed. Where they clash, the rules win. Are these the answers that you want?
 - Calibrating changes a scale in steps of 0.0001, a shift in steps of 0.01, and the hinge to four
   significant digits of the body's largest radius. A number keeps its value if that fits the tuned poses
   just as well.
+- Calibrating on a resting insect keeps `hinge` as it's written, so the hinge still grows with
+  `body_scale`.
 - If `calibrate` can't print its table, it exits with 2 and puts back the file that it replaced.
 - `calibrate` refuses a frame that a camera lacks even if it isn't in the sample. It doesn't name poor
   fits, or frames that are out of view.

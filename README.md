@@ -150,6 +150,26 @@ Take the recording below, with a body 10% larger than its model, wings 7% smalle
 and two cameras off by 6 pixels each way. A frame's worst wing angle was typically 12° out before
 calibrating, and 0.04° after. With half as many pixels to the millimeter, it was about 0.2° after.
 
+## Limits
+Each of these can give wrong numbers with no warning. [REVIEWS.md](REVIEWS.md) has examples.
+- **An insect that's outside the rig's limits** gets other angles, which needn't be at a limit.
+- **Too few views.** One camera is unreliable, and can give a hidden wing angles. With two, or three that
+  are close together, about 1 frame in 10 is over 5° out.
+- **A fly that's leaving the view,** or a blank mask in one of two cameras, is only refused if the best
+  pose is out of view or contradicted. The search may find a wrong one that's neither.
+- **An insect that's 10% off its model's size,** and not calibrated, can get angles for a hidden wing.
+- **A mask from the wrong frame** in one camera isn't a poor fit.
+- **Masks named `.PBM`** are passed over.
+- **A dark strip or patch** that's denser than the insect can be taken for it, or leave frames all unknown.
+- **Two flies in view** can give angles that are neither's.
+- **An insect that's beyond `calibrate`'s range** stops the scales at their ends, and shifts cameras that
+  haven't moved.
+- **Limits with no room** in `x`, `y` and `z` spoil fits after calibrating, and nothing says how much to leave.
+- **A camera that saw only specks** isn't blank, so `calibrate` may shift it.
+
+Also, if `--out` is a link to a file that doesn't exist yet and the table can't be printed, `calibrate`
+removes the link and leaves the new rig where it led.
+
 ## Speed
 [bench/recording.py](bench/recording.py) makes a recording of 360 frames from three cameras of 1,024
 by 768 pixels. Fitting it, with pictures, takes under 5 s and 9 MB on four cores with AVX-512, and
@@ -162,7 +182,7 @@ as fitting the sample does, and it keeps all of the sample's masks in memory.
 
 ## What's proved and what's tested
 The proofs are about the pose that's fitted. None says that it's the insect's true pose, and
-[REVIEWS.md](REVIEWS.md) has cases in which it's far from it, with no warning.
+[Limits](#limits) has cases in which it's far from it, with no warning.
 
 A *trial* is one of the poses that the search tries. Trials use a *fast drawing*. A reported pose uses
 the *plain drawing*, which is the one that `draw` saves.
@@ -181,7 +201,9 @@ Proved, for runs that finish:
 - **Without `--keep-poor-fits`, no camera contradicts a pose that's given numbers,** by the rule for
   [poor fits](#what-comes-out). A frame is only called a poor fit if a camera contradicts its pose,
   before or after rounding. A poor fit is all unknown, and its score is exact too.
-- By that rule, a mask that's all white or all black contradicts any pose that has `--min-pixels` of
+- **Without `--keep-poor-fits`, no frame that's out of view is given numbers,** whether that's before or
+  after rounding. Its score is exact too. Which cameras see the body is only tested.
+- By the rule for poor fits, a mask that's all white or all black contradicts any pose that has `--min-pixels` of
   the other color in that view. One that differs from the pose in fewer pixels never does.
 - Every position and angle of the fitted pose is within the rig's limits. The text for each is
   exactly the value that was scored, or is `unknown` if its part is.
@@ -190,7 +212,7 @@ Proved, for runs that finish:
   place. It's written with exactly N places, and a position with three.
 - Rounding leaves the position and the number of trials alone, and with 3 places it changes nothing. It
   never gives numbers to what was unknown. It only makes something unknown if the rounded pose is a
-  poor fit, or has a part that shows fewer than `--min-pixels`.
+  poor fit, is out of view, or has a part that shows fewer than `--min-pixels`.
 - `fit` doesn't fit a frame if one of its masks couldn't be read, was refused as damaged, or isn't its
   camera's size.
 - **Calibrating never raises the sample's total score.** Its scores before and after are `fit`'s with
@@ -198,6 +220,8 @@ Proved, for runs that finish:
   unchanged. That says nothing of the angles, or of other frames, which can get worse.
 - **The new rig differs only in its scales, hinge and shifts,** each within its range, as worked out
   in floating point. That its file reads back as that rig is checked on every call.
+- **If no frame of the sample has wing angles with the new rig, `wing_scale` and `hinge` are unchanged.**
+  So is the `shift` of a camera that has no black pixel in the sample.
 - The sample is `--frames` frames, spread evenly from the first, or all of them if there are no more.
   `calibrate` saves nothing after a mask couldn't be read or was refused as damaged, and prints its
   table only after the rig is saved.
@@ -208,22 +232,24 @@ Only tested:
   pixel, from a fly that's smaller than a pixel to ellipses that are too large to be swept.
 - That the search keeps each score with its own pose, and that breeding in batches finds what a plain
   search of one trial at a time does. A slip there would give a worse pose, with its exact score.
-- That the search finds the true pose, and so shows the wings that can be seen.
+- That the search finds the true pose, and so shows the wings that can be seen. That includes broad
+  wings, and a small insect among dust.
 - **That a wing that's hidden on the real insect is unknown.** The proof is about the fitted pose. A
   search that goes wrong can bring a hidden wing into view, or give it the other wing's pixels. That
-  does happen with one camera, and with an insect that's partly outside the images.
+  does happen with one camera.
 - That a ruined frame is a poor fit, whichever pose the search finds for it. Also that poor fits are
   named in order, each with its first camera, that their wings' pixels are 0, and that the other
   frames have the rows and pictures that `--keep-poor-fits` gives them.
+- That just the frames that are out of view are named so, and that a poor fit isn't.
 - That `--angle-decimals` leaves the search itself the same, that zero has no minus sign, and that `fit`
   refuses just the numbers of places that an angle's limits can't hold.
 - The numbers in `left_pixels` and `right_pixels`, and the default for `--min-pixels`.
-- That scales and shifts move the insect as they should, and that a rig without them gives the answers
-  that it did before there were any.
+- That scales and shifts move the insect as they should, and that leaving them out is the same as
+  scales of 1 and shifts of 0.
 - **That calibrating finds a better rig,** and that empty frames and poor fits don't spoil it. Also
   that it fails if no frame shows an insect, and puts the old file back if its table can't be printed.
-- That calibrating leaves the wings' scale and hinge alone if the sample shows no wing. **It doesn't
-  always,** so calibrate on frames in which the wings show.
+- That a resting insect gets no wing angles with the new rig, so that its wings are kept, and that its
+  body's scale is still found. Also that the other cameras stay in line with a blank one.
 - That whole runs print and save the same on one core or several, and that a frame's row doesn't
   depend on the other frames. The compiler does check that a fit and a calibration read nothing but
   their arguments.

@@ -1,4 +1,6 @@
 # Reviews
+These describe the program as it was. Bugs 1, 2, 4, 5 and 6 have since been fixed, and README.md lists
+what remains under Limits.
 
 ## 2027-01-07, at fd84d54
 I found three bugs. The commands run from the project's top, after `stet build`.
