@@ -178,12 +178,15 @@ test "a frame with a ruined mask gets no angles" with scenarios {
   })
 }
 
+const side_camera = `{"name": "side", "width": 20, "height": 8, "pixels_per_mm": 2, `
+  + `"position": [0, -50, 0], "looks_at": [0, 0, 0], "up": [0, 0, 1], "telecentric": true}`
+
 // A ball with two wings, pinned in one pose, so that its pixels can be counted by hand.
 const pinned_rig = `{"cameras": [`
   + `{"name": "top", "width": 20, "height": 8, "pixels_per_mm": 2, "position": [0, 0, 50], `
   + `"looks_at": [0, 0, 0], "up": [1, 0, 0], "telecentric": true}, `
-  + `{"name": "side", "width": 20, "height": 8, "pixels_per_mm": 2, "position": [0, -50, 0], `
-  + `"looks_at": [0, 0, 0], "up": [0, 0, 1], "telecentric": true}], `
+  + side_camera
+  + `], `
   + `"body": [{"center": [0, 0, 0], "radii": [1, 1, 1]}], `
   + `"wing": {"hinge": [0, 1, 0], "stroke_plane": 0, `
   + `"shape": [{"center": [0, 2, 0], "radii": [1, 1.9, 0.02]}]}, `
@@ -755,5 +758,91 @@ test "a camera whose masks are all blank keeps its shift" with scenarios {
     write_frame("1", filmed)
     expect run_command(calibrating) == compared(["1,12,0"])
     expect saved_rig("new.json").cameras[1].shift == [0.0, 0.0]
+  })
+}
+
+test "frames are in order of length and then name, and other files are passed over" with scenarios {
+  set_time_limit(120s)
+  left_only = view([
+    "01111110011000000000", "11111111111100000000", "11111111111100000000", "01111110011000000000",
+  ])
+  with_pinned([], () => {
+    for (frame, top, side) in [
+      ("9", from_top, from_side),
+      ("b", white, white),
+      ("10", left_only, from_side),
+    ] {
+      write_file("masks/top/{frame}.pbm", top)
+      write_file("masks/side/{frame}.pbm", side)
+    }
+
+    write_file("masks/top/._9.pbm", "junk")
+    write_file("masks/side/notes.txt", "junk")
+    stdout = pose_table.report_header()
+      + "9,{known(0)},38328\n"
+      + "b,{unknown(0)},38328\n"
+      + "10,0,{"0.000,".repeat(9)}unknown,unknown,unknown,28,0,73408\n"
+    expect run_command("fit rig.json masks") == CommandResult { stdout }
+  })
+}
+
+test "no row is printed if a later frame lacks a mask" with scenarios {
+  with_pinned([(from_top, from_side)], () => {
+    write_file("masks/top/2.pbm", from_top)
+    expect run_command("fit rig.json masks")
+      == refused(1, "masks: camera side has no mask for frame 2")
+  })
+}
+
+test "a mask that lacks its last rows ends the report, and the row before it stands"
+    with scenarios {
+  set_time_limit(120s)
+  cut_short = from_side[..from_side.size - 2 * 20]
+  with_pinned([(from_top, from_side), (from_top, cut_short), (from_top, from_side)], () => {
+    expect run_command("fit rig.json masks") == CommandResult {
+      ..refused(1, "masks/side/2.pbm: it ends before its last pixel"),
+      stdout: pinned_report([known(0)], []).stdout,
+    }
+  })
+}
+
+test "a rig's only camera is enough to see the body" with scenarios {
+  set_time_limit(120s)
+  with_pinned([(from_top, from_side)], () => {
+    write_file("rig.json", pinned_rig.replace(", " + side_camera, ""))
+    expect run_command("fit rig.json masks") == pinned_report([known(0)], [])
+  })
+}
+
+test "an angle at its limit is rounded the other way, and scored there" with scenarios {
+  set_time_limit(120s)
+  rig = with_limits(
+    pinned_rig.replace(
+      `20, "height": 8, "pixels_per_mm": 2`,
+      `64, "height": 24, "pixels_per_mm": 6`,
+    ),
+    [("stroke", 0.0, 10.6)],
+  )
+
+  // Both wings are swung forward by 14 degrees, which is beyond the limit.
+  filmed = rig_of(rig).draw(pose_of([0.0, 0.0, 0.0, 0.0, 0.0, 0.0, 14.0, 0.0, 0.0, 14.0, 0.0, 0.0]))
+  with_pinned([], () => {
+    write_file("rig.json", rig)
+    write_file("masks/top/1.pbm", pbm.encode(filmed[0]))
+    write_file("masks/side/1.pbm", pbm.encode(filmed[1]))
+    expect run_command("fit rig.json masks --angle-decimals 0")
+      == pinned_report(["84,0.000,0.000,0.000,0,0,0,10,0,0,10,0,0,171,171"], [])
+  })
+}
+
+test "draw writes no masks if any pose is outside the limits" with scenarios {
+  with_pinned([], () => {
+    write_file(
+      "poses.csv",
+      columns + "\n1,0,0,0,0,0,0,0,0,0,0,0,0\n2,0,0,0,0,0,0,0.001,0,0,0,0,0\n",
+    )
+    expect run_command("draw rig.json poses.csv --out masks")
+      == refused(1, "poses.csv: line 3: left_stroke is outside the rig's limits")
+    expect ["top", "side"].all(camera => read_file_bytes("masks/{camera}/1.pbm") is none)
   })
 }
