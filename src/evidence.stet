@@ -69,15 +69,25 @@ pub fn pixels_shown(rig: Rig, silhouettes: [Mask], pose: Pose, part: Part) -> In
   )
 }
 
-// Leaves out each wing that shows too few pixels, and the whole insect if that does.
-pub fn shown_parts(rig: Rig, silhouettes: [Mask], pose: Pose, min_pixels: MinPixels) -> Pose {
-  claim every part: Part {
-    if result.has(part) {
-      pixels_explained(rig, silhouettes, result, part) >= min_pixels
-        and pixels_shown(rig, silhouettes, result, part) >= min_pixels
-        and not is_hidden(rig, result, part)
+// Says that the silhouettes give enough evidence for each part that a pose has.
+pub spec fn all_parts_show(
+  rig: Rig,
+  silhouettes: [Mask],
+  pose: Pose,
+  min_pixels: MinPixels,
+) -> Bool {
+  every part: Part {
+    if pose.has(part) {
+      pixels_explained(rig, silhouettes, pose, part) >= min_pixels
+        and pixels_shown(rig, silhouettes, pose, part) >= min_pixels
+        and not is_hidden(rig, pose, part)
     }
   }
+}
+
+// Leaves out each wing that shows too few pixels, and the whole insect if that does.
+pub fn shown_parts(rig: Rig, silhouettes: [Mask], pose: Pose, min_pixels: MinPixels) -> Pose {
+  claim all_parts_show(rig, silhouettes, result, min_pixels)
 
   // Nothing is moved or added, and nothing is left out of a pose whose parts all show.
   claim result.values == pose.values
@@ -85,7 +95,6 @@ pub fn shown_parts(rig: Rig, silhouettes: [Mask], pose: Pose, min_pixels: MinPix
     if result.has(part) { pose.has(part) }
   }
 
-  claim result == pose or any part: Part { pixels_shown(rig, silhouettes, pose, part) < min_pixels }
   claim if pose.has(:body) and result != pose {
     any part: Part {
       pose.has(part) and pixels_shown(rig, silhouettes, pose, part) < min_pixels

@@ -4,7 +4,8 @@
 // only then moves them together. Broad wings get searches of the whole insect too. The best of all
 // those is polished.
 import ./evidence {
-  MinPixels, better_of, is_hidden, pixels_explained, pixels_shown, score_of, shown_parts,
+  MinPixels, all_parts_show, better_of, is_hidden, pixels_explained, pixels_shown, score_of,
+  shown_parts,
 }
 import ./insect
 import ./locate { Spot, agreeing, find_spots, locate }
@@ -118,7 +119,8 @@ pub fn fit_in_full(rig: Rig, silhouettes: [Mask], settings: Settings) -> Fit {
 }
 
 inline fn fit_by(counting: any Counting, rig: Rig, silhouettes: [Mask], settings: Settings) -> Fit {
-  claim rig.limits.allow(result.pose) and all_parts_show(rig, silhouettes, result.pose, settings)
+  claim rig.limits.allow(result.pose)
+    and all_parts_show(rig, silhouettes, result.pose, settings.min_pixels)
   claim result.stands(rig, silhouettes, settings)
   claim settings.keeps_poor_fits or not rig.is_out_of_view(result.pose)
 
@@ -142,8 +144,8 @@ inline fn fit_by(counting: any Counting, rig: Rig, silhouettes: [Mask], settings
 // Returns what's printed for the best pose that the search found.
 fn report(rig: Rig, silhouettes: [Mask], best: Pose, trials: Int, settings: Settings) -> Fit {
   claim if rig.limits.allow(best) { rig.limits.allow(result.pose) }
-  claim if all_parts_show(rig, silhouettes, best, settings) {
-    all_parts_show(rig, silhouettes, result.pose, settings)
+  claim if all_parts_show(rig, silhouettes, best, settings.min_pixels) {
+    all_parts_show(rig, silhouettes, result.pose, settings.min_pixels)
   }
 
   claim result.stands(rig, silhouettes, settings)
@@ -156,16 +158,6 @@ fn report(rig: Rig, silhouettes: [Mask], best: Pose, trials: Int, settings: Sett
   Fit.of(rig, silhouettes, best, trials, settings)
     .rounded(rig, silhouettes, settings)
     .if_in_view(rig, silhouettes, best, settings)
-}
-
-spec fn all_parts_show(rig: Rig, silhouettes: [Mask], pose: Pose, settings: Settings) -> Bool {
-  every part: Part {
-    if pose.has(part) {
-      pixels_explained(rig, silhouettes, pose, part) >= settings.min_pixels
-        and pixels_shown(rig, silhouettes, pose, part) >= settings.min_pixels
-        and not is_hidden(rig, pose, part)
-    }
-  }
 }
 
 // Says that the score is the pose's own, and that no camera contradicts a pose that has numbers,
@@ -287,7 +279,7 @@ inline fn best_attempt(
   settings: Settings,
 ) -> Pose {
   claim if search.rig.limits.allow(start) { search.rig.limits.allow(result) }
-  claim all_parts_show(search.rig, search.silhouettes, result, settings)
+  claim all_parts_show(search.rig, search.silhouettes, result, settings.min_pixels)
 
   var best = attempt(edit search, counting, start, wings, 0)
   for number in 1..settings.attempts {
