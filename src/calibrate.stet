@@ -2,13 +2,15 @@
 // one is only kept if `fit` itself gives it a lower total.
 import parallel
 import ./align { Sighting }
+import ./answer { Fit }
 import ./evidence { MinPixels }
-import ./fit { Attempts, Fit, Settings }
+import ./fit
 import ./leeway { Leeway, values_of }
 import ./mask { Mask }
 import ./pose { Pose }
 import ./recenter { looks_sound, recenter }
 import ./rig_file { RigFile }
+import ./settings { Attempts, Settings }
 import ./tune { tune }
 
 pub type SampleSize = Int where it >= 1

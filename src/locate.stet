@@ -4,6 +4,7 @@ import extra/space { Mat3 }
 import ./camera { Camera }
 import ./insect { Point, body_frame }
 import ./mask { Mask, Side, blank_tile, tile_height, tile_width }
+import ./pose { Axis, Pose, steps_per_unit }
 import ./rig { Rig }
 
 // The middle of what a camera takes for the insect, and its area in square millimeters.
@@ -37,6 +38,21 @@ pub fn agreeing(rig: Rig, spots: [Spot]) -> List<Spot> {
   }
 
   best
+}
+
+// Returns a pose with just a body, as near to the spots as the limits allow. Its angles are in the
+// middle of their ranges.
+pub fn starting_pose(rig: Rig, spots: [Spot]) -> Pose {
+  claim rig.limits.allow(result)
+
+  var start = rig.limits.middle().including(:body)
+  place = locate(spots, body_frame(start).at) * F64(steps_per_unit)
+  for (axis, value) in [(Axis.x, place.x), (Axis.y, place.y), (Axis.z, place.z)] {
+    range = rig.limits.range(axis)
+    start.values[Int(axis)] = value.to_int_clamped(range.low, range.high)
+  }
+
+  start
 }
 
 // Returns the point whose images are nearest to the spots. Along any direction that they leave

@@ -3,10 +3,11 @@ import cli
 import cores
 import io
 import system
+import ./answer { Fit }
 import ./calibrate { Fitting, SampleSize, sample_of }
 import ./camera { Camera }
 import ./evidence { MinPixels }
-import ./fit { Attempts, Fit, Settings }
+import ./fit
 import ./leeway { Leeway, MaxShift }
 import ./mask { Mask }
 import ./pbm
@@ -15,6 +16,7 @@ import ./pose { Axis, Places, all_places }
 import ./pose_table
 import ./rig { Rig }
 import ./rig_file { RigFile }
+import ./settings { Attempts, Settings }
 
 // Recovers an insect's wing angles from its silhouettes.
 data Options { command: Command }

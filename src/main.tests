@@ -146,7 +146,7 @@ test "draw refuses a frame that fit would pass over" with scenarios {
 
 test "a table may have just the frames that fit would find" (name: Text) {
   frame = each("", ".", " ", "9.") + name
-  row = fit.Fit { pose: hovering(), score: 0, left_pixels: 0, right_pixels: 0, trials: 0 }
+  row = Fit { pose: hovering(), score: 0, left_pixels: 0, right_pixels: 0, trials: 0 }
   text = pose_table.report_header() + pose_table.report_row(frame, row)
   frames = pose_table.decode(text, fly().limits).map(drawn => drawn.frame) catch _ { [] }
   is_found = not frame.has('/') and not frame.has(0) and frame_of("{frame}.pbm") == frame

@@ -1,6 +1,6 @@
 // Poses as CSV, with a row for each frame and a column for each axis.
 import csv
-import ./fit { Fit }
+import ./answer { Fit }
 import ./pose { Axis, Limits, Part, Places, Pose, Printed, Value, all_places, last_place }
 import ./rig_file { is_file_name }
 

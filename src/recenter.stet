@@ -1,9 +1,8 @@
 // Guesses the cameras' shifts from the middles of the silhouettes. That needs no poses, so it works
 // even if the cameras are so far off that every frame is a poor fit.
-import ./fit { starting_pose }
 import ./insect { body_frame }
 import ./leeway { Leeway, first_shift, values_of }
-import ./locate { find_spots, is_mostly_black }
+import ./locate { find_spots, is_mostly_black, starting_pose }
 import ./mask { Mask }
 import ./rig { Rig }
 
