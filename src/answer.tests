@@ -10,8 +10,8 @@ test "what's counted is the rounded pose" (seed: u32, angle_places: Places) {
   var rng = random.new(seed)
   truth = samples.any_pose(rig, edit rng)
   silhouettes = speckled(rig.draw(truth), 500, edit rng)
-  exact = Fit.of(rig, silhouettes, truth, 9, brief)
-  found = exact.rounded(rig, silhouettes, Settings { ..brief, angle_places })
+  exact = answer_for(rig, silhouettes, truth, 9, brief)
+  found = answer_for(rig, silhouettes, truth, 9, Settings { ..brief, angle_places })
   expect found.trials == exact.trials
   for axis in Axis.all.filter(axis => found.pose.has(axis.part)) {
     expect exact.pose.has(axis.part)
@@ -29,10 +29,9 @@ test "what's counted is the rounded pose" (seed: u32, angle_places: Places) {
   }
 }
 
-// Reports a pose as if the search had found it, in silhouettes that it matches exactly.
-fn as_found(rig: Rig, truth: Pose, settings: Settings) -> Fit {
-  silhouettes = rig.draw(truth)
-  Fit.of(rig, silhouettes, truth, 9, settings).rounded(rig, silhouettes, settings)
+// Reports a pose as `fit` would if the search had found it, in silhouettes that it matches exactly.
+fn as_reported(rig: Rig, truth: Pose, settings: Settings) -> Fit {
+  answer_for(rig, rig.draw(truth), truth, 9, settings)
 }
 
 // A ball with wings like needles, 100 mm out. Half a degree moves each by more than its width.
@@ -50,8 +49,8 @@ const whole_degrees = Settings { attempts: 1, min_pixels: 10, angle_places: 0 }
 test "a wing that rounding moves off its pixels is unknown" {
   rig = rig_of(needles)
   truth = samples.pose_of([0.0, 0.0, 0.0, 0.0, 0.0, 0.0, 0.4, 0.0, 0.0, 1.0, 0.0, 0.0])
-  expect as_found(rig, truth, Settings { ..whole_degrees, angle_places: 1 }).pose == truth
-  found = as_found(rig, truth, whole_degrees)
+  expect as_reported(rig, truth, Settings { ..whole_degrees, angle_places: 1 }).pose == truth
+  found = as_reported(rig, truth, whole_degrees)
   expect found.pose.is_known == [true, false, true] and found.left_pixels == 0
   expect found.score == plain_score(rig.draw(truth), rig.draw(truth.without(:left_wing)))
 }
@@ -67,7 +66,13 @@ test "a wing that rounding hides behind the body is unknown" {
   rounded = rig.limits.round_angles(truth, 0)
   expect rig.draw(rounded) == rig.draw(rounded.without(:left_wing))
   expect pixels_shown(rig, rig.draw(truth), truth, :left_wing) >= whole_degrees.min_pixels
-  expect as_found(rig, truth, whole_degrees).pose.is_known == [true, false, true]
+  expect as_reported(rig, truth, whole_degrees).pose.is_known == [true, false, true]
+}
+
+fn turned_by(yaw: F64) -> Pose {
+  samples.pose_of([0.0, 0.0, 0.0, yaw, 0.0, 0.0, 0.0, 0.0, 0.0, 0.0, 0.0, 0.0])
+    .without(:left_wing)
+    .without(:right_wing)
 }
 
 const tail_camera = `{"name": "tail", "width": 80, "height": 16, "pixels_per_mm": 4, `
@@ -79,38 +84,26 @@ const with_tail_camera = needles
   .replace(`[1, 1, 1]}`, `[2, 20, 1]}, {"center": [0, -100, 0], "radii": [0.3, 9, 1]}`)
 
 test "a rounded pose that a camera contradicts is a poor fit" {
-  rig = rig_of(with_tail_camera)
-  truth = samples.pose_of([0.0, 0.0, 0.0, 0.4, 0.0, 0.0, 0.0, 0.0, 0.0, 0.0, 0.0, 0.0])
-    .without(:left_wing)
-    .without(:right_wing)
-  expect as_found(rig, truth, Settings { ..whole_degrees, angle_places: 1 }).pose == truth
-  found = as_found(rig, truth, whole_degrees)
+  // A twin of the first camera keeps the body in view.
+  var rig = rig_of(with_tail_camera)
+  rig.cameras.push(rig.cameras[0])
+  truth = turned_by(0.4)
+  expect as_reported(rig, truth, Settings { ..whole_degrees, angle_places: 1 }).pose == truth
+  found = as_reported(rig, truth, whole_degrees)
   expect found.flaw is some(:poor_in_camera(1)) and not found.pose.has(:body)
   expect found.score == rig.draw(truth).sum(silhouette => black_count(silhouette))
-  kept = as_found(rig, truth, Settings { ..whole_degrees, keeps_poor_fits: true })
+  kept = as_reported(rig, truth, Settings { ..whole_degrees, keeps_poor_fits: true })
   expect kept.flaw is none and kept.pose.has(:body) and kept.pose.value(:yaw) == 0
 
   // Nor does a poor fit get numbers because its rounded pose would match.
   matched = rig.draw(kept.pose)
-  expect Fit.of(rig, matched, truth, 9, whole_degrees).rounded(rig, matched, whole_degrees).flaw
-    == Flaw.poor_in_camera(1)
-}
-
-// Reports a pose as `fit` would if the search had found it, in silhouettes that it matches exactly.
-fn as_reported(rig: Rig, truth: Pose, settings: Settings) -> Fit {
-  answer_for(rig, rig.draw(truth), truth, 9, settings)
+  expect answer_for(rig, matched, truth, 9, whole_degrees).flaw == Flaw.poor_in_camera(1)
 }
 
 // This has a speck of a tail, 100 mm out. It's in the image while the yaw is from -0.57 to 1.72.
 const long_tailed = needles
   .replace(`[1, 1, 1]}`, `[1, 1, 1]}, {"center": [0, -100, 0], "radii": [0.1, 0.1, 0.1]}`)
   .replace(`"telecentric"`, `"shift": [0, 4], "telecentric"`)
-
-fn turned_by(yaw: F64) -> Pose {
-  samples.pose_of([0.0, 0.0, 0.0, yaw, 0.0, 0.0, 0.0, 0.0, 0.0, 0.0, 0.0, 0.0])
-    .without(:left_wing)
-    .without(:right_wing)
-}
 
 test "a frame is out of view if its pose is, either before or after rounding" {
   rig = rig_of(long_tailed)

@@ -1,13 +1,12 @@
 // Fits a whole pose to one frame's silhouettes. schedule.stet finds the best pose that it can, and
 // answer.stet decides what's reported for it. The claims here are what a user can rely on.
 import ./answer { Fit, answer_for }
-import ./evidence { all_parts_show, is_hidden, pixels_shown, score_of }
+import ./evidence { is_hidden, pixels_shown, score_of }
 import ./mask { Mask, mismatches_across }
 import ./poor_fit { contradicts }
 import ./pose { Part }
 import ./rig { Rig }
-import ./schedule { best_pose }
-import ./search { Abandoning, Counting, InFull, Search }
+import ./schedule { find_abandoning, find_in_full }
 import ./settings { Settings }
 
 pub fn fit(rig: Rig, silhouettes: [Mask], settings: Settings, abandons_early: Bool = true) -> Fit
@@ -51,31 +50,13 @@ pub fn fit(rig: Rig, silhouettes: [Mask], settings: Settings, abandons_early: Bo
   // Nor from one that's out of view.
   claim settings.keeps_poor_fits or not rig.is_out_of_view(result.pose)
 
-  if abandons_early {
-    fit_abandoning(rig, silhouettes, settings)
-  } else {
-    fit_in_full(rig, silhouettes, settings)
-  }
+  if not abandons_early { return fit_in_full(rig, silhouettes, settings) }
+  found = find_abandoning(rig, silhouettes, settings)
+  answer_for(rig, silhouettes, found.pose, found.trials, settings)
 }
 
-// The two builds of `fit_by` need a function each, for the prover to line them up.
-fn fit_abandoning(rig: Rig, silhouettes: [Mask], settings: Settings) -> Fit {
-  claim same as fit_in_full
-
-  fit_by(Abandoning {}, rig, silhouettes, settings)
-}
-
+// This is what --no-abandon runs.
 pub fn fit_in_full(rig: Rig, silhouettes: [Mask], settings: Settings) -> Fit {
-  fit_by(InFull {}, rig, silhouettes, settings)
-}
-
-inline fn fit_by(counting: any Counting, rig: Rig, silhouettes: [Mask], settings: Settings) -> Fit {
-  claim rig.limits.allow(result.pose)
-    and all_parts_show(rig, silhouettes, result.pose, settings.min_pixels)
-  claim result.stands(rig, silhouettes, settings)
-  claim settings.keeps_poor_fits or not rig.is_out_of_view(result.pose)
-
-  var search = Search(rig, silhouettes)
-  best = best_pose(edit search, counting, settings)
-  answer_for(rig, silhouettes, best, search.trials, settings)
+  found = find_in_full(rig, silhouettes, settings)
+  answer_for(rig, silhouettes, found.pose, found.trials, settings)
 }

@@ -148,6 +148,7 @@ test "rounding leaves the search alone" {
   silhouettes = rig.draw(hovering())
   settings = Settings { ..brief, attempts: 1 }
   rounding = Settings { ..settings, angle_places: each(0..3) }
+  exact = fit(rig, silhouettes, settings)
   expect fit(rig, silhouettes, rounding)
-    == fit(rig, silhouettes, settings).rounded(rig, silhouettes, rounding)
+    == answer_for(rig, silhouettes, exact.pose, exact.trials, rounding)
 }

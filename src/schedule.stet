@@ -5,9 +5,10 @@
 // those is polished.
 import ./evidence { all_parts_show, better_of, shown_parts }
 import ./locate { agreeing, find_spots, starting_pose }
+import ./mask { Mask }
 import ./pose { Axis, Limits, Part, Pose, Range, Value, axis_count, full_turn, steps_per_unit }
 import ./rig { Rig }
-import ./search { Counting, Plan, Scored, Search }
+import ./search { Abandoning, Counting, InFull, Plan, Scored, Search }
 import ./settings { Settings }
 
 // How widely and how long each kind of search goes. Its trials are scattered over a share of the
@@ -25,13 +26,27 @@ table Pass | share: F64 | degrees: Size | scattered: Size | population: Size | g
 const max_polishing_rounds = 6
 const both_wings = [Part.left_wing, Part.right_wing]
 
-// Returns the best pose that the searches find, less any part that the silhouettes don't show.
-pub inline fn best_pose(edit search: Search, counting: any Counting, settings: Settings) -> Pose {
-  claim search.rig.limits.allow(result)
-  claim all_parts_show(search.rig, search.silhouettes, result, settings.min_pixels)
+// The best pose that the searches found, less any part that the silhouettes don't show.
+pub data Found { pose: Pose, trials: Int }
 
-  start =
-    starting_pose(search.rig, agreeing(search.rig, find_spots(search.rig, search.silhouettes)))
+// The two builds of `find` need a function each, for the prover to line them up. It can't do that
+// through another layer of `inline` calls.
+pub fn find_abandoning(rig: Rig, silhouettes: [Mask], settings: Settings) -> Found {
+  claim same as find_in_full
+
+  find(Abandoning {}, rig, silhouettes, settings)
+}
+
+pub fn find_in_full(rig: Rig, silhouettes: [Mask], settings: Settings) -> Found {
+  find(InFull {}, rig, silhouettes, settings)
+}
+
+inline fn find(counting: any Counting, rig: Rig, silhouettes: [Mask], settings: Settings) -> Found {
+  claim rig.limits.allow(result.pose)
+  claim all_parts_show(rig, silhouettes, result.pose, settings.min_pixels)
+
+  var search = Search(rig, silhouettes)
+  start = starting_pose(rig, agreeing(rig, find_spots(rig, silhouettes)))
   var pose = best_attempt(edit search, counting, start, both_wings, settings)
 
   // A lone wing may be the other one, on a body that has rolled over to reach it. That would give
@@ -40,11 +55,11 @@ pub inline fn best_pose(edit search: Search, counting: any Counting, settings: S
   if pose.has(:left_wing) != pose.has(:right_wing) {
     other = if pose.has(:left_wing) { Part.right_wing } else { Part.left_wing }
     rival = best_attempt(edit search, counting, start, [other], settings)
-    better = better_of(search.rig, search.silhouettes, pose, rival, settings.min_pixels)
-    pose = shown_parts(search.rig, search.silhouettes, better, settings.min_pixels)
+    better = better_of(rig, silhouettes, pose, rival, settings.min_pixels)
+    pose = shown_parts(rig, silhouettes, better, settings.min_pixels)
   }
 
-  pose
+  Found { pose, trials: search.trials }
 }
 
 // Returns the best of the attempts that place these wings, polished, less any part that doesn't
