@@ -2,9 +2,10 @@
 // edges. Searching them in turn gets stuck: a wing's angles make up for much of a wrong hinge, and
 // then neither can be mended alone.
 import parallel
+import ./dials { Readings, dials_of }
 import ./edges
 import ./least_squares { Equations }
-import ./leeway { Dial, Leeway }
+import ./leeway { Leeway, Travel }
 import ./mask { Mask }
 import ./pose { Part, Pose, Range, Value, axis_count }
 import ./raster { Outline }
@@ -20,9 +21,9 @@ fn Nudge.of(up: F64, down: F64) -> Nudge {
   Nudge { size: if up != 0.0 { up } else { down }, is_at_end: up == 0.0 or down == 0.0 }
 }
 
-fn nudge_dial(dial: Dial, value: F64) -> Nudge {
-  step = 1.0 / dial.steps_per_unit
-  Nudge.of(dial.nearest(value + step) - value, dial.nearest(value - step) - value)
+fn nudge_dial(travel: Travel, value: F64) -> Nudge {
+  step = 1.0 / travel.steps_per_unit
+  Nudge.of(travel.nearest(value + step) - value, travel.nearest(value - step) - value)
 }
 
 fn nudge_axis(range: Range, value: Value) -> Nudge {
@@ -49,24 +50,27 @@ const rough_edge = 0.5
 
 // Takes one Gauss-Newton step, in which each unknown is a number of nudges. It stays where it is if
 // that would make a rig that `fit` would refuse.
-pub fn align(leeway: Leeway, edit values: List<F64>, edit sightings: [Sighting]) {
+pub fn align(leeway: Leeway, edit readings: Readings, edit sightings: [Sighting]) {
   require sightings.size > 0
 
-  rig = leeway.rig_with(values) else panic("only a valid rig is aligned")
-  dials = leeway.dials()
-  nudges = List.filled_by(dials.size, i => nudge_dial(dials[i], values[i]))
+  rig = leeway.rig_with(readings) else panic("only a valid rig is aligned")
+  dials = dials_of(leeway.file)
+  nudges = dials.map(dial => nudge_dial(leeway.travel(dial), readings.at(dial)))
   nudged_rigs = List.filled_by(dials.size, i => {
-    var turned = copy values
-    turned[i] += nudges[i].size
+    var turned = copy readings
+    turned.at(dials[i]) += nudges[i].size
     leeway.rig_with(turned) else rig
   })
 
   groups = parallel.map(sightings, seen => equations_of(seen, rig, nudged_rigs, nudges))
   found = least_squares.solve(groups, axis_count)
-  turned =
-    List.filled_by(dials.size, i => dials[i].nearest(values[i] + found.shared[i] * nudges[i].size))
+  var turned = copy readings
+  for i, dial in dials {
+    leeway.turn(edit turned, dial, readings.at(dial) + found.shared[i] * nudges[i].size)
+  }
+
   if leeway.rig_with(turned) is none { return }
-  values = turned
+  readings = turned
   for k, edit seen in sightings { seen.pose = nudged(rig, seen.pose, i => found.own[k][i]) }
 }
 

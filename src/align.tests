@@ -1,4 +1,3 @@
-import ./leeway { values_of }
 import ./pose { Axis }
 import ./samples { fly_json, hovering, pose_of, rig_of, with_fields }
 import ./rig_file
@@ -11,15 +10,15 @@ fn aligned(model: Str, real: Str, max_shift: Int) -> (rig_file.RigFile, List<Pos
     pose_of([-0.2, 0.1, 0.1, 30.0, 40.0, -5.0, -50.0, 20.0, 130.0, 55.0, 15.0, 60.0]),
   ]
   filmed = truths.map(truth => rig_of(real).draw(truth))
-  var values = values_of(leeway.file), sightings = List<Sighting>()
+  var readings = Readings.of(leeway.file), sightings = List<Sighting>()
   for i, truth in truths {
     var pose = copy truth
     pose.values[Int(Axis.left_stroke)] += 3000
     sightings.push(Sighting { silhouettes: filmed[i], pose })
   }
 
-  for _ in 0..20 { align(leeway, edit values, edit sightings) }
-  (leeway.adjusted(values), sightings.map(seen => seen.pose))
+  for _ in 0..20 { align(leeway, edit readings, edit sightings) }
+  (leeway.adjusted(readings), sightings.map(seen => seen.pose))
 }
 
 test "it mends a hinge and the wings' angles together" {

@@ -3,9 +3,10 @@
 import parallel
 import ./align { Sighting }
 import ./answer { Fit }
+import ./dials { Readings }
 import ./evidence { MinPixels }
 import ./fit
-import ./leeway { Leeway, values_of }
+import ./leeway { Leeway }
 import ./mask { Mask }
 import ./pose { Pose }
 import ./recenter { looks_sound, recenter }
@@ -113,14 +114,14 @@ fn best_rig(leeway: Leeway, before: Judged, sample: Sample, fitting: Fitting) ->
   if best.shows_a_wing() or leeway.has_given_wings(best.file) { return best }
 
   // Wings that were laid along the rim of a large body were tuned to it, before it grew over them.
-  with_given_wings(leeway, before, values_of(best.file), sample, fitting)
+  with_given_wings(leeway, before, Readings.of(best.file), sample, fitting)
 }
 
 // Puts back a tuned rig's wings, and retunes the rest. It returns `before` unless that's beaten.
 fn with_given_wings(
   leeway: Leeway,
   before: Judged,
-  tuned: [F64],
+  tuned: Readings,
   sample: Sample,
   fitting: Fitting,
 ) -> Judged {
@@ -172,14 +173,14 @@ fn fresh_start(leeway: Leeway, sample: Sample, fitting: Fitting) -> Judged? {
   rig = leeway.file.rig() catch _ { panic("the leeway's own rig is valid") }
   sound = sample.filter(silhouettes => looks_sound(rig, silhouettes))
   if sound.is_empty() { return none }
-  values = recenter(leeway, sound)
-  fits = judge(leeway.adjusted(values), sound, fitting).fits
+  readings = recenter(leeway, sound)
+  fits = judge(leeway.adjusted(readings), sound, fitting).fits
   whole = List.filled_by(sound.size, i => Sighting {
     silhouettes: sound[i],
     pose: Pose { ..fits[i].pose, is_known: [true; 3] },
   })
 
-  rough = judge(leeway.adjusted(tune(leeway, values, whole)), sample, fitting)
+  rough = judge(leeway.adjusted(tune(leeway, readings, whole)), sample, fitting)
 
   // That shrinks any wing that isn't really there, so tuning to just what shows has to follow.
   judge(retuned(leeway, rough, sample), sample, fitting)
@@ -197,5 +198,5 @@ fn retuned(leeway: Leeway, judged: Judged, sample: Sample) -> RigFile {
     }
   }
 
-  leeway.adjusted(tune(leeway, values_of(judged.file), seen))
+  leeway.adjusted(tune(leeway, Readings.of(judged.file), seen))
 }

@@ -1,4 +1,5 @@
 // What calibrating may change in a rig, and how far.
+import ./dials { Dial, Readings }
 import ./rig { Rig }
 import ./rig_file { CameraEntry, RigFile, WingEntry }
 
@@ -62,11 +63,11 @@ fn largest_radius(file: RigFile) -> F64 {
   largest
 }
 
-// One number that may change. It moves in decimal steps, so that it's short when it's written.
-pub data Dial { given: F64, low: F64, high: F64, steps_per_unit: F64 }
+// How far a dial may turn. It moves in decimal steps, so that it's short when it's written.
+pub data Travel { given: F64, low: F64, high: F64, steps_per_unit: F64 }
 
 // Returns the step in the range that's nearest to a value. The given value needn't be on a step.
-pub fn Dial.nearest(self, value: F64) -> F64 {
+pub fn Travel.nearest(self, value: F64) -> F64 {
   claim identical(result, @given) or @low <= result <= @high
 
   (first, last) = ((@low * @steps_per_unit).ceil(), (@high * @steps_per_unit).floor())
@@ -75,76 +76,75 @@ pub fn Dial.nearest(self, value: F64) -> F64 {
   if value != @given and @low <= stepped <= @high { stepped } else { @given }
 }
 
-fn scale_dial(given: F64) -> Dial {
-  Dial { given, low: max(0.8 * given, 0.1), high: min(1.25 * given, 10.0), steps_per_unit: 1e4 }
+fn scale_travel(given: F64) -> Travel {
+  Travel { given, low: max(0.8 * given, 0.1), high: min(1.25 * given, 10.0), steps_per_unit: 1e4 }
 }
 
-fn dial_around(given: F64, most: F64, steps_per_unit: F64) -> Dial {
-  Dial { given, low: max(given - most, -1e6), high: min(given + most, 1e6), steps_per_unit }
+fn travel_around(given: F64, most: F64, steps_per_unit: F64) -> Travel {
+  Travel { given, low: max(given - most, -1e6), high: min(given + most, 1e6), steps_per_unit }
 }
 
 // A dial that's held has only its given value.
-fn Dial.held_if(self, is_held: Bool) -> Dial {
-  if is_held { Dial { ..self, low: @given, high: @given } } else { self }
+pub fn Leeway.travel(self, dial: Dial) -> Travel {
+  free = match dial {
+    :body_scale => scale_travel(@file.body_scale)
+    :wing_scale => scale_travel(@file.wing_scale)
+    :hinge(axis) => {
+      radius = largest_radius(@file)
+      places = max(3.0 - radius.log10().floor(), 0.0)
+      travel_around(@file.wing.hinge[axis], radius / 4.0, 10.0.pow(places).round())
+    }
+    :shift(camera, axis) => travel_around(@file.cameras[camera].shift[axis], F64(@max_shift), 100.0)
+  }
+
+  if @holds(dial) { Travel { ..free, low: free.given, high: free.given } } else { free }
 }
 
-fn Leeway.wing_dial(self) -> Dial { scale_dial(@file.wing_scale).held_if(@holds_wings) }
-
-fn Leeway.hinge_dial(self, axis: Size) -> Dial {
-  radius = largest_radius(@file)
-  places = max(3.0 - radius.log10().floor(), 0.0)
-  dial_around(@file.wing.hinge[axis], radius / 4.0, 10.0.pow(places).round()).held_if(@holds_wings)
+fn Leeway.holds(self, dial: Dial) -> Bool {
+  match dial {
+    :body_scale => false
+    :wing_scale | :hinge(_) => @holds_wings
+    :shift(camera, _) => @held_cameras.has(camera)
+  }
 }
 
-fn Leeway.shift_dial(self, camera: Size, axis: Size) -> Dial {
-  dial_around(@file.cameras[camera].shift[axis], F64(@max_shift), 100.0)
-    .held_if(@held_cameras.has(camera))
+// Returns roughly how far a dial turns to move an outline by the insect's reach.
+pub fn Leeway.stride(self, dial: Dial, rig: Rig) -> F64 {
+  match dial {
+    :body_scale => @file.body_scale
+    :wing_scale => @file.wing_scale
+    :hinge(_) => rig.insect.reach() / @file.body_scale
+    :shift(camera, _) => rig.insect.reach() * rig.cameras[camera].pixels_per_mm
+  }
 }
 
-// The dials come in this order: the body's scale, the wing's, the hinge, and each camera's shift.
-const first_hinge = 2
-pub const first_shift = 5
-
-pub fn values_of(file: RigFile) -> List<F64> {
-  Leeway { file, max_shift: 0 }.dials().map(dial => dial.given)
+// Turns a dial as near to a value as it may be.
+pub fn Leeway.turn(self, edit readings: Readings, dial: Dial, value: F64) {
+  readings.at(dial) = @travel(dial).nearest(value)
 }
 
-pub fn Leeway.dials(self) -> List<Dial> {
-  [scale_dial(@file.body_scale), @wing_dial()]
-    + List.filled_by(3, axis => @hinge_dial(axis))
-    + List.filled_by(2 * @file.cameras.size, i => @shift_dial(i / 2, i % 2))
-}
-
-// Returns roughly how far each dial turns to move an outline by the insect's reach.
-pub fn Leeway.strides(self, rig: Rig) -> List<F64> {
-  reach = rig.insect.reach()
-  [@file.body_scale, @file.wing_scale]
-    + List.filled(3, reach / @file.body_scale)
-    + rig.cameras.flat_map(camera => List.filled(2, reach * camera.pixels_per_mm))
-}
-
-// Returns the rig with each dial as near to its value as it may be.
-pub fn Leeway.adjusted(self, values: [F64]) -> RigFile {
-  require values.size == first_shift + 2 * @file.cameras.size
+// Returns the rig with each dial as near to its reading as it may be.
+pub fn Leeway.adjusted(self, readings: Readings) -> RigFile {
+  require readings.shifts.size == @file.cameras.size
   claim @allows(result)
 
   var new = copy @file
-  new.body_scale = scale_dial(@file.body_scale).nearest(values[0])
-  new.wing_scale = @wing_dial().nearest(values[1])
-  for axis in 0..3 {
-    new.wing.hinge[axis] = @hinge_dial(axis).nearest(values[first_hinge + axis])
-  }
-
-  new.cameras = List.filled_by(@file.cameras.size, i => {
-    right = @shift_dial(i, 0).nearest(values[first_shift + 2 * i])
-    down = @shift_dial(i, 1).nearest(values[first_shift + 2 * i + 1])
-    CameraEntry { ..@file.cameras[i], shift: [right, down] }
+  new.body_scale = @allowed(readings, :body_scale)
+  new.wing_scale = @allowed(readings, :wing_scale)
+  for axis in 0..3 { new.wing.hinge[axis] = @allowed(readings, :hinge(axis)) }
+  new.cameras = List.filled_by(@file.cameras.size, i => CameraEntry {
+    ..@file.cameras[i],
+    shift: [@allowed(readings, :shift(i, 0)), @allowed(readings, :shift(i, 1))],
   })
 
   new
 }
 
+fn Leeway.allowed(self, readings: Readings, dial: Dial) -> F64 {
+  @travel(dial).nearest(readings.at(dial))
+}
+
 // Returns none if `fit` would refuse the rig, as it does one whose insect could reach a camera.
-pub fn Leeway.rig_with(self, values: [F64]) -> Rig? {
-  @adjusted(values).rig() catch _ { return none }
+pub fn Leeway.rig_with(self, readings: Readings) -> Rig? {
+  @adjusted(readings).rig() catch _ { return none }
 }

@@ -1,7 +1,8 @@
 // Guesses the cameras' shifts from the middles of the silhouettes. That needs no poses, so it works
 // even if the cameras are so far off that every frame is a poor fit.
+import ./dials { Dial, Readings }
 import ./insect { body_frame }
-import ./leeway { Leeway, first_shift, values_of }
+import ./leeway { Leeway }
 import ./locate { find_spots, is_mostly_black, starting_pose }
 import ./mask { Mask }
 import ./rig { Rig }
@@ -15,31 +16,33 @@ pub fn looks_sound(rig: Rig, silhouettes: [Mask]) -> Bool {
 // One is enough, unless a shift or the insect reaches the end of its range.
 const rounds = 4
 
-// Returns values for the dials that put the insect's origin in the middle of a typical frame's
+// Returns readings that put the insect's origin in the middle of a typical frame's
 // silhouettes. The frames have to look sound.
-pub fn recenter(leeway: Leeway, frames: [[Mask]]) -> List<F64> {
+pub fn recenter(leeway: Leeway, frames: [[Mask]]) -> Readings {
   require frames.size > 0
 
-  dials = leeway.dials()
-  var values = values_of(leeway.file)
+  var readings = Readings.of(leeway.file)
   for _ in 0..rounds {
-    rig = leeway.rig_with(values) else panic("a shift in its range leaves a rig valid")
+    rig = leeway.rig_with(readings) else panic("a shift in its range leaves a rig valid")
     misses = frames.map(silhouettes => misses_of(rig, silhouettes))
-    for i in first_shift..values.size {
-      sorted = misses.map(frame => frame[i - first_shift]).sorted_by(miss => miss)
-      values[i] = dials[i].nearest(values[i] + sorted[sorted.size / 2])
+    for camera in 0..rig.cameras.size {
+      for axis in 0..2 {
+        dial = Dial.shift(camera, axis)
+        sorted = misses.map(frame => frame[camera][axis]).sorted_by(miss => miss)
+        leeway.turn(edit readings, dial, readings.at(dial) + sorted[sorted.size / 2])
+      }
     }
   }
 
-  values
+  readings
 }
 
 // Returns how far right and down each silhouette's middle is from where the cameras together put
 // it.
-fn misses_of(rig: Rig, silhouettes: [Mask]) -> List<F64> {
+fn misses_of(rig: Rig, silhouettes: [Mask]) -> List<[F64; 2]> {
   spots = find_spots(rig, silhouettes)
   origin = body_frame(starting_pose(rig, spots)).at
-  spots.flat_map(spot => {
+  spots.map(spot => {
     seen = spot.camera.image_of(origin)
     [spot.x - seen.x, spot.y - seen.y]
   })

@@ -1,10 +1,11 @@
 // Turns a rig's dials until it draws some frames' poses more like their silhouettes. It only
-// proposes values: calibrate.stet decides by `fit`'s own scores whether they're better.
+// proposes readings: calibrate.stet decides by `fit`'s own scores whether they're better.
 import random { Rng }
 import ./align { Sighting, align }
 import ./batch { Batch }
+import ./dials { Dial, Readings, dials_of, shift_dials }
 import ./insect { body_frame }
-import ./leeway { Dial, Leeway, first_shift, values_of }
+import ./leeway { Leeway, Travel }
 import ./locate { Spot, locate }
 import ./pose { Axis, Part, Pose, steps_per_unit }
 import ./rig { Rig }
@@ -18,8 +19,8 @@ fn Frame.score(edit self, rig: Rig, pose: Pose) -> Int {
   @scorer.count_to_the_end(batch.views, 0, Int.max_value()) else panic("no score is that high")
 }
 
-// A value for each dial, and the total score that they give the frames' poses.
-data Trial { values: List<F64>, total: Int }
+// Some readings, and the total score that they give the frames' poses.
+data Trial { readings: Readings, total: Int }
 
 // How widely and how long each kind of search goes. Its trials are scattered so that they move an
 // outline by up to a share of the insect's reach.
@@ -29,29 +30,22 @@ table Pass | share: F64 | scattered: Size | population: Size | generations: Size
   fine     | 0.002      | 32              | 24               | 40
 }
 
-type Tuner {
-  leeway: read Leeway,
-  dials: List<Dial>,
-  frames: List<Frame>,
-  rng: Rng,
-  values: List<F64>,
-}
+type Tuner { leeway: read Leeway, frames: List<Frame>, rng: Rng, readings: Readings }
 
-// Looks for values for the dials that do better than `start`, which has to make a valid rig.
-pub fn tune(leeway: Leeway, start: [F64], sightings: [Sighting]) -> List<F64> {
+// Looks for readings that do better than `start`, which has to make a valid rig.
+pub fn tune(leeway: Leeway, start: Readings, sightings: [Sighting]) -> Readings {
   if sightings.is_empty() { return start }
   var tuner = Tuner {
     leeway,
-    dials: leeway.dials(),
     frames: sightings.map(seen => Frame { scorer: Scorer(seen.silhouettes), pose: seen.pose }),
     rng: random.new(1),
-    values: start,
+    readings: start,
   }
 
-  all = List.filled_by(start.size, i => i)
+  all = dials_of(leeway.file)
   for camera in 0..leeway.file.cameras.size {
     if leeway.held_cameras.has(camera) { continue }
-    _ = tuner.improve(all[first_shift + 2 * camera..][..2], :camera)
+    _ = tuner.improve(shift_dials(camera), :camera)
   }
 
   total = tuner.improve(all, :wide)
@@ -59,31 +53,31 @@ pub fn tune(leeway: Leeway, start: [F64], sightings: [Sighting]) -> List<F64> {
   if not leeway.held_cameras.is_empty() { tuner.undo_drift() }
   _ = tuner.improve(all, :fine)
   tuner.undo_idle_turns()
-  tuner.values
+  tuner.readings
 }
 
 fn Tuner.rig(self) -> Rig {
-  @leeway.rig_with(@values) else panic("only a valid rig is kept")
+  @leeway.rig_with(@readings) else panic("only a valid rig is kept")
 }
 
 const aligning_steps = 30
 
 // Moves the dials and the poses together, if that lowers their total.
 fn Tuner.align(edit self, take sightings: List<Sighting>, total: Int) {
-  var values = @values
-  for _ in 0..aligning_steps { align(@leeway, edit values, edit sightings) }
-  rig = @leeway.rig_with(values) else panic("aligning keeps a rig valid")
+  var readings = @readings
+  for _ in 0..aligning_steps { align(@leeway, edit readings, edit sightings) }
+  rig = @leeway.rig_with(readings) else panic("aligning keeps a rig valid")
   var aligned = 0
   for i, edit frame in @frames { aligned += frame.score(rig, sightings[i].pose) }
   if aligned >= total { return }
-  @values = values
+  @readings = readings
   for i, edit frame in @frames { frame.pose = sightings[i].pose }
 }
 
 // Masks can't tell a shift of all the cameras that see the insect from a move of it, so those drift
 // together, and out of line with any that's held. This moves the insect instead, if it has room.
 fn Tuner.undo_drift(edit self) {
-  given = @leeway.rig_with(values_of(@leeway.file)) else panic("the leeway's own rig is valid")
+  given = @leeway.rig_with(Readings.of(@leeway.file)) else panic("the leeway's own rig is valid")
   tuned = @rig()
   place = body_frame(@frames[0].pose).at
   var spots = List<Spot>()
@@ -107,15 +101,15 @@ fn Tuner.undo_drift(edit self) {
   for i, edit frame in @frames { frame.pose = poses[i] }
   for i, camera in given.cameras {
     way = camera.image_of(place + drift) - camera.image_of(place)
-    at = first_shift + 2 * i
-    @values[at] = @dials[at].nearest(@values[at] - way.x)
-    @values[at + 1] = @dials[at + 1].nearest(@values[at + 1] - way.y)
+    for (dial, pixels) in [(Dial.shift(i, 0), way.x), (Dial.shift(i, 1), way.y)] {
+      @leeway.turn(edit @readings, dial, @readings.at(dial) - pixels)
+    }
   }
 }
 
-// Scores each list of values. One that makes a rig that `fit` would refuse has the worst total.
-fn Tuner.judge(edit self, proposals: [List<F64>]) -> List<Trial> {
-  rigs = proposals.map(values => @leeway.rig_with(values))
+// Scores each proposal. One that makes a rig that `fit` would refuse has the worst total.
+fn Tuner.judge(edit self, proposals: [Readings]) -> List<Trial> {
+  rigs = proposals.map(readings => @leeway.rig_with(readings))
   @frames.parallel_each((_, edit frame) => {
     frame.scores.clear()
     for proposed in rigs {
@@ -124,23 +118,24 @@ fn Tuner.judge(edit self, proposals: [List<F64>]) -> List<Trial> {
   })
 
   List.filled_by(proposals.size, i => Trial {
-    values: proposals[i],
+    readings: proposals[i],
     total: if rigs[i] is none { Int.max_value() } else { @frames.sum(frame => frame.scores[i]) },
   })
 }
 
 // Searches some of the dials as search.stet does a pose's axes, and returns the best total. The
-// values are only changed for a lower one.
-fn Tuner.improve(edit self, moving: [Int], pass: Pass) -> Int {
-  strides = @leeway.strides(@rig())
-  var proposals: List<List<F64>> = [@values]
+// readings are only changed for a lower one.
+fn Tuner.improve(edit self, moving: [Dial], pass: Pass) -> Int {
+  rig = @rig()
+  spreads = moving.map(dial => pass.share * @leeway.stride(dial, rig))
+  var proposals: List<Readings> = [@readings]
   for _ in 0..pass.scattered {
-    var values = copy @values
-    for i in moving {
-      values[i] = near(values[i], pass.share * strides[i], @dials[i], edit @rng)
+    var readings = copy @readings
+    for i, dial in moving {
+      readings.at(dial) = near(readings.at(dial), spreads[i], @leeway.travel(dial), edit @rng)
     }
 
-    proposals.push(values)
+    proposals.push(readings)
   }
 
   var population = @judge(proposals)
@@ -149,7 +144,7 @@ fn Tuner.improve(edit self, moving: [Int], pass: Pass) -> Int {
   population.truncate(pass.population)
   for _ in 0..pass.generations {
     if population[0].total == 0 { break }
-    children = population.map(parent => child(parent, population, moving, @dials, edit @rng))
+    children = population.map(parent => child(parent, population, moving, @leeway, edit @rng))
 
     // A tie goes to the child, so that the population can cross ground where no pixel changes.
     for i, judged in @judge(children) {
@@ -159,48 +154,49 @@ fn Tuner.improve(edit self, moving: [Int], pass: Pass) -> Int {
     population.sort_by(member => member.total)
   }
 
-  if population[0].total < before { @values = population[0].values }
+  if population[0].total < before { @readings = population[0].readings }
   population[0].total
 }
 
 // Picks evenly among a dial's values that are within `spread` of `center`.
-fn near(center: F64, spread: F64, dial: Dial, edit rng: Rng) -> F64 {
-  (low, high) = (max(center - spread, dial.low), min(center + spread, dial.high))
-  dial.nearest(low + (high - low) * rng.float())
+fn near(center: F64, spread: F64, travel: Travel, edit rng: Rng) -> F64 {
+  (low, high) = (max(center - spread, travel.low), min(center + spread, travel.high))
+  travel.nearest(low + (high - low) * rng.float())
 }
 
-// A child takes this share of its values from the mutation, and the rest from its parent.
+// A child takes this share of its dials from the mutation, and the rest from its parent.
 const crossover = 0.9
 
 // Steps toward one of the leaders, and also by the difference between two members.
 fn child(
   parent: Trial,
   population: [Trial],
-  moving: [Int],
-  dials: [Dial],
+  moving: [Dial],
+  leeway: Leeway,
   edit rng: Rng,
-) -> List<F64> {
-  leader = population[rng.below(population.size.ceil_div(4))].values
-  from = population[rng.below(population.size)].values
-  to = population[rng.below(population.size)].values
+) -> Readings {
+  leader = population[rng.below(population.size.ceil_div(4))].readings
+  from = population[rng.below(population.size)].readings
+  to = population[rng.below(population.size)].readings
   weight = 0.4 + 0.6 * rng.float()
-  var values = copy parent.values
-  for i in moving {
+  var readings = copy parent.readings
+  for dial in moving {
     if rng.chance(crossover) {
-      values[i] = dials[i].nearest(values[i] + weight * (leader[i] - values[i] + to[i] - from[i]))
+      way = leader.at(dial) - readings.at(dial) + to.at(dial) - from.at(dial)
+      leeway.turn(edit readings, dial, readings.at(dial) + weight * way)
     }
   }
 
-  values
+  readings
 }
 
 // A dial that the frames say nothing of, such as a hidden wing's, drifts as the others are
 // searched. This gives it back its given value.
 fn Tuner.undo_idle_turns(edit self) {
-  for i in 0..@dials.size {
-    var undone = copy @values
-    undone[i] = @dials[i].given
-    judged = @judge([copy @values, undone])
-    if judged[1].total <= judged[0].total { @values = undone }
+  for dial in dials_of(@leeway.file) {
+    var undone = copy @readings
+    undone.at(dial) = @leeway.travel(dial).given
+    judged = @judge([copy @readings, undone])
+    if judged[1].total <= judged[0].total { @readings = undone }
   }
 }

@@ -1,5 +1,4 @@
 import ./evidence { score_of }
-import ./leeway { values_of }
 import ./samples { fly_json, hovering, rig_of, with_fields }
 import ./rig_file
 import ./mask
@@ -7,7 +6,7 @@ import ./mask
 fn leeway_of(text: Str) -> Leeway { Leeway { file: rig_file.parse(text), max_shift: 20 } }
 
 fn tuned(leeway: Leeway, silhouettes: [mask.Mask], pose: Pose) -> rig_file.RigFile {
-  leeway.adjusted(tune(leeway, values_of(leeway.file), [Sighting { silhouettes, pose }]))
+  leeway.adjusted(tune(leeway, Readings.of(leeway.file), [Sighting { silhouettes, pose }]))
 }
 
 test "a frame's score is that of the plain drawing" (seed: u32) {
