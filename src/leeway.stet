@@ -100,6 +100,10 @@ pub fn Leeway.travel(self, dial: Dial) -> Travel {
   if @holds(dial) { Travel { ..free, low: free.given, high: free.given } } else { free }
 }
 
+pub fn Leeway.free_cameras(self) -> List<Int> {
+  List.filled_by(@file.cameras.size, i => i).filter(i => not @held_cameras.has(i))
+}
+
 fn Leeway.holds(self, dial: Dial) -> Bool {
   match dial {
     :body_scale => false

@@ -7,8 +7,13 @@ import ./mask { Mask, Side, blank_tile, tile_height, tile_width }
 import ./pose { Axis, Pose, steps_per_unit }
 import ./rig { Rig }
 
+// A place in a camera's image, which stands for all of the points in the lab that are seen there.
+pub data Ray { camera: read Camera, x: F64, y: F64 }
+
 // The middle of what a camera takes for the insect, and its area in square millimeters.
-pub data Spot { camera: read Camera, x: F64, y: F64, area: F64 }
+pub data Spot { middle: Ray, area: F64 }
+
+fn middles_of(spots: [Spot]) -> List<Ray> { spots.map(spot => spot.middle) }
 
 // Returns a spot for each camera that sees anything solid.
 pub fn find_spots(rig: Rig, silhouettes: [Mask]) -> List<Spot> {
@@ -30,8 +35,9 @@ pub fn agreeing(rig: Rig, spots: [Spot]) -> List<Spot> {
   var best: List<Spot> = spots, most = 0.0
   for i, first in spots {
     for second in spots[i + 1..] {
-      place = locate([first, second], fallback)
-      near = spots.filter(spot => spot.steps_from(place).all(step => step.length.abs() <= reach))
+      place = locate([first.middle, second.middle], fallback)
+      near =
+        spots.filter(spot => spot.middle.steps_from(place).all(step => step.length.abs() <= reach))
       area = near.sum(spot => spot.area)
       if near.size >= 2 and area > most { (best, most) = (near, area) }
     }
@@ -46,7 +52,7 @@ pub fn starting_pose(rig: Rig, spots: [Spot]) -> Pose {
   claim rig.limits.allow(result)
 
   var start = rig.limits.middle().including(:body)
-  place = locate(spots, body_frame(start).at) * F64(steps_per_unit)
+  place = locate(middles_of(spots), body_frame(start).at) * F64(steps_per_unit)
   for (axis, value) in [(Axis.x, place.x), (Axis.y, place.y), (Axis.z, place.z)] {
     range = rig.limits.range(axis)
     start.values[Int(axis)] = value.to_int_clamped(range.low, range.high)
@@ -55,14 +61,14 @@ pub fn starting_pose(rig: Rig, spots: [Spot]) -> Pose {
   start
 }
 
-// Returns the point whose images are nearest to the spots. Along any direction that they leave
+// Returns the point that's nearest to the rays. Along any direction that they leave
 // open, it stays at `fallback`.
-pub fn locate(spots: [Spot], fallback: Point) -> Point {
+pub fn locate(rays: [Ray], fallback: Point) -> Point {
   // These are the least-squares equations for the step from the fallback, with a slight pull toward
   // no step at all.
   var matrix = Mat3.from_scale(vec3(1e-6, 1e-6, 1e-6)), pull = vec3(0.0, 0.0, 0.0)
-  for spot in spots {
-    for step in spot.steps_from(fallback) {
+  for ray in rays {
+    for step in ray.steps_from(fallback) {
       unit = step.direction
       matrix += Mat3 { x: unit * unit.x, y: unit * unit.y, z: unit * unit.z }
       pull += unit * step.length
@@ -75,8 +81,8 @@ pub fn locate(spots: [Spot], fallback: Point) -> Point {
 
 data Step { direction: Point, length: F64 }
 
-// Each of a spot's coordinates puts the insect on a plane. This returns the shortest way to each.
-fn Spot.steps_from(self, place: Point) -> List<Step> {
+// Each of a ray's coordinates puts the insect on a plane. This returns the shortest way to each.
+fn Ray.steps_from(self, place: Point) -> List<Step> {
   rows = @camera.to_image.linear.transpose()
   seen = @camera.to_image.transform_point(place)
   [(rows.x - rows.z * @x, @x * seen.z - seen.x), (rows.y - rows.z * @y, @y * seen.z - seen.y)].map(
@@ -110,7 +116,7 @@ fn spot_in(camera: Camera, mask: Mask, reach: F64) -> Spot? {
 
   // A solid pixel meets its three neighbors at its bottom right corner.
   (x, y) = (F64(try median(by_x)) + 1.0, F64(try median(by_y)) + 1.0)
-  Spot { camera, x, y, area: F64(by_x.sum()) / camera.pixels_per_mm.powi(2) }
+  Spot { middle: Ray { camera, x, y }, area: F64(by_x.sum()) / camera.pixels_per_mm.powi(2) }
 }
 
 pub fn is_mostly_black(mask: Mask) -> Bool {

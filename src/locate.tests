@@ -3,7 +3,7 @@ import ./insect
 import ./samples { any_pose, fly, hovering, speckled }
 
 fn located(rig: Rig, silhouettes: [Mask]) -> Point {
-  locate(agreeing(rig, find_spots(rig, silhouettes)), vec3(0.0, 0.0, 0.0))
+  locate(middles_of(agreeing(rig, find_spots(rig, silhouettes))), vec3(0.0, 0.0, 0.0))
 }
 
 test "it finds the fly among specks" (seed: u32) {
@@ -22,8 +22,9 @@ test "it finds the fly among specks" (seed: u32) {
 test "what the cameras leave open is taken from the fallback" {
   rig = fly()
   fallback = vec3(1.0, 1.0, 1.0)
-  expect locate(find_spots(rig, rig.draw(hovering().without(:body))), fallback) == fallback
-  from_above = locate(find_spots(rig, rig.draw(hovering(), [:body]))[2..], fallback)
+  expect locate(middles_of(find_spots(rig, rig.draw(hovering().without(:body)))), fallback)
+    == fallback
+  from_above = locate(middles_of(find_spots(rig, rig.draw(hovering(), [:body])))[2..], fallback)
   expect from_above.z.is_near(1.0, 0.02) and from_above.xy().length() < 0.3
 }
 

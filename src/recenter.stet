@@ -43,7 +43,7 @@ fn misses_of(rig: Rig, silhouettes: [Mask]) -> List<[F64; 2]> {
   spots = find_spots(rig, silhouettes)
   origin = body_frame(starting_pose(rig, spots)).at
   spots.map(spot => {
-    seen = spot.camera.image_of(origin)
-    [spot.x - seen.x, spot.y - seen.y]
+    seen = spot.middle.camera.image_of(origin)
+    [spot.middle.x - seen.x, spot.middle.y - seen.y]
   })
 }

@@ -4,10 +4,9 @@ import random { Rng }
 import ./align { Sighting, align }
 import ./batch { Batch }
 import ./dials { Dial, Readings, dials_of, shift_dials }
-import ./insect { body_frame }
+import ./drift
 import ./leeway { Leeway, Travel }
-import ./locate { Spot, locate }
-import ./pose { Axis, Part, Pose, steps_per_unit }
+import ./pose { Part, Pose }
 import ./rig { Rig }
 import ./score { Scorer }
 
@@ -43,14 +42,10 @@ pub fn tune(leeway: Leeway, start: Readings, sightings: [Sighting]) -> Readings 
   }
 
   all = dials_of(leeway.file)
-  for camera in 0..leeway.file.cameras.size {
-    if leeway.held_cameras.has(camera) { continue }
-    _ = tuner.improve(shift_dials(camera), :camera)
-  }
-
+  for camera in leeway.free_cameras() { _ = tuner.improve(shift_dials(camera), :camera) }
   total = tuner.improve(all, :wide)
   tuner.align(sightings, total)
-  if not leeway.held_cameras.is_empty() { tuner.undo_drift() }
+  tuner.undo_drift()
   _ = tuner.improve(all, :fine)
   tuner.undo_idle_turns()
   tuner.readings
@@ -74,37 +69,11 @@ fn Tuner.align(edit self, take sightings: List<Sighting>, total: Int) {
   for i, edit frame in @frames { frame.pose = sightings[i].pose }
 }
 
-// Masks can't tell a shift of all the cameras that see the insect from a move of it, so those drift
-// together, and out of line with any that's held. This moves the insect instead, if it has room.
+// Brings the cameras back into line with any that's held.
 fn Tuner.undo_drift(edit self) {
-  given = @leeway.rig_with(Readings.of(@leeway.file)) else panic("the leeway's own rig is valid")
-  tuned = @rig()
-  place = body_frame(@frames[0].pose).at
-  var spots = List<Spot>()
-  for i, camera in given.cameras {
-    seen = tuned.cameras[i].image_of(place)
-    if not @leeway.held_cameras.has(i) {
-      spots.push(Spot { camera, x: seen.x, y: seen.y, area: 0.0 })
-    }
-  }
-
-  drift = locate(spots, place) - place
   var poses = @frames.map(frame => frame.pose)
-  for edit pose in poses {
-    for (axis, way) in [(Axis.x, drift.x), (Axis.y, drift.y), (Axis.z, drift.z)] {
-      range = given.limits.range(axis)
-      moved = (F64(pose.value(axis)) + way * F64(steps_per_unit)).round()
-      pose.values[Int(axis)] = moved.to_int(range.low, range.high) else return
-    }
-  }
-
+  drift.undo(@leeway, edit @readings, edit poses)
   for i, edit frame in @frames { frame.pose = poses[i] }
-  for i, camera in given.cameras {
-    way = camera.image_of(place + drift) - camera.image_of(place)
-    for (dial, pixels) in [(Dial.shift(i, 0), way.x), (Dial.shift(i, 1), way.y)] {
-      @leeway.turn(edit @readings, dial, @readings.at(dial) - pixels)
-    }
-  }
 }
 
 // Scores each proposal. One that makes a rig that `fit` would refuse has the worst total.
