@@ -36,14 +36,15 @@ fn nudged(rig: Rig, pose: Pose, count_at: fn(Size) -> F64) -> Pose {
   var moved = copy pose
   for i, range in rig.limits.ranges {
     way = (count_at(i) * nudge_axis(range, pose.values[i]).size).round()
-    moved.values[i] = range.confine(pose.values[i] + way.to_int_clamped(-longest_way, longest_way))
+    moved.values[i] =
+      range.confine(pose.values[i] + way.to_int_clamped(-longest_range, longest_range))
   }
 
   moved
 }
 
 // No range is longer than this.
-const longest_way = 2_000_000_000
+const longest_range = 2_000_000_000
 
 // An edge that's farther off than this many pixels pulls no harder, since it may be a leg's.
 const rough_edge = 0.5

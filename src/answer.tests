@@ -1,10 +1,10 @@
 import random
-import ./pose { Axis, Places }
+import ./pose { Axis, DecimalPlaces }
 import ./samples { black_count, fly, plain_score, rig_of, speckled }
 
 const brief = Settings { attempts: 2, min_pixels: 27 }
 
-test "what's counted is the rounded pose" (seed: u32, angle_places: Places) {
+test "what's counted is the rounded pose" (seed: u32, angle_places: DecimalPlaces) {
   set_time_limit(120s)
   rig = fly()
   var rng = random.new(seed)
@@ -109,7 +109,7 @@ test "a frame is out of view if its pose is, either before or after rounding" {
   rig = rig_of(long_tailed)
   (yaw, exact, rounded) = each((0.4, true, true), (1.6, true, false), (2.4, false, false))
   for (angle_places, has_numbers) in [(3, exact), (0, rounded)] {
-    settings = Settings { ..whole_degrees, angle_places: Places(angle_places) }
+    settings = Settings { ..whole_degrees, angle_places: DecimalPlaces(angle_places) }
     found = as_reported(rig, turned_by(yaw), settings)
     expect found.pose.has(:body) == has_numbers
     expect found.flaw == if has_numbers { none } else { Flaw.out_of_view }

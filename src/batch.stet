@@ -10,7 +10,7 @@ import ./mask { Extent }
 import ./pose { Axis, Part, Pose, axis_count, steps_per_unit }
 import ./raster { Area, Ellipse, Outline }
 import ./rig { Rig }
-import ./sweep { Edges, Sweeps }
+import ./sweep { ChordEnds, Sweeps }
 
 type Affines { numbers: [[F64; lanes]; 12] = [[0.0; lanes]; 12] }
 
@@ -71,8 +71,8 @@ pub inline fn View.outline(self, ellipse: Size, lane: Lane) -> Outline {
 pub inline fn View.area(self, lane: Lane) -> Area { @areas.at(lane) }
 
 // The scratch space for drawing. It keeps only its memory from one trial to the next.
-pub type Pen { edges: List<Edges> = [], clipped: List<Sweeps> = [] }
-  claim @edges.is_empty() and @clipped.is_empty()
+pub type Pen { chord_ends: List<ChordEnds> = [], clipped: List<Sweeps> = [] }
+  claim @chord_ends.is_empty() and @clipped.is_empty()
 
 pub fn Pen.new() -> Pen { Pen {} }
 
@@ -87,7 +87,7 @@ pub inline fn View.draw(self, lane: Lane, extent: Extent, edit pen: Pen, edit ca
   if not is_whole { @clip(lane, canvas.area, edit pen.clipped) }
   sweeps = if is_whole { @sweeps[..] } else { pen.clipped[..] }
   size = bands * canvas.area.columns()
-  if not sweep.draw(sweeps, lane, canvas.area, edit pen.edges, edit canvas.tiles[..size]) {
+  if not sweep.draw(sweeps, lane, canvas.area, edit pen.chord_ends, edit canvas.tiles[..size]) {
     @draw_the_rest(lane, extent, edit canvas)
   }
 

@@ -7,10 +7,10 @@ import ./pose { Part, Pose }
 import ./raster { Outline }
 import ./rig { Rig }
 
-type Place = Vec2<F64>
+type ImagePoint = Vec2<F64>
 
 // Where one camera's silhouette ends, going outward from a point on one of its outlines.
-pub data Edge { camera: Size, ellipse: Size, outward: Place, place: Place }
+pub data Edge { camera: Size, ellipse: Size, outward: ImagePoint, place: ImagePoint }
 
 // Returns how many pixels the outline falls short of the edge, which is negative if it's beyond it.
 pub fn Edge.gap(self, views: [List<Outline>]) -> F64 {
@@ -45,7 +45,7 @@ pub fn find(rig: Rig, silhouettes: [Mask], pose: Pose) -> List<Edge> {
 }
 
 // Returns a point and its outward direction, by stretching and shearing a circle onto the outline.
-fn point_on(outline: Outline, angle: F64) -> (Place, Place)? {
+fn point_on(outline: Outline, angle: F64) -> (ImagePoint, ImagePoint)? {
   width = outline.xx.sqrt()
   shear = outline.xy / width
   height = max(outline.yy - shear * shear, 0.0).sqrt()
@@ -54,14 +54,19 @@ fn point_on(outline: Outline, angle: F64) -> (Place, Place)? {
   (point, try vec2(height * c - shear * s, width * s).normalize())
 }
 
-fn covers(outline: Outline, point: Place) -> Bool {
+fn covers(outline: Outline, point: ImagePoint) -> Bool {
   (x, y) = (point.x - outline.x, point.y - outline.y)
   outline.yy * x * x - 2.0 * outline.xy * x * y + outline.xx * y * y
     < outline.xx * outline.yy - outline.xy * outline.xy
 }
 
 // Walks outward from black, or inward from white, until the color changes.
-fn nearest_edge(silhouette: Mask, from: Place, outward: Place, pixels: F64) -> Place? {
+fn nearest_edge(
+  silhouette: Mask,
+  from: ImagePoint,
+  outward: ImagePoint,
+  pixels: F64,
+) -> ImagePoint? {
   starts_black = try is_black(silhouette, from)
   way = if starts_black { outward } else { -outward }
   var distance = step
@@ -75,7 +80,7 @@ fn nearest_edge(silhouette: Mask, from: Place, outward: Place, pixels: F64) -> P
 }
 
 // This is none outside the image.
-fn is_black(silhouette: Mask, place: Place) -> Bool? {
+fn is_black(silhouette: Mask, place: ImagePoint) -> Bool? {
   x = try place.x.floor().to_int(0, silhouette.extent.width - 1)
   y = try place.y.floor().to_int(0, silhouette.extent.height - 1)
   silhouette.is_black(x, y)

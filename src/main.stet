@@ -12,7 +12,7 @@ import ./leeway { Leeway, MaxShift }
 import ./mask { Mask }
 import ./pbm
 import ./picture { picture }
-import ./pose { Axis, Places, all_places }
+import ./pose { Axis, DecimalPlaces, all_places }
 import ./pose_table
 import ./rig { Rig }
 import ./rig_file { RigFile }
@@ -32,9 +32,10 @@ data FitOptions {
   pictures: cli.File?,  // save FRAME.png in this folder, to show what each pose leaves unexplained
   attempts: Attempts = usual_attempts,  // how many times to start each frame's search afresh
   min_pixels: MinPixels?,  // a wing that explains fewer pixels is unknown (default: a tenth of it)
-  angle_decimals: Places = all_places,  // round angles to N places, and score the rounded pose
+  // round angles to N places, and score the rounded pose
+  angle_decimals: DecimalPlaces = all_places,
   keep_poor_fits: Bool,  // report a pose even if it's a poor fit or out of view, to set up a rig
-  no_abandon: Bool,  // count every trial to the end, which is slower and gives the same answers
+  no_abandon: Bool,      // count every trial to the end, which is slower and gives the same answers
 }
 
 data DrawOptions {
@@ -154,7 +155,7 @@ fn fit_frame(
   found
 }
 
-fn print_fit(rig: Rig, frame: Str, found: Fit, angle_places: Places) {
+fn print_fit(rig: Rig, frame: Str, found: Fit, angle_places: DecimalPlaces) {
   io.write_stdout(pose_table.report_row(frame, found, angle_places))
   match found.flaw {
     some(:poor_in_camera(i)) => tell("frame {frame} is a poor fit in camera {rig.cameras[i].name}")
@@ -255,7 +256,7 @@ fn run(command: Command) {
 
 fn tell(message: Str) { Log.line("wingpose: {system.unquoted_line(message)}") }
 
-fn report(exit_code: u8, message: Str) -> u8 {
+fn complain(exit_code: u8, message: Str) -> u8 {
   tell(message)
   exit_code
 }
@@ -264,9 +265,9 @@ fn main() -> u8 {
   options = cli.read<Options>("wingpose") catch e { return cli.report(e) }
   run(options.command) catch e {
     return match e {
-      BadInput(bad) => report(1, bad.message)
-      WrongOption(wrong) => report(2, wrong.message)
-      io.Error(error) => report(2, error.unquoted())
+      BadInput(bad) => complain(1, bad.message)
+      WrongOption(wrong) => complain(2, wrong.message)
+      io.Error(error) => complain(2, error.unquoted())
     }
   }
 

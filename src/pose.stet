@@ -29,11 +29,11 @@ pub type Printed = Decimal(3)
 pub type Value = Int where -1_000_000_000 <= it <= 1_000_000_000
 
 // How many decimal places a value is rounded to.
-pub type Places = Int where 0 <= it <= 3
+pub type DecimalPlaces = Int where 0 <= it <= 3
 pub const all_places = 3
 
 // Returns what 1 in the last place is worth, in thousandths.
-pub table last_place(places: Places) -> Int {
+pub table last_place(places: DecimalPlaces) -> Int {
   0    => 1000
   1    => 100
   2    => 10
@@ -88,7 +88,7 @@ pub fn Range.way(self, from: Value, to: Value) -> Int {
 }
 
 // Says whether any value in the range can be written with so few places.
-pub fn Range.can_round_to(self, places: Places) -> Bool {
+pub fn Range.can_round_to(self, places: DecimalPlaces) -> Bool {
   claim every value: Value {
     if @has(value) and value % last_place(places) == 0 { result }
   }
@@ -97,7 +97,7 @@ pub fn Range.can_round_to(self, places: Places) -> Bool {
 }
 
 // The nearest value with so few places, where halves go away from zero.
-pub spec fn nearest_value(value: Value, places: Places) -> Int {
+pub spec fn nearest_value(value: Value, places: DecimalPlaces) -> Int {
   step = last_place(places)
   size = (2 * value.abs() + step) / (2 * step) * step
   if value < 0 { -size } else { size }
@@ -105,7 +105,7 @@ pub spec fn nearest_value(value: Value, places: Places) -> Int {
 
 // Rounds a value, with halves going away from zero. If that passes an end, it goes around a circle,
 // or else rounds the other way.
-pub fn Range.round(self, value: Value, places: Places) -> Value {
+pub fn Range.round(self, value: Value, places: DecimalPlaces) -> Value {
   require @has(value), @can_round_to(places)
   claim @has(result) and result % last_place(places) == 0
   claim if @has(nearest_value(value, places)) { result == nearest_value(value, places) }
@@ -139,7 +139,7 @@ pub fn Limits.middle(self) -> Pose {
 }
 
 // Rounds a pose's angles, and leaves its position as it is.
-pub fn Limits.round_angles(self, pose: Pose, places: Places) -> Pose {
+pub fn Limits.round_angles(self, pose: Pose, places: DecimalPlaces) -> Pose {
   claim result.is_known == pose.is_known
   claim every axis: Axis {
     result.value(axis)

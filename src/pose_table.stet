@@ -1,7 +1,7 @@
 // Poses as CSV, with a row for each frame and a column for each axis.
 import csv
 import ./answer { Fit }
-import ./pose { Axis, Limits, Part, Places, Pose, Printed, Value, all_places, last_place }
+import ./pose { Axis, Limits, Part, DecimalPlaces, Pose, Printed, Value, all_places, last_place }
 import ./rig_file { is_file_name }
 
 const unknown = "unknown"
@@ -15,7 +15,7 @@ pub fn report_header() -> Text {
 }
 
 // The fit's angles have to be rounded to these places already.
-pub fn report_row(frame: Str, fit: Fit, angle_places: Places = all_places) -> Text {
+pub fn report_row(frame: Str, fit: Fit, angle_places: DecimalPlaces = all_places) -> Text {
   line(
     ["{frame}", "{fit.score}"]
       + Axis.all.map(axis => value_text(fit.pose, axis, angle_places))
@@ -33,7 +33,7 @@ pub fn comparison(frames: [Text], before: [Fit], after: [Fit]) -> Text {
   text
 }
 
-fn value_text(pose: Pose, axis: Axis, angle_places: Places) -> Text {
+fn value_text(pose: Pose, axis: Axis, angle_places: DecimalPlaces) -> Text {
   // An unknown part is never given a number, and a number is exactly the one that was scored.
   claim pose.has(axis.part) or result == unknown
   spec places = if axis.is_angle { angle_places } else { 3 }
@@ -51,7 +51,7 @@ type Tenths = Decimal(1)
 type Hundredths = Decimal(2)
 
 // Says that a text is exactly this many thousandths.
-spec fn reads_as(text: Str, places: Places, value: Value) -> Bool {
+spec fn reads_as(text: Str, places: DecimalPlaces, value: Value) -> Bool {
   match places {
     0 => Whole.read(text) is some(number) and number.units * 1000 == value
     1 => Tenths.read(text) is some(number) and number.units * 100 == value
@@ -60,7 +60,7 @@ spec fn reads_as(text: Str, places: Places, value: Value) -> Bool {
   }
 }
 
-spec fn has_places(text: Str, places: Places) -> Bool {
+spec fn has_places(text: Str, places: DecimalPlaces) -> Bool {
   if places == 0 {
     not text.has('.')
   } else {
@@ -68,7 +68,7 @@ spec fn has_places(text: Str, places: Places) -> Bool {
   }
 }
 
-fn number_text(value: Value, places: Places) -> Text {
+fn number_text(value: Value, places: DecimalPlaces) -> Text {
   require value % last_place(places) == 0
   claim reads_as(result, places, value)
   claim has_places(result, places)

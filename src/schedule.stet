@@ -14,13 +14,14 @@ import ./settings { Settings }
 // How widely and how long each kind of search goes. Its trials are scattered over a share of the
 // insect's reach, and over some degrees. The numbers were tuned on random poses of the example,
 // and of a moth.
-table Pass | share: F64 | degrees: Size | scattered: Size | population: Size | generations: Size {
-  body     | 0.25       | 360           | 300             | 20               | 20
-  wing     | 0.0        | 360           | 250             | 12               | 16
-  whole    | 0.25       | 30            | 200             | 32               | 60
-  rough    | 0.04       | 15            | 48              | 24               | 45
-  closer   | 0.02       | 8             | 48              | 24               | 25
-  fine     | 0.005      | 3             | 64              | 32               | 70
+table PosePass | share: F64 | degrees: Size | scattered: Size | population: Size
+    | generations: Size {
+  body   | 0.25  | 360 | 300 | 20 | 20
+  wing   | 0.0   | 360 | 250 | 12 | 16
+  whole  | 0.25  | 30  | 200 | 32 | 60
+  rough  | 0.04  | 15  | 48  | 24 | 45
+  closer | 0.02  | 8   | 48  | 24 | 25
+  fine   | 0.005 | 3   | 64  | 32 | 70
 }
 
 const max_polishing_rounds = 6
@@ -112,7 +113,7 @@ inline fn attempt(
   body_plan.spread[Int(Axis.roll)] = 0
 
   var best = counting.improve(edit search, rolled, body_plan)
-  for pass in [Pass.rough, Pass.closer] {
+  for pass in [PosePass.rough, PosePass.closer] {
     best = place_wings(edit search, counting, best, wings, number)
     best = counting.improve(edit search, best.pose, plan(search.rig, pass, Part.all))
   }
@@ -174,7 +175,7 @@ inline fn polish(edit search: Search, counting: any Counting, take best: Scored)
   for round in 0..max_polishing_rounds {
     before = best.score
     best = place_wings(edit search, counting, best, both_wings, round)
-    for pass in [if round % 2 == 0 { Pass.rough } else { Pass.closer }, Pass.fine] {
+    for pass in [if round % 2 == 0 { PosePass.rough } else { PosePass.closer }, PosePass.fine] {
       best = counting.improve(edit search, best.pose, plan(search.rig, pass, Part.all))
     }
 
@@ -205,7 +206,7 @@ inline fn place_wings(
   best
 }
 
-fn plan(rig: Rig, pass: Pass, moving: [Part]) -> Plan {
+fn plan(rig: Rig, pass: PosePass, moving: [Part]) -> Plan {
   millimeters = rig.insect.reach() * pass.share
   length = (millimeters * F64(steps_per_unit)).ceil().to_int() else panic("a rig is finite")
   var spread = [Size(length); axis_count]

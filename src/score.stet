@@ -209,7 +209,7 @@ pub simd fn Scorer.score_below(edit self, views: [View], lane: Lane, limit: Int)
   // No trial leaves anything behind for the next one.
   claim identical(self, old self)
 
-  var count = @wrong_outside(views, lane), next = Place {}
+  var count = @wrong_outside(views, lane), next = StripStart {}
   spec var strips = 0
   while next.camera < views.size {
     invariant count == Scorer.count_to_the_end.after(strips).count
@@ -237,7 +237,7 @@ pub simd fn Scorer.count_to_the_end(edit self, views: [View], lane: Lane, limit:
   claim is_verdict(result, (old self).full_count(views, lane), limit)
   claim identical(self, old self)
 
-  var count = @wrong_outside(views, lane), next = Place {}
+  var count = @wrong_outside(views, lane), next = StripStart {}
   while next.camera < views.size {
     invariant identical(self, old self) and (old self).has_counted(views, lane, next, count)
 
@@ -249,7 +249,7 @@ pub simd fn Scorer.count_to_the_end(edit self, views: [View], lane: Lane, limit:
 
 fn Scorer.wrong_outside(self, views: [View], lane: Lane) -> Int {
   require views.size == @targets.size
-  claim result + @uncounted(views, lane, Place {}) == @full_count(views, lane)
+  claim result + @uncounted(views, lane, StripStart {}) == @full_count(views, lane)
 
   var count = 0
   for i, target in @targets {
@@ -264,11 +264,11 @@ fn Scorer.wrong_outside(self, views: [View], lane: Lane) -> Int {
 }
 
 // Where the next strip starts: in which camera, and no higher than which band.
-data Place { camera: Size = 0, band: TileCount = 0 }
+data StripStart { camera: Size = 0, band: TileCount = 0 }
 
 // Draws the next strip of a trial over the backdrop, and counts the pixels that differ from the
 // silhouette.
-simd fn Scorer.wrong_in_strip(edit self, views: [View], lane: Lane, edit next: Place) -> Size {
+simd fn Scorer.wrong_in_strip(edit self, views: [View], lane: Lane, edit next: StripStart) -> Size {
   spec scorer = old self
   claim identical(self, scorer)
   claim if scorer.starts_a_strip(views, lane, old next) {
@@ -282,7 +282,7 @@ simd fn Scorer.wrong_in_strip(edit self, views: [View], lane: Lane, edit next: P
   var strip = view.area(lane)
   strip.top = max(strip.top, next.band)
   if strip.bands() * strip.columns() <= @canvas.tiles.size or strip.is_empty() {
-    next = Place { camera: next.camera + 1 }
+    next = StripStart { camera: next.camera + 1 }
   } else {
     strip.bottom = strip.top + i32(@canvas.tiles.size / strip.columns())
     next.band = strip.bottom

@@ -370,7 +370,7 @@ inline fn Brood.child(self, member: Size, population: [Scored], bounds: Bounds) 
     way = bounds.way(i, parent.values[i], leader.values[i])
       + bounds.way(i, from.values[i], to.values[i])
     weight = if (mutation.axes >> i) & 1 == 1 { mutation.weight } else { 0.0 }
-    step = (weight * F64(way)).round().to_int_clamped(-longest_way, longest_way)
+    step = (weight * F64(way)).round().to_int_clamped(-longest_step, longest_step)
     child.values[i] = bounds.confine(i, parent.values[i] + step)
   }
 
@@ -378,7 +378,7 @@ inline fn Brood.child(self, member: Size, population: [Scored], bounds: Bounds) 
 }
 
 // No two differences between values add up to more than this.
-const longest_way = 4_000_000_000
+const longest_step = 4_000_000_000
 
 // A rig's limits, laid out so that all of the axes can be handled at once. `turns` is 0 for an axis
 // that isn't a circle.

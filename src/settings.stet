@@ -1,6 +1,6 @@
 // The choices that a user makes about how each frame is fitted.
 import ./evidence { MinPixels }
-import ./pose { Places, all_places }
+import ./pose { DecimalPlaces, all_places }
 import ./rig { Rig }
 
 pub type Attempts = Int where it >= 1
@@ -9,7 +9,7 @@ pub data Settings {
   attempts: Attempts,
   min_pixels: MinPixels,
   keeps_poor_fits: Bool = false,
-  angle_places: Places = all_places,
+  angle_places: DecimalPlaces = all_places,
 }
 
 // The default for `min_pixels` depends on the rig.

@@ -218,25 +218,25 @@ pub inline fn Sweeps.plan(edit self, lane: Lane, extent: Extent) {
 }
 
 // Where the chords of one band start and end.
-pub data Edges { starts: Tile, ends: Tile }
+pub data ChordEnds { starts: Tile, ends: Tile }
 
 // Draws one lane's sweeps into the tiles of an area that has all of theirs. Returns false if it has
-// left any to raster. `edges` is only there for its memory, and is left empty.
+// left any to raster. `chord_ends` is only there for its memory, and is left empty.
 //
 // It finds all of the chords first, so that filling them needn't wait for a square root.
 pub simd fn draw(
   all: [Sweeps],
   lane: Lane,
   area: Area,
-  edit edges: List<Edges>,
+  edit chord_ends: List<ChordEnds>,
   edit tiles: [Tile],
 ) -> Bool {
-  proved require edges.is_empty()
-  claim edges.is_empty()
+  proved require chord_ends.is_empty()
+  claim chord_ends.is_empty()
 
-  for sweeps in all { sweeps.at(lane).find_edges(edit edges) }
+  for sweeps in all { sweeps.at(lane).find_chord_ends(edit chord_ends) }
 
-  var is_done = true, rest = edges[..]
+  var is_done = true, rest = chord_ends[..]
   for sweeps in all {
     own = rest[..sweeps.at(lane).area.bands()]
     rest = rest[own.size..]
@@ -254,7 +254,7 @@ pub simd fn draw(
     }
   }
 
-  edges.clear()
+  chord_ends.clear()
   is_done
 }
 
@@ -263,7 +263,7 @@ const no_chord = F32.from_bits(0x3fff_ffff)
 
 const rows: [F32; tile_height] = [0, 1, 2, 3, 4, 5, 6, 7, 8, 9, 10, 11, 12, 13, 14, 15]
 
-inline fn Sweep.find_edges(self, edit edges: List<Edges>) {
+inline fn Sweep.find_chord_ends(self, edit chord_ends: List<ChordEnds>) {
   var downs = rows
   for k in 0..tile_height { downs[k] += @top_down }
   for _ in 0..@area.bands() {
@@ -278,16 +278,16 @@ inline fn Sweep.find_edges(self, edit edges: List<Edges>) {
       downs[k] += F32(tile_height)
     }
 
-    edges.push(Edges { starts, ends })
+    chord_ends.push(ChordEnds { starts, ends })
   }
 }
 
-inline fn Sweep.fill(self, window: Int, edges: [Edges], area: Area, edit tiles: [Tile]) {
+inline fn Sweep.fill(self, window: Int, chord_ends: [ChordEnds], area: Area, edit tiles: [Tile]) {
   // Most windows are as wide as their areas, and never move.
   if @area.columns() == window {
-    @fill_bands(window, false, edges, area, edit tiles)
+    @fill_bands(window, false, chord_ends, area, edit tiles)
   } else {
-    @fill_bands(window, true, edges, area, edit tiles)
+    @fill_bands(window, true, chord_ends, area, edit tiles)
   }
 }
 
@@ -295,7 +295,7 @@ inline fn Sweep.fill_bands(
   self,
   window: Int,
   slides: Bool,
-  edges: [Edges],
+  chord_ends: [ChordEnds],
   area: Area,
   edit tiles: [Tile],
 ) {
@@ -303,8 +303,8 @@ inline fn Sweep.fill_bands(
   sure_bits = (u32(1) << places) -% u32(2 * error_bits)
   (first, last) = (Int(@area.left), @area.right - window)
   var place = Int(@start), at = (Int(@area.top) - area.top) * area.columns() - area.left
-  for band, edge in edges {
-    var starts = edge.starts, ends = edge.ends
+  for band, chords in chord_ends {
+    var starts = chords.starts, ends = chords.ends
     column = if slides { min(max(place >> column_step_bits, first), last) } else { first }
     edit row = tiles[at + column..at + column + window]
     if masks.bitmask_x16(k => (starts[k] & sure_bits) != 0 and (ends[k] & sure_bits) != 0)

@@ -18,10 +18,10 @@ fn swept(outline: Outline, extent: Extent, in_strips: Bool) -> Mask {
   while not area.is_empty() {
     if in_strips { area.bottom = area.top + 1 }
     var canvas = Canvas { area, tiles: List.filled(area.bands() * area.columns(), blank_tile) }
-    var edges = List<Edges>()
+    var chord_ends = List<ChordEnds>()
     var sweeps = Sweeps()
     sweeps.set(0, sweep.within(area))
-    if not draw([sweeps], 0, area, edit edges, edit canvas.tiles) {
+    if not draw([sweeps], 0, area, edit chord_ends, edit canvas.tiles) {
       canvas.draw(Ellipse(outline, extent))
     }
 

@@ -23,10 +23,10 @@ data Trial { readings: Readings, total: Int }
 
 // How widely and how long each kind of search goes. Its trials are scattered so that they move an
 // outline by up to a share of the insect's reach.
-table Pass | share: F64 | scattered: Size | population: Size | generations: Size {
-  camera   | 0.5        | 200             | 12               | 10
-  wide     | 0.25       | 300             | 64               | 60
-  fine     | 0.002      | 32              | 24               | 40
+table DialPass | share: F64 | scattered: Size | population: Size | generations: Size {
+  camera       | 0.5        | 200             | 12               | 10
+  wide         | 0.25       | 300             | 64               | 60
+  fine         | 0.002      | 32              | 24               | 40
 }
 
 type Tuner { leeway: read Leeway, frames: List<Frame>, rng: Rng, readings: Readings }
@@ -94,7 +94,7 @@ fn Tuner.judge(edit self, proposals: [Readings]) -> List<Trial> {
 
 // Searches some of the dials as search.stet does a pose's axes, and returns the best total. The
 // readings are only changed for a lower one.
-fn Tuner.improve(edit self, moving: [Dial], pass: Pass) -> Int {
+fn Tuner.improve(edit self, moving: [Dial], pass: DialPass) -> Int {
   rig = @rig()
   spreads = moving.map(dial => pass.share * @leeway.stride(dial, rig))
   var proposals: List<Readings> = [@readings]

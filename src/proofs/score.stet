@@ -61,7 +61,7 @@ spec fn Scorer.starts_strip_of(self, area: Area, band: Int) -> Bool {
   @strip_with(area, max(band, Int(area.top))) == @strip_from(area, band)
 }
 
-spec fn Scorer.starts_a_strip(self, views: [View], lane: Lane, next: Place) -> Bool {
+spec fn Scorer.starts_a_strip(self, views: [View], lane: Lane, next: StripStart) -> Bool {
   next.camera >= views.size or @starts_strip_of(views[next.camera].area(lane), next.band)
 }
 
@@ -115,7 +115,7 @@ spec fn Scorer.wrong_inside(self, views: [View], lane: Lane, camera: Int) -> Int
   @wrong_in(view, lane, camera, view.area(lane)) + @wrong_inside(views, lane, camera + 1)
 }
 
-spec fn Scorer.uncounted(self, views: [View], lane: Lane, next: Place) -> Int {
+spec fn Scorer.uncounted(self, views: [View], lane: Lane, next: StripStart) -> Int {
   claim result >= 0
 
   view = views.get(next.camera) else return 0
@@ -123,7 +123,7 @@ spec fn Scorer.uncounted(self, views: [View], lane: Lane, next: Place) -> Int {
     + @wrong_inside(views, lane, next.camera + 1)
 }
 
-spec fn Scorer.has_counted(self, views: [View], lane: Lane, next: Place, count: Int) -> Bool {
+spec fn Scorer.has_counted(self, views: [View], lane: Lane, next: StripStart, count: Int) -> Bool {
   @starts_a_strip(views, lane, next)
     and count + @uncounted(views, lane, next) == @full_count(views, lane)
 }
