@@ -5,6 +5,7 @@
 // that doesn't. That's why one can be abandoned early without changing what happens next.
 import random { Rng }
 import ./batch { Batch, View }
+import ./breeding { Mutation, is_mutated }
 import ./evidence { score_of }
 import ./lanes { Lane, lanes }
 import ./mask { Mask }
@@ -223,27 +224,19 @@ fn near(center: Value, spread: Size, range: Range, edit rng: Rng) -> Value {
   low + rng.below(min(center + spread, range.high) - low + 1)
 }
 
-// A child takes this share of its axes from the mutation, and the rest from its parent.
-const crossover = 0.9
+// The random choices that make one child. `axes` has a bit set for each axis that's mutated.
+data Recipe { mutation: Mutation, axes: u16 }
 
-// The random choices that make one child. It steps toward one of the leaders, and also by the
-// difference between two members. So the steps shrink as the population gathers, and they follow
-// valleys such as a roll of the body that the wings undo.
-data Mutation { leader: Size, from: Size, to: Size, weight: F64, axes: u16 }
-
-inline fn Mutation.choose(population: Size, axes: [Axis], edit rng: Rng) -> Mutation {
-  leader = rng.below(population.ceil_div(4))
-  from = rng.below(population)
-  to = rng.below(population)
-  weight = 0.4 + 0.6 * rng.float()
+inline fn Recipe.choose(population: Size, axes: [Axis], edit rng: Rng) -> Recipe {
+  mutation = Mutation.choose(population, edit rng)
   var chosen: u16 = 0
-  for axis in axes { chosen |= u16(rng.chance(crossover)) << Int(axis) }
-  Mutation { leader, from, to, weight, axes: chosen }
+  for axis in axes { chosen |= u16(is_mutated(edit rng)) << Int(axis) }
+  Recipe { mutation, axes: chosen }
 }
 
 // One generation's children. It's kept from one to the next only for its memory.
 type Brood {
-  mutations: List<Mutation> = [],
+  recipes: List<Recipe> = [],
   // The population as it was, before any child had taken its parent's place.
   parents: List<Scored> = [],
   // The members whose children haven't been judged, last first.
@@ -277,12 +270,12 @@ inline fn Search.breed(
 
   size = population.size
   bounds = Bounds(@rig.limits)
-  brood.mutations.clear()
+  brood.recipes.clear()
   brood.waiting.clear()
   brood.settled_by.clear()
   var rng = @rng
   for i in 0..size {
-    brood.mutations.push(Mutation.choose(size, stage.axes, edit rng))
+    brood.recipes.push(Recipe.choose(size, stage.axes, edit rng))
     brood.waiting.push(size - 1 - i)
     brood.settled_by.push(Int.max_value())
   }
@@ -340,7 +333,7 @@ inline fn Search.breed(
 
 // Says whether a child that was bred in this round had the members that it would have had in order.
 inline fn Brood.is_sound(self, member: Size, round: Int) -> Bool {
-  mutation = @mutations[member]
+  mutation = @recipes[member].mutation
   @is_known(mutation.leader, member, round)
     & @is_known(mutation.from, member, round)
     & @is_known(mutation.to, member, round)
@@ -360,7 +353,7 @@ inline fn Brood.child(self, member: Size, population: [Scored], bounds: Bounds) 
     result.values[i] <= bounds.highs[i] and min(bounds.lows[i], bounds.highs[i]) <= result.values[i]
   }
 
-  mutation = @mutations[member]
+  mutation = @recipes[member].mutation
   parent = @parents[member].pose
   leader = @seen(mutation.leader, member, population)
   from = @seen(mutation.from, member, population)
@@ -369,7 +362,7 @@ inline fn Brood.child(self, member: Size, population: [Scored], bounds: Bounds) 
   for i in 0..axis_count {
     way = bounds.way(i, parent.values[i], leader.values[i])
       + bounds.way(i, from.values[i], to.values[i])
-    weight = if (mutation.axes >> i) & 1 == 1 { mutation.weight } else { 0.0 }
+    weight = if (@recipes[member].axes >> i) & 1 == 1 { mutation.weight } else { 0.0 }
     step = (weight * F64(way)).round().to_int_clamped(-longest_step, longest_step)
     child.values[i] = bounds.confine(i, parent.values[i] + step)
   }

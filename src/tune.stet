@@ -3,6 +3,7 @@
 import random { Rng }
 import ./align { Sighting, align }
 import ./batch { Batch }
+import ./breeding { Mutation, is_mutated }
 import ./dials { Dial, Readings, dials_of, shift_dials }
 import ./drift
 import ./leeway { Leeway, Travel }
@@ -133,10 +134,6 @@ fn near(center: F64, spread: F64, travel: Travel, edit rng: Rng) -> F64 {
   travel.nearest(low + (high - low) * rng.float())
 }
 
-// A child takes this share of its dials from the mutation, and the rest from its parent.
-const crossover = 0.9
-
-// Steps toward one of the leaders, and also by the difference between two members.
 fn child(
   parent: Trial,
   population: [Trial],
@@ -144,15 +141,15 @@ fn child(
   leeway: Leeway,
   edit rng: Rng,
 ) -> Readings {
-  leader = population[rng.below(population.size.ceil_div(4))].readings
-  from = population[rng.below(population.size)].readings
-  to = population[rng.below(population.size)].readings
-  weight = 0.4 + 0.6 * rng.float()
+  mutation = Mutation.choose(population.size, edit rng)
+  leader = population[mutation.leader].readings
+  from = population[mutation.from].readings
+  to = population[mutation.to].readings
   var readings = copy parent.readings
   for dial in moving {
-    if rng.chance(crossover) {
+    if is_mutated(edit rng) {
       way = leader.at(dial) - readings.at(dial) + to.at(dial) - from.at(dial)
-      leeway.turn(edit readings, dial, readings.at(dial) + weight * way)
+      leeway.turn(edit readings, dial, readings.at(dial) + mutation.weight * way)
     }
   }
 
