@@ -16,7 +16,7 @@ test "what's counted is the rounded pose" (seed: u32, angle_places: DecimalPlace
   for axis in Axis.all.filter(axis => found.pose.has(axis.part)) {
     expect exact.pose.has(axis.part)
     places = if axis.is_angle { angle_places } else { 3 }
-    expect pose.Printed.units(exact.pose.value(axis)).round(places, :half_up)?.units
+    expect pose.Thousandths.units(exact.pose.value(axis)).round(places, :half_up)?.units
       == found.pose.value(axis)
   }
 

@@ -1,5 +1,6 @@
 // Decides which parts of a fitted pose the silhouettes really show. The rest are unknown.
 import math { pi }
+import ./insect { radii_of }
 import ./mask { Mask, mismatches_across }
 import ./pose { Part, Pose }
 import ./raster
@@ -152,7 +153,7 @@ pub fn better_of(
 // that magnifies least. That's more than a hidden wing can gain from specks.
 pub fn usual_min_pixels(rig: Rig) -> MinPixels {
   faces = rig.insect.wing.flat_map(piece => {
-    (x, y, z) = (piece.linear.x.length(), piece.linear.y.length(), piece.linear.z.length())
+    [x, y, z] = radii_of(piece)
     [pi * x * y, pi * y * z, pi * z * x]
   })
 

@@ -16,6 +16,10 @@ pub fn ellipsoid(center: Point, radii: Point) -> Ellipsoid {
   Affine { linear: Mat3.from_scale(radii), at: center }
 }
 
+pub fn radii_of(piece: Ellipsoid) -> [F64; 3] {
+  [piece.linear.x.length(), piece.linear.y.length(), piece.linear.z.length()]
+}
+
 pub data Insect {
   body: List<Ellipsoid>,
   wing: List<Ellipsoid>,
@@ -77,9 +81,8 @@ pub fn Insect.reach(self) -> F64 { max(reach_of(@body), @hinge.at.length() + rea
 fn reach_of(shape: [Ellipsoid]) -> F64 {
   var reach = 0.0
   for piece in shape {
-    radii = piece.linear
-    longest = max(radii.x.length(), max(radii.y.length(), radii.z.length()))
-    reach = max(reach, piece.at.length() + longest)
+    [x, y, z] = radii_of(piece)
+    reach = max(reach, piece.at.length() + max(x, max(y, z)))
   }
 
   reach
@@ -94,10 +97,6 @@ pub fn Insect.wing_breadth(self) -> F64 {
   girths = @body.map(piece => 2.0 * radii_of(piece).sorted_by(radius => radius)[1])
   thickest = girths.max_by(girth => girth) else panic("a body has an ellipsoid")
   (edges[edges.size - 1] - edges[0]) / thickest
-}
-
-fn radii_of(piece: Ellipsoid) -> [F64; 3] {
-  [piece.linear.x.length(), piece.linear.y.length(), piece.linear.z.length()]
 }
 
 fn cos_sin(degrees: F64) -> (F64, F64) { (degrees.to_radians().cos(), degrees.to_radians().sin()) }

@@ -25,12 +25,17 @@ pub fn Part.axes(self) -> List<Axis> { Axis.all.filter(axis => axis.part == self
 // Values are whole thousandths of a millimeter or a degree. So a pose can be printed exactly, and
 // the pose that's printed is the very one that was scored.
 pub const steps_per_unit = 1000
-pub type Printed = Decimal(3)
 pub type Value = Int where -1_000_000_000 <= it <= 1_000_000_000
 
 // How many decimal places a value is rounded to.
 pub type DecimalPlaces = Int where 0 <= it <= 3
 pub const all_places = 3
+
+// A number as it's written with each count of places.
+pub type Whole = Decimal(0)
+pub type Tenths = Decimal(1)
+pub type Hundredths = Decimal(2)
+pub type Thousandths = Decimal(3)
 
 // Returns what 1 in the last place is worth, in thousandths.
 pub table last_place(places: DecimalPlaces) -> Int {

@@ -1,7 +1,10 @@
 // Poses as CSV, with a row for each frame and a column for each axis.
 import csv
 import ./answer { Fit }
-import ./pose { Axis, Limits, Part, DecimalPlaces, Pose, Printed, Value, all_places, last_place }
+import ./pose {
+  Axis, DecimalPlaces, Hundredths, Limits, Part, Pose, Tenths, Thousandths, Value, Whole,
+  all_places, last_place,
+}
 import ./rig_file { is_file_name }
 
 const unknown = "unknown"
@@ -46,17 +49,13 @@ fn value_text(pose: Pose, axis: Axis, angle_places: DecimalPlaces) -> Text {
   number_text(pose.value(axis), if axis.is_angle { angle_places } else { all_places })
 }
 
-type Whole = Decimal(0)
-type Tenths = Decimal(1)
-type Hundredths = Decimal(2)
-
 // Says that a text is exactly this many thousandths.
 spec fn reads_as(text: Str, places: DecimalPlaces, value: Value) -> Bool {
   match places {
     0 => Whole.read(text) is some(number) and number.units * 1000 == value
     1 => Tenths.read(text) is some(number) and number.units * 100 == value
     2 => Hundredths.read(text) is some(number) and number.units * 10 == value
-    else => Printed.read(text) is some(number) and number.units == value
+    else => Thousandths.read(text) is some(number) and number.units == value
   }
 }
 
@@ -78,7 +77,7 @@ fn number_text(value: Value, places: DecimalPlaces) -> Text {
     0 => Whole.units(units).text()
     1 => Tenths.units(units).text()
     2 => Hundredths.units(units).text()
-    else => Printed.units(units).text()
+    else => Thousandths.units(units).text()
   }
 }
 
@@ -132,7 +131,7 @@ fn read_row(reader: csv.Reader, limits: Limits) -> Row {
     pose = pose.including(part)
     if not pose.has(part) { fail refusal(reader, "a wing is known, but the body isn't") }
     for axis in axes {
-      value = Printed.read(cell(reader, axis.name))
+      value = Thousandths.read(cell(reader, axis.name))
         else fail refusal(reader, "{axis.name} must be a number with at most 3 decimal places")
       if not limits.range(axis).has(value.units) {
         fail refusal(reader, "{axis.name} is outside the rig's limits")

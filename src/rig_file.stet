@@ -5,14 +5,14 @@ import vectors { vec3 }
 import ./camera { Camera, Placement }
 import ./insect { Ellipsoid, Insect, Point }
 import ./mask { Extent, Side }
-import ./pose { Axis, Limits, Printed, Range, axis_count, full_turn }
+import ./pose { Axis, Limits, Range, Thousandths, axis_count, full_turn }
 import ./rig { Rig }
 
 // These bounds are far beyond any real rig. They keep the geometry's products finite and nonzero.
 type Number = F64 where -1e6 <= it <= 1e6, "must be from -1000000 to 1000000"
 type Positive = F64 where 1e-6 <= it <= 1e6, "must be from 0.000001 to 1000000"
 type Scale = F64 where 0.1 <= it <= 10.0, "must be from 0.1 to 10"
-type Bound = Printed where -1_000_000 <= it <= 1_000_000
+type Bound = Thousandths where -1_000_000 <= it <= 1_000_000
 
 type Interval = [Bound; 2] where it[0] <= it[1], "must have its lower end first"
 type FolderName = Text where is_file_name(it), "must be a folder's name, with no slash"
