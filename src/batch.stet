@@ -61,8 +61,6 @@ inline fn Outlines.set(edit self, lane: Lane, outline: Outline) {
 // What one camera sees of each lane's trial.
 pub type View { outlines: List<Outlines>, sweeps: List<Sweeps>, areas: Areas }
 
-pub inline fn View.ellipse_count(self) -> Size { @sweeps.size }
-
 pub inline fn View.outline(self, ellipse: Size, lane: Lane) -> Outline {
   @outlines[ellipse].at(lane)
 }

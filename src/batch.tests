@@ -1,6 +1,8 @@
 import random
 import ./samples { any_pose, fly_json, rig_of }
 
+pub fn ellipse_count(view: View) -> Size { view.sweeps.size }
+
 test "each lane has the outlines of its own trial, to the last bit" (
   seed: u32,
   is_known: [Bool; 3],
@@ -24,7 +26,7 @@ test "each lane has the outlines of its own trial, to the last bit" (
 
   batch.project(rig)
   for lane in 0..lanes {
-    expect batch.views.map(view => List.filled_by(view.ellipse_count(), i => view.outline(i, lane)))
+    expect batch.views.map(view => List.filled_by(ellipse_count(view), i => view.outline(i, lane)))
       == rig.outlines(trials[lane], parts)
   }
 }

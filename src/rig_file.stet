@@ -70,8 +70,6 @@ pub fn parse(text: [u8]) -> RigFile {
   json.decode_strict<RigFile>(text) catch e { fail BadRig { reason: "{e}" } }
 }
 
-pub fn decode(text: [u8]) -> Rig { parse(text).rig() }
-
 // Lays a rig out for editing, with a line for each field.
 pub fn RigFile.text(self) -> Text {
   claim parse(result) returns read_back and identical(read_back, self)

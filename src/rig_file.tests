@@ -1,6 +1,8 @@
 import ./evidence { usual_min_pixels }
 import ./samples { fly_json, with_fields }
 
+fn decode(text: [u8]) -> Rig { parse(text).rig() }
+
 // Returns why the sample is refused after one edit.
 fn refusal(from: Str, to: Str) -> Text {
   _ = decode(fly_json().replace(from, to)) catch e { return e.reason }

@@ -20,7 +20,7 @@ pub fn fly_json() -> Text {
 pub fn with_fields(rig: Str, fields: Str) -> Text { rig.replace(`"body":`, fields + `, "body":`) }
 
 pub fn rig_of(text: Str) -> Rig {
-  rig_file.decode(text) catch e { panic("{e.reason}") }
+  rig_file.parse(text).rig() catch e { panic("{e.reason}") }
 }
 
 pub fn fly() -> Rig { rig_of(fly_json()) }

@@ -1,5 +1,5 @@
 import random { Rng }
-import ./batch { Batch }
+import ./batch { Batch, ellipse_count }
 import ./evidence { score_of }
 import ./lanes { lanes }
 import ./plain { mismatches }
@@ -153,7 +153,7 @@ test "a score is exact when ellipses are so large that they're left to raster" {
     edit rng,
   )
   reaches = batch.views.flat_map(view => List.filled_by(lanes, lane => {
-    spar = view.outline(view.ellipse_count() - 2, lane)
+    spar = view.outline(ellipse_count(view) - 2, lane)
     spar.xx.sqrt() + spar.yy.sqrt()
   }))
 

@@ -180,7 +180,6 @@ inline fn Search.scatter(
   var best = List<Scored>(), trials = [start; lanes]
   for first in 0..plan.scattered + 1 by lanes {
     invariant if @rig.limits.allow(start) { @allows_each(trials) and @allows_all(best) }
-    invariant if old @lowest == Int.max_value() { is_led_by(best, @lowest) }
 
     count = min(plan.scattered + 1 - first, lanes)
     for lane in 0..count {

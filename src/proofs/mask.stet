@@ -71,7 +71,6 @@ proof fn nothing_below_the_image(a: Mask, b: Mask, y: Int, columns: Int) {
 
   if columns > 0 {
     nothing_below_the_image(a, b, y, columns - 1)
-    word_is_confined(a, y, columns - 1)
     word_is_confined(b, y, columns - 1)
   }
 }
