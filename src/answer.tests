@@ -1,6 +1,7 @@
 import random
+import ./plain { plain_score }
 import ./pose { Axis, DecimalPlaces }
-import ./samples { black_count, fly, plain_score, rig_of, speckled }
+import ./samples { black_count, fly, rig_of, speckled }
 
 const brief = Settings { attempts: 2, min_pixels: 27 }
 

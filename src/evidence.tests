@@ -1,4 +1,5 @@
 import random
+import ./plain { plain_score }
 import ./samples { any_pose, beetle_json, fly, fly_json, hovering, left_wing_folded, rig_of }
 
 test "a hidden wing is unknown even when it's where it really is" {
@@ -28,7 +29,7 @@ test "a wing is known from exactly the least number of pixels" {
   silhouettes = rig.draw(hovering())
   wing = each(Part.left_wing, Part.right_wing)
   alone = Pose { ..hovering(), is_known: [true, wing is :left_wing, wing is :right_wing] }
-  pixels = samples.plain_score(rig.draw(alone), rig.draw(alone, [:body]))
+  pixels = plain_score(rig.draw(alone), rig.draw(alone, [:body]))
   expect pixels_explained(rig, silhouettes, alone, wing) == pixels
 
   // Only those beyond the body's rim count toward it.
@@ -39,7 +40,7 @@ test "a wing is known from exactly the least number of pixels" {
       Mask.of_pixels(body.extent, (x, y) => body.is_black(x, y) or either[i].is_black(x, y))
   }
 
-  least = samples.plain_score(either, rimmed)
+  least = plain_score(either, rimmed)
   expect shown_parts(rig, silhouettes, alone, least).has(wing)
   expect not shown_parts(rig, silhouettes, alone, least + 1).has(wing)
 }
@@ -54,7 +55,7 @@ test "of two poses with different wings, one has to lead by the least number of 
   rig = fly()
   (left, right) = (hovering().without(:right_wing), hovering().without(:left_wing))
   silhouettes = rig.draw(left)
-  lead = samples.plain_score(silhouettes, rig.draw(right))
+  lead = plain_score(silhouettes, rig.draw(right))
   (first, second) = each((left, right), (right, left))
   expect better_of(rig, silhouettes, first, second, lead) == left
   expect better_of(rig, silhouettes, first, second, lead + 1) == left.without(:left_wing)
@@ -66,5 +67,5 @@ test "a score is that of the whole drawing" {
   rig = fly()
   silhouettes = rig.draw(hovering())
   other = samples.pose_of([0.0; 12])
-  expect score_of(rig, silhouettes, other) == samples.plain_score(silhouettes, rig.draw(other))
+  expect score_of(rig, silhouettes, other) == plain_score(silhouettes, rig.draw(other))
 }

@@ -1,8 +1,9 @@
 import random
+import ./plain { plain_score }
 import ./pose { Axis, Pose }
 import ./samples {
-  beetle_json, black_count, fly, fly_json, hovering, left_wing_folded, plain_score, rig_of,
-  speckled,
+  beetle_json, black_count, fly, fly_json, hovering, left_wing_folded, rig_of, speckled,
+  with_images,
 }
 import ./insect
 
@@ -115,10 +116,7 @@ test "nothing is known of a frame, whichever of its masks are ruined and however
 // A search with both wings rolls this body by 80 degrees, and gives the right wing to the left.
 test "a hidden wing isn't given the other wing's pixels" {
   set_time_limit(120s)
-  rig = rig_of(
-    beetle_json()
-      .replace(`100, "height": 91, "pixels_per_mm": 14`, `320, "height": 320, "pixels_per_mm": 40`)
-  )
+  rig = rig_of(with_images(beetle_json(), 320, 320, 40.0))
   truth = samples.pose_of([
     0.294, -1.095, -0.94, -43.488, 5.76, -39.819, -88.0, -38.0, 90.0, -65.82, -5.466, 60.331,
   ])

@@ -2,9 +2,10 @@
 import csv
 import random
 import server/scenarios { CommandResult, read_file, read_file_bytes, run_command, write_file }
+import ./plain { plain_score }
 import ./samples {
-  any_pose, beetle_json, black_count, fly, fly_json, hovering, left_wing_folded, plain_score,
-  moth_json, pose_of, rig_of, speckled, with_fields, with_images, with_limits,
+  any_pose, beetle_json, black_count, fly, fly_json, hovering, left_wing_folded, moth_json, pose_of,
+  rig_of, speckled, with_fields, with_images, with_limits,
 }
 
 const columns = "frame,x,y,z,yaw,pitch,roll,left_stroke,left_elevation,left_pitch,"
@@ -612,7 +613,7 @@ test "too few decimals for any angle within the limits are refused" with scenari
 
 test "a moth's body is found between its broad wings" with scenarios {
   set_time_limit(120s)
-  moth = with_limits(with_images(moth_json(), 28, 28, 4), [
+  moth = with_limits(with_images(moth_json(), 28, 28, 4.0), [
     ("stroke", -5.0, -5.0),
     ("elevation", -1.0, -1.0),
     ("wing_pitch", 41.8, 41.8),
@@ -710,7 +711,7 @@ test "calibrate finds no insect in a sample that's out of view" with scenarios {
 
 test "a resting insect's size is corrected, and its wings still fit once it flies" with scenarios {
   set_time_limit(120s)
-  model = with_limits(with_images(beetle_json(), 48, 42, 6), [
+  model = with_limits(with_images(beetle_json(), 48, 42, 6.0), [
     ("x", 0.0, 0.0),
     ("y", 0.0, 0.0),
     ("z", 0.0, 0.0),
@@ -738,7 +739,7 @@ test "a resting insect's size is corrected, and its wings still fit once it flie
 
 test "a camera whose masks are all blank keeps its shift" with scenarios {
   set_time_limit(120s)
-  small = with_images(fly_json(), 24, 24, 4).replace(`"top", "width": 24`, `"top", "width": 72`)
+  small = with_images(fly_json(), 24, 24, 4.0).replace(`"top", "width": 24`, `"top", "width": 72`)
   model = with_limits(small, [
     ("x", 5.5, 5.5),
     ("y", 0.0, 0.0),

@@ -25,11 +25,16 @@ fn reaches(center: F64, reach: F64, first: Int, last: Int) -> Bool {
   center - reach <= F64(last) and center + reach >= F64(first)
 }
 
-// Returns the number of pixels that differ, across all cameras.
-pub fn mismatches(silhouettes: [Mask], drawn: [Mask]) -> Size {
-  require silhouettes.size == drawn.size
+// The score in the spec's words: it looks at every pixel of every camera, one at a time.
+pub fn plain_score(silhouettes: [Mask], drawn: [Mask]) -> Int {
+  var count = 0
+  for i, silhouette in silhouettes {
+    for y in 0..silhouette.extent.height {
+      for x in 0..silhouette.extent.width {
+        if silhouette.is_black(x, y) != drawn[i].is_black(x, y) { count += 1 }
+      }
+    }
+  }
 
-  var total = 0
-  for i, silhouette in silhouettes { total += silhouette.differences(drawn[i]) }
-  total
+  count
 }

@@ -1,13 +1,13 @@
 import random
-import ./samples { any_pose, fly, fly_json, hovering, rig_of, speckled }
+import ./samples { any_pose, fly, fly_json, hovering, rig_of, speckled, with_images }
 import ./rig_file
 
 // Returns the downward shifts that are guessed for the front and side cameras.
 fn guessed(real: Str, seed: Int) -> (F64, F64) {
   var rng = random.new(seed)
-  rig = rig_of(real.replace("[-1.2, 1.2]", "[-0.3, 0.3]").replace(`"height": 91`, `"height": 140`))
+  rig = rig_of(with_images(real, 100, 140, 14.0).replace("[-1.2, 1.2]", "[-0.3, 0.3]"))
   frames = List.filled_by(9, _ => rig.draw(any_pose(rig, edit rng)))
-  model = fly_json().replace(`"height": 91`, `"height": 140`)
+  model = with_images(fly_json(), 100, 140, 14.0)
   leeway = Leeway { file: rig_file.parse(model), max_shift: 20 }
   new = leeway.adjusted(recenter(leeway, frames.map(silhouettes => silhouettes[..])))
   (new.cameras[0].shift[1], new.cameras[1].shift[1])

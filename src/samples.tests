@@ -55,18 +55,13 @@ pub fn speckled(masks: [Mask], period: Int, edit rng: Rng) -> List<Mask> {
   )
 }
 
-// The score in the spec's words: it looks at every pixel of every camera, one at a time.
-pub fn plain_score(silhouettes: [Mask], drawn: [Mask]) -> Int {
-  var count = 0
-  for i, silhouette in silhouettes {
-    for y in 0..silhouette.extent.height {
-      for x in 0..silhouette.extent.width {
-        if silhouette.is_black(x, y) != drawn[i].is_black(x, y) { count += 1 }
-      }
-    }
-  }
+// A score by the program's own count of words, for images that are too large for `plain_score`.
+pub fn tuned_score(silhouettes: [Mask], drawn: [Mask]) -> Size {
+  require silhouettes.size == drawn.size
 
-  count
+  var total = 0
+  for i, silhouette in silhouettes { total += silhouette.differences(drawn[i]) }
+  total
 }
 
 // The fly with a body so broad that it hides a wing that's swung far back.
@@ -85,7 +80,7 @@ pub fn moth_json() -> Text {
 }
 
 // Gives each of the fly's cameras another size and magnification.
-pub fn with_images(rig: Str, width: Int, height: Int, pixels_per_mm: Int) -> Text {
+pub fn with_images(rig: Str, width: Int, height: Int, pixels_per_mm: F64) -> Text {
   rig.replace(
     `100, "height": 91, "pixels_per_mm": 14`,
     "{width}, \"height\": {height}, \"pixels_per_mm\": {pixels_per_mm}",

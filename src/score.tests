@@ -2,10 +2,10 @@ import random { Rng }
 import ./batch { Batch, ellipse_count }
 import ./evidence { score_of }
 import ./lanes { lanes }
-import ./plain { mismatches }
+import ./plain { plain_score }
 import ./pose { Axis, Part, Pose }
 import ./rig { Rig }
-import ./samples { any_pose, fly_json, hovering, plain_score, rig_of, speckled }
+import ./samples { any_pose, fly_json, hovering, rig_of, speckled, tuned_score, with_images }
 
 test "a score is exact, and is withheld just when it isn't below the limit" (
   seed: u32,
@@ -19,7 +19,7 @@ test "a score is exact, and is withheld just when it isn't below the limit" (
   silhouettes = speckled(rig.draw(any_pose(rig, edit rng)), Int(period) + 1, edit rng)
   trial = any_pose(rig, edit rng)
   exact = plain_score(silhouettes, rig.draw(trial))
-  expect mismatches(silhouettes, rig.draw(trial)) == exact
+  expect tuned_score(silhouettes, rig.draw(trial)) == exact
 
   var scorer = Scorer(silhouettes)
   scorer.set_backdrop(rig.ellipses(trial, Part.all.filter(part => not is_moving[Int(part)])))
@@ -44,13 +44,10 @@ test "the true pose scores 0" {
 
 test "a trial that's too large for the canvas is counted in strips" (seed: u32, moving: Part) {
   var rng = random.new(seed)
-  rig = rig_of(
-    fly_json()
-      .replace(`100, "height": 91, "pixels_per_mm": 14`, `700, "height": 650, "pixels_per_mm": 230`)
-  )
+  rig = rig_of(with_images(fly_json(), 700, 650, 230.0))
   silhouettes = rig.draw(any_pose(rig, edit rng))
   trial = any_pose(rig, edit rng)
-  exact = mismatches(silhouettes, rig.draw(trial))
+  exact = tuned_score(silhouettes, rig.draw(trial))
   var scorer = Scorer(silhouettes)
   scorer.set_backdrop(
     rig.ellipses(trial, Part.all.filter(part => moving is not :body and part != moving))
@@ -66,18 +63,13 @@ test "a trial that's too large for the canvas is counted in strips" (seed: u32, 
 // The wings pass beside a narrow image, in rows that nothing on the canvas reaches.
 test "a score is exact when some ellipses are beside the image" (seed: u32, width: u8) {
   var rng = random.new(seed)
-  rig = rig_of(
-    fly_json().replace(
-      `100, "height": 91, "pixels_per_mm": 14`,
-      "{width / 4 + 1}" + `, "height": 561, "pixels_per_mm": 80`,
-    )
-  )
+  rig = rig_of(with_images(fly_json(), width / 4 + 1, 561, 80.0))
   silhouettes = rig.draw(hovering())
   trial = any_pose(rig, edit rng)
   var scorer = Scorer(silhouettes), batch = Batch(rig, trial, Part.all)
   batch.project(rig)
   expect scorer.score_below(batch.views, 0, Int.max_value())
-    == mismatches(silhouettes, rig.draw(trial))
+    == tuned_score(silhouettes, rig.draw(trial))
 }
 
 // Puts a trial's strips together, as Scorer.trial_tile does for the claims.
@@ -133,12 +125,8 @@ fn expect_exact_trials(rig: Rig, moving: Part, edit rng: Rng) -> Batch {
 
 // The cameras are telecentric, so that no size of insect gets behind one.
 fn filmed(json: Str, width: Int, height: Int, pixels_per_mm: F64) -> Rig {
-  rig_of(
-    json.replace(
-      `100, "height": 91, "pixels_per_mm": 14`,
-      "{width}, \"height\": {height}, \"pixels_per_mm\": {pixels_per_mm}, \"telecentric\": true",
-    )
-  )
+  resized = with_images(json, width, height, pixels_per_mm)
+  rig_of(resized.replace(`"up"`, `"telecentric": true, "up"`))
 }
 
 // One ellipsoid of each wing is a spar that crosses the image, beside ellipses of the usual size.

@@ -1,6 +1,6 @@
 import ./evidence { score_of }
-import ./plain { mismatches }
-import ./samples { any_pose, fly, fly_json, hovering, plain_score, rig_of, speckled }
+import ./plain { plain_score }
+import ./samples { any_pose, fly, fly_json, hovering, rig_of, speckled, tuned_score }
 
 const anywhere: [Size; axis_count] = [pose.full_turn; axis_count]
 
@@ -40,7 +40,7 @@ test "abandoning trials never changes the winner, whose score is exact" (
   winner = quick.improve(start, plan)
   expect winner == thorough.improve_in_full(start, plan)
   expect winner.score == plain_score(silhouettes, rig.draw(winner.pose))
-  expect winner.score <= mismatches(silhouettes, rig.draw(start))
+  expect winner.score <= tuned_score(silhouettes, rig.draw(start))
   expect Axis.all.all(axis => rig.limits.range(axis).has(winner.pose.value(axis)))
 }
 
