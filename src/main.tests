@@ -2,6 +2,11 @@
 import csv
 import random
 import server/scenarios { CommandResult, read_file, read_file_bytes, run_command, write_file }
+import ./commands/pinned {
+  ball, black, from_side, from_top, full, known, lone_wing_trials, pinned_report, pinned_rig,
+  side_camera, tailed_rig, tailed_row, tailed_side, tailed_top, unknown, usual_trials, view, white,
+  wide, wide_rig, winged_ball, with_frames, write_views,
+}
 import ./plain { plain_score }
 import ./samples {
   any_pose, beetle_json, black_count, fly, fly_json, hovering, left_wing_folded, moth_json, pose_of,
@@ -13,7 +18,7 @@ const columns = "frame,x,y,z,yaw,pitch,roll,left_stroke,left_elevation,left_pitc
 
 const poses = columns + "\n9,0.2,-0.1,0.1,30,45,5,25,10,50,-15,-5,120\n"
 
-fn with_tool(scene: fn()) {
+pub fn with_tool(scene: fn()) {
   rig = fly_json()
   scenarios.run(main, autostart: false, files: [("rig.json", rig), ("poses.csv", poses)], scene)
 }
@@ -162,8 +167,6 @@ test "an empty file isn't a table of poses" with scenarios {
   })
 }
 
-const all_unknown = "unknown,".repeat(12) + "0,0"
-
 test "a frame with a ruined mask gets no angles" with scenarios {
   set_time_limit(120s)
   var silhouettes = fly().draw(hovering())
@@ -174,69 +177,14 @@ test "a frame with a ruined mask gets no angles" with scenarios {
     run = run_command("fit rig.json masks --attempts 1 --pictures pictures")
     expect read_file_bytes("pictures/1.png")
       == picture(fly(), silhouettes, hovering().without(:body))
-    expect run.stdout.contains("\n1,{silhouettes.sum(image => black_count(image))},{all_unknown},")
+    expect run.stdout.contains("\n1,{unknown(silhouettes.sum(image => black_count(image)))},")
     expect run.exit_code == 0 and run.stderr == "wingpose: frame 1 is a poor fit in camera top\n"
   })
 }
 
-const side_camera = `{"name": "side", "width": 20, "height": 8, "pixels_per_mm": 2, `
-  + `"position": [0, -50, 0], "looks_at": [0, 0, 0], "up": [0, 0, 1], "telecentric": true}`
-
-// A ball with two wings, pinned in one pose, so that its pixels can be counted by hand.
-const pinned_rig = `{"cameras": [`
-  + `{"name": "top", "width": 20, "height": 8, "pixels_per_mm": 2, "position": [0, 0, 50], `
-  + `"looks_at": [0, 0, 0], "up": [1, 0, 0], "telecentric": true}, `
-  + side_camera
-  + `], `
-  + `"body": [{"center": [0, 0, 0], "radii": [1, 1, 1]}], `
-  + `"wing": {"hinge": [0, 1, 0], "stroke_plane": 0, `
-  + `"shape": [{"center": [0, 2, 0], "radii": [1, 1.9, 0.02]}]}, `
-  + `"limits": {"x": [0, 0], "y": [0, 0], "z": [0, 0], "yaw": [0, 0], "pitch": [0, 0], `
-  + `"roll": [0, 0], "stroke": [0, 0], "elevation": [0, 0], "wing_pitch": [0, 0]}}`
-
-// Returns a PBM file for the pinned rig, with these rows centered in it and the rest white.
-fn view(rows: [Str]) -> Text {
-  margin = "0".repeat(10 * (8 - rows.size))
-  middle = rows.map(row => row.pad_start(10 + row.size / 2, '0').pad_end(20, '0')).join("\n")
-  "P1 20 8 {margin}{middle}{margin}"
-}
-
-const full = "1".repeat(20)
-const white = view([])
-const black = view([full, full, full, full, full, full, full, full])
-const from_top = view(["01111110011001111110", full, full, "01111110011001111110"])
-const from_side = view(["0110", "1111", "1111", "0110"])
-
-// Each frame is its top and side views, and they're numbered from 1.
-fn with_pinned(frames: [(Str, Str)], scene: fn()) {
-  with_tool(() => {
-    write_file("rig.json", pinned_rig)
-    for i, views in frames {
-      write_file("masks/top/{i + 1}.pbm", views.0)
-      write_file("masks/side/{i + 1}.pbm", views.1)
-    }
-
-    scene()
-  })
-}
-
-fn known(score: Int) -> Text { "{score}," + "0.000,".repeat(12) + "28,28" }
-
-fn unknown(score: Int) -> Text { "{score},{all_unknown}" }
-
-fn pinned_report(rows: [Text], poor_fits: [(Int, Str)]) -> CommandResult {
-  var stdout = pose_table.report_header(), stderr = ""
-  for i, row in rows { stdout += "{i + 1},{row},38328\n" }
-  for (frame, name) in poor_fits {
-    stderr += "wingpose: frame {frame} is a poor fit in camera {name}\n"
-  }
-
-  CommandResult { stdout, stderr }
-}
-
 test "a poor fit names its first camera, and an empty frame isn't one" with scenarios {
   set_time_limit(120s)
-  with_pinned([(from_top, from_side), (black, black), (white, white)], () => {
+  with_frames(pinned_rig, [(from_top, from_side), (black, black), (white, white)], () => {
     expect run_command("fit rig.json masks")
       == pinned_report([known(0), unknown(320), unknown(0)], [(2, "top")])
   })
@@ -244,7 +192,7 @@ test "a poor fit names its first camera, and an empty frame isn't one" with scen
 
 test "one camera is enough to make a poor fit" with scenarios {
   set_time_limit(120s)
-  with_pinned([(from_top, white), (from_top, black)], () => {
+  with_frames(pinned_rig, [(from_top, white), (from_top, black)], () => {
     expect run_command("fit rig.json masks")
       == pinned_report([unknown(68), unknown(228)], [(1, "side"), (2, "side")])
   })
@@ -252,7 +200,7 @@ test "one camera is enough to make a poor fit" with scenarios {
 
 test "poor fits can be kept, with their pictures" with scenarios {
   set_time_limit(120s)
-  with_pinned([(from_top, white), (from_top, black)], () => {
+  with_frames(pinned_rig, [(from_top, white), (from_top, black)], () => {
     expect run_command("fit rig.json masks --keep-poor-fits --pictures pictures")
       == pinned_report([known(12), known(148)], [])
     silhouettes = [pbm.decode(from_top), pbm.decode(white)]
@@ -264,7 +212,7 @@ test "poor fits can be kept, with their pictures" with scenarios {
 test "exactly half of a pose's black pixels may be wrong" with scenarios {
   set_time_limit(120s)
   (half, more) = (view(["", "", "1111", "0110"]), view(["", "", "0111", "0110"]))
-  with_pinned([(from_top, half), (from_top, more)], () => {
+  with_frames(pinned_rig, [(from_top, half), (from_top, more)], () => {
     expect run_command("fit rig.json masks")
       == pinned_report([known(6), unknown(73)], [(2, "side")])
   })
@@ -274,7 +222,7 @@ test "exactly half of a pose's white pixels may be wrong" with scenarios {
   set_time_limit(120s)
   half = view([full, full, full, full, "1111", "0110", "", ""])
   more = view([full, full, full, full, "10000000111100000000", "0110", "", ""])
-  with_pinned([(from_top, half), (from_top, more)], () => {
+  with_frames(pinned_rig, [(from_top, half), (from_top, more)], () => {
     expect run_command("fit rig.json masks")
       == pinned_report([known(74), unknown(155)], [(2, "side")])
   })
@@ -283,7 +231,7 @@ test "exactly half of a pose's white pixels may be wrong" with scenarios {
 test "a contradiction takes exactly the least number of pixels" with scenarios {
   set_time_limit(120s)
   (eight, nine) = (view(["", "", "0011", "0110"]), view(["", "", "0001", "0110"]))
-  with_pinned([(from_top, eight), (from_top, nine)], () => {
+  with_frames(pinned_rig, [(from_top, eight), (from_top, nine)], () => {
     expect run_command("fit rig.json masks --min-pixels 9")
       == pinned_report([known(8), unknown(71)], [(2, "side")])
   })
@@ -291,7 +239,7 @@ test "a contradiction takes exactly the least number of pixels" with scenarios {
 
 test "only the poor fits that are in the report are named, if a bad mask ends it" with scenarios {
   set_time_limit(120s)
-  with_pinned([(from_top, white), (from_top, "P1 20 8"), (black, black)], () => {
+  with_frames(pinned_rig, [(from_top, white), (from_top, "P1 20 8"), (black, black)], () => {
     run = run_command("fit rig.json masks")
     first = pinned_report([unknown(68)], [(1, "side")])
     damaged = refused(1, "masks/side/2.pbm: it ends before its last pixel")
@@ -300,8 +248,7 @@ test "only the poor fits that are in the report are named, if a bad mask ends it
 }
 
 test "a table that isn't UTF-8 is a bad table" with scenarios {
-  with_tool(() => {
-    write_file("rig.json", pinned_rig)
+  with_frames(pinned_rig, [], () => {
     write_file("poses.csv", columns + "\n1,0,0,0,0,0,0,0,0,0,0,0,0\n")
     expect run_command("draw rig.json poses.csv --out masks") == CommandResult {}
     expect run_command("draw rig.json masks/top/1.pbm --out again")
@@ -324,7 +271,7 @@ test "an input that can be read is never called unreadable, whatever is in it" (
     ("poses.csv", "draw rig.json poses.csv --out again"),
     ("masks/top/1.pbm", "fit rig.json masks --attempts 1"),
   )
-  with_pinned([(from_top, from_side)], () => {
+  with_frames(pinned_rig, [(from_top, from_side)], () => {
     write_file("poses.csv", columns + "\n1,0,0,0,0,0,0,0,0,0,0,0,0\n")
     good = read_file_bytes(file) else panic("it was written")
     write_file(file, if keeps_start { good + noise } else { noise })
@@ -334,24 +281,15 @@ test "an input that can be read is never called unreadable, whatever is in it" (
   })
 }
 
-const wide_rig = pinned_rig.replace(`"width": 20, "height": 8`, `"width": 26, "height": 10`)
-
-// Returns a PBM file for the wide rig, with these rows at a place in it and the rest white.
-fn wide_view(left: Size, top: Size, rows: [Str]) -> Text {
-  middle = rows.map(row => ("0".repeat(left) + row).pad_end(26, '0')).join("\n")
-  "P1 26 10 {"0".repeat(26 * top)}{middle}{"0".repeat(26 * (10 - top - rows.size))}"
-}
-
 test "fit and draw honor a rig's scales and shifts" with scenarios {
   set_time_limit(120s)
-  (tips, wings) = ("0011001111110011", "1".repeat(18))
-  top = wide_view(6, 1, ["00000001111", tips, wings, wings, tips, "00000001111"])
-  side = wide_view(7, 2, ["0111", "11111", "11111", "11111", "11111", "0111"])
+  (tips, wings) = ("001100111111001100", "1".repeat(18))
+  top = view(["1111", tips, wings, wings, tips, "1111"], wide, right: 2, down: -1)
+  side = view(["01110", "11111", "11111", "11111", "11111", "01110"], wide, right: -3)
   shifted = wide_rig
     .replace(`"up": [1, 0, 0]`, `"up": [1, 0, 0], "shift": [2, -1]`)
     .replace(`"up": [0, 0, 1]`, `"up": [0, 0, 1], "shift": [-3.5, 0.25]`)
-  with_pinned([(top, side)], () => {
-    write_file("rig.json", with_fields(shifted, `"body_scale": 1.5, "wing_scale": 0.8`))
+  with_frames(with_fields(shifted, `"body_scale": 1.5, "wing_scale": 0.8`), [(top, side)], () => {
     expect run_command("fit rig.json masks")
       == pinned_report(["0," + "0.000,".repeat(12) + "16,16"], [])
     write_file("poses.csv", columns + "\n1,0,0,0,0,0,0,0,0,0,0,0,0\n")
@@ -365,28 +303,10 @@ test "fit and draw honor a rig's scales and shifts" with scenarios {
   })
 }
 
-const wing_tips = "01111110011001111110"
-const ball = ["0110", "1111", "1111", "0110"]
-const wide_top = wide_view(3, 3, [wing_tips, full, full, wing_tips])
-const wide_side = wide_view(11, 3, ball)
-const wide_white = wide_view(0, 0, [])
+const wide_top = view(winged_ball, wide)
+const wide_side = view(ball, wide)
+const wide_white = view([], wide)
 const wide_black = "P1 26 10 " + "1".repeat(260)
-
-// The top view is 2 pixels to the right, and the side view is 1 pixel up.
-const knocked = (wide_view(5, 3, [wing_tips, full, full, wing_tips]), wide_view(11, 2, ball))
-
-// Each frame is its top and side views, and they're numbered from `first`.
-fn with_wide(frames: [(Str, Str)], scene: fn(), first: Int = 1) {
-  with_tool(() => {
-    write_file("rig.json", wide_rig)
-    for i, views in frames {
-      write_file("masks/top/{first + i}.pbm", views.0)
-      write_file("masks/side/{first + i}.pbm", views.1)
-    }
-
-    scene()
-  })
-}
 
 const calibrating = "calibrate rig.json masks --out new.json"
 
@@ -407,7 +327,7 @@ test "calibrate reads only its sample, and keeps a rig that it can't better" wit
 
   frames =
     List.filled_by(7, i => (if i == 1 { "P1 26 10 000" } else { wide_top[..] }, sides[i][..]))
-  with_wide(frames, first: 7, scene: () => {
+  with_frames(wide_rig, frames, first: 7, scene: () => {
     expect run_command("{calibrating} --frames 3") == compared(["7,0,0", "9,2,2", "11,4,4"])
     expect saved_rig("new.json") == saved_rig("rig.json")
   })
@@ -415,7 +335,8 @@ test "calibrate reads only its sample, and keeps a rig that it can't better" wit
 
 test "calibrate finds knocked cameras, and may replace its own rig" with scenarios {
   set_time_limit(120s)
-  with_wide([(knocked.0, knocked.1)], () => {
+  (top, side) = (view(winged_ball, wide, right: 2), view(ball, wide, down: -1))
+  with_frames(wide_rig, [(top, side)], () => {
     write_file("new.json", "an older file")
     expect run_command(calibrating) == compared(["1,40,0"])
     expect run_command("fit new.json masks").stdout.contains("\n1,0,")
@@ -428,9 +349,8 @@ test "calibrate finds knocked cameras, and may replace its own rig" with scenari
 test "an empty frame and a poor fit don't spoil a calibration" with scenarios {
   set_time_limit(120s)
   (tips, span) = ("0111111001111001111110", "1111111101111011111111")
-  (top, side) =
-    (wide_view(2, 3, [tips, span, span, tips]), wide_view(11, 3, List.filled(4, "1111")))
-  with_wide([(wide_white, wide_white), (top, side), (wide_black, side)], () => {
+  (top, side) = (view([tips, span, span, tips], wide), view(List.filled(4, "1111"), wide))
+  with_frames(wide_rig, [(wide_white, wide_white), (top, side), (wide_black, side)], () => {
     expect run_command("{calibrating} --max-shift 0") == compared(["1,0,0", "2,24,0", "3,276,276"])
     expect saved_rig("new.json").cameras == saved_rig("rig.json").cameras
   })
@@ -447,7 +367,7 @@ test "a calibration that fails leaves its file alone, and prints nothing" with s
       "masks/side/2.pbm: it's 2 by 2, but its camera is 26 by 10",
     ),
   )
-  with_wide([(first.0, first.1), (first.0, second)], () => {
+  with_frames(wide_rig, [(first.0, first.1), (first.0, second)], () => {
     write_file("new.json", "an older file")
     expect run_command(calibrating) == refused(1, message)
     expect read_file("new.json") == "an older file"
@@ -456,14 +376,14 @@ test "a calibration that fails leaves its file alone, and prints nothing" with s
 
 test "calibrate prints nothing if it can't save" with scenarios {
   set_time_limit(120s)
-  with_wide([(wide_top, wide_side)], () => {
+  with_frames(wide_rig, [(wide_top, wide_side)], () => {
     expect run_command("calibrate rig.json masks --out nowhere/new.json --attempts 1")
       == refused(2, "nowhere/new.json: no such file or folder")
   })
 }
 
 test "calibrate refuses a frame that a camera lacks, even outside the sample" with scenarios {
-  with_wide([(wide_top, wide_side)], () => {
+  with_frames(wide_rig, [(wide_top, wide_side)], () => {
     write_file("masks/top/2.pbm", wide_top)
     expect run_command("{calibrating} --frames 1")
       == refused(1, "masks: camera side has no mask for frame 2")
@@ -472,15 +392,16 @@ test "calibrate refuses a frame that a camera lacks, even outside the sample" wi
 
 test "calibrate refuses an option that's out of range" with scenarios {
   option = each("--frames 0", "--max-shift -1", "--max-shift 1.5", "--attempts 0", "--min-pixels 0")
-  with_wide([(wide_top, wide_side)], () => {
+  with_frames(wide_rig, [(wide_top, wide_side)], () => {
     expect run_command("{calibrating} {option}").exit_code == 2
   })
 }
 
 test "calibrate finds cameras that are so far off that every frame is a poor fit" with scenarios {
   set_time_limit(120s)
-  (top, side) = (wide_view(6, 0, [wing_tips, full, full, wing_tips]), wide_view(1, 6, ball))
-  with_wide([(wide_white, wide_white), (top, side), (wide_black, side)], () => {
+  top = view(winged_ball, wide, right: 3, down: -3)
+  side = view(ball, wide, right: -10, down: 3)
+  with_frames(wide_rig, [(wide_white, wide_white), (top, side), (wide_black, side)], () => {
     expect run_command("{calibrating} --attempts 1") == compared(["1,0,0", "2,80,0", "3,272,272"])
 
     // The side view is 10 pixels off.
@@ -512,8 +433,7 @@ test "angles are rounded, and positions aren't" with scenarios {
     (" --angle-decimals 3", "-0.274,0.000,0.000,1.677,0.000,0.000,-26.810,0.000,0.000"),
     ("", "-0.274,0.000,0.000,1.677,0.000,0.000,-26.810,0.000,0.000"),
   )
-  with_pinned([(swung_top, swung_side)], () => {
-    write_file("rig.json", swinging_rig)
+  with_frames(swinging_rig, [(swung_top, swung_side)], () => {
     expect run_command("fit rig.json masks{option}")
       == pinned_report(["0,0.125,0.000,0.000,{angles},22,27"], [])
   })
@@ -525,8 +445,7 @@ test "an angle's half is rounded away from zero" with scenarios {
     "00000000000000011100", "01111110111101111111", "11111111111111111111", "11111111111101111110",
     "00111100011000000000", "00000000000000000000",
   ])
-  with_pinned([(top, swung_side)], () => {
-    write_file("rig.json", swinging_rig)
+  with_frames(swinging_rig, [(top, swung_side)], () => {
     expect run_command("fit rig.json masks --angle-decimals 2") == pinned_report(
       ["0,0.125,0.000,0.000,-2.19,0.00,0.00,-4.40,0.00,0.00,10.09,0.00,0.00,26,24"],
       [],
@@ -551,11 +470,14 @@ test "rounding works with unknown wings, empty frames and poor fits" with scenar
     ("0", "0.000,0.000,0.000,0,0,0", "10,-5,0"),
     ("1 --keep-poor-fits --no-abandon", "0.000,0.000,0.000,0.0,0.0,0.0", "10.0,-5.0,0.0"),
   )
-  with_pinned([(one_wing, side), (white, white), (two_wings, white), (two_wings, side)], () => {
-    write_file(
-      "rig.json",
-      pinned_rig.replace(`[0, 0], "elevation": [0, 0]`, `[10, 10], "elevation": [-5, -5]`),
-    )
+  rig = pinned_rig.replace(`[0, 0], "elevation": [0, 0]`, `[10, 10], "elevation": [-5, -5]`)
+  frames: List<(Str, Str)> = [
+    (one_wing, side),
+    (white, white),
+    (two_wings, white),
+    (two_wings, side),
+  ]
+  with_frames(rig, frames, () => {
     (third, stderr) = if option == "0" {
       (unknown(58), "wingpose: frame 3 is a poor fit in camera side\n")
     } else {
@@ -563,10 +485,10 @@ test "rounding works with unknown wings, empty frames and poor fits" with scenar
     }
 
     stdout = pose_table.report_header()
-      + "1,0,{body},{wing},unknown,unknown,unknown,24,0,73408\n"
-      + "2,{unknown(0)},38328\n"
-      + "3,{third},38328\n"
-      + "4,0,{body},{wing},{wing},23,23,38328\n"
+      + "1,0,{body},{wing},unknown,unknown,unknown,24,0,{lone_wing_trials}\n"
+      + "2,{unknown(0)},{usual_trials}\n"
+      + "3,{third},{usual_trials}\n"
+      + "4,0,{body},{wing},{wing},23,23,{usual_trials}\n"
     expect run_command("fit rig.json masks --angle-decimals {option}")
       == CommandResult { stdout, stderr }
   })
@@ -581,7 +503,7 @@ test "only fit takes a number of decimals, and only from 0 to 3" with scenarios 
     "draw rig.json poses.csv --out again --angle-decimals 1",
     "calibrate rig.json masks --out new.json --angle-decimals 1",
   )
-  with_pinned([(from_top, from_side)], () => {
+  with_frames(pinned_rig, [(from_top, from_side)], () => {
     run = run_command(command)
     expect run.exit_code == 2 and run.stdout == "" and run.stderr.contains("--angle-decimals")
     expect run_command("fit --help").stdout.contains("--angle-decimals N")
@@ -590,8 +512,7 @@ test "only fit takes a number of decimals, and only from 0 to 3" with scenarios 
 
 test "a rounded angle stays within its limits, so draw accepts the report" with scenarios {
   set_time_limit(120s)
-  with_pinned([(swung_top, swung_side)], () => {
-    write_file("rig.json", swinging_rig.replace("[-30, 30]", "[-22.9, 30]"))
+  with_frames(swinging_rig.replace("[-30, 30]", "[-22.9, 30]"), [(swung_top, swung_side)], () => {
     expect fitted("")[0][11] == "-22.824"
     run = run_command("fit rig.json masks --attempts 1 --angle-decimals 0")
     expect csv.rows(run.stdout, ',')[1][11] == "-22"
@@ -603,14 +524,16 @@ test "a rounded angle stays within its limits, so draw accepts the report" with 
 test "too few decimals for any angle within the limits are refused" with scenarios {
   set_time_limit(120s)
   (pitches, tenths) = each(("[0.5, 0.5]", "0.5"), ("[-0.199, -0.001]", "-0.1"))
-  with_pinned([(from_top, from_side)], () => {
-    write_file("rig.json", pinned_rig.replace(`"pitch": [0, 0]`, `"pitch": ` + pitches))
+  rig = pinned_rig.replace(`"pitch": [0, 0]`, `"pitch": ` + pitches)
+  with_frames(rig, [(from_top, from_side)], () => {
     expect run_command("fit rig.json masks --angle-decimals 0")
       == refused(2, "--angle-decimals 0 is too few for the rig's limits on pitch")
     expect fitted("--angle-decimals 1")[0][6] == tenths
   })
 }
 
+// The next two tests are about `fit`'s search. They run `calibrate` because its `before` is `fit`'s
+// score, with no angles or `trials` beside it. So any search that finds the best score passes.
 test "a moth's body is found between its broad wings" with scenarios {
   set_time_limit(120s)
   moth = with_limits(with_images(moth_json(), 28, 28, 4.0), [
@@ -651,26 +574,10 @@ test "an insect is found though most of a mask's black is dust" with scenarios {
   })
 }
 
-// The pinned ball has a tail, whose center is half a pixel below the top camera's image.
-const tailed_rig = with_limits(
-  pinned_rig.replace(`[1, 1, 1]}`, `[1, 1, 1]}, {"center": [-1.5, 0, 0], "radii": [1, 0.8, 0.8]}`),
-  [("x", -0.75, -0.75)],
-)
-
-const tailed_top =
-  view(["", "", "", "", "01111110111101111110", full, "01111110111101111110", "0110"])
-
-const tailed_side = view([
-  "00000101110000000000", "00001111110000000000", "00001111110000000000", "00000101110000000000",
-])
-
-const tailed_row = "0,-0.750," + "0.000,".repeat(11) + "20,20"
-
 test "a frame is out of view if only one camera sees the body, and an empty one isn't"
     with scenarios {
   set_time_limit(120s)
-  with_pinned([(tailed_top, tailed_side), (white, white)], () => {
-    write_file("rig.json", tailed_rig)
+  with_frames(tailed_rig, [(tailed_top, tailed_side), (white, white)], () => {
     expect run_command("fit rig.json masks") == CommandResult {
       ..pinned_report([unknown(74), unknown(0)], []),
       stderr: "wingpose: frame 1 is out of view\n",
@@ -685,8 +592,7 @@ test "two of three cameras are enough to see the body" with scenarios {
   set_time_limit(120s)
   front = `{"name": "front", "width": 20, "height": 8, "pixels_per_mm": 2, `
     + `"position": [50, 0, 0], "looks_at": [0, 0, 0], "up": [0, 0, 1], "telecentric": true}`
-  with_pinned([(tailed_top, tailed_side)], () => {
-    write_file("rig.json", tailed_rig.replace("true}]", "true}, {front}]"))
+  with_frames(tailed_rig.replace("true}]", "true}, {front}]"), [(tailed_top, tailed_side)], () => {
     write_file("masks/front/1.pbm", from_side)
     expect run_command("fit rig.json masks") == pinned_report([tailed_row], [])
   })
@@ -694,16 +600,14 @@ test "two of three cameras are enough to see the body" with scenarios {
 
 test "a poor fit that's also out of view is only named as a poor fit" with scenarios {
   set_time_limit(120s)
-  with_pinned([(tailed_top, white)], () => {
-    write_file("rig.json", tailed_rig)
+  with_frames(tailed_rig, [(tailed_top, white)], () => {
     expect run_command("fit rig.json masks") == pinned_report([unknown(54)], [(1, "side")])
   })
 }
 
 test "calibrate finds no insect in a sample that's out of view" with scenarios {
   set_time_limit(120s)
-  with_pinned([(tailed_top, tailed_side)], () => {
-    write_file("rig.json", tailed_rig.replace("[-0.75, -0.75]", "[-1, -1]"))
+  with_frames(tailed_rig.replace("[-0.75, -0.75]", "[-1, -1]"), [(tailed_top, tailed_side)], () => {
     expect run_command("{calibrating} --max-shift 0 --attempts 1")
       == refused(1, "masks: no frame shows an insect")
   })
@@ -767,28 +671,22 @@ test "frames are in order of length and then name, and other files are passed ov
   left_only = view([
     "01111110011000000000", "11111111111100000000", "11111111111100000000", "01111110011000000000",
   ])
-  with_pinned([], () => {
-    for (frame, top, side) in [
-      ("9", from_top, from_side),
-      ("b", white, white),
-      ("10", left_only, from_side),
-    ] {
-      write_file("masks/top/{frame}.pbm", top)
-      write_file("masks/side/{frame}.pbm", side)
-    }
-
+  with_frames(pinned_rig, [], () => {
+    write_views("9", from_top, from_side)
+    write_views("b", white, white)
+    write_views("10", left_only, from_side)
     write_file("masks/top/._9.pbm", "junk")
     write_file("masks/side/notes.txt", "junk")
     stdout = pose_table.report_header()
-      + "9,{known(0)},38328\n"
-      + "b,{unknown(0)},38328\n"
-      + "10,0,{"0.000,".repeat(9)}unknown,unknown,unknown,28,0,73408\n"
+      + "9,{known(0)},{usual_trials}\n"
+      + "b,{unknown(0)},{usual_trials}\n"
+      + "10,0,{"0.000,".repeat(9)}unknown,unknown,unknown,28,0,{lone_wing_trials}\n"
     expect run_command("fit rig.json masks") == CommandResult { stdout }
   })
 }
 
 test "no row is printed if a later frame lacks a mask" with scenarios {
-  with_pinned([(from_top, from_side)], () => {
+  with_frames(pinned_rig, [(from_top, from_side)], () => {
     write_file("masks/top/2.pbm", from_top)
     expect run_command("fit rig.json masks")
       == refused(1, "masks: camera side has no mask for frame 2")
@@ -799,7 +697,8 @@ test "a mask that lacks its last rows ends the report, and the row before it sta
     with scenarios {
   set_time_limit(120s)
   cut_short = from_side[..from_side.size - 2 * 20]
-  with_pinned([(from_top, from_side), (from_top, cut_short), (from_top, from_side)], () => {
+  frames: List<(Str, Str)> = [(from_top, from_side), (from_top, cut_short), (from_top, from_side)]
+  with_frames(pinned_rig, frames, () => {
     expect run_command("fit rig.json masks") == CommandResult {
       ..refused(1, "masks/side/2.pbm: it ends before its last pixel"),
       stdout: pinned_report([known(0)], []).stdout,
@@ -809,8 +708,7 @@ test "a mask that lacks its last rows ends the report, and the row before it sta
 
 test "a rig's only camera is enough to see the body" with scenarios {
   set_time_limit(120s)
-  with_pinned([(from_top, from_side)], () => {
-    write_file("rig.json", pinned_rig.replace(", " + side_camera, ""))
+  with_frames(pinned_rig.replace(", " + side_camera, ""), [(from_top, from_side)], () => {
     expect run_command("fit rig.json masks") == pinned_report([known(0)], [])
   })
 }
@@ -827,8 +725,7 @@ test "an angle at its limit is rounded the other way, and scored there" with sce
 
   // Both wings are swung forward by 14 degrees, which is beyond the limit.
   filmed = rig_of(rig).draw(pose_of([0.0, 0.0, 0.0, 0.0, 0.0, 0.0, 14.0, 0.0, 0.0, 14.0, 0.0, 0.0]))
-  with_pinned([], () => {
-    write_file("rig.json", rig)
+  with_frames(rig, [], () => {
     write_file("masks/top/1.pbm", pbm.encode(filmed[0]))
     write_file("masks/side/1.pbm", pbm.encode(filmed[1]))
     expect run_command("fit rig.json masks --angle-decimals 0")
@@ -837,7 +734,7 @@ test "an angle at its limit is rounded the other way, and scored there" with sce
 }
 
 test "draw writes no masks if any pose is outside the limits" with scenarios {
-  with_pinned([], () => {
+  with_frames(pinned_rig, [], () => {
     write_file(
       "poses.csv",
       columns + "\n1,0,0,0,0,0,0,0,0,0,0,0,0\n2,0,0,0,0,0,0,0.001,0,0,0,0,0\n",
