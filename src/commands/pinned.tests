@@ -61,8 +61,8 @@ pub const tailed_side = view([
 
 pub const tailed_row = "0,-0.750," + "0.000,".repeat(11) + "20,20"
 
-// Runs a scene with a rig and some frames, each of which is its top and side views. They're numbered
-// from `first`.
+// Runs a scene with a rig and some frames, each of which is its top and side views. They're
+// numbered from `first`.
 pub fn with_frames(rig: Str, frames: [(Str, Str)], scene: fn(), first: Int = 1) {
   with_tool(() => {
     write_file("rig.json", rig)
@@ -77,7 +77,8 @@ pub fn write_views(frame: Str, top: Str, side: Str) {
 }
 
 // The table of passes in schedule.stet settles how many poses a fit tries, even if they're all the
-// same one. There are 8 attempts of 4,251, and one round of polishing, of 4,320, that gains nothing.
+// same one. There are 8 attempts of 4,251, and one round of polishing, of 4,320, that gains
+// nothing.
 pub const usual_trials = 38_328
 
 // If just one wing shows, the other then gets 8 attempts of 3,365, and two rounds of polishing, of
@@ -89,7 +90,8 @@ pub fn known(score: Int) -> Text { "{score}," + "0.000,".repeat(12) + "28,28" }
 
 pub fn unknown(score: Int) -> Text { "{score}," + "unknown,".repeat(12) + "0,0" }
 
-// Returns what `fit` prints for frames that are numbered from 1. A poor fit is a frame and a camera.
+// Returns what `fit` prints for frames that are numbered from 1. A poor fit is a frame and a
+// camera.
 pub fn pinned_report(rows: [Text], poor_fits: [(Int, Str)]) -> CommandResult {
   var stdout = pose_table.report_header(), stderr = ""
   for i, row in rows { stdout += "{i + 1},{row},{usual_trials}\n" }
