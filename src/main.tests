@@ -3,14 +3,12 @@ import csv
 import random
 import server/scenarios { CommandResult, read_file_bytes, run_command, write_file }
 import ./commands/pinned {
-  black, from_side, from_top, full, known, lone_wing_trials, pinned_report, pinned_rig, side_camera,
-  tailed_rig, tailed_row, tailed_side, tailed_top, unknown, usual_trials, view, white, wide,
-  wide_rig, with_frames, write_views,
+  from_side, from_top, known, lone_wing_trials, pinned_report, pinned_rig, unknown, usual_trials,
+  view, white, wide, wide_rig, with_frames, write_views,
 }
 import ./plain { plain_score }
 import ./samples {
-  any_pose, beetle_json, black_count, fly, fly_json, hovering, left_wing_folded, pose_of, rig_of,
-  speckled, with_fields, with_limits,
+  any_pose, beetle_json, fly, fly_json, hovering, left_wing_folded, rig_of, speckled, with_fields,
 }
 
 const columns = "frame,x,y,z,yaw,pitch,roll,left_stroke,left_elevation,left_pitch,"
@@ -34,7 +32,7 @@ pub fn write_frame(frame: Str, silhouettes: [Mask]) {
 }
 
 // Returns the cells of each row of the report, after its header.
-fn fitted(options: Str) -> List<List<Text>> {
+pub fn fitted(options: Str) -> List<List<Text>> {
   run = run_command("fit rig.json masks --attempts 1 {options}".trim())
   expect run.exit_code == 0 and run.stderr == ""
   copy csv.rows(run.stdout, ',')[1..]
@@ -167,86 +165,6 @@ test "an empty file isn't a table of poses" with scenarios {
   })
 }
 
-test "a frame with a ruined mask gets no angles" with scenarios {
-  set_time_limit(120s)
-  var silhouettes = fly().draw(hovering())
-  extent = silhouettes[2].extent
-  silhouettes[2] = each(Mask.blank(extent), Mask.of_pixels(extent, (_, _) => true))
-  with_tool(() => {
-    write_frame("1", silhouettes)
-    run = run_command("fit rig.json masks --attempts 1 --pictures pictures")
-    expect read_file_bytes("pictures/1.png")
-      == picture(fly(), silhouettes, hovering().without(:body))
-    expect run.stdout.contains("\n1,{unknown(silhouettes.sum(image => black_count(image)))},")
-    expect run.exit_code == 0 and run.stderr == "wingpose: frame 1 is a poor fit in camera top\n"
-  })
-}
-
-test "a poor fit names its first camera, and an empty frame isn't one" with scenarios {
-  set_time_limit(120s)
-  with_frames(pinned_rig, [(from_top, from_side), (black, black), (white, white)], () => {
-    expect run_command("fit rig.json masks")
-      == pinned_report([known(0), unknown(320), unknown(0)], [(2, "top")])
-  })
-}
-
-test "one camera is enough to make a poor fit" with scenarios {
-  set_time_limit(120s)
-  with_frames(pinned_rig, [(from_top, white), (from_top, black)], () => {
-    expect run_command("fit rig.json masks")
-      == pinned_report([unknown(68), unknown(228)], [(1, "side"), (2, "side")])
-  })
-}
-
-test "poor fits can be kept, with their pictures" with scenarios {
-  set_time_limit(120s)
-  with_frames(pinned_rig, [(from_top, white), (from_top, black)], () => {
-    expect run_command("fit rig.json masks --keep-poor-fits --pictures pictures")
-      == pinned_report([known(12), known(148)], [])
-    silhouettes = [pbm.decode(from_top), pbm.decode(white)]
-    expect read_file_bytes("pictures/1.png")
-      == picture(rig_of(pinned_rig), silhouettes, samples.pose_of([0.0; 12]))
-  })
-}
-
-test "exactly half of a pose's black pixels may be wrong" with scenarios {
-  set_time_limit(120s)
-  (half, more) = (view(["", "", "1111", "0110"]), view(["", "", "0111", "0110"]))
-  with_frames(pinned_rig, [(from_top, half), (from_top, more)], () => {
-    expect run_command("fit rig.json masks")
-      == pinned_report([known(6), unknown(73)], [(2, "side")])
-  })
-}
-
-test "exactly half of a pose's white pixels may be wrong" with scenarios {
-  set_time_limit(120s)
-  half = view([full, full, full, full, "1111", "0110", "", ""])
-  more = view([full, full, full, full, "10000000111100000000", "0110", "", ""])
-  with_frames(pinned_rig, [(from_top, half), (from_top, more)], () => {
-    expect run_command("fit rig.json masks")
-      == pinned_report([known(74), unknown(155)], [(2, "side")])
-  })
-}
-
-test "a contradiction takes exactly the least number of pixels" with scenarios {
-  set_time_limit(120s)
-  (eight, nine) = (view(["", "", "0011", "0110"]), view(["", "", "0001", "0110"]))
-  with_frames(pinned_rig, [(from_top, eight), (from_top, nine)], () => {
-    expect run_command("fit rig.json masks --min-pixels 9")
-      == pinned_report([known(8), unknown(71)], [(2, "side")])
-  })
-}
-
-test "only the poor fits that are in the report are named, if a bad mask ends it" with scenarios {
-  set_time_limit(120s)
-  with_frames(pinned_rig, [(from_top, white), (from_top, "P1 20 8"), (black, black)], () => {
-    run = run_command("fit rig.json masks")
-    first = pinned_report([unknown(68)], [(1, "side")])
-    damaged = refused(1, "masks/side/2.pbm: it ends before its last pixel")
-    expect run == CommandResult { ..first, exit_code: 1, stderr: first.stderr + damaged.stderr }
-  })
-}
-
 test "a table that isn't UTF-8 is a bad table" with scenarios {
   with_frames(pinned_rig, [], () => {
     write_file("poses.csv", columns + "\n1,0,0,0,0,0,0,0,0,0,0,0,0\n")
@@ -303,159 +221,6 @@ test "fit and draw honor a rig's scales and shifts" with scenarios {
   })
 }
 
-// The pinned rig, a little forward, with its yaw and its strokes set free.
-const swinging_rig = pinned_rig
-  .replace(`"x": [0, 0]`, `"x": [0.125, 0.125]`)
-  .replace(`"yaw": [0, 0]`, `"yaw": [-3, 3]`)
-  .replace(`"stroke": [0, 0]`, `"stroke": [-30, 30]`)
-
-const swung_top = view([
-  "00000000000000000000", "00000000000000000000", "01111110111100000000", "11111111111111110000",
-  "01111110111111111100", "00011000011011111110", "00000000000001111110", "00000000000000011110",
-])
-
-const swung_side = view([
-  "00000000011100000000", "00000000111100000000", "00000000111100000000", "00000000011100000000",
-])
-
-test "angles are rounded, and positions aren't" with scenarios {
-  set_time_limit(120s)
-  (option, angles) = each(
-    (" --angle-decimals 0", "0,0,0,2,0,0,-27,0,0"),
-    (" --angle-decimals 1", "-0.3,0.0,0.0,1.7,0.0,0.0,-26.8,0.0,0.0"),
-    (" --angle-decimals 3", "-0.274,0.000,0.000,1.677,0.000,0.000,-26.810,0.000,0.000"),
-    ("", "-0.274,0.000,0.000,1.677,0.000,0.000,-26.810,0.000,0.000"),
-  )
-  with_frames(swinging_rig, [(swung_top, swung_side)], () => {
-    expect run_command("fit rig.json masks{option}")
-      == pinned_report(["0,0.125,0.000,0.000,{angles},22,27"], [])
-  })
-}
-
-test "an angle's half is rounded away from zero" with scenarios {
-  set_time_limit(120s)
-  top = view([
-    "00000000000000011100", "01111110111101111111", "11111111111111111111", "11111111111101111110",
-    "00111100011000000000", "00000000000000000000",
-  ])
-  with_frames(swinging_rig, [(top, swung_side)], () => {
-    expect run_command("fit rig.json masks --angle-decimals 2") == pinned_report(
-      ["0,0.125,0.000,0.000,-2.19,0.00,0.00,-4.40,0.00,0.00,10.09,0.00,0.00,26,24"],
-      [],
-    )
-  })
-}
-
-test "rounding works with unknown wings, empty frames and poor fits" with scenarios {
-  set_time_limit(120s)
-  one_wing = view([
-    "00111000000000000000", "11111110011000000000", "01111111111100000000", "00111111111100000000",
-    "00000000011000000000", "00000000000000000000",
-  ])
-  two_wings = view([
-    "00111000000000011100", "11111110011001111111", "01111111111111111110", "00111111111111111100",
-    "00000000011000000000", "00000000000000000000",
-  ])
-  side = view([
-    "00000000011000000000", "00000000111100000000", "00000000111110000000", "00000000011000000000",
-  ])
-  (option, body, wing) = each(
-    ("0", "0.000,0.000,0.000,0,0,0", "10,-5,0"),
-    ("1 --keep-poor-fits --no-abandon", "0.000,0.000,0.000,0.0,0.0,0.0", "10.0,-5.0,0.0"),
-  )
-  rig = pinned_rig.replace(`[0, 0], "elevation": [0, 0]`, `[10, 10], "elevation": [-5, -5]`)
-  frames: List<(Str, Str)> = [
-    (one_wing, side),
-    (white, white),
-    (two_wings, white),
-    (two_wings, side),
-  ]
-  with_frames(rig, frames, () => {
-    (third, stderr) = if option == "0" {
-      (unknown(58), "wingpose: frame 3 is a poor fit in camera side\n")
-    } else {
-      ("13,{body},{wing},{wing},23,23", "")
-    }
-
-    stdout = pose_table.report_header()
-      + "1,0,{body},{wing},unknown,unknown,unknown,24,0,{lone_wing_trials}\n"
-      + "2,{unknown(0)},{usual_trials}\n"
-      + "3,{third},{usual_trials}\n"
-      + "4,0,{body},{wing},{wing},23,23,{usual_trials}\n"
-    expect run_command("fit rig.json masks --angle-decimals {option}")
-      == CommandResult { stdout, stderr }
-  })
-}
-
-test "only fit takes a number of decimals, and only from 0 to 3" with scenarios {
-  command = each(
-    "fit rig.json masks --angle-decimals 4",
-    "fit rig.json masks --angle-decimals -1",
-    "fit rig.json masks --angle-decimals 1.5",
-    "fit rig.json masks --angle-decimals",
-    "draw rig.json poses.csv --out again --angle-decimals 1",
-    "calibrate rig.json masks --out new.json --angle-decimals 1",
-  )
-  with_frames(pinned_rig, [(from_top, from_side)], () => {
-    run = run_command(command)
-    expect run.exit_code == 2 and run.stdout == "" and run.stderr.contains("--angle-decimals")
-    expect run_command("fit --help").stdout.contains("--angle-decimals N")
-  })
-}
-
-test "a rounded angle stays within its limits, so draw accepts the report" with scenarios {
-  set_time_limit(120s)
-  with_frames(swinging_rig.replace("[-30, 30]", "[-22.9, 30]"), [(swung_top, swung_side)], () => {
-    expect fitted("")[0][11] == "-22.824"
-    run = run_command("fit rig.json masks --attempts 1 --angle-decimals 0")
-    expect csv.rows(run.stdout, ',')[1][11] == "-22"
-    write_file("poses.csv", run.stdout)
-    expect run_command("draw rig.json poses.csv --out again") == CommandResult {}
-  })
-}
-
-test "too few decimals for any angle within the limits are refused" with scenarios {
-  set_time_limit(120s)
-  (pitches, tenths) = each(("[0.5, 0.5]", "0.5"), ("[-0.199, -0.001]", "-0.1"))
-  rig = pinned_rig.replace(`"pitch": [0, 0]`, `"pitch": ` + pitches)
-  with_frames(rig, [(from_top, from_side)], () => {
-    expect run_command("fit rig.json masks --angle-decimals 0")
-      == refused(2, "--angle-decimals 0 is too few for the rig's limits on pitch")
-    expect fitted("--angle-decimals 1")[0][6] == tenths
-  })
-}
-
-test "a frame is out of view if only one camera sees the body, and an empty one isn't"
-    with scenarios {
-  set_time_limit(120s)
-  with_frames(tailed_rig, [(tailed_top, tailed_side), (white, white)], () => {
-    expect run_command("fit rig.json masks") == CommandResult {
-      ..pinned_report([unknown(74), unknown(0)], []),
-      stderr: "wingpose: frame 1 is out of view\n",
-    }
-
-    expect run_command("fit rig.json masks --keep-poor-fits")
-      == pinned_report([tailed_row, unknown(0)], [])
-  })
-}
-
-test "two of three cameras are enough to see the body" with scenarios {
-  set_time_limit(120s)
-  front = `{"name": "front", "width": 20, "height": 8, "pixels_per_mm": 2, `
-    + `"position": [50, 0, 0], "looks_at": [0, 0, 0], "up": [0, 0, 1], "telecentric": true}`
-  with_frames(tailed_rig.replace("true}]", "true}, {front}]"), [(tailed_top, tailed_side)], () => {
-    write_file("masks/front/1.pbm", from_side)
-    expect run_command("fit rig.json masks") == pinned_report([tailed_row], [])
-  })
-}
-
-test "a poor fit that's also out of view is only named as a poor fit" with scenarios {
-  set_time_limit(120s)
-  with_frames(tailed_rig, [(tailed_top, white)], () => {
-    expect run_command("fit rig.json masks") == pinned_report([unknown(54)], [(1, "side")])
-  })
-}
-
 test "frames are in order of length and then name, and other files are passed over" with scenarios {
   set_time_limit(120s)
   left_only = view([
@@ -493,33 +258,6 @@ test "a mask that lacks its last rows ends the report, and the row before it sta
       ..refused(1, "masks/side/2.pbm: it ends before its last pixel"),
       stdout: pinned_report([known(0)], []).stdout,
     }
-  })
-}
-
-test "a rig's only camera is enough to see the body" with scenarios {
-  set_time_limit(120s)
-  with_frames(pinned_rig.replace(", " + side_camera, ""), [(from_top, from_side)], () => {
-    expect run_command("fit rig.json masks") == pinned_report([known(0)], [])
-  })
-}
-
-test "an angle at its limit is rounded the other way, and scored there" with scenarios {
-  set_time_limit(120s)
-  rig = with_limits(
-    pinned_rig.replace(
-      `20, "height": 8, "pixels_per_mm": 2`,
-      `64, "height": 24, "pixels_per_mm": 6`,
-    ),
-    [("stroke", 0.0, 10.6)],
-  )
-
-  // Both wings are swung forward by 14 degrees, which is beyond the limit.
-  filmed = rig_of(rig).draw(pose_of([0.0, 0.0, 0.0, 0.0, 0.0, 0.0, 14.0, 0.0, 0.0, 14.0, 0.0, 0.0]))
-  with_frames(rig, [], () => {
-    write_file("masks/top/1.pbm", pbm.encode(filmed[0]))
-    write_file("masks/side/1.pbm", pbm.encode(filmed[1]))
-    expect run_command("fit rig.json masks --angle-decimals 0")
-      == pinned_report(["84,0.000,0.000,0.000,0,0,0,10,0,0,10,0,0,171,171"], [])
   })
 }
 
