@@ -1,26 +1,21 @@
 #!/usr/bin/env python3
 # Calibrates the benchmark's knocked rig with the built program, $PROGRAM, and checks what it says
 # against `fit`, the files and the poses that were filmed.
-import csv
 import json
 import os
 import shutil
 import statistics
-import subprocess
-import sys
 from pathlib import Path
 
-RECORDING = Path(__file__).resolve().parent.parent / "bench" / "recording.py"
-PROGRAM = os.environ["PROGRAM"]
+from footage import WING_ANGLES, film_benchmark, rows_of, run
+
 FRAMES = 100
 SAMPLE = [k * FRAMES // 16 for k in range(16)]
-ANGLES = [f"{side}_{axis}" for side in ("left", "right") for axis in ("stroke", "elevation", "pitch")]
-CALIBRATE = [PROGRAM, "calibrate", "rig.json", "masks", "--out"]
+CALIBRATE = ["calibrate", "rig.json", "masks", "--out"]
 
 
-def table(command, **options):
-    text = subprocess.check_output(command, text=True, stderr=subprocess.DEVNULL, **options)
-    return list(csv.DictReader(text.splitlines()))
+def table(*arguments, **options):
+    return rows_of(run(*arguments, **options).stdout)
 
 
 def fill(camera, frame, byte):
@@ -34,7 +29,7 @@ def pop_dials(rig):
     return scales, rig["wing"].pop("hinge"), shifts
 
 
-subprocess.check_call([sys.executable, RECORDING, PROGRAM, ".", str(FRAMES), "knocked"])
+film_benchmark(FRAMES, "knocked")
 
 # One frame of the sample is empty, and two are poor fits.
 for camera in ("front", "side", "top"):
@@ -42,8 +37,8 @@ for camera in ("front", "side", "top"):
 fill("top", SAMPLE[5], b"\xff")
 fill("side", SAMPLE[10], b"\x00")
 
-rows = table(CALIBRATE + ["new.json"], timeout=120)
-before, after = (table([PROGRAM, "fit", rig, "masks"]) for rig in ("rig.json", "new.json"))
+rows = table(*CALIBRATE, "new.json", timeout=120)
+before, after = (table("fit", rig, "masks") for rig in ("rig.json", "new.json"))
 assert rows == [
     {"frame": str(i), "before": before[i]["score"], "after": after[i]["score"]} for i in SAMPLE
 ], rows
@@ -54,9 +49,9 @@ assert new == given
 assert all(0.8 <= scale <= 1.25 for scale in scales) and all(abs(shift) <= 20 for shift in shifts)
 assert all(abs(a - b) <= 0.75 / 4 for a, b in zip(hinge, given_hinge))
 
-truths = list(csv.DictReader(Path("poses.csv").read_text().splitlines()))
+truths = rows_of(Path("poses.csv").read_text())
 errors = [
-    max(abs(float(row[angle]) - float(truth[angle])) for angle in ANGLES)
+    max(abs(float(row[angle]) - float(truth[angle])) for angle in WING_ANGLES)
     for row, truth in zip(after, truths)
     if row["x"] != "unknown"
 ]
@@ -65,7 +60,7 @@ assert len(errors) == FRAMES - 3 and statistics.median(errors) < 0.5, sorted(err
 # One core writes the same rig as all of them.
 if shutil.which("taskset"):
     one_core = ["taskset", "-c", str(min(os.sched_getaffinity(0)))]
-    assert table(one_core + CALIBRATE + ["again.json"]) == rows
+    assert table(*CALIBRATE, "again.json", under=one_core) == rows
     assert Path("again.json").read_bytes() == Path("new.json").read_bytes()
 
 # If the table can't be printed, the file is left as it was, whether or not there was one.
@@ -73,6 +68,5 @@ if os.path.exists("/dev/full"):
     text = Path("rig.json").read_bytes()
     for out in ("rig.json", "none.json"):
         with open("/dev/full", "w") as full:
-            command = CALIBRATE + [out, "--frames", "2"]
-            assert subprocess.call(command, stdout=full, stderr=subprocess.DEVNULL) == 2
+            assert run(*CALIBRATE, out, "--frames", "2", stdout=full, check=False).returncode == 2
     assert Path("rig.json").read_bytes() == text and not Path("none.json").exists()

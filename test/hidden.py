@@ -2,31 +2,15 @@
 # Films a broad-bodied insect with its wings hidden, in random poses, and checks that the built
 # program, $PROGRAM, gives them no angles. As in a real lab, the insect isn't quite its model's size.
 import copy
-import csv
-import json
-import os
 import random
-import subprocess
-import tempfile
-from pathlib import Path
 
-EXAMPLE = Path(__file__).resolve().parent.parent / "example"
-BODY = ["x", "y", "z", "yaw", "pitch", "roll"]
+from footage import BODY, anywhere, beetle, film, fit
+
 STROKES = ["left_stroke", "right_stroke"]
 FOLDED = [-88, -38, 90]
 FRAMES = 40
 LONE_FRAMES = 100
 SIZES = [0.96, 1, 1.02, 1.04]
-
-
-def run(*arguments):
-    return subprocess.check_output([os.environ["PROGRAM"], *arguments], text=True)
-
-
-def beetle():
-    rig = json.loads((EXAMPLE / "fly.json").read_text())
-    rig["body"][2] = {"center": [-1.1, 0, 0], "radii": [1.7, 1.1, 1.2]}
-    return rig
 
 
 def with_overview_camera(rig):
@@ -43,31 +27,8 @@ def resized(rig, size):
     return rig
 
 
-def anywhere(rig, axes):
-    return [round(random.uniform(*rig["limits"][axis]), 3) for axis in axes]
-
-
-def save_rig(rig):
-    Path("rig.json").write_text(json.dumps(rig))
-    return "rig.json"
-
-
-# Returns a new folder of masks.
-def film(rig, poses):
-    header = (EXAMPLE / "wingbeat.csv").read_text().splitlines()[0]
-    rows = [",".join(map(str, [frame] + pose)) for frame, pose in enumerate(poses)]
-    Path("poses.csv").write_text("\n".join([header] + rows))
-    folder = Path(tempfile.mkdtemp(dir="."))
-    run("draw", save_rig(rig), "poses.csv", "--out", folder)
-    return folder
-
-
 def contents(folder):
     return {path.relative_to(folder): path.read_bytes() for path in folder.glob("*/*")}
-
-
-def fit(rig, masks):
-    return list(csv.DictReader(run("fit", save_rig(rig), masks).splitlines()))
 
 
 def check_both_hidden(model, size):

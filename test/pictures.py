@@ -3,27 +3,20 @@
 # equal both a count of the masks' differences and a count of the picture's marks. The poor fits have
 # to be just the frames whose kept pose a camera contradicts. The scores of rounded angles have to
 # hold up too.
-import csv
 import decimal
 import filecmp
-import os
 import random
 import struct
-import subprocess
 import zlib
 
-EXAMPLE = os.path.join(os.path.dirname(os.path.abspath(__file__)), "..", "example")
-RIG = os.path.join(EXAMPLE, "fly.json")
+from footage import EXAMPLE, png_chunks, rows_of, run
+
+RIG = EXAMPLE / "fly.json"
 CAMERAS = ["front", "side", "top"]
 HEADER = b"P4\n320 320\n"
 ALL_BLACK = (1 << 320 * 320) - 1
 MIN_PIXELS = 220
 MARKS = [bytes([230, 20, 20]), bytes([20, 80, 255])]
-
-
-def run(*arguments):
-    command = [os.environ["PROGRAM"], *arguments]
-    return subprocess.run(command, check=True, capture_output=True, text=True)
 
 
 def read_mask(path):
@@ -49,14 +42,7 @@ def count_bits(bits):
 
 
 def count_marks(path):
-    chunks = {}
-    with open(path, "rb") as file:
-        assert file.read(8) == b"\x89PNG\r\n\x1a\n"
-        while start := file.read(8):
-            size, kind = struct.unpack(">I4s", start)
-            body = file.read(size)
-            assert file.read(4) == struct.pack(">I", zlib.crc32(kind + body))
-            chunks[kind] = chunks.get(kind, b"") + body
+    chunks = png_chunks(path)
     assert list(chunks) == [b"IHDR", b"PLTE", b"IDAT", b"IEND"]
     assert struct.unpack(">IIBBBBB", chunks[b"IHDR"]) == (964, 320, 8, 3, 0, 0, 0)
     rows = zlib.decompress(chunks[b"IDAT"])
@@ -65,13 +51,13 @@ def count_marks(path):
 
 
 # Leaves the pictures in a new folder, and beside them the masks of the poses that were reported.
-def fit(folder, *options):
+def checked_fit(folder, *options):
     result = run("fit", RIG, "masks", "--pictures", folder, *options)
     with open("report.csv", "w") as file:
         file.write(result.stdout)
     run("draw", RIG, "report.csv", "--out", folder)
 
-    rows = list(csv.DictReader(result.stdout.splitlines()))
+    rows = rows_of(result.stdout)
     for row in rows:
         names = [f"{camera}/{row['frame']}.pbm" for camera in CAMERAS]
         differences = [read_mask(f"masks/{name}") ^ read_mask(f"{folder}/{name}") for name in names]
@@ -90,7 +76,7 @@ def contradicts_kept_pose(camera, frame):
 
 
 random.seed(1)
-run("draw", RIG, os.path.join(EXAMPLE, "wingbeat.csv"), "--out", "masks")
+run("draw", RIG, EXAMPLE / "wingbeat.csv", "--out", "masks")
 for camera in CAMERAS:
     for frame in range(1, 13):
         add_specks(f"masks/{camera}/{frame}.pbm")
@@ -102,8 +88,8 @@ for frame in range(1, 13):
         ruins = [0, ALL_BLACK, mask ^ ALL_BLACK, mask & ALL_BLACK >> 320 * 14 * frame]
         write_mask(f"masks/{camera}/{frame + 12}.pbm", ruins[frame % 4] if i == frame % 3 else mask)
 
-kept_rows, kept_lines = fit("kept", "--keep-poor-fits")
-rows, lines = fit("refused")
+kept_rows, kept_lines = checked_fit("kept", "--keep-poor-fits")
+rows, lines = checked_fit("refused")
 assert len(rows) == len(kept_rows) == 24 and not kept_lines
 
 poor_fits = []
@@ -119,7 +105,7 @@ assert lines == poor_fits, lines
 assert all(row["x"] != "unknown" for row in rows[:12]) and len(poor_fits) >= 9
 
 for places in range(4):
-    rounded_rows, rounded_lines = fit(f"rounded{places}", "--angle-decimals", str(places))
+    rounded_rows, rounded_lines = checked_fit(f"rounded{places}", "--angle-decimals", str(places))
     assert len(rounded_rows) == 24 and rounded_lines == lines
     for rounded, row in zip(rounded_rows, rows):
         expected = list(row.values())

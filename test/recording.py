@@ -1,13 +1,10 @@
 #!/usr/bin/env python3
 # Fits the first frames of the benchmark with the built program, $PROGRAM, and compares its answers
 # with those of the program before it was tuned. One miscounted pixel can change a whole search.
-import os
-import struct
-import subprocess
-import sys
 import zlib
 
-RECORDING = os.path.join(os.path.dirname(os.path.abspath(__file__)), "..", "bench", "recording.py")
+from footage import film_benchmark, png_chunks, run
+
 ROWS = """\
 0,8105,-0.912,-0.496,-0.410,-20.630,44.913,-0.783,59.961,17.785,88.641,61.511,17.568,90.861,8523,9127,58488
 1,8046,-0.886,-0.506,-0.393,-20.410,44.878,-0.952,57.968,17.374,107.346,60.316,16.808,109.081,9575,11084,50328
@@ -24,20 +21,11 @@ PIXEL_CHECKSUMS = [
 
 
 def pixel_checksum(path):
-    packed = b""
-    with open(path, "rb") as file:
-        file.read(8)
-        while start := file.read(8):
-            size, kind = struct.unpack(">I4s", start)
-            body = file.read(size + 4)[:size]
-            packed += body if kind == b"IDAT" else b""
-    return zlib.crc32(zlib.decompress(packed))
+    return zlib.crc32(zlib.decompress(png_chunks(path)[b"IDAT"]))
 
 
-program = os.environ["PROGRAM"]
-subprocess.check_call([sys.executable, RECORDING, program, ".", "8"])
-command = [program, "fit", "rig.json", "masks", "--pictures", "pictures"]
-report = subprocess.check_output(command, text=True)
+film_benchmark(8)
+report = run("fit", "rig.json", "masks", "--pictures", "pictures").stdout
 assert report.splitlines()[1:] == ROWS.splitlines(), report
 checksums = [pixel_checksum(f"pictures/{frame}.png") for frame in range(8)]
 assert checksums == PIXEL_CHECKSUMS, checksums

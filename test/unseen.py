@@ -5,7 +5,7 @@ import math
 import random
 from pathlib import Path
 
-from footage import WINGBEAT, any_pose, count_right, film, fit, fly, run, save_rig
+from footage import WINGBEAT, any_pose, beetle, count_right, film, fit, fly, run, save_rig
 
 
 def calibrated(model, masks):
@@ -15,8 +15,7 @@ def calibrated(model, masks):
 
 # The insect has a broad body of another size than its model's, and shows no wing.
 def check_resting(size):
-    model = fly()
-    model["body"][2] = {"center": [-1.1, 0, 0], "radii": [1.7, 1.1, 1.2]}
+    model = beetle()
     poses = [any_pose(model)[:6] + ["unknown"] * 6 for _ in range(random.randint(1, 8))]
     new = calibrated(model, film(dict(model, body_scale=size), poses))
     assert (new["wing_scale"], new["wing"]) == (1, model["wing"]), (size, new["wing_scale"], new["wing"])
