@@ -97,12 +97,13 @@ fn Tuner.judge(edit self, proposals: [Readings]) -> List<Trial> {
 // readings are only changed for a lower one.
 fn Tuner.improve(edit self, moving: [Dial], pass: DialPass) -> Int {
   rig = @rig()
+  travels = moving.map(dial => @leeway.travel(dial))
   spreads = moving.map(dial => pass.share * @leeway.stride(dial, rig))
   var proposals: List<Readings> = [@readings]
   for _ in 0..pass.scattered {
     var readings = copy @readings
     for i, dial in moving {
-      readings.at(dial) = near(readings.at(dial), spreads[i], @leeway.travel(dial), edit @rng)
+      readings.at(dial) = near(readings.at(dial), spreads[i], travels[i], edit @rng)
     }
 
     proposals.push(readings)
@@ -114,7 +115,7 @@ fn Tuner.improve(edit self, moving: [Dial], pass: DialPass) -> Int {
   population.truncate(pass.population)
   for _ in 0..pass.generations {
     if population[0].total == 0 { break }
-    children = population.map(parent => child(parent, population, moving, @leeway, edit @rng))
+    children = population.map(parent => child(parent, population, moving, travels, edit @rng))
 
     // A tie goes to the child, so that the population can cross ground where no pixel changes.
     for i, judged in @judge(children) {
@@ -138,7 +139,7 @@ fn child(
   parent: Trial,
   population: [Trial],
   moving: [Dial],
-  leeway: Leeway,
+  travels: [Travel],
   edit rng: Rng,
 ) -> Readings {
   mutation = Mutation.choose(population.size, edit rng)
@@ -146,10 +147,10 @@ fn child(
   from = population[mutation.from].readings
   to = population[mutation.to].readings
   var readings = copy parent.readings
-  for dial in moving {
+  for i, dial in moving {
     if is_mutated(edit rng) {
       way = leader.at(dial) - readings.at(dial) + to.at(dial) - from.at(dial)
-      leeway.turn(edit readings, dial, readings.at(dial) + mutation.weight * way)
+      readings.at(dial) = travels[i].nearest(readings.at(dial) + mutation.weight * way)
     }
   }
 
